@@ -1,0 +1,30 @@
+fn keys(words: [Word]) -> Text { words.map(word => word.key).join("|") }
+
+test "punctuation and emphasis aren't part of a word" {
+  expect keys(split("Arr, _BLESS_ ye...*amen*—well-met.no:2")) == "arr|bless|ye|amen|well|met|no|2"
+  expect split(" ?! ").is_empty()
+}
+
+test "an apostrophe joins two parts of a word, unless it's split finely" {
+  expect keys(split("'Tis God’s, ain't it? 'No''m'")) == "tis|god's|ain't|it|no|m"
+  expect keys(split_finely("'Tis God’s, d'ye")) == "tis|god|s|d|ye"
+}
+
+test "case, encoding and invisible characters don't hide a word" {
+  expect keys(split("CAFÉ cafe\u{301} ca\u{ad}fé ｃａｆé")) == "café|café|café|café"
+  expect keys(split("Straße STRASSE a\u{200b}b")) == "strasse|strasse|a|b"
+}
+
+test "in a script without spaces, each letter is a word" {
+  expect keys(split("海賊だ、OKか")) == "海|賊|だ|ok|か"
+}
+
+test "words are in order, and each is where it says" (text: Text) {
+  for found in [split(text), split_finely(text)] {
+    var from = 0
+    for word in found {
+      expect from <= word.start < word.end and key_of(text[word.start..word.end]) == word.key
+      from = word.end
+    }
+  }
+}
