@@ -1,0 +1,76 @@
+// What each row of a script's file means. A row is one line of the file, and "line" is kept for
+// something that a character says.
+import unicode
+import ./words
+
+const revisit_tag = "#revisit"
+const note_openers = ["#", "[", "(", "//"]
+
+pub table RuleKind | keyword: Str {
+  catchphrase      | "@catchphrase"
+  forbidden        | "@forbid"
+}
+
+// What's said lies between the byte offsets `start` and `end` of the row.
+pub data Speech { name: Text, start: Size, end: Size }
+pub data Declaration { kind: RuleKind, name: Text, phrases: List<Text> }
+
+pub type Meaning =
+  | speech(Speech)
+  | declaration(Declaration)
+  | bad_declaration  // It begins with @, but can't be read.
+  | note             // A heading, a stage direction or a blank row.
+
+pub fn meaning(row: Str) -> Meaning {
+  content = without_tag(row)
+  opening = unicode.trim(content)
+  if note_openers.any(opener => opening.starts_with(opener)) { return :note }
+  if opening.starts_with("@") {
+    return :declaration(declaration(opening) else return :bad_declaration)
+  }
+
+  (name, rest) = cut_label(content) else return :note
+  (_, said) = unicode.split_prefix_where(rest, char => char.is_space())
+  start = content.size - said.size
+  :speech(Speech { name, start, end: start + unicode.trim(said).size })
+}
+
+// Splits "Brine (angrily): Out!" into "Brine" and " Out!".
+fn cut_label(text: Str) -> (Str, Str)? {
+  (label, from_colon) = unicode.split_prefix_where(text, char => char is not ':' | '：')
+  colon = try from_colon.chars.first()
+  (before_manner, _) = unicode.split_prefix_where(label, char => char is not '(' | '（')
+  name = unicode.trim(before_manner)
+  if name.is_empty() { return none }
+  (name, from_colon[colon.utf8_size()..])
+}
+
+fn declaration(text: Str) -> Declaration? {
+  (keyword, after_keyword) = unicode.split_prefix_where(text, char => not char.is_space())
+  kind = try RuleKind.all.first_where(kind => kind.keyword == keyword.lower_ascii())
+  (name, rest) = try cut_label(after_keyword)
+
+  // A catchphrase may well contain a comma, so each has its own row.
+  parts = unicode.split_where(rest, char => kind is :forbidden and char is ',' | '，' | '、')
+  phrases = parts.map(part => Text(unicode.trim(part))).filter(phrase => not phrase.is_empty())
+  if phrases.is_empty() or phrases.any(phrase => words.split(phrase).is_empty()) { return none }
+  Declaration { kind, name, phrases }
+}
+
+// Labels name the same character if they have the same words, or for "???", the same characters.
+pub fn name_key(name: Str) -> Text {
+  found = words.split(name)
+  if found.is_empty() { words.key_of(name) } else { found.map(word => word.key).join(" ") }
+}
+
+// A row is on the list to revisit if it ends with the tag.
+pub fn has_tag(row: Str) -> Bool { without_tag(row).size < row.size }
+
+pub fn without_tag(row: Str) -> Str {
+  before = row.trim_end().strip_suffix(revisit_tag) else return row
+  before.strip_suffix(" ") else row
+}
+
+pub fn with_tag(row: Str) -> Text {
+  if has_tag(row) { row } else { "{row} {revisit_tag}" }
+}

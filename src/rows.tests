@@ -1,0 +1,45 @@
+fn spoken(row: Str) -> Text? {
+  :speech(speech) = meaning(row) else return none
+  "{speech.name}|{row[speech.start..speech.end]}"
+}
+
+test "a line has a name, a colon and what's said" {
+  expect spoken("Brine: Be there at 3:00.") == "Brine|Be there at 3:00."
+  expect spoken("  Father Ansel (aside) :  Amen.  #revisit ") == "Father Ansel|Amen."
+  expect spoken("海賊：行くぞ") == "海賊|行くぞ"
+  expect spoken("???:") == "???|"
+}
+
+test "headings, directions and rows with no speaker are notes" {
+  row = each("", "# Chapter 1: Fog", " [Later: dusk]", "(a: b)", "// to do: x", "No colon", ": hi")
+  expect meaning(row) == :note
+}
+
+test "forbidden words are separated by commas, but a catchphrase may contain one" {
+  expect meaning("@forbid Brine: amen, my child ,")
+    == :declaration(Declaration { kind: :forbidden, name: "Brine", phrases: ["amen", "my child"] })
+  expect meaning("@Catchphrase Pip: Ooh, shiny! #revisit")
+    == :declaration(Declaration { kind: :catchphrase, name: "Pip", phrases: ["Ooh, shiny!"] })
+}
+
+test "a declaration that would have no effect isn't taken for a note" {
+  row = each(
+    "@forbidd Brine: a",
+    "@forbid Brine",
+    "@forbid: a",
+    "@forbid Brine:",
+    "@forbid B: a, !",
+  )
+  expect meaning(row) == :bad_declaration
+}
+
+test "case, spacing and emphasis don't make a new character" {
+  expect name_key("**FATHER  Ansel**") == name_key("Father Ansel")
+  expect name_key("Guard 1") != name_key("Guard 2") and name_key("???") != name_key("?")
+}
+
+test "the tag can be put on and taken off, and changes nothing else" (name: Text, said: Text) {
+  row = each(said, "{name}: {said}", "@forbid {name}: {said}")
+  expect has_tag(with_tag(row)) and meaning(with_tag(row)) == meaning(row)
+  if not has_tag(row) { expect without_tag(with_tag(row)) == row }
+}
