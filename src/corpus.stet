@@ -14,6 +14,11 @@ pub fn Counts.get(self, habit: Habit, speaker: Speaker) -> Int {
   by_speaker.get(speaker) else 0
 }
 
+pub fn Counts.of_each(self, habit: Habit, cast: [Speaker]) -> List<Int> {
+  by_speaker = @by_habit.get(habit) else return List.filled(cast.size, 0)
+  cast.map(speaker => by_speaker.get(speaker) else 0)
+}
+
 // Adds the line's habits if `step` is 1, and takes them away if it's -1.
 fn Counts.add(edit self, line: Line, step: Int) {
   for habit in habits.counted(line.said) {

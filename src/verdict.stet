@@ -1,0 +1,124 @@
+// Ranks the likely speakers of a line, from evidence that the caller has gathered.
+//
+// Each habit in the line is a vote. It's for a character who shows it more often than the cast
+// does, given how much they speak, and against one who shows it less often.
+import ./corpus { Counts, Speaker }
+import ./habits { Clue, Habit }
+import ./rules { Mark }
+
+pub const min_lines = 5
+
+// This is added to the uses that are seen and to those that are expected, so that a word that has
+// only been said once or twice counts for little.
+const smoothing = 1.0
+
+// These are all ratios of likelihood.
+const catchphrase_odds = 8.0
+const min_sway_odds = 2.0
+const suspect_odds_per_rival = 2.0
+
+// Sways are measured among the line's own speaker and this many of the best guesses.
+const contender_count = 3
+
+// The shares of a ranking add up to 1.
+pub data Guess { speaker: Speaker, share: F64 }
+
+// A clue that favors one character over the others, by these odds.
+pub data Sway { clue: Clue, toward: Speaker, odds: F64 }
+
+// The likeliest guess is first. `suspect` is who the line sounds clearly more like.
+pub data Ranking { guesses: List<Guess>, suspect: Speaker? }
+
+pub type Verdict =
+  | too_few_lines(Int)  // The speaker has only this many others.
+  | no_rival            // Nobody else has enough lines.
+  | no_words
+  | ranked(Ranking)
+
+// Returns the habits that the evidence has to cover, for a line with these clues.
+pub fn habits_to_ask(clues: [Clue]) -> List<Habit> {
+  clues.map(clue => clue.habit) + [:any_line, :any_word, :any_sentence]
+}
+
+pub fn judge(evidence: Counts, speaker: Speaker, clues: [Clue], marks: [Mark]) -> Verdict {
+  line_count = evidence.get(:any_line, speaker)
+  if line_count < min_lines { return :too_few_lines(line_count) }
+  cast = candidates(evidence)
+  if not cast.any(other => other != speaker) { return :no_rival }
+  if clues.is_empty() { return :no_words }
+
+  guesses = ranked(cast, scores(evidence, cast, clues, marks))
+  :ranked(Ranking { guesses, suspect: suspect(guesses, speaker) })
+}
+
+// Returns the characters who have enough lines, in the cast's order.
+pub fn candidates(evidence: Counts) -> List<Speaker> {
+  line_counts = evidence.by_habit.get(:any_line) else return []
+  line_counts.keys().filter(speaker => evidence.get(:any_line, speaker) >= min_lines).sorted()
+}
+
+// Returns how many times likelier each of `cast` is to show the habit than they are as a whole.
+pub fn lifts(evidence: Counts, cast: [Speaker], habit: Habit) -> List<F64> {
+  counts = evidence.of_each(habit, cast)
+  total = counts.sum()
+  if total == 0 { return List.filled(cast.size, 1.0) }
+
+  chances = evidence.of_each(habit.chance(), cast)
+  rate = F64(total) / F64(chances.sum())
+  List.filled_by(
+    cast.size,
+    i => (F64(counts[i]) + smoothing) / (rate * F64(chances[i]) + smoothing),
+  )
+}
+
+// Returns the logarithm of how likely each of `cast` is.
+fn scores(evidence: Counts, cast: [Speaker], clues: [Clue], marks: [Mark]) -> List<F64> {
+  var scores = List.filled(cast.size, 0.0)
+  for habit in Set.of(clues.map(clue => clue.habit)) {
+    for i, lift in lifts(evidence, cast, habit) { scores[i] += lift.ln() }
+  }
+
+  for i, speaker in cast {
+    if marks.any(mark => mark.rule.kind is :catchphrase and mark.rule.speaker == speaker) {
+      scores[i] += catchphrase_odds.ln()
+    }
+  }
+
+  scores
+}
+
+fn ranked(cast: [Speaker], scores: [F64]) -> List<Guess> {
+  best = scores.max_by(score => score) else panic("there are at least two candidates")
+  likelihoods = scores.map(score => (score - best).exp())
+  total = likelihoods.sum()
+  guesses =
+    List.filled_by(cast.size, i => Guess { speaker: cast[i], share: likelihoods[i] / total })
+  guesses.sorted_by(guess => -guess.share)
+}
+
+// In a larger cast it's likelier that someone fits a line by chance, so the lead has to be larger.
+fn suspect(guesses: [Guess], speaker: Speaker) -> Speaker? {
+  own = guesses.first_where(guess => guess.speaker == speaker) else panic("they're a candidate")
+  best = guesses[0]
+  needed = own.share * suspect_odds_per_rival * F64(guesses.size - 1)
+  if best.speaker != speaker and best.share >= needed { best.speaker } else { none }
+}
+
+// Returns the clues that sway a ranking, the strongest first.
+pub fn sways(evidence: Counts, speaker: Speaker, clues: [Clue], ranking: Ranking) -> List<Sway> {
+  cast = ranking.guesses.map(guess => guess.speaker)
+  own = cast.find(speaker) else panic("a ranking includes the line's own speaker")
+  rivals = List.filled_by(cast.size, i => i).filter(i => i != own)
+  contenders = rivals.first_items(contender_count)
+
+  found = clues.filter_map(clue => {
+    lift = lifts(evidence, cast, clue.habit)
+    rival = contenders.max_by(i => lift[i]) else panic("a ranking includes a rival")
+    (winner, loser) = if lift[rival] > lift[own] { (rival, own) } else { (own, rival) }
+    odds = lift[winner] / lift[loser]
+    if odds < min_sway_odds { return none }
+    Sway { clue, toward: cast[winner], odds }
+  })
+
+  found.sorted_by(sway => -sway.odds)
+}

@@ -1,0 +1,94 @@
+import ./corpus { Corpus, Line }
+import ./rules { Rule }
+
+const pirate = 0
+const priest = 1
+const parrot = 2
+
+// Each pattern is said `count` times by the speaker at its position, with a new number for its #.
+fn corpus_of(patterns: [(Str, Int)]) -> Corpus {
+  var corpus = Corpus.new()
+  for speaker, (pattern, count) in patterns {
+    for n in 0..count {
+      corpus.learn(Line { speaker, said: pattern.replace("#", "{n}") })
+    }
+  }
+
+  corpus
+}
+
+fn evidence_for(corpus: Corpus, said: Str) -> Counts {
+  corpus.evidence(habits_to_ask(habits.clues(said)), [])
+}
+
+fn verdict_on(corpus: Corpus, speaker: Speaker, said: Str, declared: [Rule] = []) -> Verdict {
+  judge(
+    evidence_for(corpus, said),
+    speaker,
+    habits.clues(said),
+    rules.marks(declared, speaker, said),
+  )
+}
+
+fn ranking_of(corpus: Corpus, speaker: Speaker, said: Str, declared: [Rule] = []) -> Ranking {
+  :ranked(ranking) = verdict_on(corpus, speaker, said, declared) else panic("there's no ranking")
+  ranking
+}
+
+test "a favorite word, an ending or a length is each enough to tell two characters apart" {
+  (by_pirate, by_priest, said) = each(
+    ("rum # now.", "faith # now.", "Faith is all."),
+    ("# sea, lad.", "lad, # sea.", "The sea."),
+    ("Go # now!", "Go # now...", "Well..."),
+    ("Go # now.", "Go # a b c d e now.", "One two three four five six seven."),
+  )
+  corpus = corpus_of([(by_pirate, 8), (by_priest, 8)])
+  expect ranking_of(corpus, pirate, said).suspect == priest
+  expect ranking_of(corpus, priest, said).suspect is none
+}
+
+test "the shares follow from the counts" {
+  // Each would be expected to say "faith" 3 times, so the lifts are 7/4 and 1/4.
+  ranking = ranking_of(corpus_of([("rum # now.", 6), ("faith # now.", 6)]), pirate, "Faith now.")
+  shares = ranking.guesses.map(guess => "{guess.speaker} {guess.share.to_fixed(3)}")
+  expect shares == ["1 0.875", "0 0.125"]
+}
+
+test "speaking more doesn't make a character likelier, and a tie accuses nobody" {
+  ranking = ranking_of(corpus_of([("The # sea.", 300), ("The # sea.", 6)]), priest, "The sea.")
+  expect ranking.suspect is none
+  expect ranking.guesses.all(guess => (guess.share - 0.5).abs() < 0.001)
+}
+
+test "a character with too few lines gets no verdict, and is nobody's suspect" {
+  corpus = corpus_of([("rum # now.", 5), ("faith # now.", 5), ("Squawk #!", 4)])
+  expect verdict_on(corpus, parrot, "Faith now.") == :too_few_lines(4)
+  ranking = ranking_of(corpus, pirate, "Squawk!", [Rule.new(:catchphrase, parrot, "squawk")])
+  expect ranking.guesses.map(guess => guess.speaker) == [pirate, priest]
+}
+
+test "there's no ranking without a rival, or without words" {
+  expect verdict_on(corpus_of([("a #", 5), ("b #", 4)]), pirate, "b") == :no_rival
+  expect verdict_on(corpus_of([("a #", 5), ("b #", 5)]), pirate, "...") == :no_words
+}
+
+test "a catchphrase counts for its owner before they've ever said it" {
+  corpus = corpus_of([("The # sea.", 6), ("The # sea.", 6)])
+  declared = [Rule.new(:catchphrase, priest, "peace be")]
+  expect ranking_of(corpus, pirate, "Peace be yours.", declared).suspect == priest
+}
+
+test "a word sways toward whoever favors it, and one that's shared doesn't" {
+  corpus = corpus_of([("The rum # now.", 8), ("The faith # now.", 6)])
+  said = "The faith, rum now."
+  ranking = ranking_of(corpus, pirate, said)
+  found = sways(evidence_for(corpus, said), pirate, habits.clues(said), ranking)
+  expect found.map(sway => "{said[sway.clue.start..sway.clue.end]} {sway.toward}").sorted()
+    == ["faith 1", "rum 0"]
+}
+
+test "a very long line still has shares that add up" {
+  speech = List.filled_by(2000, i => "w{i}").join(" ")
+  ranking = ranking_of(corpus_of([("#", 5), ("{speech} #", 5)]), pirate, speech)
+  expect (ranking.guesses.sum(guess => guess.share) - 1.0).abs() < 0.001
+}
