@@ -1,0 +1,96 @@
+const saltmarsh: [u8] = embed "../samples/saltmarsh.txt"
+
+fn sample() -> Script {
+  Script.new(saltmarsh.utf8_lossy().lines().map(row => Text(row)))
+}
+
+fn problems(script: Script) -> List<Text> {
+  List.filled_by(script.rows.size, at => at).filter_map(at => {
+    problem = match try script.problem(at) {
+      :borrowed(owner) => "borrowed from {script.cast.names[owner]}"
+      :sounds_like(other) => "like {script.cast.names[other]}"
+      other => "{other}"
+    }
+
+    "{script.rows[at].text.first_bytes(16)}: {problem}"
+  })
+}
+
+// Gives the verdict by name, since two scripts may number their casts differently.
+fn verdict_text(script: Script, text: Str, replacing: Size?) -> Text {
+  review = script.review(text, replacing) else return "no speaker"
+  :ranked(ranking) = review.verdict else return "{review.verdict}"
+  shares = ranking.guesses.map(guess => {
+    "{script.cast.names[guess.speaker]} {guess.share.to_fixed(6)}"
+  })
+
+  shares.sorted().join(", ")
+}
+
+test "the sample's stray lines are found, and no others" {
+  expect problems(sample()) == [
+    "Brine: Let us tr: like Ansel",
+    "Vesper: Um, sorr: forbidden",
+    "Brine: May the L: forbidden",
+    "Ansel: Salt and : borrowed from Brine",
+  ]
+}
+
+test "each line gets the verdict that it would if it had never been written" {
+  whole = sample()
+  for at, row in whole.rows {
+    var without = whole.texts()
+    _ = without.remove(at)
+    expect verdict_text(whole, row.text, at) == verdict_text(Script.new(without), row.text, none)
+  }
+}
+
+test "neither a copy of a line nor the version that's being rewritten vouches for it" {
+  stray = "Brine: Let us pray for mercy."
+  plain = sample()
+  var script = sample()
+  script.splice(0, 0, [stray, "BRINE (again): Let us pray for mercy. #revisit"])
+  expect verdict_text(script, stray, 0) == verdict_text(plain, stray, none)
+
+  rewritten = each("Brine: Let us pray for mercy, lass.", "Ansel: Let us pray for mercy.")
+  expect verdict_text(script, rewritten, 0) == verdict_text(plain, rewritten, none)
+}
+
+test "a character's own line doesn't count toward having enough" {
+  texts = List.filled_by(11, n => if n < 5 { "Gull: Squawk {n}!" } else { "Pip: Um {n}?" })
+  script = Script.new(texts + [texts[1]])
+  expect script.review(texts[0], 0)?.verdict == :too_few_lines(4)
+  expect script.review("Gull: Um?", none)?.verdict is some(:ranked(_))
+  expect script.review("Stranger: Um?", none)?.verdict == :too_few_lines(0)
+}
+
+test "a forbidden word is a problem for a favorite word, and for a character with no verdict" {
+  var script = sample()
+  script.splice(script.rows.size, 0, ["@forbid gull: squawk", "@forbid Brine: arr"])
+  found = problems(script)
+  expect found.count(row => row.starts_with("Gull: Squawk") and row.ends_with("forbidden")) == 3
+  expect found.count(row => row.starts_with("Brine: Arr") and row.ends_with("forbidden")) == 4
+}
+
+test "a declaration that can't take effect is a problem" {
+  expect problems(Script.new(["@forbid Brin: amen", "@forbid Brine", "Brine: Amen."]))
+    == ["@forbid Brin: am: silent_character", "@forbid Brine: bad_declaration"]
+}
+
+test "after any edits, it judges as it would if it were read afresh" (edits: List<(u8, u8, u8)>) {
+  pool = sample().texts()
+  var script = Script.new(pool), texts = copy pool
+  for (place, count, source) in edits.first_items(10) {
+    at = Int(place) % (texts.size + 1)
+    removed = min(Int(count) % 4, texts.size - at)
+    added = pool[Int(source) % pool.size..].first_items(Int(source) % 3)
+    script.splice(at, removed, added)
+    texts = texts[..at] + added + texts[at + removed..]
+  }
+
+  fresh = Script.new(texts)
+  expect script.texts() == texts and problems(script) == problems(fresh)
+  for at, text in texts {
+    expect verdict_text(script, text, at) == verdict_text(fresh, text, at)
+  }
+}
