@@ -1,0 +1,71 @@
+// The colors of characters, and of the words in a row.
+import extra/tui { Color, Run, Style, StyledRange }
+import ./corpus { Speaker }
+import ./rows
+import ./script { Review }
+
+// Red is left out, since it means a forbidden word.
+const palette: [Color; 12] = [
+  :yellow,
+  :cyan,
+  :magenta,
+  :green,
+  :numbered(75),
+  :numbered(208),
+  :numbered(141),
+  :numbered(149),
+  :numbered(218),
+  :numbered(37),
+  :numbered(180),
+  :numbered(111),
+]
+
+pub const muted = Style { dim: true }
+pub const alarm = Style { color: :red, bold: true }
+pub const forbidden = Style { color: :red, bold: true, reverse: true }
+
+pub fn voice(speaker: Speaker) -> Style { Style { color: palette[speaker % palette.size] } }
+
+pub fn name(speaker: Speaker) -> Style { Style { ..voice(speaker), bold: true } }
+
+// Later ranges win, so the forbidden words go last, where nothing can cover them.
+pub fn ranges(text: Str, review: Review?, shows_sways: Bool) -> List<StyledRange> {
+  line = review else return [StyledRange { start: 0, end: text.size, style: unspoken(text) }]
+  from = line.speech.start
+  var ranges: List<StyledRange> = [
+    StyledRange { start: 0, end: from, style: name(line.speaker) },
+    StyledRange { start: line.speech.end, end: text.size, style: muted },
+  ]
+
+  if shows_sways {
+    for _, sway in reverse line.sways() {
+      if sway.clue.habit is :length(_) { continue }
+      style = Style { ..voice(sway.toward), underline: sway.toward != line.speaker }
+      ranges.push(StyledRange { start: from + sway.clue.start, end: from + sway.clue.end, style })
+    }
+  }
+
+  for mark in line.marks.sorted_by(mark => mark.rule.kind is :forbidden) {
+    style = match mark.rule.kind {
+      :forbidden => forbidden
+      :catchphrase => Style {
+        ..name(mark.rule.speaker),
+        italic: true,
+        underline: mark.is_borrowed(line.speaker, line.marks),
+      }
+    }
+
+    ranges.push(StyledRange { start: from + mark.start, end: from + mark.end, style })
+  }
+
+  ranges
+}
+
+pub fn runs(text: Str, review: Review?, shows_sways: Bool) -> List<Run> {
+  tui.styled_runs(text, ranges(text, review, shows_sways))
+}
+
+fn unspoken(text: Str) -> Style {
+  if rows.meaning(text) is :bad_declaration { return alarm }
+  if text.starts_with("#") { Style { bold: true } } else { muted }
+}
