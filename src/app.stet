@@ -1,30 +1,81 @@
 // The state of the interface, and what the user can do to it. There are no ports here.
+import extra/tui { Editor }
+import ./document { Document }
+import ./rows
 import ./script { Script }
+
+// A row that's being typed. It joins the script, and the evidence, only when it's finished.
+pub data Draft { at: Size, is_new: Bool, editor: Editor }
+
+pub fn Draft.replacing(self) -> Size? {
+  if @is_new { none } else { @at }
+}
 
 pub data App {
   title: Text,
-  // The event loop copies this record at every key, so the script is shared and not copied.
-  script: Frozen<Script>,
+  document: Document,
   selected: Size = 0,
+  draft: Draft? = none,
   notice: Text = "",
 }
 
 pub fn App.new(title: Str, texts: [Text]) -> App {
-  script = Script.new(texts)
-  selected = script.rows.find_where(row => row.line is not none) else 0
-  App { title, script: Frozen.of(script), selected }
+  document = Document.new(texts)
+  selected = document.script.rows.find_where(row => row.line is not none) else 0
+  App { title, document, selected }
 }
+
+pub fn App.script(self) -> read Script { @document.script.value }
+
+// Selects this row, or the nearest that there is.
+pub fn App.select(edit self, at: Int) { @selected = max(min(at, @script().rows.size - 1), 0) }
 
 // Selects the nearest row with a problem, going round the end of the script if it has to.
 pub fn App.go_to_problem(edit self, step: Int) {
-  count = @script.rows.size
+  count = @script().rows.size
   for distance in 1..=count {
     at = (@selected + step * distance).floor_mod(count)
-    if @script.value.problem(at) is not none {
-      @selected = at
-      return
-    }
+    if @script().problem(at) is not none { return @select(at) }
   }
 
   @notice = "No line needs checking."
+}
+
+pub fn App.rewrite(edit self) {
+  row = @script().rows.get(@selected) else return @write_new(below: true)
+  editor = Editor.with_text(rows.without_tag(row.text), [])
+  @draft = Draft { at: @selected, is_new: false, editor }
+}
+
+pub fn App.write_new(edit self, below: Bool) {
+  at = if below and not @script().rows.is_empty() { @selected + 1 } else { @selected }
+  @draft = Draft { at, is_new: true, editor: Editor.new([]) }
+}
+
+// A draft that has line breaks, as after a paste, becomes several rows.
+pub fn App.finish_draft(edit self) {
+  draft = @draft.take() else return
+  var texts = draft.editor.text().trim_suffix("\n").split('\n').map(text => Text(text))
+  if draft.replacing() is some(at) and rows.has_tag(@script().rows[at].text) {
+    before = @script().rows[at].text
+    texts[0] = if texts[0] == rows.without_tag(before) { before } else { rows.with_tag(texts[0]) }
+  }
+
+  @document.change(draft.at, if draft.is_new { 0 } else { 1 }, texts)
+  @select(draft.at + texts.size - 1)
+}
+
+pub fn App.delete(edit self) {
+  if @script().rows.is_empty() { return }
+  @notice = "Deleted row {@selected + 1}. Press u to undo."
+  @document.change(@selected, 1, [])
+  @select(@selected)
+}
+
+pub fn App.undo(edit self) {
+  if @document.undo() is some(at) { @select(at) } else { @notice = "There's nothing to undo." }
+}
+
+pub fn App.redo(edit self) {
+  if @document.redo() is some(at) { @select(at) } else { @notice = "There's nothing to redo." }
 }

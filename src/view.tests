@@ -1,9 +1,11 @@
 // A Session runs the view with no terminal.
 import extra/tui { Frame }
+import ./paint
 
 const saltmarsh: [u8] = embed "../samples/saltmarsh.txt"
 const down = "\x1b[B"
 const end = "\x1b[F"
+const escape = "\x1b"
 
 type Screen { app: App, session: ui.Session }
 
@@ -34,7 +36,7 @@ test "n goes to a stray line, whose words take the color of who they sound like"
   var screen = sample()
   frame = screen.press("n")
   expect frame.text().contains("≈ Brine: Let us tread") and frame.text().contains("more like Ansel")
-  ansel = screen.app.script.cast.speaker("Ansel")
+  ansel = screen.app.script().cast.speaker("Ansel")
   swaying = drawn_in(frame, Style { ..paint.voice(ansel), underline: true })
   expect swaying.has("peace") and not swaying.has("tread")
 }
@@ -63,4 +65,52 @@ test "a character with too few lines has no ranking on the screen" {
 test "a screen of any size can be drawn" (columns: u8, rows: u8) {
   var screen = Screen(saltmarsh.utf8_lossy(), (Int(columns), Int(rows)))
   _ = screen.press("nn")
+}
+
+fn Screen.texts(self) -> List<Text> { @app.script().texts() }
+
+test "the ranking and the marks follow each key of a draft" {
+  var screen = sample()
+  expect screen.press("obr\tArr, me rum!").text().contains("Sounds like Brine")
+  frame = screen.press("\x15Brine: The Light be upon every soul, amen")
+  expect frame.text().contains("more like Ansel") and drawn_in(frame, paint.forbidden) == ["amen"]
+  expect drawn_in(screen.press("ds"), paint.forbidden).is_empty()
+}
+
+test "a line has the same ranking while it's rewritten as before" {
+  var screen = sample()
+  before = screen.press("n").text().lines().map(row => Text(row.cut_text("││").1 else ""))
+  after = screen.press("\r").text().lines().map(row => Text(row.cut_text("││").1 else ""))
+  expect before.any(row => row.contains("%")) and after == before
+}
+
+test "rows are rewritten, added and deleted, and that can be undone" {
+  var screen = Screen("A: one\nB: two")
+  _ = screen.press("\r, quick\roC: three\rO# Act\rjjd")
+  expect screen.texts() == ["A: one, quick", "# Act", "C: three"]
+  _ = screen.press("uuuuu")
+  expect screen.texts() == ["A: one", "B: two"]
+  _ = screen.press("U\r and more{escape}")
+  expect screen.texts() == ["A: one, quick", "B: two"]
+}
+
+test "an empty script can be started" {
+  var screen = Screen("")
+  _ = screen.press("dujk" + each("o", "O", "\r") + "A: hi\r")
+  expect screen.texts() == ["A: hi"]
+}
+
+test "a paste of several lines becomes several rows" {
+  var screen = Screen("A: one")
+  _ = screen.press("o\x1b[200~B: two\r\nC: three\r\n\x1b[201~")
+  expect screen.texts() == ["A: one", "B: two", "C: three"] and screen.app.draft is none
+}
+
+test "keys that move the list don't take a draft's keys away" {
+  var screen = sample()
+  _ = screen.press(
+    "oA: a" + each(down, "\x1b[6~\x1b[6~", "\t", "\x1b[Z", "\x1b[<65;9;9M".repeat(30))
+  )
+  _ = screen.press("d\r")
+  expect screen.texts()[9] == "A: ad"
 }

@@ -1,0 +1,31 @@
+test "undo goes back through every version, and redo forward" (edits: List<(u8, u8, u8)>) {
+  var document = Document.new(["A: one", "B: two"])
+  var versions: List<List<Text>> = [document.script.value.texts()]
+  for number, (place, count, added) in edits.first_items(20) {
+    before = copy versions[versions.size - 1]
+    at = Int(place) % (before.size + 1)
+    removed = min(Int(count) % 3, before.size - at)
+    texts = List.filled_by(Int(added) % 3, i => "A: {number} {i}")
+    document.change(at, removed, texts)
+    after = before[..at] + texts + before[at + removed..]
+    if after != before { versions.push(after) }
+  }
+
+  for at, version in reverse versions {
+    expect document.script.value.texts() == version
+    expect (document.undo() is none) == (at == 0)
+  }
+
+  for at, version in versions {
+    expect document.script.value.texts() == version
+    expect (document.redo() is none) == (at == versions.size - 1)
+  }
+}
+
+test "a new change leaves nothing to redo" {
+  var document = Document.new([])
+  document.change(0, 0, ["A: one"])
+  expect document.undo() == 0
+  document.change(0, 0, ["A: two"])
+  expect document.redo() is none
+}
