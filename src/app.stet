@@ -1,6 +1,7 @@
 // The state of the interface, and what the user can do to it. There are no ports here.
 import extra/tui { Editor }
 import ./document { Document }
+import ./merge { Merged }
 import ./rows
 import ./script { Script }
 
@@ -11,11 +12,18 @@ pub fn Draft.replacing(self) -> Size? {
   if @is_new { none } else { @at }
 }
 
+// What the user has asked for that only main can do.
+pub type Request = save | save_and_quit | quit
+
+pub type Dialog = confirm_quit
+
 pub data App {
   title: Text,
   document: Document,
   selected: Size = 0,
   draft: Draft? = none,
+  dialog: Dialog? = none,
+  request: Request? = none,
   notice: Text = "",
 }
 
@@ -78,4 +86,32 @@ pub fn App.undo(edit self) {
 
 pub fn App.redo(edit self) {
   if @document.redo() is some(at) { @select(at) } else { @notice = "There's nothing to redo." }
+}
+
+// Keeps what was typed, for when the user didn't get to press Enter or Esc.
+pub fn App.interrupt_draft(edit self) {
+  if @draft is some(draft) and draft.editor.text().is_blank() { @draft = none }
+  @finish_draft()
+}
+
+pub fn App.ask_to_quit(edit self) {
+  @interrupt_draft()
+  if @document.has_changes { @dialog = :confirm_quit } else { @request = :quit }
+}
+
+pub fn App.note_save(edit self, merged: Merged) {
+  current = copy @script().rows.get(@selected)?.text
+  if not @document.note_save(merged.texts) {
+    @notice = "Saved."
+    return
+  }
+
+  // The selected row has probably moved.
+  places = List.filled_by(merged.texts.size, at => at).filter(at => merged.texts[at] == current)
+  @select(places.min_by(at => (at - @selected).abs()) else @selected)
+  @notice = if merged.clash_count == 0 {
+    "Saved, along with another writer's changes."
+  } else {
+    "Saved. Another writer changed the same rows, so {merged.clash_count} are flagged to revisit."
+  }
 }

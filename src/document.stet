@@ -7,11 +7,27 @@ data Change { at: Size, count: Size, texts: List<Text> }
 // The event loop copies this record at every key, so whatever is large is shared and not copied.
 pub type Document {
   pub readonly script: Frozen<Script>,
+  pub readonly saved: Frozen<List<Text>>,  // the rows when the file was last read or written
+  pub readonly has_changes: Bool = false,
   to_undo: List<Frozen<Change>> = [],
   to_redo: List<Frozen<Change>> = [],
 }
 
-pub fn Document.new(texts: [Text]) -> Document { Document { script: Frozen.of(Script.new(texts)) } }
+pub fn Document.new(texts: [Text]) -> Document {
+  Document { script: Frozen.of(Script.new(texts)), saved: Frozen.of(copy texts) }
+}
+
+// The file now holds these rows. Returns true if they include another writer's changes, in which
+// case the history is dropped, since its positions no longer fit.
+pub fn Document.note_save(edit self, texts: [Text]) -> Bool {
+  if not @script.value.has_texts(texts) {
+    self = Document.new(texts)
+    return true
+  }
+
+  (@saved, @has_changes) = (Frozen.of(copy texts), false)
+  false
+}
 
 pub fn Document.change(edit self, at: Size, count: Size, texts: [Text]) {
   if @script.rows[at..at + count].map(row => row.text) == texts { return }
@@ -36,5 +52,6 @@ pub fn Document.redo(edit self) -> Size? {
 fn Document.apply(edit self, change: Change) -> Frozen<Change> {
   removed = @script.rows[change.at..change.at + change.count].map(row => row.text)
   @script.edit_value(script => script.splice(change.at, change.count, change.texts))
+  @has_changes = not @script.value.has_texts(@saved.value)
   Frozen.of(Change { at: change.at, count: change.texts.size, texts: removed })
 }

@@ -18,12 +18,30 @@ Options is cli.Cli { file as "FILE" }
 // How long the program has to finish after a signal such as SIGTERM.
 const time_to_stop = 5s
 
+fn save(path: Path, edit app: App) {
+  app.note_save(storage.save(path, app.document.saved.value, app.script().texts()))
+}
+
+// A save that fails leaves the editor open, with the work still in it.
+fn serve_request(path: Path, edit app: App) {
+  request = app.request.take() else return
+  if request is :save | :save_and_quit {
+    save(path, edit app) catch e {
+      app.notice = "Not saved: {e}"
+      return
+    }
+  }
+
+  if request is :save_and_quit | :quit { ui.quit() }
+}
+
 // Takes over the terminal, runs the view until it ends, and then puts the terminal back.
-fn run_on_screen(edit app: App) -> ui.Ending {
+fn run_on_screen(path: Path, edit app: App) -> ui.Ending {
   options = ui.Options { theme: view.theme }
   (ending, received) = terminal.full_screen(time_to_stop, screen => with ScreenIo = screen.io() {
     ui.run(edit app, options, (edit draft, edit provider) => with ui.View = edit provider {
       view.show(edit draft)
+      serve_request(path, edit draft)
     })
   })
 
@@ -38,12 +56,20 @@ fn main() -> u8 {
   texts = storage.load(path) catch e { return io.report(1, "who-said-that: {e}") }
 
   var app = App.new(path.display(), texts)
-  ending = run_on_screen(edit app) catch e {
+  ending = run_on_screen(path, edit app) catch e {
     return io.report(1, "who-said-that: can't use the terminal: {e}")
   }
 
-  match ending {
-    :quit => 0
-    :interrupted => 130  // as a shell reports Ctrl-C
+  if ending is :quit { return 0 }
+
+  // A signal or a lost terminal ended it, and there's nobody to ask.
+  app.interrupt_draft()
+  if app.document.has_changes {
+    save(path, edit app) catch e {
+      for text in app.script().texts() { Console.print(text) }
+      return io.report(1, "who-said-that: can't save the script, so it's printed above: {e}")
+    }
   }
+
+  1
 }

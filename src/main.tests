@@ -1,6 +1,8 @@
 // These tests run the real main on a simulated machine, with a terminal and a disk.
 import extra/tui
-import server/scenarios { HostProcess, becomes_true, run_command, start_command, write_file }
+import server/scenarios {
+  HostProcess, becomes_true, read_file, run_command, set_disk_fault, start_command, write_file,
+}
 
 with scenarios
 
@@ -46,5 +48,112 @@ test "it says so if there's no terminal" {
   with_script("", () => {
     result = run_command("script.txt")
     expect result.exit_code == 1 and result.stderr.contains("can't use the terminal")
+  })
+}
+
+test "a save changes only what was edited, and keeps the file's line endings" {
+  (start, ending) = each(("", "\n"), ("\u{feff}", "\r\n"))
+  untouched = "  # Act I \t{ending}{ending}B (low):\tno\x07 é #revisit  {ending}"
+  with_script("{start}A: one{ending}{untouched}", () => {
+    editor = open()
+    press(editor, "\r more\rjjj\r\r", "(unsaved)")
+    press(editor, "s", "Saved.")
+    expect read_file("script.txt") == "{start}A: one more{ending}{untouched}"
+    editor.type_text("q")
+    expect editor.wait_for_exit(1s) == 0
+  })
+}
+
+test "a new file is made at the first save" {
+  scenarios.run(main, autostart: false, () => {
+    editor = open()
+    press(editor, "oA: hi\r", "(unsaved)")
+    expect read_file("script.txt") is none
+    press(editor, "s", "Saved.")
+    expect read_file("script.txt") == "A: hi\n"
+  })
+}
+
+test "q and Ctrl-C ask about unsaved changes" {
+  (answer, expected) = each(("y", "A: one two\n"), ("n", "A: one\n"))
+  with_script("A: one\n", () => {
+    editor = open()
+    press(editor, each("\r two\rq", "\r two\x03"), "Save your changes?")
+    editor.type_text(answer)
+    expect editor.wait_for_exit(1s) == 0 and read_file("script.txt") == expected
+  })
+}
+
+test "a signal saves the work, with the row that was being typed" {
+  with_script("A: one\n", () => {
+    editor = open()
+    press(editor, "oB: two\roC: thr", "C: thr")
+    editor.signal(each(:term, :hup))
+    expect editor.wait_for_exit(10s) is not none
+    expect read_file("script.txt") == "A: one\nB: two\nC: thr\n"
+  })
+}
+
+test "a save that fails doesn't quit, and can be tried again" {
+  with_script("A: one\n", () => {
+    editor = open()
+    set_disk_fault(each(:full, :error))
+    press(editor, "oB: two\rqy", "Not saved")
+    set_disk_fault(:ok)
+    editor.type_text("qy")
+    expect editor.wait_for_exit(1s) == 0 and read_file("script.txt") == "A: one\nB: two\n"
+  })
+}
+
+test "work that can't be saved after a signal is printed" {
+  with_script("A: one\n", () => {
+    editor = open()
+    press(editor, "oB: two\r", "(unsaved)")
+    set_disk_fault(:full)
+    editor.signal(:term)
+    expect editor.wait_for_exit(10s) is not none
+    expect editor.stdout().replace("\r", "").contains("A: one\nB: two\n")
+  })
+}
+
+test "a file that was emptied meanwhile gets the whole script back" {
+  with_script("A: one\n", () => {
+    editor = open()
+    write_file("script.txt", "")
+    press(editor, "s", "Saved.")
+    expect read_file("script.txt") == "A: one\n"
+  })
+}
+
+test "a save brings in another writer's rows and rules" {
+  with_script("A: amen\nB: two\n", () => {
+    editor = open()
+    write_file("script.txt", "@forbid A: amen\nA: amen\nB: theirs\n")
+    press(editor, "j\r, mine\rks", "2 are flagged to revisit")
+    press(editor, "", "Forbidden: amen")
+    expect read_file("script.txt")
+      == "@forbid A: amen\nA: amen\nB: two, mine #revisit\nB: theirs #revisit\n"
+  })
+}
+
+test "three writers who save at the same moment all keep their work" {
+  with_script("A: 1\nB: 2\nC: 3\n", () => {
+    editors = [open(), open(), open()]
+    for at, editor in editors {
+      press(editor, "j".repeat(at) + "\r new\rq", "Save your changes?")
+    }
+
+    var codes = List<Int?>()
+    simulate(() => {
+      for editor in editors { editor.type_text("y") }
+      codes = editors.map(editor => editor.wait_for_exit(1m))
+    })
+
+    // A fault may stop a writer or fail their save, but it never leaves part of a script.
+    saved = (read_file("script.txt") else "").lines().map(row => Text(row))
+    expect saved.size == 3
+    for at, before in ["A: 1", "B: 2", "C: 3"] {
+      expect saved[at] == "{before} new" or (codes[at] != 0 and saved[at] == before)
+    }
   })
 }

@@ -42,6 +42,10 @@ pub fn Script.new(texts: [Text]) -> Script {
 
 pub fn Script.texts(self) -> List<Text> { @rows.map(row => row.text) }
 
+pub fn Script.has_texts(self, texts: [Text]) -> Bool {
+  @rows.size == texts.size and every at in 0..texts.size { @rows[at].text == texts[at] }
+}
+
 // Replaces `count` rows, beginning with the one at `at`.
 pub fn Script.splice(edit self, at: Size, count: Size, texts: [Text]) {
   require at + count <= @rows.size
