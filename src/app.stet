@@ -3,7 +3,8 @@ import extra/tui { Editor }
 import ./document { Document }
 import ./merge { Merged }
 import ./rows
-import ./script { Script }
+import ./script { Row, Script }
+import ./words
 
 // A row that's being typed. It joins the script, and the evidence, only when it's finished.
 pub data Draft { at: Size, is_new: Bool, editor: Editor }
@@ -15,14 +16,24 @@ pub fn Draft.replacing(self) -> Size? {
 // What the user has asked for that only main can do.
 pub type Request = save | save_and_quit | quit
 
-pub type Dialog = confirm_quit
+pub type Dialog = confirm_quit | find
+
+pub type Filter = to_check | to_revisit | containing(Text)
+
+// `rows` are in order, and are fixed when the list opens, so that one whose flag is taken off by
+// mistake doesn't vanish. `opened_at` is the row that was selected then.
+pub data Listing { filter: Filter, rows: Frozen<List<Size>>, opened_at: Size }
+
+pub type Page = script | list(Listing)
 
 pub data App {
   title: Text,
   document: Document,
+  page: Page = :script,
   selected: Size = 0,
   draft: Draft? = none,
   dialog: Dialog? = none,
+  answer: Text = "",  // what has been typed in the dialog
   request: Request? = none,
   notice: Text = "",
 }
@@ -34,6 +45,12 @@ pub fn App.new(title: Str, texts: [Text]) -> App {
 }
 
 pub fn App.script(self) -> read Script { @document.script.value }
+
+// This is none if the script is empty, or if the list that's open is.
+pub fn App.current_row(self) -> read Row? {
+  if @page is :list(listing) and listing.rows.value.is_empty() { return none }
+  @script().rows.get(@selected)
+}
 
 // Selects this row, or the nearest that there is.
 pub fn App.select(edit self, at: Int) { @selected = max(min(at, @script().rows.size - 1), 0) }
@@ -49,8 +66,31 @@ pub fn App.go_to_problem(edit self, step: Int) {
   @notice = "No line needs checking."
 }
 
+// Goes back to the row that was selected before a list was opened.
+pub fn App.open_script(edit self) {
+  if @page is :list(listing) { @selected = listing.opened_at }
+  @page = :script
+}
+
+pub fn App.open_list(edit self, filter: Filter) {
+  @open_script()
+  script = @script()
+  all: List<Size> = List.filled_by(script.rows.size, at => at)
+  listed = all.filter(at => match filter {
+    :to_check => script.problem(at) is not none
+    :to_revisit => rows.has_tag(script.rows[at].text)
+    :containing(query) => words.key_of(script.rows[at].text).contains(words.key_of(query))
+  })
+
+  opened_at = @selected
+  if listed.first() is some(first) { @selected = first }
+  @page = :list(Listing { filter, rows: Frozen.of(listed), opened_at })
+}
+
+pub fn App.open_dialog(edit self, dialog: Dialog) { (@dialog, @answer) = (dialog, "") }
+
 pub fn App.rewrite(edit self) {
-  row = @script().rows.get(@selected) else return @write_new(below: true)
+  row = @current_row() else return @write_new(below: true)
   editor = Editor.with_text(rows.without_tag(row.text), [])
   @draft = Draft { at: @selected, is_new: false, editor }
 }
@@ -71,6 +111,17 @@ pub fn App.finish_draft(edit self) {
 
   @document.change(draft.at, if draft.is_new { 0 } else { 1 }, texts)
   @select(draft.at + texts.size - 1)
+}
+
+pub fn App.toggle_revisit(edit self) {
+  row = @current_row() else return
+  text = if rows.has_tag(row.text) {
+    Text(rows.without_tag(row.text))
+  } else {
+    rows.with_tag(row.text)
+  }
+
+  @document.change(@selected, 1, [text])
 }
 
 pub fn App.delete(edit self) {
@@ -100,13 +151,14 @@ pub fn App.ask_to_quit(edit self) {
 }
 
 pub fn App.note_save(edit self, merged: Merged) {
-  current = copy @script().rows.get(@selected)?.text
+  current = copy @current_row()?.text
   if not @document.note_save(merged.texts) {
     @notice = "Saved."
     return
   }
 
-  // The selected row has probably moved.
+  // The selected row has probably moved, and so have the rows of a list.
+  @page = :script
   places = List.filled_by(merged.texts.size, at => at).filter(at => merged.texts[at] == current)
   @select(places.min_by(at => (at - @selected).abs()) else @selected)
   @notice = if merged.clash_count == 0 {

@@ -1,10 +1,10 @@
 // The script's rows, one of which may be a draft, and the keys that edit them.
 import extra/term_ui as ui
-import extra/tui { Run, Style }
 import ./app { App, Draft }
 import ./paint
+import ./row_view
 import ./rows
-import ./script { Problem, Script }
+import ./script { Script }
 import ./words
 
 pub fn show(edit app: App) {
@@ -16,7 +16,7 @@ pub fn show(edit app: App) {
 fn browse(edit app: App) {
   if app.script().rows.is_empty() { ui.text(" The script is empty. Press o to write a line.") }
   app.selected = ui.list("rows", app.script().rows.size, app.selected, takes_focus: false, at => {
-    row(app.script(), at, number: at + 1, is_selected: at == app.selected)
+    row_view.show(app.script(), at, number: at + 1, is_selected: at == app.selected)
   })
 
   if ui.is_pressed(:char('j')) { app.select(app.selected + 1) }
@@ -26,6 +26,7 @@ fn browse(edit app: App) {
   if ui.is_pressed(:char('O')) { app.write_new(below: false) }
   if ui.is_pressed(:char('n'), help: "next to check") { app.go_to_problem(1) }
   if ui.is_pressed(:char('p')) { app.go_to_problem(-1) }
+  if ui.is_pressed(:char('r'), help: "revisit") { app.toggle_revisit() }
   if ui.is_pressed(:char('d')) { app.delete() }
   if ui.is_pressed(:char('u')) { app.undo() }
   if ui.is_pressed(:char('U')) { app.redo() }
@@ -43,7 +44,7 @@ fn write(edit app: App) {
         is_finished = draft_row(script, edit draft)
       } else {
         at = if place > draft.at { place - extra } else { place }
-        row(script, at, number: place + 1, is_selected: false)
+        row_view.show(script, at, number: place + 1, is_selected: false)
       }
     })
   }
@@ -58,7 +59,8 @@ fn draft_row(script: Script, edit draft: Draft) -> Bool {
   var is_entered = false
   ui.row(() => {
     problem = script.review(draft.editor.text(), replacing)?.problem()
-    margin(script, draft.at + 1, is_selected: true, problem)
+    is_flagged = replacing is some(at) and rows.has_tag(script.rows[at].text)
+    row_view.margin(script, draft.at + 1, is_selected: true, problem, is_flagged)
     is_entered = ui.command_input(
       "draft",
       edit draft.editor,
@@ -79,29 +81,4 @@ fn complete_name(script: Script, typed: Str) -> ui.Completions {
   key = words.key_of(typed)
   names = script.cast.names.filter(name => words.key_of(name).starts_with(key))
   ui.Completions { start: 0, candidates: names.map(name => "{name}: ") }
-}
-
-fn row(script: Script, at: Size, number: Int, is_selected: Bool) {
-  text = script.rows[at].text
-  review = script.review(text, at)
-  problem = if review is some(line) { line.problem() } else { script.problem(at) }
-  ui.row(() => {
-    margin(script, number, is_selected, problem)
-    shows_sways = is_selected or problem is not none
-    ui.styled_text(paint.runs(rows.without_tag(text), review, shows_sways), width: :fill)
-  })
-}
-
-fn margin(script: Script, number: Int, is_selected: Bool, problem: Problem?) {
-  digits = "{script.rows.size + 1}".size
-  label = "{if is_selected { "▸" } else { " " }}{"{number}".pad_start(digits)} "
-  sign = match problem {
-    none => Run { text: " " }
-    some(:forbidden) => Run { text: "✗", style: paint.alarm }
-    some(:borrowed(other) | :sounds_like(other)) => Run { text: "≈", style: paint.name(other) }
-    some(:bad_declaration | :silent_character) => Run { text: "?", style: paint.alarm }
-  }
-
-  style = if is_selected { Style { bold: true, reverse: true } } else { paint.muted }
-  ui.styled_text([Run { text: label, style }, sign], wraps: false, width: :fixed(digits + 4))
 }

@@ -1,7 +1,10 @@
-// The whole screen, and the keys that work everywhere.
+// The whole screen, and the keys that work on every page.
 import extra/term_ui as ui
 import extra/tui { Style }
 import ./app { App }
+import ./dialogs
+import ./list_view
+import ./paint
 import ./script_view
 import ./sidebar
 
@@ -17,40 +20,51 @@ pub fn show(edit app: App) {
     true
   })
 
-  ui.label(" {app.title}{if app.document.has_changes { " (unsaved)" } else { "" }}", style: Style {
-    bold: true,
-  })
-
+  header(app)
   ui.with_size((columns, _) => ui.row(height: :fill, () => {
-    script_view.show(edit app)
+    match copy app.page {
+      :script => script_view.show(edit app)
+      :list(listing) => list_view.show(edit app, listing)
+    }
+
     show_sidebar(app, width: min(columns * 2 / 5, 40))
   }))
 
   if app.notice.is_empty() { ui.key_help() } else { ui.label(app.notice) }
-  if app.draft is none {
-    if ui.is_pressed(:char('s'), help: "save") { app.request = :save }
-    if ui.is_pressed(:char('q'), help: "quit") { app.ask_to_quit() }
-  }
-
-  if app.dialog is some(:confirm_quit) { confirm_quit(edit app) }
+  if app.draft is none { shortcuts(edit app) }
+  dialogs.show(edit app)
 }
 
-fn confirm_quit(edit app: App) {
-  ui.dialog("quit", "Save your changes?", () => {
-    if ui.is_pressed(:char('y'), help: "save") {
-      (app.dialog, app.request) = (none, :save_and_quit)
-    }
-
-    if ui.is_pressed(:char('n'), help: "discard them") { (app.dialog, app.request) = (none, :quit) }
-    if ui.is_pressed(:escape, help: "go back") { app.dialog = none }
-    ui.key_help()
+fn header(app: App) {
+  ui.row(gap: 1, () => {
+    tab("1 Script", is_open: app.page is :script)
+    tab("2 To check", is_open: app.page is :list(listing) and listing.filter is :to_check)
+    tab("3 To revisit", is_open: app.page is :list(listing) and listing.filter is :to_revisit)
+    ui.label(app.title, align: :right, width: :fill)
+    if app.document.has_changes { ui.label("(unsaved)", style: Style { bold: true }) }
   })
+}
+
+fn tab(title: Str, is_open: Bool) {
+  ui.label(
+    " {title} ",
+    style: if is_open { Style { bold: true, reverse: true } } else { paint.muted },
+  )
+}
+
+fn shortcuts(edit app: App) {
+  if ui.is_pressed(:char('1')) { app.open_script() }
+  if ui.is_pressed(:char('2')) { app.open_list(:to_check) }
+  if ui.is_pressed(:char('3')) { app.open_list(:to_revisit) }
+  if ui.is_pressed(:char('/')) { app.open_dialog(:find) }
+  if ui.is_pressed(:char('s'), help: "save") { app.request = :save }
+  if ui.is_pressed(:char('q'), help: "quit") { app.ask_to_quit() }
 }
 
 fn show_sidebar(app: App, width: Size) {
   if app.draft is some(draft) {
     sidebar.show(app.script(), draft.editor.text(), draft.replacing(), width)
-  } else if app.script().rows.get(app.selected) is some(row) {
+  } else if app.current_row() is some(row) {
     sidebar.show(app.script(), row.text, app.selected, width)
   } else {
     sidebar.show(app.script(), "", none, width)

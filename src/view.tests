@@ -114,3 +114,31 @@ test "keys that move the list don't take a draft's keys away" {
   _ = screen.press("d\r")
   expect screen.texts()[9] == "A: ad"
 }
+
+test "the list to check has the stray lines, and Enter goes to one where Esc goes back" {
+  var screen = sample()
+  text = screen.press("2").text()
+  expect text.contains("To check (4)")
+    and text.contains("Let us tread")
+    and not text.contains("Pip:")
+  _ = screen.press("jjjjjk\r")
+  expect screen.app.page is :script and screen.texts()[screen.app.selected].contains("bless us")
+  _ = screen.press("2{down}{escape}")
+  expect screen.app.page is :script and screen.texts()[screen.app.selected].contains("bless us")
+}
+
+test "a flag stays with its row as that's rewritten and moved, until it's taken off" {
+  var screen = Screen("A: one\nB: two")
+  expect screen.press("3").text().contains("Nothing to revisit")
+  text = screen.press("r1jr\r more\rOC: new\r3").text()
+  expect screen.texts() == ["A: one", "C: new", "B: two more #revisit"]
+  expect text.contains("To revisit (1)") and text.contains("⚑  B: two more  ")
+  expect screen.press("r").text().contains("B: two more") and screen.texts()[2] == "B: two more"
+  expect screen.press("3").text().contains("To revisit (0)")
+}
+
+test "/ lists the rows that contain some text, in any case" {
+  var screen = sample()
+  expect screen.press("/SQUAWK\r").text().contains("Rows with “SQUAWK” (3)")
+  expect screen.press("/qq\r").text().contains("Nothing was found")
+}
