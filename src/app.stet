@@ -2,7 +2,7 @@
 import extra/tui { Editor }
 import ./document { Document }
 import ./merge { Merged }
-import ./rows
+import ./rows { RuleKind }
 import ./script { Row, Script }
 import ./words
 
@@ -16,7 +16,7 @@ pub fn Draft.replacing(self) -> Size? {
 // What the user has asked for that only main can do.
 pub type Request = save | save_and_quit | quit
 
-pub type Dialog = confirm_quit | find
+pub type Dialog = confirm_quit | find | declare(kind: RuleKind, name: Text) | help
 
 pub type Filter = to_check | to_revisit | containing(Text)
 
@@ -122,6 +122,30 @@ pub fn App.toggle_revisit(edit self) {
   }
 
   @document.change(@selected, 1, [text])
+}
+
+// Asks for a rule about whoever speaks in the selected row.
+pub fn App.ask_to_declare(edit self, kind: RuleKind) {
+  if @current_row()?.line is some(line) {
+    @open_dialog(:declare(kind, @script().cast.names[line.speaker]))
+  } else {
+    @notice = "First select one of the character's lines."
+  }
+}
+
+// The declaration goes below those that the script begins with.
+pub fn App.declare(edit self, kind: RuleKind, name: Str, phrases: Str) {
+  text = "{kind.keyword} {name}: {phrases.trim()}"
+  if rows.meaning(text) is not :declaration(_) {
+    @notice = "Not added: each phrase needs a word in it."
+    return
+  }
+
+  all = @script().rows
+  at = all.find_where(row => not row.text.starts_with("@")) else all.size
+  @document.change(at, 0, [text])
+  if at <= @selected { @select(@selected + 1) }
+  @notice = "Added as row {at + 1}: {text}"
 }
 
 pub fn App.delete(edit self) {

@@ -1,9 +1,31 @@
 // The questions that are asked in a box over the screen.
 import extra/term_ui as ui
+import extra/tui { Style }
 import ./app { App }
+import ./rows { RuleKind }
+
+const key_guide: [(Str, Str)] = [
+  ("↑ ↓ j k", "move, as do Page Up, Page Down, Home and End"),
+  ("Enter", "edit the row, then Enter keeps it and Esc doesn't"),
+  ("o O d", "write a row below, write one above, delete one"),
+  ("u U", "undo, redo"),
+  ("n p", "go to the next or previous line to check"),
+  ("r", "put the row on the list to revisit, or take it off"),
+  ("c f", "give this speaker a catchphrase, or forbidden words"),
+  ("1 2 3", "show the script, or a list"),
+  ("/", "find"),
+  ("s q", "save, quit"),
+  ("", ""),
+  ("✗", "has a forbidden word"),
+  ("≈", "sounds like someone else, or has their catchphrase"),
+  ("?", "is a declaration that has no effect"),
+  ("⚑", "is on the list to revisit"),
+]
 
 pub fn show(edit app: App) {
-  match app.dialog else return {
+  match copy app.dialog else return {
+    :declare(kind, name) => declare(edit app, kind, name)
+    :help => help(edit app)
     :confirm_quit => confirm_quit(edit app)
     :find => if ask(edit app, "Find", "Lists the rows that contain this.") is some(query) {
       app.open_list(:containing(query))
@@ -19,6 +41,35 @@ fn confirm_quit(edit app: App) {
 
     if ui.is_pressed(:char('n'), help: "discard them") { (app.dialog, app.request) = (none, :quit) }
     if ui.is_pressed(:escape, help: "go back") { app.dialog = none }
+    ui.key_help()
+  })
+}
+
+fn declare(edit app: App, kind: RuleKind, name: Str) {
+  (title, hint) = match kind {
+    :catchphrase => ("A catchphrase for {name}", "Type one word or phrase.")
+    :forbidden => ("Words that {name} must never say", "Separate words or phrases with commas.")
+  }
+
+  if ask(edit app, title, hint) is some(phrases) { app.declare(kind, name, phrases) }
+}
+
+fn help(edit app: App) {
+  ui.dialog("help", "Help", width: :fixed(68), () => {
+    for (keys, meaning) in key_guide {
+      ui.row(() => {
+        ui.label(keys, style: Style { bold: true }, width: :fixed(9))
+        ui.text(meaning, width: :fill)
+      })
+    }
+
+    ui.text(
+      "\nA word takes the color of whoever it points to, and is underlined if that's someone other than its speaker.\n"
+    )
+    is_closed = ui.is_pressed(:escape, help: "close")
+      or ui.is_pressed(:char('?'))
+      or ui.is_pressed(:char('q'))
+    if is_closed { app.dialog = none }
     ui.key_help()
   })
 }

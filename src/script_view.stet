@@ -27,6 +27,8 @@ fn browse(edit app: App) {
   if ui.is_pressed(:char('n'), help: "next to check") { app.go_to_problem(1) }
   if ui.is_pressed(:char('p')) { app.go_to_problem(-1) }
   if ui.is_pressed(:char('r'), help: "revisit") { app.toggle_revisit() }
+  if ui.is_pressed(:char('c')) { app.ask_to_declare(:catchphrase) }
+  if ui.is_pressed(:char('f')) { app.ask_to_declare(:forbidden) }
   if ui.is_pressed(:char('d')) { app.delete() }
   if ui.is_pressed(:char('u')) { app.undo() }
   if ui.is_pressed(:char('U')) { app.redo() }

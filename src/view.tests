@@ -142,3 +142,24 @@ test "/ lists the rows that contain some text, in any case" {
   expect screen.press("/SQUAWK\r").text().contains("Rows with “SQUAWK” (3)")
   expect screen.press("/qq\r").text().contains("Nothing was found")
 }
+
+test "f and c declare rules for the speaker, which take effect at once" {
+  var screen = Screen("A: Well, rum for me!\nB: Well met.")
+  expect drawn_in(screen.press("frum, ME\r"), paint.forbidden) == ["rum", "me"]
+  expect screen.press("jcwell\rk").text().contains("“well” is B's catchphrase")
+  expect screen.texts()[..2] == ["@forbid A: rum, ME", "@catchphrase B: well"]
+  expect drawn_in(screen.press("uu"), paint.forbidden).is_empty()
+}
+
+test "a rule needs a speaker and a word" {
+  var screen = Screen("A: Hi\n# Act")
+  expect screen.press("f!!\r").text().contains("Not added")
+  expect screen.press("jf").text().contains("First select") and screen.texts().size == 2
+}
+
+test "the help fits an ordinary terminal, and no key gets past it" {
+  var screen = Screen("A: Hi", (80, 24))
+  expect screen.press("").text().contains("? help")
+  expect screen.press("?d").text().contains("close")
+  expect not screen.press(escape).text().contains("close") and screen.texts() == ["A: Hi"]
+}
