@@ -24,7 +24,7 @@ pub type Filter = to_check | to_revisit | containing(Text)
 // mistake doesn't vanish. `opened_at` is the row that was selected then.
 pub data Listing { filter: Filter, rows: Frozen<List<Size>>, opened_at: Size }
 
-pub type Page = script | list(Listing)
+pub type Page = script | list(Listing) | cast(selected: Size)
 
 pub data App {
   title: Text,
@@ -85,6 +85,13 @@ pub fn App.open_list(edit self, filter: Filter) {
   opened_at = @selected
   if listed.first() is some(first) { @selected = first }
   @page = :list(Listing { filter, rows: Frozen.of(listed), opened_at })
+}
+
+// Begins at whoever speaks in the selected row.
+pub fn App.open_cast(edit self) {
+  current = @current_row()?.line?.speaker
+  @open_script()
+  @page = :cast(@script().speakers().find_where(((speaker, _)) => speaker == current) else 0)
 }
 
 pub fn App.open_dialog(edit self, dialog: Dialog) { (@dialog, @answer) = (dialog, "") }

@@ -60,3 +60,10 @@ pub fn Corpus.evidence(self, asked: [Habit], left_out: [Line]) -> Counts {
 
   counts
 }
+
+// Returns the habits that the speaker has shown in any line.
+pub fn Corpus.habits_of(self, speaker: Speaker) -> List<Habit> {
+  @counts.by_habit.filter_map((habit, by_speaker) => {
+    if (by_speaker.get(speaker) else 0) > 0 { habit } else { none }
+  })
+}

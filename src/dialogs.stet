@@ -12,7 +12,7 @@ const key_guide: [(Str, Str)] = [
   ("n p", "go to the next or previous line to check"),
   ("r", "put the row on the list to revisit, or take it off"),
   ("c f", "give this speaker a catchphrase, or forbidden words"),
-  ("1 2 3", "show the script, or a list"),
+  ("1 2 3 4", "show the script, a list, or the cast's habits"),
   ("/", "find"),
   ("s q", "save, quit"),
   ("", ""),

@@ -2,6 +2,7 @@
 import ./cast { Cast }
 import ./corpus { Corpus, Counts, Line, Speaker }
 import ./habits { Clue }
+import ./portrait { Portrait }
 import ./rows { Speech }
 import ./rules { Mark, Rule }
 import ./verdict { Sway, Verdict }
@@ -126,4 +127,16 @@ pub fn Script.problem(self, at: Size) -> Problem? {
 // Copies of a line count as one.
 pub fn Script.line_count(self, speaker: Speaker) -> Int {
   @corpus.evidence([:any_line], []).get(:any_line, speaker)
+}
+
+// Returns everyone who has a line, with how many they have, the most talkative first.
+pub fn Script.speakers(self) -> List<(Speaker, Int)> {
+  counts = @corpus.evidence([:any_line], [])
+  all: List<(Speaker, Int)> =
+    List.filled_by(@cast.names.size, at => (at, counts.get(:any_line, at)))
+  all.filter(((_, count)) => count > 0).sorted_by(((_, count)) => -count)
+}
+
+pub fn Script.portrait(self, speaker: Speaker) -> Portrait? {
+  portrait.draw(@corpus.evidence(@corpus.habits_of(speaker), []), speaker)
 }

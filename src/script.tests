@@ -94,3 +94,12 @@ test "after any edits, it judges as it would if it were read afresh" (edits: Lis
     expect verdict_text(script, text, at) == verdict_text(fresh, text, at)
   }
 }
+
+test "a portrait has the character's own habits" {
+  script = sample()
+  brine = script.portrait(script.cast.speaker("Brine")) else panic("Brine has enough lines")
+  expect brine.words[..3].has("ye") and not brine.words.has("the") and brine.last_words.has("matey")
+  expect brine.stops.max_by(((_, count)) => count)?.0 == :exclamation
+  expect brine.lengths.sum(((_, count)) => count) == brine.sentence_count
+  expect script.portrait(script.cast.speaker("Gull")) is none
+}

@@ -2,6 +2,7 @@
 import extra/term_ui as ui
 import extra/tui { Style }
 import ./app { App }
+import ./cast_view
 import ./dialogs
 import ./list_view
 import ./paint
@@ -25,6 +26,7 @@ pub fn show(edit app: App) {
     match copy app.page {
       :script => script_view.show(edit app)
       :list(listing) => list_view.show(edit app, listing)
+      :cast(selected) => return cast_view.show(edit app, selected)
     }
 
     show_sidebar(app, width: min(columns * 2 / 5, 40))
@@ -40,6 +42,7 @@ fn header(app: App) {
     tab("1 Script", is_open: app.page is :script)
     tab("2 To check", is_open: app.page is :list(listing) and listing.filter is :to_check)
     tab("3 To revisit", is_open: app.page is :list(listing) and listing.filter is :to_revisit)
+    tab("4 Cast", is_open: app.page is :cast(_))
     ui.label(app.title, align: :right, width: :fill)
     if app.document.has_changes { ui.label("(unsaved)", style: Style { bold: true }) }
   })
@@ -56,6 +59,7 @@ fn shortcuts(edit app: App) {
   if ui.is_pressed(:char('1')) { app.open_script() }
   if ui.is_pressed(:char('2')) { app.open_list(:to_check) }
   if ui.is_pressed(:char('3')) { app.open_list(:to_revisit) }
+  if ui.is_pressed(:char('4')) { app.open_cast() }
   if ui.is_pressed(:char('/')) { app.open_dialog(:find) }
   if ui.is_pressed(:char('s'), help: "save") { app.request = :save }
   if ui.is_pressed(:char('q'), help: "quit") { app.ask_to_quit() }

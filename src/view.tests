@@ -64,7 +64,7 @@ test "a character with too few lines has no ranking on the screen" {
 
 test "a screen of any size can be drawn" (columns: u8, rows: u8) {
   var screen = Screen(saltmarsh.utf8_lossy(), (Int(columns), Int(rows)))
-  _ = screen.press("nn")
+  _ = screen.press(each("nn", "\r", "2", "4", "?"))
 }
 
 fn Screen.texts(self) -> List<Text> { @app.script().texts() }
@@ -162,4 +162,33 @@ test "the help fits an ordinary terminal, and no key gets past it" {
   expect screen.press("").text().contains("? help")
   expect screen.press("?d").text().contains("close")
   expect not screen.press(escape).text().contains("close") and screen.texts() == ["A: Hi"]
+}
+
+test "4 shows the cast, beginning at the current speaker" {
+  var screen = sample()
+  text = screen.press("j4").text()
+  expect text.contains("damn · rum")
+    and text.contains("light")
+    and text.contains("Sentence endings")
+  expect screen.press(end).text().contains("Too few lines to learn from: 3 of 5")
+  var empty = Screen("")
+  expect empty.press("4jk").text().contains("Nobody has spoken")
+}
+
+test "no keys or clicks lose the selection, or make a change that can't be undone" (
+  choices: List<u8>,
+) {
+  script = "@forbid A: a\nA: a\n\nB: b #revisit"
+  var screen = Screen(script, (60, 12))
+  _ = screen.press("")
+  for choice in choices.first_items(60) {
+    events = screen.session.active_events()
+    screen.session.send_event(events[choice % events.size])
+    _ = screen.press("")
+    expect screen.app.selected < max(screen.texts().size, 1)
+  }
+
+  while screen.app.document.undo() is not none {}
+  expect screen.texts() == script.lines().map(row => Text(row))
+  expect not screen.app.document.has_changes
 }
