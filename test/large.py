@@ -1,0 +1,77 @@
+#!/usr/bin/env python3
+"""Takes a script of 100,000 lines and 100 characters through each command of the built program,
+$PROGRAM, on a pseudo-terminal, and prints how long each took."""
+import fcntl
+import itertools
+import os
+import pty
+import random
+import re
+import select
+import struct
+import subprocess
+import termios
+import time
+
+LINES, CAST, STRAYS = 100_000, 100, 200
+
+rng = random.Random(1)
+vocabulary = [f"w{n}" for n in range(20_000)]
+weights = list(itertools.accumulate(1 / (n + 1) for n in range(len(vocabulary))))
+
+
+def speech(voice):
+    words = rng.choices(vocabulary, cum_weights=weights, k=rng.randint(4, 16))
+    words += [f"pet{voice}x{n}" for n in rng.sample(range(8), 2)]
+    return " ".join(words) + rng.choice(".!?")
+
+
+rows = [f"@forbid Npc{n}: amen, my child, taboo{n}" for n in range(CAST)]
+for n in range(LINES):
+    speaker = rng.randrange(CAST)
+    is_stray = n % (LINES // STRAYS) == 1
+    rows.append(f"Npc{speaker}: {speech((speaker + 1) % CAST if is_stray else speaker)}")
+with open("script.txt", "w") as file:
+    file.write("\n".join(rows) + "\n")
+
+keyboard, terminal = pty.openpty()
+fcntl.ioctl(terminal, termios.TIOCSWINSZ, struct.pack("4H", 40, 120, 0, 0))
+program = subprocess.Popen([os.environ["PROGRAM"], "script.txt"], stdin=terminal, stdout=terminal)
+
+
+def press(title, keys, pattern):
+    """Types the keys, and waits for the program to draw something that matches the pattern."""
+    began, output = time.monotonic(), b""
+    os.write(keyboard, keys.encode())
+    while not (found := re.search(pattern.encode(), output)):
+        assert select.select([keyboard], [], [], 120)[0], f"{title}: {output[-2000:]}"
+        output += os.read(keyboard, 65536)
+    print(f"{title}: {time.monotonic() - began:.2f} s")
+    return found
+
+
+try:
+    press("open", "", "Sounds like")
+    press("next to check", "n", "Sounds more like")
+    press("type 40 keys", "oNpc1: w1 w2 w3 w4 w5 w6 w7 w8 w9 amen.", "Forbidden: amen")
+    press("finish the line", "\r", "unsaved")
+    press("flag it and list it", "r3", r"To revisit \(1\)")
+    found = press("check every line", "2", r"To check \((\d+)\)")
+    assert int(found[1]) == STRAYS + 1, found[1]
+    press("find", "/amen.\r", r"” \(1\)")
+    press("cast", "4", "Favorite words")
+
+    with open("script.txt", "a") as file:
+        file.write("Npc2: From another writer.\n")
+    press("save and merge", "s", "another writer's changes")
+    os.write(keyboard, b"q")
+    while program.poll() is None:
+        if select.select([keyboard], [], [], 0.1)[0]:
+            os.read(keyboard, 65536)
+    assert program.returncode == 0
+finally:
+    program.kill()
+
+rows.insert(CAST + 2, "Npc1: w1 w2 w3 w4 w5 w6 w7 w8 w9 amen. #revisit")
+with open("script.txt") as file:
+    assert file.read().splitlines() == rows + ["Npc2: From another writer."]
