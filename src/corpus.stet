@@ -7,6 +7,42 @@ pub type Speaker = Size
 
 pub data Line { speaker: Speaker, said: Text }
 
+// How many times this one line shows the speaker to have the habit.
+pub spec fn shows(line: Line, habit: Habit, speaker: Speaker) -> Int {
+  if line.speaker == speaker { habits.counted(line.said).count_of(habit) } else { 0 }
+}
+
+// The same for all of the lines, apart from those that are left out.
+pub spec fn shown_by_others(
+  lines: [Line],
+  left_out: [Line],
+  habit: Habit,
+  speaker: Speaker,
+) -> Int {
+  lines.sum(line => if left_out.has(line) { 0 } else { shows(line, habit, speaker) })
+}
+
+proof fn leave_out_one_more(
+  lines: [Line],
+  left_out: [Line],
+  index: Int,
+  habit: Habit,
+  speaker: Speaker,
+) {
+  require 0 <= index < left_out.size
+  claim shown_by_others(lines, left_out[..index + 1], habit, speaker)
+    == shown_by_others(lines, left_out[..index], habit, speaker)
+      - if left_out[..index].has(left_out[index]) {
+        0
+      } else {
+        lines.count_of(left_out[index]) * shows(left_out[index], habit, speaker)
+      }
+
+  if lines.size > 0 {
+    leave_out_one_more(lines[..lines.size - 1], left_out, index, habit, speaker)
+  }
+}
+
 pub type Counts { pub readonly by_habit: Map<Habit, Map<Speaker, Int>> = Map() }
 
 pub fn Counts.get(self, habit: Habit, speaker: Speaker) -> Int {
@@ -21,13 +57,27 @@ pub fn Counts.of_each(self, habit: Habit, cast: [Speaker]) -> List<Int> {
 
 // Adds the line's habits if `step` is 1, and takes them away if it's -1.
 fn Counts.add(edit self, line: Line, step: Int) {
-  for habit in habits.counted(line.said) {
+  claim every habit: Habit, speaker: Speaker {
+    @get(habit, speaker) == (old self).get(habit, speaker) + step * shows(line, habit, speaker)
+  }
+
+  shown = habits.counted(line.said)
+  for at, habit in shown {
+    invariant every other: Habit, speaker: Speaker {
+      @get(other, speaker)
+        == (old self).get(other, speaker)
+          + if speaker == line.speaker { step * shown[..at].count_of(other) } else { 0 }
+    }
+
     @by_habit.get_or_insert(habit, Map()).get_or_insert(line.speaker, 0) += step
   }
 }
 
 // `copies` says how many times each line is in the script. It's counted once, however many that is.
 pub type Corpus { copies: Map<Line, Int> = Map(), counts: Counts = Counts {} }
+  claim every habit: Habit, speaker: Speaker {
+    @counts.get(habit, speaker) == @copies.keys().sum(line => shows(line, habit, speaker))
+  }
 
 pub fn Corpus.new() -> Corpus { Corpus {} }
 
@@ -49,12 +99,46 @@ pub fn Corpus.forget(edit self, line: Line) {
 // Returns the counts of the `asked` habits, as they'd be if the `left_out` lines had never been
 // written. It says nothing about other habits.
 pub fn Corpus.evidence(self, asked: [Habit], left_out: [Line]) -> Counts {
+  claim every habit in asked {
+    every speaker: Speaker {
+      result.get(habit, speaker) == shown_by_others(@copies.keys(), left_out, habit, speaker)
+    }
+  }
+
   var counts = Counts {}
-  for habit in asked {
+  for index, habit in asked {
+    invariant every other: Habit {
+      counts.by_habit.get(other) is none
+        or identical(counts.by_habit.get(other), @counts.by_habit.get(other))
+    }
+
+    invariant every done in asked[..index] {
+      identical(counts.by_habit.get(done), @counts.by_habit.get(done))
+    }
+
     if @counts.by_habit.get(habit) is some(by_speaker) { counts.by_habit[habit] = by_speaker }
   }
 
   for index, line in left_out {
+    invariant every habit in asked {
+      every speaker: Speaker {
+        counts.get(habit, speaker)
+          == shown_by_others(@copies.keys(), left_out[..index], habit, speaker)
+      }
+    }
+
+    prove every habit: Habit, speaker: Speaker {
+      shown_by_others(@copies.keys(), left_out[..index + 1], habit, speaker)
+        == shown_by_others(@copies.keys(), left_out[..index], habit, speaker)
+          - if @copies.has(line) and not left_out[..index].has(line) {
+            shows(line, habit, speaker)
+          } else {
+            0
+          }
+    } by {
+      leave_out_one_more(@copies.keys(), left_out, index, habit, speaker)
+    }
+
     if @copies.has(line) and not left_out[..index].has(line) { counts.add(line, -1) }
   }
 

@@ -2,7 +2,7 @@ const pirate = 0
 const priest = 1
 
 fn marked(phrase: Str, said: Str) -> List<Text> {
-  found = marks([Rule.new(:forbidden, pirate, phrase)], pirate, said)
+  found = marks([Rule.new(:forbidden, pirate, phrase)], pirate, words.split_finely(said))
   found.map(mark => Text(said[mark.start..mark.end]))
 }
 
@@ -24,21 +24,26 @@ test "a phrase is marked as a whole, even where two uses overlap" {
 }
 
 test "a word is forbidden only to its own character" {
-  expect marks([Rule.new(:forbidden, pirate, "amen")], priest, "Amen.").is_empty()
+  expect marks([Rule.new(:forbidden, pirate, "amen")], priest, words.split_finely("Amen."))
+    .is_empty()
 }
 
 test "a catchphrase is borrowed unless the speaker has it too" {
   said = "Fair winds, matey!"
   var rules: List<Rule> = [Rule.new(:catchphrase, pirate, "fair winds")]
-  var found = marks(rules, priest, said)
+  var found = marks(rules, priest, words.split_finely(said))
   expect found[0].is_borrowed(priest, found) and not found[0].is_borrowed(pirate, found)
 
   rules.push(Rule.new(:catchphrase, priest, each("fair winds", "fair winds matey")))
-  found = marks(rules, priest, said)
+  found = marks(rules, priest, words.split_finely(said))
   expect found.size == 2 and not found.any(mark => mark.is_borrowed(priest, found))
 }
 
 test "a word that's planted in any text is marked" (before: Text, after: Text) {
-  found = marks([Rule.new(:forbidden, pirate, "amen")], pirate, "{before} Amen {after}")
+  found = marks(
+    [Rule.new(:forbidden, pirate, "amen")],
+    pirate,
+    words.split_finely("{before} Amen {after}"),
+  )
   expect found.any(mark => mark.start == before.size + 1 and mark.end == before.size + 5)
 }

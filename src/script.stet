@@ -6,6 +6,7 @@ import ./portrait { Portrait }
 import ./rows { Speech }
 import ./rules { Mark, Rule }
 import ./verdict { Sway, Verdict }
+import ./words
 
 // `text` is exactly what the file holds. `line` is none unless somebody speaks in it.
 pub data Row { text: Text, line: Line? }
@@ -93,7 +94,7 @@ pub fn Script.review(self, text: Str, replacing: Size?) -> Review? {
   if replacing is some(at) and @rows[at].line is some(earlier) { left_out.push(earlier) }
 
   clues = habits.clues(line.said)
-  marks = rules.marks(@rules, line.speaker, line.said)
+  marks = rules.marks(@rules, line.speaker, words.split_finely(line.said))
   evidence = @corpus.evidence(verdict.habits_to_ask(clues), left_out)
   judged = verdict.judge(evidence, line.speaker, clues, marks)
   Review { speech, speaker: line.speaker, marks, clues, evidence, verdict: judged }

@@ -51,8 +51,8 @@ fn write(edit app: App) {
     })
   }
 
-  if is_finished or ui.is_pressed(:enter, help: "done") { app.finish_draft() }
-  if ui.is_pressed(:escape, help: "cancel") { app.draft = none }
+  if is_finished { app.finish_draft() }
+  if ui.is_pressed(:escape) { app.draft = none }
 }
 
 // Returns true when the draft is finished.
@@ -66,7 +66,7 @@ fn draft_row(script: Script, edit draft: Draft) -> Bool {
     is_entered = ui.command_input(
       "draft",
       edit draft.editor,
-      placeholder: "Name: what they say (Tab completes a name)",
+      placeholder: "Name: what they say",
       complete: typed => complete_name(script, typed),
       highlight: (before, after) => {
         text = before + after

@@ -17,8 +17,9 @@ const catchphrase_odds = 8.0
 const min_sway_odds = 2.0
 const suspect_odds_per_rival = 2.0
 
-// Sways are measured among the line's own speaker and this many of the best guesses.
-const contender_count = 3
+// Sways are measured between the line's own speaker and their best rival, or any who come this
+// close to that rival. A word's pull toward a hopeless guess would explain nothing.
+const close_rival_odds = 4.0
 
 // The shares of a ranking add up to 1.
 pub data Guess { speaker: Speaker, share: F64 }
@@ -40,7 +41,31 @@ pub fn habits_to_ask(clues: [Clue]) -> List<Habit> {
   clues.map(clue => clue.habit) + [:any_line, :any_word, :any_sentence]
 }
 
+pub spec fn has_enough_lines(evidence: Counts, speaker: Speaker) -> Bool {
+  evidence.get(:any_line, speaker) >= 5
+}
+
+pub spec fn names_only_known_voices(ranking: Ranking, evidence: Counts) -> Bool {
+  (every guess in ranking.guesses { has_enough_lines(evidence, guess.speaker) })
+    and if ranking.suspect is some(other) { has_enough_lines(evidence, other) }
+}
+
 pub fn judge(evidence: Counts, speaker: Speaker, clues: [Clue], marks: [Mark]) -> Verdict {
+  // A character gets no verdict exactly when they have too few lines.
+  claim (result is :too_few_lines(_)) == not has_enough_lines(evidence, speaker)
+
+  // Nobody with too few lines is ranked, or is said to be who a line sounds like.
+  claim if result is :ranked(ranking) { names_only_known_voices(ranking, evidence) }
+
+  // Otherwise a line with words gets a ranking, if there's anyone to compare it with.
+  claim every other: Speaker {
+    if other != speaker
+        and has_enough_lines(evidence, other)
+        and has_enough_lines(evidence, speaker) {
+      clues.size == 0 or result is :ranked(_)
+    }
+  }
+
   line_count = evidence.get(:any_line, speaker)
   if line_count < min_lines { return :too_few_lines(line_count) }
   cast = candidates(evidence)
@@ -109,7 +134,8 @@ pub fn sways(evidence: Counts, speaker: Speaker, clues: [Clue], ranking: Ranking
   cast = ranking.guesses.map(guess => guess.speaker)
   own = cast.find(speaker) else panic("a ranking includes the line's own speaker")
   rivals = List.filled_by(cast.size, i => i).filter(i => i != own)
-  contenders = rivals.first_items(contender_count)
+  best_share = ranking.guesses[rivals[0]].share
+  contenders = rivals.filter(i => ranking.guesses[i].share * close_rival_odds >= best_share)
 
   found = clues.filter_map(clue => {
     lift = lifts(evidence, cast, clue.habit)

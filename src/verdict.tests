@@ -1,5 +1,6 @@
 import ./corpus { Corpus, Line }
 import ./rules { Rule }
+import ./words
 
 const pirate = 0
 const priest = 1
@@ -26,7 +27,7 @@ fn verdict_on(corpus: Corpus, speaker: Speaker, said: Str, declared: [Rule] = []
     evidence_for(corpus, said),
     speaker,
     habits.clues(said),
-    rules.marks(declared, speaker, said),
+    rules.marks(declared, speaker, words.split_finely(said)),
   )
 }
 
@@ -91,4 +92,14 @@ test "a very long line still has shares that add up" {
   speech = List.filled_by(2000, i => "w{i}").join(" ")
   ranking = ranking_of(corpus_of([("#", 5), ("{speech} #", 5)]), pirate, speech)
   expect (ranking.guesses.sum(guess => guess.share) - 1.0).abs() < 0.001
+}
+
+test "no word sways toward a character who is out of the running" {
+  corpus = corpus_of([("rum # now.", 8), ("faith hope mercy # now.", 8), ("hop # now.", 8)])
+  said = "Faith, hope, mercy, hop now."
+  found =
+    sways(evidence_for(corpus, said), pirate, habits.clues(said), ranking_of(corpus, pirate, said))
+  expect found.filter_map(sway => if sway.clue.habit is :word(key) { key } else { none })
+    == ["faith", "hope", "mercy"]
+  expect found.all(sway => sway.toward == priest)
 }

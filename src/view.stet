@@ -32,7 +32,7 @@ pub fn show(edit app: App) {
     show_sidebar(app, width: min(columns * 2 / 5, 40))
   }))
 
-  if app.notice.is_empty() { ui.key_help() } else { ui.label(app.notice) }
+  footer(app)
   if app.draft is none { shortcuts(edit app) }
   dialogs.show(edit app)
 }
@@ -53,6 +53,16 @@ fn tab(title: Str, is_open: Bool) {
     " {title} ",
     style: if is_open { Style { bold: true, reverse: true } } else { paint.muted },
   )
+}
+
+fn footer(app: App) {
+  if not app.notice.is_empty() {
+    ui.text(app.notice, style: Style { bold: true })
+  } else if app.draft is not none {
+    ui.label("enter keep  escape cancel  tab complete a name", style: paint.muted)
+  } else {
+    ui.key_help()
+  }
 }
 
 fn shortcuts(edit app: App) {
