@@ -51,6 +51,9 @@ pub fn Counts.get(self, habit: Habit, speaker: Speaker) -> Int {
 }
 
 pub fn Counts.of_each(self, habit: Habit, cast: [Speaker]) -> List<Int> {
+  claim result.size == cast.size
+    and every at in 0..cast.size { result[at] == @get(habit, cast[at]) }
+
   by_speaker = @by_habit.get(habit) else return List.filled(cast.size, 0)
   cast.map(speaker => by_speaker.get(speaker) else 0)
 }
@@ -74,19 +77,30 @@ fn Counts.add(edit self, line: Line, step: Int) {
 }
 
 // `copies` says how many times each line is in the script. It's counted once, however many that is.
-pub type Corpus { copies: Map<Line, Int> = Map(), counts: Counts = Counts {} }
+pub type Corpus { pub readonly copies: Map<Line, Int> = Map(), counts: Counts = Counts {} }
+  claim every _, count in @copies { count > 0 }
   claim every habit: Habit, speaker: Speaker {
     @counts.get(habit, speaker) == @copies.keys().sum(line => shows(line, habit, speaker))
   }
 
+pub spec fn Corpus.copies_of(self, line: Line) -> Int { @copies.get(line) else 0 }
+
 pub fn Corpus.new() -> Corpus { Corpus {} }
 
 pub fn Corpus.learn(edit self, line: Line) {
+  claim every other: Line {
+    @copies_of(other) == (old self).copies_of(other) + if other == line { 1 } else { 0 }
+  }
+
   if not @copies.has(line) { @counts.add(line, 1) }
   @copies.get_or_insert(line, 0) += 1
 }
 
 pub fn Corpus.forget(edit self, line: Line) {
+  claim every other: Line {
+    @copies_of(other) == (old self).copies_of(other) - if other == line { 1 } else { 0 }
+  }
+
   copies = @copies.get(line) else panic("only a line that was learned is forgotten")
   if copies > 1 {
     @copies[line] = copies - 1

@@ -44,6 +44,10 @@ pub data Clue { habit: Habit, start: Size, end: Size }
 const titles = ["mr", "mrs", "ms", "dr", "st", "capt"]
 
 pub fn clues(said: Str) -> List<Clue> {
+  claim every clue in result {
+    clue.habit is :word(_) | :last_word(_) | :stop(_) | :length(_)
+  }
+
   found = words.split(said)
   var clues = List<Clue>(), first = 0
   for index, word in found {
@@ -89,6 +93,8 @@ fn length_of(word_count: Int) -> Length {
 // Returns what a line adds to its speaker's counts, with a habit once for each time that it counts.
 // A word counts once in a line, so that one "ho ho ho ho" doesn't make a favorite.
 pub fn counted(said: Str) -> List<Habit> {
+  claim result.count_of(:any_line) == 1
+
   var habits: List<Habit> = [:any_line], seen = Set<Text>()
   for clue in take clues(said) {
     if clue.habit is :word(key) {

@@ -30,28 +30,29 @@ pub fn name(speaker: Speaker) -> Style { Style { ..voice(speaker), bold: true } 
 
 // Later ranges win, so the forbidden words go last, where nothing can cover them.
 pub fn ranges(text: Str, review: Review?, shows_sways: Bool) -> List<StyledRange> {
-  line = review else return [StyledRange { start: 0, end: text.size, style: unspoken(text) }]
-  from = line.speech.start
+  found = review else return [StyledRange { start: 0, end: text.size, style: unspoken(text) }]
+  speaker = found.line.speaker
+  from = found.speech.start
   var ranges: List<StyledRange> = [
-    StyledRange { start: 0, end: from, style: name(line.speaker) },
-    StyledRange { start: line.speech.end, end: text.size, style: muted },
+    StyledRange { start: 0, end: from, style: name(speaker) },
+    StyledRange { start: found.speech.end, end: text.size, style: muted },
   ]
 
   if shows_sways {
-    for _, sway in reverse line.sways() {
+    for _, sway in reverse found.sways() {
       if sway.clue.habit is :length(_) { continue }
-      style = Style { ..voice(sway.toward), underline: sway.toward != line.speaker }
+      style = Style { ..voice(sway.toward), underline: sway.toward != speaker }
       ranges.push(StyledRange { start: from + sway.clue.start, end: from + sway.clue.end, style })
     }
   }
 
-  for mark in line.marks.sorted_by(mark => mark.rule.kind is :forbidden) {
+  for mark in found.marks.sorted_by(mark => mark.rule.kind is :forbidden) {
     style = match mark.rule.kind {
       :forbidden => forbidden
       :catchphrase => Style {
         ..name(mark.rule.speaker),
         italic: true,
-        underline: mark.is_borrowed(line.speaker, line.marks),
+        underline: mark.is_borrowed(speaker, found.marks),
       }
     }
 

@@ -17,11 +17,15 @@ pub type Script {
   pub readonly rules: List<Rule> = [],
   corpus: Corpus = Corpus.new(),
 }
+  // What has been learned is what the rows say now, with nothing left of an earlier version.
+  claim every line: Line { @corpus.copies_of(line) == times_said(@rows, line) }
+
+spec fn times_said(all: [Row], line: Line) -> Int { all.count(row => row.line == line) }
 
 // What can be said about a line. The offsets of `marks` and `clues` count from `speech.start`.
 pub data Review {
   speech: Speech,
-  speaker: Speaker,
+  line: Line,
   marks: List<Mark>,
   clues: List<Clue>,
   evidence: Counts,
@@ -53,11 +57,21 @@ pub fn Script.splice(edit self, at: Size, count: Size, texts: [Text]) {
   require at + count <= @rows.size
 
   added = texts.map(text => read_row(edit @cast, text))
-  for row in @rows[at..at + count] {
+  removed = @rows[at..at + count]
+  for index, row in removed {
+    invariant every line: Line {
+      @corpus.copies_of(line) == times_said(@rows, line) - times_said(removed[..index], line)
+    }
+
     if row.line is some(line) { @corpus.forget(line) }
   }
 
-  for row in added {
+  for index, row in added {
+    invariant every line: Line {
+      @corpus.copies_of(line)
+        == times_said(@rows, line) - times_said(removed, line) + times_said(added[..index], line)
+    }
+
     if row.line is some(line) { @corpus.learn(line) }
   }
 
@@ -85,9 +99,57 @@ fn read_rules(edit cast: Cast, all: [Row]) -> List<Rule> {
   rules
 }
 
+spec fn Script.own_versions(self, line: Line, replacing: Size?) -> [Line] {
+  if replacing is some(at) and @rows.get(at)?.line is some(earlier) {
+    [line, earlier]
+  } else {
+    [line]
+  }
+}
+
 // Reviews `text` as if it stood in place of the row at `replacing`, or else were a new row. Returns
 // none if nobody speaks in it.
 pub fn Script.review(self, text: Str, replacing: Size?) -> Review? {
+  claim (result is not none) == (rows.meaning(text) is :speech(_))
+  claim if result is some(review) {
+    rows.meaning(text) == :speech(review.speech)
+      and review.line == Line {
+        speaker: @cast.speaker(review.speech.name),
+        said: text[review.speech.start..review.speech.end],
+      }
+  }
+
+  // The verdict comes from the evidence, which counts every line but this one and its earlier
+  // version.
+  claim if result is some(review) {
+    identical(
+      review.verdict,
+      verdict.judge(review.evidence, review.line.speaker, review.clues, review.marks),
+    )
+  }
+
+  claim if result is some(review) {
+    every habit in verdict.habits_to_ask(review.clues) {
+      every speaker: Speaker {
+        review.evidence.get(habit, speaker) == corpus.shown_by_others(
+          @corpus.copies.keys(),
+          @own_versions(review.line, replacing),
+          habit,
+          speaker,
+        )
+      }
+    }
+  }
+
+  // The forbidden words are marked, whatever the verdict is.
+  claim if result is some(review) {
+    every rule in @rules {
+      if rule.speaker == review.line.speaker {
+        rules.marks_every_use(review.marks, rule, words.split_finely(review.line.said))
+      }
+    }
+  }
+
   :speech(speech) = rows.meaning(text) else return none
   line = Line { speaker: @cast.speaker(speech.name), said: text[speech.start..speech.end] }
   var left_out: List<Line> = [line]
@@ -97,17 +159,22 @@ pub fn Script.review(self, text: Str, replacing: Size?) -> Review? {
   marks = rules.marks(@rules, line.speaker, words.split_finely(line.said))
   evidence = @corpus.evidence(verdict.habits_to_ask(clues), left_out)
   judged = verdict.judge(evidence, line.speaker, clues, marks)
-  Review { speech, speaker: line.speaker, marks, clues, evidence, verdict: judged }
+  Review { speech, line, marks, clues, evidence, verdict: judged }
 }
 
 pub fn Review.sways(self) -> List<Sway> {
   :ranked(ranking) = @verdict else return []
-  verdict.sways(@evidence, @speaker, @clues, ranking)
+  verdict.sways(@evidence, @line.speaker, @clues, ranking)
 }
 
 pub fn Review.problem(self) -> Problem? {
+  claim (result == :forbidden) == any mark in @marks { mark.rule.kind is :forbidden }
+  claim if result is some(:sounds_like(other)) {
+    @verdict is :ranked(ranking) and ranking.suspect == other
+  }
+
   if @marks.any(mark => mark.rule.kind is :forbidden) { return :forbidden }
-  if @marks.first_where(mark => mark.is_borrowed(@speaker, @marks)) is some(mark) {
+  if @marks.first_where(mark => mark.is_borrowed(@line.speaker, @marks)) is some(mark) {
     return :borrowed(mark.rule.speaker)
   }
 

@@ -47,7 +47,7 @@ fn broken_rules(script: Script, review: Review) {
   var forbidden = Set<Text>(), borrowed = Set<(Speaker, Text)>()
   for mark in review.marks {
     if mark.rule.kind is :forbidden { _ = forbidden.add(mark.rule.phrase) }
-    if mark.is_borrowed(review.speaker, review.marks) {
+    if mark.is_borrowed(review.line.speaker, review.marks) {
       _ = borrowed.add((mark.rule.speaker, mark.rule.phrase))
     }
   }
@@ -65,7 +65,7 @@ fn broken_rules(script: Script, review: Review) {
 
 fn rank(script: Script, review: Review, ranking: Ranking) {
   names = script.cast.names
-  own = review.speaker
+  own = review.line.speaker
   if ranking.suspect is some(other) {
     ui.text("Sounds more like {names[other]}", style: paint.name(other))
   } else if ranking.guesses.any(guess => guess.speaker == own and guess.share >= 2.0 / 3.0) {

@@ -38,6 +38,9 @@ pub type Verdict =
 
 // Returns the habits that the evidence has to cover, for a line with these clues.
 pub fn habits_to_ask(clues: [Clue]) -> List<Habit> {
+  claim result.has(:any_line)
+  claim every clue in clues { result.has(clue.habit) and result.has(clue.habit.chance()) }
+
   clues.map(clue => clue.habit) + [:any_line, :any_word, :any_sentence]
 }
 
