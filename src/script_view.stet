@@ -8,9 +8,9 @@ import ./script { Script }
 import ./words
 
 pub fn show(edit app: App) {
-  ui.panel("Script", width: :fill, height: :fill, () => {
-    if app.draft is none { browse(edit app) } else { write(edit app) }
-  })
+  ui.panel("Script", width: :fill, height: :fill, () => ui.with_size((_, height) => {
+    if app.draft is none { browse(edit app) } else { write(edit app, height) }
+  }))
 }
 
 fn browse(edit app: App) {
@@ -34,7 +34,7 @@ fn browse(edit app: App) {
   if ui.is_pressed(:char('U')) { app.redo() }
 }
 
-fn write(edit app: App) {
+fn write(edit app: App, height: Size) {
   var is_finished = false
   if edit app.draft is some(draft) {
     script = app.document.script.value
@@ -43,7 +43,7 @@ fn write(edit app: App) {
     // The selection stays on the draft, whatever the list is asked to do.
     _ = ui.list("rows", script.rows.size + extra, draft.at, takes_focus: false, place => {
       if place == draft.at {
-        is_finished = draft_row(script, edit draft)
+        is_finished = draft_row(script, edit draft, height)
       } else {
         at = if place > draft.at { place - extra } else { place }
         row_view.show(script, at, number: place + 1, is_selected: false)
@@ -56,7 +56,7 @@ fn write(edit app: App) {
 }
 
 // Returns true when the draft is finished.
-fn draft_row(script: Script, edit draft: Draft) -> Bool {
+fn draft_row(script: Script, edit draft: Draft, max_rows: Size) -> Bool {
   replacing = draft.replacing()
   var is_entered = false
   ui.row(() => {
@@ -67,6 +67,7 @@ fn draft_row(script: Script, edit draft: Draft) -> Bool {
       "draft",
       edit draft.editor,
       placeholder: "Name: what they say",
+      max_rows: max_rows,
       complete: typed => complete_name(script, typed),
       highlight: (before, after) => {
         text = before + after

@@ -192,3 +192,8 @@ test "no keys or clicks lose the selection, or make a change that can't be undon
   expect screen.texts() == script.lines().map(row => Text(row))
   expect not screen.app.document.has_changes
 }
+
+test "the end of a draft that's taller than the screen is in view" {
+  var screen = Screen("B: before\nA: {"word ".repeat(300)}\nB: after", (80, 12))
+  expect screen.press("j\rfinale").text().contains("finale")
+}
