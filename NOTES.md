@@ -11,3 +11,19 @@
 3. Every use of a word that's forbidden to its speaker is marked, whatever the statistics say.
 4. Saving never loses what I wrote, or what another writer saved in the meantime.
 5. Rows that I didn't touch stay as they were.
+
+## Other rules
+- Labels name the same character if they have the same words, whatever their case or punctuation. Anything from an opening parenthesis on isn't part of the name.
+- A row with no label belongs to nobody, so a speech that runs on to a second row isn't checked there.
+- A declared phrase matches whole words, whatever their case and the punctuation between them. Accents count. An apostrophe ends a word for this, so "god" is found in "god's", and also "can" in "can't". "bless" isn't found in "blessed".
+- In Chinese, Japanese, Thai, Lao, Khmer and Burmese, each letter counts as a word.
+- A word counts once in a line, however often it's repeated there.
+- A line sounds more like someone else if they're likelier than its speaker by a factor of 2 for each rival in the ranking, so 6 times in a cast of four.
+- A catchphrase makes its owner 8 times likelier. Using someone else's is pointed out even for characters with too few lines, since that's a declared rule and not a verdict.
+- Colors repeat after 12 characters.
+- A paste with line breaks becomes several rows, and ends the edit.
+- The lists to check and to revisit are worked out when they're opened.
+- Other writers' changes are read only at a save. If there were any, the undo history is dropped.
+- In a merge, a rewritten row outlasts the other writer's deletion of it. A file that has vanished or been emptied gets the whole script back.
+- A save that changes the file ends every row, including the last, as the file's first row ends (LF or CR LF), and keeps a byte order mark.
+- `q` and Ctrl-C ask about unsaved changes. After a signal or a lost terminal they're saved without asking, with the row that was being typed. If that fails, the script is printed.
