@@ -54,10 +54,6 @@ pub fn marks(rules: [Rule], speaker: Speaker, found: [Word]) -> List<Mark> {
 
   var marks = List<Mark>()
   for index, rule in rules {
-    invariant every done in rules[..index] {
-      if done.speaker == speaker { marks_every_use(marks, done, found) }
-    }
-
     if rule.kind is :forbidden and rule.speaker != speaker { continue }
     for at in 0..found.size {
       invariant every done in rules[..index] {
