@@ -40,6 +40,6 @@ In the margin, `✗` is a forbidden word, `≈` a line that sounds like someone 
 - **A character with fewer than 5 other lines gets no verdict,** and is never ranked or suspected for anyone else's line. Any other line with words gets a ranking, if somebody else has enough lines.
 - **Every use of a forbidden word or phrase gets a mark,** whatever the verdict is, and nobody gets one for a word that they didn't say or that's only forbidden to others.
 
-Those proofs take as given how a row is read: who speaks in it, what its words and habits are, and which rules it declares. That's only tested. So are the ranking's arithmetic, drawing the marks and verdicts, editing, undo, merging and saving, including three writers who save at once on a failing disk.
+Those proofs take as given how a row is read: who speaks in it, and what its words and habits are. That's only tested, as is gathering the declarations from the script. So are the ranking's arithmetic, what the screen asks for and draws, editing, undo, merging and saving, including three writers who save at once on a failing disk.
 
 With 100,000 lines and 100 characters, it opens in under a second and keeps up with typing. Checking every line, as `2` does, takes about 5 seconds there.

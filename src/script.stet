@@ -119,6 +119,12 @@ pub fn Script.review(self, text: Str, replacing: Size?) -> Review? {
       }
   }
 
+  claim if result is some(review) {
+    review.clues == habits.clues(review.line.said)
+      and review.marks
+        == rules.marks(@rules, review.line.speaker, words.split_finely(review.line.said))
+  }
+
   // The verdict comes from the evidence, which counts every line but this one and its earlier
   // version.
   claim if result is some(review) {
