@@ -136,6 +136,16 @@ test "a save brings in another writer's rows and rules" {
   })
 }
 
+test "a clash is reported though the other writer also deleted the row above" {
+  with_script("A: a\nB: b\nC: c\n", () => {
+    editor = open()
+    write_file("script.txt", "B: b2\nC: c\n")
+    press(editor, "j\r1\rs", "2 are flagged to revisit")
+    expect read_file("script.txt") == "B: b2 #revisit\nB: b1 #revisit\nC: c\n"
+    press(editor, "3", "To revisit (2)")
+  })
+}
+
 test "three writers who save at the same moment all keep their work" {
   with_script("A: 1\nB: 2\nC: 3\n", () => {
     editors = [open(), open(), open()]

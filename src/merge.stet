@@ -1,77 +1,86 @@
 // Combines two writers' changes to a script. Unlike git's merge, it always has an answer, so that a
 // save is never refused: it keeps every row that either of them wrote.
-import diff
 import ./rows
+import ./weave { Strand }
 
-// `clash_count` is how many rows were put on the list to revisit, because the two writers had
+// `clash_count` is how many rows were put on the list to revisit, because the two writers may have
 // rewritten the same row in different ways.
 pub data Merged { texts: List<Text>, clash_count: Int }
-
-// What one writer did to the rows that both began with. `added[i]` is what they wrote just before
-// row i, which includes a rewrite of it, and the last is what they wrote at the end.
-type Edits { kept: List<Bool>, added: List<List<Text>> }
 
 pub fn merge(base: [Text], ours: [Text], theirs: [Text]) -> Merged {
   if theirs == base or theirs == ours { return Merged { texts: ours, clash_count: 0 } }
   if ours == base { return Merged { texts: theirs, clash_count: 0 } }
 
-  our = edits(base, ours)
-  their = edits(base, theirs)
+  strands = weave.weave(base, ours, theirs)
+  settle(strands, flags(strands, landmarks(base, ours, theirs)))
+}
+
+// Returns the rows that each version has exactly once. A row that repeats, such as a blank one,
+// may be lined up with the wrong copy, so it can't show that two changes are in different places.
+fn landmarks(base: [Text], ours: [Text], theirs: [Text]) -> Set<Text> {
+  counts = [tally(base), tally(ours), tally(theirs)]
+  Set.of(base.filter(text => counts.all(count => count.get(text) == 1)))
+}
+
+fn tally(texts: [Text]) -> Map<Text, Int> {
+  var counts = Map<Text, Int>()
+  for text in texts { counts.get_or_insert(text, 0) += 1 }
+  counts
+}
+
+// Says of each strand whether to flag it. They're taken in passages, which end at each landmark
+// that both writers left in its place.
+fn flags(strands: [Strand], landmarks: Set<Text>) -> List<Bool> {
+  var flags = List<Bool>()
+  for end, strand in strands {
+    if ends_passage(strand, landmarks) {
+      flags.append(passage_flags(strands[flags.size..end], landmarks))
+      flags.push(false)
+    }
+  }
+
+  flags + passage_flags(strands[flags.size..], landmarks)
+}
+
+fn ends_passage(strand: Strand, landmarks: Set<Text>) -> Bool {
+  strand.in_base and not is_deleted(strand) and landmarks.has(strand.text)
+}
+
+// The files don't say which new row took the place of which old one, so all of them are flagged.
+fn passage_flags(passage: [Strand], landmarks: Set<Text>) -> List<Bool> {
+  clashes = has_clash(passage)
+  passage.map(strand => clashes and has_one_author(strand) and not landmarks.has(strand.text))
+}
+
+// Says whether both writers took out the same row, and each wrote a row that the other didn't.
+fn has_clash(passage: [Strand]) -> Bool {
+  if not passage.any(strand => has_one_author(strand) and strand.in_ours) { return false }
+  if not passage.any(strand => has_one_author(strand) and strand.in_theirs) { return false }
+
+  ours_lacks = Set.of(
+    passage.filter(strand => strand.in_base and not strand.in_ours).map(strand => strand.text)
+  )
+  passage.any(strand => strand.in_base and not strand.in_theirs and ours_lacks.has(strand.text))
+}
+
+fn has_one_author(strand: Strand) -> Bool {
+  not strand.in_base and strand.in_ours != strand.in_theirs
+}
+
+fn is_deleted(strand: Strand) -> Bool {
+  strand.in_base and not (strand.in_ours and strand.in_theirs)
+}
+
+fn settle(strands: [Strand], flags: [Bool]) -> Merged {
   var texts = List<Text>(), clash_count = 0
-  for at in 0..=base.size {
-    // A rewrite goes after what the other writer put before that row.
-    our_rows = our.added[at]
-    their_rows = their.added[at]
-    both = if our.rewrote(at) and not their.rewrote(at) {
-      union(their_rows, our_rows)
-    } else {
-      union(our_rows, their_rows)
+  for at, strand in strands {
+    if flags[at] {
+      texts.push(rows.with_tag(strand.text))
+      clash_count += 1
+    } else if not is_deleted(strand) {
+      texts.push(strand.text)
     }
-
-    if our.rewrote(at) and their.rewrote(at) and both.size > max(our_rows.size, their_rows.size) {
-      texts.append(both.map(text => rows.with_tag(text)))
-      clash_count += both.size
-    } else {
-      texts.append(both)
-    }
-
-    if at < base.size and our.kept[at] and their.kept[at] { texts.push(base[at]) }
   }
 
   Merged { texts, clash_count }
-}
-
-fn Edits.rewrote(self, at: Size) -> Bool {
-  at < @kept.size and not @kept[at] and not @added[at].is_empty()
-}
-
-// Rows that are in both appear once, as they should when a save that seemed to fail is tried again.
-fn union(first: [Text], second: [Text]) -> List<Text> {
-  if first.is_empty() or second.is_empty() { return first + second }
-  diff.items(first, second).map(change => match change {
-    :same(at, _) | :removed(at) => first[at]
-    :added(at) => second[at]
-  })
-}
-
-// Where a run of rows was replaced, the new rows are paired with the old ones in order.
-fn edits(base: [Text], changed: [Text]) -> Edits {
-  var kept = List.filled(base.size, false), added = List.filled(base.size + 1, List<Text>())
-  var from = 0, changed_from = 0
-  anchors = diff.items(base, changed).filter_map(change => match change {
-    :same(before, after) => (before, after)
-    else => none
-  })
-
-  for (before, after) in anchors + [(base.size, changed.size)] {
-    last_place = max(before - 1, from)
-    for offset, text in changed[changed_from..after] {
-      added[min(from + offset, last_place)].push(text)
-    }
-
-    if before < base.size { kept[before] = true }
-    (from, changed_from) = (before + 1, after + 1)
-  }
-
-  Edits { kept, added }
 }

@@ -22,8 +22,20 @@ test "a rewrite outlasts a deletion" {
 }
 
 test "two rewrites of one row are both kept, to be revisited" {
+  expect merge(split("a b c d"), split("A b x d"), split("a b y d"))
+    == Merged { texts: ["A", "b", "x #revisit", "y #revisit", "d"], clash_count: 2 }
+}
+
+test "each new row beside a clash is flagged, since it may be the rewrite" {
+  // We may have deleted a, rewritten b as A, and added x.
   expect merge(split("a b c"), split("A x c"), split("a y c"))
-    == Merged { texts: ["A", "x #revisit", "y #revisit", "c"], clash_count: 2 }
+    == Merged { texts: ["A #revisit", "x #revisit", "y #revisit", "c"], clash_count: 3 }
+  expect merged("a b c", "A x c", "A y c") == "A x #revisit y #revisit c"
+}
+
+test "a row that was only moved isn't flagged, even beside a clash" {
+  expect merged("m a b c d", "a b c m x", "m a b c y") == "a b c m x #revisit y #revisit"
+  expect merged("m a b c d", "a b c x m", "m a b c y") == "a b c x #revisit m y #revisit"
 }
 
 type Fate = keep | delete | rewrite | add_before
@@ -54,6 +66,9 @@ test "it has each row that was written or that both kept, once and in order" (
   }
 
   expect result.all(text => not rows.has_tag(text) or not text.starts_with("row"))
+  if not fates.any(pair => pair is (:rewrite | :delete, :rewrite | :delete)) {
+    expect result == plain
+  }
 }
 
 test "among repeated rows, nothing new is lost" (base: List<Fate>, ours: List<Fate>, at: u8) {
@@ -63,4 +78,43 @@ test "among repeated rows, nothing new is lost" (base: List<Fate>, ours: List<Fa
   result = merge(texts, ours.map(fate => Text(fate.name)) + [Text("ours")], theirs).texts
   expect result.any(text => text.starts_with("ours"))
   expect result.any(text => text.starts_with("theirs"))
+}
+
+test "two rewrites are flagged though one writer deleted the row above" {
+  base: List<Text> = ["A: a", "B: b", "C: c"]
+  mine: List<Text> = ["A: a", "B: b1", "C: c"]
+  other: List<Text> = ["B: b2", "C: c"]
+  (ours, theirs) = each((mine, other), (other, mine))
+  expect merge(base, ours, theirs)
+    == Merged { texts: ["B: b2 #revisit", "B: b1 #revisit", "C: c"], clash_count: 2 }
+}
+
+fn expect_rewrites_flagged(base: [Text], fates: [(Fate, Fate)]) {
+  ours = edited(base, fates.map(pair => pair.0), "ours")
+  theirs = edited(base, fates.map(pair => pair.1), "theirs")
+  result = merge(base, ours, theirs)
+  expect result.clash_count == result.texts.count(text => text.ends_with(" #revisit"))
+  for at, pair in fates {
+    if pair is (:rewrite, :rewrite) {
+      expect result.texts.has("ours {at} #revisit") and result.texts.has("theirs {at} #revisit")
+    }
+  }
+}
+
+test "two rewrites are flagged whatever happens beside them, even among repeated rows" {
+  base = split(each("a b c d", "- b - d", "a - c -", "- - - -"))
+  pairs = Fate.all.flat_map(ours => Fate.all.map(theirs => (ours, theirs)))
+  for first in pairs {
+    for second in pairs {
+      for third in pairs {
+        expect_rewrites_flagged(base, [first, (:rewrite, :rewrite), second, third])
+        expect_rewrites_flagged(base, [first, second, (:rewrite, :rewrite), third])
+      }
+    }
+  }
+}
+
+test "two rewrites are flagged in any script with blank rows" (plan: List<(Bool, (Fate, Fate))>) {
+  base = List.filled_by(plan.size, at => if plan[at].0 { "" } else { "row {at}" })
+  expect_rewrites_flagged(base, plan.map(row => row.1))
 }
