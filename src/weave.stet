@@ -5,17 +5,66 @@ import diff
 // One row, and the versions that have it.
 pub data Strand { text: Text, in_base: Bool, in_ours: Bool, in_theirs: Bool }
 
+pub type Version = base | ours | theirs
+
+pub spec fn Strand.is_in(self, version: Version) -> Bool {
+  match version {
+    :base => @in_base
+    :ours => @in_ours
+    :theirs => @in_theirs
+  }
+}
+
+pub spec fn rows_in(strands: [Strand], version: Version) -> [Text] {
+  strands.filter(strand => strand.is_in(version)).map(strand => strand.text)
+}
+
+// Says whether the strands hold these three versions, row for row, and nothing else.
+pub spec fn is_weave_of(strands: [Strand], base: [Text], ours: [Text], theirs: [Text]) -> Bool {
+  rows_in(strands, :base) == base
+    and rows_in(strands, :ours) == ours
+    and rows_in(strands, :theirs) == theirs
+    and every strand in strands { strand.in_base or strand.in_ours or strand.in_theirs }
+}
+
 // What one writer did at a row of the base. Their rows from `start` to `end` were written just
 // before it or in its place. If they kept it, it's their row at `end`.
 data Slot { start: Size, end: Size, is_kept: Bool }
 
 fn Slot.is_rewrite(self) -> Bool { not @is_kept and @start < @end }
 
+spec fn Slot.next_start(self) -> Int {
+  if @is_kept { @end + 1 } else { @end }
+}
+
+spec fn start_of(slots: [Slot], at: Int) -> Int {
+  if 0 < at <= slots.size { slots[at - 1].next_start() } else { 0 }
+}
+
+spec fn are_slots_of(slots: [Slot], base: [Text], changed: [Text]) -> Bool {
+  every at, slot in slots {
+    slot.start == start_of(slots, at)
+      and slot.start <= slot.end <= changed.size
+      and if slot.is_kept {
+        at < base.size and slot.end < changed.size and changed[slot.end] == base[at]
+      }
+  }
+}
+
 pub fn weave(base: [Text], ours: [Text], theirs: [Text]) -> List<Strand> {
+  claim is_weave_of(result, base, ours, theirs)
+
   our_slots = slots(base, ours)
   their_slots = slots(base, theirs)
   var strands = List<Strand>()
   for at in 0..base.size + 1 {
+    invariant is_weave_of(
+      strands,
+      base[..min(at, base.size)],
+      ours[..start_of(our_slots, at)],
+      theirs[..start_of(their_slots, at)],
+    )
+
     (our, their) = (our_slots[at], their_slots[at])
 
     // A rewrite goes after what the other writer put before that row.
@@ -33,8 +82,13 @@ pub fn weave(base: [Text], ours: [Text], theirs: [Text]) -> List<Strand> {
 
 // Rows that are in both appear once, as they should when a save that seemed to fail is tried again.
 fn written(ours: [Text], theirs: [Text], are_ours_first: Bool) -> List<Strand> {
+  claim is_weave_of(result, [], ours, theirs)
+
   var strands = List<Strand>(), our_start = 0, their_start = 0
   for (our_end, their_end) in common_rows(ours, theirs) {
+    invariant 0 <= our_start <= ours.size and 0 <= their_start <= theirs.size
+    invariant is_weave_of(strands, [], ours[..our_start], theirs[..their_start])
+
     strands.append(
       unshared(ours[our_start..our_end], theirs[their_start..their_end], are_ours_first)
     )
@@ -46,6 +100,8 @@ fn written(ours: [Text], theirs: [Text], are_ours_first: Bool) -> List<Strand> {
 }
 
 fn unshared(ours: [Text], theirs: [Text], are_ours_first: Bool) -> List<Strand> {
+  claim is_weave_of(result, [], ours, theirs)
+
   our = ours.map(text => Strand { text, in_base: false, in_ours: true, in_theirs: false })
   their = theirs.map(text => Strand { text, in_base: false, in_ours: false, in_theirs: true })
   if are_ours_first { our + their } else { their + our }
@@ -54,9 +110,26 @@ fn unshared(ours: [Text], theirs: [Text], are_ours_first: Bool) -> List<Strand> 
 // Returns a slot for each row of the base, and one for what was written at its end. Where a run of
 // rows was replaced, the new rows are paired with the old ones in order.
 fn slots(base: [Text], changed: [Text]) -> List<Slot> {
+  claim result.size == base.size + 1 and are_slots_of(result, base, changed)
+  claim result[base.size].end == changed.size
+
   var slots = List<Slot>(), start = 0
-  for (before, after) in common_rows(base, changed) + [(base.size, changed.size)] {
+  anchors = common_rows(base, changed) + [(base.size, changed.size)]
+  for index, (before, after) in anchors {
+    invariant are_slots_of(slots, base, changed)
+    invariant if index == 0 {
+      slots.size == 0 and start == 0
+    } else {
+      slots.size == anchors[index - 1].0 + 1
+        and start == anchors[index - 1].1 + 1
+        and slots[slots.size - 1].end == start - 1
+        and slots[slots.size - 1].is_kept == (index < anchors.size)
+    }
+
     while slots.size < before {
+      invariant slots.size <= before and start <= after
+      invariant are_slots_of(slots, base, changed) and start == start_of(slots, slots.size)
+
       end = if slots.size == before - 1 { after } else { min(start + 1, after) }
       slots.push(Slot { start, end, is_kept: false })
       start = end
@@ -69,11 +142,24 @@ fn slots(base: [Text], changed: [Text]) -> List<Slot> {
   slots
 }
 
-// Returns where each row that's unchanged is in the two versions.
+// Returns where each row that's unchanged is in the two versions. `diff.items` isn't proved, so we
+// only take the pairs that fit. A bug there could make a row look rewritten, but not lose it.
 fn common_rows(before: [Text], after: [Text]) -> List<(Size, Size)> {
+  claim every (from, to) in result {
+    from < before.size and to < after.size and before[from] == after[to]
+  }
+
+  claim every at in 1..result.size {
+    result[at - 1].0 < result[at].0 and result[at - 1].1 < result[at].1
+  }
+
   if before.is_empty() or after.is_empty() { return [] }
-  diff.items(before, after).filter_map(change => match change {
-    :same(from, to) => (from, to)
-    else => none
-  })
+  var pairs = List<(Size, Size)>()
+  for change in diff.items(before, after) {
+    :same(from, to) = change else continue
+    if pairs.last() is some(last) and (from <= last.0 or to <= last.1) { continue }
+    if before[from] == after[to] { pairs.push((from, to)) }
+  }
+
+  pairs
 }
