@@ -1,5 +1,7 @@
 // Combines two writers' changes to a script. Unlike git's merge, it always has an answer, so that a
 // save is never refused: it keeps every row that either of them wrote.
+part proofs/merge
+
 import ./rows
 import ./weave { Strand }
 
@@ -7,22 +9,144 @@ import ./weave { Strand }
 // rewritten the same row in different ways.
 pub data Merged { texts: List<Text>, clash_count: Int }
 
+pub spec fn is_kept_as(text: Text, saved: Text) -> Bool {
+  saved == text or saved.bytes == text.bytes + " #revisit".bytes
+}
+
+pub spec fn has_flagged(texts: [Text], text: Text) -> Bool {
+  any saved in texts { is_kept_as(text, saved) and rows.has_tag(saved) }
+}
+
+// Says whether `texts` are the strands that nobody deleted, each once and in order.
+pub spec fn keeps_the_rest(texts: [Text], strands: [Strand]) -> Bool {
+  kept = strands.filter(strand => not is_deleted(strand))
+  texts.size == kept.size and every at in 0..kept.size { is_kept_as(kept[at].text, texts[at]) }
+}
+
+// Says whether a row is there too often for the two writers' deletions to account for it. That's
+// true of any row that either one made up.
+pub spec fn has_surplus(text: Text, base: [Text], ours: [Text], theirs: [Text]) -> Bool {
+  ours.count_of(text) + theirs.count_of(text) > base.count_of(text)
+}
+
+pub spec fn is_landmark(text: Text, base: [Text], ours: [Text], theirs: [Text]) -> Bool {
+  base.count_of(text) == 1 and ours.count_of(text) == 1 and theirs.count_of(text) == 1
+}
+
+// Says whether `base[row]` is gone from both versions, and `ours[our]` and `theirs[their]` are new,
+// different, and between the same landmarks as it was.
+pub spec fn are_two_rewrites(
+  base: [Text],
+  ours: [Text],
+  theirs: [Text],
+  row: Int,
+  our: Int,
+  their: Int,
+) -> Bool {
+  0 <= row < base.size
+    and 0 <= our < ours.size
+    and 0 <= their < theirs.size
+    and not (ours.has(base[row]) or theirs.has(base[row]))
+    and not (base.has(ours[our]) or theirs.has(ours[our]))
+    and not (base.has(theirs[their]) or ours.has(theirs[their]))
+    and every text: Text {
+      if is_landmark(text, base, ours, theirs) {
+        ours[..our].has(text) == base[..row].has(text)
+          and theirs[..their].has(text) == base[..row].has(text)
+      }
+    }
+}
+
 pub fn merge(base: [Text], ours: [Text], theirs: [Text]) -> Merged {
+  // If only one writer changed anything, the result is exactly their version.
+  claim if theirs == base { result.texts == ours and result.clash_count == 0 }
+  claim if ours == base { result.texts == theirs and result.clash_count == 0 }
+
+  // Otherwise a row is only left out if it's lined up with one that a writer deleted.
+  claim if theirs == ours {
+    result.texts == ours
+  } else if theirs != base and ours != base {
+    keeps_the_rest(result.texts, weave.weave(base, ours, theirs))
+  }
+
+  // Nothing that either writer wrote is lost.
+  claim every text: Text {
+    if has_surplus(text, base, ours, theirs) {
+      any saved in result.texts { is_kept_as(text, saved) }
+    }
+  }
+
+  // Nothing is made up, and nothing that both deleted comes back.
+  claim every saved in result.texts {
+    any text: Text {
+      (ours.has(text) or theirs.has(text)) and is_kept_as(text, saved)
+    }
+  }
+
+  // A row that neither touched is there as it was, with no flag. That's only tested of one that
+  // repeats.
+  claim every text: Text {
+    if is_landmark(text, base, ours, theirs) { result.texts.has(text) }
+  }
+
+  // Two rewrites of one row are both flagged, and counted so that the user is told.
+  claim every row: Int, our: Int, their: Int {
+    if are_two_rewrites(base, ours, theirs, row, our, their) {
+      has_flagged(result.texts, ours[our])
+        and has_flagged(result.texts, theirs[their])
+        and result.clash_count > 0
+    }
+  }
+
   if theirs == base or theirs == ours { return Merged { texts: ours, clash_count: 0 } }
   if ours == base { return Merged { texts: theirs, clash_count: 0 } }
 
   strands = weave.weave(base, ours, theirs)
-  settle(strands, flags(strands, landmarks(base, ours, theirs)))
+  found = landmarks(base, ours, theirs)
+  prove every text: Text {
+    if has_surplus(text, base, ours, theirs) {
+      any strand in strands { strand.text == text and not is_deleted(strand) }
+    }
+  } by {
+    surplus_survives(strands, text)
+  }
+
+  prove every at, strand in strands {
+    is_deleted(strand) or ours.has(strand.text) or theirs.has(strand.text)
+  } by {
+    strand_is_a_row(strands, :ours, at)
+    strand_is_a_row(strands, :theirs, at)
+  }
+
+  prove every row: Int, our: Int, their: Int {
+    if are_two_rewrites(base, ours, theirs, row, our, their) {
+      is_clash(
+        strands,
+        found,
+        strand_of(strands, :base, row),
+        strand_of(strands, :ours, our),
+        strand_of(strands, :theirs, their),
+      )
+    }
+  } by {
+    rewrites_clash(strands, found, base, ours, theirs, row, our, their)
+  }
+
+  settle(strands, flags(strands, found))
 }
 
 // Returns the rows that each version has exactly once. A row that repeats, such as a blank one,
 // may be lined up with the wrong copy, so it can't show that two changes are in different places.
 fn landmarks(base: [Text], ours: [Text], theirs: [Text]) -> Set<Text> {
+  claim every text: Text { result.has(text) == is_landmark(text, base, ours, theirs) }
+
   counts = [tally(base), tally(ours), tally(theirs)]
   Set.of(base.filter(text => counts.all(count => count.get(text) == 1)))
 }
 
 fn tally(texts: [Text]) -> Map<Text, Int> {
+  claim every text: Text { (result.get(text) else 0) == texts.count_of(text) }
+
   var counts = Map<Text, Int>()
   for text in texts { counts.get_or_insert(text, 0) += 1 }
   counts
@@ -31,8 +155,33 @@ fn tally(texts: [Text]) -> Map<Text, Int> {
 // Says of each strand whether to flag it. They're taken in passages, which end at each landmark
 // that both writers left in its place.
 fn flags(strands: [Strand], landmarks: Set<Text>) -> List<Bool> {
+  claim result.size == strands.size
+  claim every at, is_flagged in result {
+    if is_flagged {
+      has_one_author(strands[at]) and not landmarks.has(strands[at].text)
+    }
+  }
+
+  claim every row: Int, our: Int, their: Int {
+    if is_clash(strands, landmarks, row, our, their) { result[our] and result[their] }
+  }
+
   var flags = List<Bool>()
   for end, strand in strands {
+    invariant flags.size <= end
+    invariant flags.size == 0 or ends_passage(strands[flags.size - 1], landmarks)
+    invariant every at, is_flagged in flags {
+      if is_flagged {
+        has_one_author(strands[at]) and not landmarks.has(strands[at].text)
+      }
+    }
+
+    invariant every row: Int, our: Int, their: Int {
+      if is_clash(strands, landmarks, row, our, their) and row < flags.size {
+        our < flags.size and their < flags.size and flags[our] and flags[their]
+      }
+    }
+
     if ends_passage(strand, landmarks) {
       flags.append(passage_flags(strands[flags.size..end], landmarks))
       flags.push(false)
@@ -54,6 +203,12 @@ fn passage_flags(passage: [Strand], landmarks: Set<Text>) -> List<Bool> {
 
 // Says whether both writers took out the same row, and each wrote a row that the other didn't.
 fn has_clash(passage: [Strand]) -> Bool {
+  claim if (any strand in passage { is_only_in(strand, :base) })
+      and (any strand in passage { is_only_in(strand, :ours) })
+      and (any strand in passage { is_only_in(strand, :theirs) }) {
+    result
+  }
+
   if not passage.any(strand => has_one_author(strand) and strand.in_ours) { return false }
   if not passage.any(strand => has_one_author(strand) and strand.in_theirs) { return false }
 
@@ -72,8 +227,27 @@ fn is_deleted(strand: Strand) -> Bool {
 }
 
 fn settle(strands: [Strand], flags: [Bool]) -> Merged {
+  require flags.size == strands.size
+  proved require every at, strand in strands { not (flags[at] and is_deleted(strand)) }
+  claim keeps_the_rest(result.texts, strands)
+  claim every at, strand in strands {
+    if flags[at] {
+      has_flagged(result.texts, strand.text) and result.clash_count > 0
+    } else {
+      is_deleted(strand) or result.texts.has(strand.text)
+    }
+  }
+
+  claim every saved in result.texts {
+    any at, strand in strands {
+      (flags[at] or not is_deleted(strand)) and is_kept_as(strand.text, saved)
+    }
+  }
+
   var texts = List<Text>(), clash_count = 0
   for at, strand in strands {
+    invariant keeps_the_rest(texts, strands[..at])
+
     if flags[at] {
       texts.push(rows.with_tag(strand.text))
       clash_count += 1

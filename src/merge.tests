@@ -118,3 +118,34 @@ test "two rewrites are flagged in any script with blank rows" (plan: List<(Bool,
   base = List.filled_by(plan.size, at => if plan[at].0 { "" } else { "row {at}" })
   expect_rewrites_flagged(base, plan.map(row => row.1))
 }
+
+test "repeated rows stay as they were, and a copy that we add is kept" (
+  plan: List<(u8, Fate, Fate)>,
+  place: u8,
+) {
+  is_repeated = plan.map(row => row.0 % 3 < 2)
+  base = List.filled_by(plan.size, at => if is_repeated[at] {
+    "same {plan[at].0 % 3}"
+  } else {
+    "row {at}"
+  })
+
+  ours = edited(
+    base,
+    List.filled_by(plan.size, at => if is_repeated[at] { :keep } else { plan[at].1 }),
+    "ours",
+  )
+  theirs = edited(
+    base,
+    List.filled_by(plan.size, at => if is_repeated[at] { :keep } else { plan[at].2 }),
+    "theirs",
+  )
+  expect repeated_rows(merge(base, ours, theirs).texts) == repeated_rows(base)
+
+  var with_copy = copy base
+  with_copy.insert(Int(place) % (base.size + 1), "same 0")
+  expect repeated_rows(merge(base, with_copy, theirs).texts) == repeated_rows(with_copy)
+  expect repeated_rows(merge(base, theirs, with_copy).texts) == repeated_rows(with_copy)
+}
+
+fn repeated_rows(texts: [Text]) -> List<Text> { texts.filter(text => text.starts_with("same")) }

@@ -72,5 +72,8 @@ pub fn without_tag(row: Str) -> Str {
 }
 
 pub fn with_tag(row: Str) -> Text {
+  claim has_tag(result)
+  claim result == row or result.bytes == row.bytes + " #revisit".bytes
+
   if has_tag(row) { row } else { "{row} {revisit_tag}" }
 }

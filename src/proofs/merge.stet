@@ -1,0 +1,134 @@
+// Relates the strands of a weave to the three versions, in whose terms `merge` makes its claims.
+part of merge
+
+// A row that the two writers have more often than the base does has a strand that isn't deleted.
+proof fn surplus_survives(strands: [Strand], text: Text) {
+  claim if has_surplus(
+    text,
+    weave.rows_in(strands, :base),
+    weave.rows_in(strands, :ours),
+    weave.rows_in(strands, :theirs),
+  ) {
+    any strand in strands { strand.text == text and not is_deleted(strand) }
+  }
+
+  if strands.size > 0 { surplus_survives(strands[..strands.size - 1], text) }
+}
+
+// Returns the position of the strand that's row `at` of a version.
+spec fn strand_of(strands: [Strand], version: weave.Version, at: Int) -> Int {
+  claim if 0 <= at < weave.rows_in(strands, version).size {
+    0 <= result < strands.size
+      and strands[result].is_in(version)
+      and strands[result].text == weave.rows_in(strands, version)[at]
+      and weave.rows_in(strands[..result], version) == weave.rows_in(strands, version)[..at]
+  }
+
+  if strands.size == 0 { return 0 }
+  earlier = strands[..strands.size - 1]
+  if at < weave.rows_in(earlier, version).size {
+    strand_of(earlier, version, at)
+  } else {
+    earlier.size
+  }
+}
+
+proof fn strand_is_a_row(strands: [Strand], version: weave.Version, at: Int) {
+  require 0 <= at < strands.size
+  claim if strands[at].is_in(version) { weave.rows_in(strands, version).has(strands[at].text) }
+}
+
+// A row that a version has only once is above a place just when its strand is.
+proof fn is_above(strands: [Strand], version: weave.Version, at: Int, place: Int) {
+  require 0 <= at < strands.size, 0 <= place <= strands.size, strands[at].is_in(version)
+  require weave.rows_in(strands, version).count_of(strands[at].text) == 1
+  claim weave.rows_in(strands[..place], version).has(strands[at].text) == (at < place)
+
+  prove weave.rows_in(strands, version)
+    == weave.rows_in(strands[..place], version) + weave.rows_in(strands[place..], version)
+
+  if at < place {
+    strand_is_a_row(strands[..place], version, at)
+  } else {
+    strand_is_a_row(strands[place..], version, at - place)
+  }
+}
+
+proof fn rewrites_clash(
+  strands: [Strand],
+  landmarks: Set<Text>,
+  base: [Text],
+  ours: [Text],
+  theirs: [Text],
+  row: Int,
+  our: Int,
+  their: Int,
+) {
+  require weave.is_weave_of(strands, base, ours, theirs)
+  require every text: Text { landmarks.has(text) == is_landmark(text, base, ours, theirs) }
+  require are_two_rewrites(base, ours, theirs, row, our, their)
+  claim is_clash(
+    strands,
+    landmarks,
+    strand_of(strands, :base, row),
+    strand_of(strands, :ours, our),
+    strand_of(strands, :theirs, their),
+  )
+
+  original = strand_of(strands, :base, row)
+  by_us = strand_of(strands, :ours, our)
+  by_them = strand_of(strands, :theirs, their)
+  prove every version: weave.Version {
+    strands[original].is_in(version) == (version is :base)
+      and strands[by_us].is_in(version) == (version is :ours)
+      and strands[by_them].is_in(version) == (version is :theirs)
+  } by {
+    strand_is_a_row(strands, version, original)
+    strand_is_a_row(strands, version, by_us)
+    strand_is_a_row(strands, version, by_them)
+  }
+
+  prove every at in 0..strands.size {
+    if ends_passage(strands[at], landmarks) {
+      (at < by_us) == (at < original) and (at < by_them) == (at < original)
+    }
+  } by {
+    prove is_landmark(strands[at].text, base, ours, theirs)
+    is_above(strands, :base, at, original)
+    is_above(strands, :ours, at, by_us)
+    is_above(strands, :theirs, at, by_them)
+  }
+}
+
+// Says whether the strands at `our` and `their` are each one writer's, and share a passage with the
+// one at `row`, which both took out.
+spec fn is_clash(strands: [Strand], landmarks: Set<Text>, row: Int, our: Int, their: Int) -> Bool {
+  are_rivals(strands, landmarks, row, our, their) and every at in 0..strands.size {
+    if ends_passage(strands[at], landmarks) {
+      (at < our) == (at < row) and (at < their) == (at < row)
+    }
+  }
+}
+
+spec fn are_rivals(
+  strands: [Strand],
+  landmarks: Set<Text>,
+  row: Int,
+  our: Int,
+  their: Int,
+) -> Bool {
+  0 <= row < strands.size
+    and 0 <= our < strands.size
+    and 0 <= their < strands.size
+    and is_only_in(strands[row], :base)
+    and is_only_in(strands[our], :ours)
+    and is_only_in(strands[their], :theirs)
+    and not landmarks.has(strands[our].text)
+    and not landmarks.has(strands[their].text)
+}
+
+spec fn is_only_in(strand: Strand, version: weave.Version) -> Bool {
+  strand.is_in(:base) == (version is :base)
+    and strand.is_in(:ours) == (version is :ours)
+    and strand.is_in(:theirs) == (version is :theirs)
+}
