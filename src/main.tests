@@ -64,6 +64,18 @@ test "a save changes only what was edited, and keeps the file's line endings" {
   })
 }
 
+test "a save leaves the endings of untouched rows, even if they're mixed or another writer's" {
+  with_script("A: 1\nB: 2\r\n\n\r\nC: 3", () => {
+    editor = open()
+    press(editor, "\r more\rs", "Saved.")
+    expect read_file("script.txt") == "A: 1 more\nB: 2\r\n\n\r\nC: 3"
+
+    write_file("script.txt", "D: 0\r\nA: 1 more\nB: 2\r\n\n\r\nC: 3")
+    press(editor, "oE: 4\rs", "another writer's changes")
+    expect read_file("script.txt") == "D: 0\r\nA: 1 more\nE: 4\r\nB: 2\r\n\n\r\nC: 3"
+  })
+}
+
 test "a new file is made at the first save" {
   scenarios.run(main, autostart: false, () => {
     editor = open()

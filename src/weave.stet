@@ -144,7 +144,7 @@ fn slots(base: [Text], changed: [Text]) -> List<Slot> {
 
 // Returns where each row that's unchanged is in the two versions. `diff.items` isn't proved, so we
 // only take the pairs that fit. A bug there could make a row look rewritten, but not lose it.
-fn common_rows(before: [Text], after: [Text]) -> List<(Size, Size)> {
+pub fn common_rows(before: [Text], after: [Text]) -> List<(Size, Size)> {
   claim every (from, to) in result {
     from < before.size and to < after.size and before[from] == after[to]
   }
