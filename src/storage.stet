@@ -10,16 +10,45 @@ pub fn load(path: Path) -> List<Text> {
 
 // Makes our changes since `base` to whatever the file holds now, and returns what it then holds.
 pub fn save(path: Path, base: [Text], ours: [Text]) -> Merged {
-  var merged = Merged { texts: [], clash_count: 0 }
-  io.update(path, wait: 3s, contents => {
-    text = (contents else []).utf8() else fail io.error(path, :not_utf8)
+  claim if succeeds {
+    io.update(path: path) returned _
+      and last updated(_, from, to) returned (_, merged)
+      and from == base
+      and to == ours
+      and merged == result
+  }
 
-    // A file that has vanished or been emptied is likelier an accident than another writer's edit.
-    theirs = if text.is_empty() { copy base } else { file_text.read(text) }
-    merged = merge.merge(base, ours, theirs)
-    is_unchanged = not text.is_empty() and merged.texts == theirs
-    (if is_unchanged { Text(text) } else { file_text.write(merged.texts, like: text) }).into_bytes()
+  var merged = Merged { texts: [], clash_count: 0 }
+  io.update(path, wait: 3s, found => {
+    claim if succeeds {
+      last updated(given, _, _) returned (text, _)
+        and given.bytes == (found else [])
+        and text.bytes == result
+    }
+
+    contents = (found else []).utf8() else fail io.error(path, :not_utf8)
+    (text, outcome) = updated(contents, base, ours)
+    merged = outcome
+    text.into_bytes()
   })
 
   merged
+}
+
+// Returns what a file that holds `contents` should hold after a save, as text and as rows.
+fn updated(contents: Str, base: [Text], ours: [Text]) -> (Text, Merged) {
+  claim if contents.is_empty() {
+    result.1.texts == ours
+  } else {
+    result.1 == merge.merge(base, ours, file_text.read(contents))
+  }
+
+  claim if file_text.are_single_rows(result.1.texts) { file_text.read(result.0) == result.1.texts }
+
+  // A file that has vanished or been emptied is likelier an accident than another writer's edit.
+  theirs = if contents.is_empty() { copy base } else { file_text.read(contents) }
+  merged = merge.merge(base, ours, theirs)
+  is_unchanged = not contents.is_empty() and merged.texts == theirs
+  text = if is_unchanged { Text(contents) } else { file_text.write(merged.texts, like: contents) }
+  (text, merged)
 }
