@@ -19,6 +19,18 @@ pub type Script {
 }
   // What has been learned is what the rows say now, with nothing left of an earlier version.
   claim every line: Line { @corpus.copies_of(line) == times_said(@rows, line) }
+  // Each row's line is what its text says, with the number that its speaker has now.
+  claim every row in @rows { has_its_line(row, @cast) }
+
+spec fn has_its_line(row: Row, cast: Cast) -> Bool {
+  if rows.meaning(row.text) is :speech(speech) {
+    row.line is some(line)
+      and cast.number_of(speech.name) == line.speaker
+      and row.text.slice(speech.start, speech.end) == line.said
+  } else {
+    row.line is none
+  }
+}
 
 spec fn times_said(all: [Row], line: Line) -> Int { all.count(row => row.line == line) }
 
@@ -41,6 +53,8 @@ pub type Problem =
   | silent_character  // A declaration names someone who has no lines, so it may be misspelled.
 
 pub fn Script.new(texts: [Text]) -> Script {
+  claim result.texts() == texts
+
   var script = Script {}
   script.splice(0, 0, texts)
   script
@@ -49,14 +63,17 @@ pub fn Script.new(texts: [Text]) -> Script {
 pub fn Script.texts(self) -> List<Text> { @rows.map(row => row.text) }
 
 pub fn Script.has_texts(self, texts: [Text]) -> Bool {
+  claim result == (@texts() == texts)
+
   @rows.size == texts.size and every at in 0..texts.size { @rows[at].text == texts[at] }
 }
 
 // Replaces `count` rows, beginning with the one at `at`.
 pub fn Script.splice(edit self, at: Size, count: Size, texts: [Text]) {
   require at + count <= @rows.size
+  claim @texts() == (old self).texts()[..at] + texts + (old self).texts()[at + count..]
 
-  added = texts.map(text => read_row(edit @cast, text))
+  added = read_rows(edit @cast, texts)
   removed = @rows[at..at + count]
   for index, row in removed {
     invariant every line: Line {
@@ -82,12 +99,31 @@ pub fn Script.splice(edit self, at: Size, count: Size, texts: [Text]) {
   @rules = read_rules(edit @cast, @rows)
 }
 
+fn read_rows(edit cast: Cast, texts: [Text]) -> List<Row> {
+  claim result.map(row => row.text) == texts and cast.extends(old cast)
+  claim every row in result { has_its_line(row, cast) }
+
+  var all = List<Row>()
+  for at, text in texts {
+    invariant all.map(row => row.text) == texts[..at] and cast.extends(old cast)
+    invariant every row in all { has_its_line(row, cast) }
+
+    all.push(read_row(edit cast, text))
+  }
+
+  all
+}
+
 fn read_row(edit cast: Cast, text: Str) -> Row {
+  claim result.text == text and has_its_line(result, cast) and cast.extends(old cast)
+
   :speech(speech) = rows.meaning(text) else return Row { text, line: none }
   Row { text, line: Line { speaker: cast.add(speech.name), said: text[speech.start..speech.end] } }
 }
 
 fn read_rules(edit cast: Cast, all: [Row]) -> List<Rule> {
+  claim cast.extends(old cast)
+
   var rules = List<Rule>()
   for row in all {
     if row.line is none and rows.meaning(row.text) is :declaration(declared) {
@@ -123,6 +159,17 @@ pub fn Script.review(self, text: Str, replacing: Size?) -> Review? {
     review.clues == habits.clues(review.line.said)
       and review.marks
         == rules.marks(@rules, review.line.speaker, words.split_finely(review.line.said))
+  }
+
+  // A row with the same speaker and words has the very line that's left out below.
+  claim if result is some(review) {
+    every row in @rows {
+      if rows.meaning(row.text) is :speech(speech) {
+        (row.line == review.line)
+          == (rows.name_key(speech.name) == rows.name_key(review.speech.name)
+            and row.text.slice(speech.start, speech.end) == review.line.said)
+      }
+    }
   }
 
   // The verdict comes from the evidence, which counts every line but this one and its earlier
@@ -166,6 +213,11 @@ pub fn Script.review(self, text: Str, replacing: Size?) -> Review? {
   evidence = @corpus.evidence(verdict.habits_to_ask(clues), left_out)
   judged = verdict.judge(evidence, line.speaker, clues, marks)
   Review { speech, line, marks, clues, evidence, verdict: judged }
+}
+
+// The lines that a review's evidence is drawn from are just those that the rows say.
+pub proof fn learned_lines_are_the_rows(script: Script, line: Line) {
+  claim script.corpus.copies.keys().has(line) == any row in script.rows { row.line == line }
 }
 
 pub fn Review.sways(self) -> List<Sway> {
