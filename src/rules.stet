@@ -14,6 +14,15 @@ pub fn Rule.new(kind: RuleKind, speaker: Speaker, phrase: Str) -> Rule {
   Rule { kind, speaker, phrase, keys: words.split_finely(phrase).map(word => word.key) }
 }
 
+// Returns the bytes of `said` that use the phrase, if it begins at word number `at`.
+pub spec fn use_at(phrase: Str, said: Str, at: Int) -> (Size, Size)? {
+  wanted = words.split_finely(phrase)
+  found = words.split_finely(said)
+  if wanted.size == 0 or at < 0 or at + wanted.size > found.size { return none }
+  if any offset, word in wanted { found[at + offset].key != word.key } { return none }
+  (found[at].start, found[at + wanted.size - 1].end)
+}
+
 pub spec fn is_used_at(rule: Rule, found: [Word], at: Int) -> Bool {
   0 <= at
     and at + rule.keys.size <= found.size
@@ -48,7 +57,9 @@ pub fn marks(rules: [Rule], speaker: Speaker, found: [Word]) -> List<Mark> {
     rules.has(mark.rule)
       and (mark.rule.kind is :catchphrase or mark.rule.speaker == speaker)
       and any at in 0..found.size {
-        is_used_at(mark.rule, found, at) and mark.start == found[at].start
+        is_used_at(mark.rule, found, at)
+          and mark.start == found[at].start
+          and mark.end == found[at + mark.rule.keys.size - 1].end
       }
   }
 

@@ -21,6 +21,8 @@ pub type Script {
   claim every line: Line { @corpus.copies_of(line) == times_said(@rows, line) }
   // Each row's line is what its text says, with the number that its speaker has now.
   claim every row in @rows { has_its_line(row, @cast) }
+  // The rules are just those that the rows declare now.
+  claim are_rules_of(@rules, @rows, @cast)
 
 spec fn has_its_line(row: Row, cast: Cast) -> Bool {
   if rows.meaning(row.text) is :speech(speech) {
@@ -30,6 +32,28 @@ spec fn has_its_line(row: Row, cast: Cast) -> Bool {
   } else {
     row.line is none
   }
+}
+
+spec fn are_rules_of(found: [Rule], all: [Row], cast: Cast) -> Bool {
+  (every row in all { has_rules_for(found, row, cast) }) and every rule in found {
+    any row in all { declares(row, rule, cast) }
+  }
+}
+
+spec fn has_rules_for(found: [Rule], row: Row, cast: Cast) -> Bool {
+  if rows.meaning(row.text) is :declaration(declared) {
+    every phrase in declared.phrases {
+      any rule in found { rule.phrase == phrase and declares(row, rule, cast) }
+    }
+  }
+}
+
+spec fn declares(row: Row, rule: Rule, cast: Cast) -> Bool {
+  rows.meaning(row.text) is :declaration(declared)
+    and declared.kind == rule.kind
+    and cast.number_of(declared.name) == rule.speaker
+    and declared.phrases.has(rule.phrase)
+    and rule.keys == words.split_finely(rule.phrase).map(word => word.key)
 }
 
 spec fn times_said(all: [Row], line: Line) -> Int { all.count(row => row.line == line) }
@@ -122,17 +146,41 @@ fn read_row(edit cast: Cast, text: Str) -> Row {
 }
 
 fn read_rules(edit cast: Cast, all: [Row]) -> List<Rule> {
+  proved require every row in all { has_its_line(row, cast) }
+  claim are_rules_of(result, all, cast)
   claim cast.extends(old cast)
 
   var rules = List<Rule>()
-  for row in all {
+  for at, row in all {
+    invariant cast.extends(old cast) and are_rules_of(rules, all[..at], cast)
+
     if row.line is none and rows.meaning(row.text) is :declaration(declared) {
       speaker = cast.add(declared.name)
-      for phrase in declared.phrases { rules.push(Rule.new(declared.kind, speaker, phrase)) }
+      for index, phrase in declared.phrases {
+        invariant every done in all[..at] { has_rules_for(rules, done, cast) }
+        invariant every done in declared.phrases[..index] {
+          any rule in rules { rule.phrase == done and declares(row, rule, cast) }
+        }
+
+        invariant every rule in rules {
+          any source in all[..at + 1] { declares(source, rule, cast) }
+        }
+
+        rules.push(Rule.new(declared.kind, speaker, phrase))
+      }
     }
   }
 
   rules
+}
+
+pub spec fn Script.forbids(self, name: Str, phrase: Text) -> Bool {
+  any row in @rows {
+    rows.meaning(row.text) is :declaration(declared)
+      and declared.kind is :forbidden
+      and rows.name_key(declared.name) == rows.name_key(name)
+      and declared.phrases.has(phrase)
+  }
 }
 
 spec fn Script.own_versions(self, line: Line, replacing: Size?) -> [Line] {
@@ -199,6 +247,28 @@ pub fn Script.review(self, text: Str, replacing: Size?) -> Review? {
     every rule in @rules {
       if rule.speaker == review.line.speaker {
         rules.marks_every_use(review.marks, rule, words.split_finely(review.line.said))
+      }
+    }
+  }
+
+  // The same, in terms of the rows alone: it's marked if a row forbids it, and only then.
+  claim if result is some(review) {
+    every phrase: Text, at: Int {
+      if @forbids(review.speech.name, phrase)
+          and rules.use_at(phrase, review.line.said, at) is some((start, end)) {
+        any mark in review.marks {
+          mark.rule.kind is :forbidden and mark.start == start and mark.end == end
+        }
+      }
+    }
+  }
+
+  claim if result is some(review) {
+    every mark in review.marks {
+      if mark.rule.kind is :forbidden {
+        @forbids(review.speech.name, mark.rule.phrase) and any at: Int {
+          rules.use_at(mark.rule.phrase, review.line.said, at) == (mark.start, mark.end)
+        }
       }
     }
   }
