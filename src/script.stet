@@ -242,6 +242,17 @@ pub fn Script.review(self, text: Str, replacing: Size?) -> Review? {
     }
   }
 
+  // The number that decides who has too few lines is how many different ones they have besides.
+  claim if result is some(review) {
+    every speaker: Speaker {
+      review.evidence.get(:any_line, speaker) == corpus.other_line_count(
+        @corpus.copies.keys(),
+        @own_versions(review.line, replacing),
+        speaker,
+      )
+    }
+  }
+
   // The forbidden words are marked, whatever the verdict is.
   claim if result is some(review) {
     every rule in @rules {
@@ -281,6 +292,13 @@ pub fn Script.review(self, text: Str, replacing: Size?) -> Review? {
   clues = habits.clues(line.said)
   marks = rules.marks(@rules, line.speaker, words.split_finely(line.said))
   evidence = @corpus.evidence(verdict.habits_to_ask(clues), left_out)
+  prove every speaker: Speaker {
+    evidence.get(:any_line, speaker)
+      == corpus.other_line_count(@corpus.copies.keys(), left_out, speaker)
+  } by {
+    corpus.each_line_counts_once(@corpus.copies.keys(), left_out, speaker)
+  }
+
   judged = verdict.judge(evidence, line.speaker, clues, marks)
   Review { speech, line, marks, clues, evidence, verdict: judged }
 }

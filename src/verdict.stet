@@ -53,6 +53,12 @@ pub spec fn names_only_known_voices(ranking: Ranking, evidence: Counts) -> Bool 
     and if ranking.suspect is some(other) { has_enough_lines(evidence, other) }
 }
 
+pub spec fn is_in_order(guesses: [Guess]) -> Bool {
+  every later in 0..guesses.size {
+    every earlier in 0..later { not (guesses[earlier].share < guesses[later].share) }
+  }
+}
+
 pub fn judge(evidence: Counts, speaker: Speaker, clues: [Clue], marks: [Mark]) -> Verdict {
   // A character gets no verdict exactly when they have too few lines.
   claim (result is :too_few_lines(_)) == not has_enough_lines(evidence, speaker)
@@ -69,6 +75,25 @@ pub fn judge(evidence: Counts, speaker: Speaker, clues: [Clue], marks: [Mark]) -
     }
   }
 
+  // A ranking has each character with enough lines once, including the speaker and a rival.
+  claim if result is :ranked(ranking) {
+    every other: Speaker {
+      ranking.guesses.count(guess => guess.speaker == other)
+        == if has_enough_lines(evidence, other) { 1 } else { 0 }
+    }
+  }
+
+  claim if result is :ranked(ranking) {
+    (any guess in ranking.guesses { guess.speaker == speaker })
+      and any guess in ranking.guesses { guess.speaker != speaker }
+  }
+
+  // The likeliest come first, and a suspect is someone else who is ranked first.
+  claim if result is :ranked(ranking) { is_in_order(ranking.guesses) }
+  claim if result is :ranked(ranking) and ranking.suspect is some(other) {
+    other != speaker and ranking.guesses.first()?.speaker == other
+  }
+
   line_count = evidence.get(:any_line, speaker)
   if line_count < min_lines { return :too_few_lines(line_count) }
   cast = candidates(evidence)
@@ -81,6 +106,10 @@ pub fn judge(evidence: Counts, speaker: Speaker, clues: [Clue], marks: [Mark]) -
 
 // Returns the characters who have enough lines, in the cast's order.
 pub fn candidates(evidence: Counts) -> List<Speaker> {
+  claim every speaker: Speaker {
+    result.count_of(speaker) == if has_enough_lines(evidence, speaker) { 1 } else { 0 }
+  }
+
   line_counts = evidence.by_habit.get(:any_line) else return []
   line_counts.keys().filter(speaker => evidence.get(:any_line, speaker) >= min_lines).sorted()
 }
@@ -116,6 +145,12 @@ fn scores(evidence: Counts, cast: [Speaker], clues: [Clue], marks: [Mark]) -> Li
 }
 
 fn ranked(cast: [Speaker], scores: [F64]) -> List<Guess> {
+  claim every speaker: Speaker {
+    result.count(guess => guess.speaker == speaker) == cast.count_of(speaker)
+  }
+
+  claim is_in_order(result)
+
   best = scores.max_by(score => score) else panic("there are at least two candidates")
   likelihoods = scores.map(score => (score - best).exp())
   total = likelihoods.sum()
@@ -134,6 +169,11 @@ fn suspect(guesses: [Guess], speaker: Speaker) -> Speaker? {
 
 // Returns the clues that sway a ranking, the strongest first.
 pub fn sways(evidence: Counts, speaker: Speaker, clues: [Clue], ranking: Ranking) -> List<Sway> {
+  // A word only points to someone who is ranked, and so never to one with too few lines.
+  claim every sway in result {
+    clues.has(sway.clue) and any guess in ranking.guesses { guess.speaker == sway.toward }
+  }
+
   cast = ranking.guesses.map(guess => guess.speaker)
   own = cast.find(speaker) else panic("a ranking includes the line's own speaker")
   rivals = List.filled_by(cast.size, i => i).filter(i => i != own)

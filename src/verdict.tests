@@ -1,4 +1,5 @@
 import ./corpus { Corpus, Line }
+import ./rows
 import ./rules { Rule }
 import ./words
 
@@ -102,4 +103,64 @@ test "no word sways toward a character who is out of the running" {
   expect found.filter_map(sway => if sway.clue.habit is :word(key) { key } else { none })
     == ["faith", "hope", "mercy"]
   expect found.all(sway => sway.toward == priest)
+}
+
+test "a suspect has to lead by a factor of 2 for each rival" {
+  (rival_count, factor) = each((1, 2.0), (3, 6.0), (9, 18.0))
+  (lead, is_suspected) = each((factor, true), (factor - 0.01, false))
+  guesses = List.filled_by(rival_count + 1, speaker => Guess {
+    speaker,
+    share: (if speaker == 0 { lead } else { 1.0 }) / 32.0,
+  })
+
+  expect (suspect(guesses, rival_count) == 0) == is_suspected
+}
+
+test "a catchphrase makes its owner 8 times likelier, and a forbidden word changes nothing" {
+  corpus = corpus_of([("The # sea.", 6), ("The # sea.", 6)])
+  (kind, odds) = each((rows.RuleKind.catchphrase, "8.000"), (rows.RuleKind.forbidden, "1.000"))
+  guesses = ranking_of(corpus, pirate, "Arr, arr.", [Rule.new(kind, pirate, "arr")]).guesses
+  expect guesses[0].speaker == pirate and (guesses[0].share / guesses[1].share).to_fixed(3) == odds
+}
+
+const sayings = [
+  "Arr!", "The rum, the rum.", "Bless the rum?", "Amen... amen", "", "a b c d e f g.",
+]
+
+// Works out how likely a speaker is straight from the lines, with no counts kept or logarithms.
+fn plain_likelihood(lines: [Line], speaker: Speaker, said: Str) -> F64 {
+  by_all = lines.flat_map(line => habits.counted(line.said))
+  by_one = lines.filter(line => line.speaker == speaker).flat_map(line => habits.counted(line.said))
+  var likelihood = 1.0
+  for habit in Set.of(habits.clues(said).map(clue => clue.habit)) {
+    total: Habit = if habit is :word(_) { :any_word } else { :any_sentence }
+    uses = by_all.count(each => each == habit)
+    if uses == 0 { continue }
+    part = F64(by_one.count(each => each == total)) / F64(by_all.count(each => each == total))
+    likelihood *= F64(by_one.count(each => each == habit) + 1) / (F64(uses) * part + 1.0)
+  }
+
+  likelihood
+}
+
+test "the shares are a plain model's, which ignores a character with too few lines" (
+  picks: [u8; 22],
+  said_picks: (u8, u8),
+) {
+  // The fourth speaker gets only 4 lines.
+  lines = List.filled_by(picks.size, at => Line {
+    speaker: at / 6,
+    said: sayings[picks[at] % sayings.size] + " ".repeat(at),
+  })
+
+  var corpus = Corpus.new()
+  for line in lines { corpus.learn(line) }
+
+  said = "{sayings[said_picks.0 % sayings.size]} rum {sayings[said_picks.1 % sayings.size]}"
+  likelihoods = List.filled_by(3, speaker => plain_likelihood(lines[..18], speaker, said))
+  guesses = ranking_of(corpus, pirate, said).guesses
+  expect guesses.size == 3
+  for guess in guesses {
+    expect (guess.share - likelihoods[guess.speaker] / likelihoods.sum()).abs() < 1e-9
+  }
 }
