@@ -57,8 +57,22 @@ pub fn App.select(edit self, at: Int) { @selected = max(min(at, @script().rows.s
 
 // Selects the nearest row with a problem, going round the end of the script if it has to.
 pub fn App.go_to_problem(edit self, step: Int) {
+  require step == 1 or step == -1
+  claim every at in 0..@script().rows.size {
+    if @script().problem(at) is not none {
+      @selected < @script().rows.size and @script().problem(@selected) is not none
+    }
+  }
+
   count = @script().rows.size
   for distance in 1..=count {
+    invariant identical(self, old self)
+    invariant every at in 0..count {
+      if (step * (at - @selected) - 1).floor_mod(count) + 1 < distance {
+        @script().problem(at) is none
+      }
+    }
+
     at = (@selected + step * distance).floor_mod(count)
     if @script().problem(at) is not none { return @select(at) }
   }
@@ -73,6 +87,14 @@ pub fn App.open_script(edit self) {
 }
 
 pub fn App.open_list(edit self, filter: Filter) {
+  claim @page is :list(listing) and every at in 0..@script().rows.size {
+    match filter {
+      :to_check => listing.rows.value.has(at) == (@script().problem(at) is not none)
+      :to_revisit => listing.rows.value.has(at) == rows.has_tag(@script().rows[at].text)
+      :containing(_) => true
+    }
+  }
+
   @open_script()
   script = @script()
   all: List<Size> = List.filled_by(script.rows.size, at => at)

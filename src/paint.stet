@@ -28,8 +28,37 @@ pub fn voice(speaker: Speaker) -> Style { Style { color: palette[speaker % palet
 
 pub fn name(speaker: Speaker) -> Style { Style { ..voice(speaker), bold: true } }
 
+// Says whether a byte is drawn in this style, given that the last range to cover it wins.
+spec fn is_painted(ranges: [StyledRange], byte: Int, style: Style) -> Bool {
+  any at, range in ranges {
+    range.start <= byte < range.end and range.style == style and every later in ranges[at + 1..] {
+      later.style == style or not later.start <= byte < later.end
+    }
+  }
+}
+
 // Later ranges win, so the forbidden words go last, where nothing can cover them.
 pub fn ranges(text: Str, review: Review?, shows_sways: Bool) -> List<StyledRange> {
+  // Each byte of a forbidden use is painted as forbidden, with nothing over it.
+  claim if review is some(found) {
+    every mark in found.marks {
+      every byte in mark.start..mark.end {
+        if mark.rule.kind is :forbidden { is_painted(result, found.speech.start + byte, forbidden) }
+      }
+    }
+  }
+
+  // Nothing else is painted that way.
+  claim every range in result {
+    if range.style == forbidden {
+      review is some(found) and any mark in found.marks {
+        mark.rule.kind is :forbidden
+          and range.start == found.speech.start + mark.start
+          and range.end == found.speech.start + mark.end
+      }
+    }
+  }
+
   found = review else return [StyledRange { start: 0, end: text.size, style: unspoken(text) }]
   speaker = found.line.speaker
   from = found.speech.start

@@ -319,6 +319,11 @@ pub fn Review.problem(self) -> Problem? {
     @verdict is :ranked(ranking) and ranking.suspect == other
   }
 
+  claim (result is not none)
+    == ((any mark in @marks {
+      mark.rule.kind is :forbidden or mark.is_borrowed(@line.speaker, @marks)
+    }) or (@verdict is :ranked(ranking) and ranking.suspect is not none))
+
   if @marks.any(mark => mark.rule.kind is :forbidden) { return :forbidden }
   if @marks.first_where(mark => mark.is_borrowed(@line.speaker, @marks)) is some(mark) {
     return :borrowed(mark.rule.speaker)
@@ -328,9 +333,42 @@ pub fn Review.problem(self) -> Problem? {
   none
 }
 
+pub spec fn Script.has_forbidden_use(self, text: Str) -> Bool {
+  rows.meaning(text) is :speech(speech)
+    and text.slice(speech.start, speech.end) is some(said)
+    and any phrase: Text, at: Int {
+      @forbids(speech.name, phrase) and rules.use_at(phrase, said, at) is not none
+    }
+}
+
 pub fn Script.problem(self, at: Size) -> Problem? {
+  // A forbidden word is always the problem that's reported, whatever else is wrong.
+  claim (result == :forbidden) == @has_forbidden_use(@rows[at].text)
+
+  // A line only sounds like someone else if both have enough lines without it.
+  claim if result is some(:sounds_like(other)) {
+    @rows[at].line is some(line)
+      and other != line.speaker
+      and corpus.other_line_count(@corpus.copies.keys(), [line], line.speaker) >= 5
+      and corpus.other_line_count(@corpus.copies.keys(), [line], other) >= 5
+  }
+
+  // It agrees with the review that's shown beside the row.
+  claim if @review(@rows[at].text, at) is some(review) { result == review.problem() }
+  claim (result == :bad_declaration) == (rows.meaning(@rows[at].text) is :bad_declaration)
+
   text = @rows[at].text
-  if @review(text, at) is some(review) { return review.problem() }
+  if @review(text, at) is some(review) {
+    prove @rows[at].line == review.line
+    prove @own_versions(review.line, at) == [review.line, review.line]
+    prove every speaker: Speaker {
+      review.evidence.get(:any_line, speaker)
+        == corpus.other_line_count(@corpus.copies.keys(), [review.line], speaker)
+    }
+
+    return review.problem()
+  }
+
   match rows.meaning(text) {
     :bad_declaration => :bad_declaration
     :declaration(declared) if @line_count(@cast.speaker(declared.name)) == 0 => :silent_character
