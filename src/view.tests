@@ -197,3 +197,90 @@ test "the end of a draft that's taller than the screen is in view" {
   var screen = Screen("B: before\nA: {"word ".repeat(300)}\nB: after", (80, 12))
   expect screen.press("j\rfinale").text().contains("finale")
 }
+
+const banned = ["amen", "AMEN", "ａｍｅｎ", "my, child", "神様", "Cafe\u{301}"]
+
+const allowed = [
+  "amends", "the Light", "child", "salt and thunder", "é😀", "3:00", "#revisit", "(aside)",
+]
+
+const gaps = [" ", ". ", "—", "! ", "\t", " “", "\u{3000}"]
+const labels = ["Brine: ", "  **BRINE** (amen)：", "Gull:", "Newcomer:  "]
+
+test "just the forbidden words are red, at any width, in the script, a list or a draft" (
+  picks: List<(Bool, u8, u8)>,
+  label: u8,
+  width: u8,
+) {
+  var row = Text(labels[label % labels.size]), expected = ""
+  for (is_use, word, gap) in picks.first_items(12) {
+    said = if is_use { banned[word % banned.size] } else { allowed[word % allowed.size] }
+    row.add(said + gaps[gap % gaps.size])
+    if is_use { expected.add(said) }
+  }
+
+  // The first line is selected, and blank rows keep the sample's own forbidden words out of sight.
+  declared =
+    ["Brine", "Gull", "Newcomer"].map(name => "@forbid {name}: amen, my child, 神様, café\n")
+  lines = saltmarsh.utf8_lossy().replace("@forbid", "#")
+  var screen = Screen(
+    "Pip: Um.\n{row} #revisit\n{"\n".repeat(40)}{lines}{declared.join("")}",
+    (40 + Int(width) % 80, 40),
+  )
+  for keys in ["", "j", "3", "\r\r"] {
+    red = drawn_in(screen.press(keys), paint.forbidden).join("")
+    expect red.replace(" ", "") == expected.replace(" ", "")
+  }
+}
+
+test "the version that's being rewritten doesn't count in the sidebar, the margin or the colors" {
+  lines = List.filled_by(13, n => if n < 5 { "Gull: Squawk {n}!" } else { "Pip: Um {n}, sorry?" })
+  var screen = Screen(lines.join("\n"))
+  toward_pip = Style { ..paint.voice(1), underline: true }
+  var frame = screen.press("\r\x15Gull: Um, sorry?")
+  expect frame.text().contains("Gull has 4 other lines") and not frame.text().contains("≈")
+  expect drawn_in(frame, toward_pip).is_empty()
+
+  // As a new row, the same words have all five lines to go by.
+  _ = screen.press(escape)
+  frame = screen.press("OGull: Um, sorry?")
+  expect frame.text().contains("more like Pip") and frame.text().contains("≈")
+  expect drawn_in(frame, toward_pip).has("Um")
+}
+
+test "the marks follow a declaration as it's rewritten, deleted and brought back" {
+  var screen = Screen("A: rum and gin\nB: Rum and Gin\n@forbid A: rum")
+  frame = screen.press(end)
+  expect drawn_in(frame, paint.forbidden) == ["rum"] and frame.text().contains("✗ A: rum")
+  expect drawn_in(screen.press("\r\x15@forbid b: gin\r"), paint.forbidden) == ["Gin"]
+  expect not screen.press("d").text().contains("✗")
+  expect screen.press("u").text().contains("✗ B: Rum")
+}
+
+test "n and p stop at each row that's on the list to check, in order" {
+  var screen = sample()
+  _ = screen.press("2")
+  :list(listing) = copy screen.app.page else panic("the list didn't open")
+  _ = screen.press("1")
+  (key, expected) = each(("n", listing.rows.value), ("p", listing.rows.value.reversed()))
+  for at in expected {
+    _ = screen.press(key)
+    expect screen.app.selected == at
+  }
+}
+
+test "a row that's opened and kept without typing stays as it was" (text: Text) {
+  row = text.replace("\n", "") + each("", " #revisit ", "\r\t\x07\u{2028}\u{feff} ")
+  var screen = Screen("")
+  screen.app = App.new("script.txt", [row])
+  _ = screen.press("\r")
+  expect screen.app.draft is not none
+  _ = screen.press("\r")
+  expect screen.texts() == [row] and not screen.app.document.has_changes
+}
+
+test "no paste puts a line break inside a row" {
+  var screen = Screen("A: one")
+  _ = screen.press(each("\r", "f", "c") + "\x1b[200~x{each("\n", "\r\n", "\r")}y\x1b[201~\r")
+  expect screen.app.document.has_changes and not screen.texts().any(text => text.has('\n'))
+}
