@@ -129,8 +129,24 @@ pub fn App.write_new(edit self, below: Bool) {
   @draft = Draft { at, is_new: true, editor: Editor.new([]) }
 }
 
+// Says whether the rows above `at`, and those below the `count` rows there, are as they were.
+spec fn changes_only(before: Document, after: Document, at: Size, count: Size) -> Bool {
+  (was, now) = (before.texts(), after.texts())
+  below = was.size - at - count
+  now == was
+    or (0 <= below <= now.size - at
+      and now[..at] == was[..at]
+      and now[now.size - below..] == was[at + count..])
+}
+
 // A draft that has line breaks, as after a paste, becomes several rows.
 pub fn App.finish_draft(edit self) {
+  claim if old @draft is some(draft) {
+    changes_only(old @document, @document, draft.at, count: if draft.is_new { 0 } else { 1 })
+  } else {
+    @document.texts() == (old @document).texts()
+  }
+
   draft = @draft.take() else return
   var texts = draft.editor.text().trim_suffix("\n").split('\n').map(text => Text(text))
   if draft.replacing() is some(at) and rows.has_tag(@script().rows[at].text) {
@@ -143,6 +159,8 @@ pub fn App.finish_draft(edit self) {
 }
 
 pub fn App.toggle_revisit(edit self) {
+  claim changes_only(old @document, @document, old @selected, count: 1)
+
   row = @current_row() else return
   text = if rows.has_tag(row.text) {
     Text(rows.without_tag(row.text))
@@ -164,6 +182,8 @@ pub fn App.ask_to_declare(edit self, kind: RuleKind) {
 
 // The declaration goes below those that the script begins with.
 pub fn App.declare(edit self, kind: RuleKind, name: Str, phrases: Str) {
+  claim any at: Size { changes_only(old @document, @document, at, count: 0) }
+
   text = "{kind.keyword} {name}: {phrases.trim()}"
   if rows.meaning(text) is not :declaration(_) {
     @notice = "Not added: each phrase needs a word in it."
@@ -178,6 +198,8 @@ pub fn App.declare(edit self, kind: RuleKind, name: Str, phrases: Str) {
 }
 
 pub fn App.delete(edit self) {
+  claim changes_only(old @document, @document, old @selected, count: 1)
+
   if @script().rows.is_empty() { return }
   @notice = "Deleted row {@selected + 1}. Press u to undo."
   @document.change(@selected, 1, [])
@@ -199,11 +221,17 @@ pub fn App.interrupt_draft(edit self) {
 }
 
 pub fn App.ask_to_quit(edit self) {
+  claim if @document.texts() != @document.saved.value {
+    @dialog == :confirm_quit and @request == old @request
+  }
+
   @interrupt_draft()
   if @document.has_changes { @dialog = :confirm_quit } else { @request = :quit }
 }
 
 pub fn App.note_save(edit self, merged: Merged) {
+  claim @document.texts() == merged.texts and @document.saved.value == merged.texts
+
   current = copy @current_row()?.text
   if not @document.note_save(merged.texts) {
     @notice = "Saved."

@@ -12,14 +12,22 @@ pub type Document {
   to_undo: List<Frozen<Change>> = [],
   to_redo: List<Frozen<Change>> = [],
 }
+  claim @has_changes == (@script.value.texts() != @saved.value)
+
+pub spec fn Document.texts(self) -> [Text] { @script.value.texts() }
 
 pub fn Document.new(texts: [Text]) -> Document {
+  claim result.texts() == texts and result.saved.value == texts
+
   Document { script: Frozen.of(Script.new(texts)), saved: Frozen.of(copy texts) }
 }
 
 // The file now holds these rows. Returns true if they include another writer's changes, in which
 // case the history is dropped, since its positions no longer fit.
 pub fn Document.note_save(edit self, texts: [Text]) -> Bool {
+  claim @texts() == texts and @saved.value == texts
+  claim result == ((old self).texts() != texts)
+
   if not @script.value.has_texts(texts) {
     self = Document.new(texts)
     return true
@@ -30,6 +38,9 @@ pub fn Document.note_save(edit self, texts: [Text]) -> Bool {
 }
 
 pub fn Document.change(edit self, at: Size, count: Size, texts: [Text]) {
+  claim @texts() == (old self).texts()[..at] + texts + (old self).texts()[at + count..]
+  claim @saved == old @saved
+
   if @script.rows[at..at + count].map(row => row.text) == texts { return }
   @to_undo.push(@apply(Change { at, count, texts }))
   @to_redo.clear()
@@ -37,12 +48,16 @@ pub fn Document.change(edit self, at: Size, count: Size, texts: [Text]) {
 
 // These return where the script changed, or none if there was nothing to do.
 pub fn Document.undo(edit self) -> Size? {
+  claim @saved == old @saved
+
   change = try @to_undo.pop()
   @to_redo.push(@apply(change.value))
   change.at
 }
 
 pub fn Document.redo(edit self) -> Size? {
+  claim @saved == old @saved
+
   change = try @to_redo.pop()
   @to_undo.push(@apply(change.value))
   change.at

@@ -15,15 +15,31 @@ data Options { file: cli.File }
 
 Options is cli.Cli { file as "FILE" }
 
+// The file is only written by a save that merges.
+claim never uses files except [files.read, storage.save]
+
 // How long the program has to finish after a signal such as SIGTERM.
 const time_to_stop = 5s
 
 fn save(path: Path, edit app: App) {
+  claim before storage.save(_, base, ours) {
+    base == (old app).document.saved.value and ours == (old app).document.texts()
+  }
+
+  claim if fails { identical(app, old app) }
+  claim if succeeds {
+    last storage.save returned merged
+      and app.document.texts() == merged.texts
+      and app.document.saved.value == merged.texts
+  }
+
   app.note_save(storage.save(path, app.document.saved.value, app.script().texts()))
 }
 
 // A save that fails leaves the editor open, with the work still in it.
 fn serve_request(path: Path, edit app: App) {
+  claim before ui.quit() { (old app).request == :quit or save returned _ }
+
   request = app.request.take() else return
   if request is :save | :save_and_quit {
     save(path, edit app) catch e {

@@ -158,6 +158,28 @@ test "a clash is reported though the other writer also deleted the row above" {
   })
 }
 
+test "two writers who take turns saving never undo each other's work" {
+  with_script("A: 1\nB: 2\nC: 3\n", () => {
+    (first, second) = (open(), open())
+    press(first, "\ra\rs", "Saved.")
+    press(second, "jjds", "another writer's changes")
+    press(first, "\rb\rs", "another writer's changes")
+    press(second, "oD: 4\r", "(unsaved)")
+    press(second, "s", "another writer's changes")
+    expect read_file("script.txt") == "A: 1ab\nB: 2\nD: 4\n"
+  })
+}
+
+test "a file that another writer saved in another encoding isn't overwritten" {
+  with_script("A: one\n", () => {
+    editor = open()
+    write_file("script.txt", [0xff, 0xfe])
+    press(editor, "oB: two\rs", "Not saved")
+    expect screen(editor).contains("(unsaved)")
+    expect scenarios.read_file_bytes("script.txt") == [0xff, 0xfe]
+  })
+}
+
 test "three writers who save at the same moment all keep their work" {
   with_script("A: 1\nB: 2\nC: 3\n", () => {
     editors = [open(), open(), open()]
@@ -177,5 +199,21 @@ test "three writers who save at the same moment all keep their work" {
     for at, before in ["A: 1", "B: 2", "C: 3"] {
       expect saved[at] == "{before} new" or (codes[at] != 0 and saved[at] == before)
     }
+  })
+}
+
+test "three writers who rewrite one row at the same moment all have their version flagged" {
+  with_script("A: 1\nB: 2\n", () => {
+    editors = [open(), open(), open()]
+    for at, editor in editors { press(editor, "\r by {at}\rq", "Save your changes?") }
+
+    // With no faults, every save has to succeed.
+    simulate(only: [], () => {
+      for editor in editors { editor.type_text("y") }
+      for editor in editors { expect editor.wait_for_exit(1m) == 0 }
+    })
+
+    expect (read_file("script.txt") else "").lines().sorted()
+      == ["A: 1 by 0 #revisit", "A: 1 by 1 #revisit", "A: 1 by 2 #revisit", "B: 2"]
   })
 }

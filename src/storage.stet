@@ -10,6 +10,7 @@ pub fn load(path: Path) -> List<Text> {
 
 // Makes our changes since `base` to whatever the file holds now, and returns what it then holds.
 pub fn save(path: Path, base: [Text], ours: [Text]) -> Merged {
+  claim never uses files except [io.update]
   claim if succeeds {
     io.update(path: path) returned _
       and last updated(_, from, to) returned (_, merged)
