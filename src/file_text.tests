@@ -48,3 +48,10 @@ test "edits change only their own bytes" (plan: List<(Fate, Bool)>) {
 
   expect write(read(after), like: before) == after
 }
+
+test "repeated rows keep their endings after a paste of more rows than a diff is exact for" {
+  blanks = List.filled_by(50, at => if at % 3 == 0 { "\r\n" } else { "\n" }).join("")
+  pasted = List.filled_by(600, at => "new {at}\n").join("")
+  after = "a\n{pasted}{blanks}B\n"
+  expect write(read(after), like: "a\n{blanks}b\n") == after
+}

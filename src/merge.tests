@@ -149,3 +149,15 @@ test "repeated rows stay as they were, and a copy that we add is kept" (
 }
 
 fn repeated_rows(texts: [Text]) -> List<Text> { texts.filter(text => text.starts_with("same")) }
+
+// With over 500 changes, the diff is no longer the shortest.
+test "blank rows aren't flagged or lost when the other writer has rewritten a whole script" {
+  base = List.filled_by(3000, at => if at % 3 == 0 { "" } else { "row {at}" })
+  theirs =
+    base.map(text => text.replace("row", "their row")).filter(text => not text.ends_with("7"))
+  var ours = copy base
+  ours[1000] = "ours"
+  result = merge(base, ours, theirs).texts
+  expect result.has("ours #revisit") and result.has("their row 1000 #revisit")
+  expect result.count(text => text.is_empty()) == 1000 and result.size == theirs.size + 1
+}
