@@ -66,7 +66,6 @@ pub fn App.go_to_problem(edit self, step: Int) {
 
   count = @script().rows.size
   for distance in 1..=count {
-    invariant identical(self, old self)
     invariant every at in 0..count {
       if (step * (at - @selected) - 1).floor_mod(count) + 1 < distance {
         @script().problem(at) is none

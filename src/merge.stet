@@ -115,7 +115,6 @@ pub fn merge(base: [Text], ours: [Text], theirs: [Text]) -> Merged {
     is_deleted(strand) or ours.has(strand.text) or theirs.has(strand.text)
   } by {
     strand_is_a_row(strands, :ours, at)
-    strand_is_a_row(strands, :theirs, at)
   }
 
   prove every row: Int, our: Int, their: Int {
@@ -168,13 +167,7 @@ fn flags(strands: [Strand], landmarks: Set<Text>) -> List<Bool> {
 
   var flags = List<Bool>()
   for end, strand in strands {
-    invariant flags.size <= end
     invariant flags.size == 0 or ends_passage(strands[flags.size - 1], landmarks)
-    invariant every at, is_flagged in flags {
-      if is_flagged {
-        has_one_author(strands[at]) and not landmarks.has(strands[at].text)
-      }
-    }
 
     invariant every row: Int, our: Int, their: Int {
       if is_clash(strands, landmarks, row, our, their) and row < flags.size {
@@ -246,6 +239,7 @@ fn settle(strands: [Strand], flags: [Bool]) -> Merged {
 
   var texts = List<Text>(), clash_count = 0
   for at, strand in strands {
+    // The rows so far are the undeleted strands so far.
     invariant keeps_the_rest(texts, strands[..at])
 
     if flags[at] {

@@ -97,7 +97,7 @@ pub fn Script.splice(edit self, at: Size, count: Size, texts: [Text]) {
   require at + count <= @rows.size
   claim @texts() == (old self).texts()[..at] + texts + (old self).texts()[at + count..]
 
-  added = read_rows(edit @cast, texts)
+  added = texts.map(text => read_row(edit @cast, text))
   removed = @rows[at..at + count]
   for index, row in removed {
     invariant every line: Line {
@@ -121,21 +121,6 @@ pub fn Script.splice(edit self, at: Size, count: Size, texts: [Text]) {
   @rows.append(added)
   @rows.append(after)
   @rules = read_rules(edit @cast, @rows)
-}
-
-fn read_rows(edit cast: Cast, texts: [Text]) -> List<Row> {
-  claim result.map(row => row.text) == texts and cast.extends(old cast)
-  claim every row in result { has_its_line(row, cast) }
-
-  var all = List<Row>()
-  for at, text in texts {
-    invariant all.map(row => row.text) == texts[..at] and cast.extends(old cast)
-    invariant every row in all { has_its_line(row, cast) }
-
-    all.push(read_row(edit cast, text))
-  }
-
-  all
 }
 
 fn read_row(edit cast: Cast, text: Str) -> Row {

@@ -116,7 +116,6 @@ fn slots(base: [Text], changed: [Text]) -> List<Slot> {
   var slots = List<Slot>(), start = 0
   anchors = common_rows(base, changed) + [(base.size, changed.size)]
   for index, (before, after) in anchors {
-    invariant are_slots_of(slots, base, changed)
     invariant if index == 0 {
       slots.size == 0 and start == 0
     } else {

@@ -27,7 +27,4 @@ proof fn first_line(line: [u8], rest: [u8]) {
   }
 
   claim if line.size > 0 { line.line_list() == [line] }
-
-  prove (line + ['\r', '\n'] + rest).find_or_end('\n') == line.size + 1
-  prove (line + ['\n'] + rest).find_or_end('\n') == line.size
 }

@@ -47,11 +47,7 @@ proof fn is_above(strands: [Strand], version: weave.Version, at: Int, place: Int
   prove weave.rows_in(strands, version)
     == weave.rows_in(strands[..place], version) + weave.rows_in(strands[place..], version)
 
-  if at < place {
-    strand_is_a_row(strands[..place], version, at)
-  } else {
-    strand_is_a_row(strands[place..], version, at - place)
-  }
+  if at >= place { strand_is_a_row(strands[place..], version, at - place) }
 }
 
 proof fn rewrites_clash(
