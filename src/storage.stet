@@ -45,6 +45,7 @@ fn updated(contents: Str, base: [Text], ours: [Text]) -> (Text, Merged) {
   }
 
   claim if file_text.are_single_rows(result.1.texts) { file_text.read(result.0) == result.1.texts }
+  claim result.0 == contents or result.0 == file_text.write(result.1.texts, like: contents)
 
   // A file that has vanished or been emptied is likelier an accident than another writer's edit.
   theirs = if contents.is_empty() { copy base } else { file_text.read(contents) }
