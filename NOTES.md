@@ -4,6 +4,7 @@
 - **How few lines are too few?** We chose fewer than 5 different lines, not counting the one that's judged. Such a character's lines get no ranking, and they aren't ranked for anyone else's line.
 - **Is a copy of a line the same line?** We say yes, if the speaker and the text are the same. Otherwise a stray line that's pasted into two branches would vouch for itself. So copies are learned once, and are all left out together.
 - **Where are catchphrases, forbidden words and the revisit list kept?** In the script itself, so that they reach every writer and follow a line that moves. A game that reads the file has to skip them.
+- **How much should a clash flag?** The file doesn't say which new row replaced which old one, so we flag the whole passage rather than miss a rewrite. If one writer rewrites 40 lines in a row and another changes one of them, 41 are flagged.
 
 ## Rules that must always hold
 1. My line is never evidence for its own speaker, and nor is the version of it that I'm rewriting.
@@ -11,6 +12,7 @@
 3. Every use of a word that's forbidden to its speaker is marked, whatever the statistics say.
 4. Saving never loses what I wrote, or what another writer saved in the meantime.
 5. Rows that I didn't touch stay as they were.
+6. If another writer and I rewrote the same row differently, both versions are flagged, and I'm told.
 
 ## Other rules
 - Labels name the same character if they have the same words, whatever their case or punctuation. Anything from an opening parenthesis on isn't part of the name.
