@@ -28,5 +28,6 @@
 - Other writers' changes are read only at a save. If there were any, the undo history is dropped.
 - If two writers both took out a row and each wrote something different there, every row that only one of them wrote in that passage is flagged, since any of them may be the rewrite. A passage ends at a row that both left in place and that doesn't repeat. A row that was moved out of its passage as it was rewritten counts as a new row.
 - In a merge, a rewritten row outlasts the other writer's deletion of it. A file that has vanished or been emptied gets the whole script back.
+- A save waits up to 3 seconds for another writer's to finish. After that it says "Not saved", and can be tried again.
 - A save keeps a byte order mark, and each untouched row's own ending: LF, CR LF, or none while it's still the last row. A new or rewritten row ends as the file's first row does. If one of several identical rows in a run is added or deleted, they may trade endings.
 - `q` and Ctrl-C ask about unsaved changes. After a signal or a lost terminal they're saved without asking, with the row that was being typed. If that fails, the script is printed.

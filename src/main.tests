@@ -1,4 +1,5 @@
 // These tests run the real main on a simulated machine, with a terminal and a disk.
+import sim
 import extra/tui
 import server/scenarios {
   HostProcess, becomes_true, read_file, run_command, set_disk_fault, start_command, write_file,
@@ -207,7 +208,9 @@ test "three writers who rewrite one row at the same moment all have their versio
     editors = [open(), open(), open()]
     for at, editor in editors { press(editor, "\r by {at}\rq", "Save your changes?") }
 
-    // With no faults, every save has to succeed.
+    // With no faults, and no delays that add up to the 3 s that a save waits for its turn, every
+    // save has to succeed.
+    sim.set_max_delay(10ms)
     simulate(only: [], () => {
       for editor in editors { editor.type_text("y") }
       for editor in editors { expect editor.wait_for_exit(1m) == 0 }
