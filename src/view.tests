@@ -248,6 +248,13 @@ test "the version that's being rewritten doesn't count in the sidebar, the margi
   expect drawn_in(frame, toward_pip).has("Um")
 }
 
+test "a selected row is judged by all the other rows, wherever it is" {
+  var screen = Screen("Gull: One!\nPip: Um.\nGull: Two!\nGull: Three!\nGULL: Three!")
+  for keys in ["", "jj", "j", "j"] {
+    expect screen.press(keys).text().contains("has 2 other lines")
+  }
+}
+
 test "the marks follow a declaration as it's rewritten, deleted and brought back" {
   var screen = Screen("A: rum and gin\nB: Rum and Gin\n@forbid A: rum")
   frame = screen.press(end)
