@@ -161,3 +161,10 @@ test "blank rows aren't flagged or lost when the other writer has rewritten a wh
   expect result.has("ours #revisit") and result.has("their row 1000 #revisit")
   expect result.count(text => text.is_empty()) == 1000 and result.size == theirs.size + 1
 }
+
+test "two scenes that are added at the end stay whole, though they have rows in common" {
+  base: List<Text> = ["A: a"]
+  cave: List<Text> = ["", "# Cave", "B: b1", "Gull: Squawk!", "", "B: b2"]
+  inn: List<Text> = ["", "# Inn", "C: c1", "Gull: Squawk!", "", "C: c2"]
+  expect merge(base, base + cave, base + inn).texts == base + cave + inn
+}
