@@ -168,3 +168,40 @@ test "two scenes that are added at the end stay whole, though they have rows in 
   inn: List<Text> = ["", "# Inn", "C: c1", "Gull: Squawk!", "", "C: c2"]
   expect merge(base, base + cave, base + inn).texts == base + cave + inn
 }
+
+// Makes a run of rows in which some are stock rows, which any other run may have too.
+fn scene(name: Str, picks: [u8]) -> List<Text> {
+  List.filled_by(picks.size, at => match picks[at] % 3 {
+    0 => ""
+    1 => "Gull: Squawk!"
+    else => "{name} {at}"
+  })
+}
+
+fn has_run(texts: [Text], run: [Text]) -> Bool {
+  any at in 0..=texts.size { texts[at..].first_items(run.size) == run }
+}
+
+test "each writer's new scene is saved in one piece, wherever the other adds theirs" (
+  base_picks: List<u8>,
+  our_picks: List<u8>,
+  their_picks: List<u8>,
+  places: (u8, u8),
+) {
+  base = scene("row", base_picks)
+  ours = [Text("# Ours")] + scene("ours", our_picks) + [Text("our end")]
+  theirs = [Text("# Theirs")] + scene("theirs", their_picks) + [Text("their end")]
+  our_place = Int(places.0) % (base.size + 1)
+  their_place = each(our_place, Int(places.1) % (base.size + 1))
+
+  // Changes far from the scenes give the diff more than one way to line up the stock rows.
+  (top, bottom) = each(("top", "bottom"), ("new top", "new bottom"))
+  result = merge(
+    [Text("top")] + base + [Text("bottom")],
+    [Text(top)] + base[..our_place] + ours + base[our_place..] + [Text(bottom)],
+    [Text("top")] + base[..their_place] + theirs + base[their_place..] + [Text("bottom")],
+  ).texts
+
+  expect has_run(result, ours) and has_run(result, theirs)
+  expect result.size == base.size + ours.size + theirs.size + 2
+}
