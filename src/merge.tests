@@ -194,14 +194,25 @@ test "each writer's new scene is saved in one piece, wherever the other adds the
   our_place = Int(places.0) % (base.size + 1)
   their_place = each(our_place, Int(places.1) % (base.size + 1))
 
-  // Changes far from the scenes give the diff more than one way to line up the stock rows.
-  (top, bottom) = each(("top", "bottom"), ("new top", "new bottom"))
+  // With changes far from the scenes, the diff can't just skip what the two ends have in common.
+  (top, bottom) = (split("top first"), split("last bottom"))
+  (our_top, our_bottom) = each((top, bottom), (split("TOP first"), split("last BOTTOM")))
   result = merge(
-    [Text("top")] + base + [Text("bottom")],
-    [Text(top)] + base[..our_place] + ours + base[our_place..] + [Text(bottom)],
-    [Text("top")] + base[..their_place] + theirs + base[their_place..] + [Text("bottom")],
+    top + base + bottom,
+    our_top + base[..our_place] + ours + base[our_place..] + our_bottom,
+    top + base[..their_place] + theirs + base[their_place..] + bottom,
   ).texts
 
   expect has_run(result, ours) and has_run(result, theirs)
-  expect result.size == base.size + ours.size + theirs.size + 2
+  expect result.size == base.size + ours.size + theirs.size + 4
+}
+
+test "a scene isn't cut at a blank row of its own that looks like the one below it" {
+  expect merged("a - b", "a - x b", "a s - t - b") == "a s - t - x b"
+}
+
+test "a scene stays whole though it has more rows than a diff is exact for" {
+  long = "s {"g ".repeat(501)}t"
+  expect merged("a - g - - g b", "a - g - {long} - g b", "a - g - x - g b")
+    == "a - g - {long} x - g b"
 }

@@ -1,6 +1,6 @@
 // Lines up three versions of a script: the one that two writers began with, and what each has made
 // of it. A row that was rewritten counts as one row deleted and another written.
-import diff
+import ./alignment
 
 // One row, and the versions that have it.
 pub data Strand { text: Text, in_base: Bool, in_ours: Bool, in_theirs: Bool }
@@ -80,12 +80,16 @@ pub fn weave(base: [Text], ours: [Text], theirs: [Text]) -> List<Strand> {
   strands
 }
 
-// Rows that are in both appear once, as they should when a save that seemed to fail is tried again.
+// If one writer's rows are all among the other's, they appear once, as they should when a save that
+// seemed to fail is tried again. Otherwise these are two pieces of writing, and each stays whole.
 fn written(ours: [Text], theirs: [Text], are_ours_first: Bool) -> List<Strand> {
   claim is_weave_of(result, [], ours, theirs)
 
+  shared = common_rows(ours, theirs)
+  if shared.size < min(ours.size, theirs.size) { return unshared(ours, theirs, are_ours_first) }
+
   var strands = List<Strand>(), our_start = 0, their_start = 0
-  for (our_end, their_end) in common_rows(ours, theirs) {
+  for (our_end, their_end) in shared {
     invariant 0 <= our_start <= ours.size and 0 <= their_start <= theirs.size
     invariant is_weave_of(strands, [], ours[..our_start], theirs[..their_start])
 
@@ -141,7 +145,7 @@ fn slots(base: [Text], changed: [Text]) -> List<Slot> {
   slots
 }
 
-// Returns where each row that's unchanged is in the two versions. `diff.items` isn't proved, so we
+// Returns where each row that's unchanged is in the two versions. The alignment isn't proved, so we
 // only take the pairs that fit. A bug there could make a row look rewritten, but not lose it.
 pub fn common_rows(before: [Text], after: [Text]) -> List<(Size, Size)> {
   claim every (from, to) in result {
@@ -152,10 +156,8 @@ pub fn common_rows(before: [Text], after: [Text]) -> List<(Size, Size)> {
     result[at - 1].0 < result[at].0 and result[at - 1].1 < result[at].1
   }
 
-  if before.is_empty() or after.is_empty() { return [] }
   var pairs = List<(Size, Size)>()
-  for change in diff.items(before, after) {
-    :same(from, to) = change else continue
+  for (from, to) in alignment.unchanged(before, after) {
     if pairs.last() is some(last) and (from <= last.0 or to <= last.1) { continue }
     if before[from] == after[to] { pairs.push((from, to)) }
   }
