@@ -216,3 +216,11 @@ test "a scene stays whole though it has more rows than a diff is exact for" {
   expect merged("a - g - - g b", "a - g - {long} - g b", "a - g - x - g b")
     == "a - g - {long} x - g b"
 }
+
+test "a fix that both writers make appears once, though one also deleted the row above" {
+  base: List<Text> = ["Pip: Hello?", "Brine: Weigh ancor!", "Gull: Squawk!"]
+  mine: List<Text> = ["Pip: Hello?", "Brine: Weigh anchor!", "Gull: Squawk!"]
+  other: List<Text> = ["Brine: Weigh anchor!", "Gull: Squawk!"]
+  (ours, theirs) = each((mine, other), (other, mine))
+  expect merge(base, ours, theirs) == Merged { texts: other, clash_count: 0 }
+}
