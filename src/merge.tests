@@ -224,3 +224,35 @@ test "a fix that both writers make appears once, though one also deleted the row
   (ours, theirs) = each((mine, other), (other, mine))
   expect merge(base, ours, theirs) == Merged { texts: other, clash_count: 0 }
 }
+
+const speeches = [
+  "Pip: Is the boat supposed to leak",
+  "Brine: Hard to port ye dogs",
+  "Ansel: May you all sleep in peace",
+  "Vesper: The damage is ninety crowns",
+]
+
+test "a fix that both writers make appears once, whatever else either does nearby" {
+  base = speeches.map(speech => Text(speech))
+  fixed_at = each(0..base.size)
+  var fixed = copy base
+  fixed[fixed_at].add("!")
+
+  // One writer makes a second change, of any kind and anywhere.
+  var busier = copy fixed
+  at = each(0..=base.size)
+  match each(Fate.delete, Fate.rewrite, Fate.add_before) {
+    :add_before => busier.insert(at, "Gull: Squawk")
+    _ if at == fixed_at or at == base.size => return
+    :delete => _ = busier.remove(at)
+    else => busier[at].add("?")
+  }
+
+  // The other may also add a row just below the fix.
+  added = each(List<Text>(), [Text("Cook: Supper")])
+  other = fixed[..=fixed_at] + added + fixed[fixed_at + 1..]
+  (ours, theirs) = each((busier, other), (other, busier))
+  result = merge(base, ours, theirs).texts
+  expect result.count(text => text.starts_with(fixed[fixed_at])) == 1
+  expect result.has(fixed[fixed_at]) and result.size == busier.size + added.size
+}
