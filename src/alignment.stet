@@ -25,6 +25,11 @@ pub fn unchanged(before: [Text], after: [Text]) -> List<(Size, Size)> {
   pairs
 }
 
+// Says which of the `added` rows each of the `removed` ones became, by their positions.
+pub fn rewritten(removed: [Text], added: [Text]) -> Map<Size, Size> {
+  Map.of_pairs(diff.pair_lines(removed, added, text => text.bytes))
+}
+
 fn repeated(texts: [Text]) -> Set<Text> {
   var seen = Set<Text>(), repeated = Set<Text>()
   for text in texts {

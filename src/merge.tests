@@ -84,8 +84,9 @@ test "two rewrites are flagged though one writer deleted the row above" {
   base: List<Text> = ["A: a", "B: b", "C: c"]
   mine: List<Text> = ["A: a", "B: b1", "C: c"]
   other: List<Text> = ["B: b2", "C: c"]
-  (ours, theirs) = each((mine, other), (other, mine))
-  expect merge(base, ours, theirs)
+  expect merge(base, mine, other)
+    == Merged { texts: ["B: b1 #revisit", "B: b2 #revisit", "C: c"], clash_count: 2 }
+  expect merge(base, other, mine)
     == Merged { texts: ["B: b2 #revisit", "B: b1 #revisit", "C: c"], clash_count: 2 }
 }
 

@@ -28,10 +28,9 @@ pub spec fn is_weave_of(strands: [Strand], base: [Text], ours: [Text], theirs: [
 }
 
 // What one writer did at a row of the base. Their rows from `start` to `end` were written just
-// before it or in its place. If they kept it, it's their row at `end`.
-data Slot { start: Size, end: Size, is_kept: Bool }
-
-fn Slot.is_rewrite(self) -> Bool { not @is_kept and @start < @end }
+// before it or in its place. If they kept it, it's their row at `end`. Otherwise `rewrite` is the
+// one that it probably became, if any.
+data Slot { start: Size, end: Size, is_kept: Bool, rewrite: Size? = none }
 
 spec fn Slot.next_start(self) -> Int {
   if @is_kept { @end + 1 } else { @end }
@@ -66,18 +65,32 @@ pub fn weave(base: [Text], ours: [Text], theirs: [Text]) -> List<Strand> {
     )
 
     (our, their) = (our_slots[at], their_slots[at])
-
-    // A rewrite goes after what the other writer put before that row.
-    are_ours_first = their.is_rewrite() or not our.is_rewrite()
-    strands.append(
-      written(ours[our.start..our.end], theirs[their.start..their.end], are_ours_first)
-    )
+    strands.append(written_at(ours, our, theirs, their))
     if base.get(at) is some(text) {
       strands.push(Strand { text, in_base: true, in_ours: our.is_kept, in_theirs: their.is_kept })
     }
   }
 
   strands
+}
+
+fn written_at(ours: [Text], our: Slot, theirs: [Text], their: Slot) -> List<Strand> {
+  claim is_weave_of(result, [], ours[our.start..our.end], theirs[their.start..their.end])
+
+  // A rewrite goes after what the other writer put before that row.
+  are_ours_first = their.rewrite is not none or our.rewrite is none
+  if (our.rewrite, their.rewrite) is (some(our_row), some(their_row))
+      and ours[our_row] == theirs[their_row] {
+    return written(ours[our.start..our_row], theirs[their.start..their_row], are_ours_first)
+      + [by_both(ours[our_row])]
+      + written(ours[our_row + 1..our.end], theirs[their_row + 1..their.end], are_ours_first)
+  }
+
+  written(ours[our.start..our.end], theirs[their.start..their.end], are_ours_first)
+}
+
+fn by_both(text: Text) -> Strand {
+  Strand { text, in_base: false, in_ours: true, in_theirs: true }
 }
 
 // If one writer's rows are all among the other's, they appear once, as they should when a save that
@@ -96,7 +109,7 @@ fn written(ours: [Text], theirs: [Text], are_ours_first: Bool) -> List<Strand> {
     strands.append(
       unshared(ours[our_start..our_end], theirs[their_start..their_end], are_ours_first)
     )
-    strands.push(Strand { text: ours[our_end], in_base: false, in_ours: true, in_theirs: true })
+    strands.push(by_both(ours[our_end]))
     (our_start, their_start) = (our_end + 1, their_end + 1)
   }
 
@@ -112,7 +125,7 @@ fn unshared(ours: [Text], theirs: [Text], are_ours_first: Bool) -> List<Strand> 
 }
 
 // Returns a slot for each row of the base, and one for what was written at its end. Where a run of
-// rows was replaced, the new rows are paired with the old ones in order.
+// rows was replaced, the new rows are paired with the old ones that they're most like.
 fn slots(base: [Text], changed: [Text]) -> List<Slot> {
   claim result.size == base.size + 1 and are_slots_of(result, base, changed)
   claim result[base.size].end == changed.size
@@ -129,13 +142,21 @@ fn slots(base: [Text], changed: [Text]) -> List<Slot> {
         and slots[slots.size - 1].is_kept == (index < anchors.size)
     }
 
+    (first_row, first_new) = (slots.size, start)
+    rewrites = alignment.rewritten(base[first_row..before], changed[first_new..after])
     while slots.size < before {
       invariant slots.size <= before and start <= after
       invariant are_slots_of(slots, base, changed) and start == start_of(slots, slots.size)
 
-      end = if slots.size == before - 1 { after } else { min(start + 1, after) }
-      slots.push(Slot { start, end, is_kept: false })
-      start = end
+      if rewrites.get(slots.size - first_row) is some(offset)
+          and start <= first_new + offset < after {
+        rewrite = first_new + offset
+        end = if slots.size == before - 1 { after } else { rewrite + 1 }
+        slots.push(Slot { start, end, is_kept: false, rewrite })
+        start = end
+      } else {
+        slots.push(Slot { start, end: start, is_kept: false })
+      }
     }
 
     slots.push(Slot { start, end: after, is_kept: before < base.size })
