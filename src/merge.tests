@@ -257,3 +257,14 @@ test "a fix that both writers make appears once, whatever else either does nearb
   expect result.count(text => text.starts_with(fixed[fixed_at])) == 1
   expect result.has(fixed[fixed_at]) and result.size == busier.size + added.size
 }
+
+test "a row that one writer moved and the other rewrote or deleted is flagged" {
+  (moved, rewritten) = ("b c d a", "A b c d")
+  (ours, theirs) = each((moved, rewritten), (rewritten, moved))
+  expect merged("a b c d", ours, theirs) == "A #revisit b c d a #revisit"
+  expect merged("a b c d", moved, "b c d") == "b c d a #revisit"
+}
+
+test "a row that the two writers moved to different places has our copy flagged" {
+  expect merged("a b c d", "b c a d", "b c d a") == "b c a #revisit d a"
+}
