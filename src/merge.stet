@@ -33,6 +33,11 @@ pub spec fn is_landmark(text: Text, base: [Text], ours: [Text], theirs: [Text]) 
   base.count_of(text) == 1 and ours.count_of(text) == 1 and theirs.count_of(text) == 1
 }
 
+// Says whether one writer rewrote or deleted a row of which the other has the only copy.
+pub spec fn is_taken_out(text: Text, base: [Text], ours: [Text], theirs: [Text]) -> Bool {
+  base.count_of(text) == 1 and ours.count_of(text) + theirs.count_of(text) == 1
+}
+
 // Says whether `base[row]` is gone from both versions, and `ours[our]` and `theirs[their]` are new,
 // different, and between the same landmarks as it was.
 pub spec fn are_two_rewrites(
@@ -81,6 +86,11 @@ pub fn merge(base: [Text], ours: [Text], theirs: [Text]) -> Merged {
     any text: Text {
       (ours.has(text) or theirs.has(text)) and is_kept_as(text, saved)
     }
+  }
+
+  // What one writer rewrote or deleted never comes back without a flag.
+  claim every saved in result.texts {
+    if is_taken_out(saved, base, ours, theirs) { rows.has_tag(saved) }
   }
 
   // A row that neither touched is there as it was, with no flag. That's only tested of one that

@@ -268,3 +268,38 @@ test "a row that one writer moved and the other rewrote or deleted is flagged" {
 test "a row that the two writers moved to different places has our copy flagged" {
   expect merged("a b c d", "b c a d", "b c d a") == "b c a #revisit d a"
 }
+
+// Moves some rows that are together to another place.
+fn with_move(texts: [Text], picks: (u8, u8, u8)) -> List<Text> {
+  start = Int(picks.0) % (texts.size + 1)
+  end = min(start + Int(picks.1) % 4, texts.size)
+  rest = texts[..start] + texts[end..]
+  place = Int(picks.2) % (rest.size + 1)
+  rest[..place] + texts[start..end] + rest[place..]
+}
+
+test "whatever is moved, no row is doubled or brought back without a flag" (
+  fates: List<(Fate, Fate)>,
+  our_move: (u8, u8, u8),
+  their_move: (u8, u8, u8),
+) {
+  base = List.filled_by(fates.size, at => "row {at}")
+  ours = with_move(edited(base, fates.map(pair => pair.0), "ours"), our_move)
+  theirs = with_move(edited(base, fates.map(pair => pair.1), "theirs"), their_move)
+  result = merge(base, ours, theirs)
+  expect result.clash_count == result.texts.count(text => rows.has_tag(text))
+  for text in base {
+    expected = if ours.has(text) and theirs.has(text) { 1 } else { 0 }
+    expect result.texts.count(saved => saved == text) == expected
+  }
+}
+
+test "a move flags nothing if the other writer only changed rows that it doesn't pass" (
+  picks: (u8, u8, u8),
+  fates: [Fate; 3],
+) {
+  (top, bottom) = (split("a b c d e f"), split("x y z"))
+  (moved, changed) = (with_move(top, picks), edited(bottom, fates, "new"))
+  expect merge(top + ["-"] + bottom, moved + ["-"] + bottom, top + ["-"] + changed)
+    == Merged { texts: moved + ["-"] + changed, clash_count: 0 }
+}
