@@ -244,6 +244,7 @@ pub fn App.note_save(edit self, merged: Merged) {
   @notice = if merged.clash_count == 0 {
     "Saved, along with another writer's changes."
   } else {
-    "Saved. Another writer changed the same rows, so {merged.clash_count} are flagged to revisit."
+    flagged = merged.clash_count.with_noun("is", "are")
+    "Saved. Another writer changed the same rows, so {flagged} flagged to revisit."
   }
 }

@@ -6,7 +6,7 @@ import ./rows
 import ./weave { Strand }
 
 // `clash_count` is how many rows were put on the list to revisit, because the two writers may have
-// rewritten the same row in different ways.
+// changed the same row in different ways.
 pub data Merged { texts: List<Text>, clash_count: Int }
 
 pub spec fn is_kept_as(text: Text, saved: Text) -> Bool {
@@ -113,6 +113,7 @@ pub fn merge(base: [Text], ours: [Text], theirs: [Text]) -> Merged {
 
   strands = weave.weave(base, ours, theirs)
   found = landmarks(base, ours, theirs)
+  taken_out = taken_out_rows(base, ours, theirs)
   prove every text: Text {
     if has_surplus(text, base, ours, theirs) {
       any strand in strands { strand.text == text and not is_deleted(strand) }
@@ -141,7 +142,9 @@ pub fn merge(base: [Text], ours: [Text], theirs: [Text]) -> Merged {
     rewrites_clash(strands, found, base, ours, theirs, row, our, their)
   }
 
-  settle(strands, flags(strands, found))
+  rewrites = flags(strands, found, taken_out)
+  moves = disputed_moves(strands, found, taken_out)
+  settle(strands, List.filled_by(strands.size, at => rewrites[at] or moves[at]))
 }
 
 // Returns the rows that each version has exactly once. A row that repeats, such as a blank one,
@@ -153,6 +156,13 @@ fn landmarks(base: [Text], ours: [Text], theirs: [Text]) -> Set<Text> {
   Set.of(base.filter(text => counts.all(count => count.get(text) == 1)))
 }
 
+fn taken_out_rows(base: [Text], ours: [Text], theirs: [Text]) -> Set<Text> {
+  claim every text: Text { result.has(text) == is_taken_out(text, base, ours, theirs) }
+
+  (before, after) = (tally(base), tally(ours + theirs))
+  Set.of(base.filter(text => before.get(text) == 1 and after.get(text) == 1))
+}
+
 fn tally(texts: [Text]) -> Map<Text, Int> {
   claim every text: Text { (result.get(text) else 0) == texts.count_of(text) }
 
@@ -161,9 +171,9 @@ fn tally(texts: [Text]) -> Map<Text, Int> {
   counts
 }
 
-// Says of each strand whether to flag it. They're taken in passages, which end at each landmark
-// that both writers left in its place.
-fn flags(strands: [Strand], landmarks: Set<Text>) -> List<Bool> {
+// Says of each strand whether it may be a rewrite that clashes. They're taken in passages, which
+// end at each landmark that both writers left in its place.
+fn flags(strands: [Strand], landmarks: Set<Text>, taken_out: Set<Text>) -> List<Bool> {
   claim result.size == strands.size
   claim every at, is_flagged in result {
     if is_flagged {
@@ -186,12 +196,12 @@ fn flags(strands: [Strand], landmarks: Set<Text>) -> List<Bool> {
     }
 
     if ends_passage(strand, landmarks) {
-      flags.append(passage_flags(strands[flags.size..end], landmarks))
+      flags.append(passage_flags(strands[flags.size..end], landmarks, taken_out))
       flags.push(false)
     }
   }
 
-  flags + passage_flags(strands[flags.size..], landmarks)
+  flags + passage_flags(strands[flags.size..], landmarks, taken_out)
 }
 
 fn ends_passage(strand: Strand, landmarks: Set<Text>) -> Bool {
@@ -199,8 +209,12 @@ fn ends_passage(strand: Strand, landmarks: Set<Text>) -> Bool {
 }
 
 // The files don't say which new row took the place of which old one, so all of them are flagged.
-fn passage_flags(passage: [Strand], landmarks: Set<Text>) -> List<Bool> {
-  clashes = has_clash(passage)
+fn passage_flags(passage: [Strand], landmarks: Set<Text>, taken_out: Set<Text>) -> List<Bool> {
+  // Such a row has left this passage in both versions, yet one still has it, so they moved it.
+  has_lost_disputed_row = passage.any(
+    strand => not strand.in_ours and not strand.in_theirs and taken_out.has(strand.text)
+  )
+  clashes = has_clash(passage) or has_lost_disputed_row
   passage.map(strand => clashes and has_one_author(strand) and not landmarks.has(strand.text))
 }
 
@@ -219,6 +233,34 @@ fn has_clash(passage: [Strand]) -> Bool {
     passage.filter(strand => strand.in_base and not strand.in_ours).map(strand => strand.text)
   )
   passage.any(strand => strand.in_base and not strand.in_theirs and ours_lacks.has(strand.text))
+}
+
+// Says of each strand whether it's a row that one writer moved, and that the other rewrote, deleted
+// or moved somewhere else. If both moved it, the copy that was saved first isn't flagged.
+fn disputed_moves(strands: [Strand], landmarks: Set<Text>, taken_out: Set<Text>) -> List<Bool> {
+  claim result.size == strands.size
+  claim every at, strand in strands {
+    if taken_out.has(strand.text) { result[at] == not is_deleted(strand) }
+  }
+
+  claim every at, strand in strands {
+    if result[at] and not taken_out.has(strand.text) {
+      is_only_in(strand, :ours)
+        and any other in strands { other.text == strand.text and is_only_in(other, :theirs) }
+    }
+  }
+
+  by_them = Set.of(
+    strands.filter(strand => has_one_author(strand) and strand.in_theirs).map(strand => strand.text)
+  )
+  strands.map(strand => if taken_out.has(strand.text) {
+    not is_deleted(strand)
+  } else {
+    has_one_author(strand)
+      and strand.in_ours
+      and landmarks.has(strand.text)
+      and by_them.has(strand.text)
+  })
 }
 
 fn has_one_author(strand: Strand) -> Bool {
@@ -243,7 +285,9 @@ fn settle(strands: [Strand], flags: [Bool]) -> Merged {
 
   claim every saved in result.texts {
     any at, strand in strands {
-      (flags[at] or not is_deleted(strand)) and is_kept_as(strand.text, saved)
+      not is_deleted(strand)
+        and is_kept_as(strand.text, saved)
+        and if flags[at] { rows.has_tag(saved) } else { saved == strand.text }
     }
   }
 
