@@ -220,3 +220,12 @@ test "three writers who rewrite one row at the same moment all have their versio
       == ["A: 1 by 0 #revisit", "A: 1 by 1 #revisit", "A: 1 by 2 #revisit", "B: 2"]
   })
 }
+
+test "a file that a text editor emptied, but for a mark or a line break, gets the script back" {
+  with_script("A: one\nB: two\n", () => {
+    editor = open()
+    write_file("script.txt", each("\u{feff}", "\n"))
+    press(editor, "s", "Saved")
+    expect (read_file("script.txt") else "").lines() == ["A: one", "B: two"]
+  })
+}
