@@ -44,6 +44,11 @@ fn updated(contents: Str, base: [Text], ours: [Text]) -> (Text, Merged) {
     result.1 == merge.merge(base, ours, file_text.read(contents))
   }
 
+  // Saving never wipes out the script of a writer who has changed nothing.
+  claim if ours == base and (any text in ours { not text.is_blank() }) {
+    any text in result.1.texts { not text.is_blank() }
+  }
+
   claim if file_text.are_single_rows(result.1.texts) { file_text.read(result.0) == result.1.texts }
   claim result.0 == contents or result.0 == file_text.write(result.1.texts, like: contents)
 
