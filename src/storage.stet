@@ -38,7 +38,7 @@ pub fn save(path: Path, base: [Text], ours: [Text]) -> Merged {
 
 // Returns what a file that holds `contents` should hold after a save, as text and as rows.
 fn updated(contents: Str, base: [Text], ours: [Text]) -> (Text, Merged) {
-  claim if contents.is_empty() {
+  claim if (every text in file_text.read(contents) { text.is_blank() }) {
     result.1.texts == ours
   } else {
     result.1 == merge.merge(base, ours, file_text.read(contents))
@@ -53,9 +53,10 @@ fn updated(contents: Str, base: [Text], ours: [Text]) -> (Text, Merged) {
   claim result.0 == contents or result.0 == file_text.write(result.1.texts, like: contents)
 
   // A file that has vanished or been emptied is likelier an accident than another writer's edit.
-  theirs = if contents.is_empty() { copy base } else { file_text.read(contents) }
-  merged = merge.merge(base, ours, theirs)
-  is_unchanged = not contents.is_empty() and merged.texts == theirs
+  found = file_text.read(contents)
+  is_emptied = found.all(text => text.is_blank())
+  merged = merge.merge(base, ours, if is_emptied { base } else { found })
+  is_unchanged = merged.texts == found
   text = if is_unchanged { Text(contents) } else { file_text.write(merged.texts, like: contents) }
   (text, merged)
 }
