@@ -229,3 +229,14 @@ test "a file that a text editor emptied, but for a mark or a line break, gets th
     expect (read_file("script.txt") else "").lines() == ["A: one", "B: two"]
   })
 }
+
+test "a clash is reported when the save is on the way out" {
+  with_script("A: one\n", () => {
+    editor = open()
+    write_file("script.txt", "A: theirs\n")
+    press(editor, "\r, mine\rq", "Save your changes?")
+    editor.type_text("y")
+    expect editor.wait_for_exit(1s) == 0
+    expect screen(editor).contains("2 are flagged to revisit")
+  })
+}
