@@ -240,3 +240,21 @@ test "a clash is reported when the save is on the way out" {
     expect screen(editor).contains("2 are flagged to revisit")
   })
 }
+
+test "however the editor saves and ends, what it leaves on the screen says if there was a clash" {
+  has_clash = each(true, false)
+  with_script("A: one\nB: two\n", () => {
+    editor = open()
+    write_file("script.txt", if has_clash { "A: 1\nB: two\n" } else { "A: one\nB: 2\n" })
+    press(editor, "\r, mine", "one, mine")
+    match each("\rqy", "\x03y", "\rsq", "\rs\x03", "a signal", "the end of input") {
+      "a signal" => editor.signal(each(:term, :hup, :int))
+      "the end of input" => editor.close_input()
+      keys => editor.type_text(keys)
+    }
+
+    expect editor.wait_for_exit(10s) is not none
+    expect (read_file("script.txt") else "").contains("A: one, mine #revisit") == has_clash
+    expect screen(editor).contains("flagged to revisit") == has_clash
+  })
+}
