@@ -36,6 +36,7 @@ pub data App {
   answer: Text = "",  // what has been typed in the dialog
   request: Request? = none,
   notice: Text = "",
+  clash_count: Int = 0,  // how many rows the last save flagged
 }
 
 pub fn App.new(title: Str, texts: [Text]) -> App {
@@ -230,7 +231,9 @@ pub fn App.ask_to_quit(edit self) {
 
 pub fn App.note_save(edit self, merged: Merged) {
   claim @document.texts() == merged.texts and @document.saved.value == merged.texts
+  claim @clash_count == merged.clash_count
 
+  @clash_count = merged.clash_count
   current = copy @current_row()?.text
   if not @document.note_save(merged.texts) {
     @notice = "Saved."
@@ -241,10 +244,12 @@ pub fn App.note_save(edit self, merged: Merged) {
   @page = :script
   places = List.filled_by(merged.texts.size, at => at).filter(at => merged.texts[at] == current)
   @select(places.min_by(at => (at - @selected).abs()) else @selected)
-  @notice = if merged.clash_count == 0 {
-    "Saved, along with another writer's changes."
-  } else {
-    flagged = merged.clash_count.with_noun("is", "are")
-    "Saved. Another writer changed the same rows, so {flagged} flagged to revisit."
-  }
+  @notice = @clash_notice() else "Saved, along with another writer's changes."
+}
+
+// This is none unless the last save flagged some rows.
+pub fn App.clash_notice(self) -> Text? {
+  if @clash_count == 0 { return none }
+  flagged = @clash_count.with_noun("is", "are")
+  "Saved. Another writer changed the same rows, so {flagged} flagged to revisit."
 }

@@ -76,16 +76,18 @@ fn main() -> u8 {
     return io.report(1, "who-said-that: can't use the terminal: {e}")
   }
 
-  if ending is :quit { return 0 }
-
-  // A signal or a lost terminal ended it, and there's nobody to ask.
-  app.interrupt_draft()
-  if app.document.has_changes {
-    save(path, edit app) catch e {
-      for text in app.script().texts() { Console.print(text) }
-      return io.report(1, "who-said-that: can't save the script, so it's printed above: {e}")
+  // If a signal or a lost terminal ended it, there's nobody to ask.
+  if ending is :interrupted {
+    app.interrupt_draft()
+    if app.document.has_changes {
+      save(path, edit app) catch e {
+        for text in app.script().texts() { Console.print(text) }
+        return io.report(1, "who-said-that: can't save the script, so it's printed above: {e}")
+      }
     }
   }
 
-  1
+  // The screen may have closed before the user could read this there.
+  if app.clash_notice() is some(notice) { io.print_error(notice) }
+  if ending is :quit { 0 } else { 1 }
 }
