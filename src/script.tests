@@ -103,3 +103,11 @@ test "a portrait has the character's own habits" {
   expect brine.lengths.sum(((_, count)) => count) == brine.sentence_count
   expect script.portrait(script.cast.speaker("Gull")) is none
 }
+
+test "no line sounds like a hero who has never said a word" {
+  var script = sample()
+  script.splice(0, 0, ["...", "!", "?", "...!", "...?", "!!"].map(said => "Hero: {said}"))
+  mixed = "Brine: Is the Light, like, precise, ye dogs? Um, my child, the cost. Aye! Crowns, rum."
+  expect not verdict_text(script, mixed, none).contains("Hero")
+  expect script.review("Hero: Hello.", none)?.verdict == :too_few_lines(0)
+}
