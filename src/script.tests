@@ -111,3 +111,17 @@ test "no line sounds like a hero who has never said a word" {
   expect not verdict_text(script, mixed, none).contains("Hero")
   expect script.review("Hero: Hello.", none)?.verdict == :too_few_lines(0)
 }
+
+test "lines that have no words change nobody's verdict" (added: List<(u8, u8)>) {
+  names = ["Hero", "Gull", "Brine"]
+  marks = ["", "...", "!", "?", "—", "♪", "😀", "…!"]
+  plain = sample()
+  var script = sample()
+  script.splice(0, 0, added.first_items(40)
+    .map(((name, mark)) => { "{names[name % names.size]}: {marks[mark % marks.size]}" }))
+
+  for name in names {
+    text = "{name}: Um, is that the rum?"
+    expect verdict_text(script, text, none) == verdict_text(plain, text, none)
+  }
+}
