@@ -22,12 +22,18 @@ pub spec fn shown_by_others(
   lines.sum(line => if left_out.has(line) { 0 } else { shows(line, habit, speaker) })
 }
 
+pub spec fn counts_once_if_it_has_words(line: Line) -> Bool {
+  shows(line, :any_line, line.speaker) == if habits.has_words(line.said) { 1 } else { 0 }
+}
+
 pub spec fn other_line_count(lines: [Line], left_out: [Line], speaker: Speaker) -> Int {
-  lines.count(line => line.speaker == speaker and not left_out.has(line))
+  lines.count(
+    line => line.speaker == speaker and habits.has_words(line.said) and not left_out.has(line)
+  )
 }
 
 pub proof fn each_line_counts_once(lines: [Line], left_out: [Line], speaker: Speaker) {
-  require every line in lines { shows(line, :any_line, line.speaker) == 1 }
+  require every line in lines { counts_once_if_it_has_words(line) }
   claim shown_by_others(lines, left_out, :any_line, speaker)
     == other_line_count(lines, left_out, speaker)
 
@@ -93,7 +99,7 @@ fn Counts.add(edit self, line: Line, step: Int) {
 // `copies` says how many times each line is in the script. It's counted once, however many that is.
 pub type Corpus { pub readonly copies: Map<Line, Int> = Map(), counts: Counts = Counts {} }
   claim every _, count in @copies { count > 0 }
-  claim every line, _ in @copies { shows(line, :any_line, line.speaker) == 1 }
+  claim every line, _ in @copies { counts_once_if_it_has_words(line) }
   claim every habit: Habit, speaker: Speaker {
     @counts.get(habit, speaker) == @copies.keys().sum(line => shows(line, habit, speaker))
   }

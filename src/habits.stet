@@ -18,13 +18,14 @@ pub table Length | max_words: Int  | title: Str {
   very_long      | Int.max_value() | "17+"
 }
 
-// The last three are counted only to say how much a character has spoken.
+// The last four are counted only to say how much a character has spoken.
 pub type Habit =
   | word(Text)
   | last_word(Text)
   | stop(Stop)
   | length(Length)
-  | any_line
+  | any_line       // one that has words
+  | wordless_line  // such as "...", which teaches nothing
   | any_word
   | any_sentence
 
@@ -33,7 +34,7 @@ pub fn Habit.chance(self) -> Habit {
   match self {
     :word(_) | :any_word => :any_word
     :last_word(_) | :stop(_) | :length(_) | :any_sentence => :any_sentence
-    :any_line => :any_line
+    :any_line | :wordless_line => :any_line
   }
 }
 
@@ -43,7 +44,10 @@ pub data Clue { habit: Habit, start: Size, end: Size }
 // A full stop after one of these doesn't end a sentence.
 const titles = ["mr", "mrs", "ms", "dr", "st", "capt"]
 
+pub spec fn has_words(said: Str) -> Bool { words.split(said).size > 0 }
+
 pub fn clues(said: Str) -> List<Clue> {
+  claim (result.size > 0) == has_words(said)
   claim every clue in result {
     clue.habit is :word(_) | :last_word(_) | :stop(_) | :length(_)
   }
@@ -93,10 +97,13 @@ fn length_of(word_count: Int) -> Length {
 // Returns what a line adds to its speaker's counts, with a habit once for each time that it counts.
 // A word counts once in a line, so that one "ho ho ho ho" doesn't make a favorite.
 pub fn counted(said: Str) -> List<Habit> {
-  claim result.count_of(:any_line) == 1
+  claim result.count_of(:any_line) == if has_words(said) { 1 } else { 0 }
+
+  found = clues(said)
+  if found.is_empty() { return [:wordless_line] }
 
   var habits: List<Habit> = [:any_line], seen = Set<Text>()
-  for clue in take clues(said) {
+  for clue in take found {
     if clue.habit is :word(key) {
       if not seen.add(key) { continue }
       habits.push(:any_word)

@@ -227,7 +227,8 @@ pub fn Script.review(self, text: Str, replacing: Size?) -> Review? {
     }
   }
 
-  // The number that decides who has too few lines is how many different ones they have besides.
+  // The number that decides who has too few lines is how many different ones with words they have
+  // besides.
   claim if result is some(review) {
     every speaker: Speaker {
       review.evidence.get(:any_line, speaker) == corpus.other_line_count(
@@ -356,22 +357,26 @@ pub fn Script.problem(self, at: Size) -> Problem? {
 
   match rows.meaning(text) {
     :bad_declaration => :bad_declaration
-    :declaration(declared) if @line_count(@cast.speaker(declared.name)) == 0 => :silent_character
+    :declaration(declared) if not @has_lines(@cast.speaker(declared.name)) => :silent_character
     else => none
   }
 }
 
-// Copies of a line count as one.
-pub fn Script.line_count(self, speaker: Speaker) -> Int {
-  @corpus.evidence([:any_line], []).get(:any_line, speaker)
-}
+pub fn Script.has_lines(self, speaker: Speaker) -> Bool { has_any(@line_counts(), speaker) }
 
-// Returns everyone who has a line, with how many they have, the most talkative first.
+// Returns everyone who has a line, the most talkative first, with how many different lines with
+// words they have.
 pub fn Script.speakers(self) -> List<(Speaker, Int)> {
-  counts = @corpus.evidence([:any_line], [])
+  counts = @line_counts()
   all: List<(Speaker, Int)> =
     List.filled_by(@cast.names.size, at => (at, counts.get(:any_line, at)))
-  all.filter(((_, count)) => count > 0).sorted_by(((_, count)) => -count)
+  all.filter(((speaker, _)) => has_any(counts, speaker)).sorted_by(((_, count)) => -count)
+}
+
+fn Script.line_counts(self) -> Counts { @corpus.evidence([:any_line, :wordless_line], []) }
+
+fn has_any(line_counts: Counts, speaker: Speaker) -> Bool {
+  line_counts.get(:any_line, speaker) > 0 or line_counts.get(:wordless_line, speaker) > 0
 }
 
 pub fn Script.portrait(self, speaker: Speaker) -> Portrait? {

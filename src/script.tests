@@ -125,3 +125,8 @@ test "lines that have no words change nobody's verdict" (added: List<(u8, u8)>) 
     expect verdict_text(script, text, none) == verdict_text(plain, text, none)
   }
 }
+
+test "a character who has no words is still in the cast, and can be given rules" {
+  script = Script.new(["@forbid Hero: hello", "Hero: ..."])
+  expect problems(script).is_empty() and script.speakers() == [(0, 0)]
+}

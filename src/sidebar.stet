@@ -19,8 +19,8 @@ pub fn show(script: Script, text: Str, replacing: Size?, width: Size) {
     match review.verdict {
       :ranked(ranking) => rank(script, review, ranking)
       :too_few_lines(count) => ui.text(
-        "No verdict. {review.speech.name} has {count.with_noun("other line", "other lines")}, "
-          + "and needs {verdict.min_lines}."
+        "No verdict. {review.speech.name} has {count.with_noun("other line", "other lines")} "
+          + "with words, and needs {verdict.min_lines}."
       )
       :no_rival => ui.text("No verdict. Nobody else has {verdict.min_lines} lines yet.")
       :no_words => ui.text("No words to go by.", style: paint.muted)
@@ -30,7 +30,7 @@ pub fn show(script: Script, text: Str, replacing: Size?, width: Size) {
 
 fn explain_unspoken(script: Script, text: Str) {
   ui.text(match rows.meaning(text) {
-    :declaration(declared) if script.line_count(script.cast.speaker(declared.name)) == 0 => {
+    :declaration(declared) if not script.has_lines(script.cast.speaker(declared.name)) => {
       "{declared.name} has no lines. Is the name spelled right?"
     }
     :declaration(declared) => match declared.kind {
@@ -114,6 +114,6 @@ fn describe(habit: Habit) -> Text {
     :last_word(key) => "ends in “{key}”"
     :stop(stop) => "ends with {stop.title}"
     :length(length) => "{length.title} words"
-    :any_line | :any_word | :any_sentence => panic("a clue is never a total")
+    :any_line | :wordless_line | :any_word | :any_sentence => panic("a clue is never a total")
   }
 }

@@ -147,7 +147,7 @@ test "the shares are a plain model's, which ignores a character with too few lin
   picks: [u8; 22],
   said_picks: (u8, u8),
 ) {
-  // The fourth speaker gets only 4 lines.
+  // The fourth speaker gets only 4 lines, and the others may have too few with words.
   lines = List.filled_by(picks.size, at => Line {
     speaker: at / 6,
     said: sayings[picks[at] % sayings.size] + " ".repeat(at),
@@ -157,10 +157,20 @@ test "the shares are a plain model's, which ignores a character with too few lin
   for line in lines { corpus.learn(line) }
 
   said = "{sayings[said_picks.0 % sayings.size]} rum {sayings[said_picks.1 % sayings.size]}"
-  likelihoods = List.filled_by(3, speaker => plain_likelihood(lines[..18], speaker, said))
+  known = lines.filter(line => {
+    lines.count(other => other.speaker == line.speaker and not other.said.is_blank()) >= 5
+  })
+
+  cast = Set.of(known.map(line => line.speaker))
+  if not cast.has(pirate) or cast.size == 1 {
+    expect verdict_on(corpus, pirate, said) is :too_few_lines(_) | :no_rival
+    return
+  }
+
+  total = cast.keys().map(speaker => plain_likelihood(known, speaker, said)).sum()
   guesses = ranking_of(corpus, pirate, said).guesses
-  expect guesses.size == 3
+  expect guesses.size == cast.size
   for guess in guesses {
-    expect (guess.share - likelihoods[guess.speaker] / likelihoods.sum()).abs() < 1e-9
+    expect (guess.share - plain_likelihood(known, guess.speaker, said) / total).abs() < 1e-9
   }
 }
