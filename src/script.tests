@@ -130,3 +130,8 @@ test "a character who has no words is still in the cast, and can be given rules"
   script = Script.new(["@forbid Hero: hello", "Hero: ..."])
   expect problems(script).is_empty() and script.speakers() == [(0, 0)]
 }
+
+test "a declaration works at the top of a chapter that was joined on with its byte order mark" {
+  script = Script.new(["Pip: Hello?", "\u{feff}@forbid Brine: amen", "Brine: Amen."])
+  expect problems(script) == ["Brine: Amen.: forbidden"]
+}
