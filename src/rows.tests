@@ -43,3 +43,33 @@ test "the tag can be put on and taken off, and changes nothing else" (name: Text
   expect has_tag(with_tag(row)) and meaning(with_tag(row)) == meaning(row)
   if not has_tag(row) { expect without_tag(with_tag(row)) == row }
 }
+
+// Leaves out the offsets, which move with whatever comes before the speech.
+fn gist(row: Str) -> Text {
+  match meaning(row) {
+    :speech(speech) => "{name_key(speech.name)} says {row[speech.start..speech.end]}"
+    other => "{other}"
+  }
+}
+
+test "nothing invisible at the start of a row changes what it means" {
+  row = each(
+    "A: hi",
+    "@forbid A: hi",
+    "@catchphrase A: hi",
+    "@forbid",
+    "# Act 1: Fog",
+    "[a: b]",
+    ": hi",
+  )
+  for code in 0..0x10000 {
+    char = Char.of(u32(code)) else continue
+    if char.is_space() or unicode.is_default_ignorable(char) {
+      expect gist("{char}{row}") == gist(row) and gist(" {char} {row}") == gist(row)
+    }
+  }
+}
+
+test "a declaration can be typed with a full-width @, as its colon can" {
+  expect meaning("＠forbid A：hi") == meaning("@forbid A: hi")
+}
