@@ -23,13 +23,16 @@ pub type Meaning =
 
 pub fn meaning(row: Str) -> Meaning {
   content = without_tag(row)
-  opening = unicode.trim(content)
+  (_, opening) = unicode.split_prefix_where(
+    content,
+    char => char.is_space() or unicode.is_default_ignorable(char),
+  )
   if note_openers.any(opener => opening.starts_with(opener)) { return :note }
-  if opening.starts_with("@") {
+  if opening.starts_with("@") or opening.starts_with("＠") {
     return :declaration(declaration(opening) else return :bad_declaration)
   }
 
-  (name, rest) = cut_label(content) else return :note
+  (name, rest) = cut_label(opening) else return :note
   (_, said) = unicode.split_prefix_where(rest, char => char.is_space())
   start = content.size - said.size
   :speech(Speech { name, start, end: start + unicode.trim(said).size })
@@ -47,7 +50,7 @@ fn cut_label(text: Str) -> (Str, Str)? {
 
 fn declaration(text: Str) -> Declaration? {
   (keyword, after_keyword) = unicode.split_prefix_where(text, char => not char.is_space())
-  kind = try RuleKind.all.first_where(kind => kind.keyword == keyword.lower_ascii())
+  kind = try RuleKind.all.first_where(kind => kind.keyword == words.key_of(keyword))
   (name, rest) = try cut_label(after_keyword)
 
   // A catchphrase may well contain a comma, so each has its own row.
