@@ -135,3 +135,7 @@ test "a declaration works at the top of a chapter that was joined on with its by
   script = Script.new(["Pip: Hello?", "\u{feff}@forbid Brine: amen", "Brine: Amen."])
   expect problems(script) == ["Brine: Amen.: forbidden"]
 }
+
+test "an Arabic comma separates forbidden words" {
+  expect Script.new(["@forbid A: آمين، بارك", "A: آمين"]).problem(1) == :forbidden
+}

@@ -291,3 +291,9 @@ test "no paste puts a line break inside a row" {
   _ = screen.press(each("\r", "f", "c") + "\x1b[200~x{each("\n", "\r\n", "\r")}y\x1b[201~\r")
   expect screen.app.document.has_changes and not screen.texts().any(text => text.has('\n'))
 }
+
+test "a pasted list of forbidden words, with one on each line, forbids each of them" {
+  var screen = Screen("A: Amen, and bless you.")
+  frame = screen.press("f\x1b[200~amen\nbless\n\x1b[201~\r")
+  expect drawn_in(frame, paint.forbidden) == ["Amen", "bless"]
+}
