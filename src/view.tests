@@ -297,3 +297,28 @@ test "a pasted list of forbidden words, with one on each line, forbids each of t
   frame = screen.press("f\x1b[200~amen\nbless\n\x1b[201~\r")
   expect drawn_in(frame, paint.forbidden) == ["Amen", "bless"]
 }
+
+test "however a list of forbidden words is separated, each is marked where it's used alone" {
+  gap = each(
+    "\n",
+    "\r\n",
+    "\r",
+    "\n\n",
+    ",\n",
+    ",",
+    "，",
+    "、",
+    "､",
+    "﹐",
+    "﹑",
+    "،",
+    "՝",
+    "፣",
+    "၊",
+  )
+  list = ["amen", "my child", "神様"].join(gap + each("", " "))
+  var screen = Screen("A: 神様! Well, my child. Say amen.")
+  frame = screen.press("f\x1b[200~{list}\x1b[201~\r")
+  expect drawn_in(frame, paint.forbidden) == ["神様", "my child", "amen"]
+  expect screen.texts().size == 2 and not screen.texts()[0].has('\n')
+}
