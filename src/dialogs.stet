@@ -46,12 +46,15 @@ fn confirm_quit(edit app: App) {
 }
 
 fn declare(edit app: App, kind: RuleKind, name: Str) {
-  (title, hint) = match kind {
-    :catchphrase => ("A catchphrase for {name}", "Type one word or phrase.")
-    :forbidden => ("Words that {name} must never say", "Separate words or phrases with commas.")
+  // An input of one row would join the lines of a pasted list into one phrase.
+  (title, hint, max_rows) = match kind {
+    :catchphrase => ("A catchphrase for {name}", "Type one word or phrase.", 1)
+    :forbidden => ("Words that {name} must never say", "Separate words or phrases with commas.", 5)
   }
 
-  if ask(edit app, title, hint) is some(phrases) { app.declare(kind, name, phrases) }
+  if ask(edit app, title, hint, max_rows) is some(answer) {
+    app.declare(kind, name, answer.lines().filter(line => not line.is_blank()).join(", "))
+  }
 }
 
 fn help(edit app: App) {
@@ -75,11 +78,11 @@ fn help(edit app: App) {
 }
 
 // Returns the answer once it has been entered, and closes the dialog.
-fn ask(edit app: App, title: Str, hint: Str) -> Text? {
+fn ask(edit app: App, title: Str, hint: Str, max_rows: Size = 1) -> Text? {
   var answer: Text? = none
   ui.dialog("ask", title, gap: 1, () => {
     ui.text(hint, style: ui.theme().muted)
-    if ui.text_input("answer", edit app.answer) {
+    if ui.text_input("answer", edit app.answer, max_rows: max_rows) {
       if not app.answer.is_blank() { answer = app.answer }
       app.dialog = none
     }

@@ -54,10 +54,15 @@ fn declaration(text: Str) -> Declaration? {
   (name, rest) = try cut_label(after_keyword)
 
   // A catchphrase may well contain a comma, so each has its own row.
-  parts = unicode.split_where(rest, char => kind is :forbidden and char is ',' | '，' | '、')
+  parts = unicode.split_where(rest, char => kind is :forbidden and is_comma(char))
   phrases = parts.map(part => Text(unicode.trim(part))).filter(phrase => not phrase.is_empty())
   if phrases.is_empty() or phrases.any(phrase => words.split(phrase).is_empty()) { return none }
   Declaration { kind, name, phrases }
+}
+
+// These are the commas of Latin, Chinese, Japanese, Arabic, Armenian, Ethiopic and Burmese text.
+fn is_comma(char: Char) -> Bool {
+  char is ',' | '，' | '、' | '､' | '﹐' | '﹑' | '\u{60c}' | '՝' | '፣' | '၊'
 }
 
 // Labels name the same character if they have the same words, or for "???", the same characters.
