@@ -47,3 +47,13 @@ test "a word that's planted in any text is marked" (before: Text, after: Text) {
   )
   expect found.any(mark => mark.start == before.size + 1 and mark.end == before.size + 5)
 }
+
+test "a word is marked when it's drawn out, in half-width kana, or with a Turkish capital" {
+  (phrase, said, use) = each(
+    ("すげー", "すげーー！", "すげー"),
+    ("サーバー", "サーバーAだ", "サーバー"),
+    ("バカ", "ﾊﾞｶだ", "ﾊﾞｶ"),
+    ("iblis", "İblis!", "İblis"),
+  )
+  expect marked(phrase, said) == [use]
+}
