@@ -28,3 +28,28 @@ test "words are in order, and each is where it says" (text: Text) {
     }
   }
 }
+
+fn letters(first: Int, last: Int) -> List<Char> {
+  List
+    .filled_by(last - first + 1, at => first + at)
+    .filter_map(code => Char.of(u32(code)))
+    .filter(char => unicode.is_letter(char))
+}
+
+test "no kana joins the word after it, and its width doesn't matter" {
+  for char in letters(0x3005, 0x30ff) + letters(0xff66, 0xff9f) {
+    expect keys(split("ｶ{char}ok")).ends_with("|ok")
+  }
+
+  for char in letters(0xff66, 0xff9f) {
+    expect keys(split("ﾊ{char}")) == keys(split(unicode.nfkc("ﾊ{char}")))
+  }
+}
+
+// The capital of Turkish ı is I, which is also the capital of i. NOTES.md asks about that.
+test "every letter but ı is the same in either case" {
+  for char in letters(0, 0xffff).filter(char => char != 'ı') {
+    expect key_of("{unicode.upper_char(char)}") == key_of("{char}")
+    expect key_of("{unicode.lower_char(char)}") == key_of("{char}")
+  }
+}
