@@ -50,6 +50,9 @@ fn char_kind(char: Char) -> CharKind {
     'a'..='z' | 'A'..='Z' | '0'..='9' => return :letter
     '\'' | '’' | 'ʼ' => return :apostrophe
     '\0'..='\x7f' | '\u{200b}' => return :separator
+    // Unicode gives these Japanese letters no script.
+    'ー' | 'ｰ' | '〆' | '〼' | '〱'..='〵' => return :lone_letter
+    'ﾞ' | 'ﾟ' => return :attached
     else => {}
   }
 
@@ -77,5 +80,6 @@ pub fn key_of(text: Str) -> Text {
     }
   }
 
-  unicode.name_key(unicode.nfkc(visible))
+  // Unicode's own lower case of the Turkish İ keeps a second dot.
+  unicode.name_key(unicode.nfkc(visible)).replace("i\u{307}", "i")
 }
