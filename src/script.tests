@@ -139,3 +139,8 @@ test "a declaration works at the top of a chapter that was joined on with its by
 test "an Arabic comma separates forbidden words" {
   expect Script.new(["@forbid A: آمين، بارك", "A: آمين"]).problem(1) == :forbidden
 }
+
+test "a direction that has a colon in it isn't part of what's said" {
+  script = Script.new(["@forbid Brine: bless", "Brine (aside: he won't bless them): Arr!"])
+  expect script.problem(1) is none and script.rows[1].line?.said == "Arr!"
+}
