@@ -73,3 +73,16 @@ test "nothing invisible at the start of a row changes what it means" {
 test "a declaration can be typed with a full-width @, as its colon can" {
   expect meaning("＠forbid A：hi") == meaning("@forbid A: hi")
 }
+
+test "no direction changes who speaks or what's said" (picks: List<u8>) {
+  pieces = ["aside", " ", ":", "：", "3:00", "(low: very)", "@", "#"]
+  direction = picks.map(pick => pieces[pick % pieces.size]).join("")
+  (open, close) = each(("(", ")"), ("（", "）"))
+  said = each("Arr!", "At 3:00 (or so): go.", "Ha :)")
+  expect spoken("Brine {open}{direction}{close}: {said}") == "Brine|{said}"
+}
+
+test "a line is still checked if its direction isn't closed, or has the only colon" {
+  expect spoken("Brine (softly: Amen.") == "Brine|Amen."
+  expect spoken("Brine (softly:) Amen.") == "Brine|) Amen."
+}
