@@ -40,12 +40,27 @@ pub fn meaning(row: Str) -> Meaning {
 
 // Splits "Brine (angrily): Out!" into "Brine" and " Out!".
 fn cut_label(text: Str) -> (Str, Str)? {
-  (label, from_colon) = unicode.split_prefix_where(text, char => char is not ':' | '：')
-  colon = try from_colon.chars.first()
-  (before_manner, _) = unicode.split_prefix_where(label, char => char is not '(' | '（')
+  (at, colon) = try label_colon(text)
+  (before_manner, _) = unicode.split_prefix_where(text[..at], char => char is not '(' | '（')
   name = unicode.trim(before_manner)
   if name.is_empty() { return none }
-  (name, from_colon[colon.utf8_size()..])
+  (name, text[at + colon.utf8_size()..])
+}
+
+// Finds the first colon that's outside parentheses, or else the first of all.
+fn label_colon(text: Str) -> (Size, Char)? {
+  var depth = 0, first: (Size, Char)? = none
+  for (at, char) in unicode.char_indices(text) {
+    match char {
+      '(' | '（' => depth += 1
+      ')' | '）' => depth -= 1
+      ':' | '：' if depth <= 0 => return (at, char)
+      ':' | '：' if first is none => first = (at, char)
+      else => {}
+    }
+  }
+
+  first
 }
 
 fn declaration(text: Str) -> Declaration? {
