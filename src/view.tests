@@ -322,3 +322,9 @@ test "however a list of forbidden words is separated, each is marked where it's 
   expect drawn_in(frame, paint.forbidden) == ["神様", "my child", "amen"]
   expect screen.texts().size == 2 and not screen.texts()[0].has('\n')
 }
+
+test "Tab doesn't offer a misspelled name that has been corrected" {
+  var screen = Screen("Brine: Arr!\nBirne: Aye!")
+  _ = screen.press("j\r\x15Brine: Aye!\roBi\t")
+  expect screen.app.draft?.editor.text() == "Bi"
+}
