@@ -328,3 +328,15 @@ test "Tab doesn't offer a misspelled name that has been corrected" {
   _ = screen.press("j\r\x15Brine: Aye!\roBi\t")
   expect screen.app.draft?.editor.text() == "Bi"
 }
+
+test "after any edit, Tab completes the names that it would if the script were read afresh" {
+  var edited = Screen("Ann: a\nAbe: b\n@forbid Amos: c\nAsa: ...")
+  _ = edited.press("j".repeat(each(0..4)) + each("d", "du", "\r\x15Ada: e\r", "oAda: e\ru"))
+  var fresh = Screen(edited.texts().join("\n"))
+  typed = each("An", "Ab", "Am", "As", "Ad")
+  _ = edited.press("o{typed}\t")
+  _ = fresh.press("o{typed}\t")
+  completed = edited.app.draft?.editor.text()
+  expect completed == fresh.app.draft?.editor.text()
+  expect (completed != typed) == edited.texts().any(text => text.contains(typed))
+}
