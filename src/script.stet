@@ -373,6 +373,12 @@ pub fn Script.speakers(self) -> List<(Speaker, Int)> {
   all.filter(((speaker, _)) => has_any(counts, speaker)).sorted_by(((_, count)) => -count)
 }
 
+// The cast also remembers names that have since been deleted or corrected.
+pub fn Script.names_in_use(self) -> List<Text> {
+  in_use = Set.of(@speakers().map(((speaker, _)) => speaker) + @rules.map(rule => rule.speaker))
+  in_use.keys().map(speaker => @cast.names[speaker])
+}
+
 fn Script.line_counts(self) -> Counts { @corpus.evidence([:any_line, :wordless_line], []) }
 
 fn has_any(line_counts: Counts, speaker: Speaker) -> Bool {

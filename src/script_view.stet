@@ -82,6 +82,6 @@ fn draft_row(script: Script, edit draft: Draft, max_rows: Size) -> Bool {
 fn complete_name(script: Script, typed: Str) -> ui.Completions {
   if typed.has(':') { return ui.no_completions(typed) }
   key = words.key_of(typed)
-  names = script.cast.names.filter(name => words.key_of(name).starts_with(key))
+  names = script.names_in_use().filter(name => words.key_of(name).starts_with(key))
   ui.Completions { start: 0, candidates: names.map(name => "{name}: ") }
 }
