@@ -1,10 +1,16 @@
 # Notes
 
 ## Open questions about the spec
-- **How few lines are too few?** We chose fewer than 5 different lines, not counting the one that's judged. Such a character's lines get no ranking, and they aren't ranked for anyone else's line.
-- **Is a copy of a line the same line?** We say yes, if the speaker and the text are the same. Otherwise a stray line that's pasted into two branches would vouch for itself. So copies are learned once, and are all left out together.
+- **How few lines are too few?** We chose fewer than 5 different lines with words in them, not counting the one that's judged. Such a character's lines get no ranking, and they aren't ranked for anyone else's line.
+- **Is a copy of a line the same line?** We say yes, if the speaker and the text are the same. Otherwise a stray line that's pasted into two branches would vouch for itself. So copies are learned once, and are all left out together. Lines that differ at all, even by a space or a capital, do vouch for each other, and so do the two versions in a clash. Should lines with the same words count as copies?
 - **Where are catchphrases, forbidden words and the revisit list kept?** In the script itself, so that they reach every writer and follow a line that moves. A game that reads the file has to skip them.
 - **How much should a clash flag?** The file doesn't say which new row replaced which old one, so we flag the whole passage rather than miss a rewrite. If one writer rewrites 40 lines in a row and another changes one of them, 41 are flagged.
+- **Should a rewrite that outlasts a deletion be flagged?** It isn't now. But a row that one writer both moved and rewrote looks like a deletion and a new row, so if the other rewrote it too, both versions are kept with no flag. Flagging would catch one of them, at the cost of more flags.
+- **Should a new row follow a scene that the other writer moved?** It stays at the scene's old place, with no flag. We could flag every new row beside a move.
+- **Should a save ask before it takes in deletions?** It doesn't, and they can't be undone. So if the file has been cut short, the missing rows go from the editor too. And if two writers settle one clash by each deleting a different version, and neither takes the flag off the one that they keep, the line is gone.
+- **Is flagging a row a change to it?** It is now. If one writer flags a row while another rewrites it, both wordings are kept and flagged. The flag could pass to the rewrite instead.
+- **May the program write a rescue file?** It may only touch the script. So if the terminal is lost and the save then fails, the work is printed where nobody can see it.
+- **Which other ways of writing should be understood?** "Brine [angry]:" and "Brine & Ansel:" are new characters, so Brine's forbidden words aren't marked there. Nor are they on a speech's second row, or straight after a game's escape such as `\n`. A semicolon doesn't separate forbidden words. Turkish "IŞIK" isn't a use of "ışık", since treating ı as i would confuse different words.
 
 ## Rules that must always hold
 1. My line is never evidence for its own speaker, and nor is the version of it that I'm rewriting.
@@ -13,9 +19,12 @@
 4. Saving never loses what I wrote, or what another writer saved in the meantime.
 5. Rows that I didn't touch stay as they were.
 6. If another writer and I rewrote the same row differently, both versions are flagged, and I'm told.
+7. A row that either of us rewrote or deleted doesn't come back without a flag.
 
 ## Other rules
-- Labels name the same character if they have the same words, whatever their case or punctuation. Anything from an opening parenthesis on isn't part of the name.
+- Labels name the same character if they have the same words, whatever their case or punctuation. Anything from an opening parenthesis on isn't part of the name, and a colon inside the parentheses doesn't end the label. A name is shown as it was first spelled, until the script is read again.
+- Invisible characters at the start of a row are ignored, and a declaration's @ and colon may be full-width.
+- Forbidden words may be separated by another script's comma, or pasted with one on each line.
 - A row with no label belongs to nobody, so a speech that runs on to a second row isn't checked there.
 - A declared phrase matches whole words, whatever their case and the punctuation between them. Accents count. An apostrophe ends a word for this, so "god" is found in "god's", and also "can" in "can't". "bless" isn't found in "blessed".
 - In Chinese, Japanese, Thai, Lao, Khmer and Burmese, each letter counts as a word.
@@ -27,7 +36,10 @@
 - The lists to check and to revisit are worked out when they're opened.
 - Other writers' changes are read only at a save. If there were any, the undo history is dropped.
 - If two writers both took out a row and each wrote something different there, every row that only one of them wrote in that passage is flagged, since any of them may be the rewrite. A passage ends at a row that both left in place and that doesn't repeat. A row that was moved out of its passage as it was rewritten counts as a new row.
-- In a merge, a rewritten row outlasts the other writer's deletion of it. A file that has vanished or been emptied gets the whole script back.
+- If one writer moved a row and the other rewrote or deleted it, the moved row is flagged, and so are the new rows in the passage that it left. If both moved it and it ends up there twice, the copy that was saved later is flagged.
+- Rows that two writers add at one place are kept as two whole runs, even if some rows are in both. If all of one writer's are among the other's, they appear once.
+- In a merge, a rewritten row outlasts the other writer's deletion of it. A file that has vanished, or has only blank rows left, gets the whole script back, though not its old line endings.
+- If the last save flagged any rows, that's said again as the editor closes.
 - A save waits up to 3 seconds for another writer's to finish. After that it says "Not saved", and can be tried again.
 - A save keeps a byte order mark, and each untouched row's own ending: LF, CR LF, or none while it's still the last row. A new or rewritten row ends as the file's first row does. If one of several identical rows in a run is added or deleted, they may trade endings.
 - `q` and Ctrl-C ask about unsaved changes. After a signal or a lost terminal they're saved without asking, with the row that was being typed. If that fails, the script is printed.

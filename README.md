@@ -18,7 +18,7 @@ It's a UTF-8 text file, with a row for each line.
     Brine: Arr, weigh anchor!
     Ansel (softly): Peace be upon you. #revisit
 
-Several writers can have it open at once. A save merges your changes with whatever the others have saved. If two of you rewrote the same row, both versions are kept and put on the list to revisit, along with any other new rows around them.
+Several writers can have it open at once. A save merges your changes with whatever the others have saved. If two of you rewrote the same row, both versions are kept and put on the list to revisit, along with any other new rows around them. So is a row that one of you moved and the other changed.
 
 ## Keys
 | Keys | What they do |
@@ -40,13 +40,15 @@ The proofs are about calls that return, so they don't rule out a panic.
 
 **A line is never evidence for its own speaker.** After any edits, the counts that a line is judged by are exactly those of the other lines that the rows' texts say, without its copies or the version that's being rewritten. A character's lines stay theirs as the cast grows, and no two characters are confused.
 
-**A character with fewer than 5 other lines gets no verdict,** and is never ranked or suspected for anyone else's line. Any other line with words gets a ranking, if somebody else has enough lines. It has each character with enough lines once, with the largest share first, and a suspect is always first in it and isn't the speaker.
+**A character with fewer than 5 other lines gets no verdict,** and is never ranked or suspected for anyone else's line. Only lines with words count. Any other line with words gets a ranking, if somebody else has enough lines. It has each character with enough lines once, with the largest share first, and a suspect is always first in it and isn't the speaker.
 
 **Every use of a forbidden word or phrase gets a mark,** whatever the verdict is, and nothing else gets that mark. What's forbidden is just what the `@forbid` rows say now. Such a row is on the list to check, and the colors that are worked out for it put nothing over the mark. If any row needs checking, `n` and `p` stop at one that does.
 
 **Saving loses nothing that was written.** A save writes the merge of your rows with those that it finds in the file, and nothing else writes a file. Saving and quitting only quits if the save succeeded.
+- If the file has been emptied, it gets your whole script back.
 - If only one of you changed anything, the result is exactly that version. Otherwise it has every row of new text that either of you wrote, perhaps flagged, and no row that neither has.
 - If you both replaced a row with different new text, both versions are flagged. The proof leaves out a row that either of you still has a copy of, and a rewrite that has moved past other rows.
+- A row that one of you rewrote or deleted never comes back without a flag, provided that the script had no other copy of it and neither of you added one.
 - The file reads back as those rows, provided that no row has a line break in it.
 
 **Untouched rows stay as they were.** Rewriting, adding, flagging or deleting a row changes no other. A merge keeps, with no new flag, each row that all three versions have once. A row keeps its line ending, unless it has copies that end differently, or it would no longer read back.
@@ -55,7 +57,8 @@ The proofs are about calls that return, so they don't rule out a panic.
 - How a row is read: who speaks in it, what it declares, which labels are the same name, and what its words, habits and line ending are. The proofs take those as given.
 - The ranking's arithmetic, against a plain model, and the lead that a suspect needs.
 - That keys do what they should, that the screen asks about the right row, and that it draws the colors that were worked out. That `n` and `p` skip nothing.
-- That a merge carries out one writer's deletions, flags nothing if no row was changed by both, and handles rows that repeat, such as blank ones. These depend on the diff library, which isn't proved.
+- That a merge carries out one writer's deletions, keeps a new scene in one piece, makes a shared fix once, flags a row that both writers moved, flags nothing if no row was changed by both, and handles rows that repeat, such as blank ones. These depend on how the versions are lined up, which isn't proved.
+- That you're told of a clash, on the screen or as the editor closes.
 - Undo, that no paste leaves a line break in a row, and the save after a signal.
 - That saves take turns and never leave part of a file, with three writers who save at once on a failing disk. Another program, such as a text editor, doesn't take turns, so what it saves at the same instant can be lost.
 
