@@ -7,6 +7,8 @@ import server/scenarios {
 
 with scenarios
 
+const saltmarsh: [u8] = embed "../samples/saltmarsh.txt"
+
 fn screen(editor: HostProcess) -> Text {
   var pane = tui.Pane.new(80, 24, 0)
   _ = pane.push(editor.terminal_output().bytes)
@@ -256,5 +258,55 @@ test "however the editor saves and ends, what it leaves on the screen says if th
     expect editor.wait_for_exit(10s) is not none
     expect (read_file("script.txt") else "").contains("A: one, mine #revisit") == has_clash
     expect screen(editor).contains("flagged to revisit") == has_clash
+  })
+}
+
+test "b brings back the rows that a file which was cut short took out of the editor" {
+  with_script(saltmarsh, () => {
+    editor = open()
+    first_rows = saltmarsh.utf8_lossy().lines()[..10].join("\n") + each("\n", "")
+    write_file("script.txt", first_rows)
+    press(editor, "s", "61 rows were taken out")
+    expect screen(editor).contains("Press b") and not screen(editor).contains("nobody's child")
+    expect read_file("script.txt") == first_rows
+
+    press(editor, "b", "(unsaved)")
+    press(editor, "s", "Saved.")
+    expect read_file("script.txt") == saltmarsh.utf8_lossy()
+    press(editor, "b", "nothing to bring back")
+  })
+}
+
+test "the editor stays open if two writers deleted opposite versions of a line" {
+  with_script("Ansel: Peace.\nBrine: Aye. #revisit\nBrine: Arr. #revisit\nPip: Um.\n", () => {
+    editor = open()
+    press(editor, "jjd", "Deleted row 3")
+    write_file("script.txt", "Ansel: Peace.\nBrine: Arr. #revisit\nPip: Um.\n")
+    press(editor, "qy", "1 row was taken out")
+    expect read_file("script.txt") == "Ansel: Peace.\nPip: Um.\n"
+
+    (keys, expected) = each(
+      ("bqy", "Ansel: Peace.\nBrine: Aye. #revisit\nPip: Um.\n"),
+      ("buq", "Ansel: Peace.\nPip: Um.\n"),
+    )
+    editor.type_text(keys)
+    expect editor.wait_for_exit(1s) == 0 and read_file("script.txt") == expected
+  })
+}
+
+test "a row that another writer rewrote is taken out, but not one that they moved or flagged" {
+  with_script("A: one\nA: two\nA: three\n", () => {
+    editor = open()
+    if each(true, false) {
+      write_file("script.txt", "A: three\nA: one #revisit\nA: two\n")
+      press(editor, "s", "another writer's changes")
+      expect not screen(editor).contains("taken out")
+      press(editor, "b", "nothing to bring back")
+    } else {
+      write_file("script.txt", "A: one\nA: deux\nA: three\n")
+      press(editor, "s", "1 row was taken out")
+      press(editor, "bs", "Saved.")
+      expect read_file("script.txt") == "A: one\nA: two\nA: deux\nA: three\n"
+    }
   })
 }
