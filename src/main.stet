@@ -39,6 +39,7 @@ fn save(path: Path, edit app: App) {
 // A save that fails leaves the editor open, with the work still in it.
 fn serve_request(path: Path, edit app: App) {
   claim before ui.quit() { (old app).request == :quit or save returned _ }
+  claim if app.document.texts().size < (old app).document.texts().size { ui.quit never called }
 
   request = app.request.take() else return
   if request is :save | :save_and_quit {

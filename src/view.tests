@@ -1,6 +1,8 @@
 // A Session runs the view with no terminal.
 import extra/tui { Frame }
+import ./merge
 import ./paint
+import ./rows
 
 const saltmarsh: [u8] = embed "../samples/saltmarsh.txt"
 const down = "\x1b[B"
@@ -339,4 +341,122 @@ test "after any edit, Tab completes the names that it would if the script were r
   completed = edited.app.draft?.editor.text()
   expect completed == fresh.app.draft?.editor.text()
   expect (completed != typed) == edited.texts().any(text => text.contains(typed))
+}
+
+fn Screen.of_rows(texts: [Text]) -> Screen {
+  var screen = Screen("")
+  screen.app = App.new("script.txt", texts)
+  screen
+}
+
+// Saves to a file in which another writer has left these rows.
+fn Screen.save_over(edit self, theirs: [Text]) {
+  @app.note_save(merge.merge(@app.document.saved.value, @texts(), theirs))
+}
+
+// There are few of these, so that they repeat.
+fn stock_rows(picks: [u8]) -> List<Text> {
+  stock = ["", "A: a", "A: a #revisit", "B: b", "B: b #revisit", "C: c", "D: d", "E: e", "# F"]
+  picks.first_items(30).map(pick => Text(stock[pick % stock.size]))
+}
+
+fn unflagged(texts: [Text]) -> List<Text> { texts.map(text => Text(rows.without_tag(text))) }
+
+// Returns what's left of `texts` once each of `others` has canceled one copy.
+fn minus(texts: [Text], others: [Text]) -> List<Text> {
+  var left = copy texts
+  for text in others {
+    if left.find(text) is some(at) { _ = left.remove(at) }
+  }
+
+  left
+}
+
+fn has_in_order(texts: [Text], wanted: [Text]) -> Bool {
+  var found = 0
+  for text in texts {
+    if wanted.get(found) == text { found += 1 }
+  }
+
+  found == wanted.size
+}
+
+test "whatever a save takes out is counted, and b adds just that to what was saved" (
+  base: List<u8>,
+  ours: List<u8>,
+  theirs: List<u8>,
+) {
+  var screen = Screen.of_rows(stock_rows(base))
+  mine = stock_rows(each(base, ours))
+  screen.app.document.change(0, screen.texts().size, mine)
+  screen.save_over(stock_rows(theirs))
+  saved = screen.texts()
+  gone = minus(unflagged(mine), unflagged(saved))
+  if gone.is_empty() {
+    expect not screen.app.notice.contains("taken out")
+    expect screen.press("b").text().contains("nothing to bring back") and screen.texts() == saved
+    return
+  }
+
+  count = gone.size.with_noun("row was", "rows were")
+  expect screen.app.notice.lines().any(line => line.starts_with("{count} taken out"))
+  _ = screen.press("b")
+  added = minus(screen.texts(), saved)
+  expect has_in_order(screen.texts(), saved) and screen.app.document.saved.value == saved
+  expect unflagged(added).sorted() == gone.sorted() and minus(added, mine).is_empty()
+  _ = screen.press("u")
+  expect screen.texts() == saved
+}
+
+test "whichever rows were deleted, b makes the script just what it was" (plan: List<(u8, Bool)>) {
+  mine = stock_rows(plan.map(row => row.0))
+  kept = List.filled_by(mine.size, at => at).filter(at => plan[at].1)
+  var screen = Screen.of_rows(mine)
+  screen.save_over(kept.map(at => mine[at]))
+  _ = screen.press("b")
+  expect screen.texts() == mine
+}
+
+type Fate = keep | delete | rewrite | toggle_flag | add_above
+
+test "b puts each row back as it was, in its place among those that were flagged or added" (
+  plan: List<(Bool, Fate)>,
+) {
+  var mine = List<Text>(), theirs = List<Text>(), expected = List<Text>()
+  for at, (is_flagged, fate) in plan {
+    (plain, flagged) = ("A: mine {at}", "A: mine {at} #revisit")
+    (text, toggled) = if is_flagged { (flagged, plain) } else { (plain, flagged) }
+    mine.push(text)
+    expected.push(if fate is :toggle_flag { toggled } else { text })
+    if fate is :rewrite | :add_above { theirs.push("A: theirs {at}") }
+    if fate is :keep | :toggle_flag | :add_above { theirs.push(expected[at]) }
+  }
+
+  var screen = Screen.of_rows(mine)
+  screen.save_over(theirs)
+  _ = screen.press("b")
+  expect screen.texts().filter(text => text.contains("mine")) == expected
+  expect screen.texts().filter(text => theirs.has(text)) == theirs
+}
+
+test "b works from any page, until the script next changes" {
+  var screen = Screen("A: one\nB: two\nC: three")
+  screen.save_over(["A: one", "C: three"])
+  if each(true, false) { screen.save_over(["A: one", "C: three"]) }
+  (keys, works) = each(
+    ("jk", true),
+    ("\r\r", true),
+    ("u", true),
+    ("/three\r", true),
+    ("4", true),
+    ("r", false),
+    ("du", false),
+    ("bu", false),
+  )
+  _ = screen.press(keys)
+  expect screen.press("b").text().contains("nothing to bring back") != works
+  expect screen.texts().has("B: two") == works
+  if works {
+    expect screen.app.page is :script and screen.app.selected == 1
+  }
 }
