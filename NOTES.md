@@ -7,7 +7,7 @@
 - **How much should a clash flag?** The file doesn't say which new row replaced which old one, so we flag the whole passage rather than miss a rewrite. If one writer rewrites 40 lines in a row and another changes one of them, 41 are flagged.
 - **Should a rewrite that outlasts a deletion be flagged?** It isn't now. But a row that one writer both moved and rewrote looks like a deletion and a new row, so if the other rewrote it too, both versions are kept with no flag. Flagging would catch one of them, at the cost of more flags.
 - **Should a new row follow a scene that the other writer moved?** It stays at the scene's old place, with no flag. We could flag every new row beside a move.
-- **Should a save ask before it takes in deletions?** It doesn't, and they can't be undone. So if the file has been cut short, the missing rows go from the editor too. And if two writers settle one clash by each deleting a different version, and neither takes the flag off the one that they keep, the line is gone.
+- **Should the editor stay open whenever the save after `q` `y` takes out a row?** It only does if there are fewer rows than before, as the owner asked. So it quits, and says nothing of them, if the other writer rewrote my rows or added as many as they deleted. The save after a signal can't stay open, and doesn't mention them either.
 - **Is flagging a row a change to it?** It is now. If one writer flags a row while another rewrites it, both wordings are kept and flagged. The flag could pass to the rewrite instead.
 - **May the program write a rescue file?** It may only touch the script. So if the terminal is lost and the save then fails, the work is printed where nobody can see it.
 - **Which other ways of writing should be understood?** "Brine [angry]:" and "Brine & Ansel:" are new characters, so Brine's forbidden words aren't marked there. Nor are they on a speech's second row, or straight after a game's escape such as `\n`. A semicolon doesn't separate forbidden words. Turkish "IŞIK" isn't a use of "ışık", since treating ı as i would confuse different words.
@@ -19,7 +19,8 @@
 4. Saving never loses what I wrote, or what another writer saved in the meantime.
 5. Rows that I didn't touch stay as they were.
 6. If another writer and I rewrote the same row differently, both versions are flagged, and I'm told.
-7. A row that either of us rewrote or deleted doesn't come back without a flag.
+7. A merge doesn't bring back, without a flag, a row that either of us rewrote or deleted.
+8. Whatever a save takes out of my editor, `b` brings back, without losing anything that another writer saved.
 
 ## Other rules
 - Labels name the same character if they have the same words, whatever their case or punctuation. Anything from an opening parenthesis on isn't part of the name, and a colon inside the parentheses doesn't end the label. A name is shown as it was first spelled, until the script is read again.
@@ -39,6 +40,9 @@
 - If one writer moved a row and the other rewrote or deleted it, the moved row is flagged, and so are the new rows in the passage that it left. If both moved it and it ends up there twice, the copy that was saved later is flagged.
 - Rows that two writers add at one place are kept as two whole runs, even if some rows are in both. If all of one writer's are among the other's, they appear once.
 - In a merge, a rewritten row outlasts the other writer's deletion of it. A file that has vanished, or has only blank rows left, gets the whole script back, though not its old line endings.
+- A row counts as taken out if the script has fewer copies of it after the save, flagged or not. So a blank row that was deleted in one place and added in another counts as moved.
+- `b` puts a row below the nearest one above it that stayed in place, so it goes above its rewrite, and stays behind a scene that was moved. It's saved with a new row's line ending.
+- `b` works from any page, and outlasts a further save unless that changes the script.
 - If the last save flagged any rows, that's said again as the editor closes.
 - A save waits up to 3 seconds for another writer's to finish. After that it says "Not saved", and can be tried again.
 - A save keeps a byte order mark, and each untouched row's own ending: LF, CR LF, or none while it's still the last row. A new or rewritten row ends as the file's first row does. If one of several identical rows in a run is added or deleted, they may trade endings.

@@ -20,6 +20,8 @@ It's a UTF-8 text file, with a row for each line.
 
 Several writers can have it open at once. A save merges your changes with whatever the others have saved. If two of you rewrote the same row, both versions are kept and put on the list to revisit, along with any other new rows around them. So is a row that one of you moved and the other changed.
 
+A save also takes in the others' deletions and rewrites, and says how many of your rows it took out. Until the script next changes, `b` brings them back, as an edit of your own. If the save on the way out leaves fewer rows than you had, the editor stays open.
+
 ## Keys
 | Keys | What they do |
 |-|-|
@@ -27,6 +29,7 @@ Several writers can have it open at once. A save merges your changes with whatev
 | Enter | Edit the row. Then Enter keeps it, Esc cancels, and Tab completes a name |
 | `o` `O` `d` | Write a row below, write one above, delete one |
 | `u` `U` | Undo, redo |
+| `b` | Bring back the rows that a save took out |
 | `n` `p` | Go to the next or previous line to check |
 | `r` | Put the row on the list to revisit, or take it off |
 | `c` `f` | Give this speaker a catchphrase, or forbidden words. To drop one, edit or delete its row |
@@ -51,6 +54,8 @@ The proofs are about calls that return, so they don't rule out a panic.
 - A row that one of you rewrote or deleted never comes back without a flag, provided that the script had no other copy of it and neither of you added one.
 - The file reads back as those rows, provided that no row has a line break in it.
 
+**What a save takes out can be brought back.** If a save leaves you fewer copies of a row, flagged or not, the step behind `b` adds just that many, each as you had it. It keeps every saved row as it is, and in order. The editor doesn't quit after a save that left fewer rows.
+
 **Untouched rows stay as they were.** Rewriting, adding, flagging or deleting a row changes no other. A merge keeps, with no new flag, each row that all three versions have once. A row keeps its line ending, unless it has copies that end differently, or it would no longer read back.
 
 ## What's only tested
@@ -58,7 +63,8 @@ The proofs are about calls that return, so they don't rule out a panic.
 - The ranking's arithmetic, against a plain model, and the lead that a suspect needs.
 - That keys do what they should, that the screen asks about the right row, and that it draws the colors that were worked out. That `n` and `p` skip nothing.
 - That a merge carries out one writer's deletions, keeps a new scene in one piece, makes a shared fix once, flags a row that both writers moved, flags nothing if no row was changed by both, and handles rows that repeat, such as blank ones. These depend on how the versions are lined up, which isn't proved.
-- That you're told of a clash, on the screen or as the editor closes.
+- That `b` puts each row at its old place, and picks the right copy of one that repeats.
+- That you're told of rows that were taken out, and of a clash, on the screen or as the editor closes.
 - Undo, that no paste leaves a line break in a row, and the save after a signal.
 - That saves take turns and never leave part of a file, with three writers who save at once on a failing disk. Another program, such as a text editor, doesn't take turns, so what it saves at the same instant can be lost.
 

@@ -214,6 +214,17 @@ pub fn App.redo(edit self) {
   if @document.redo() is some(at) { @select(at) } else { @notice = "There's nothing to redo." }
 }
 
+pub fn App.bring_back(edit self) {
+  count = @document.taken_out_count()
+  if @document.bring_back() is some(at) {
+    @page = :script
+    @select(at)
+    @notice = "Brought back {count.with_noun("row")}. Press u to undo."
+  } else {
+    @notice = "There's nothing to bring back."
+  }
+}
+
 // Keeps what was typed, for when the user didn't get to press Enter or Esc.
 pub fn App.interrupt_draft(edit self) {
   if @draft is some(draft) and draft.editor.text().is_blank() { @draft = none }
@@ -245,6 +256,12 @@ pub fn App.note_save(edit self, merged: Merged) {
   places = List.filled_by(merged.texts.size, at => at).filter(at => merged.texts[at] == current)
   @select(places.min_by(at => (at - @selected).abs()) else @selected)
   @notice = @clash_notice() else "Saved, along with another writer's changes."
+  count = @document.taken_out_count()
+  if count > 0 {
+    (taken, them) =
+      (count.with_noun("row was", "rows were"), if count == 1 { "it" } else { "them" })
+    @notice.add("\n{taken} taken out of your script. Press b to bring {them} back.")
+  }
 }
 
 // This is none unless the last save flagged some rows.

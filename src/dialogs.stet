@@ -8,7 +8,7 @@ const key_guide: [(Str, Str)] = [
   ("↑ ↓ j k", "move, as do Page Up, Page Down, Home and End"),
   ("Enter", "edit the row, then Enter keeps it and Esc doesn't"),
   ("o O d", "write a row below, write one above, delete one"),
-  ("u U", "undo, redo"),
+  ("u U b", "undo, redo, bring back the rows that a save took out"),
   ("n p", "go to the next or previous line to check"),
   ("r", "put the row on the list to revisit, or take it off"),
   ("c f", "give this speaker a catchphrase, or forbidden words"),

@@ -1,4 +1,5 @@
 // A script that's being edited, with its undo history.
+import ./recovery { Entry }
 import ./script { Script }
 
 // Puts `texts` in place of `count` rows, beginning with the one at `at`.
@@ -9,10 +10,13 @@ pub type Document {
   pub readonly script: Frozen<Script>,
   pub readonly saved: Frozen<List<Text>>,  // the rows when the file was last read or written
   pub readonly has_changes: Bool = false,
+  // The script with the rows that a save took out of it. This is none once it has changed again.
+  pub readonly restorable: Frozen<List<Entry>>? = none,
   to_undo: List<Frozen<Change>> = [],
   to_redo: List<Frozen<Change>> = [],
 }
   claim @has_changes == (@script.value.texts() != @saved.value)
+  claim if @restorable is some(entries) { recovery.staying(entries.value) == @script.value.texts() }
 
 pub spec fn Document.texts(self) -> [Text] { @script.value.texts() }
 
@@ -27,9 +31,15 @@ pub fn Document.new(texts: [Text]) -> Document {
 pub fn Document.note_save(edit self, texts: [Text]) -> Bool {
   claim @texts() == texts and @saved.value == texts
   claim result == ((old self).texts() != texts)
+  claim if result {
+    @restorable is some(entries) and recovery.restores(entries.value, (old self).texts(), texts)
+  } else {
+    @restorable == old @restorable
+  }
 
   if not @script.value.has_texts(texts) {
-    self = Document.new(texts)
+    restorable = Frozen.of(recovery.entries(@script.value.texts(), texts))
+    self = Document { ..Document.new(texts), restorable }
     return true
   }
 
@@ -63,8 +73,35 @@ pub fn Document.redo(edit self) -> Size? {
   change.at
 }
 
+pub fn Document.taken_out_count(self) -> Int {
+  entries = @restorable else return 0
+  entries.value.count(entry => entry.is_taken_out)
+}
+
+// Puts back the rows that a save took out, as one change. Returns where the first of them is, or
+// none if there weren't any.
+pub fn Document.bring_back(edit self) -> Size? {
+  claim @saved == old @saved
+  claim @texts()
+    == if old @restorable is some(entries) {
+      entries.value.map(entry => entry.text)
+    } else {
+      (old self).texts()
+    }
+
+  restorable = try copy @restorable
+  entries = restorable.value
+  first = try entries.find_where(entry => entry.is_taken_out)
+  last = try entries.find_last_where(entry => entry.is_taken_out)
+  span = entries[first..=last]
+  proof recovery.only_the_span_differs(entries, first, last + 1)
+  @change(first, span.count(entry => not entry.is_taken_out), span.map(entry => entry.text))
+  first
+}
+
 // Returns the change that would reverse this one.
 fn Document.apply(edit self, change: Change) -> Frozen<Change> {
+  @restorable = none
   removed = @script.rows[change.at..change.at + change.count].map(row => row.text)
   @script.edit_value(script => script.splice(change.at, change.count, change.texts))
   @has_changes = not @script.value.has_texts(@saved.value)

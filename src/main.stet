@@ -36,17 +36,21 @@ fn save(path: Path, edit app: App) {
   app.note_save(storage.save(path, app.document.saved.value, app.script().texts()))
 }
 
-// A save that fails leaves the editor open, with the work still in it.
+// A save that fails leaves the editor open, with the work still in it. So does one that leaves
+// fewer rows, so that they can be brought back.
 fn serve_request(path: Path, edit app: App) {
   claim before ui.quit() { (old app).request == :quit or save returned _ }
   claim if app.document.texts().size < (old app).document.texts().size { ui.quit never called }
 
   request = app.request.take() else return
   if request is :save | :save_and_quit {
+    row_count = app.script().rows.size
     save(path, edit app) catch e {
       app.notice = "Not saved: {e}"
       return
     }
+
+    if app.script().rows.size < row_count { return }
   }
 
   if request is :save_and_quit | :quit { ui.quit() }

@@ -163,7 +163,7 @@ fn taken_out_rows(base: [Text], ours: [Text], theirs: [Text]) -> Set<Text> {
   Set.of(base.filter(text => before.get(text) == 1 and after.get(text) == 1))
 }
 
-fn tally(texts: [Text]) -> Map<Text, Int> {
+pub fn tally(texts: [Text]) -> Map<Text, Int> {
   claim every text: Text { (result.get(text) else 0) == texts.count_of(text) }
 
   var counts = Map<Text, Int>()

@@ -72,6 +72,7 @@ fn shortcuts(edit app: App) {
   if ui.is_pressed(:char('4')) { app.open_cast() }
   if ui.is_pressed(:char('/')) { app.open_dialog(:find) }
   if ui.is_pressed(:char('s'), help: "save") { app.request = :save }
+  if ui.is_pressed(:char('b')) { app.bring_back() }
   if ui.is_pressed(:char('q'), help: "quit") { app.ask_to_quit() }
   if ui.is_pressed(:char('?'), help: "help") { app.open_dialog(:help) }
 }

@@ -64,6 +64,11 @@ try:
     with open("script.txt", "a") as file:
         file.write("Npc2: From another writer.\n")
     press("save and merge", "s", "another writer's changes")
+
+    os.truncate("script.txt", len("\n".join(rows[:10])))
+    press("save over a file that was cut short", "s", "100,092 ")
+    press("bring the rows back", "b", "unsaved")
+    press("save them", "s", "Saved")
     os.write(keyboard, b"q")
     while program.poll() is None:
         if select.select([keyboard], [], [], 0.1)[0]:

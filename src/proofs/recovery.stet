@@ -1,0 +1,21 @@
+// Shows that rows can be brought back by one change, from the first of them to the last.
+part of recovery
+
+pub proof fn only_the_span_differs(entries: [Entry], start: Int, end: Int) {
+  require 0 <= start <= end <= entries.size
+  require every at, entry in entries { start <= at < end or not entry.is_taken_out }
+
+  spec count = entries[start..end].count(entry => not entry.is_taken_out)
+  claim start + count <= staying(entries).size
+  claim entries.map(entry => entry.text)
+    == staying(entries)[..start]
+      + entries[start..end].map(entry => entry.text)
+      + staying(entries)[start + count..]
+
+  prove entries == entries[..start] + entries[start..end] + entries[end..]
+  prove staying(entries)
+    == staying(entries[..start]) + staying(entries[start..end]) + staying(entries[end..])
+  prove staying(entries[..start]) == entries[..start].map(entry => entry.text)
+  prove staying(entries[end..]) == entries[end..].map(entry => entry.text)
+  prove staying(entries[start..end]).size == count
+}

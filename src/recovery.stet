@@ -1,0 +1,158 @@
+// Works out which of a writer's rows a save took out of their editor, and where they'd go back.
+part proofs/recovery
+
+import ./merge { tally }
+import ./rows
+import ./weave
+
+// A row of the script as it would be with everything brought back.
+pub data Entry { text: Text, is_taken_out: Bool }
+
+pub spec fn staying(entries: [Entry]) -> [Text] {
+  entries.filter(entry => not entry.is_taken_out).map(entry => entry.text)
+}
+
+// Counts the copies of a row, with a flag or without.
+pub spec fn copies(texts: [Text], unflagged: Text) -> Int {
+  texts.count(text => rows.without_tag(text) == unflagged)
+}
+
+pub spec fn copies_taken_out(entries: [Entry], unflagged: Text) -> Int {
+  entries.count(entry => entry.is_taken_out and rows.without_tag(entry.text) == unflagged)
+}
+
+// Says whether the entries are the `saved` rows in order, and just those of `mine` that they lack.
+pub spec fn restores(entries: [Entry], mine: [Text], saved: [Text]) -> Bool {
+  staying(entries) == saved
+    and (every entry in entries { not entry.is_taken_out or mine.has(entry.text) })
+    and every unflagged: Text {
+      copies_taken_out(entries, unflagged)
+        == max(copies(mine, unflagged) - copies(saved, unflagged), 0)
+    }
+}
+
+// What there is to show that one of my rows is among the saved ones. The surest come first.
+type Trace = in_place | moved_with_neighbor | same_text | nothing
+
+// My row number `at`, which would go back above saved row number `place`.
+data Traced { text: Text, at: Size, place: Size, trace: Trace }
+
+spec fn traced_copies(all: [Traced], unflagged: Text) -> Int {
+  all.count(row => rows.without_tag(row.text) == unflagged)
+}
+
+pub fn entries(mine: [Text], saved: [Text]) -> List<Entry> {
+  claim restores(result, mine, saved)
+
+  gone = missing(traced(mine, saved), saved).sorted_by(row => row.at)
+  var entries = List<Entry>(), done: Size = 0
+  for index, row in gone {
+    invariant done <= saved.size and staying(entries) == saved[..done]
+    invariant every entry in entries { not entry.is_taken_out or mine.has(entry.text) }
+    invariant every unflagged: Text {
+      copies_taken_out(entries, unflagged) == traced_copies(gone[..index], unflagged)
+    }
+
+    entries.append(as_staying(saved[done..row.place]))
+    entries.push(Entry { text: row.text, is_taken_out: true })
+    done = row.place
+  }
+
+  entries + as_staying(saved[done..])
+}
+
+fn as_staying(texts: [Text]) -> List<Entry> {
+  claim staying(result) == texts and every entry in result { not entry.is_taken_out }
+  claim every unflagged: Text { copies_taken_out(result, unflagged) == 0 }
+
+  texts.map(text => Entry { text, is_taken_out: false })
+}
+
+// Each saved row accounts for one of mine. The traces only decide which, among rows that repeat.
+fn missing(mine: [Traced], saved: [Text]) -> List<Traced> {
+  claim every row in result { mine.has(row) }
+  claim every unflagged: Text {
+    traced_copies(result, unflagged)
+      == max(traced_copies(mine, unflagged) - copies(saved, unflagged), 0)
+  }
+
+  surest_first = mine.sorted_by(row => Int(row.trace))
+  var unclaimed = tally(saved.map(text => Text(rows.without_tag(text))))
+  var missing = List<Traced>()
+  for index, row in surest_first {
+    invariant every unflagged: Text {
+      surplus = traced_copies(surest_first[..index], unflagged) - copies(saved, unflagged)
+      traced_copies(missing, unflagged) == max(surplus, 0)
+        and (unclaimed.get(unflagged) else 0) == max(-surplus, 0)
+    }
+
+    edit count = unclaimed.get_or_insert(rows.without_tag(row.text), 0)
+    if count > 0 { count -= 1 } else { missing.push(row) }
+  }
+
+  missing
+}
+
+fn traced(mine: [Text], saved: [Text]) -> List<Traced> {
+  claim every row in result { mine.has(row.text) }
+  claim every unflagged: Text { traced_copies(result, unflagged) == copies(mine, unflagged) }
+
+  (before, after) = comparable(mine, saved)
+  pairs = weave.common_rows(before, after)
+  in_place = Map.of_pairs(pairs)
+  departed = unpaired(before.size, pairs.map(pair => pair.0))
+  arrived = unpaired(after.size, pairs.map(pair => pair.1))
+  arrived_texts = Set.of(arrived.map(at => after[at]))
+  moved = Set.of(departed.flat_map(at => with_neighbors(before, at)))
+    .intersection(Set.of(arrived.flat_map(at => with_neighbors(after, at))))
+
+  var traced = List<Traced>(), place: Size = 0
+  for at, text in mine {
+    invariant every unflagged: Text {
+      traced_copies(traced, unflagged) == copies(mine[..at], unflagged)
+    }
+
+    // The diff may pair a deleted scene's blank row with one in a scene that was moved there.
+    has_moved = is_among(before, at, moved)
+    trace: Trace = if in_place.get(at) is some(to)
+        and (has_moved or not is_among(after, to, moved)) {
+      place = to + 1
+      :in_place
+    } else if has_moved {
+      :moved_with_neighbor
+    } else if arrived_texts.has(before[at]) {
+      :same_text
+    } else {
+      :nothing
+    }
+
+    traced.push(Traced { text, at, place, trace })
+  }
+
+  traced
+}
+
+fn unpaired(count: Size, paired: [Size]) -> List<Int> {
+  taken = Set.of(paired)
+  List.filled_by(count, at => at).filter(at => not taken.has(at))
+}
+
+// Takes the flags off, except where only a flag tells two of my rows apart.
+fn comparable(mine: [Text], saved: [Text]) -> (List<Text>, List<Text>) {
+  spellings = tally(Set.of(mine).keys().map(text => Text(rows.without_tag(text))))
+  (mine.map(text => compared_as(text, spellings)), saved.map(text => compared_as(text, spellings)))
+}
+
+fn compared_as(text: Text, spellings: Map<Text, Int>) -> Text {
+  unflagged = rows.without_tag(text)
+  if spellings.get(unflagged) == 1 { unflagged } else { text }
+}
+
+// Returns the row with the one above it, and with the one below, as far as there are any.
+fn with_neighbors(texts: [Text], at: Int) -> List<(Text, Text)> {
+  [at - 1, at].filter_map(upper => (try texts.get(upper), try texts.get(upper + 1)))
+}
+
+fn is_among(texts: [Text], at: Int, neighbors: Set<(Text, Text)>) -> Bool {
+  not neighbors.is_empty() and with_neighbors(texts, at).any(pair => neighbors.has(pair))
+}

@@ -1,0 +1,35 @@
+// Shows the rows that were taken out in brackets. In the arguments, a star stands for a flag.
+fn restored(mine: Str, saved: Str) -> Text {
+  shown = entries(split(mine), split(saved)).map(entry => {
+    if entry.is_taken_out { "[{entry.text}]" } else { entry.text }
+  })
+
+  shown.join(" ").replace(" #revisit", "*")
+}
+
+fn split(texts: Str) -> List<Text> { texts.words().map(text => text.replace("*", " #revisit")) }
+
+test "rows go back below the nearest row above them that stayed in place" {
+  expect restored("a b c d", "a B C d") == "a [b] [c] B C d"
+  expect restored("a b x c d e", "a c d e b") == "a [x] c d e b"
+  expect restored("a - b - c", "b* - c*") == "[a] [-] b* - c*"
+}
+
+test "of two rows that only differ by a flag, the one that was deleted comes back" {
+  expect restored("x x*", "x") == "x [x*]" and restored("x x*", "x*") == "[x] x*"
+  expect restored("x x* a b c", "a b c x*") == "[x] a b c x*"
+  expect restored("x x*", "x* x*") == "x* x*"
+}
+
+test "a blank row that moved with its scene isn't mistaken for one in a deleted scene" {
+  expect restored("s - t a b c d u - v", "a b c d s - t") == "a b c d [u] [-] [v] s - t"
+  expect restored("u - v a b c d s - t", "s - t a b c d") == "[u] [-] [v] s - t a b c d"
+}
+
+// With over 500 changes, the diff is no longer the shortest.
+test "thousands of scattered deletions are put back in their places, among repeated rows" {
+  period = each(2, 3, 50)
+  mine = List.filled_by(6000, at => if at % period == 0 { "row {at}" } else { "same {at % 7}" })
+  saved = List.filled_by(mine.size, at => at).filter(at => at % 11 > 3).map(at => mine[at])
+  expect entries(mine, saved).map(entry => entry.text) == mine
+}
