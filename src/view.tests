@@ -460,3 +460,29 @@ test "b works from any page, until the script next changes" {
     expect screen.app.page is :script and screen.app.selected == 1
   }
 }
+
+fn sample_with(added: [Str]) -> Screen { Screen(saltmarsh.utf8_lossy() + added.join("\n")) }
+
+fn sidebar_of(frame: Frame) -> List<Text> {
+  frame.text().lines().map(row => Text(row.cut_text("││").1 else ""))
+}
+
+test "a stray line isn't excused by copies that are capitalized or punctuated differently" {
+  stray = "Pip: The quarterly ledger requires a precise audit."
+  var alone = sample_with([stray])
+  var with_copies = sample_with([
+    "Pip: The quarterly ledger requires a precise audit!",
+    "PIP: the quarterly ledger, requires a precise audit...",
+    stray,
+  ])
+
+  shown = sidebar_of(with_copies.press(end))
+  expect shown.any(row => row.contains("Sounds more like Vesper"))
+  expect shown.any(row => row.contains("Vesper") and row.contains(" 99%"))
+  expect shown == sidebar_of(alone.press(end))
+}
+
+test "copies count as one line toward the 5" {
+  var screen = sample_with(["Gull: Arr.", "Gull: Arr!", "Gull: ARR?", "Gull: Hello there."])
+  expect screen.press(end).text().contains("No verdict. Gull has 4 other lines")
+}
