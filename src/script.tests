@@ -1,3 +1,5 @@
+import random
+
 const saltmarsh: [u8] = embed "../samples/saltmarsh.txt"
 
 fn sample() -> Script {
@@ -143,4 +145,53 @@ test "an Arabic comma separates forbidden words" {
 test "a direction that has a colon in it isn't part of what's said" {
   script = Script.new(["@forbid Brine: bless", "Brine (aside: he won't bless them): Arr!"])
   expect script.problem(1) is none and script.rows[1].line?.said == "Arr!"
+}
+
+// Writes the words in the cases, and with the spaces and marks between them, that `seed` picks.
+fn variant(said: Str, seed: u8) -> Text {
+  gaps = [" ", "   ", ", ", "! ", "... ", "?", "—", " “", "' ", "\t", "。", "-"]
+  var rng = random.new(seed), text = ""
+  for word in said.words() {
+    spellings: [Text] = [
+      word,
+      word.upper_ascii(),
+      "*{word}*",
+      word.replace("'", "’"),
+      word.replace("'", ""),
+    ]
+    text.add(spellings[rng.below(spellings.size)] + gaps[rng.below(gaps.size)])
+  }
+
+  text
+}
+
+test "however its copies are written, a line is judged as if there were none" (
+  seeds: List<u8>,
+  own_seed: u8,
+) {
+  said = "the ledger doesn't require a precise audit"
+  plain = sample()
+  var script = sample()
+  stray = "Pip: {variant(said, own_seed)}"
+  script.splice(0, 0, [stray] + seeds.first_items(8).map(seed => "PIP: {variant(said, seed)}"))
+  expect verdict_text(script, stray, each(some(Size(0)), none)) == verdict_text(plain, stray, none)
+
+  rewritten = each("Pip: The ledger is precise.", "Brine: {said}")
+  expect verdict_text(script, rewritten, 0) == verdict_text(plain, rewritten, none)
+}
+
+test "lines count as one just if they have the same speaker and words, in the same order" (
+  picks: List<(u8, u8)>,
+  deleted_count: u8,
+) {
+  lines = [("A", "now here"), ("A", "here now"), ("A", "nowhere"), ("A", "now"), ("B", "now here")]
+  chosen = picks.first_items(20).map(((pick, seed)) => (lines[pick % lines.size], seed))
+  var script = Script.new(chosen.map((((name, said), seed)) => "{name}: {variant(said, seed)}"))
+  first_kept = Int(deleted_count) % (chosen.size + 1)
+  script.splice(0, first_kept, [])
+
+  by_a = Set.of(chosen[first_kept..].map(pair => pair.0).filter(line => line.0 == "A"))
+  expect script.review("A: Now, here!", none)?.verdict
+    == :too_few_lines(by_a.count(line => line.1 != "now here"))
+  expect script.review("A: Hello.", none)?.verdict == :too_few_lines(by_a.size)
 }
