@@ -2,7 +2,7 @@
 
 ## Open questions about the spec
 - **How few lines are too few?** We chose fewer than 5 different lines with words in them, not counting the one that's judged. Such a character's lines get no ranking, and they aren't ranked for anyone else's line.
-- **Is a copy of a line the same line?** We say yes, if the speaker and the text are the same. Otherwise a stray line that's pasted into two branches would vouch for itself. So copies are learned once, and are all left out together. Lines that differ at all, even by a space or a capital, do vouch for each other, and so do the two versions in a clash. Should lines with the same words count as copies?
+- **Is an apostrophe punctuation, when copies are compared?** We say yes, so that "dont" can't vouch for "don't". So "We'll go" and "Well, go" are copies too. "nowhere" and "now here" are different words.
 - **Where are catchphrases, forbidden words and the revisit list kept?** In the script itself, so that they reach every writer and follow a line that moves. A game that reads the file has to skip them.
 - **How much should a clash flag?** The file doesn't say which new row replaced which old one, so we flag the whole passage rather than miss a rewrite. If one writer rewrites 40 lines in a row and another changes one of them, 41 are flagged.
 - **Should a rewrite that outlasts a deletion be flagged?** It isn't now. But a row that one writer both moved and rewrote looks like a deletion and a new row, so if the other rewrote it too, both versions are kept with no flag. Flagging would catch one of them, at the cost of more flags.
@@ -13,7 +13,7 @@
 - **Which other ways of writing should be understood?** "Brine [angry]:" and "Brine & Ansel:" are new characters, so Brine's forbidden words aren't marked there. Nor are they on a speech's second row, or straight after a game's escape such as `\n`. A semicolon doesn't separate forbidden words. Turkish "IŞIK" isn't a use of "ışık", since treating ı as i would confuse different words.
 
 ## Rules that must always hold
-1. My line is never evidence for its own speaker, and nor is the version of it that I'm rewriting.
+1. My line is never evidence for its own speaker, however a copy of it is capitalized or punctuated. Nor is the version of it that I'm rewriting, or a copy of that.
 2. A character with too few lines gets no verdict, and no line is said to sound like them.
 3. Every use of a word that's forbidden to its speaker is marked, whatever the statistics say.
 4. Saving never loses what I wrote, or what another writer saved in the meantime.
@@ -29,6 +29,7 @@
 - A row with no label belongs to nobody, so a speech that runs on to a second row isn't checked there.
 - A declared phrase matches whole words, whatever their case and the punctuation between them. Accents count. An apostrophe ends a word for this, so "god" is found in "god's", and also "can" in "can't". "bless" isn't found in "blessed".
 - In Chinese, Japanese, Thai, Lao, Khmer and Burmese, each letter counts as a word.
+- When other lines are judged, each different spelling of a line is learned once, however often it's repeated. The cast's page counts them all as one line.
 - A word counts once in a line, however often it's repeated there.
 - A line sounds more like someone else if they're likelier than its speaker by a factor of 2 for each rival in the ranking, so 6 times in a cast of four.
 - A catchphrase makes its owner 8 times likelier. Using someone else's is pointed out even for characters with too few lines, since that's a declared rule and not a verdict.

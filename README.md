@@ -18,6 +18,8 @@ It's a UTF-8 text file, with a row for each line.
     Brine: Arr, weigh anchor!
     Ansel (softly): Peace be upon you. #revisit
 
+A speaker's lines are copies if they have the same words in the same order, whatever their case, spacing and punctuation. A line is judged without any of its copies, and they count as one toward the 5 other lines that a verdict needs.
+
 Several writers can have it open at once. A save merges your changes with whatever the others have saved. If two of you rewrote the same row, both versions are kept and put on the list to revisit, along with any other new rows around them. So is a row that one of you moved and the other changed.
 
 A save also takes in the others' deletions and rewrites, and says how many of your rows it took out. Until the script next changes, `b` brings them back, as an edit of your own. If the save on the way out leaves fewer rows than you had, the editor stays open.
@@ -41,9 +43,9 @@ In the margin, `✗` is a forbidden word, `≈` a line that sounds like someone 
 ## What's proved
 The proofs are about calls that return, so they don't rule out a panic.
 
-**A line is never evidence for its own speaker.** After any edits, the counts that a line is judged by are exactly those of the other lines that the rows' texts say, without its copies or the version that's being rewritten. A character's lines stay theirs as the cast grows, and no two characters are confused.
+**A line is never evidence for its own speaker.** After any edits, the counts that a line is judged by are exactly those of the other lines that the rows' texts say, without its copies, the version that's being rewritten, or that one's copies. A character's lines stay theirs as the cast grows, and no two characters are confused.
 
-**A character with fewer than 5 other lines gets no verdict,** and is never ranked or suspected for anyone else's line. Only lines with words count. Any other line with words gets a ranking, if somebody else has enough lines. It has each character with enough lines once, with the largest share first, and a suspect is always first in it and isn't the speaker.
+**A character with fewer than 5 other lines gets no verdict,** and is never ranked or suspected for anyone else's line. Only lines with words count, and copies count as one. Any other line with words gets a ranking, if somebody else has enough lines. It has each character with enough lines once, with the largest share first, and a suspect is always first in it and isn't the speaker.
 
 **Every use of a forbidden word or phrase gets a mark,** whatever the verdict is, and nothing else gets that mark. What's forbidden is just what the `@forbid` rows say now. Such a row is on the list to check, and the colors that are worked out for it put nothing over the mark. If any row needs checking, `n` and `p` stop at one that does.
 
@@ -59,7 +61,7 @@ The proofs are about calls that return, so they don't rule out a panic.
 **Untouched rows stay as they were.** Rewriting, adding, flagging or deleting a row changes no other. A merge keeps, with no new flag, each row that all three versions have once. A row keeps its line ending, unless it has copies that end differently, or it would no longer read back.
 
 ## What's only tested
-- How a row is read: who speaks in it, what it declares, which labels are the same name, and what its words, habits and line ending are. The proofs take those as given.
+- How a row is read: who speaks in it, what it declares, which labels are the same name, what its words, habits and line ending are, and that no case, spacing or punctuation hides a copy. The proofs take those as given.
 - The ranking's arithmetic, against a plain model, and the lead that a suspect needs.
 - That keys do what they should, that the screen asks about the right row, and that it draws the colors that were worked out. That `n` and `p` skip nothing.
 - That a merge carries out one writer's deletions, keeps a new scene in one piece, makes a shared fix once, flags a row that both writers moved, flags nothing if no row was changed by both, and handles rows that repeat, such as blank ones. These depend on how the versions are lined up, which isn't proved.

@@ -1,50 +1,48 @@
 // How often each character has shown each habit. The counts only leave this module as evidence,
 // from which the caller's own line can be left out.
 import ./habits { Habit }
+import ./words
 
 // A character's position in the cast.
 pub type Speaker = Size
 
 pub data Line { speaker: Speaker, said: Text }
 
+// Lines are copies of each other if they have the same wording.
+pub data Wording { speaker: Speaker, words: Text }
+
+pub fn Line.wording(self) -> Wording { Wording { speaker: @speaker, words: words.bare(@said) } }
+
 // How many times this one line shows the speaker to have the habit.
 pub spec fn shows(line: Line, habit: Habit, speaker: Speaker) -> Int {
   if line.speaker == speaker { habits.counted(line.said).count_of(habit) } else { 0 }
 }
 
-// The same for all of the lines, apart from those that are left out.
+// The same for all of the lines, apart from those with a wording that's left out.
 pub spec fn shown_by_others(
   lines: [Line],
-  left_out: [Line],
+  left_out: [Wording],
   habit: Habit,
   speaker: Speaker,
 ) -> Int {
-  lines.sum(line => if left_out.has(line) { 0 } else { shows(line, habit, speaker) })
+  lines.sum(line => if left_out.has(line.wording()) { 0 } else { shows(line, habit, speaker) })
 }
 
-pub spec fn counts_once_if_it_has_words(line: Line) -> Bool {
-  shows(line, :any_line, line.speaker) == if habits.has_words(line.said) { 1 } else { 0 }
+spec fn shown_as(lines: [Line], wording: Wording, habit: Habit, speaker: Speaker) -> Int {
+  lines.sum(line => if line.wording() == wording { shows(line, habit, speaker) } else { 0 })
 }
 
-pub spec fn other_line_count(lines: [Line], left_out: [Line], speaker: Speaker) -> Int {
-  lines.count(
-    line => line.speaker == speaker and habits.has_words(line.said) and not left_out.has(line)
-  )
+pub spec fn other_line_count(wordings: [Wording], left_out: [Wording], speaker: Speaker) -> Int {
+  wordings.count(wording => counts_for(wording, speaker) and not left_out.has(wording))
 }
 
-pub proof fn each_line_counts_once(lines: [Line], left_out: [Line], speaker: Speaker) {
-  require every line in lines { counts_once_if_it_has_words(line) }
-  claim shown_by_others(lines, left_out, :any_line, speaker)
-    == other_line_count(lines, left_out, speaker)
-
-  if lines.size > 0 {
-    each_line_counts_once(lines[..lines.size - 1], left_out, speaker)
-  }
+spec fn counts_for(wording: Wording, speaker: Speaker) -> Bool {
+  wording.speaker == speaker and not wording.words.is_empty()
 }
 
 proof fn leave_out_one_more(
   lines: [Line],
-  left_out: [Line],
+  left_out: [Wording],
   index: Int,
   habit: Habit,
   speaker: Speaker,
@@ -55,11 +53,26 @@ proof fn leave_out_one_more(
       - if left_out[..index].has(left_out[index]) {
         0
       } else {
-        lines.count_of(left_out[index]) * shows(left_out[index], habit, speaker)
+        shown_as(lines, left_out[index], habit, speaker)
       }
 
   if lines.size > 0 {
     leave_out_one_more(lines[..lines.size - 1], left_out, index, habit, speaker)
+  }
+}
+
+proof fn count_one_fewer(wordings: [Wording], left_out: [Wording], index: Int, speaker: Speaker) {
+  require 0 <= index < left_out.size
+  claim other_line_count(wordings, left_out[..index + 1], speaker)
+    == other_line_count(wordings, left_out[..index], speaker)
+      - if left_out[..index].has(left_out[index]) or not counts_for(left_out[index], speaker) {
+        0
+      } else {
+        wordings.count_of(left_out[index])
+      }
+
+  if wordings.size > 0 {
+    count_one_fewer(wordings[..wordings.size - 1], left_out, index, speaker)
   }
 }
 
@@ -84,6 +97,10 @@ fn Counts.add(edit self, line: Line, step: Int) {
     @get(habit, speaker) == (old self).get(habit, speaker) + step * shows(line, habit, speaker)
   }
 
+  claim every speaker: Speaker {
+    @get(:any_line, speaker) == (old self).get(:any_line, speaker)
+  }
+
   shown = habits.counted(line.said)
   for at, habit in shown {
     invariant every other: Habit, speaker: Speaker {
@@ -96,15 +113,60 @@ fn Counts.add(edit self, line: Line, step: Int) {
   }
 }
 
-// `copies` says how many times each line is in the script. It's counted once, however many that is.
-pub type Corpus { pub readonly copies: Map<Line, Int> = Map(), counts: Counts = Counts {} }
-  claim every _, count in @copies { count > 0 }
-  claim every line, _ in @copies { counts_once_if_it_has_words(line) }
+// Counts one line more or fewer for the speaker, if it has words.
+fn Counts.add_wording(edit self, wording: Wording, step: Int) {
   claim every habit: Habit, speaker: Speaker {
-    @counts.get(habit, speaker) == @copies.keys().sum(line => shows(line, habit, speaker))
+    @get(habit, speaker)
+      == (old self).get(habit, speaker)
+        + if habit is :any_line and counts_for(wording, speaker) { step } else { 0 }
   }
 
+  if wording.words.is_empty() { return }
+  @by_habit.get_or_insert(:any_line, Map()).get_or_insert(wording.speaker, 0) += step
+}
+
+// `copies` says how many times each exact line is in the script. Its habits are counted once,
+// however many that is. `variants` groups those lines by wording, and a group counts as one line.
+pub type Corpus {
+  pub readonly copies: Map<Line, Int> = Map(),
+  pub readonly variants: Map<Wording, List<Line>> = Map(),
+  counts: Counts = Counts {},
+}
+  claim every _, count in @copies { count > 0 }
+  claim every _, lines in @variants { lines.size > 0 }
+  claim every wording: Wording, line: Line {
+    variants_of(@variants, wording).count_of(line)
+      == if @copies.has(line) and line.wording() == wording { 1 } else { 0 }
+  }
+
+  claim every wording: Wording, habit: Habit, speaker: Speaker {
+    variants_of(@variants, wording).sum(line => shows(line, habit, speaker))
+      == shown_as(@copies.keys(), wording, habit, speaker)
+  }
+
+  claim every habit: Habit, speaker: Speaker {
+    @counts.get(habit, speaker)
+      == if habit is :any_line {
+        @variants.keys().count(wording => counts_for(wording, speaker))
+      } else {
+        @copies.keys().sum(line => shows(line, habit, speaker))
+      }
+  }
+
+spec fn variants_of(variants: Map<Wording, List<Line>>, wording: Wording) -> [Line] {
+  if variants.get(wording) is some(lines) { lines } else { [] }
+}
+
 pub spec fn Corpus.copies_of(self, line: Line) -> Int { @copies.get(line) else 0 }
+
+// What the count of a habit would be if no line with a `left_out` wording had been written.
+pub spec fn Corpus.count_without(self, left_out: [Wording], habit: Habit, speaker: Speaker) -> Int {
+  if habit is :any_line {
+    other_line_count(@variants.keys(), left_out, speaker)
+  } else {
+    shown_by_others(@copies.keys(), left_out, habit, speaker)
+  }
+}
 
 pub fn Corpus.new() -> Corpus { Corpus {} }
 
@@ -113,7 +175,13 @@ pub fn Corpus.learn(edit self, line: Line) {
     @copies_of(other) == (old self).copies_of(other) + if other == line { 1 } else { 0 }
   }
 
-  if not @copies.has(line) { @counts.add(line, 1) }
+  if not @copies.has(line) {
+    wording = line.wording()
+    if not @variants.has(wording) { @counts.add_wording(wording, 1) }
+    @variants.get_or_insert(wording, []).push(line)
+    @counts.add(line, 1)
+  }
+
   @copies.get_or_insert(line, 0) += 1
 }
 
@@ -125,18 +193,26 @@ pub fn Corpus.forget(edit self, line: Line) {
   copies = @copies.get(line) else panic("only a line that was learned is forgotten")
   if copies > 1 {
     @copies[line] = copies - 1
-  } else {
-    _ = @copies.swap_remove(line)
-    @counts.add(line, -1)
+    return
+  }
+
+  _ = @copies.swap_remove(line)
+  @counts.add(line, -1)
+  wording = line.wording()
+  edit variants = @variants.get(wording) else panic("each line is among the variants")
+  _ = variants.swap_remove(variants.find(line) else panic("each line is among the variants"))
+  if variants.is_empty() {
+    _ = @variants.swap_remove(wording)
+    @counts.add_wording(wording, -1)
   }
 }
 
-// Returns the counts of the `asked` habits, as they'd be if the `left_out` lines had never been
-// written. It says nothing about other habits.
-pub fn Corpus.evidence(self, asked: [Habit], left_out: [Line]) -> Counts {
+// Returns the counts of the `asked` habits, as they'd be if no line with a `left_out` wording had
+// ever been written. It says nothing about other habits.
+pub fn Corpus.evidence(self, asked: [Habit], left_out: [Wording]) -> Counts {
   claim every habit in asked {
     every speaker: Speaker {
-      result.get(habit, speaker) == shown_by_others(@copies.keys(), left_out, habit, speaker)
+      result.get(habit, speaker) == @count_without(left_out, habit, speaker)
     }
   }
 
@@ -154,30 +230,63 @@ pub fn Corpus.evidence(self, asked: [Habit], left_out: [Line]) -> Counts {
     if @counts.by_habit.get(habit) is some(by_speaker) { counts.by_habit[habit] = by_speaker }
   }
 
-  for index, line in left_out {
+  for index, wording in left_out {
     invariant every habit in asked {
       every speaker: Speaker {
-        counts.get(habit, speaker)
-          == shown_by_others(@copies.keys(), left_out[..index], habit, speaker)
+        counts.get(habit, speaker) == @count_without(left_out[..index], habit, speaker)
       }
     }
 
     prove every habit: Habit, speaker: Speaker {
-      shown_by_others(@copies.keys(), left_out[..index + 1], habit, speaker)
-        == shown_by_others(@copies.keys(), left_out[..index], habit, speaker)
-          - if @copies.has(line) and not left_out[..index].has(line) {
-            shows(line, habit, speaker)
+      @count_without(left_out[..index + 1], habit, speaker)
+        == @count_without(left_out[..index], habit, speaker)
+          - if @variants.has(wording) and not left_out[..index].has(wording) {
+            shown_by_group(wording, variants_of(@variants, wording), habit, speaker)
           } else {
             0
           }
     } by {
       leave_out_one_more(@copies.keys(), left_out, index, habit, speaker)
+      count_one_fewer(@variants.keys(), left_out, index, speaker)
     }
 
-    if @copies.has(line) and not left_out[..index].has(line) { counts.add(line, -1) }
+    if @variants.get(wording) is some(variants) and not left_out[..index].has(wording) {
+      counts.leave_out(wording, variants)
+    }
   }
 
   counts
+}
+
+spec fn shown_by_group(wording: Wording, variants: [Line], habit: Habit, speaker: Speaker) -> Int {
+  if habit is :any_line {
+    if counts_for(wording, speaker) { 1 } else { 0 }
+  } else {
+    variants.sum(line => shows(line, habit, speaker))
+  }
+}
+
+fn Counts.leave_out(edit self, wording: Wording, variants: [Line]) {
+  claim every habit: Habit, speaker: Speaker {
+    @get(habit, speaker)
+      == (old self).get(habit, speaker) - shown_by_group(wording, variants, habit, speaker)
+  }
+
+  for at, line in variants {
+    invariant every habit: Habit, speaker: Speaker {
+      @get(habit, speaker)
+        == (old self).get(habit, speaker)
+          - if habit is :any_line {
+            0
+          } else {
+            variants[..at].sum(done => shows(done, habit, speaker))
+          }
+    }
+
+    @add(line, -1)
+  }
+
+  @add_wording(wording, -1)
 }
 
 // Returns the habits that the speaker has shown in any line.

@@ -24,7 +24,7 @@ pub type Habit =
   | last_word(Text)
   | stop(Stop)
   | length(Length)
-  | any_line       // one that has words
+  | any_line       // one that has words, together with its copies
   | wordless_line  // such as "...", which teaches nothing
   | any_word
   | any_sentence
@@ -95,14 +95,15 @@ fn length_of(word_count: Int) -> Length {
 }
 
 // Returns what a line adds to its speaker's counts, with a habit once for each time that it counts.
-// A word counts once in a line, so that one "ho ho ho ho" doesn't make a favorite.
+// A word counts once in a line, so that one "ho ho ho ho" doesn't make a favorite. Whether it
+// adds to `:any_line` depends on the speaker's other lines, so that's left to the corpus.
 pub fn counted(said: Str) -> List<Habit> {
-  claim result.count_of(:any_line) == if has_words(said) { 1 } else { 0 }
+  claim result.count_of(:any_line) == 0
 
   found = clues(said)
   if found.is_empty() { return [:wordless_line] }
 
-  var habits: List<Habit> = [:any_line], seen = Set<Text>()
+  var habits = List<Habit>(), seen = Set<Text>()
   for clue in take found {
     if clue.habit is :word(key) {
       if not seen.add(key) { continue }

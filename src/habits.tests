@@ -30,8 +30,6 @@ test "a word counts once in a line, and a sentence each time" {
   expect habits.count(habit => habit is :any_sentence) == 2
 }
 
-test "a line counts as one line, with words or without, and its clues lie within it" (said: Text) {
-  expected: Habit = if words.split(said).is_empty() { :wordless_line } else { :any_line }
-  expect counted(said).filter(habit => habit is :any_line | :wordless_line) == [expected]
+test "a line's clues lie within it" (said: Text) {
   expect clues(said).all(clue => said.slice(clue.start, clue.end) is not none)
 }

@@ -1,6 +1,6 @@
 // A script's rows, and what has been learned from them.
 import ./cast { Cast }
-import ./corpus { Corpus, Counts, Line, Speaker }
+import ./corpus { Corpus, Counts, Line, Speaker, Wording }
 import ./habits { Clue }
 import ./portrait { Portrait }
 import ./rows { Speech }
@@ -168,11 +168,11 @@ pub spec fn Script.forbids(self, name: Str, phrase: Text) -> Bool {
   }
 }
 
-spec fn Script.own_versions(self, line: Line, replacing: Size?) -> [Line] {
+spec fn Script.own_versions(self, line: Line, replacing: Size?) -> [Wording] {
   if replacing is some(at) and @rows.get(at)?.line is some(earlier) {
-    [line, earlier]
+    [line.wording(), earlier.wording()]
   } else {
-    [line]
+    [line.wording()]
   }
 }
 
@@ -194,19 +194,20 @@ pub fn Script.review(self, text: Str, replacing: Size?) -> Review? {
         == rules.marks(@rules, review.line.speaker, words.split_finely(review.line.said))
   }
 
-  // A row with the same speaker and words has the very line that's left out below.
+  // A row has this speaker just if it has this name, so every copy has the wording that's left out.
   claim if result is some(review) {
     every row in @rows {
       if rows.meaning(row.text) is :speech(speech) {
-        (row.line == review.line)
-          == (rows.name_key(speech.name) == rows.name_key(review.speech.name)
-            and row.text.slice(speech.start, speech.end) == review.line.said)
+        row.line is some(line)
+          and row.text.slice(speech.start, speech.end) == line.said
+          and (line.speaker == review.line.speaker)
+            == (rows.name_key(speech.name) == rows.name_key(review.speech.name))
       }
     }
   }
 
-  // The verdict comes from the evidence, which counts every line but this one and its earlier
-  // version.
+  // The verdict comes from the evidence, which counts every line but this one, its earlier version
+  // and the copies of both.
   claim if result is some(review) {
     identical(
       review.verdict,
@@ -217,22 +218,17 @@ pub fn Script.review(self, text: Str, replacing: Size?) -> Review? {
   claim if result is some(review) {
     every habit in verdict.habits_to_ask(review.clues) {
       every speaker: Speaker {
-        review.evidence.get(habit, speaker) == corpus.shown_by_others(
-          @corpus.copies.keys(),
-          @own_versions(review.line, replacing),
-          habit,
-          speaker,
-        )
+        review.evidence.get(habit, speaker)
+          == @corpus.count_without(@own_versions(review.line, replacing), habit, speaker)
       }
     }
   }
 
-  // The number that decides who has too few lines is how many different ones with words they have
-  // besides.
+  // The number that decides who has too few lines is how many wordings they have besides.
   claim if result is some(review) {
     every speaker: Speaker {
       review.evidence.get(:any_line, speaker) == corpus.other_line_count(
-        @corpus.copies.keys(),
+        @corpus.variants.keys(),
         @own_versions(review.line, replacing),
         speaker,
       )
@@ -272,19 +268,12 @@ pub fn Script.review(self, text: Str, replacing: Size?) -> Review? {
 
   :speech(speech) = rows.meaning(text) else return none
   line = Line { speaker: @cast.speaker(speech.name), said: text[speech.start..speech.end] }
-  var left_out: List<Line> = [line]
-  if replacing is some(at) and @rows[at].line is some(earlier) { left_out.push(earlier) }
+  var left_out: List<Wording> = [line.wording()]
+  if replacing is some(at) and @rows[at].line is some(earlier) { left_out.push(earlier.wording()) }
 
   clues = habits.clues(line.said)
   marks = rules.marks(@rules, line.speaker, words.split_finely(line.said))
   evidence = @corpus.evidence(verdict.habits_to_ask(clues), left_out)
-  prove every speaker: Speaker {
-    evidence.get(:any_line, speaker)
-      == corpus.other_line_count(@corpus.copies.keys(), left_out, speaker)
-  } by {
-    corpus.each_line_counts_once(@corpus.copies.keys(), left_out, speaker)
-  }
-
   judged = verdict.judge(evidence, line.speaker, clues, marks)
   Review { speech, line, marks, clues, evidence, verdict: judged }
 }
@@ -292,6 +281,12 @@ pub fn Script.review(self, text: Str, replacing: Size?) -> Review? {
 // The lines that a review's evidence is drawn from are just those that the rows say.
 pub proof fn learned_lines_are_the_rows(script: Script, line: Line) {
   claim script.corpus.copies.keys().has(line) == any row in script.rows { row.line == line }
+}
+
+// So are the wordings that count toward the 5.
+pub proof fn learned_wordings_are_the_rows(script: Script, wording: Wording) {
+  claim script.corpus.variants.keys().has(wording)
+    == any row in script.rows { row.line is some(line) and line.wording() == wording }
 }
 
 pub fn Review.sways(self) -> List<Sway> {
@@ -335,8 +330,8 @@ pub fn Script.problem(self, at: Size) -> Problem? {
   claim if result is some(:sounds_like(other)) {
     @rows[at].line is some(line)
       and other != line.speaker
-      and corpus.other_line_count(@corpus.copies.keys(), [line], line.speaker) >= 5
-      and corpus.other_line_count(@corpus.copies.keys(), [line], other) >= 5
+      and corpus.other_line_count(@corpus.variants.keys(), [line.wording()], line.speaker) >= 5
+      and corpus.other_line_count(@corpus.variants.keys(), [line.wording()], other) >= 5
   }
 
   // It agrees with the review that's shown beside the row.
@@ -346,10 +341,10 @@ pub fn Script.problem(self, at: Size) -> Problem? {
   text = @rows[at].text
   if @review(text, at) is some(review) {
     prove @rows[at].line == review.line
-    prove @own_versions(review.line, at) == [review.line, review.line]
+    prove @own_versions(review.line, at) == [review.line.wording(), review.line.wording()]
     prove every speaker: Speaker {
       review.evidence.get(:any_line, speaker)
-        == corpus.other_line_count(@corpus.copies.keys(), [review.line], speaker)
+        == corpus.other_line_count(@corpus.variants.keys(), [review.line.wording()], speaker)
     }
 
     return review.problem()
@@ -364,8 +359,8 @@ pub fn Script.problem(self, at: Size) -> Problem? {
 
 pub fn Script.has_lines(self, speaker: Speaker) -> Bool { has_any(@line_counts(), speaker) }
 
-// Returns everyone who has a line, the most talkative first, with how many different lines with
-// words they have.
+// Returns everyone who has a line, the most talkative first, with how many lines with words they
+// have. Copies count as one.
 pub fn Script.speakers(self) -> List<(Speaker, Int)> {
   counts = @line_counts()
   all: List<(Speaker, Int)> =

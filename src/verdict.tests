@@ -147,10 +147,12 @@ test "the shares are a plain model's, which ignores a character with too few lin
   picks: [u8; 22],
   said_picks: (u8, u8),
 ) {
-  // The fourth speaker gets only 4 lines, and the others may have too few with words.
-  lines = List.filled_by(picks.size, at => Line {
-    speaker: at / 6,
-    said: sayings[picks[at] % sayings.size] + " ".repeat(at),
+  // The fourth speaker gets only 4 lines, and the others may have too few with words. Lines with
+  // the same saying and number are copies.
+  lines = List.filled_by(picks.size, at => {
+    saying = sayings[picks[at] % sayings.size]
+    number = if saying.is_empty() { "" } else { "{at % 5} " }
+    Line { speaker: at / 6, said: number + saying + " ".repeat(at) }
   })
 
   var corpus = Corpus.new()
@@ -158,7 +160,8 @@ test "the shares are a plain model's, which ignores a character with too few lin
 
   said = "{sayings[said_picks.0 % sayings.size]} rum {sayings[said_picks.1 % sayings.size]}"
   known = lines.filter(line => {
-    lines.count(other => other.speaker == line.speaker and not other.said.is_blank()) >= 5
+    own = lines.filter(other => other.speaker == line.speaker and not other.said.is_blank())
+    Set.of(own.map(other => Text(other.said.trim()))).size >= 5
   })
 
   cast = Set.of(known.map(line => line.speaker))

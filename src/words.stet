@@ -18,6 +18,20 @@ pub fn split(text: Str) -> List<Word> { scan(text, joins_apostrophes: true) }
 // Also splits at apostrophes, so that a search for "god" finds it in "god's".
 pub fn split_finely(text: Str) -> List<Word> { scan(text, joins_apostrophes: false) }
 
+// Returns just the words, in a form that no case, spacing or punctuation changes.
+pub fn bare(text: Str) -> Text {
+  claim result.is_empty() == (split(text).size == 0)
+
+  var bare = ""
+  bare.reserve(text.size + 1)
+  for word in split(text) {
+    for part in word.key.split('\'') { bare.add(part) }
+    bare.push(' ')
+  }
+
+  bare
+}
+
 fn scan(text: Str, joins_apostrophes: Bool) -> List<Word> {
   var spans = List<(Size, Size)>(), previous = CharKind.separator
   for (at, char) in unicode.char_indices(text) {
