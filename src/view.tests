@@ -486,3 +486,10 @@ test "copies count as one line toward the 5" {
   var screen = sample_with(["Gull: Arr.", "Gull: Arr!", "Gull: ARR?", "Gull: Hello there."])
   expect screen.press(end).text().contains("No verdict. Gull has 4 other lines")
 }
+
+test "square brackets after a name hold a direction, and don't make a new character" {
+  var screen =
+    Screen("@forbid Brine: amen\nBrine [angry]: Amen!\nBrine [aside: amen]: Arr!\n[Brine: amen]")
+  expect drawn_in(screen.press(""), paint.forbidden) == ["Amen"]
+  expect screen.app.script().names_in_use() == ["Brine"]
+}
