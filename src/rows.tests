@@ -75,14 +75,28 @@ test "a declaration can be typed with a full-width @, as its colon can" {
 }
 
 test "no direction changes who speaks or what's said" (picks: List<u8>) {
-  pieces = ["aside", " ", ":", "：", "3:00", "(low: very)", "@", "#"]
+  pieces = ["aside", " ", ":", "：", "3:00", "(low: very)", "[low: very]", "@", "#"]
   direction = picks.map(pick => pieces[pick % pieces.size]).join("")
-  (open, close) = each(("(", ")"), ("（", "）"))
-  said = each("Arr!", "At 3:00 (or so): go.", "Ha :)")
-  expect spoken("Brine {open}{direction}{close}: {said}") == "Brine|{said}"
+  (open, close) = each(("(", ")"), ("（", "）"), ("[", "]"), ("［", "］"))
+  said = each("Arr!", "At 3:00 (or so): go.", "Ha :)", "Go [now: quick]")
+  label = "Brine{each(" ", "")}{open}{direction}{close}{each("", " (a: b)", "[a: b]")}"
+  expect spoken("{label}: {said}") == "Brine|{said}"
+  expect meaning("@forbid {label}: amen") == meaning("@forbid Brine: amen")
 }
 
 test "a line is still checked if its direction isn't closed, or has the only colon" {
   expect spoken("Brine (softly: Amen.") == "Brine|Amen."
   expect spoken("Brine (softly:) Amen.") == "Brine|) Amen."
+  expect spoken("Brine [softly: Amen.") == "Brine|Amen."
+}
+
+test "a direction may have a stray bracket of the other kind" {
+  direction = each("(a] b: c)", "(a: [b)", "[a) b: c]", "[sad :(]")
+  expect spoken("Brine {direction}: Amen: go.") == "Brine|Amen: go."
+}
+
+test "square brackets around a whole name aren't a direction" {
+  expect gist("［Brine］：Amen.") == gist("Brine: Amen.")
+  :declaration(declared) = meaning("@forbid [Brine]: amen") else panic("it wasn't understood")
+  expect name_key(declared.name) == name_key("Brine")
 }
