@@ -15,7 +15,7 @@ It's a UTF-8 text file, with a row for each line.
     @forbid Brine: amen, bless, my child
     # Chapter 1
     [Rows that begin with #, [, ( or // are notes, and so are those with no colon.]
-    Brine: Arr, weigh anchor!
+    Brine [angry]: Arr, weigh anchor!
     Ansel (softly): Peace be upon you. #revisit
 
 A speaker's lines are copies if they have the same words in the same order, whatever their case, spacing and punctuation. A line is judged without any of its copies, and they count as one toward the 5 other lines that a verdict needs.

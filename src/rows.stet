@@ -38,29 +38,48 @@ pub fn meaning(row: Str) -> Meaning {
   :speech(Speech { name, start, end: start + unicode.trim(said).size })
 }
 
-// Splits "Brine (angrily): Out!" into "Brine" and " Out!".
+// Splits "Brine (angrily): Out!" or "Brine [angrily]: Out!" into "Brine" and " Out!".
 fn cut_label(text: Str) -> (Str, Str)? {
   (at, colon) = try label_colon(text)
-  (before_manner, _) = unicode.split_prefix_where(text[..at], char => char is not '(' | '（')
-  name = unicode.trim(before_manner)
+  label = unicode.trim(text[..at])
+
+  // Square brackets only hold a direction if they come after a name.
+  direction = unicode.char_indices(label).first_where(((start, char)) => {
+    bracket(char) is some((kind, 1)) and (start > 0 or kind is :round)
+  })
+
+  name = unicode.trim(label[..(direction?.0 else label.size)])
   if name.is_empty() { return none }
   (name, text[at + colon.utf8_size()..])
 }
 
-// Finds the first colon that's outside parentheses, or else the first of all.
+// Finds the first colon that's outside a direction, or else the first of all.
 fn label_colon(text: Str) -> (Size, Char)? {
-  var depth = 0, first: (Size, Char)? = none
+  var depth = 0, outermost = Bracket.round, first: (Size, Char)? = none
   for (at, char) in unicode.char_indices(text) {
-    match char {
-      '(' | '（' => depth += 1
-      ')' | '）' => depth -= 1
-      ':' | '：' if depth <= 0 => return (at, char)
-      ':' | '：' if first is none => first = (at, char)
-      else => {}
+    if char is ':' | '：' {
+      if depth == 0 { return (at, char) }
+      if first is none { first = (at, char) }
+    } else if bracket(char) is some((kind, step)) {
+      if depth == 0 and step > 0 { outermost = kind }
+      if kind == outermost and depth + step >= 0 { depth += step }
     }
   }
 
   first
+}
+
+type Bracket = round | square
+
+// Returns its kind, with 1 if it opens and -1 if it closes.
+fn bracket(char: Char) -> (Bracket, Int)? {
+  match char {
+    '(' | '（' => (:round, 1)
+    ')' | '）' => (:round, -1)
+    '[' | '［' => (:square, 1)
+    ']' | '］' => (:square, -1)
+    else => none
+  }
 }
 
 fn declaration(text: Str) -> Declaration? {
