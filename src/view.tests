@@ -493,3 +493,8 @@ test "square brackets after a name hold a direction, and don't make a new charac
   expect drawn_in(screen.press(""), paint.forbidden) == ["Amen"]
   expect screen.app.script().names_in_use() == ["Brine"]
 }
+
+test "a semicolon separates forbidden words" {
+  var screen = Screen("@forbid Brine: amen; bless\nBrine: Amen!\nBrine: Bless me.")
+  expect drawn_in(screen.press(""), paint.forbidden) == ["Amen", "Bless"]
+}
