@@ -100,3 +100,16 @@ test "square brackets around a whole name aren't a direction" {
   :declaration(declared) = meaning("@forbid [Brine]: amen") else panic("it wasn't understood")
   expect name_key(declared.name) == name_key("Brine")
 }
+
+// These are the marks that Unicode names as semicolons, and those that Greek and Armenian use.
+const semicolons = ";；﹔︔\u{61b}፤꛶⁏⸵\u{1da89}\u{37e}\u{387}\u{2024}"
+
+test "any script's semicolon does just what a comma does in a list of forbidden words" {
+  list = each("amen,bless", "amen , my child,, 神様,", ",", "amen, !")
+  for semicolon in semicolons.chars {
+    expect meaning("@forbid A: {list.replace(",", "{semicolon}")}") == meaning("@forbid A: {list}")
+    expect meaning("@forbid A: a{semicolon} b, c") == meaning("@forbid A: a, b, c")
+    expect meaning("@catchphrase A: a{semicolon} b") is :declaration(declared)
+      and declared.phrases == ["a{semicolon} b"]
+  }
+}
