@@ -12,7 +12,7 @@ Press `n`, and you're at the line where the pirate starts to talk like the pries
 It's a UTF-8 text file, with a row for each line.
 
     @catchphrase Brine: salt and thunder
-    @forbid Brine: amen, bless, my child
+    @forbid Brine: amen, bless; my child
     # Chapter 1
     [Rows that begin with #, [, ( or // are notes, and so are those with no colon.]
     Brine [angry]: Arr, weigh anchor!

@@ -88,7 +88,8 @@ fn declaration(text: Str) -> Declaration? {
   (name, rest) = try cut_label(after_keyword)
 
   // A catchphrase may well contain a comma, so each has its own row.
-  parts = unicode.split_where(rest, char => kind is :forbidden and is_comma(char))
+  parts =
+    unicode.split_where(rest, char => kind is :forbidden and (is_comma(char) or is_semicolon(char)))
   phrases = parts.map(part => Text(unicode.trim(part))).filter(phrase => not phrase.is_empty())
   if phrases.is_empty() or phrases.any(phrase => words.split(phrase).is_empty()) { return none }
   Declaration { kind, name, phrases }
@@ -97,6 +98,17 @@ fn declaration(text: Str) -> Declaration? {
 // These are the commas of Latin, Chinese, Japanese, Arabic, Armenian, Ethiopic and Burmese text.
 fn is_comma(char: Char) -> Bool {
   char is ',' | '，' | '、' | '､' | '﹐' | '﹑' | '\u{60c}' | '՝' | '፣' | '၊'
+}
+
+fn is_semicolon(char: Char) -> Bool {
+  match char {
+    ';' | '；' | '﹔' | '︔' | '⁏' | '⸵' => true
+    // Arabic, Ethiopic, Bamum and SignWriting
+    '\u{61b}' | '፤' | '꛶' | '\u{1da89}' => true
+    // The Greek mark that looks like one, and those that Greek and Armenian use as one
+    '\u{37e}' | '\u{387}' | '\u{2024}' => true
+    else => false
+  }
 }
 
 // Labels name the same character if they have the same words, or for "???", the same characters.
