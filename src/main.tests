@@ -310,3 +310,21 @@ test "a row that another writer rewrote is taken out, but not one that they move
     }
   })
 }
+
+test "square brackets, semicolons and a game's line breaks are saved as they were typed" {
+  script = [
+    "@forbid Brine: amen; bless",
+    "Brine [angry]: Amen!",
+    `Brine: Hold.\nAmen to that.`,
+    "Brine: Bless me.",
+    "Brine [aside: amen]: Arr!",
+    "[Brine: amen]",
+  ].join("\n")
+
+  with_script("{script}\n", () => {
+    editor = open()
+    press(editor, "2", "To check (3)")
+    press(editor, "1j\r\rO# Act\rs", "Saved.")
+    expect read_file("script.txt") == script.replace("Brine: Hold", "# Act\nBrine: Hold") + "\n"
+  })
+}

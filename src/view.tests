@@ -498,3 +498,10 @@ test "a semicolon separates forbidden words" {
   var screen = Screen("@forbid Brine: amen; bless\nBrine: Amen!\nBrine: Bless me.")
   expect drawn_in(screen.press(""), paint.forbidden) == ["Amen", "Bless"]
 }
+
+test "a forbidden word is marked straight after a game's line break, which is shown as typed" {
+  var screen = Screen("@forbid Brine: amen\nBrine: Hold.\\nAmen to that.")
+  frame = screen.press("")
+  expect drawn_in(frame, paint.forbidden) == ["Amen"]
+  expect frame.text().contains(`Brine: Hold.\nAmen to that.`)
+}
