@@ -195,3 +195,24 @@ test "lines count as one just if they have the same speaker and words, in the sa
     == :too_few_lines(by_a.count(line => line.1 != "now here"))
   expect script.review("A: Hello.", none)?.verdict == :too_few_lines(by_a.size)
 }
+
+test "a game's line break does just what two spaces would, anywhere in a speech" (picks: List<u8>) {
+  pieces = ["amen", "my", "child", "n", "神", "Mr", "3", ".", "!", "'", "\\", " ", "|", "|", "|"]
+  text = "Brine: *{picks.first_items(20).map(pick => pieces[pick % pieces.size]).join("")}*"
+  var script = sample()
+  script.splice(0, 0, [
+    "@forbid Brine: my child, 神",
+    `@forbid Brine: 3\nn`,
+    "@catchphrase Pip: n n",
+  ])
+  broken = script.review(text.replace("|", `\n`), none) else panic("Brine speaks")
+  spaced = script.review(text.replace("|", "  "), none) else panic("Brine speaks")
+  expect broken.marks == spaced.marks and broken.clues == spaced.clues
+  expect broken.line.wording() == spaced.line.wording() and broken.verdict == spaced.verdict
+}
+
+test "a game's line break is a space in a declared phrase too, but not in a name" {
+  script = Script.new([`@forbid A: my\nchild`, "A: My child.", `A\nB: Hi.`, "A B: Hi."])
+  expect script.problem(1) == :forbidden and script.speakers().size == 3
+  expect Script.new([`@forbid A: \n`, "A: n"]).problem(0) == :bad_declaration
+}
