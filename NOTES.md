@@ -10,7 +10,7 @@
 - **Should the editor stay open whenever the save after `q` `y` takes out a row?** It only does if there are fewer rows than before, as the owner asked. So it quits, and says nothing of them, if the other writer rewrote my rows or added as many as they deleted. The save after a signal can't stay open, and doesn't mention them either.
 - **Is flagging a row a change to it?** It is now. If one writer flags a row while another rewrites it, both wordings are kept and flagged. The flag could pass to the rewrite instead.
 - **May the program write a rescue file?** It may only touch the script. So if the terminal is lost and the save then fails, the work is printed where nobody can see it.
-- **Which other ways of writing should be understood?** "Brine & Ansel:" is a new character, so Brine's forbidden words aren't marked there. Nor are they on a speech's second row, or straight after a game's escape such as `\n`. Turkish "IŞIK" isn't a use of "ışık", since treating ı as i would confuse different words.
+- **Which other ways of writing should be understood?** "Brine & Ansel:" is a new character, so Brine's forbidden words aren't marked there. Nor are they on a speech's second row. Turkish "IŞIK" isn't a use of "ışık", since treating ı as i would confuse different words.
 
 ## Rules that must always hold
 1. My line is never evidence for its own speaker, however a copy of it is capitalized or punctuated. Nor is the version of it that I'm rewriting, or a copy of that.
@@ -28,6 +28,7 @@
 - Forbidden words may be separated by any script's comma or semicolon, or pasted with one on each line. The middle dot of "col·legi" doesn't separate them, though Greek is sometimes typed with it for a semicolon.
 - A row with no label belongs to nobody, so a speech that runs on to a second row isn't checked there.
 - A declared phrase matches whole words, whatever their case and the punctuation between them. Accents count. An apostrophe ends a word for this, so "god" is found in "god's", and also "can" in "can't". "bless" isn't found in "blessed".
+- A typed `\n` is a space in a declared phrase too, but not in a name or to `/`. A game's other escapes, such as `\t`, aren't understood.
 - In Chinese, Japanese, Thai, Lao, Khmer and Burmese, each letter counts as a word.
 - When other lines are judged, each different spelling of a line is learned once, however often it's repeated. The cast's page counts them all as one line.
 - A word counts once in a line, however often it's repeated there.

@@ -18,7 +18,7 @@ It's a UTF-8 text file, with a row for each line.
     Brine [angry]: Arr, weigh anchor!
     Ansel (softly): Peace be upon you. #revisit
 
-A speaker's lines are copies if they have the same words in the same order, whatever their case, spacing and punctuation. A line is judged without any of its copies, and they count as one toward the 5 other lines that a verdict needs.
+In speech, a game's line break, typed as `\n`, counts as a space. A speaker's lines are copies if they have the same words in the same order, whatever their case, spacing and punctuation. A line is judged without any of its copies, and they count as one toward the 5 other lines that a verdict needs.
 
 Several writers can have it open at once. A save merges your changes with whatever the others have saved. If two of you rewrote the same row, both versions are kept and put on the list to revisit, along with any other new rows around them. So is a row that one of you moved and the other changed.
 

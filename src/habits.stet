@@ -63,7 +63,8 @@ pub fn clues(said: Str) -> List<Clue> {
     if next is not none and not ends_sentence(word, gap, stop) { continue }
 
     clues.push(Clue { habit: :last_word(word.key), start: word.start, end: word.end })
-    clues.push(Clue { habit: :stop(stop), start: word.end, end: word.end + gap.trim_end().size })
+    stop_end = word.end + words.spaced(gap).trim_end().size
+    clues.push(Clue { habit: :stop(stop), start: word.end, end: stop_end })
     length = length_of(index + 1 - first)
     clues.push(Clue { habit: :length(length), start: found[first].start, end: word.end })
     first = index + 1

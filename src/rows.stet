@@ -113,7 +113,7 @@ fn is_semicolon(char: Char) -> Bool {
 
 // Labels name the same character if they have the same words, or for "???", the same characters.
 pub fn name_key(name: Str) -> Text {
-  found = words.split(name)
+  found = words.split_name(name)
   if found.is_empty() { words.key_of(name) } else { found.map(word => word.key).join(" ") }
 }
 

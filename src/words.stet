@@ -12,11 +12,17 @@ type CharKind =
   | apostrophe
   | separator
 
+// A game's line break, which is typed as a backslash and an n, counts as a space in speech. Two
+// take its place, so that no offset changes.
+pub fn spaced(said: Str) -> Text { said.replace(`\n`, "  ") }
+
 // Returns the words, of which "ain't" is one.
-pub fn split(text: Str) -> List<Word> { scan(text, joins_apostrophes: true) }
+pub fn split(text: Str) -> List<Word> { scan_speech(text, joins_apostrophes: true) }
+
+pub fn split_name(name: Str) -> List<Word> { scan(name, joins_apostrophes: true) }
 
 // Also splits at apostrophes, so that a search for "god" finds it in "god's".
-pub fn split_finely(text: Str) -> List<Word> { scan(text, joins_apostrophes: false) }
+pub fn split_finely(text: Str) -> List<Word> { scan_speech(text, joins_apostrophes: false) }
 
 // Returns just the words, in a form that no case, spacing or punctuation changes.
 pub fn bare(text: Str) -> Text {
@@ -30,6 +36,11 @@ pub fn bare(text: Str) -> Text {
   }
 
   bare
+}
+
+// Few lines have a backslash, and the rest needn't be copied.
+fn scan_speech(text: Str, joins_apostrophes: Bool) -> List<Word> {
+  if text.has('\\') { scan(spaced(text), joins_apostrophes) } else { scan(text, joins_apostrophes) }
 }
 
 fn scan(text: Str, joins_apostrophes: Bool) -> List<Word> {
