@@ -112,8 +112,7 @@ pub fn merge(base: [Text], ours: [Text], theirs: [Text]) -> Merged {
   if ours == base { return Merged { texts: theirs, clash_count: 0 } }
 
   strands = weave.weave(base, ours, theirs)
-  found = landmarks(base, ours, theirs)
-  taken_out = taken_out_rows(base, ours, theirs)
+  census = Census.new(base, ours, theirs)
   prove every text: Text {
     if has_surplus(text, base, ours, theirs) {
       any strand in strands { strand.text == text and not is_deleted(strand) }
@@ -132,36 +131,45 @@ pub fn merge(base: [Text], ours: [Text], theirs: [Text]) -> Merged {
     if are_two_rewrites(base, ours, theirs, row, our, their) {
       is_clash(
         strands,
-        found,
+        census,
         strand_of(strands, :base, row),
         strand_of(strands, :ours, our),
         strand_of(strands, :theirs, their),
       )
     }
   } by {
-    rewrites_clash(strands, found, base, ours, theirs, row, our, their)
+    rewrites_clash(strands, census, base, ours, theirs, row, our, their)
   }
 
-  rewrites = flags(strands, found, taken_out)
-  moves = disputed_moves(strands, found, taken_out)
+  rewrites = flags(strands, census)
+  moves = disputed_moves(strands, census)
   settle(strands, List.filled_by(strands.size, at => rewrites[at] or moves[at]))
 }
 
-// Returns the rows that each version has exactly once. A row that repeats, such as a blank one,
-// may be lined up with the wrong copy, so it can't show that two changes are in different places.
-fn landmarks(base: [Text], ours: [Text], theirs: [Text]) -> Set<Text> {
-  claim every text: Text { result.has(text) == is_landmark(text, base, ours, theirs) }
+// How many copies of each row the three versions have.
+type Census { base: Map<Text, Int>, ours: Map<Text, Int>, theirs: Map<Text, Int> }
 
-  counts = [tally(base), tally(ours), tally(theirs)]
-  Set.of(base.filter(text => counts.all(count => count.get(text) == 1)))
+spec fn is_census_of(census: Census, base: [Text], ours: [Text], theirs: [Text]) -> Bool {
+  every text: Text {
+    census.copies(text) == (base.count_of(text), ours.count_of(text), theirs.count_of(text))
+  }
 }
 
-fn taken_out_rows(base: [Text], ours: [Text], theirs: [Text]) -> Set<Text> {
-  claim every text: Text { result.has(text) == is_taken_out(text, base, ours, theirs) }
+fn Census.new(base: [Text], ours: [Text], theirs: [Text]) -> Census {
+  claim is_census_of(result, base, ours, theirs)
 
-  (before, after) = (tally(base), tally(ours + theirs))
-  Set.of(base.filter(text => before.get(text) == 1 and after.get(text) == 1))
+  Census { base: tally(base), ours: tally(ours), theirs: tally(theirs) }
 }
+
+fn Census.copies(self, text: Text) -> (Int, Int, Int) {
+  (@base.get(text) else 0, @ours.get(text) else 0, @theirs.get(text) else 0)
+}
+
+// A row that repeats, such as a blank one, may be lined up with the wrong copy, so it can't show
+// that two changes are in different places.
+fn Census.is_landmark(self, text: Text) -> Bool { @copies(text) == (1, 1, 1) }
+
+fn Census.is_taken_out(self, text: Text) -> Bool { @copies(text) is (1, 1, 0) | (1, 0, 1) }
 
 pub fn tally(texts: [Text]) -> Map<Text, Int> {
   claim every text: Text { (result.get(text) else 0) == texts.count_of(text) }
@@ -173,49 +181,49 @@ pub fn tally(texts: [Text]) -> Map<Text, Int> {
 
 // Says of each strand whether it may be a rewrite that clashes. They're taken in passages, which
 // end at each landmark that both writers left in its place.
-fn flags(strands: [Strand], landmarks: Set<Text>, taken_out: Set<Text>) -> List<Bool> {
+fn flags(strands: [Strand], census: Census) -> List<Bool> {
   claim result.size == strands.size
   claim every at, is_flagged in result {
     if is_flagged {
-      has_one_author(strands[at]) and not landmarks.has(strands[at].text)
+      has_one_author(strands[at]) and not census.is_landmark(strands[at].text)
     }
   }
 
   claim every row: Int, our: Int, their: Int {
-    if is_clash(strands, landmarks, row, our, their) { result[our] and result[their] }
+    if is_clash(strands, census, row, our, their) { result[our] and result[their] }
   }
 
   var flags = List<Bool>()
   for end, strand in strands {
-    invariant flags.size == 0 or ends_passage(strands[flags.size - 1], landmarks)
+    invariant flags.size == 0 or ends_passage(strands[flags.size - 1], census)
 
     invariant every row: Int, our: Int, their: Int {
-      if is_clash(strands, landmarks, row, our, their) and row < flags.size {
+      if is_clash(strands, census, row, our, their) and row < flags.size {
         our < flags.size and their < flags.size and flags[our] and flags[their]
       }
     }
 
-    if ends_passage(strand, landmarks) {
-      flags.append(passage_flags(strands[flags.size..end], landmarks, taken_out))
+    if ends_passage(strand, census) {
+      flags.append(passage_flags(strands[flags.size..end], census))
       flags.push(false)
     }
   }
 
-  flags + passage_flags(strands[flags.size..], landmarks, taken_out)
+  flags + passage_flags(strands[flags.size..], census)
 }
 
-fn ends_passage(strand: Strand, landmarks: Set<Text>) -> Bool {
-  strand.in_base and not is_deleted(strand) and landmarks.has(strand.text)
+fn ends_passage(strand: Strand, census: Census) -> Bool {
+  strand.in_base and not is_deleted(strand) and census.is_landmark(strand.text)
 }
 
 // The files don't say which new row took the place of which old one, so all of them are flagged.
-fn passage_flags(passage: [Strand], landmarks: Set<Text>, taken_out: Set<Text>) -> List<Bool> {
+fn passage_flags(passage: [Strand], census: Census) -> List<Bool> {
   // Such a row has left this passage in both versions, yet one still has it, so they moved it.
   has_lost_disputed_row = passage.any(
-    strand => not strand.in_ours and not strand.in_theirs and taken_out.has(strand.text)
+    strand => not strand.in_ours and not strand.in_theirs and census.is_taken_out(strand.text)
   )
   clashes = has_clash(passage) or has_lost_disputed_row
-  passage.map(strand => clashes and has_one_author(strand) and not landmarks.has(strand.text))
+  passage.map(strand => clashes and has_one_author(strand) and not census.is_landmark(strand.text))
 }
 
 // Says whether both writers took out the same row, and each wrote a row that the other didn't.
@@ -237,14 +245,14 @@ fn has_clash(passage: [Strand]) -> Bool {
 
 // Says of each strand whether it's a row that one writer moved, and that the other rewrote, deleted
 // or moved somewhere else. If both moved it, the copy that was saved first isn't flagged.
-fn disputed_moves(strands: [Strand], landmarks: Set<Text>, taken_out: Set<Text>) -> List<Bool> {
+fn disputed_moves(strands: [Strand], census: Census) -> List<Bool> {
   claim result.size == strands.size
   claim every at, strand in strands {
-    if taken_out.has(strand.text) { result[at] == not is_deleted(strand) }
+    if census.is_taken_out(strand.text) { result[at] == not is_deleted(strand) }
   }
 
   claim every at, strand in strands {
-    if result[at] and not taken_out.has(strand.text) {
+    if result[at] and not census.is_taken_out(strand.text) {
       is_only_in(strand, :ours)
         and any other in strands { other.text == strand.text and is_only_in(other, :theirs) }
     }
@@ -253,12 +261,12 @@ fn disputed_moves(strands: [Strand], landmarks: Set<Text>, taken_out: Set<Text>)
   by_them = Set.of(
     strands.filter(strand => has_one_author(strand) and strand.in_theirs).map(strand => strand.text)
   )
-  strands.map(strand => if taken_out.has(strand.text) {
+  strands.map(strand => if census.is_taken_out(strand.text) {
     not is_deleted(strand)
   } else {
     has_one_author(strand)
       and strand.in_ours
-      and landmarks.has(strand.text)
+      and census.is_landmark(strand.text)
       and by_them.has(strand.text)
   })
 }

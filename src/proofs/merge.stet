@@ -52,7 +52,7 @@ proof fn is_above(strands: [Strand], version: weave.Version, at: Int, place: Int
 
 proof fn rewrites_clash(
   strands: [Strand],
-  landmarks: Set<Text>,
+  census: Census,
   base: [Text],
   ours: [Text],
   theirs: [Text],
@@ -61,11 +61,11 @@ proof fn rewrites_clash(
   their: Int,
 ) {
   require weave.is_weave_of(strands, base, ours, theirs)
-  require every text: Text { landmarks.has(text) == is_landmark(text, base, ours, theirs) }
+  require is_census_of(census, base, ours, theirs)
   require are_two_rewrites(base, ours, theirs, row, our, their)
   claim is_clash(
     strands,
-    landmarks,
+    census,
     strand_of(strands, :base, row),
     strand_of(strands, :ours, our),
     strand_of(strands, :theirs, their),
@@ -85,7 +85,7 @@ proof fn rewrites_clash(
   }
 
   prove every at in 0..strands.size {
-    if ends_passage(strands[at], landmarks) {
+    if ends_passage(strands[at], census) {
       (at < by_us) == (at < original) and (at < by_them) == (at < original)
     }
   } by {
@@ -98,29 +98,21 @@ proof fn rewrites_clash(
 
 // Says whether the strands at `our` and `their` are each one writer's, and share a passage with the
 // one at `row`, which both took out.
-spec fn is_clash(strands: [Strand], landmarks: Set<Text>, row: Int, our: Int, their: Int) -> Bool {
-  are_rivals(strands, landmarks, row, our, their) and every at in 0..strands.size {
-    if ends_passage(strands[at], landmarks) {
-      (at < our) == (at < row) and (at < their) == (at < row)
-    }
+spec fn is_clash(strands: [Strand], census: Census, row: Int, our: Int, their: Int) -> Bool {
+  are_rivals(strands, census, row, our, their) and every at in 0..strands.size {
+    if ends_passage(strands[at], census) { (at < our) == (at < row) and (at < their) == (at < row) }
   }
 }
 
-spec fn are_rivals(
-  strands: [Strand],
-  landmarks: Set<Text>,
-  row: Int,
-  our: Int,
-  their: Int,
-) -> Bool {
+spec fn are_rivals(strands: [Strand], census: Census, row: Int, our: Int, their: Int) -> Bool {
   0 <= row < strands.size
     and 0 <= our < strands.size
     and 0 <= their < strands.size
     and is_only_in(strands[row], :base)
     and is_only_in(strands[our], :ours)
     and is_only_in(strands[their], :theirs)
-    and not landmarks.has(strands[our].text)
-    and not landmarks.has(strands[their].text)
+    and not census.is_landmark(strands[our].text)
+    and not census.is_landmark(strands[their].text)
 }
 
 spec fn is_only_in(strand: Strand, version: weave.Version) -> Bool {
