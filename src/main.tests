@@ -328,3 +328,25 @@ test "square brackets, semicolons and a game's line breaks are saved as they wer
     expect read_file("script.txt") == script.replace("Brine: Hold", "# Act\nBrine: Hold") + "\n"
   })
 }
+
+test "my rewrite is flagged if another writer moved the row and rewrote it" {
+  with_script("Brine: Weigh anchor.\nAnsel: Peace.\nPip: Um.\n", () => {
+    editor = open()
+    write_file("script.txt", "Ansel: Peace.\nPip: Um.\nBrine: Haul it up.\n")
+    press(editor, "\r\x7f, ye dogs!\rs", "1 is flagged to revisit")
+    expect read_file("script.txt")
+      == "Brine: Weigh anchor, ye dogs! #revisit\nAnsel: Peace.\nPip: Um.\nBrine: Haul it up.\n"
+  })
+}
+
+test "another writer's rewrite of a row that I deleted is flagged, but their deletion isn't" {
+  rest = "Ansel: Peace.\nPip: Um.\n"
+  (theirs, expected) = each(("Brine: Haul it up.\n", "Brine: Haul it up. #revisit\n"), ("", ""))
+  with_script("Brine: Weigh anchor.\n{rest}", () => {
+    editor = open()
+    write_file("script.txt", theirs + rest)
+    press(editor, "ds", "Saved.")
+    expect screen(editor).contains("1 is flagged to revisit") == not theirs.is_empty()
+    expect read_file("script.txt") == expected + rest
+  })
+}
