@@ -62,6 +62,27 @@ pub spec fn are_two_rewrites(
     }
 }
 
+// Says whether `base[row]` is gone from both versions, and `changed[at]` is new, isn't in `other`,
+// and is between the same landmarks as it was.
+pub spec fn is_rewrite(base: [Text], changed: [Text], other: [Text], row: Int, at: Int) -> Bool {
+  0 <= row < base.size
+    and 0 <= at < changed.size
+    and not (changed.has(base[row]) or other.has(base[row]))
+    and not (base.has(changed[at]) or other.has(changed[at]))
+    and every text: Text {
+      if is_landmark(text, base, changed, other) {
+        changed[..at].has(text) == base[..row].has(text)
+      }
+    }
+}
+
+// Says whether there's no row that both writers added.
+pub spec fn wrote_apart(base: [Text], ours: [Text], theirs: [Text]) -> Bool {
+  every text: Text {
+    min(ours.count_of(text), theirs.count_of(text)) <= base.count_of(text)
+  }
+}
+
 pub fn merge(base: [Text], ours: [Text], theirs: [Text]) -> Merged {
   // If only one writer changed anything, the result is exactly their version.
   claim if theirs == base { result.texts == ours and result.clash_count == 0 }
@@ -105,6 +126,19 @@ pub fn merge(base: [Text], ours: [Text], theirs: [Text]) -> Merged {
       has_flagged(result.texts, ours[our])
         and has_flagged(result.texts, theirs[their])
         and result.clash_count > 0
+    }
+  }
+
+  // So is one rewrite, wherever the other writer put theirs, or if they wrote none.
+  claim every row: Int, at: Int {
+    if wrote_apart(base, ours, theirs) and is_rewrite(base, ours, theirs, row, at) {
+      has_flagged(result.texts, ours[at]) and result.clash_count > 0
+    }
+  }
+
+  claim every row: Int, at: Int {
+    if wrote_apart(base, ours, theirs) and is_rewrite(base, theirs, ours, row, at) {
+      has_flagged(result.texts, theirs[at]) and result.clash_count > 0
     }
   }
 

@@ -303,3 +303,51 @@ test "a move flags nothing if the other writer only changed rows that it doesn't
   expect merge(top + ["-"] + bottom, moved + ["-"] + bottom, top + ["-"] + changed)
     == Merged { texts: moved + ["-"] + changed, clash_count: 0 }
 }
+
+test "the new rows of a passage are flagged just if both writers took out one of its rows" (
+  fates: List<(Fate, Fate)>,
+) {
+  base = List.filled_by(fates.size, at => "row {at}")
+  ours = edited(base, fates.map(pair => pair.0), "ours")
+  theirs = edited(base, fates.map(pair => pair.1), "theirs")
+  var expected = List<Text>(), written = List<Text>(), is_disputed = false
+  for at, (our, their) in fates {
+    if our is :rewrite | :add_before { written.push("ours {at}") }
+    if their is :rewrite | :add_before { written.push("theirs {at}") }
+    if (our, their) is (:rewrite | :delete, :rewrite | :delete) { is_disputed = true }
+    if (our, their) is (:keep | :add_before, :keep | :add_before) or at == fates.size - 1 {
+      if is_disputed { expected.extend(written) }
+      (written, is_disputed) = ([], false)
+    }
+  }
+
+  result = merge(base, ours, theirs)
+  flagged = result.texts.filter(text => rows.has_tag(text))
+  expect flagged.sorted() == expected.map(text => "{text} #revisit").sorted()
+  expect result.clash_count == expected.size
+}
+
+test "a rewrite is flagged wherever the other writer put theirs, in any script with blank rows" (
+  plan: List<(Bool, Fate)>,
+  picks: (u8, u8),
+) {
+  texts = List.filled_by(plan.size, at => if plan[at].0 { "" } else { "row {at}" })
+  at = Int(picks.0) % (texts.size + 1)
+  (above, below) = (texts[..at], texts[at..])
+  rest = edited(texts, plan.map(row => row.1), "other")
+  place = Int(picks.1) % (rest.size + 1)
+  rewritten = above + [Text("rewritten")] + below
+  moved = rest[..place] + [Text("moved")] + rest[place..]
+  (ours, theirs) = each((rewritten, moved), (moved, rewritten))
+  result = merge(above + [Text("line")] + below, ours, theirs)
+  expect result.texts.has("rewritten #revisit") and result.clash_count > 0
+}
+
+test "a new row isn't flagged where both writers made the same rewrite or the same move" {
+  expect merged("a b c", "A x b c", "A b c") == "A x b c"
+  expect merged("a b c d", "x b c d a", "b c d a") == "x b c d a"
+}
+
+test "a row that both writers moved into a passage doesn't hide a rewrite there" {
+  expect merged("a b c d m", "m A b c d", "m b c d") == "m A #revisit b c d"
+}
