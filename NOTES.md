@@ -5,7 +5,6 @@
 - **Is an apostrophe punctuation, when copies are compared?** We say yes, so that "dont" can't vouch for "don't". So "We'll go" and "Well, go" are copies too. "nowhere" and "now here" are different words.
 - **Where are catchphrases, forbidden words and the revisit list kept?** In the script itself, so that they reach every writer and follow a line that moves. A game that reads the file has to skip them.
 - **How much should a clash flag?** The file doesn't say which new row replaced which old one, so we flag the whole passage rather than miss a rewrite. If one writer rewrites 40 lines in a row and another changes one of them, 41 are flagged.
-- **Should a rewrite that outlasts a deletion be flagged?** It isn't now. But a row that one writer both moved and rewrote looks like a deletion and a new row, so if the other rewrote it too, both versions are kept with no flag. Flagging would catch one of them, at the cost of more flags.
 - **Should a new row follow a scene that the other writer moved?** It stays at the scene's old place, with no flag. We could flag every new row beside a move.
 - **Should the editor stay open whenever the save after `q` `y` takes out a row?** It only does if there are fewer rows than before, as the owner asked. So it quits, and says nothing of them, if the other writer rewrote my rows or added as many as they deleted. The save after a signal can't stay open, and doesn't mention them either.
 - **Is flagging a row a change to it?** It is now. If one writer flags a row while another rewrites it, both wordings are kept and flagged. The flag could pass to the rewrite instead.
@@ -18,7 +17,7 @@
 3. Every use of a word that's forbidden to its speaker is marked, whatever the statistics say.
 4. Saving never loses what I wrote, or what another writer saved in the meantime.
 5. Rows that I didn't touch stay as they were.
-6. If another writer and I rewrote the same row differently, both versions are flagged, and I'm told.
+6. If another writer and I rewrote the same row differently, both versions are flagged, and I'm told. But a version that was also moved to another passage counts as a new row, so only the one that stayed is flagged, and neither is if both moved. If we both took out a row and one of us wrote nothing in that passage, the rows that the other wrote there are flagged, and I'm told.
 7. A merge doesn't bring back, without a flag, a row that either of us rewrote or deleted.
 8. Whatever a save takes out of my editor, `b` brings back, without losing anything that another writer saved.
 
@@ -38,10 +37,11 @@
 - A paste with line breaks becomes several rows, and ends the edit.
 - The lists to check and to revisit are worked out when they're opened.
 - Other writers' changes are read only at a save. If there were any, the undo history is dropped.
-- If two writers both took out a row and each wrote something different there, every row that only one of them wrote in that passage is flagged, since any of them may be the rewrite. A passage ends at a row that both left in place and that doesn't repeat. A row that was moved out of its passage as it was rewritten counts as a new row.
+- If two writers both took out a row and each wrote something different there, every row that only one of them wrote in that passage is flagged, since any of them may be the rewrite. A passage ends at a row that both left in place and that doesn't repeat.
+- A row that both writers added to a passage counts as writing there, so if only one of them added more, nothing is flagged. A row that both only moved isn't one that both took out.
 - If one writer moved a row and the other rewrote or deleted it, the moved row is flagged, and so are the new rows in the passage that it left. If both moved it and it ends up there twice, the copy that was saved later is flagged.
 - Rows that two writers add at one place are kept as two whole runs, even if some rows are in both. If all of one writer's are among the other's, they appear once.
-- In a merge, a rewritten row outlasts the other writer's deletion of it. A file that has vanished, or has only blank rows left, gets the whole script back, though not its old line endings.
+- In a merge, a rewritten row outlasts the other writer's deletion of it, with a flag. A file that has vanished, or has only blank rows left, gets the whole script back, though not its old line endings.
 - A row counts as taken out if the script has fewer copies of it after the save, flagged or not. So a blank row that was deleted in one place and added in another counts as moved.
 - `b` puts a row below the nearest one above it that stayed in place, so it goes above its rewrite, and stays behind a scene that was moved. It's saved with a new row's line ending.
 - `b` works from any page, and outlasts a further save unless that changes the script.

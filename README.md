@@ -20,7 +20,7 @@ It's a UTF-8 text file, with a row for each line.
 
 In speech, a game's line break, typed as `\n`, counts as a space. A speaker's lines are copies if they have the same words in the same order, whatever their case, spacing and punctuation. A line is judged without any of its copies, and they count as one toward the 5 other lines that a verdict needs.
 
-Several writers can have it open at once. A save merges your changes with whatever the others have saved. If two of you rewrote the same row, both versions are kept and put on the list to revisit, along with any other new rows around them. So is a row that one of you moved and the other changed.
+Several writers can have it open at once. A save merges your changes with whatever the others have saved. If two of you rewrote the same row, both versions are kept and put on the list to revisit, along with any other new rows around them. So is a row that one of you moved and the other changed. If you both took out a row and one of you wrote nothing in that passage, the rows that the other wrote there are flagged. A row that was both moved and rewritten looks like a deletion and a new row, so the moved version isn't flagged.
 
 A save also takes in the others' deletions and rewrites, and says how many of your rows it took out. Until the script next changes, `b` brings them back, as an edit of your own. If the save on the way out leaves fewer rows than you had, the editor stays open.
 
@@ -53,7 +53,8 @@ The proofs are about calls that return, so they don't rule out a panic.
 - If the file has been emptied, it gets your whole script back.
 - If only one of you changed anything, the result is exactly that version. Otherwise it has every row of new text that either of you wrote, perhaps flagged, and no row that neither has.
 - If you both replaced a row with different new text, both versions are flagged. The proof leaves out a row that either of you still has a copy of, and a rewrite that has moved past other rows.
-- A row that one of you rewrote or deleted never comes back without a flag, provided that the script had no other copy of it and neither of you added one.
+- If one of you replaced a row with new text, and the other no longer has the row, that text is flagged. This proof leaves out the same cases, and any save in which you both added the same row.
+- A merge never brings back a row that one of you rewrote or deleted without a flag, provided that the script had no other copy of it and neither of you added one.
 - The file reads back as those rows, provided that no row has a line break in it.
 
 **What a save takes out can be brought back.** If a save leaves you fewer copies of a row, flagged or not, the step behind `b` adds just that many, each as you had it. It keeps every saved row as it is, and in order. The editor doesn't quit after a save that left fewer rows.

@@ -175,6 +175,32 @@ pub fn merge(base: [Text], ours: [Text], theirs: [Text]) -> Merged {
     rewrites_clash(strands, census, base, ours, theirs, row, our, their)
   }
 
+  prove every row: Int, at: Int {
+    if wrote_apart(base, ours, theirs) and is_rewrite(base, ours, theirs, row, at) {
+      is_lone_rewrite(
+        strands,
+        census,
+        strand_of(strands, :base, row),
+        strand_of(strands, :ours, at),
+      )
+    }
+  } by {
+    rewrite_is_found(strands, census, :ours, row, at)
+  }
+
+  prove every row: Int, at: Int {
+    if wrote_apart(base, ours, theirs) and is_rewrite(base, theirs, ours, row, at) {
+      is_lone_rewrite(
+        strands,
+        census,
+        strand_of(strands, :base, row),
+        strand_of(strands, :theirs, at),
+      )
+    }
+  } by {
+    rewrite_is_found(strands, census, :theirs, row, at)
+  }
+
   rewrites = flags(strands, census)
   moves = disputed_moves(strands, census)
   settle(strands, List.filled_by(strands.size, at => rewrites[at] or moves[at]))
@@ -205,6 +231,21 @@ fn Census.is_landmark(self, text: Text) -> Bool { @copies(text) == (1, 1, 1) }
 
 fn Census.is_taken_out(self, text: Text) -> Bool { @copies(text) is (1, 1, 0) | (1, 0, 1) }
 
+// Says whether a writer has fewer copies of the row than before, and so didn't just move it.
+fn Census.has_lost(self, text: Text) -> Bool {
+  (base, ours, theirs) = @copies(text)
+  min(ours, theirs) < base
+}
+
+fn Census.is_added_by_both(self, text: Text) -> Bool {
+  (base, ours, theirs) = @copies(text)
+  min(ours, theirs) > base
+}
+
+spec fn has_nothing_in_common(census: Census) -> Bool {
+  every text: Text { not census.is_added_by_both(text) }
+}
+
 pub fn tally(texts: [Text]) -> Map<Text, Int> {
   claim every text: Text { (result.get(text) else 0) == texts.count_of(text) }
 
@@ -227,6 +268,10 @@ fn flags(strands: [Strand], census: Census) -> List<Bool> {
     if is_clash(strands, census, row, our, their) { result[our] and result[their] }
   }
 
+  claim every row: Int, at: Int {
+    if is_lone_rewrite(strands, census, row, at) { result[at] }
+  }
+
   var flags = List<Bool>()
   for end, strand in strands {
     invariant flags.size == 0 or ends_passage(strands[flags.size - 1], census)
@@ -234,6 +279,12 @@ fn flags(strands: [Strand], census: Census) -> List<Bool> {
     invariant every row: Int, our: Int, their: Int {
       if is_clash(strands, census, row, our, their) and row < flags.size {
         our < flags.size and their < flags.size and flags[our] and flags[their]
+      }
+    }
+
+    invariant every row: Int, at: Int {
+      if is_lone_rewrite(strands, census, row, at) and row < flags.size {
+        at < flags.size and flags[at]
       }
     }
 
@@ -256,25 +307,42 @@ fn passage_flags(passage: [Strand], census: Census) -> List<Bool> {
   has_lost_disputed_row = passage.any(
     strand => not strand.in_ours and not strand.in_theirs and census.is_taken_out(strand.text)
   )
-  clashes = has_clash(passage) or has_lost_disputed_row
+  clashes = has_clash(passage, census) or has_lost_disputed_row
   passage.map(strand => clashes and has_one_author(strand) and not census.is_landmark(strand.text))
 }
 
-// Says whether both writers took out the same row, and each wrote a row that the other didn't.
-fn has_clash(passage: [Strand]) -> Bool {
+// Says whether both writers took out the same row, and either each wrote a row that the other
+// didn't, or one wrote nothing. That one may have put their rewrite in another passage.
+fn has_clash(passage: [Strand], census: Census) -> Bool {
   claim if (any strand in passage { is_only_in(strand, :base) })
       and (any strand in passage { is_only_in(strand, :ours) })
       and (any strand in passage { is_only_in(strand, :theirs) }) {
     result
   }
 
-  if not passage.any(strand => has_one_author(strand) and strand.in_ours) { return false }
-  if not passage.any(strand => has_one_author(strand) and strand.in_theirs) { return false }
+  claim if (any strand in passage { is_only_in(strand, :base) and census.has_lost(strand.text) })
+      and (any strand in passage { has_one_author(strand) })
+      and has_nothing_in_common(census) {
+    result
+  }
+
+  has_ours = passage.any(strand => has_one_author(strand) and strand.in_ours)
+  has_theirs = passage.any(strand => has_one_author(strand) and strand.in_theirs)
+  if not has_ours and not has_theirs { return false }
 
   ours_lacks = Set.of(
     passage.filter(strand => strand.in_base and not strand.in_ours).map(strand => strand.text)
   )
-  passage.any(strand => strand.in_base and not strand.in_theirs and ours_lacks.has(strand.text))
+  left_by_both = passage.filter(
+    strand => strand.in_base and not strand.in_theirs and ours_lacks.has(strand.text)
+  )
+  if has_ours and has_theirs { return not left_by_both.is_empty() }
+
+  has_shared_writing = passage.any(strand => {
+    not strand.in_base and not has_one_author(strand) and census.is_added_by_both(strand.text)
+  })
+
+  not has_shared_writing and left_by_both.any(strand => census.has_lost(strand.text))
 }
 
 // Says of each strand whether it's a row that one writer moved, and that the other rewrote, deleted

@@ -17,8 +17,8 @@ test "the same change by both is made once" {
   expect merged("a b", "A b x", "A y b x z") == "A y b x z"
 }
 
-test "a rewrite outlasts a deletion" {
-  expect merged("a b", "a", "a B") == "a B" and merged("a b", "a B", "a") == "a B"
+test "a rewrite outlasts a deletion, and is flagged" {
+  expect merged("a b", "a", "a B") == "a B #revisit" and merged("a b", "a B", "a") == "a B #revisit"
 }
 
 test "two rewrites of one row are both kept, to be revisited" {

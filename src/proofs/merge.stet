@@ -120,3 +120,59 @@ spec fn is_only_in(strand: Strand, version: weave.Version) -> Bool {
     and strand.is_in(:ours) == (version is :ours)
     and strand.is_in(:theirs) == (version is :theirs)
 }
+
+proof fn rewrite_is_found(
+  strands: [Strand],
+  census: Census,
+  writer: weave.Version,
+  row: Int,
+  at: Int,
+) {
+  spec base = weave.rows_in(strands, :base)
+  spec ours = weave.rows_in(strands, :ours)
+  spec theirs = weave.rows_in(strands, :theirs)
+
+  require is_census_of(census, base, ours, theirs) and wrote_apart(base, ours, theirs)
+  require (writer is :ours and is_rewrite(base, ours, theirs, row, at))
+    or (writer is :theirs and is_rewrite(base, theirs, ours, row, at))
+
+  claim is_lone_rewrite(
+    strands,
+    census,
+    strand_of(strands, :base, row),
+    strand_of(strands, writer, at),
+  )
+
+  original = strand_of(strands, :base, row)
+  rewrite = strand_of(strands, writer, at)
+  prove every version: weave.Version {
+    strands[original].is_in(version) == (version is :base)
+      and strands[rewrite].is_in(version) == (version == writer)
+  } by {
+    strand_is_a_row(strands, version, original)
+    strand_is_a_row(strands, version, rewrite)
+  }
+
+  prove every end in 0..strands.size {
+    if ends_passage(strands[end], census) { (end < rewrite) == (end < original) }
+  } by {
+    prove is_landmark(strands[end].text, base, ours, theirs)
+    is_above(strands, :base, end, original)
+    is_above(strands, writer, end, rewrite)
+  }
+}
+
+// Says whether the strand at `at` is one writer's, and shares a passage with the one at `row`,
+// which both took out, in a merge where they added nothing in common.
+spec fn is_lone_rewrite(strands: [Strand], census: Census, row: Int, at: Int) -> Bool {
+  0 <= row < strands.size
+    and 0 <= at < strands.size
+    and is_only_in(strands[row], :base)
+    and census.has_lost(strands[row].text)
+    and has_one_author(strands[at])
+    and not census.is_landmark(strands[at].text)
+    and has_nothing_in_common(census)
+    and every end in 0..strands.size {
+      if ends_passage(strands[end], census) { (end < at) == (end < row) }
+    }
+}
