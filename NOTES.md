@@ -1,15 +1,8 @@
 # Notes
 
 ## Open questions about the spec
-- **How few lines are too few?** We chose fewer than 5 different lines with words in them, not counting the one that's judged. Such a character's lines get no ranking, and they aren't ranked for anyone else's line.
 - **Is an apostrophe punctuation, when copies are compared?** We say yes, so that "dont" can't vouch for "don't". So "We'll go" and "Well, go" are copies too. "nowhere" and "now here" are different words.
-- **Where are catchphrases, forbidden words and the revisit list kept?** In the script itself, so that they reach every writer and follow a line that moves. A game that reads the file has to skip them.
-- **How much should a clash flag?** The file doesn't say which new row replaced which old one, so we flag the whole passage rather than miss a rewrite. If one writer rewrites 40 lines in a row and another changes one of them, 41 are flagged.
-- **Should a new row follow a scene that the other writer moved?** It stays at the scene's old place, with no flag. We could flag every new row beside a move.
 - **Should the editor stay open whenever the save after `q` `y` takes out a row?** It only does if there are fewer rows than before, as the owner asked. So it quits, and says nothing of them, if the other writer rewrote my rows or added as many as they deleted. The save after a signal can't stay open, and doesn't mention them either.
-- **Is flagging a row a change to it?** It is now. If one writer flags a row while another rewrites it, both wordings are kept and flagged. The flag could pass to the rewrite instead.
-- **May the program write a rescue file?** It may only touch the script. So if the terminal is lost and the save then fails, the work is printed where nobody can see it.
-- **Which other ways of writing should be understood?** "Brine & Ansel:" is a new character, so Brine's forbidden words aren't marked there. Nor are they on a speech's second row. Turkish "IŞIK" isn't a use of "ışık", since treating ı as i would confuse different words.
 
 ## Rules that must always hold
 1. My line is never evidence for its own speaker, however a copy of it is capitalized or punctuated. Nor is the version of it that I'm rewriting, or a copy of that.
@@ -25,7 +18,6 @@
 - Labels name the same character if they have the same words, whatever their case or punctuation. Anything from an opening parenthesis on isn't part of the name, nor from a square bracket that follows it. Either may be full-width, and a colon inside them doesn't end the label. A name is shown as it was first spelled, until the script is read again.
 - Invisible characters at the start of a row are ignored, and a declaration's @ and colon may be full-width.
 - Forbidden words may be separated by any script's comma or semicolon, or pasted with one on each line. The middle dot of "col·legi" doesn't separate them, though Greek is sometimes typed with it for a semicolon.
-- A row with no label belongs to nobody, so a speech that runs on to a second row isn't checked there.
 - A declared phrase matches whole words, whatever their case and the punctuation between them. Accents count. An apostrophe ends a word for this, so "god" is found in "god's", and also "can" in "can't". "bless" isn't found in "blessed".
 - A typed `\n` is a space in a declared phrase too, but not in a name or to `/`. A game's other escapes, such as `\t`, aren't understood.
 - In Chinese, Japanese, Thai, Lao, Khmer and Burmese, each letter counts as a word.

@@ -40,6 +40,19 @@ A save also takes in the others' deletions and rewrites, and says how many of yo
 
 In the margin, `✗` is a forbidden word, `≈` a line that sounds like someone else or has their catchphrase, `?` a declaration that has no effect, and `⚑` a row to revisit. A word takes the color of whoever it points to, and is underlined if that isn't its speaker. The percentages compare the cast with each other, and are surer than they should be about a long line.
 
+## Limits
+- A character needs 5 other lines with words to get a verdict, or to be ranked for anyone else's line.
+- Catchphrases, forbidden words and `#revisit` flags are kept in the script, so a game that reads it has to skip them.
+- "Brine & Ansel:" is a new character, so neither one's forbidden words are marked there.
+- A row with no label belongs to nobody, so a speech's second row isn't checked.
+- Turkish "IŞIK" isn't a use of "ışık", since treating ı as i would confuse different words.
+- A file whose rows end in CR alone is read as one row.
+- A clash flags its whole passage, since the file doesn't say which new row replaced which old one. If one writer rewrites 40 lines in a row and another changes one of them, 41 are flagged.
+- If two writers rewrite a row and one also moves it, only the version that stayed is flagged. If both move it, neither is.
+- A new row stays behind, with no flag, when another writer moves its scene.
+- Flagging a row is a change to it. If one writer flags a row while another rewrites it, both wordings are kept and flagged.
+- There's no rescue file, since the program only touches the script. If the terminal is lost and the save then fails, the work is lost.
+
 ## What's proved
 The proofs are about calls that return, so they don't rule out a panic.
 

@@ -46,7 +46,7 @@ test "no kana joins the word after it, and its width doesn't matter" {
   }
 }
 
-// The capital of Turkish ı is I, which is also the capital of i. NOTES.md asks about that.
+// The capital of Turkish ı is I, which is also the capital of i. README.md has that as a limit.
 test "every letter but ı is the same in either case" {
   for char in letters(0, 0xffff).filter(char => char != 'ı') {
     expect key_of("{unicode.upper_char(char)}") == key_of("{char}")
