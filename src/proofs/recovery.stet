@@ -13,9 +13,8 @@ pub proof fn only_the_span_differs(entries: [Entry], start: Int, end: Int) {
       + staying(entries)[start + count..]
 
   prove entries == entries[..start] + entries[start..end] + entries[end..]
-  prove staying(entries)
-    == staying(entries[..start]) + staying(entries[start..end]) + staying(entries[end..])
+
+  // Every entry on either side of the span is already in the script.
   prove staying(entries[..start]) == entries[..start].map(entry => entry.text)
   prove staying(entries[end..]) == entries[end..].map(entry => entry.text)
-  prove staying(entries[start..end]).size == count
 }
