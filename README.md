@@ -79,9 +79,9 @@ The proofs are about calls that return, so they don't rule out a panic.
 - The ranking's arithmetic, against a plain model, and the lead that a suspect needs.
 - That keys do what they should, that the screen asks about the right row, and that it draws the colors that were worked out. That `n` and `p` skip nothing.
 - That a merge carries out one writer's deletions, keeps a new scene in one piece, makes a shared fix once, flags a row that both writers moved, flags nothing if no row was changed by both, and handles rows that repeat, such as blank ones. These depend on how the versions are lined up, which isn't proved.
-- That `b` puts each row at its old place, and picks the right copy of one that repeats.
+- That `b` puts each row at its old place, and picks the right copy of one that repeats. Among hundreds of mixed changes to rows that all repeat, the place is a guess.
 - That you're told of rows that were taken out, and of a clash, on the screen or as the editor closes.
 - Undo, that no paste leaves a line break in a row, and the save after a signal.
 - That saves take turns and never leave part of a file, with three writers who save at once on a failing disk. Another program, such as a text editor, doesn't take turns, so what it saves at the same instant can be lost.
 
-With 100,000 lines and 100 characters, it opens in under a second and keeps up with typing. Checking every line, as `2` does, takes about 5 seconds there.
+With 100,000 lines and 100 characters, it opens in about a second and keeps up with typing. Checking every line, as `2` does, takes about 5 seconds there.

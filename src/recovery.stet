@@ -98,7 +98,7 @@ fn traced(mine: [Text], saved: [Text]) -> List<Traced> {
   claim every unflagged: Text { traced_copies(result, unflagged) == copies(mine, unflagged) }
 
   (before, after) = comparable(mine, saved)
-  pairs = weave.common_rows(before, after)
+  pairs = after_deletions(before, after) else weave.common_rows(before, after)
   in_place = Map.of_pairs(pairs)
   departed = unpaired(before.size, pairs.map(pair => pair.0))
   arrived = unpaired(after.size, pairs.map(pair => pair.1))
@@ -130,6 +130,17 @@ fn traced(mine: [Text], saved: [Text]) -> List<Traced> {
   }
 
   traced
+}
+
+// Pairs the rows if some were deleted and nothing else happened. The diff isn't exact for hundreds
+// of changes among rows that repeat.
+fn after_deletions(before: [Text], after: [Text]) -> List<(Size, Size)>? {
+  var pairs = List<(Size, Size)>()
+  for at, text in before {
+    if after.get(pairs.size) == text { pairs.push((at, pairs.size)) }
+  }
+
+  if pairs.size == after.size { pairs } else { none }
 }
 
 fn unpaired(count: Size, paired: [Size]) -> List<Int> {

@@ -1,3 +1,5 @@
+import random
+
 // Shows the rows that were taken out in brackets. In the arguments, a star stands for a flag.
 fn restored(mine: Str, saved: Str) -> Text {
   shown = entries(split(mine), split(saved)).map(entry => {
@@ -31,5 +33,13 @@ test "thousands of scattered deletions are put back in their places, among repea
   period = each(2, 3, 50)
   mine = List.filled_by(6000, at => if at % period == 0 { "row {at}" } else { "same {at % 7}" })
   saved = List.filled_by(mine.size, at => at).filter(at => at % 11 > 3).map(at => mine[at])
+  expect entries(mine, saved).map(entry => entry.text) == mine
+}
+
+test "thousands of deletions are put back in their places, even if every row repeats" {
+  kinds = each(4, 300)
+  var rng = random.new(1)
+  mine = List.filled_by(6000, _ => "row {rng.below(kinds)}")
+  saved = mine.filter(_ => rng.below(10) < 7)
   expect entries(mine, saved).map(entry => entry.text) == mine
 }
