@@ -70,7 +70,7 @@ The proofs are about calls that return, so they don't rule out a panic.
 - A merge never brings back a row that one of you rewrote or deleted without a flag, provided that the script had no other copy of it and neither of you added one.
 - The file reads back as those rows, provided that no row has a line break in it.
 
-**What a save takes out can be brought back.** If a save leaves you fewer copies of a row, flagged or not, the step behind `b` adds just that many, each as you had it. It keeps every saved row as it is, and in order. The editor doesn't quit after a save that left fewer rows.
+**What a save takes out can be brought back.** If a save leaves you fewer copies of a row, flagged or not, the step behind `b` adds just that many, each as you had it. It keeps every saved row as it is, and in order. Saving and quitting doesn't quit if the save left fewer rows.
 
 **Untouched rows stay as they were.** Rewriting, adding, flagging or deleting a row changes no other. A merge keeps, with no new flag, each row that all three versions have once. A row keeps its line ending, unless it has copies that end differently, or it would no longer read back.
 

@@ -156,6 +156,7 @@ test "a clash is reported though the other writer also deleted the row above" {
     editor = open()
     write_file("script.txt", "B: b2\nC: c\n")
     press(editor, "j\r1\rs", "2 are flagged to revisit")
+    expect screen(editor).contains("1 row was taken out")
     expect read_file("script.txt") == "B: b1 #revisit\nB: b2 #revisit\nC: c\n"
     press(editor, "3", "To revisit (2)")
   })
