@@ -1,8 +1,8 @@
 # Notes
 
 ## Open questions about the spec
-- **Is an apostrophe punctuation, when copies are compared?** We say yes, so that "dont" can't vouch for "don't". So "We'll go" and "Well, go" are copies too. "nowhere" and "now here" are different words.
-- **Should the editor stay open whenever the save after `q` `y` takes out a row?** It only does if there are fewer rows than before, as the owner asked. So it quits, and says nothing of them, if the other writer rewrote my rows or added as many as they deleted. The save after a signal can't stay open, and doesn't mention them either.
+- **Does a character who only ever speaks in disguise "speak in the script"?** We say yes. So others can pose as them, their declarations aren't marked `?`, and the cast's page lists them with 0 lines.
+- **Is `Brine (as Ansel) (softly):` a disguise?** We say no, as with `(as Ansel, softly)`, since "as Ansel" isn't the whole direction. So it's judged and learned as Brine's own voice.
 
 ## Rules that must always hold
 1. My line is never evidence for its own speaker, however a copy of it is capitalized or punctuated. Nor is the version of it that I'm rewriting, or a copy of that.
@@ -13,6 +13,8 @@
 6. If another writer and I rewrote the same row differently, both versions are flagged, and I'm told. But a version that was also moved to another passage counts as a new row, so only the one that stayed is flagged, and neither is if both moved. If we both took out a row and one of us wrote nothing in that passage, the rows that the other wrote there are flagged, and I'm told.
 7. A merge doesn't bring back, without a flag, a row that either of us rewrote or deleted.
 8. Whatever a save takes out of my editor, `b` brings back, without losing anything that another writer saved.
+9. An approval hides nothing but a ≈, and only on that speaker saying those words.
+10. A line in disguise is evidence for nobody.
 
 ## Other rules
 - Labels name the same character if they have the same words, whatever their case or punctuation. Anything from an opening parenthesis on isn't part of the name, nor from a square bracket that follows it. Either may be full-width, and a colon inside them doesn't end the label. A name is shown as it was first spelled, until the script is read again.
@@ -22,12 +24,19 @@
 - A typed `\n` is a space in a declared phrase too, but not in a name or to `/`. A game's other escapes, such as `\t`, aren't understood.
 - In Chinese, Japanese, Thai, Lao, Khmer and Burmese, each letter counts as a word.
 - When other lines are judged, each different spelling of a line is learned once, however often it's repeated. The cast's page counts them all as one line.
+- An apostrophe is punctuation when copies are compared, so "dont" is a copy of "don't", and "We'll go" of "Well, go". "nowhere" and "now here" are different words.
 - A word counts once in a line, however often it's repeated there.
 - A line sounds more like someone else if they're likelier than its speaker by a factor of 2 for each rival in the ranking, so 6 times in a cast of four.
 - A catchphrase makes its owner 8 times likelier. Using someone else's is pointed out even for characters with too few lines, since that's a declared rule and not a verdict.
+- An approval needs a word in it. A direction or a flag on its own row makes no difference to it.
+- `a` writes the name as it's shown, with no direction. If what's said itself ends in "#revisit", it adds a full stop, so that this isn't read as a flag.
+- An approved line keeps its colors, and its note of a borrowed catchphrase. Undoing or redoing `a` selects the line, and not its approval.
+- A disguise needs a space after "as", and a closing bracket of the same kind. Its name is compared as labels are.
+- In a line in disguise, a word is underlined if it points away from the voice that's put on. A catchphrase that isn't that voice's gets ≈ even if there's no verdict.
 - Colors repeat after 12 characters.
 - A paste with line breaks becomes several rows, and ends the edit.
-- The lists to check and to revisit are worked out when they're opened.
+- The lists to check and to revisit are worked out when they're opened, and so is which rows are worst. So an approved row keeps its place. An approval that `a` takes out leaves an open list at once.
+- Spaces and invisible characters may come before a chapter's #. A blank row that's flagged doesn't begin a chapter.
 - Other writers' changes are read only at a save. If there were any, the undo history is dropped.
 - If two writers both took out a row and each wrote something different there, every row that only one of them wrote in that passage is flagged, since any of them may be the rewrite. A passage ends at a row that both left in place and that doesn't repeat.
 - A row that both writers added to a passage counts as writing there, so if only one of them added more, nothing is flagged. A row that both only moved isn't one that both took out.
@@ -37,6 +46,7 @@
 - A row counts as taken out if the script has fewer copies of it after the save, flagged or not. So a blank row that was deleted in one place and added in another counts as moved.
 - `b` puts a row below the nearest one above it that stayed in place, so it goes above its rewrite, and stays behind a scene that was moved. It's saved with a new row's line ending.
 - `b` works from any page, and outlasts a further save unless that changes the script.
+- The save after `q` `y` only stays open if there are fewer rows than before. So it quits, and says nothing of them, if the other writer rewrote my rows or added as many as they deleted. The save after a signal doesn't mention them either.
 - If the last save flagged any rows, that's said again as the editor closes.
 - A save waits up to 3 seconds for another writer's to finish. After that it says "Not saved", and can be tried again.
 - A save keeps a byte order mark, and each untouched row's own ending: LF, CR LF, or none while it's still the last row. A new or rewritten row ends as the file's first row does. If one of several identical rows in a run is added or deleted, they may trade endings.
