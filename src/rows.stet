@@ -4,6 +4,7 @@ import unicode
 import ./words
 
 const revisit_tag = "#revisit"
+pub const approval_keyword = "@approve"
 const note_openers = ["#", "[", "(", "//"]
 
 pub table RuleKind | keyword: Str {
@@ -18,6 +19,7 @@ pub data Declaration { kind: RuleKind, name: Text, phrases: List<Text> }
 pub type Meaning =
   | speech(Speech)
   | declaration(Declaration)
+  | approval(name: Text, said: Text)
   | bad_declaration  // It begins with @, but can't be read.
   | note             // A heading, a stage direction or a blank row.
 
@@ -29,7 +31,7 @@ pub fn meaning(row: Str) -> Meaning {
   )
   if note_openers.any(opener => opening.starts_with(opener)) { return :note }
   if opening.starts_with("@") or opening.starts_with("＠") {
-    return :declaration(declaration(opening) else return :bad_declaration)
+    return declaration(opening) else :bad_declaration
   }
 
   (name, rest) = cut_label(opening) else return :note
@@ -82,17 +84,22 @@ fn bracket(char: Char) -> (Bracket, Int)? {
   }
 }
 
-fn declaration(text: Str) -> Declaration? {
+fn declaration(text: Str) -> Meaning? {
   (keyword, after_keyword) = unicode.split_prefix_where(text, char => not char.is_space())
-  kind = try RuleKind.all.first_where(kind => kind.keyword == words.key_of(keyword))
   (name, rest) = try cut_label(after_keyword)
+  if words.key_of(keyword) == approval_keyword {
+    if words.split(rest).is_empty() { return none }
+    return :approval(name, unicode.trim(rest))
+  }
+
+  kind = try RuleKind.all.first_where(kind => kind.keyword == words.key_of(keyword))
 
   // A catchphrase may well contain a comma, so each has its own row.
   parts =
     unicode.split_where(rest, char => kind is :forbidden and (is_comma(char) or is_semicolon(char)))
   phrases = parts.map(part => Text(unicode.trim(part))).filter(phrase => not phrase.is_empty())
   if phrases.is_empty() or phrases.any(phrase => words.split(phrase).is_empty()) { return none }
-  Declaration { kind, name, phrases }
+  :declaration(Declaration { kind, name, phrases })
 }
 
 // These are the commas of Latin, Chinese, Japanese, Arabic, Armenian, Ethiopic and Burmese text.

@@ -113,3 +113,9 @@ test "any script's semicolon does just what a comma does in a list of forbidden 
       and declared.phrases == ["a{semicolon} b"]
   }
 }
+
+test "an approval has a name and some words, whatever its case, direction or flag" {
+  row = each("@approve A: Hi; you.", " ＠APPROVE A (low: very)：Hi; you. #revisit")
+  expect meaning(row) == :approval("A", "Hi; you.")
+  expect meaning(each("@approve A", "@approve: Hi", "@approve A: ...")) == :bad_declaration
+}

@@ -1,4 +1,5 @@
 // A script's rows, and what has been learned from them.
+import ./approvals { Approval }
 import ./cast { Cast }
 import ./corpus { Corpus, Counts, Line, Speaker, Wording }
 import ./habits { Clue }
@@ -9,13 +10,15 @@ import ./verdict { Sway, Verdict }
 import ./words
 
 // `text` is exactly what the file holds. `line` is none unless somebody speaks in it.
-pub data Row { text: Text, line: Line? }
+// Few rows have an `approval`, so it's kept behind a pointer.
+pub data Row { text: Text, line: Line? = none, approval: Frozen<Approval>? = none }
 
 pub type Script {
   pub readonly rows: List<Row> = [],
   pub readonly cast: Cast = Cast.new(),
   pub readonly rules: List<Rule> = [],
   corpus: Corpus = Corpus.new(),
+  approvals: Set<Approval> = Set(),
 }
   // What has been learned is what the rows say now, with nothing left of an earlier version.
   claim every line: Line { @corpus.copies_of(line) == times_said(@rows, line) }
@@ -23,6 +26,11 @@ pub type Script {
   claim every row in @rows { has_its_line(row, @cast) }
   // The rules are just those that the rows declare now.
   claim are_rules_of(@rules, @rows, @cast)
+  // So are the approvals.
+  claim every row in @rows { row.approval?.value == approvals.in_row(row.text) }
+  claim every approval: Approval {
+    @approvals.has(approval) == any row in @rows { row.approval?.value == approval }
+  }
 
 spec fn has_its_line(row: Row, cast: Cast) -> Bool {
   if rows.meaning(row.text) is :speech(speech) {
@@ -66,6 +74,7 @@ pub data Review {
   clues: List<Clue>,
   evidence: Counts,
   verdict: Verdict,
+  is_approved: Bool,
 }
 
 // A reason to look at a row again. The most definite come first.
@@ -75,6 +84,10 @@ pub type Problem =
   | sounds_like(Speaker)
   | bad_declaration
   | silent_character  // A declaration names someone who has no lines, so it may be misspelled.
+  | idle_approval     // It covers no line.
+
+// Says whether it's one of those that are marked ≈.
+pub fn Problem.can_be_approved(self) -> Bool { self is :borrowed(_) | :sounds_like(_) }
 
 pub fn Script.new(texts: [Text]) -> Script {
   claim result.texts() == texts
@@ -121,17 +134,22 @@ pub fn Script.splice(edit self, at: Size, count: Size, texts: [Text]) {
   @rows.append(added)
   @rows.append(after)
   @rules = read_rules(edit @cast, @rows)
+  @approvals = Set.of(@rows.filter_map(row => row.approval?.value))
 }
 
 fn read_row(edit cast: Cast, text: Str) -> Row {
   claim result.text == text and has_its_line(result, cast) and cast.extends(old cast)
+  claim result.approval?.value == approvals.in_row(text)
 
-  :speech(speech) = rows.meaning(text) else return Row { text, line: none }
+  :speech(speech) = rows.meaning(text)
+    else return Row { text, approval: approvals.in_row(text).map(found => Frozen.of(found)) }
+
   Row { text, line: Line { speaker: cast.add(speech.name), said: text[speech.start..speech.end] } }
 }
 
 fn read_rules(edit cast: Cast, all: [Row]) -> List<Rule> {
   proved require every row in all { has_its_line(row, cast) }
+  proved require every row in all { row.approval?.value == approvals.in_row(row.text) }
   claim are_rules_of(result, all, cast)
   claim cast.extends(old cast)
 
@@ -139,7 +157,9 @@ fn read_rules(edit cast: Cast, all: [Row]) -> List<Rule> {
   for at, row in all {
     invariant cast.extends(old cast) and are_rules_of(rules, all[..at], cast)
 
-    if row.line is none and rows.meaning(row.text) is :declaration(declared) {
+    if row.line is none
+        and row.approval is none
+        and rows.meaning(row.text) is :declaration(declared) {
       speaker = cast.add(declared.name)
       for index, phrase in declared.phrases {
         invariant every done in all[..at] { has_rules_for(rules, done, cast) }
@@ -165,6 +185,15 @@ pub spec fn Script.forbids(self, name: Str, phrase: Text) -> Bool {
       and declared.kind is :forbidden
       and rows.name_key(declared.name) == rows.name_key(name)
       and declared.phrases.has(phrase)
+  }
+}
+
+// Says whether a row approves this speaker saying these words.
+pub spec fn Script.approves(self, name: Str, said: Str) -> Bool {
+  any row in @rows {
+    rows.meaning(row.text) is :approval(approved_name, approved_words)
+      and rows.name_key(approved_name) == rows.name_key(name)
+      and words.bare(approved_words) == words.bare(said)
   }
 }
 
@@ -266,6 +295,10 @@ pub fn Script.review(self, text: Str, replacing: Size?) -> Review? {
     }
   }
 
+  claim if result is some(review) {
+    review.is_approved == @approves(review.speech.name, review.line.said)
+  }
+
   :speech(speech) = rows.meaning(text) else return none
   line = Line { speaker: @cast.speaker(speech.name), said: text[speech.start..speech.end] }
   var left_out: List<Wording> = [line.wording()]
@@ -275,7 +308,8 @@ pub fn Script.review(self, text: Str, replacing: Size?) -> Review? {
   marks = rules.marks(@rules, line.speaker, words.split_finely(line.said))
   evidence = @corpus.evidence(verdict.habits_to_ask(clues), left_out)
   judged = verdict.judge(evidence, line.speaker, clues, marks)
-  Review { speech, line, marks, clues, evidence, verdict: judged }
+  is_approved = @approvals.has(approvals.of_line(speech.name, line.said))
+  Review { speech, line, marks, clues, evidence, verdict: judged, is_approved }
 }
 
 // The lines that a review's evidence is drawn from are just those that the rows say.
@@ -295,6 +329,19 @@ pub fn Review.sways(self) -> List<Sway> {
 }
 
 pub fn Review.problem(self) -> Problem? {
+  // An approval hides a ≈, and nothing else.
+  claim if @is_approved and @doubt() is some(:borrowed(_) | :sounds_like(_)) {
+    result is none
+  } else {
+    identical(result, @doubt())
+  }
+
+  doubt = try @doubt()
+  if @is_approved and doubt.can_be_approved() { none } else { doubt }
+}
+
+// Returns the problem that the line would have if it weren't approved.
+pub fn Review.doubt(self) -> Problem? {
   claim (result == :forbidden) == any mark in @marks { mark.rule.kind is :forbidden }
   claim if result is some(:sounds_like(other)) {
     @verdict is :ranked(ranking) and ranking.suspect == other
@@ -353,8 +400,14 @@ pub fn Script.problem(self, at: Size) -> Problem? {
   match rows.meaning(text) {
     :bad_declaration => :bad_declaration
     :declaration(declared) if not @has_lines(@cast.speaker(declared.name)) => :silent_character
+    :approval(name, said) if not @has_said(name, said) => :idle_approval
     else => none
   }
+}
+
+// Says whether the script has this line, or a copy of it.
+pub fn Script.has_said(self, name: Str, said: Str) -> Bool {
+  @corpus.variants.has(Line { speaker: @cast.speaker(name), said }.wording())
 }
 
 pub fn Script.has_lines(self, speaker: Speaker) -> Bool { has_any(@line_counts(), speaker) }

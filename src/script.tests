@@ -216,3 +216,47 @@ test "a game's line break is a space in a declared phrase too, but not in a name
   expect script.problem(1) == :forbidden and script.speakers().size == 3
   expect Script.new([`@forbid A: \n`, "A: n"]).problem(0) == :bad_declaration
 }
+
+test "an approval changes nothing but the ≈ of that speaker saying those words" (
+  picks: List<(u8, u8, u8, u8)>,
+) {
+  names = ["Brine", "Ansel", "Vesper", "Nobody"]
+  sayings = ["peace my child", "my child peace", "peace my", "salt and thunder", "sorry amen"]
+  var lines = List<(Text, Text)>(), approved = List<(Text, Text)>(), declared = List<Text>()
+  var texts = List<Text>()
+  for (kind, name, saying, seed) in picks.first_items(12) {
+    line: (Text, Text) = (names[name % names.size], sayings[saying % sayings.size])
+    if kind % 2 == 0 {
+      lines.push(line)
+      texts.push("{line.0} [low]: {variant(line.1, seed)}")
+    } else {
+      approved.push(line)
+      declared.push("@approve {line.0.upper_ascii()}: {variant(line.1, seed)}")
+    }
+  }
+
+  plain = Script.new(texts + sample().texts())
+  var script = copy plain
+  script.splice(0, 0, declared)
+  for at, text in plain.texts() {
+    is_covered = lines.get(at) is some(line) and approved.has(line)
+    is_hidden = is_covered and plain.problem(at) != :forbidden
+    place = at + declared.size
+    expect script.problem(place) == if is_hidden { none } else { plain.problem(at) }
+    expect (script.review(text, place)?.is_approved == true) == is_covered
+    expect verdict_text(script, text, place) == verdict_text(plain, text, at)
+  }
+
+  for at, line in approved {
+    expect script.problem(at) == if lines.has(line) { none } else { some(Problem.idle_approval) }
+  }
+
+  script.splice(0, declared.size, [])
+  expect problems(script) == problems(plain)
+}
+
+test "an approval for a name that isn't in the cast doesn't cover another newcomer" {
+  script = Script.new(["@approve Ann: Hello."])
+  expect script.review("Bob: Hello.", none)?.is_approved == false
+  expect script.review("Ann: Hello.", none)?.is_approved == true
+}

@@ -60,9 +60,10 @@ fn draft_row(script: Script, edit draft: Draft, max_rows: Size) -> Bool {
   replacing = draft.replacing()
   var is_entered = false
   ui.row(() => {
-    problem = script.review(draft.editor.text(), replacing)?.problem()
+    review = script.review(draft.editor.text(), replacing)
+    sign = row_view.sign_for(review?.problem(), review)
     is_flagged = replacing is some(at) and rows.has_tag(script.rows[at].text)
-    row_view.margin(script, draft.at + 1, is_selected: true, problem, is_flagged)
+    row_view.margin(script, draft.at + 1, is_selected: true, sign, is_flagged)
     is_entered = ui.command_input(
       "draft",
       edit draft.editor,

@@ -15,6 +15,7 @@ const shown_sways = 6
 pub fn show(script: Script, text: Str, replacing: Size?, width: Size) {
   ui.panel("Who said that?", width: :fixed(width), height: :fill, padding: (1, 0), () => {
     review = script.review(text, replacing) else return explain_unspoken(script, text)
+    if review.is_approved { ui.text("✓ This line is approved.") }
     broken_rules(script, review)
     match review.verdict {
       :ranked(ranking) => rank(script, review, ranking)
@@ -37,8 +38,12 @@ fn explain_unspoken(script: Script, text: Str) {
       :catchphrase => "This is {declared.name}'s catchphrase."
       :forbidden => "{declared.name} must never say these."
     }
-    :bad_declaration =>
-      "Write one of these:\n\n@forbid Name: word, word\n\n@catchphrase Name: words"
+    :approval(name, said) => if script.has_said(name, said) {
+      "This approves {name} saying these words."
+    } else {
+      "This approves nothing, since {name} has no line with just these words."
+    }
+    :bad_declaration => "Write one of these:\n\n@forbid Name: word, word\n\n@catchphrase Name: words\n\n@approve Name: what they say"
     else => "Nobody speaks here. A line looks like this:\n\nName: what they say"
   })
 }

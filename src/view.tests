@@ -505,3 +505,79 @@ test "a forbidden word is marked straight after a game's line break, which is sh
   expect drawn_in(frame, paint.forbidden) == ["Amen"]
   expect frame.text().contains(`Brine: Hold.\nAmen to that.`)
 }
+
+const stray_words = "Let us tread gently here, for there is peace in this place, my child."
+const stray_approval = "@approve Brine: {stray_words}"
+
+// Rows are numbered from 1 in these tests, as they are on the screen.
+fn Screen.go_to(edit self, number: Int) -> Frame {
+  @app.select(number - 1)
+  @press("")
+}
+
+// Returns the flag and the sign that are drawn beside the row, once it's selected.
+fn Screen.signs_of(edit self, number: Int) -> Text {
+  shown = @go_to(number).text()
+  margin = shown.cut_text("▸{number} ").1 else panic("the row isn't selected in {shown}")
+  margin.char_list()[..2].map(char => "{char}").join("").trim()
+}
+
+fn Screen.listed(self) -> List<Int> {
+  :list(listing) = @app.page else panic("no list is open")
+  listing.rows.value.map(at => at + 1)
+}
+
+fn Screen.to_check(edit self) -> List<Int> {
+  _ = @press("2")
+  listed = @listed()
+  _ = @press("1")
+  listed
+}
+
+fn Screen.set_row(edit self, number: Int, text: Str) { @app.document.change(number - 1, 1, [text]) }
+
+// Returns the row of the ranking that's drawn first, such as "Ansel 98%".
+fn Screen.ranked_first(edit self) -> Text? {
+  shown = sidebar_of(@press(""))
+  row = try shown.first_where(row => row.contains("%"))
+  parts = row.replace("▸", "").replace("│", "").words().map(part => Text(part))
+  "{parts[0]} {parts[parts.size - 1]}"
+}
+
+test "an approved line shows ✓ and its ranking, and isn't a line to check" {
+  var screen = sample_with([stray_approval])
+  expect screen.signs_of(61) == "✓" and screen.ranked_first() == "Ansel >99%"
+  expect screen.press("").text().contains("This line is approved")
+  expect screen.signs_of(72) == "" and screen.to_check() == [65, 66, 67]
+  (from, key, to) = each((60, "n", 65), (62, "p", 67))
+  _ = screen.go_to(from)
+  _ = screen.press(key)
+  expect screen.app.selected + 1 == to
+}
+
+test "an approval covers a copy of the line, but no other words or speaker" {
+  var screen = sample_with([stray_approval])
+  screen.set_row(
+    61,
+    "BRINE (softly): let us tread gently here; for there is peace in this place, my child! #revisit",
+  )
+  expect screen.signs_of(61) == "⚑✓"
+  screen.set_row(61, each("Brine: {stray_words.replace("tread", "walk")}", "Pip: {stray_words}"))
+  expect screen.signs_of(61) == "≈" and screen.signs_of(72) == "?"
+  expect screen.press("").text().contains("This approves nothing")
+  expect screen.to_check() == [61, 65, 66, 67, 72]
+}
+
+test "a draft is checked again as soon as its words aren't those that were approved" {
+  var screen = sample_with([stray_approval])
+  _ = screen.go_to(61)
+  expect screen.press("\r!").text().contains("▸61  ✓")
+  expect screen.press(" Go").text().contains("▸61  ≈")
+}
+
+test "a forbidden word is marked in an approved line" {
+  var screen = sample_with([stray_approval])
+  _ = screen.go_to(61)
+  expect drawn_in(screen.press("fpeace\r"), paint.forbidden).has("peace")
+  expect screen.signs_of(62) == "✗" and screen.to_check().has(62)
+}
