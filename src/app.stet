@@ -1,9 +1,10 @@
 // The state of the interface, and what the user can do to it. There are no ports here.
 import extra/tui { Editor }
-import ./document { Document }
+import ./approvals { Approval }
+import ./document { Document, Subject }
 import ./merge { Merged }
 import ./rows { RuleKind }
-import ./script { Row, Script }
+import ./script { Review, Row, Script }
 import ./words
 
 // A row that's being typed. It joins the script, and the evidence, only when it's finished.
@@ -53,6 +54,8 @@ pub fn App.current_row(self) -> read Row? {
   @script().rows.get(@selected)
 }
 
+fn App.current_review(self) -> Review? { @script().review((try @current_row()).text, @selected) }
+
 // Selects this row, or the nearest that there is.
 pub fn App.select(edit self, at: Int) { @selected = max(min(at, @script().rows.size - 1), 0) }
 
@@ -82,7 +85,7 @@ pub fn App.go_to_problem(edit self, step: Int) {
 
 // Goes back to the row that was selected before a list was opened.
 pub fn App.open_script(edit self) {
-  if @page is :list(listing) { @selected = listing.opened_at }
+  if @page is :list(listing) { @select(listing.opened_at) }
   @page = :script
 }
 
@@ -169,6 +172,61 @@ pub fn App.toggle_revisit(edit self) {
   }
 
   @document.change(@selected, 1, [text])
+}
+
+pub fn App.toggle_approval(edit self) {
+  review = @current_review() else {
+    @notice = "Nothing to approve: nobody speaks in this row."
+    return
+  }
+
+  if review.is_approved {
+    return @withdraw(approvals.of_line(review.speech.name, review.line.said))
+  }
+
+  match review.problem() {
+    none => @notice = "Nothing to approve: this line isn't marked ≈."
+    some(:forbidden) => @notice = "Not approved: this line has a forbidden word."
+    else => @approve(@script().cast.names[review.line.speaker], review.line.said)
+  }
+}
+
+fn App.approve(edit self, name: Str, said: Str) {
+  text = approvals.row_for(name, said) else {
+    @notice = "Not approved: the name has a bracket that isn't closed."
+    return
+  }
+
+  at = @script().rows.size
+  @document.change(at, 0, [text], Subject { before: @selected, after: @selected })
+  @notice = "Approved, in row {at + 1}. Press a again to take that back."
+}
+
+// Takes out every row that has this approval, as one change.
+fn App.withdraw(edit self, approval: Approval) {
+  all = @script().rows
+  places: List<Size> = List.filled_by(all.size, at => at)
+  gone = places.filter(at => all[at].approval?.value == approval)
+  span = all[gone[0]..=gone[gone.size - 1]]
+  kept = span.filter(row => row.approval?.value != approval).map(row => row.text)
+  subject = Subject { before: @selected, after: place_without(gone, @selected) }
+  @document.change(gone[0], span.size, kept, subject)
+  @select(subject.after)
+  if edit @page is :list(listing) {
+    listing.rows = Frozen.of(places_without(gone, listing.rows.value))
+    listing.opened_at = place_without(gone, listing.opened_at)
+  }
+
+  @notice = "No longer approved. Took out {gone.size.with_noun("row")}."
+}
+
+// Returns where a row is once those at `gone`, which are in order, have been taken out. For one of
+// those, it's the place of the next.
+fn place_without(gone: [Size], at: Size) -> Size { at - gone.partition_point(other => other < at) }
+
+fn places_without(gone: [Size], places: [Size]) -> List<Size> {
+  is_gone = Set.of(gone)
+  places.filter(at => not is_gone.has(at)).map(at => place_without(gone, at))
 }
 
 // Asks for a rule about whoever speaks in the selected row.

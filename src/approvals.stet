@@ -15,3 +15,15 @@ pub fn in_row(text: Str) -> Approval? {
   :approval(name, said) = rows.meaning(text) else return none
   of_line(name, said)
 }
+
+// Returns the row that approves this line. It's none if the name can't be read back from one, which
+// takes a bracket that isn't closed.
+pub fn row_for(name: Str, said: Str) -> Text? {
+  claim if result is some(text) { in_row(text) == of_line(name, said) }
+
+  var text = "{rows.approval_keyword} {name}: {said}"
+
+  // The line's last word mustn't be taken for a flag.
+  if rows.has_tag(text) { text.push('.') }
+  if in_row(text) == of_line(name, said) { text } else { none }
+}

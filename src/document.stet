@@ -3,7 +3,10 @@ import ./recovery { Entry }
 import ./script { Script }
 
 // Puts `texts` in place of `count` rows, beginning with the one at `at`.
-data Change { at: Size, count: Size, texts: List<Text> }
+data Change { at: Size, count: Size, texts: List<Text>, subject: Subject }
+
+// Where the row that a change is about stands, before it and after it.
+pub data Subject { before: Size, after: Size }
 
 // The event loop copies this record at every key, so whatever is large is shared and not copied.
 pub type Document {
@@ -47,22 +50,24 @@ pub fn Document.note_save(edit self, texts: [Text]) -> Bool {
   false
 }
 
-pub fn Document.change(edit self, at: Size, count: Size, texts: [Text]) {
+// A change is about the row at `at`, unless it has another `subject`.
+pub fn Document.change(edit self, at: Size, count: Size, texts: [Text], subject: Subject? = none) {
   claim @texts() == (old self).texts()[..at] + texts + (old self).texts()[at + count..]
   claim @saved == old @saved
 
   if @script.rows[at..at + count].map(row => row.text) == texts { return }
-  @to_undo.push(@apply(Change { at, count, texts }))
+  change = Change { at, count, texts, subject: subject else Subject { before: at, after: at } }
+  @to_undo.push(@apply(change))
   @to_redo.clear()
 }
 
-// These return where the script changed, or none if there was nothing to do.
+// These return the row that the change was about, or none if there was nothing to do.
 pub fn Document.undo(edit self) -> Size? {
   claim @saved == old @saved
 
   change = try @to_undo.pop()
   @to_redo.push(@apply(change.value))
-  change.at
+  change.subject.after
 }
 
 pub fn Document.redo(edit self) -> Size? {
@@ -70,7 +75,7 @@ pub fn Document.redo(edit self) -> Size? {
 
   change = try @to_redo.pop()
   @to_undo.push(@apply(change.value))
-  change.at
+  change.subject.after
 }
 
 pub fn Document.taken_out_count(self) -> Int {
@@ -105,5 +110,6 @@ fn Document.apply(edit self, change: Change) -> Frozen<Change> {
   removed = @script.rows[change.at..change.at + change.count].map(row => row.text)
   @script.edit_value(script => script.splice(change.at, change.count, change.texts))
   @has_changes = not @script.value.has_texts(@saved.value)
-  Frozen.of(Change { at: change.at, count: change.texts.size, texts: removed })
+  subject = Subject { before: change.subject.after, after: change.subject.before }
+  Frozen.of(Change { at: change.at, count: change.texts.size, texts: removed, subject })
 }

@@ -25,6 +25,7 @@ pub fn show(edit app: App, listing: Listing) {
       if ui.is_pressed(:char('k')) and place > 0 { place -= 1 }
       app.select(listed[place])
       if ui.is_pressed(:enter, help: "go there") { app.page = :script }
+      if ui.is_pressed(:char('a'), help: "approve") { app.toggle_approval() }
       if ui.is_pressed(:char('r'), help: "revisit") { app.toggle_revisit() }
     }
 

@@ -351,3 +351,64 @@ test "another writer's rewrite of a row that I deleted is flagged, but their del
     expect read_file("script.txt") == expected + rest
   })
 }
+
+const stray_approval =
+  "@approve Brine: Let us tread gently here, for there is peace in this place, my child.\n"
+
+test "an approval is saved as the last row, and taking it out leaves the file as it was" {
+  with_script(saltmarsh, () => {
+    first = open()
+    press(first, "nas", "Saved.")
+    expect read_file("script.txt") == saltmarsh.utf8_lossy() + stray_approval
+
+    second = open()
+    press(second, "/tread\r\r", "61  ✓")
+    press(second, "as", "Saved.")
+    expect read_file("script.txt") == saltmarsh.utf8_lossy()
+  })
+}
+
+test "two writers' approvals are both kept, with no flag" {
+  with_script(saltmarsh, () => {
+    (first, second) = (open(), open())
+    press(first, "nas", "Saved.")
+    press(second, "pas", "another writer's changes")
+    added = (read_file("script.txt") else "").trim_prefix(saltmarsh.utf8_lossy())
+    expect added.lines().sorted()
+      == ["@approve Ansel: Salt and thunder! Run, ye dogs!", stray_approval.trim()]
+    press(second, "2", "To check (2)")
+    expect screen(second).contains("65  ✗") and screen(second).contains("66  ✗")
+  })
+}
+
+test "a line that one writer approves while another rewrites it is checked again" {
+  with_script(saltmarsh, () => {
+    (first, second) = (open(), open())
+    press(first, "nas", "Saved.")
+    rewritten = "Brine: Let us walk gently here, for there is peace in this place, my child."
+    press(second, "n\r\x15{rewritten}\rs", "another writer's changes")
+    expect read_file("script.txt")
+      == saltmarsh.utf8_lossy().replace("tread", "walk") + stray_approval
+    press(second, "2", "To check (5)")
+    expect screen(second).contains("61  ≈") and screen(second).contains("72  ?")
+  })
+}
+
+test "writers who approve different lines at the same moment all keep their approvals" {
+  with_script("@catchphrase B: ahoy\nB: Hi.\nA: Ahoy 0\nA: Ahoy 1\nA: Ahoy 2\n", () => {
+    editors = [open(), open(), open()]
+    for at, editor in editors {
+      press(editor, "n".repeat(at + 1) + "aq", "Save your changes?")
+    }
+
+    // As above, nothing here gives a save a reason to fail.
+    sim.set_max_delay(10ms)
+    simulate(only: [], () => {
+      for editor in editors { editor.type_text("y") }
+      for editor in editors { expect editor.wait_for_exit(1m) == 0 }
+    })
+
+    expect (read_file("script.txt") else "").lines()[5..].sorted()
+      == ["@approve A: Ahoy 0", "@approve A: Ahoy 1", "@approve A: Ahoy 2"]
+  })
+}

@@ -26,6 +26,7 @@ fn browse(edit app: App) {
   if ui.is_pressed(:char('O')) { app.write_new(below: false) }
   if ui.is_pressed(:char('n'), help: "next to check") { app.go_to_problem(1) }
   if ui.is_pressed(:char('p')) { app.go_to_problem(-1) }
+  if ui.is_pressed(:char('a'), help: "approve") { app.toggle_approval() }
   if ui.is_pressed(:char('r'), help: "revisit") { app.toggle_revisit() }
   if ui.is_pressed(:char('c')) { app.ask_to_declare(:catchphrase) }
   if ui.is_pressed(:char('f')) { app.ask_to_declare(:forbidden) }

@@ -581,3 +581,84 @@ test "a forbidden word is marked in an approved line" {
   expect drawn_in(screen.press("fpeace\r"), paint.forbidden).has("peace")
   expect screen.signs_of(62) == "✗" and screen.to_check().has(62)
 }
+
+test "a adds an approval at the end, and takes it out again" {
+  var screen = sample()
+  before = screen.texts()
+  _ = screen.press(each("na", "2a", "/tread\ra"))
+  expect screen.texts() == before + [Text(stray_approval)] and screen.app.selected == 60
+  expect screen.press("").text().contains("▸61  ✓")
+  expect screen.press("a").text().contains("▸61  ≈") and screen.texts() == before
+}
+
+test "a says why it changes nothing on a row that isn't marked ≈" {
+  (number, reason) = each((66, "forbidden word"), (9, "isn't marked ≈"), (7, "nobody speaks"))
+  var screen = sample()
+  _ = screen.go_to(number)
+  expect screen.press("a").text().contains(reason) and screen.texts() == sample().texts()
+  var empty = Screen("")
+  expect empty.press("a").text().contains("nobody speaks")
+}
+
+test "a borrowed catchphrase can be approved, and undo and redo stay at the line" {
+  var screen = sample()
+  _ = screen.go_to(67)
+  for (key, sign) in [("a", "✓"), ("u", "≈"), ("U", "✓")] {
+    text = screen.press(key).text()
+    expect text.contains("▸67  {sign}") and text.contains("“salt and thunder” is Brine's")
+  }
+}
+
+test "a takes out the approval of a line that has a forbidden word" {
+  var screen = sample_with(["@forbid Brine: peace", stray_approval])
+  expect screen.signs_of(61) == "✗"
+  expect screen.press("a").text().contains("▸61  ✗") and screen.texts().size == 72
+}
+
+test "an open list keeps an approved row until it's opened again" {
+  var screen = sample()
+  expect screen.press("2a").text().contains("▸61  ✓") and screen.listed() == [61, 65, 66, 67]
+  _ = screen.press("2")
+  expect screen.listed() == [65, 66, 67]
+}
+
+test "a takes out every row that approves the line as one edit, and a list follows its rows" (
+  picks: List<u8>,
+  start: u8,
+) {
+  approving = ["@approve A: Hi there.", "@APPROVE a (low): hi, there! #revisit"]
+  stock = approving[..] + ["@approve B: Hi there.", "@approve A: Hi.", "B: Hi there.", "# Act", ""]
+  var before = picks.first_items(12).map(pick => Text(stock[pick % stock.size])) + [Text(stock[0])]
+  line = Int(start) % (before.size + 1)
+  before.insert(line, "A: Hi there.")
+  after = before.filter(text => not approving.has(text))
+
+  var screen = Screen.of_rows(before)
+  _ = screen.go_to(before.size)
+  _ = screen.press("/there\r")
+  _ = screen.go_to(line + 1)
+  _ = screen.press("a")
+  expect screen.texts() == after and after[screen.app.selected] == "A: Hi there."
+  expect screen.listed().map(number => after[number - 1])
+    == after.filter(text => text.contains("there"))
+  _ = screen.press("1")
+  expect screen.app.selected == after.size - 1
+  _ = screen.press("u")
+  expect screen.texts() == before and screen.app.selected == line
+  _ = screen.press("U")
+  expect screen.texts() == after and after[screen.app.selected] == "A: Hi there."
+}
+
+test "whatever a line says, a approves just that line" (text: Text) {
+  label = each("A", "**a** (low: very)", "［A］", "A [sad :(]", "\u{feff} ???")
+  said = "Ahoy " + text.replace("\n", "") + each("", " #revisit #revisit", " #revisit\u{3000}")
+  var screen = Screen.of_rows(["@catchphrase B: ahoy", "B: Hi.", "{label}: {said}", "A: Ahoy B"])
+  _ = screen.press("na")
+  expect screen.texts().size == 5 and not rows.has_tag(screen.texts()[4])
+  expect screen.app.script().problem(2) is none and screen.app.script().problem(4) is none
+}
+
+test "a adds no row that would approve other words" {
+  var screen = Screen("@catchphrase B: ahoy\nB: Hi.\n［A (x］): Ahoy ］ there: you.")
+  expect screen.press("na").text().contains("Not approved") and screen.texts().size == 3
+}
