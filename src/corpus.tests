@@ -54,10 +54,9 @@ test "the evidence is a count of the other lines" (toggles: List<(Bool, Pick)>, 
   }
 }
 
-test "a line counts as one line, with words or without" (said: Text) {
+test "a line counts as one line if it has words" (said: Text) {
   var corpus = Corpus.new()
   corpus.learn(Line { speaker: 0, said })
-  counts = corpus.evidence([:any_line, :wordless_line], [])
-  expect (counts.get(:any_line, 0), counts.get(:wordless_line, 0))
-    == if words.split(said).is_empty() { (0, 1) } else { (1, 0) }
+  counts = corpus.evidence([:any_line], [])
+  expect counts.get(:any_line, 0) == if words.split(said).is_empty() { 0 } else { 1 }
 }

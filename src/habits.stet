@@ -18,14 +18,13 @@ pub table Length | max_words: Int  | title: Str {
   very_long      | Int.max_value() | "17+"
 }
 
-// The last four are counted only to say how much a character has spoken.
+// The last three are counted only to say how much a character has spoken.
 pub type Habit =
   | word(Text)
   | last_word(Text)
   | stop(Stop)
   | length(Length)
-  | any_line       // one that has words, together with its copies
-  | wordless_line  // such as "...", which teaches nothing
+  | any_line  // one that has words, together with its copies
   | any_word
   | any_sentence
 
@@ -34,7 +33,7 @@ pub fn Habit.chance(self) -> Habit {
   match self {
     :word(_) | :any_word => :any_word
     :last_word(_) | :stop(_) | :length(_) | :any_sentence => :any_sentence
-    :any_line | :wordless_line => :any_line
+    :any_line => :any_line
   }
 }
 
@@ -101,11 +100,8 @@ fn length_of(word_count: Int) -> Length {
 pub fn counted(said: Str) -> List<Habit> {
   claim result.count_of(:any_line) == 0
 
-  found = clues(said)
-  if found.is_empty() { return [:wordless_line] }
-
   var habits = List<Habit>(), seen = Set<Text>()
-  for clue in take found {
+  for clue in take clues(said) {
     if clue.habit is :word(key) {
       if not seen.add(key) { continue }
       habits.push(:any_word)

@@ -19,6 +19,7 @@ pub type Script {
   pub readonly rules: List<Rule> = [],
   corpus: Corpus = Corpus.new(),
   approvals: Set<Approval> = Set(),
+  row_counts: Map<Speaker, Int> = Map(),  // how many rows each character speaks in
 }
   // What has been learned is what the rows say now, with nothing left of an earlier version.
   claim every line: Line { @corpus.copies_of(line) == times_said(@rows, line) }
@@ -26,7 +27,8 @@ pub type Script {
   claim every row in @rows { has_its_line(row, @cast) }
   // The rules are just those that the rows declare now.
   claim are_rules_of(@rules, @rows, @cast)
-  // So are the approvals.
+  claim every speaker: Speaker { (@row_counts.get(speaker) else 0) == rows_of(@rows, speaker) }
+  // The approvals are just those that the rows give now.
   claim every row in @rows { row.approval?.value == approvals.in_row(row.text) }
   claim every approval: Approval {
     @approvals.has(approval) == any row in @rows { row.approval?.value == approval }
@@ -65,6 +67,10 @@ spec fn declares(row: Row, rule: Rule, cast: Cast) -> Bool {
 }
 
 spec fn times_said(all: [Row], line: Line) -> Int { all.count(row => row.line == line) }
+
+spec fn rows_of(all: [Row], speaker: Speaker) -> Int {
+  all.count(row => row.line?.speaker == speaker)
+}
 
 // What can be said about a line. The offsets of `marks` and `clues` count from `speech.start`.
 pub data Review {
@@ -135,6 +141,18 @@ pub fn Script.splice(edit self, at: Size, count: Size, texts: [Text]) {
   @rows.append(after)
   @rules = read_rules(edit @cast, @rows)
   @approvals = Set.of(@rows.filter_map(row => row.approval?.value))
+  @row_counts = count_rows(@rows)
+}
+
+fn count_rows(all: [Row]) -> Map<Speaker, Int> {
+  claim every speaker: Speaker { (result.get(speaker) else 0) == rows_of(all, speaker) }
+
+  var counts = Map<Speaker, Int>()
+  for row in all {
+    if row.line is some(line) { counts.increment(line.speaker) }
+  }
+
+  counts
 }
 
 fn read_row(edit cast: Cast, text: Str) -> Row {
@@ -410,27 +428,21 @@ pub fn Script.has_said(self, name: Str, said: Str) -> Bool {
   @corpus.variants.has(Line { speaker: @cast.speaker(name), said }.wording())
 }
 
-pub fn Script.has_lines(self, speaker: Speaker) -> Bool { has_any(@line_counts(), speaker) }
+pub fn Script.has_lines(self, speaker: Speaker) -> Bool { (@row_counts.get(speaker) else 0) > 0 }
 
 // Returns everyone who has a line, the most talkative first, with how many lines with words they
 // have. Copies count as one.
 pub fn Script.speakers(self) -> List<(Speaker, Int)> {
-  counts = @line_counts()
+  counts = @corpus.evidence([:any_line], [])
   all: List<(Speaker, Int)> =
     List.filled_by(@cast.names.size, at => (at, counts.get(:any_line, at)))
-  all.filter(((speaker, _)) => has_any(counts, speaker)).sorted_by(((_, count)) => -count)
+  all.filter(((speaker, _)) => @has_lines(speaker)).sorted_by(((_, count)) => -count)
 }
 
 // The cast also remembers names that have since been deleted or corrected.
 pub fn Script.names_in_use(self) -> List<Text> {
   in_use = Set.of(@speakers().map(((speaker, _)) => speaker) + @rules.map(rule => rule.speaker))
   in_use.keys().map(speaker => @cast.names[speaker])
-}
-
-fn Script.line_counts(self) -> Counts { @corpus.evidence([:any_line, :wordless_line], []) }
-
-fn has_any(line_counts: Counts, speaker: Speaker) -> Bool {
-  line_counts.get(:any_line, speaker) > 0 or line_counts.get(:wordless_line, speaker) > 0
 }
 
 pub fn Script.portrait(self, speaker: Speaker) -> Portrait? {

@@ -260,3 +260,13 @@ test "an approval for a name that isn't in the cast doesn't cover another newcom
   expect script.review("Bob: Hello.", none)?.is_approved == false
   expect script.review("Ann: Hello.", none)?.is_approved == true
 }
+
+test "a character is in the cast for as long as they have a row, with words or without" (
+  said: Text,
+) {
+  var script = Script.new(["A: {said}", "A: {said}"])
+  for is_in_cast in [true, false] {
+    script.splice(0, 1, [])
+    expect script.has_lines(0) == is_in_cast and script.speakers().is_empty() != is_in_cast
+  }
+}

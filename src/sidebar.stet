@@ -119,6 +119,6 @@ fn describe(habit: Habit) -> Text {
     :last_word(key) => "ends in “{key}”"
     :stop(stop) => "ends with {stop.title}"
     :length(length) => "{length.title} words"
-    :any_line | :wordless_line | :any_word | :any_sentence => panic("a clue is never a total")
+    :any_line | :any_word | :any_sentence => panic("a clue is never a total")
   }
 }
