@@ -12,8 +12,9 @@ pub table RuleKind | keyword: Str {
   forbidden        | "@forbid"
 }
 
-// What's said lies between the byte offsets `start` and `end` of the row.
-pub data Speech { name: Text, start: Size, end: Size }
+// What's said lies between the byte offsets `start` and `end` of the row. `poses_as` is the rest
+// of a direction that begins with "as", which may or may not be a character's name.
+pub data Speech { name: Text, poses_as: Text?, start: Size, end: Size }
 pub data Declaration { kind: RuleKind, name: Text, phrases: List<Text> }
 
 pub type Meaning =
@@ -34,14 +35,19 @@ pub fn meaning(row: Str) -> Meaning {
     return declaration(opening) else :bad_declaration
   }
 
-  (name, rest) = cut_label(opening) else return :note
+  (name, direction, rest) = cut_label(opening) else return :note
   (_, said) = unicode.split_prefix_where(rest, char => char.is_space())
   start = content.size - said.size
-  :speech(Speech { name, start, end: start + unicode.trim(said).size })
+  :speech(Speech {
+    name,
+    poses_as: pose_in(direction),
+    start,
+    end: start + unicode.trim(said).size,
+  })
 }
 
-// Splits "Brine (angrily): Out!" or "Brine [angrily]: Out!" into "Brine" and " Out!".
-fn cut_label(text: Str) -> (Str, Str)? {
+// Splits "Brine (angrily): Out!" into "Brine", "(angrily)" and " Out!".
+fn cut_label(text: Str) -> (Str, Str, Str)? {
   (at, colon) = try label_colon(text)
   label = unicode.trim(text[..at])
 
@@ -50,9 +56,26 @@ fn cut_label(text: Str) -> (Str, Str)? {
     bracket(char) is some((kind, 1)) and (start > 0 or kind is :round)
   })
 
-  name = unicode.trim(label[..(direction?.0 else label.size)])
+  name_end = direction?.0 else label.size
+  name = unicode.trim(label[..name_end])
   if name.is_empty() { return none }
-  (name, text[at + colon.utf8_size()..])
+  (name, label[name_end..], text[at + colon.utf8_size()..])
+}
+
+// Returns "Ansel" for "(as Ansel)" or "[AS Ansel]".
+fn pose_in(direction: Str) -> Text? {
+  (open, size) = try direction.bytes.decode_char(0)
+  (kind, _) = try bracket(open)
+  (inside, closing) =
+    unicode.split_prefix_where(direction[size..], char => bracket(char)?.0 != kind)
+
+  // Marks such as the ** of emphasis may follow it, but no more direction.
+  if closing.char_list().filter_map(char => bracket(char)) != [(kind, -1)] { return none }
+  if not words.split_name(closing).is_empty() { return none }
+
+  (keyword, name) = unicode.split_prefix_where(unicode.trim(inside), char => not char.is_space())
+  if words.key_of(keyword) != "as" or name.is_empty() { return none }
+  Text(unicode.trim(name))
 }
 
 // Finds the first colon that's outside a direction, or else the first of all.
@@ -86,7 +109,7 @@ fn bracket(char: Char) -> (Bracket, Int)? {
 
 fn declaration(text: Str) -> Meaning? {
   (keyword, after_keyword) = unicode.split_prefix_where(text, char => not char.is_space())
-  (name, rest) = try cut_label(after_keyword)
+  (name, _, rest) = try cut_label(after_keyword)
   if words.key_of(keyword) == approval_keyword {
     if words.split(rest).is_empty() { return none }
     return :approval(name, unicode.trim(rest))

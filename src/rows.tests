@@ -119,3 +119,32 @@ test "an approval has a name and some words, whatever its case, direction or fla
   expect meaning(row) == :approval("A", "Hi; you.")
   expect meaning(each("@approve A", "@approve: Hi", "@approve A: ...")) == :bad_declaration
 }
+
+fn pose_of(label: Str) -> Text? {
+  :speech(speech) = meaning("{label}: Peace (as Pip).") else panic("somebody speaks")
+  speech.poses_as
+}
+
+test "a direction poses as someone if all of it is “as” and a name" {
+  (open, close) = each(("(", ")"), ("（", "）"), ("[", "]"), ("［", "］"))
+  inside = each("as Father Ansel", " AS \u{3000}Father Ansel ")
+  expect pose_of("Brine {open}{inside}{close}") == "Father Ansel"
+  expect pose_of("**Brine{open}{inside}{close}**") == "Father Ansel"
+}
+
+test "no other direction does" {
+  direction = each(
+    "",
+    "()",
+    "(as)",
+    "(asAnsel)",
+    "(softly, as Ansel)",
+    "(as Ansel",
+    "(as Ansel]",
+    "(as Ansel) softly",
+    "(as Ansel) [?]",
+    "(softly) (as Ansel)",
+    "(as Father (Ansel))",
+  )
+  expect pose_of("Brine {direction}") is none
+}
