@@ -60,17 +60,16 @@ pub fn ranges(text: Str, review: Review?, shows_sways: Bool) -> List<StyledRange
   }
 
   found = review else return [StyledRange { start: 0, end: text.size, style: unspoken(text) }]
-  speaker = found.line.speaker
   from = found.speech.start
   var ranges: List<StyledRange> = [
-    StyledRange { start: 0, end: from, style: name(speaker) },
+    StyledRange { start: 0, end: from, style: name(found.line.speaker) },
     StyledRange { start: found.speech.end, end: text.size, style: muted },
   ]
 
   if shows_sways {
     for _, sway in reverse found.sways() {
       if sway.clue.habit is :length(_) { continue }
-      style = Style { ..voice(sway.toward), underline: sway.toward != speaker }
+      style = Style { ..voice(sway.toward), underline: sway.toward != found.voice }
       ranges.push(StyledRange { start: from + sway.clue.start, end: from + sway.clue.end, style })
     }
   }
@@ -81,7 +80,7 @@ pub fn ranges(text: Str, review: Review?, shows_sways: Bool) -> List<StyledRange
       :catchphrase => Style {
         ..name(mark.rule.speaker),
         italic: true,
-        underline: mark.is_borrowed(speaker, found.marks),
+        underline: mark.is_borrowed(found.voice, found.marks),
       }
     }
 

@@ -10,8 +10,20 @@ import ./verdict { Sway, Verdict }
 import ./words
 
 // `text` is exactly what the file holds. `line` is none unless somebody speaks in it.
-// Few rows have an `approval`, so it's kept behind a pointer.
-pub data Row { text: Text, line: Line? = none, approval: Frozen<Approval>? = none }
+// Few rows have an `approval` or a `pose`, so those are kept behind pointers.
+pub data Row {
+  text: Text,
+  line: Line? = none,
+  approval: Frozen<Approval>? = none,
+  pose: Frozen<Pose>? = none,
+  is_learned: Bool = false,
+}
+
+// A line that's said "as" this name. Whether that's a disguise depends on who speaks in other rows.
+pub data Pose { name: Text, wording: Wording }
+
+// How many rows each character speaks in, in disguise or not.
+type RowCounts = Map<Speaker, Int>
 
 pub type Script {
   pub readonly rows: List<Row> = [],
@@ -19,15 +31,25 @@ pub type Script {
   pub readonly rules: List<Rule> = [],
   corpus: Corpus = Corpus.new(),
   approvals: Set<Approval> = Set(),
-  row_counts: Map<Speaker, Int> = Map(),  // how many rows each character speaks in
+  row_counts: RowCounts = Map(),
+  posed: Set<Wording> = Set(),  // the wordings of the rows that have a pose
 }
   // What has been learned is what the rows say now, with nothing left of an earlier version.
-  claim every line: Line { @corpus.copies_of(line) == times_said(@rows, line) }
+  claim every line: Line { @corpus.copies_of(line) == times_learned(@rows, line) }
+  // Every line is learned unless it's in disguise.
+  claim every row in @rows {
+    row.is_learned == (row.line is not none and disguise_of(row, @cast, @row_counts) is none)
+  }
+
   // Each row's line is what its text says, with the number that its speaker has now.
   claim every row in @rows { has_its_line(row, @cast) }
   // The rules are just those that the rows declare now.
   claim are_rules_of(@rules, @rows, @cast)
   claim every speaker: Speaker { (@row_counts.get(speaker) else 0) == rows_of(@rows, speaker) }
+  claim every wording: Wording {
+    @posed.has(wording) == any row in @rows { row.pose?.wording == wording }
+  }
+
   // The approvals are just those that the rows give now.
   claim every row in @rows { row.approval?.value == approvals.in_row(row.text) }
   claim every approval: Approval {
@@ -39,8 +61,10 @@ spec fn has_its_line(row: Row, cast: Cast) -> Bool {
     row.line is some(line)
       and cast.number_of(speech.name) == line.speaker
       and row.text.slice(speech.start, speech.end) == line.said
+      and row.pose?.name == speech.poses_as
+      and (row.pose is none or row.pose?.wording == line.wording())
   } else {
-    row.line is none
+    row.line is none and row.pose is none
   }
 }
 
@@ -66,7 +90,9 @@ spec fn declares(row: Row, rule: Rule, cast: Cast) -> Bool {
     and rule.keys == words.split_finely(rule.phrase).map(word => word.key)
 }
 
-spec fn times_said(all: [Row], line: Line) -> Int { all.count(row => row.line == line) }
+spec fn times_learned(all: [Row], line: Line) -> Int {
+  all.count(row => row.is_learned and row.line == line)
+}
 
 spec fn rows_of(all: [Row], speaker: Speaker) -> Int {
   all.count(row => row.line?.speaker == speaker)
@@ -76,6 +102,7 @@ spec fn rows_of(all: [Row], speaker: Speaker) -> Int {
 pub data Review {
   speech: Speech,
   line: Line,
+  voice: Speaker,  // who it should sound like, which is its speaker unless it's in disguise
   marks: List<Mark>,
   clues: List<Clue>,
   evidence: Counts,
@@ -120,19 +147,10 @@ pub fn Script.splice(edit self, at: Size, count: Size, texts: [Text]) {
   removed = @rows[at..at + count]
   for index, row in removed {
     invariant every line: Line {
-      @corpus.copies_of(line) == times_said(@rows, line) - times_said(removed[..index], line)
+      @corpus.copies_of(line) == times_learned(@rows, line) - times_learned(removed[..index], line)
     }
 
-    if row.line is some(line) { @corpus.forget(line) }
-  }
-
-  for index, row in added {
-    invariant every line: Line {
-      @corpus.copies_of(line)
-        == times_said(@rows, line) - times_said(removed, line) + times_said(added[..index], line)
-    }
-
-    if row.line is some(line) { @corpus.learn(line) }
+    if row.is_learned and row.line is some(line) { @corpus.forget(line) }
   }
 
   after = @rows.split_off(at + count)
@@ -140,11 +158,44 @@ pub fn Script.splice(edit self, at: Size, count: Size, texts: [Text]) {
   @rows.append(added)
   @rows.append(after)
   @rules = read_rules(edit @cast, @rows)
-  @approvals = Set.of(@rows.filter_map(row => row.approval?.value))
   @row_counts = count_rows(@rows)
+  relearn(edit @corpus, edit @rows, @cast, @row_counts)
+  @approvals = Set.of(@rows.filter_map(row => row.approval?.value))
+  @posed = Set.of(@rows.filter_map(row => row.pose?.wording))
 }
 
-fn count_rows(all: [Row]) -> Map<Speaker, Int> {
+// Learns the lines that aren't in disguise, and forgets those that are. An edit can change that for
+// any row, since it may add a character's first line or take out their last.
+fn relearn(edit learned: Corpus, edit all: List<Row>, cast: Cast, row_counts: RowCounts) {
+  for edit row in all {
+    should_learn = row.line is not none and disguise_of(row, cast, row_counts) is none
+    if should_learn != row.is_learned and row.line is some(line) {
+      if should_learn { learned.learn(line) } else { learned.forget(line) }
+    }
+
+    row.is_learned = should_learn
+  }
+}
+
+fn disguise_of(row: Row, cast: Cast, row_counts: RowCounts) -> Speaker? {
+  disguise((try row.line).speaker, (try row.pose).name, cast, row_counts, none)
+}
+
+// Returns who the speaker is disguised as, if `name` is another character who speaks. One row of
+// `replaced` doesn't count.
+fn disguise(
+  speaker: Speaker,
+  name: Str,
+  cast: Cast,
+  row_counts: RowCounts,
+  replaced: Speaker?,
+) -> Speaker? {
+  other = cast.speaker(name)
+  speaks = (row_counts.get(other) else 0) > if replaced == other { 1 } else { 0 }
+  if speaks and other != speaker { other } else { none }
+}
+
+fn count_rows(all: [Row]) -> RowCounts {
   claim every speaker: Speaker { (result.get(speaker) else 0) == rows_of(all, speaker) }
 
   var counts = Map<Speaker, Int>()
@@ -157,12 +208,14 @@ fn count_rows(all: [Row]) -> Map<Speaker, Int> {
 
 fn read_row(edit cast: Cast, text: Str) -> Row {
   claim result.text == text and has_its_line(result, cast) and cast.extends(old cast)
-  claim result.approval?.value == approvals.in_row(text)
+  claim result.approval?.value == approvals.in_row(text) and not result.is_learned
 
   :speech(speech) = rows.meaning(text)
     else return Row { text, approval: approvals.in_row(text).map(found => Frozen.of(found)) }
 
-  Row { text, line: Line { speaker: cast.add(speech.name), said: text[speech.start..speech.end] } }
+  line = Line { speaker: cast.add(speech.name), said: text[speech.start..speech.end] }
+  pose = speech.poses_as.map(name => Frozen.of(Pose { name, wording: line.wording() }))
+  Row { text, line, pose }
 }
 
 fn read_rules(edit cast: Cast, all: [Row]) -> List<Rule> {
@@ -215,6 +268,24 @@ pub spec fn Script.approves(self, name: Str, said: Str) -> Bool {
   }
 }
 
+spec fn Script.speaks(self, name: Str) -> Bool {
+  any row in @rows {
+    rows.meaning(row.text) is :speech(speech) and rows.name_key(speech.name) == rows.name_key(name)
+  }
+}
+
+// This is none unless the row is in disguise.
+pub spec fn Script.voice_put_on(self, text: Str) -> Speaker? {
+  if rows.meaning(text) is :speech(speech)
+      and speech.poses_as is some(name)
+      and rows.name_key(name) != rows.name_key(speech.name)
+      and @speaks(name) {
+    @cast.number_of(name)
+  } else {
+    none
+  }
+}
+
 spec fn Script.own_versions(self, line: Line, replacing: Size?) -> [Wording] {
   if replacing is some(at) and @rows.get(at)?.line is some(earlier) {
     [line.wording(), earlier.wording()]
@@ -258,7 +329,7 @@ pub fn Script.review(self, text: Str, replacing: Size?) -> Review? {
   claim if result is some(review) {
     identical(
       review.verdict,
-      verdict.judge(review.evidence, review.line.speaker, review.clues, review.marks),
+      verdict.judge(review.evidence, review.subject(), review.clues, review.marks),
     )
   }
 
@@ -320,30 +391,44 @@ pub fn Script.review(self, text: Str, replacing: Size?) -> Review? {
   :speech(speech) = rows.meaning(text) else return none
   line = Line { speaker: @cast.speaker(speech.name), said: text[speech.start..speech.end] }
   var left_out: List<Wording> = [line.wording()]
-  if replacing is some(at) and @rows[at].line is some(earlier) { left_out.push(earlier.wording()) }
+  var replaced: Speaker? = none
+  if replacing is some(at) and @rows[at].line is some(earlier) {
+    left_out.push(earlier.wording())
+    replaced = earlier.speaker
+  }
+
+  var voice = line.speaker
+  if speech.poses_as is some(name) {
+    voice = disguise(line.speaker, name, @cast, @row_counts, replaced) else line.speaker
+  }
 
   clues = habits.clues(line.said)
   marks = rules.marks(@rules, line.speaker, words.split_finely(line.said))
   evidence = @corpus.evidence(verdict.habits_to_ask(clues), left_out)
-  judged = verdict.judge(evidence, line.speaker, clues, marks)
+  judged = verdict.judge(evidence, verdict.subject(evidence, line.speaker, voice), clues, marks)
   is_approved = @approvals.has(approvals.of_line(speech.name, line.said))
-  Review { speech, line, marks, clues, evidence, verdict: judged, is_approved }
+  Review { speech, line, voice, marks, clues, evidence, verdict: judged, is_approved }
 }
 
-// The lines that a review's evidence is drawn from are just those that the rows say.
+// The lines that a review's evidence is drawn from are just those that the rows say, and not in
+// disguise.
 pub proof fn learned_lines_are_the_rows(script: Script, line: Line) {
-  claim script.corpus.copies.keys().has(line) == any row in script.rows { row.line == line }
+  claim script.corpus.copies.keys().has(line)
+    == any row in script.rows { row.line == line and script.voice_put_on(row.text) is none }
 }
 
 // So are the wordings that count toward the 5.
 pub proof fn learned_wordings_are_the_rows(script: Script, wording: Wording) {
-  claim script.corpus.variants.keys().has(wording)
-    == any row in script.rows { row.line is some(line) and line.wording() == wording }
+  claim script.corpus.variants.keys().has(wording) == any row in script.rows {
+    row.line is some(line) and line.wording() == wording and script.voice_put_on(row.text) is none
+  }
 }
+
+pub fn Review.subject(self) -> Speaker { verdict.subject(@evidence, @line.speaker, @voice) }
 
 pub fn Review.sways(self) -> List<Sway> {
   :ranked(ranking) = @verdict else return []
-  verdict.sways(@evidence, @line.speaker, @clues, ranking)
+  verdict.sways(@evidence, @voice, @clues, ranking)
 }
 
 pub fn Review.problem(self) -> Problem? {
@@ -367,11 +452,11 @@ pub fn Review.doubt(self) -> Problem? {
 
   claim (result is not none)
     == ((any mark in @marks {
-      mark.rule.kind is :forbidden or mark.is_borrowed(@line.speaker, @marks)
+      mark.rule.kind is :forbidden or mark.is_borrowed(@voice, @marks)
     }) or (@verdict is :ranked(ranking) and ranking.suspect is not none))
 
   if @marks.any(mark => mark.rule.kind is :forbidden) { return :forbidden }
-  if @marks.first_where(mark => mark.is_borrowed(@line.speaker, @marks)) is some(mark) {
+  if @marks.first_where(mark => mark.is_borrowed(@voice, @marks)) is some(mark) {
     return :borrowed(mark.rule.speaker)
   }
 
@@ -391,12 +476,14 @@ pub fn Script.problem(self, at: Size) -> Problem? {
   // A forbidden word is always the problem that's reported, whatever else is wrong.
   claim (result == :forbidden) == @has_forbidden_use(@rows[at].text)
 
-  // A line only sounds like someone else if both have enough lines without it.
+  // A line only sounds like someone else if they, its speaker and any voice that's put on all have
+  // enough lines without it.
   claim if result is some(:sounds_like(other)) {
     @rows[at].line is some(line)
-      and other != line.speaker
-      and corpus.other_line_count(@corpus.variants.keys(), [line.wording()], line.speaker) >= 5
-      and corpus.other_line_count(@corpus.variants.keys(), [line.wording()], other) >= 5
+      and other != (@voice_put_on(@rows[at].text) else line.speaker)
+      and every speaker in [other, line.speaker, @voice_put_on(@rows[at].text) else line.speaker] {
+        corpus.other_line_count(@corpus.variants.keys(), [line.wording()], speaker) >= 5
+      }
   }
 
   // It agrees with the review that's shown beside the row.
@@ -425,13 +512,14 @@ pub fn Script.problem(self, at: Size) -> Problem? {
 
 // Says whether the script has this line, or a copy of it.
 pub fn Script.has_said(self, name: Str, said: Str) -> Bool {
-  @corpus.variants.has(Line { speaker: @cast.speaker(name), said }.wording())
+  wording = Line { speaker: @cast.speaker(name), said }.wording()
+  @corpus.variants.has(wording) or @posed.has(wording)
 }
 
 pub fn Script.has_lines(self, speaker: Speaker) -> Bool { (@row_counts.get(speaker) else 0) > 0 }
 
 // Returns everyone who has a line, the most talkative first, with how many lines with words they
-// have. Copies count as one.
+// have. Copies count as one, and lines in disguise don't count.
 pub fn Script.speakers(self) -> List<(Speaker, Int)> {
   counts = @corpus.evidence([:any_line], [])
   all: List<(Speaker, Int)> =

@@ -270,3 +270,72 @@ test "a character is in the cast for as long as they have a row, with words or w
     expect script.has_lines(0) == is_in_cast and script.speakers().is_empty() != is_in_cast
   }
 }
+
+fn line_counts(script: Script) -> List<Text> {
+  script.speakers().map(((speaker, count)) => "{script.cast.names[speaker]} {count}").sorted()
+}
+
+test "after any edits, it has learned what it would with the lines in disguise left out" (
+  edits: List<(u8, u8, u8, u8)>,
+) {
+  names = ["Brine", "Ansel", "Gull", "Ann", "Bob"]
+  sayings = ["Peace, my child.", "Arr, ye dogs!", "Squawk! Amen!", "..."]
+  plain = sample().texts()
+  var script = sample(), lines = List<(Text, Text, Text)>()
+  for (place, name, pose, saying) in edits.first_items(12) {
+    at = Int(place) % (lines.size + 1)
+    if place % 3 == 0 and at < lines.size {
+      _ = lines.remove(at)
+      script.splice(plain.size + at, 1, [])
+    } else {
+      line: (Text, Text, Text) = (
+        names[name % names.size],
+        names.get(Int(pose) % 7) else "if praying",
+        sayings[saying % sayings.size],
+      )
+      lines.insert(at, line)
+      script.splice(plain.size + at, 0, ["{line.0} (as {line.1}): {line.2}"])
+    }
+  }
+
+  speaking = names[..3].map(name => Text(name)) + lines.map(line => line.0)
+  undisguised = lines.filter(line => line.1 == line.0 or not speaking.has(line.1))
+  model = Script.new(plain + undisguised.map(line => "{line.0}: {line.2}"))
+  for name in names {
+    probe = "{name}: Peace, ye dogs! Squawk."
+    expect verdict_text(script, probe, none) == verdict_text(model, probe, none)
+    expect script.has_lines(script.cast.speaker(name)) == speaking.has(name)
+  }
+
+  expect line_counts(script).filter(row => not row.ends_with(" 0"))
+    == line_counts(model).filter(row => not row.ends_with(" 0"))
+}
+
+test "a line in disguise is ranked as if the other had said it" {
+  plain = sample()
+  said = each("Let us pray for mercy.", "Salt and thunder! Run!", "Um, is it, like, a crown?")
+  var script = sample()
+  script.splice(0, 0, ["Brine (as Ansel): {said}", "Brine: {said.upper_ascii()}"])
+  expect verdict_text(script, script.rows[0].text, 0) == verdict_text(plain, "Ansel: {said}", none)
+  expect script.problem(0) == plain.review("Ansel: {said}", none)?.problem()
+}
+
+test "the same words from the voice that's put on aren't a copy, and don't share an approval" {
+  texts = List.filled_by(10, n => if n < 5 { "A: Arr {n}" } else { "B: Um {n}" })
+  script = Script.new(texts + [Text("@approve B: Um 5"), Text("@approve A: Um 6")])
+  review = script.review("A (as B): Um 5", none) else panic("A speaks")
+  expect review.verdict is :ranked(_) and not review.is_approved
+  expect script.review("A (as B): Um 6", none)?.is_approved == true
+  expect script.review("A (as B): Arr 1", none)?.verdict == :too_few_lines(4)
+}
+
+test "a character who only speaks in disguise can be posed as, and their declarations have effect" {
+  script = Script.new(["@forbid A: x", "@approve A: Hi", "A (as B): Hi", "B (as A): Ho"])
+  expect problems(script).is_empty() and line_counts(script) == ["A 0", "B 0"]
+}
+
+test "a draft isn't in disguise as someone whose only line it replaces" {
+  script = Script.new(["A: Hi", "B: Ho"])
+  expect script.review("A (as B): Ho", 1)?.voice == 0
+    and script.review("A (as B): Ho", 0)?.voice == 1
+}

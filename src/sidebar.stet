@@ -15,18 +15,33 @@ const shown_sways = 6
 pub fn show(script: Script, text: Str, replacing: Size?, width: Size) {
   ui.panel("Who said that?", width: :fixed(width), height: :fill, padding: (1, 0), () => {
     review = script.review(text, replacing) else return explain_unspoken(script, text)
+    if review.voice != review.line.speaker {
+      ui.text("{review.speech.name}, speaking as {script.cast.names[review.voice]}")
+    }
+
     if review.is_approved { ui.text("✓ This line is approved.") }
     broken_rules(script, review)
     match review.verdict {
       :ranked(ranking) => rank(script, review, ranking)
-      :too_few_lines(count) => ui.text(
-        "No verdict. {review.speech.name} has {count.with_noun("other line", "other lines")} "
-          + "with words, and needs {verdict.min_lines}."
-      )
+      :too_few_lines(count) => explain_too_few(script, review, count)
       :no_rival => ui.text("No verdict. Nobody else has {verdict.min_lines} lines yet.")
       :no_words => ui.text("No words to go by.", style: paint.muted)
     }
   })
+}
+
+fn explain_too_few(script: Script, review: Review, count: Int) {
+  subject = review.subject()
+  name = if subject == review.line.speaker {
+    review.speech.name
+  } else {
+    script.cast.names[subject]
+  }
+
+  ui.text(
+    "No verdict. {name} has {count.with_noun("other line", "other lines")} "
+      + "with words, and needs {verdict.min_lines}."
+  )
 }
 
 fn explain_unspoken(script: Script, text: Str) {
@@ -52,7 +67,7 @@ fn broken_rules(script: Script, review: Review) {
   var forbidden = Set<Text>(), borrowed = Set<(Speaker, Text)>()
   for mark in review.marks {
     if mark.rule.kind is :forbidden { _ = forbidden.add(mark.rule.phrase) }
-    if mark.is_borrowed(review.line.speaker, review.marks) {
+    if mark.is_borrowed(review.voice, review.marks) {
       _ = borrowed.add((mark.rule.speaker, mark.rule.phrase))
     }
   }
@@ -70,7 +85,7 @@ fn broken_rules(script: Script, review: Review) {
 
 fn rank(script: Script, review: Review, ranking: Ranking) {
   names = script.cast.names
-  own = review.line.speaker
+  own = review.voice
   if ranking.suspect is some(other) {
     ui.text("Sounds more like {names[other]}", style: paint.name(other))
   } else if ranking.guesses.any(guess => guess.speaker == own and guess.share >= 2.0 / 3.0) {

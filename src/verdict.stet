@@ -59,6 +59,14 @@ pub spec fn is_in_order(guesses: [Guess]) -> Bool {
   }
 }
 
+// Returns who to judge a line as, when `speaker` says it in this voice. Both need enough lines, so
+// it's the speaker if they have too few, and there's then no verdict.
+pub fn subject(evidence: Counts, speaker: Speaker, voice: Speaker) -> Speaker {
+  claim result == if has_enough_lines(evidence, speaker) { voice } else { speaker }
+
+  if evidence.get(:any_line, speaker) < min_lines { speaker } else { voice }
+}
+
 pub fn judge(evidence: Counts, speaker: Speaker, clues: [Clue], marks: [Mark]) -> Verdict {
   // A character gets no verdict exactly when they have too few lines.
   claim (result is :too_few_lines(_)) == not has_enough_lines(evidence, speaker)

@@ -662,3 +662,66 @@ test "a adds no row that would approve other words" {
   var screen = Screen("@catchphrase B: ahoy\nB: Hi.\n［A (x］): Ahoy ］ there: you.")
   expect screen.press("na").text().contains("Not approved") and screen.texts().size == 3
 }
+
+// Returns what the cast's page gives as the character's number of lines.
+fn Screen.lines_of(edit self, name: Str) -> Int? {
+  shown = @press("4").text()
+  _ = @press("1")
+  rest = try shown.cut_text("\n│ {name} ").1
+  (try rest.words().first()).to_int()
+}
+
+test "a line in disguise is judged against the voice that's put on, and counts for neither" {
+  var screen = sample()
+  screen.set_row(61, "Brine (as Ansel): {stray_words}")
+  expect screen.signs_of(61) == "" and screen.ranked_first() == "Ansel >99%"
+  frame = screen.press("")
+  expect frame.text().contains("Brine, speaking as Ansel") and frame.text().contains("▸Ansel")
+  expect drawn_in(frame, paint.voice(screen.app.script().cast.speaker("Ansel"))).has("peace")
+  expect screen.lines_of("Brine") == 16 and screen.lines_of("Ansel") == 13
+}
+
+test "any other direction, or the speaker's own name, is no disguise" {
+  var screen = sample()
+  screen.set_row(61, "Brine (as {each("if praying", "Brine", "Ansel, softly")}): {stray_words}")
+  expect screen.signs_of(61) == "≈" and not screen.press("").text().contains("speaking as")
+  expect screen.lines_of("Brine") == 17
+}
+
+test "forbidden words go by who really speaks" {
+  var screen = sample_with(["Brine (as Ansel): Let us pray for the rum, my child."])
+  screen.set_row(66, screen.texts()[65].replace("Brine", "Brine (as Ansel)"))
+  expect screen.signs_of(66) == "✗" and screen.signs_of(72) == ""
+  expect drawn_in(screen.press(""), paint.forbidden) == ["sorry", "bless", "amen"]
+
+  var alone = sample_with(["Brine (as Ansel): Let us pray for the rum, my child."])
+  expect alone.signs_of(72) == "" and alone.ranked_first() == "Ansel 98%"
+}
+
+test "a disguise that slips is marked, and is approved for who really speaks" {
+  var screen = sample_with(["Brine [AS ansel]: Arr, weigh anchor, ye dogs!"])
+  expect screen.signs_of(72) == "≈" and screen.press("").text().contains("Sounds more like Brine")
+  _ = screen.press("a")
+  expect screen.texts()[72] == "@approve Brine: Arr, weigh anchor, ye dogs!"
+  expect screen.signs_of(72) == "✓" and screen.signs_of(73) == ""
+}
+
+test "a line in disguise has no verdict unless both have enough lines" {
+  (row, sign) = each(
+    ("Brine (as Gull): Squawk!", ""),
+    ("Gull (as Brine): Salt and thunder!", ""),
+    ("Brine (as Gull): Salt and thunder!", "≈"),
+  )
+  var screen = sample_with([row])
+  expect screen.signs_of(72) == sign and screen.ranked_first() is none
+  expect screen.press("").text().contains("No verdict. Gull has 3 other lines")
+}
+
+test "a direction is a disguise just while the other character speaks" {
+  var screen = Screen("Brine (as Ansel): Peace be with you.\nBrine: Arr.")
+  expect screen.lines_of("Brine") == 2 and screen.lines_of("Ansel") is none
+  _ = screen.press("oAnsel: Amen.\r")
+  expect screen.lines_of("Brine") == 1 and screen.lines_of("Ansel") == 1
+  _ = screen.press("u")
+  expect screen.lines_of("Brine") == 2
+}
