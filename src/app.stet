@@ -2,6 +2,7 @@
 import extra/tui { Editor }
 import ./approvals { Approval }
 import ./document { Document, Subject }
+import ./listing { Filter, Listing, place_without }
 import ./merge { Merged }
 import ./rows { RuleKind }
 import ./script { Review, Row, Script }
@@ -18,12 +19,6 @@ pub fn Draft.replacing(self) -> Size? {
 pub type Request = save | save_and_quit | quit
 
 pub type Dialog = confirm_quit | find | declare(kind: RuleKind, name: Text) | help
-
-pub type Filter = to_check | to_revisit | containing(Text)
-
-// `rows` are in order, and are fixed when the list opens, so that one whose flag is taken off by
-// mistake doesn't vanish. `opened_at` is the row that was selected then.
-pub data Listing { filter: Filter, rows: Frozen<List<Size>>, opened_at: Size }
 
 pub type Page = script | list(Listing) | cast(selected: Size)
 
@@ -101,15 +96,20 @@ pub fn App.open_list(edit self, filter: Filter) {
   @open_script()
   script = @script()
   all: List<Size> = List.filled_by(script.rows.size, at => at)
-  listed = all.filter(at => match filter {
-    :to_check => script.problem(at) is not none
-    :to_revisit => rows.has_tag(script.rows[at].text)
-    :containing(query) => words.key_of(script.rows[at].text).contains(words.key_of(query))
-  })
+  listed = match filter {
+    :to_check => script.rows_to_check()
+    :to_revisit => all.filter(at => rows.has_tag(script.rows[at].text))
+    :containing(query) =>
+      all.filter(at => words.key_of(script.rows[at].text).contains(words.key_of(query)))
+  }
 
-  opened_at = @selected
-  if listed.first() is some(first) { @selected = first }
-  @page = :list(Listing { filter, rows: Frozen.of(listed), opened_at })
+  listing = Listing.new(filter, listed, opened_at: @selected)
+  if listing.rows.value.first() is some(first) { @selected = first }
+  @page = :list(listing)
+}
+
+pub fn App.toggle_order(edit self) {
+  if edit @page is :list(listing) { listing.toggle_order() }
 }
 
 // Begins at whoever speaks in the selected row.
@@ -212,21 +212,8 @@ fn App.withdraw(edit self, approval: Approval) {
   subject = Subject { before: @selected, after: place_without(gone, @selected) }
   @document.change(gone[0], span.size, kept, subject)
   @select(subject.after)
-  if edit @page is :list(listing) {
-    listing.rows = Frozen.of(places_without(gone, listing.rows.value))
-    listing.opened_at = place_without(gone, listing.opened_at)
-  }
-
+  if edit @page is :list(listing) { listing.take_out(gone) }
   @notice = "No longer approved. Took out {gone.size.with_noun("row")}."
-}
-
-// Returns where a row is once those at `gone`, which are in order, have been taken out. For one of
-// those, it's the place of the next.
-fn place_without(gone: [Size], at: Size) -> Size { at - gone.partition_point(other => other < at) }
-
-fn places_without(gone: [Size], places: [Size]) -> List<Size> {
-  is_gone = Set.of(gone)
-  places.filter(at => not is_gone.has(at)).map(at => place_without(gone, at))
 }
 
 // Asks for a rule about whoever speaks in the selected row.

@@ -32,7 +32,7 @@ pub fn sign_for(problem: Problem?, review: Review?) -> Run {
     none if review?.is_approved == true => Run { text: "✓", style: paint.muted }
     none => Run { text: " " }
     some(:forbidden) => Run { text: "✗", style: paint.alarm }
-    some(:borrowed(other) | :sounds_like(other)) => Run { text: "≈", style: paint.name(other) }
+    some(:borrowed(other) | :sounds_like(other, _)) => Run { text: "≈", style: paint.name(other) }
     some(:bad_declaration | :silent_character | :idle_approval) => Run {
       text: "?",
       style: paint.alarm,

@@ -114,13 +114,23 @@ pub data Review {
 pub type Problem =
   | forbidden
   | borrowed(Speaker)
-  | sounds_like(Speaker)
+  | sounds_like(other: Speaker, own_share: F64)  // The share is that of the voice it should have.
   | bad_declaration
   | silent_character  // A declaration names someone who has no lines, so it may be misspelled.
   | idle_approval     // It covers no line.
 
 // Says whether it's one of those that are marked ≈.
-pub fn Problem.can_be_approved(self) -> Bool { self is :borrowed(_) | :sounds_like(_) }
+pub fn Problem.can_be_approved(self) -> Bool { self is :borrowed(_) | :sounds_like(_, _) }
+
+// The worst has the lowest rank.
+fn Problem.rank(self) -> (Int, F64) {
+  match self {
+    :forbidden => (0, 0.0)
+    :borrowed(_) => (1, 0.0)
+    :sounds_like(_, own_share) => (2, own_share)
+    :bad_declaration | :silent_character | :idle_approval => (3, 0.0)
+  }
+}
 
 pub fn Script.new(texts: [Text]) -> Script {
   claim result.texts() == texts
@@ -433,7 +443,7 @@ pub fn Review.sways(self) -> List<Sway> {
 
 pub fn Review.problem(self) -> Problem? {
   // An approval hides a ≈, and nothing else.
-  claim if @is_approved and @doubt() is some(:borrowed(_) | :sounds_like(_)) {
+  claim if @is_approved and @doubt() is some(:borrowed(_) | :sounds_like(_, _)) {
     result is none
   } else {
     identical(result, @doubt())
@@ -446,7 +456,7 @@ pub fn Review.problem(self) -> Problem? {
 // Returns the problem that the line would have if it weren't approved.
 pub fn Review.doubt(self) -> Problem? {
   claim (result == :forbidden) == any mark in @marks { mark.rule.kind is :forbidden }
-  claim if result is some(:sounds_like(other)) {
+  claim if result is some(:sounds_like(other, _)) {
     @verdict is :ranked(ranking) and ranking.suspect == other
   }
 
@@ -460,7 +470,10 @@ pub fn Review.doubt(self) -> Problem? {
     return :borrowed(mark.rule.speaker)
   }
 
-  if @verdict is :ranked(ranking) and ranking.suspect is some(other) { return :sounds_like(other) }
+  if @verdict is :ranked(ranking) and ranking.suspect is some(other) {
+    return :sounds_like(other, verdict.share_of(ranking.guesses, @voice))
+  }
+
   none
 }
 
@@ -478,7 +491,7 @@ pub fn Script.problem(self, at: Size) -> Problem? {
 
   // A line only sounds like someone else if they, its speaker and any voice that's put on all have
   // enough lines without it.
-  claim if result is some(:sounds_like(other)) {
+  claim if result is some(:sounds_like(other, _)) {
     @rows[at].line is some(line)
       and other != (@voice_put_on(@rows[at].text) else line.speaker)
       and every speaker in [other, line.speaker, @voice_put_on(@rows[at].text) else line.speaker] {
@@ -487,7 +500,7 @@ pub fn Script.problem(self, at: Size) -> Problem? {
   }
 
   // It agrees with the review that's shown beside the row.
-  claim if @review(@rows[at].text, at) is some(review) { result == review.problem() }
+  claim if @review(@rows[at].text, at) is some(review) { identical(result, review.problem()) }
   claim (result == :bad_declaration) == (rows.meaning(@rows[at].text) is :bad_declaration)
 
   text = @rows[at].text
@@ -508,6 +521,15 @@ pub fn Script.problem(self, at: Size) -> Problem? {
     :approval(name, said) if not @has_said(name, said) => :idle_approval
     else => none
   }
+}
+
+// Returns the rows that have a problem, the worst first, and otherwise in the script's order.
+pub fn Script.rows_to_check(self) -> List<Size> {
+  claim every at in 0..@rows.size { result.has(at) == (@problem(at) is not none) }
+
+  ranks = List.filled_by(@rows.size, at => @problem(at)?.rank())
+  all: List<Size> = List.filled_by(@rows.size, at => at)
+  all.filter(at => ranks[at] is not none).sorted_by(at => ranks[at] else panic("it has a problem"))
 }
 
 // Says whether the script has this line, or a copy of it.

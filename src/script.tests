@@ -10,7 +10,7 @@ fn problems(script: Script) -> List<Text> {
   List.filled_by(script.rows.size, at => at).filter_map(at => {
     problem = match try script.problem(at) {
       :borrowed(owner) => "borrowed from {script.cast.names[owner]}"
-      :sounds_like(other) => "like {script.cast.names[other]}"
+      :sounds_like(other, _) => "like {script.cast.names[other]}"
       other => "{other}"
     }
 

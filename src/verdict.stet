@@ -167,11 +167,14 @@ fn ranked(cast: [Speaker], scores: [F64]) -> List<Guess> {
   guesses.sorted_by(guess => -guess.share)
 }
 
+pub fn share_of(guesses: [Guess], speaker: Speaker) -> F64 {
+  guesses.first_where(guess => guess.speaker == speaker)?.share else panic("they're a candidate")
+}
+
 // In a larger cast it's likelier that someone fits a line by chance, so the lead has to be larger.
 fn suspect(guesses: [Guess], speaker: Speaker) -> Speaker? {
-  own = guesses.first_where(guess => guess.speaker == speaker) else panic("they're a candidate")
   best = guesses[0]
-  needed = own.share * suspect_odds_per_rival * F64(guesses.size - 1)
+  needed = share_of(guesses, speaker) * suspect_odds_per_rival * F64(guesses.size - 1)
   if best.speaker != speaker and best.share >= needed { best.speaker } else { none }
 }
 

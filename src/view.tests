@@ -725,3 +725,52 @@ test "a direction is a disguise just while the other character speaks" {
   _ = screen.press("u")
   expect screen.lines_of("Brine") == 2
 }
+
+fn with_chapter_4() -> Screen {
+  sample_with([
+    "# Chapter 4",
+    "Pip: The fare is final.",
+    "Brine: The cost is one crown. I shall note it in the ledger.",
+    "@forbid Nobody: ahoy",
+  ])
+}
+
+test "w switches between script order and worst first, and keeps the selected row" {
+  var screen = with_chapter_4()
+  expect screen.press("2").text().contains("To check (7), script order")
+  expect screen.listed() == [61, 65, 66, 67, 73, 74, 75]
+  text = screen.press("w").text()
+  expect text.contains("To check (7), worst first") and text.contains("▸61")
+  expect screen.listed() == [65, 66, 67, 74, 61, 73, 75]
+  expect screen.press("k").text().contains("▸74") and screen.press("w").text().contains("▸74")
+  expect screen.listed() == [61, 65, 66, 67, 73, 74, 75]
+}
+
+test "rows that are as bad as each other stay in script order, as do those on other lists" {
+  var screen = Screen(
+    "@approve A: x\n@forbid\n@forbid C: y\n@catchphrase B: ho\n@forbid A: no\nA: Ho\nA: No\nA: Ho!\nA: No!\nB:"
+  )
+  _ = screen.press("2w")
+  expect screen.listed() == [7, 9, 6, 8, 1, 2, 3]
+  expect screen.press("/A: \rw").text().contains("script order") and screen.listed().is_sorted()
+}
+
+test "a line in disguise is as bad as the share of the voice that's put on is small" {
+  var screen = sample_with([
+    "Pip: The fare is final.",
+    "Vesper (as Brine): The cost is one crown. I shall note it in the ledger.",
+  ])
+  _ = screen.press("2w")
+  expect screen.listed() == [65, 66, 67, 73, 61, 72]
+}
+
+test "an approved row keeps its place among the worst" {
+  var screen = with_chapter_4()
+  _ = screen.press(each("2wa", "2aw", "2waww", "2aaw"))
+  expect screen.listed() == [65, 66, 67, 74, 61, 73, 75]
+}
+
+test "the selected row stays in view when a long list is reordered" {
+  var screen = Screen("@forbid\n".repeat(60) + "@forbid A: no\n" + "A: No.\n".repeat(60))
+  expect screen.press("2w").text().contains("▸  1") and screen.press("w").text().contains("▸  1")
+}
