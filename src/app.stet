@@ -109,7 +109,21 @@ pub fn App.open_list(edit self, filter: Filter) {
 }
 
 pub fn App.toggle_order(edit self) {
-  if edit @page is :list(listing) { listing.toggle_order() }
+  if edit @page is :list(listing) { listing.toggle_order(@document.script.value) }
+}
+
+pub fn App.toggle_speaker(edit self) {
+  speaker = @current_row()?.line?.speaker else {
+    @notice = "Nobody speaks in this row."
+    return
+  }
+
+  if edit @page is :list(listing) { listing.toggle_speaker(@document.script.value, speaker) }
+}
+
+pub fn App.toggle_chapter(edit self) {
+  if @current_row() is none { return }
+  if edit @page is :list(listing) { listing.toggle_chapter(@document.script.value, @selected) }
 }
 
 // Begins at whoever speaks in the selected row.

@@ -1,4 +1,6 @@
 // An open list of some of the script's rows.
+import ./corpus { Speaker }
+import ./script { Script }
 
 pub type Filter = to_check | to_revisit | containing(Text)
 
@@ -10,15 +12,35 @@ pub data Listing {
   rows: Frozen<List<Size>>,  // those that are shown, in their order
   opened_at: Size,           // the row that was selected when the list opened
   is_worst_first: Bool = false,
+  speaker: Speaker? = none,       // whose lines it's narrowed to
+  chapter: (Size, Size)? = none,  // where the chapter that it's narrowed to starts and ends
 }
 
 pub fn Listing.new(filter: Filter, take all: List<Size>, opened_at: Size) -> Listing {
   Listing { filter, rows: Frozen.of(all.sorted()), all: Frozen.of(all), opened_at }
 }
 
-pub fn Listing.toggle_order(edit self) {
+pub fn Listing.toggle_order(edit self, script: Script) {
   @is_worst_first = not @is_worst_first
-  @rows = if @is_worst_first { @all } else { Frozen.of(@all.value.sorted()) }
+  @arrange(script)
+}
+
+pub fn Listing.toggle_speaker(edit self, script: Script, speaker: Speaker) {
+  @speaker = if @speaker is none { speaker } else { none }
+  @arrange(script)
+}
+
+pub fn Listing.toggle_chapter(edit self, script: Script, selected: Size) {
+  @chapter = if @chapter is none { script.chapter_around(selected) } else { none }
+  @arrange(script)
+}
+
+fn Listing.arrange(edit self, script: Script) {
+  var shown = copy @all.value
+  if @speaker is some(speaker) { shown.retain(at => script.rows[at].line?.speaker == speaker) }
+  if @chapter is some((start, end)) { shown.retain(at => start <= at < end) }
+  if not @is_worst_first { shown.sort() }
+  @rows = Frozen.of(shown)
 }
 
 // The rows at `gone`, which are in order, have been taken out of the script.
@@ -26,6 +48,7 @@ pub fn Listing.take_out(edit self, gone: [Size]) {
   @all = Frozen.of(places_without(gone, @all.value))
   @rows = Frozen.of(places_without(gone, @rows.value))
   @opened_at = place_without(gone, @opened_at)
+  @chapter = @chapter.map(((start, end)) => (place_without(gone, start), place_without(gone, end)))
 }
 
 // Returns where a row is once those at `gone`, which are in order, have been taken out. For one of

@@ -26,10 +26,7 @@ pub type Meaning =
 
 pub fn meaning(row: Str) -> Meaning {
   content = without_tag(row)
-  (_, opening) = unicode.split_prefix_where(
-    content,
-    char => char.is_space() or unicode.is_default_ignorable(char),
-  )
+  opening = from_first_visible(content)
   if note_openers.any(opener => opening.starts_with(opener)) { return :note }
   if opening.starts_with("@") or opening.starts_with("＠") {
     return declaration(opening) else :bad_declaration
@@ -44,6 +41,16 @@ pub fn meaning(row: Str) -> Meaning {
     start,
     end: start + unicode.trim(said).size,
   })
+}
+
+fn from_first_visible(text: Str) -> Str {
+  unicode.split_prefix_where(text, char => char.is_space() or unicode.is_default_ignorable(char)).1
+}
+
+// This is none unless the row begins a chapter.
+pub fn heading(row: Str) -> Str? {
+  opening = from_first_visible(without_tag(row))
+  if opening.starts_with("#") { opening } else { none }
 }
 
 // Splits "Brine (angrily): Out!" into "Brine", "(angrily)" and " Out!".

@@ -538,6 +538,13 @@ pub fn Script.has_said(self, name: Str, said: Str) -> Bool {
   @corpus.variants.has(wording) or @posed.has(wording)
 }
 
+// Returns the first row of the chapter that this row is in, and the first one after it.
+pub fn Script.chapter_around(self, at: Size) -> (Size, Size) {
+  start = @rows[..=at].find_last_where(row => rows.heading(row.text) is not none) else 0
+  below = @rows[at + 1..]
+  (start, at + 1 + (below.find_where(row => rows.heading(row.text) is not none) else below.size))
+}
+
 pub fn Script.has_lines(self, speaker: Speaker) -> Bool { (@row_counts.get(speaker) else 0) > 0 }
 
 // Returns everyone who has a line, the most talkative first, with how many lines with words they

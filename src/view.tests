@@ -774,3 +774,83 @@ test "the selected row stays in view when a long list is reordered" {
   var screen = Screen("@forbid\n".repeat(60) + "@forbid A: no\n" + "A: No.\n".repeat(60))
   expect screen.press("2w").text().contains("▸  1") and screen.press("w").text().contains("▸  1")
 }
+
+test "= and # narrow a list and widen it again, and it opens whole" {
+  var screen = with_chapter_4()
+  _ = screen.press("2wk")
+  steps: List<(Text, Text, List<Int>)> = [
+    ("=", "To check (3 of 7), worst first, Brine ", [66, 74, 61]),
+    ("#", "To check (1 of 7), worst first, Brine, # Chapter 4 ", [74]),
+    ("=", "To check (3 of 7), worst first, # Chapter 4 ", [74, 73, 75]),
+  ]
+
+  for (key, title, listed) in steps {
+    text = screen.press(key).text()
+    expect text.contains(title) and text.contains("▸74") and screen.listed() == listed
+  }
+
+  expect screen.press("2").text().contains("To check (7), script order ")
+  expect screen.listed() == [61, 65, 66, 67, 73, 74, 75]
+}
+
+test "= says so if nobody speaks in the row" {
+  var screen = with_chapter_4()
+  expect screen.press(each("2{end}=", "3#=")).text().contains("Nobody speaks in this row")
+  expect not screen.press("").text().contains(" of 7")
+}
+
+test "a title that's too long for the border goes on below it" {
+  var screen = Screen(saltmarsh.utf8_lossy(), (80, 24))
+  text = screen.press("2=#").text()
+  expect text.contains("To check (2 of 4), script order, Brine ")
+  expect text.contains("# Chapter 3: The Abbey")
+}
+
+test "after any keys, a list has just the rows of its speaker and chapter, and the same selection" (
+  picks: List<u8>,
+  keys: List<u8>,
+) {
+  // Each row comes with who speaks in it, and whether it begins a chapter.
+  stock = [
+    ("A: x", "A", false),
+    ("a (as B): x, x", "A", false),
+    ("B: x", "B", false),
+    ("B: no", "B", false),
+    ("@approve A: x", "", false),
+    ("@approve A: no", "", false),
+    (" #revisit", "", false),
+    ("# x", "", true),
+    ("\u{feff} # Act #revisit", "", true),
+  ]
+
+  var screen = Screen.of_rows(picks.first_items(20).map(pick => Text(stock[pick % stock.size].0)))
+  _ = screen.press("/x\r")
+  var is_one_speaker = false, is_one_chapter = false
+  for pick in keys.first_items(12) {
+    key = ["j", "j", "k", "=", "#", "a", "w"][pick % 7]
+    before = screen.app.selected
+    _ = screen.press(key)
+    if screen.listed().is_empty() { return }
+
+    selected = screen.app.selected
+    facts = screen.texts().map(text => stock.first_where(row => row.0 == text) else panic("{text}"))
+    if key is "=" | "#" | "w" { expect selected == before }
+    if key == "=" and facts[selected].1 != "" { is_one_speaker = not is_one_speaker }
+    if key == "#" { is_one_chapter = not is_one_chapter }
+    chapters = List.filled_by(facts.size, at => facts[..=at].count(row => row.2))
+    expect screen.listed()
+      == List
+        .filled_by(facts.size, at => at)
+        .filter(at => facts[at].0.contains("x"))
+        .filter(at => not is_one_speaker or facts[at].1 == facts[selected].1)
+        .filter(at => not is_one_chapter or chapters[at] == chapters[selected])
+        .map(at => at + 1)
+  }
+}
+
+test "a narrowed list follows its chapter when an approval above it is taken out" {
+  var screen = Screen("@approve A: x\nA: x, x\n# Act\nA: x\nA: x x x\n# End\nA: x!")
+  _ = screen.press("/x\rjj#a=")
+  expect screen.press("").text().contains("(2 of 4), script order, A, # Act")
+  expect screen.listed() == [3, 4]
+}
