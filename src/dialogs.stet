@@ -10,16 +10,19 @@ const key_guide: [(Str, Str)] = [
   ("o O d", "write a row below, write one above, delete one"),
   ("u U b", "undo, redo, bring back the rows that a save took out"),
   ("n p", "go to the next or previous line to check"),
+  ("a", "approve a line that's marked ≈, or take that back"),
   ("r", "put the row on the list to revisit, or take it off"),
   ("c f", "give this speaker a catchphrase, or forbidden words"),
   ("1 2 3 4", "show the script, a list, or the cast's habits"),
-  ("/", "find"),
-  ("s q", "save, quit"),
+  ("w = #", "on a list: worst first, just this speaker, just this chapter"),
+  ("/ s q", "find, save, quit"),
   ("", ""),
   ("✗", "has a forbidden word"),
   ("≈", "sounds like someone else, or has their catchphrase"),
+  ("✓", "is approved by an @approve row, until its speaker or words change"),
   ("?", "is a declaration that has no effect"),
   ("⚑", "is on the list to revisit"),
+  ("(as Pip)", "after a name is a disguise: judged as Pip, and learned for nobody"),
 ]
 
 pub fn show(edit app: App) {
@@ -58,7 +61,7 @@ fn declare(edit app: App, kind: RuleKind, name: Str) {
 }
 
 fn help(edit app: App) {
-  ui.dialog("help", "Help", width: :fixed(68), () => {
+  ui.dialog("help", "Help", width: :fixed(78), () => {
     for (keys, meaning) in key_guide {
       ui.row(() => {
         ui.label(keys, style: Style { bold: true }, width: :fixed(9))
@@ -67,7 +70,7 @@ fn help(edit app: App) {
     }
 
     ui.text(
-      "\nA word takes the color of whoever it points to, and is underlined if that's someone other than its speaker.\n"
+      "\nA word takes the color of whoever it points to, and is underlined if that's someone other than its speaker."
     )
     is_closed = ui.is_pressed(:escape, help: "close")
       or ui.is_pressed(:char('?'))

@@ -29,9 +29,7 @@ pub fn show(edit app: App, listing: Listing) {
     ui.panel(parts[..fitting].join(", "), width: :fill, height: :fill, () => {
       if fitting < parts.size { ui.text(" {parts[fitting..].join(", ")}") }
       if listing.rows.value.is_empty() { ui.text(" {if_empty}") } else { browse(edit app, listing) }
-      if listing.filter is :to_check and ui.is_pressed(:char('w'), help: "order") {
-        app.toggle_order()
-      }
+      if listing.filter is :to_check and ui.is_pressed(:char('w')) { app.toggle_order() }
 
       if ui.is_pressed(:char('=')) { app.toggle_speaker() }
       if ui.is_pressed(:char('#')) { app.toggle_chapter() }

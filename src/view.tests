@@ -854,3 +854,11 @@ test "a narrowed list follows its chapter when an approval above it is taken out
   expect screen.press("").text().contains("(2 of 4), script order, A, # Act")
   expect screen.listed() == [3, 4]
 }
+
+test "the help explains approvals, disguises and a list's keys, and a list points to it" {
+  var screen = Screen(saltmarsh.utf8_lossy(), (80, 24))
+  expect screen.press(each("", "2", "/a\r")).text().contains("? help")
+  expect screen.press("?")
+    .text()
+    .contains(each("approve a line", "✓", "disguise", "w = #", "close"))
+}
