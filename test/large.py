@@ -1,6 +1,7 @@
 #!/usr/bin/env python3
 """Takes a script of 100,000 lines and 100 characters through each command of the built program,
-$PROGRAM, on a pseudo-terminal, and prints how long each took."""
+$PROGRAM, on a pseudo-terminal, and prints how long each took. Then does so with 5,000 of those
+lines approved, and 5,000 more in disguise."""
 import fcntl
 import itertools
 import os
@@ -13,7 +14,7 @@ import subprocess
 import termios
 import time
 
-LINES, CAST, STRAYS = 100_000, 100, 200
+LINES, CAST, STRAYS, APPROVED, DISGUISED = 100_000, 100, 200, 5_000, 5_000
 
 rng = random.Random(1)
 vocabulary = [f"w{n}" for n in range(20_000)]
@@ -31,16 +32,28 @@ for n in range(LINES):
     speaker = rng.randrange(CAST)
     is_stray = n % (LINES // STRAYS) == 1
     rows.append(f"Npc{speaker}: {speech((speaker + 1) % CAST if is_stray else speaker)}")
-with open("script.txt", "w") as file:
-    file.write("\n".join(rows) + "\n")
 
 keyboard, terminal = pty.openpty()
 fcntl.ioctl(terminal, termios.TIOCSWINSZ, struct.pack("4H", 40, 120, 0, 0))
-program = subprocess.Popen([os.environ["PROGRAM"], "script.txt"], stdin=terminal, stdout=terminal)
+
+
+def start():
+    with open("script.txt", "w") as file:
+        file.write("\n".join(rows) + "\n")
+    return subprocess.Popen([os.environ["PROGRAM"], "script.txt"], stdin=terminal, stdout=terminal)
+
+
+def quit_cleanly():
+    os.write(keyboard, b"q")
+    while program.poll() is None:
+        if select.select([keyboard], [], [], 0.1)[0]:
+            os.read(keyboard, 65536)
+    assert program.returncode == 0
 
 
 def press(title, keys, pattern):
-    """Types the keys, and waits for the program to draw something that matches the pattern."""
+    """Types the keys, and waits for the program to draw something that matches the pattern. It only
+    draws the cells that changed, unless the keys end with Ctrl-L."""
     began, output = time.monotonic(), b""
     os.write(keyboard, keys.encode())
     while not (found := re.search(pattern.encode(), output)):
@@ -50,6 +63,7 @@ def press(title, keys, pattern):
     return found
 
 
+program = start()
 try:
     press("open", "", "Sounds like")
     press("next to check", "n", "Sounds more like")
@@ -69,14 +83,36 @@ try:
     press("save over a file that was cut short", "s", "100,092 ")
     press("bring the rows back", "b", "unsaved")
     press("save them", "s", "Saved")
-    os.write(keyboard, b"q")
-    while program.poll() is None:
-        if select.select([keyboard], [], [], 0.1)[0]:
-            os.read(keyboard, 65536)
-    assert program.returncode == 0
+    quit_cleanly()
 finally:
     program.kill()
 
 rows.insert(CAST + 2, "Npc1: w1 w2 w3 w4 w5 w6 w7 w8 w9 amen. #revisit")
 with open("script.txt") as file:
     assert file.read().splitlines() == rows + ["Npc2: From another writer."]
+
+# Every other stray line is approved, beginning with the second.
+del rows[CAST + 2]
+lines = rows[CAST:]
+approved = lines[1 + LINES // STRAYS :: 2 * LINES // STRAYS]
+approved += lines[::10][: APPROVED - len(approved)]
+for n in range(DISGUISED):
+    rows.append(f"Npc{n % CAST} (as Npc{(n + 1) % CAST}): {speech((n + 1) % CAST)}")
+rows += [f"@approve {line}" for line in approved]
+
+program = start()
+try:
+    press("open with approvals", "", "Sounds like")
+    press("type 40 keys", "oNpc1: w1 w2 w3 w4 w5 w6 w7 w8 w9 amen.", "Forbidden: amen")
+    press("finish the line", "\r", "unsaved")
+    found = press("check every line", "u2", r"To check \((\d+)\)")
+    assert int(found[1]) == STRAYS // 2, found[1]
+    press("approve", "a", "Approved")
+    press("take that back", "a", "Took")
+    press("worst first", "w\f", "worst first")
+    press("narrow to the chapter", "#\f", f" of {STRAYS // 2}")
+    press("list every line", "/pet\r\f", "Rows with")
+    press("narrow to the speaker", "=\f", r" of \d+")
+    quit_cleanly()
+finally:
+    program.kill()
