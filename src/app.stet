@@ -72,10 +72,20 @@ pub fn App.go_to_problem(edit self, step: Int) {
     }
 
     at = (@selected + step * distance).floor_mod(count)
+    proof one_row_is_that_far(@selected, step, distance, count)
     if @script().problem(at) is not none { return @select(at) }
   }
 
   @notice = "No line needs checking."
+}
+
+proof fn one_row_is_that_far(from: Int, step: Int, distance: Int, count: Int) {
+  require step == 1 or step == -1, 1 <= distance <= count
+  claim every at in 0..count {
+    if (step * (at - from) - 1).floor_mod(count) + 1 == distance {
+      at == (from + step * distance).floor_mod(count)
+    }
+  }
 }
 
 // Goes back to the row that was selected before a list was opened.

@@ -6,12 +6,29 @@ import ./words
 // name may not be in the cast.
 pub data Approval { name_key: Text, words: Text }
 
+pub spec fn Approval.is_of(self, name: Str, said: Str) -> Bool {
+  @name_key == rows.name_key(name) and @words == words.bare(said)
+}
+
+// Says whether this is just what the row approves, if anything.
+pub spec fn is_read_from(approval: Approval?, text: Str) -> Bool {
+  if rows.meaning(text) is :approval(name, said) {
+    approval is some(found) and found.is_of(name, said)
+  } else {
+    approval is none
+  }
+}
+
 pub fn of_line(name: Str, said: Str) -> Approval {
+  claim result.is_of(name, said)
+
   Approval { name_key: rows.name_key(name), words: words.bare(said) }
 }
 
 // This is none unless the row is an approval.
 pub fn in_row(text: Str) -> Approval? {
+  claim is_read_from(result, text)
+
   :approval(name, said) = rows.meaning(text) else return none
   of_line(name, said)
 }

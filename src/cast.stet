@@ -20,6 +20,12 @@ pub spec fn Cast.extends(self, earlier: Cast) -> Bool {
 
 pub fn Cast.new() -> Cast { Cast {} }
 
+pub fn Cast.find(self, name: Str) -> Speaker? {
+  claim result == @number_of(name)
+
+  @by_key.get(rows.name_key(name))
+}
+
 // A name that's new gets the next number, which nobody has yet.
 pub fn Cast.speaker(self, name: Str) -> Speaker {
   @by_key.get(rows.name_key(name)) else @names.size

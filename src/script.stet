@@ -1,4 +1,6 @@
 // A script's rows, and what has been learned from them.
+part proofs/script
+
 import ./approvals { Approval }
 import ./cast { Cast }
 import ./corpus { Corpus, Counts, Line, Speaker, Wording }
@@ -37,10 +39,7 @@ pub type Script {
   // What has been learned is what the rows say now, with nothing left of an earlier version.
   claim every line: Line { @corpus.copies_of(line) == times_learned(@rows, line) }
   // Every line is learned unless it's in disguise.
-  claim every row in @rows {
-    row.is_learned == (row.line is not none and disguise_of(row, @cast, @row_counts) is none)
-  }
-
+  claim every row in @rows { row.is_learned == is_evidence(row, @cast, @row_counts) }
   // Each row's line is what its text says, with the number that its speaker has now.
   claim every row in @rows { has_its_line(row, @cast) }
   // The rules are just those that the rows declare now.
@@ -51,7 +50,7 @@ pub type Script {
   }
 
   // The approvals are just those that the rows give now.
-  claim every row in @rows { row.approval?.value == approvals.in_row(row.text) }
+  claim every row in @rows { approvals.is_read_from(row.approval?.value, row.text) }
   claim every approval: Approval {
     @approvals.has(approval) == any row in @rows { row.approval?.value == approval }
   }
@@ -92,6 +91,21 @@ spec fn declares(row: Row, rule: Rule, cast: Cast) -> Bool {
 
 spec fn times_learned(all: [Row], line: Line) -> Int {
   all.count(row => row.is_learned and row.line == line)
+}
+
+spec fn is_evidence(row: Row, cast: Cast, row_counts: RowCounts) -> Bool {
+  row.line is not none and disguise_of(row, cast, row_counts) is none
+}
+
+spec fn disguise_of(row: Row, cast: Cast, row_counts: RowCounts) -> Speaker? {
+  if row.pose is some(pose)
+      and cast.number_of(pose.name) is some(other)
+      and row.line?.speaker != other
+      and (row_counts.get(other) else 0) > 0 {
+    other
+  } else {
+    none
+  }
 }
 
 spec fn rows_of(all: [Row], speaker: Speaker) -> Int {
@@ -177,18 +191,40 @@ pub fn Script.splice(edit self, at: Size, count: Size, texts: [Text]) {
 // Learns the lines that aren't in disguise, and forgets those that are. An edit can change that for
 // any row, since it may add a character's first line or take out their last.
 fn relearn(edit learned: Corpus, edit all: List<Row>, cast: Cast, row_counts: RowCounts) {
-  for edit row in all {
-    should_learn = row.line is not none and disguise_of(row, cast, row_counts) is none
-    if should_learn != row.is_learned and row.line is some(line) {
+  proved require every line: Line { learned.copies_of(line) == times_learned(all, line) }
+  claim every line: Line { learned.copies_of(line) == times_learned(all, line) }
+  claim every speaker: Speaker { rows_of(all, speaker) == rows_of(old all, speaker) }
+  claim all.size == (old all).size and every at, row in old all {
+    all[at] == Row { ..row, is_learned: is_evidence(row, cast, row_counts) }
+  }
+
+  for at in 0..all.size {
+    invariant every line: Line { learned.copies_of(line) == times_learned(all, line) }
+    invariant every speaker: Speaker { rows_of(all, speaker) == rows_of(old all, speaker) }
+    invariant all.size == (old all).size and every index, row in old all {
+      all[index]
+        == if index < at {
+          Row { ..row, is_learned: is_evidence(row, cast, row_counts) }
+        } else {
+          row
+        }
+    }
+
+    should_learn = can_learn(all[at], cast, row_counts)
+    if should_learn != all[at].is_learned and all[at].line is some(line) {
       if should_learn { learned.learn(line) } else { learned.forget(line) }
     }
 
-    row.is_learned = should_learn
+    all[at].is_learned = should_learn
   }
 }
 
-fn disguise_of(row: Row, cast: Cast, row_counts: RowCounts) -> Speaker? {
-  disguise((try row.line).speaker, (try row.pose).name, cast, row_counts, none)
+fn can_learn(row: Row, cast: Cast, row_counts: RowCounts) -> Bool {
+  claim result == is_evidence(row, cast, row_counts)
+
+  line = row.line else return false
+  pose = row.pose else return true
+  disguise(line.speaker, pose.name, cast, row_counts, replaced: none) is none
 }
 
 // Returns who the speaker is disguised as, if `name` is another character who speaks. One row of
@@ -200,7 +236,7 @@ fn disguise(
   row_counts: RowCounts,
   replaced: Speaker?,
 ) -> Speaker? {
-  other = cast.speaker(name)
+  other = try cast.find(name)
   speaks = (row_counts.get(other) else 0) > if replaced == other { 1 } else { 0 }
   if speaks and other != speaker { other } else { none }
 }
@@ -218,7 +254,7 @@ fn count_rows(all: [Row]) -> RowCounts {
 
 fn read_row(edit cast: Cast, text: Str) -> Row {
   claim result.text == text and has_its_line(result, cast) and cast.extends(old cast)
-  claim result.approval?.value == approvals.in_row(text) and not result.is_learned
+  claim approvals.is_read_from(result.approval?.value, text) and not result.is_learned
 
   :speech(speech) = rows.meaning(text)
     else return Row { text, approval: approvals.in_row(text).map(found => Frozen.of(found)) }
@@ -230,7 +266,7 @@ fn read_row(edit cast: Cast, text: Str) -> Row {
 
 fn read_rules(edit cast: Cast, all: [Row]) -> List<Rule> {
   proved require every row in all { has_its_line(row, cast) }
-  proved require every row in all { row.approval?.value == approvals.in_row(row.text) }
+  proved require every row in all { approvals.is_read_from(row.approval?.value, row.text) }
   claim are_rules_of(result, all, cast)
   claim cast.extends(old cast)
 
@@ -293,6 +329,12 @@ pub spec fn Script.voice_put_on(self, text: Str) -> Speaker? {
     @cast.number_of(name)
   } else {
     none
+  }
+}
+
+spec fn Script.keeps_speaker(self, line: Line, replacing: Size?) -> Bool {
+  if replacing is some(at) and @rows.get(at)?.line is some(earlier) {
+    earlier.speaker == line.speaker
   }
 }
 
@@ -398,6 +440,20 @@ pub fn Script.review(self, text: Str, replacing: Size?) -> Review? {
     review.is_approved == @approves(review.speech.name, review.line.said)
   }
 
+  // Only a line in disguise is judged as someone else. A draft that changes the speaker is left out
+  // here, since it may also change who speaks in the script.
+  claim if result is some(review) {
+    if @keeps_speaker(review.line, replacing) {
+      review.voice == (@voice_put_on(text) else review.line.speaker)
+    }
+  }
+
+  claim if result is some(review) {
+    (review.verdict is :too_few_lines(_))
+      == (not verdict.has_enough_lines(review.evidence, review.line.speaker)
+        or not verdict.has_enough_lines(review.evidence, review.voice))
+  }
+
   :speech(speech) = rows.meaning(text) else return none
   line = Line { speaker: @cast.speaker(speech.name), said: text[speech.start..speech.end] }
   var left_out: List<Wording> = [line.wording()]
@@ -409,6 +465,7 @@ pub fn Script.review(self, text: Str, replacing: Size?) -> Review? {
 
   var voice = line.speaker
   if speech.poses_as is some(name) {
+    proof speaks_if_counted(self, name)
     voice = disguise(line.speaker, name, @cast, @row_counts, replaced) else line.speaker
   }
 
@@ -425,12 +482,20 @@ pub fn Script.review(self, text: Str, replacing: Size?) -> Review? {
 pub proof fn learned_lines_are_the_rows(script: Script, line: Line) {
   claim script.corpus.copies.keys().has(line)
     == any row in script.rows { row.line == line and script.voice_put_on(row.text) is none }
+
+  learned_unless_in_disguise(script)
 }
 
 // So are the wordings that count toward the 5.
 pub proof fn learned_wordings_are_the_rows(script: Script, wording: Wording) {
   claim script.corpus.variants.keys().has(wording) == any row in script.rows {
     row.line is some(line) and line.wording() == wording and script.voice_put_on(row.text) is none
+  }
+
+  learned_unless_in_disguise(script)
+  if script.corpus.variants.get(wording) is some(lines) {
+    prove script.corpus.copies.has(lines[0]) and lines[0].wording() == wording
+    learned_lines_are_the_rows(script, lines[0])
   }
 }
 
@@ -506,7 +571,9 @@ pub fn Script.problem(self, at: Size) -> Problem? {
   text = @rows[at].text
   if @review(text, at) is some(review) {
     prove @rows[at].line == review.line
+    prove review.voice == (@voice_put_on(text) else review.line.speaker)
     prove @own_versions(review.line, at) == [review.line.wording(), review.line.wording()]
+    proof leaving_out_twice(@corpus.variants.keys(), review.line.wording())
     prove every speaker: Speaker {
       review.evidence.get(:any_line, speaker)
         == corpus.other_line_count(@corpus.variants.keys(), [review.line.wording()], speaker)

@@ -1,0 +1,32 @@
+// Shows that the disguises that are worked out from the speakers' numbers are those that the rows'
+// texts give.
+part of script
+
+proof fn speaks_if_counted(script: Script, name: Str) {
+  claim script.speaks(name)
+    == (script.cast.number_of(name) is some(other) and rows_of(script.rows, other) > 0)
+}
+
+proof fn disguise_is_in_the_text(script: Script, row: Row) {
+  require script.rows.has(row)
+  claim disguise_of(row, script.cast, script.row_counts) == script.voice_put_on(row.text)
+
+  if row.pose is some(pose) { speaks_if_counted(script, pose.name) }
+}
+
+proof fn learned_unless_in_disguise(script: Script) {
+  claim every row in script.rows {
+    row.is_learned == (row.line is not none and script.voice_put_on(row.text) is none)
+  } by {
+    disguise_is_in_the_text(script, row)
+  }
+}
+
+proof fn leaving_out_twice(wordings: [Wording], wording: Wording) {
+  claim every speaker: Speaker {
+    corpus.other_line_count(wordings, [wording, wording], speaker)
+      == corpus.other_line_count(wordings, [wording], speaker)
+  }
+
+  if wordings.size > 0 { leaving_out_twice(wordings[..wordings.size - 1], wording) }
+}
