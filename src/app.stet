@@ -1,4 +1,6 @@
 // The state of the interface, and what the user can do to it. There are no ports here.
+part proofs/app
+
 import extra/tui { Editor }
 import ./approvals { Approval }
 import ./document { Document, Subject }
@@ -77,15 +79,6 @@ pub fn App.go_to_problem(edit self, step: Int) {
   }
 
   @notice = "No line needs checking."
-}
-
-proof fn one_row_is_that_far(from: Int, step: Int, distance: Int, count: Int) {
-  require step == 1 or step == -1, 1 <= distance <= count
-  claim every at in 0..count {
-    if (step * (at - from) - 1).floor_mod(count) + 1 == distance {
-      at == (from + step * distance).floor_mod(count)
-    }
-  }
 }
 
 // Goes back to the row that was selected before a list was opened.
@@ -216,6 +209,8 @@ pub fn App.toggle_approval(edit self) {
 }
 
 fn App.approve(edit self, name: Str, said: Str) {
+  claim changes_only(old @document, @document, at: (old @document).texts().size, count: 0)
+
   text = approvals.row_for(name, said) else {
     @notice = "Not approved: the name has a bracket that isn't closed."
     return
@@ -228,10 +223,14 @@ fn App.approve(edit self, name: Str, said: Str) {
 
 // Takes out every row that has this approval, as one change.
 fn App.withdraw(edit self, approval: Approval) {
+  claim @document.texts()
+    == (old self).script().rows.filter(row => row.approval?.value != approval).map(row => row.text)
+
   all = @script().rows
   places: List<Size> = List.filled_by(all.size, at => at)
   gone = places.filter(at => all[at].approval?.value == approval)
   span = all[gone[0]..=gone[gone.size - 1]]
+  proof only_the_span_approves(all, approval, gone[0], gone[gone.size - 1] + 1)
   kept = span.filter(row => row.approval?.value != approval).map(row => row.text)
   subject = Subject { before: @selected, after: place_without(gone, @selected) }
   @document.change(gone[0], span.size, kept, subject)

@@ -314,6 +314,10 @@ pub spec fn Script.approves(self, name: Str, said: Str) -> Bool {
   }
 }
 
+pub spec fn Script.has_wording(self, wording: Wording) -> Bool {
+  any row in @rows { row.line is some(line) and line.wording() == wording }
+}
+
 spec fn Script.speaks(self, name: Str) -> Bool {
   any row in @rows {
     rows.meaning(row.text) is :speech(speech) and rows.name_key(speech.name) == rows.name_key(name)
@@ -568,6 +572,11 @@ pub fn Script.problem(self, at: Size) -> Problem? {
   claim if @review(@rows[at].text, at) is some(review) { identical(result, review.problem()) }
   claim (result == :bad_declaration) == (rows.meaning(@rows[at].text) is :bad_declaration)
 
+  // An approval is a problem just if it covers no line, in disguise or not.
+  claim (result == :idle_approval)
+    == (rows.meaning(@rows[at].text) is :approval(name, said)
+      and not @has_wording(Line { speaker: @cast.speaker(name), said }.wording()))
+
   text = @rows[at].text
   if @review(text, at) is some(review) {
     prove @rows[at].line == review.line
@@ -601,7 +610,11 @@ pub fn Script.rows_to_check(self) -> List<Size> {
 
 // Says whether the script has this line, or a copy of it.
 pub fn Script.has_said(self, name: Str, said: Str) -> Bool {
+  claim result == @has_wording(Line { speaker: @cast.speaker(name), said }.wording())
+
   wording = Line { speaker: @cast.speaker(name), said }.wording()
+  proof learned_wordings_are_the_rows(self, wording)
+  proof learned_unless_in_disguise(self)
   @corpus.variants.has(wording) or @posed.has(wording)
 }
 
