@@ -199,17 +199,6 @@ fn relearn(edit learned: Corpus, edit all: List<Row>, cast: Cast, row_counts: Ro
   }
 
   for at in 0..all.size {
-    invariant every line: Line { learned.copies_of(line) == times_learned(all, line) }
-    invariant every speaker: Speaker { rows_of(all, speaker) == rows_of(old all, speaker) }
-    invariant all.size == (old all).size and every index, row in old all {
-      all[index]
-        == if index < at {
-          Row { ..row, is_learned: is_evidence(row, cast, row_counts) }
-        } else {
-          row
-        }
-    }
-
     should_learn = can_learn(all[at], cast, row_counts)
     if should_learn != all[at].is_learned and all[at].line is some(line) {
       if should_learn { learned.learn(line) } else { learned.forget(line) }

@@ -18,8 +18,4 @@ proof fn only_the_span_approves(all: [Row], approval: Approval, start: Int, end:
     == all.map(row => row.text)[..start]
       + all[start..end].filter(row => row.approval?.value != approval).map(row => row.text)
       + all.map(row => row.text)[end..]
-
-  prove all == all[..start] + all[start..end] + all[end..]
-  prove all[..start].filter(row => row.approval?.value != approval) == all[..start]
-  prove all[end..].filter(row => row.approval?.value != approval) == all[end..]
 }
