@@ -29,7 +29,7 @@
 - A line sounds more like someone else if they're likelier than its speaker by a factor of 2 for each rival in the ranking, so 6 times in a cast of four.
 - A catchphrase makes its owner 8 times likelier. Using someone else's is pointed out even for characters with too few lines, since that's a declared rule and not a verdict.
 - An approval needs a word in it. A direction or a flag on its own row makes no difference to it.
-- `a` writes the name as it's shown, with no direction. If what's said itself ends in "#revisit", it adds a full stop, so that this isn't read as a flag.
+- `a` writes the name as it's shown, with no direction. If what's said itself ends in "#revisit", it adds a full stop, so that this isn't read as a flag. It refuses a line whose name has an unclosed bracket that would make the row read as other words.
 - An approved line keeps its colors, and its note of a borrowed catchphrase. Undoing or redoing `a` selects the line, and not its approval.
 - A disguise needs a space after "as", and a closing bracket of the same kind. Its name is compared as labels are.
 - In a line in disguise, a word is underlined if it points away from the voice that's put on. A catchphrase that isn't that voice's gets ≈ even if there's no verdict.

@@ -17,12 +17,29 @@ It's a UTF-8 text file, with a row for each line.
     [Rows that begin with #, [, ( or // are notes, and so are those with no colon.]
     Brine [angry]: Arr, weigh anchor!
     Ansel (softly): Peace be upon you. #revisit
+    Brine (as Ansel): Let us pray.
+    @approve Ansel: Peace be upon you.
 
 In speech, a game's line break, typed as `\n`, counts as a space. A speaker's lines are copies if they have the same words in the same order, whatever their case, spacing and punctuation. A line is judged without any of its copies, and they count as one toward the 5 other lines that a verdict needs.
 
 Several writers can have it open at once. A save merges your changes with whatever the others have saved. If two of you rewrote the same row, both versions are kept and put on the list to revisit, along with any other new rows around them. So is a row that one of you moved and the other changed. If you both took out a row and one of you wrote nothing in that passage, the rows that the other wrote there are flagged. A row that was both moved and rewritten looks like a deletion and a new row, so the moved version isn't flagged.
 
 A save also takes in the others' deletions and rewrites, and says how many of your rows it took out. Until the script next changes, `b` brings them back, as an edit of your own. If the save on the way out leaves fewer rows than you had, the editor stays open.
+
+## Approving a line
+If a line marked `≈` is meant to sound as it does, press `a` on it, in the script or on a list. That adds the row `@approve Name: what they say` at the end of the script. You can also type such a row, anywhere. It covers that speaker saying those words: the line and its copies, whatever their direction or flag. If the speaker or the words change, in any editor, the line is checked again, and an approval that covers no line is marked `?`.
+
+A covered line shows `✓` in place of `≈`, and isn't a line to check, though an open list keeps it until it's opened again. It's still ranked and learned, and a forbidden word in it still gets `✗`. `a` on a covered line takes out every row that approves it. Either edit can be undone.
+
+## Speaking in disguise
+A line is in disguise if its whole direction is "as" and the name of another character who speaks in the script, as in `Brine (as Ansel):` or `Brine [AS ansel]:`. Any other direction, such as `(as if praying)`, makes no difference.
+
+It's judged against the voice that's put on. So it's marked `≈` if it sounds more like anyone but Ansel, Brine included, or has a catchphrase that isn't Ansel's. It only gets a verdict if both have enough other lines. It's learned for nobody, and counts toward nobody's 5, nor on the cast's page. Forbidden words, copies and approvals go by who really speaks.
+
+## Ordering and narrowing a list
+On the list to check, `w` switches between script order and worst first. That's `✗`, then others' catchphrases, then the remaining `≈` by the share of the voice that the line should have, smallest first, then `?`.
+
+On any list, `=` narrows it to the lines of whoever really speaks in the selected row, and `#` to that row's chapter. A chapter runs from a row that begins with # to the next, and the rows above the first make one too. The same key widens the list again, and both can be on at once. The title gives the count, the order and what it's narrowed to, and goes on below the border if it's too long. A list always opens whole and in script order.
 
 ## Keys
 | Keys | What they do |
@@ -33,16 +50,18 @@ A save also takes in the others' deletions and rewrites, and says how many of yo
 | `u` `U` | Undo, redo |
 | `b` | Bring back the rows that a save took out |
 | `n` `p` | Go to the next or previous line to check |
+| `a` | Approve a line that's marked `≈`, or take out its approvals |
 | `r` | Put the row on the list to revisit, or take it off |
 | `c` `f` | Give this speaker a catchphrase, or forbidden words. To drop one, edit or delete its row |
 | `1` `2` `3` `4` | Show the script, the lines to check, the lines to revisit, or each character's habits |
+| `w` `=` `#` | On a list: worst first, just this speaker, just this chapter |
 | `/` `s` `q` `?` | Find, save, quit, help |
 
-In the margin, `✗` is a forbidden word, `≈` a line that sounds like someone else or has their catchphrase, `?` a declaration that has no effect, and `⚑` a row to revisit. A word takes the color of whoever it points to, and is underlined if that isn't its speaker. The percentages compare the cast with each other, and are surer than they should be about a long line.
+In the margin, `✗` is a forbidden word, `≈` a line that sounds like someone else or has their catchphrase, `✓` an approved line, `?` a declaration that has no effect, and `⚑` a row to revisit. A word takes the color of whoever it points to, and is underlined if that isn't its speaker, or in disguise, the voice that's put on. The percentages compare the cast with each other, and are surer than they should be about a long line.
 
 ## Limits
 - A character needs 5 other lines with words to get a verdict, or to be ranked for anyone else's line.
-- Catchphrases, forbidden words and `#revisit` flags are kept in the script, so a game that reads it has to skip them.
+- Catchphrases, forbidden words, approvals and `#revisit` flags are kept in the script, so a game that reads it has to skip them.
 - "Brine & Ansel:" is a new character, so neither one's forbidden words are marked there.
 - A row with no label belongs to nobody, so a speech's second row isn't checked.
 - Turkish "IŞIK" isn't a use of "ışık", since treating ı as i would confuse different words.
@@ -56,11 +75,15 @@ In the margin, `✗` is a forbidden word, `≈` a line that sounds like someone 
 ## What's proved
 The proofs are about calls that return, so they don't rule out a panic.
 
-**A line is never evidence for its own speaker.** After any edits, the counts that a line is judged by are exactly those of the other lines that the rows' texts say, without its copies, the version that's being rewritten, or that one's copies. A character's lines stay theirs as the cast grows, and no two characters are confused.
+**A line is never evidence for its own speaker.** After any edits, the counts that a line is judged by are exactly those of the other lines that the rows' texts say, without those in disguise, its copies, the version that's being rewritten, or that one's copies. A character's lines stay theirs as the cast grows, and no two characters are confused.
 
-**A character with fewer than 5 other lines gets no verdict,** and is never ranked or suspected for anyone else's line. Only lines with words count, and copies count as one. Any other line with words gets a ranking, if somebody else has enough lines. It has each character with enough lines once, with the largest share first, and a suspect is always first in it and isn't the speaker.
+**A line in disguise is evidence for nobody.** After any edits, a line is learned, and counts toward the 5, just if some row says it undisguised. That holds as characters gain their first line or lose their last. A line in disguise is judged as the voice that's put on, and no other line is judged as anyone but its speaker. That last proof leaves out a draft that changes who speaks in its row.
 
-**Every use of a forbidden word or phrase gets a mark,** whatever the verdict is, and nothing else gets that mark. What's forbidden is just what the `@forbid` rows say now. Such a row is on the list to check, and the colors that are worked out for it put nothing over the mark. If any row needs checking, `n` and `p` stop at one that does.
+**A character with fewer than 5 other lines gets no verdict,** and is never ranked or suspected for anyone else's line. Only lines with words count, and copies count as one. A line in disguise gets none if either character has too few. Any other line with words gets a ranking, if somebody else has enough lines. It has each character with enough lines once, with the largest share first, and a suspect is always first in it and isn't who the line should sound like.
+
+**Every use of a forbidden word or phrase gets a mark,** whatever the verdict, the disguise or the approvals, and nothing else gets that mark. What's forbidden is just what the `@forbid` rows say now. Such a row is on the list to check, and the colors that are worked out for it put nothing over the mark. If any row needs checking, `n` and `p` stop at one that does.
+
+**An approval hides nothing but a `≈`, and only on that speaker saying those words.** A line is approved just if an `@approve` row has its speaker's name and its words now. It's then never marked `≈`, and its `✗` stays. An approval with words is marked `?` just if it covers no line. Approving changes none of the rows that were there, and taking an approval back removes all of its rows and no others.
 
 **Saving loses nothing that was written.** A save writes the merge of your rows with those that it finds in the file, and nothing else writes a file. Saving and quitting only quits if the save succeeded.
 - If the file has been emptied, it gets your whole script back.
@@ -75,13 +98,15 @@ The proofs are about calls that return, so they don't rule out a panic.
 **Untouched rows stay as they were.** Rewriting, adding, flagging or deleting a row changes no other. A merge keeps, with no new flag, each row that all three versions have once. A row keeps its line ending, unless it has copies that end differently, or it would no longer read back.
 
 ## What's only tested
-- How a row is read: who speaks in it, what it declares, which labels are the same name, what its words, habits and line ending are, and that no case, spacing or punctuation hides a copy. The proofs take those as given.
+- How a row is read: who speaks in it, who its direction names, what it declares or approves, which labels are the same name, what its words, habits and line ending are, and that no case, spacing or punctuation hides a copy. The proofs take those as given.
 - The ranking's arithmetic, against a plain model, and the lead that a suspect needs.
 - That keys do what they should, that the screen asks about the right row, and that it draws the colors that were worked out. That `n` and `p` skip nothing.
+- That `a` approves the selected line, and only one that's marked `≈`. The row that it adds is read back each time, and refused if it would cover anything else.
+- A list's order, what it's narrowed to, and that it follows its rows when approvals are taken out.
 - That a merge carries out one writer's deletions, keeps a new scene in one piece, makes a shared fix once, flags a row that both writers moved, flags nothing if no row was changed by both, and handles rows that repeat, such as blank ones. These depend on how the versions are lined up, which isn't proved.
 - That `b` puts each row at its old place, and picks the right copy of one that repeats. Among hundreds of mixed changes to rows that all repeat, the place is a guess.
 - That you're told of rows that were taken out, and of a clash, on the screen or as the editor closes.
 - Undo, that no paste leaves a line break in a row, and the save after a signal.
 - That saves take turns and never leave part of a file, with three writers who save at once on a failing disk. Another program, such as a text editor, doesn't take turns, so what it saves at the same instant can be lost.
 
-With 100,000 lines and 100 characters, it opens in about a second and keeps up with typing. Checking every line, as `2` does, takes about 5 seconds there.
+With 100,000 lines, 100 characters and 5,000 approvals, it opens in about a second and keeps up with typing. Checking every line, as `2` does, takes 5 to 8 seconds there.
