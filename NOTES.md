@@ -1,8 +1,8 @@
 # Notes
 
 ## Open questions about the spec
-- **Does a character who only ever speaks in disguise "speak in the script"?** We say yes. So others can pose as them, their declarations aren't marked `?`, and the cast's page lists them with 0 lines.
-- **Is `Brine (as Ansel) (softly):` a disguise?** We say no, as with `(as Ansel, softly)`, since "as Ansel" isn't the whole direction. So it's judged and learned as Brine's own voice.
+- **Is a full-width or no-break space an indent?** We say no, and take "a space or a tab" to mean just those two. So a row that begins with another kind of space ends a speech.
+- **Does a row that begins with a full-width `（` or `［` after its indent end a speech?** We say no, since only `(` and `[` begin a note. So it runs on, unless it has a label.
 
 ## Rules that must always hold
 1. My line is never evidence for its own speaker, however a copy of it is capitalized or punctuated. Nor is the version of it that I'm rewriting, or a copy of that.
@@ -15,10 +15,16 @@
 8. Whatever a save takes out of my editor, `b` brings back, without losing anything that another writer saved.
 9. An approval hides nothing but a ≈, and only on that speaker saying those words.
 10. A line in disguise is evidence for nobody.
+11. A speech never runs on past a row that ends it.
+12. A row that doesn't run on adds nothing to any line, so a script in which none does is read a row at a time.
 
 ## Other rules
 - Labels name the same character if they have the same words, whatever their case or punctuation. Anything from an opening parenthesis on isn't part of the name, nor from a square bracket that follows it. Either may be full-width, and a colon inside them doesn't end the label. A name is shown as it was first spelled, until the script is read again.
 - Invisible characters at the start of a row are ignored, and a declaration's @ and colon may be full-width.
+- A speech's rows are joined by one space each, without their indents or flags. So a flag makes no difference to whether a row runs on, and a phrase is found across a break. The label is read from the first row alone.
+- An indented row whose colon has no name before it, such as `  :) Ha`, has no label, so it runs on.
+- While a row is typed, the speech that it joins, begins or cuts short is shown as it would be if the row were kept. Every line that has one of a speech's rows now counts as the version of it that's being rewritten.
+- Selecting any row of a speech colors all of its rows. On the list to revisit, or of rows that were found, a row that runs on has its colors and its ranking, but no sign.
 - Forbidden words may be separated by any script's comma or semicolon, or pasted with one on each line. The middle dot of "col·legi" doesn't separate them, though Greek is sometimes typed with it for a semicolon.
 - A declared phrase matches whole words, whatever their case and the punctuation between them. Accents count. An apostrophe ends a word for this, so "god" is found in "god's", and also "can" in "can't". "bless" isn't found in "blessed".
 - A typed `\n` is a space in a declared phrase too, but not in a name or to `/`. A game's other escapes, such as `\t`, aren't understood.
@@ -31,7 +37,8 @@
 - An approval needs a word in it. A direction or a flag on its own row makes no difference to it.
 - `a` writes the name as it's shown, with no direction. If what's said itself ends in "#revisit", it adds a full stop, so that this isn't read as a flag. It refuses a line whose name has an unclosed bracket that would make the row read as other words.
 - An approved line keeps its colors, and its note of a borrowed catchphrase. Undoing or redoing `a` selects the line, and not its approval.
-- A disguise needs a space after "as", and a closing bracket of the same kind. Its name is compared as labels are.
+- A disguise needs a space after "as", and a closing bracket of the same kind. Its name is compared as labels are. `Brine (as Ansel) (softly):` isn't one, since "as Ansel" isn't the whole direction.
+- A character who only ever speaks in disguise still speaks in the script. So others can pose as them, their declarations aren't marked `?`, and the cast's page lists them with 0 lines.
 - In a line in disguise, a word is underlined if it points away from the voice that's put on. A catchphrase that isn't that voice's gets ≈ even if there's no verdict.
 - Colors repeat after 12 characters.
 - A paste with line breaks becomes several rows, and ends the edit.
