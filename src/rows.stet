@@ -22,12 +22,12 @@ pub type Meaning =
   | declaration(Declaration)
   | approval(name: Text, said: Text)
   | bad_declaration  // It begins with @, but can't be read.
-  | note             // A heading, a stage direction or a blank row.
+  | note             // A heading, a stage direction, a blank row, or one that may run on.
 
 pub fn meaning(row: Str) -> Meaning {
   content = without_tag(row)
   opening = from_first_visible(content)
-  if note_openers.any(opener => opening.starts_with(opener)) { return :note }
+  if has_note_opener(opening) { return :note }
   if opening.starts_with("@") or opening.starts_with("＠") {
     return declaration(opening) else :bad_declaration
   }
@@ -42,6 +42,26 @@ pub fn meaning(row: Str) -> Meaning {
     end: start + unicode.trim(said).size,
   })
 }
+
+// Says whether the row would go on with a speech, if it came straight below one.
+pub fn can_run_on(row: Str) -> Bool {
+  claim if result { meaning(row) is :note }
+
+  (_, visible) = unicode.split_prefix_where(row, char => unicode.is_default_ignorable(char))
+  if not visible.starts_with(" ") and not visible.starts_with("\t") { return false }
+  opening = from_first_visible(without_tag(row))
+  not opening.is_empty() and not has_note_opener(opening) and meaning(row) is :note
+}
+
+// Returns the byte offsets of the row's text, without its indent or its tag.
+pub fn text_span(row: Str) -> (Size, Size) {
+  content = without_tag(row)
+  opening = from_first_visible(content)
+  start = content.size - opening.size
+  (start, start + unicode.trim(opening).size)
+}
+
+fn has_note_opener(opening: Str) -> Bool { note_openers.any(opener => opening.starts_with(opener)) }
 
 fn from_first_visible(text: Str) -> Str {
   unicode.split_prefix_where(text, char => char.is_space() or unicode.is_default_ignorable(char)).1

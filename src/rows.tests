@@ -148,3 +148,35 @@ test "no other direction does" {
   )
   expect pose_of("Brine {direction}") is none
 }
+
+test "a row can run on if it's indented, and has some text but no label" {
+  indent = each(" ", "\t", "  \t", "\u{feff} ", " \u{3000}")
+  row = indent + each("my child.", "...", "/ 2", "a # b [c] @d", ":) Ha", "（低く）")
+  expect can_run_on(row) and can_run_on(with_tag(row))
+}
+
+test "any other row ends a speech" {
+  indented = [
+    "",
+    "\u{200b}",
+    "# a",
+    "[a]",
+    "(a)",
+    "// a",
+    "@a",
+    "＠a",
+    "@forbid A: b",
+    "A: b",
+    "at 3:00",
+  ]
+  others: List<Text> = [
+    "",
+    "my child.",
+    "\u{feff}my child.",
+    "\u{3000}my child.",
+    "\u{a0}my child.",
+  ]
+  for row in others + indented.flat_map(text => [" {text}", "\t \u{feff}{text}"]) {
+    expect not can_run_on(row) and not can_run_on(with_tag(row))
+  }
+}
