@@ -17,6 +17,11 @@ pub fn Draft.replacing(self) -> Size? {
   if @is_new { none } else { @at }
 }
 
+// Returns the first of the script's rows that's below the draft.
+pub fn Draft.end(self) -> Size {
+  if @is_new { @at } else { @at + 1 }
+}
+
 // What the user has asked for that only main can do.
 pub type Request = save | save_and_quit | quit
 
@@ -51,7 +56,10 @@ pub fn App.current_row(self) -> read Row? {
   @script().rows.get(@selected)
 }
 
-fn App.current_review(self) -> Review? { @script().review((try @current_row()).text, @selected) }
+pub fn App.current_review(self) -> Review? {
+  if @current_row() is none { return none }
+  @script().review_at(@selected)
+}
 
 // Selects this row, or the nearest that there is.
 pub fn App.select(edit self, at: Int) { @selected = max(min(at, @script().rows.size - 1), 0) }

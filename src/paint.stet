@@ -3,6 +3,7 @@ import extra/tui { Color, Run, Style, StyledRange }
 import ./corpus { Speaker }
 import ./rows
 import ./script { Review }
+import ./speeches { Piece }
 
 // Red is left out, since it means a forbidden word.
 const palette: [Color; 12] = [
@@ -37,13 +38,17 @@ spec fn is_painted(ranges: [StyledRange], byte: Int, style: Style) -> Bool {
   }
 }
 
-// Later ranges win, so the forbidden words go last, where nothing can cover them.
-pub fn ranges(text: Str, review: Review?, shows_sways: Bool) -> List<StyledRange> {
-  // Each byte of a forbidden use is painted as forbidden, with nothing over it.
-  claim if review is some(found) {
+// `text` is the row of the reviewed speech that has `depth` others above it. Later ranges win, so
+// the forbidden words go last, where nothing can cover them.
+pub fn ranges(text: Str, review: Review?, depth: Size, shows_sways: Bool) -> List<StyledRange> {
+  // Each byte of a forbidden use that's in this row is painted as forbidden, with nothing over it.
+  claim if review is some(found) and found.pieces.get(depth) is some(piece) {
     every mark in found.marks {
-      every byte in mark.start..mark.end {
-        if mark.rule.kind is :forbidden { is_painted(result, found.speech.start + byte, forbidden) }
+      every byte in piece.start..piece.end {
+        if mark.rule.kind is :forbidden
+            and mark.start <= piece.offset + byte - piece.start < mark.end {
+          is_painted(result, byte, forbidden)
+        }
       }
     }
   }
@@ -51,30 +56,32 @@ pub fn ranges(text: Str, review: Review?, shows_sways: Bool) -> List<StyledRange
   // Nothing else is painted that way.
   claim every range in result {
     if range.style == forbidden {
-      review is some(found) and any mark in found.marks {
+      review is some(found) and found.pieces.get(depth) is some(piece) and any mark in found.marks {
         mark.rule.kind is :forbidden
-          and range.start == found.speech.start + mark.start
-          and range.end == found.speech.start + mark.end
+          and range.start == max(piece.start + mark.start - piece.offset, piece.start)
+          and range.end == min(piece.start + mark.end - piece.offset, piece.end)
       }
     }
   }
 
   found = review else return [StyledRange { start: 0, end: text.size, style: unspoken(text) }]
-  from = found.speech.start
+  piece = found.pieces[depth]
   var ranges: List<StyledRange> = [
-    StyledRange { start: 0, end: from, style: name(found.line.speaker) },
-    StyledRange { start: found.speech.end, end: text.size, style: muted },
+    StyledRange { start: 0, end: piece.start, style: name(found.line.speaker) },
+    StyledRange { start: piece.end, end: text.size, style: muted },
   ]
 
   if shows_sways {
-    for _, sway in reverse found.sways() {
+    clues = found.clues.filter(clue => piece.overlaps(clue.start, clue.end))
+    for _, sway in reverse found.sways(clues) {
       if sway.clue.habit is :length(_) { continue }
       style = Style { ..voice(sway.toward), underline: sway.toward != found.voice }
-      ranges.push(StyledRange { start: from + sway.clue.start, end: from + sway.clue.end, style })
+      ranges.push(in_row(piece, sway.clue.start, sway.clue.end, style))
     }
   }
 
-  for mark in found.marks.sorted_by(mark => mark.rule.kind is :forbidden) {
+  marks = found.marks.filter(mark => piece.overlaps(mark.start, mark.end))
+  for mark in marks.sorted_by(mark => mark.rule.kind is :forbidden) {
     style = match mark.rule.kind {
       :forbidden => forbidden
       :catchphrase => Style {
@@ -84,14 +91,19 @@ pub fn ranges(text: Str, review: Review?, shows_sways: Bool) -> List<StyledRange
       }
     }
 
-    ranges.push(StyledRange { start: from + mark.start, end: from + mark.end, style })
+    ranges.push(in_row(piece, mark.start, mark.end, style))
   }
 
   ranges
 }
 
-pub fn runs(text: Str, review: Review?, shows_sways: Bool) -> List<Run> {
-  tui.styled_runs(text, ranges(text, review, shows_sways))
+// Styles as much of the line, from `start` to `end`, as is in this piece's row.
+fn in_row(piece: Piece, start: Size, end: Size, style: Style) -> StyledRange {
+  StyledRange { start: piece.in_row(start), end: piece.in_row(end), style }
+}
+
+pub fn runs(text: Str, review: Review?, depth: Size, shows_sways: Bool) -> List<Run> {
+  tui.styled_runs(text, ranges(text, review, depth, shows_sways))
 }
 
 fn unspoken(text: Str) -> Style {

@@ -7,12 +7,12 @@ import ./script { Problem, Review, Script }
 
 pub fn show(script: Script, at: Size, number: Int, is_selected: Bool) {
   text = script.rows[at].text
-  review = script.review(text, at)
+  review = script.review_at(at)
   problem = if review is some(line) { line.problem() } else { script.problem(at) }
   ui.row(() => {
     margin(script, number, is_selected, sign_for(problem, review), is_flagged: rows.has_tag(text))
     shows_sways = is_selected or review?.doubt() is not none
-    ui.styled_text(paint.runs(rows.without_tag(text), review, shows_sways), width: :fill)
+    ui.styled_text(paint.runs(rows.without_tag(text), review, depth: 0, shows_sways), width: :fill)
   })
 }
 

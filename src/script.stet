@@ -8,18 +8,24 @@ import ./habits { Clue }
 import ./portrait { Portrait }
 import ./rows { Speech }
 import ./rules { Mark, Rule }
+import ./speeches { Joined, Piece }
 import ./verdict { Sway, Verdict }
 import ./words
 
-// `text` is exactly what the file holds. `line` is none unless somebody speaks in it.
+// `text` is exactly what the file holds. `line` is none unless a speech begins in it, and is then
+// all that the speech says.
 // Few rows have an `approval` or a `pose`, so those are kept behind pointers.
 pub data Row {
   text: Text,
   line: Line? = none,
+  below: List<Text> = [],  // the rows that run on from its label
+  depth: Size = 0,         // if it runs on, how many of its speech's rows are above it
   approval: Frozen<Approval>? = none,
   pose: Frozen<Pose>? = none,
   is_learned: Bool = false,
 }
+
+fn Row.is_spoken(self) -> Bool { @line is not none or @depth > 0 }
 
 // A line that's said "as" this name. Whether that's a disguise depends on who speaks in other rows.
 pub data Pose { name: Text, wording: Wording }
@@ -59,7 +65,7 @@ spec fn has_its_line(row: Row, cast: Cast) -> Bool {
   if rows.meaning(row.text) is :speech(speech) {
     row.line is some(line)
       and cast.number_of(speech.name) == line.speaker
-      and row.text.slice(speech.start, speech.end) == line.said
+      and line.said == speeches.join(row.text, speech, row.below).said
       and row.pose?.name == speech.poses_as
       and (row.pose is none or row.pose?.wording == line.wording())
   } else {
@@ -112,10 +118,11 @@ spec fn rows_of(all: [Row], speaker: Speaker) -> Int {
   all.count(row => row.line?.speaker == speaker)
 }
 
-// What can be said about a line. The offsets of `marks` and `clues` count from `speech.start`.
+// What can be said about a line. The offsets of `marks` and `clues` are in `line.said`.
 pub data Review {
   speech: Speech,
   line: Line,
+  pieces: List<Piece>,
   voice: Speaker,  // who it should sound like, which is its speaker unless it's in disguise
   marks: List<Mark>,
   clues: List<Clue>,
@@ -162,13 +169,31 @@ pub fn Script.has_texts(self, texts: [Text]) -> Bool {
   @rows.size == texts.size and every at in 0..texts.size { @rows[at].text == texts[at] }
 }
 
+pub fn Script.texts_between(self, start: Size, end: Size) -> List<Text> {
+  @rows[start..end].map(row => row.text)
+}
+
+// Returns the first row of the speech that this row is in, or none if nobody speaks in it.
+pub fn Script.first_row_of(self, at: Size) -> Size? {
+  if @rows[at].is_spoken() { at - @rows[at].depth } else { none }
+}
+
+// Returns where the rows start and end that may be read differently if these are replaced. They
+// take in any speech just above, and the rows below that could run on.
+pub fn Script.reach_of(self, at: Size, count: Size) -> (Size, Size) {
+  start = if at > 0 { @first_row_of(at - 1) else at } else { 0 }
+  after = @rows[at + count..]
+  (start, at + count + (after.find_where(row => not rows.can_run_on(row.text)) else after.size))
+}
+
 // Replaces `count` rows, beginning with the one at `at`.
 pub fn Script.splice(edit self, at: Size, count: Size, texts: [Text]) {
   require at + count <= @rows.size
   claim @texts() == (old self).texts()[..at] + texts + (old self).texts()[at + count..]
 
-  added = texts.map(text => read_row(edit @cast, text))
-  removed = @rows[at..at + count]
+  (start, end) = @reach_of(at, count)
+  added = read_rows(edit @cast, @texts_between(start, at) + texts + @texts_between(at + count, end))
+  removed = @rows[start..end]
   for index, row in removed {
     invariant every line: Line {
       @corpus.copies_of(line) == times_learned(@rows, line) - times_learned(removed[..index], line)
@@ -177,8 +202,8 @@ pub fn Script.splice(edit self, at: Size, count: Size, texts: [Text]) {
     if row.is_learned and row.line is some(line) { @corpus.forget(line) }
   }
 
-  after = @rows.split_off(at + count)
-  @rows.truncate(at)
+  after = @rows.split_off(end)
+  @rows.truncate(start)
   @rows.append(added)
   @rows.append(after)
   @rules = read_rules(edit @cast, @rows)
@@ -213,20 +238,20 @@ fn can_learn(row: Row, cast: Cast, row_counts: RowCounts) -> Bool {
 
   line = row.line else return false
   pose = row.pose else return true
-  disguise(line.speaker, pose.name, cast, row_counts, replaced: none) is none
+  disguise(line.speaker, pose.name, cast, row_counts, replaced: []) is none
 }
 
-// Returns who the speaker is disguised as, if `name` is another character who speaks. One row of
-// `replaced` doesn't count.
+// Returns who the speaker is disguised as, if `name` is another character who speaks. The
+// `replaced` rows don't count.
 fn disguise(
   speaker: Speaker,
   name: Str,
   cast: Cast,
   row_counts: RowCounts,
-  replaced: Speaker?,
+  replaced: [Row],
 ) -> Speaker? {
   other = try cast.find(name)
-  speaks = (row_counts.get(other) else 0) > if replaced == other { 1 } else { 0 }
+  speaks = (row_counts.get(other) else 0) > replaced.count(row => row.line?.speaker == other)
   if speaks and other != speaker { other } else { none }
 }
 
@@ -241,16 +266,30 @@ fn count_rows(all: [Row]) -> RowCounts {
   counts
 }
 
-fn read_row(edit cast: Cast, text: Str) -> Row {
+fn read_rows(edit cast: Cast, texts: [Text]) -> List<Row> {
+  var found = List<Row>()
+  for at, text in texts {
+    if found.last() is some(above) and above.is_spoken() and rows.can_run_on(text) {
+      found.push(Row { text, depth: above.depth + 1 })
+    } else {
+      found.push(read_row(edit cast, text, texts[at + 1..]))
+    }
+  }
+
+  found
+}
+
+fn read_row(edit cast: Cast, text: Str, after: [Text]) -> Row {
   claim result.text == text and has_its_line(result, cast) and cast.extends(old cast)
   claim approvals.is_read_from(result.approval?.value, text) and not result.is_learned
 
   :speech(speech) = rows.meaning(text)
     else return Row { text, approval: approvals.in_row(text).map(found => Frozen.of(found)) }
 
-  line = Line { speaker: cast.add(speech.name), said: text[speech.start..speech.end] }
+  below = speeches.running_on(after)
+  line = Line { speaker: cast.add(speech.name), said: speeches.join(text, speech, below).said }
   pose = speech.poses_as.map(name => Frozen.of(Pose { name, wording: line.wording() }))
-  Row { text, line, pose }
+  Row { text, line, below, pose }
 }
 
 fn read_rules(edit cast: Cast, all: [Row]) -> List<Rule> {
@@ -325,29 +364,31 @@ pub spec fn Script.voice_put_on(self, text: Str) -> Speaker? {
   }
 }
 
-spec fn Script.keeps_speaker(self, line: Line, replacing: Size?) -> Bool {
-  if replacing is some(at) and @rows.get(at)?.line is some(earlier) {
-    earlier.speaker == line.speaker
-  }
+spec fn Script.keeps_speaker(self, line: Line, start: Size, end: Size) -> Bool {
+  every row in @rows[start..end] { row.line is none or row.line?.speaker == line.speaker }
 }
 
-spec fn Script.own_versions(self, line: Line, replacing: Size?) -> [Wording] {
-  if replacing is some(at) and @rows.get(at)?.line is some(earlier) {
-    [line.wording(), earlier.wording()]
-  } else {
-    [line.wording()]
+// Returns the wordings of `line`, and of each line that has one of the rows from `start` to `end`.
+fn Script.own_versions(self, line: Line, start: Size, end: Size) -> List<Wording> {
+  var versions: List<Wording> = [line.wording()]
+  first = if start < end { @first_row_of(start) else start } else { start }
+  for at in first..end {
+    if @rows[at].line is some(earlier) { versions.push(earlier.wording()) }
   }
+
+  versions
 }
 
-// Reviews `text` as if it stood in place of the row at `replacing`, or else were a new row. Returns
-// none if nobody speaks in it.
-pub fn Script.review(self, text: Str, replacing: Size?) -> Review? {
+// Reviews `text` and the rows `below` that run on from it, as if they stood in place of the rows
+// from `start` to `end`. Returns none if nobody speaks in `text`.
+pub fn Script.review(self, text: Str, below: [Text], start: Size, end: Size) -> Review? {
+  require start <= end <= @rows.size
   claim (result is not none) == (rows.meaning(text) is :speech(_))
   claim if result is some(review) {
     rows.meaning(text) == :speech(review.speech)
       and review.line == Line {
         speaker: @cast.speaker(review.speech.name),
-        said: text[review.speech.start..review.speech.end],
+        said: speeches.join(text, review.speech, below).said,
       }
   }
 
@@ -362,7 +403,7 @@ pub fn Script.review(self, text: Str, replacing: Size?) -> Review? {
     every row in @rows {
       if rows.meaning(row.text) is :speech(speech) {
         row.line is some(line)
-          and row.text.slice(speech.start, speech.end) == line.said
+          and line.said == speeches.join(row.text, speech, row.below).said
           and (line.speaker == review.line.speaker)
             == (rows.name_key(speech.name) == rows.name_key(review.speech.name))
       }
@@ -382,7 +423,7 @@ pub fn Script.review(self, text: Str, replacing: Size?) -> Review? {
     every habit in verdict.habits_to_ask(review.clues) {
       every speaker: Speaker {
         review.evidence.get(habit, speaker)
-          == @corpus.count_without(@own_versions(review.line, replacing), habit, speaker)
+          == @corpus.count_without(@own_versions(review.line, start, end), habit, speaker)
       }
     }
   }
@@ -392,7 +433,7 @@ pub fn Script.review(self, text: Str, replacing: Size?) -> Review? {
     every speaker: Speaker {
       review.evidence.get(:any_line, speaker) == corpus.other_line_count(
         @corpus.variants.keys(),
-        @own_versions(review.line, replacing),
+        @own_versions(review.line, start, end),
         speaker,
       )
     }
@@ -411,9 +452,9 @@ pub fn Script.review(self, text: Str, replacing: Size?) -> Review? {
   claim if result is some(review) {
     every phrase: Text, at: Int {
       if @forbids(review.speech.name, phrase)
-          and rules.use_at(phrase, review.line.said, at) is some((start, end)) {
+          and rules.use_at(phrase, review.line.said, at) is some((from, to)) {
         any mark in review.marks {
-          mark.rule.kind is :forbidden and mark.start == start and mark.end == end
+          mark.rule.kind is :forbidden and mark.start == from and mark.end == to
         }
       }
     }
@@ -436,7 +477,7 @@ pub fn Script.review(self, text: Str, replacing: Size?) -> Review? {
   // Only a line in disguise is judged as someone else. A draft that changes the speaker is left out
   // here, since it may also change who speaks in the script.
   claim if result is some(review) {
-    if @keeps_speaker(review.line, replacing) {
+    if @keeps_speaker(review.line, start, end) {
       review.voice == (@voice_put_on(text) else review.line.speaker)
     }
   }
@@ -448,26 +489,25 @@ pub fn Script.review(self, text: Str, replacing: Size?) -> Review? {
   }
 
   :speech(speech) = rows.meaning(text) else return none
-  line = Line { speaker: @cast.speaker(speech.name), said: text[speech.start..speech.end] }
-  var left_out: List<Wording> = [line.wording()]
-  var replaced: Speaker? = none
-  if replacing is some(at) and @rows[at].line is some(earlier) {
-    left_out.push(earlier.wording())
-    replaced = earlier.speaker
-  }
-
+  Joined { said, pieces } = take speeches.join(text, speech, below)
+  line = Line { speaker: @cast.speaker(speech.name), said }
   var voice = line.speaker
   if speech.poses_as is some(name) {
     proof speaks_if_counted(self, name)
-    voice = disguise(line.speaker, name, @cast, @row_counts, replaced) else line.speaker
+    voice = disguise(line.speaker, name, @cast, @row_counts, @rows[start..end]) else line.speaker
   }
 
   clues = habits.clues(line.said)
   marks = rules.marks(@rules, line.speaker, words.split_finely(line.said))
-  evidence = @corpus.evidence(verdict.habits_to_ask(clues), left_out)
+  evidence = @corpus.evidence(verdict.habits_to_ask(clues), @own_versions(line, start, end))
   judged = verdict.judge(evidence, verdict.subject(evidence, line.speaker, voice), clues, marks)
   is_approved = @approvals.has(approvals.of_line(speech.name, line.said))
-  Review { speech, line, voice, marks, clues, evidence, verdict: judged, is_approved }
+  Review { speech, line, pieces, voice, marks, clues, evidence, verdict: judged, is_approved }
+}
+
+// This is none unless a speech begins in the row.
+pub fn Script.review_at(self, at: Size) -> Review? {
+  @review(@rows[at].text, @rows[at].below, at, at + 1)
 }
 
 // The lines that a review's evidence is drawn from are just those that the rows say, and not in
@@ -494,9 +534,10 @@ pub proof fn learned_wordings_are_the_rows(script: Script, wording: Wording) {
 
 pub fn Review.subject(self) -> Speaker { verdict.subject(@evidence, @line.speaker, @voice) }
 
-pub fn Review.sways(self) -> List<Sway> {
+// Returns those of these clues that sway the ranking.
+pub fn Review.sways(self, clues: [Clue]) -> List<Sway> {
   :ranked(ranking) = @verdict else return []
-  verdict.sways(@evidence, @voice, @clues, ranking)
+  verdict.sways(@evidence, @voice, clues, ranking)
 }
 
 pub fn Review.problem(self) -> Problem? {
@@ -535,17 +576,16 @@ pub fn Review.doubt(self) -> Problem? {
   none
 }
 
-pub spec fn Script.has_forbidden_use(self, text: Str) -> Bool {
-  rows.meaning(text) is :speech(speech)
-    and text.slice(speech.start, speech.end) is some(said)
-    and any phrase: Text, at: Int {
-      @forbids(speech.name, phrase) and rules.use_at(phrase, said, at) is not none
-    }
+pub spec fn Script.has_forbidden_use(self, row: Row) -> Bool {
+  rows.meaning(row.text) is :speech(speech) and any phrase: Text, at: Int {
+    @forbids(speech.name, phrase)
+      and rules.use_at(phrase, speeches.join(row.text, speech, row.below).said, at) is not none
+  }
 }
 
 pub fn Script.problem(self, at: Size) -> Problem? {
   // A forbidden word is always the problem that's reported, whatever else is wrong.
-  claim (result == :forbidden) == @has_forbidden_use(@rows[at].text)
+  claim (result == :forbidden) == @has_forbidden_use(@rows[at])
 
   // A line only sounds like someone else if they, its speaker and any voice that's put on all have
   // enough lines without it.
@@ -558,7 +598,7 @@ pub fn Script.problem(self, at: Size) -> Problem? {
   }
 
   // It agrees with the review that's shown beside the row.
-  claim if @review(@rows[at].text, at) is some(review) { identical(result, review.problem()) }
+  claim if @review_at(at) is some(review) { identical(result, review.problem()) }
   claim (result == :bad_declaration) == (rows.meaning(@rows[at].text) is :bad_declaration)
 
   // An approval is a problem just if it covers no line, in disguise or not.
@@ -567,10 +607,10 @@ pub fn Script.problem(self, at: Size) -> Problem? {
       and not @has_wording(Line { speaker: @cast.speaker(name), said }.wording()))
 
   text = @rows[at].text
-  if @review(text, at) is some(review) {
+  if @review_at(at) is some(review) {
     prove @rows[at].line == review.line
     prove review.voice == (@voice_put_on(text) else review.line.speaker)
-    prove @own_versions(review.line, at) == [review.line.wording(), review.line.wording()]
+    prove @own_versions(review.line, at, at + 1) == [review.line.wording(), review.line.wording()]
     proof leaving_out_twice(@corpus.variants.keys(), review.line.wording())
     prove every speaker: Speaker {
       review.evidence.get(:any_line, speaker)

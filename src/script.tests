@@ -18,9 +18,14 @@ fn problems(script: Script) -> List<Text> {
   })
 }
 
+// Reviews a speech of one row, in place of the row at `replacing`, or else as a new row.
+fn Script.review_row(self, text: Str, replacing: Size?) -> Review? {
+  if replacing is some(at) { @review(text, [], at, at + 1) } else { @review(text, [], 0, 0) }
+}
+
 // Gives the verdict by name, since two scripts may number their casts differently.
 fn verdict_text(script: Script, text: Str, replacing: Size?) -> Text {
-  review = script.review(text, replacing) else return "no speaker"
+  review = script.review_row(text, replacing) else return "no speaker"
   :ranked(ranking) = review.verdict else return "{review.verdict}"
   shares = ranking.guesses.map(guess => {
     "{script.cast.names[guess.speaker]} {guess.share.to_fixed(6)}"
@@ -61,9 +66,9 @@ test "neither a copy of a line nor the version that's being rewritten vouches fo
 test "a character's own line doesn't count toward having enough" {
   texts = List.filled_by(11, n => if n < 5 { "Gull: Squawk {n}!" } else { "Pip: Um {n}?" })
   script = Script.new(texts + [texts[1]])
-  expect script.review(texts[0], 0)?.verdict == :too_few_lines(4)
-  expect script.review("Gull: Um?", none)?.verdict is some(:ranked(_))
-  expect script.review("Stranger: Um?", none)?.verdict == :too_few_lines(0)
+  expect script.review_row(texts[0], 0)?.verdict == :too_few_lines(4)
+  expect script.review_row("Gull: Um?", none)?.verdict is some(:ranked(_))
+  expect script.review_row("Stranger: Um?", none)?.verdict == :too_few_lines(0)
 }
 
 test "a forbidden word is a problem for a favorite word, and for a character with no verdict" {
@@ -111,7 +116,7 @@ test "no line sounds like a hero who has never said a word" {
   script.splice(0, 0, ["...", "!", "?", "...!", "...?", "!!"].map(said => "Hero: {said}"))
   mixed = "Brine: Is the Light, like, precise, ye dogs? Um, my child, the cost. Aye! Crowns, rum."
   expect not verdict_text(script, mixed, none).contains("Hero")
-  expect script.review("Hero: Hello.", none)?.verdict == :too_few_lines(0)
+  expect script.review_row("Hero: Hello.", none)?.verdict == :too_few_lines(0)
 }
 
 test "lines that have no words change nobody's verdict" (added: List<(u8, u8)>) {
@@ -191,9 +196,9 @@ test "lines count as one just if they have the same speaker and words, in the sa
   script.splice(0, first_kept, [])
 
   by_a = Set.of(chosen[first_kept..].map(pair => pair.0).filter(line => line.0 == "A"))
-  expect script.review("A: Now, here!", none)?.verdict
+  expect script.review_row("A: Now, here!", none)?.verdict
     == :too_few_lines(by_a.count(line => line.1 != "now here"))
-  expect script.review("A: Hello.", none)?.verdict == :too_few_lines(by_a.size)
+  expect script.review_row("A: Hello.", none)?.verdict == :too_few_lines(by_a.size)
 }
 
 test "a game's line break does just what two spaces would, anywhere in a speech" (picks: List<u8>) {
@@ -205,8 +210,8 @@ test "a game's line break does just what two spaces would, anywhere in a speech"
     `@forbid Brine: 3\nn`,
     "@catchphrase Pip: n n",
   ])
-  broken = script.review(text.replace("|", `\n`), none) else panic("Brine speaks")
-  spaced = script.review(text.replace("|", "  "), none) else panic("Brine speaks")
+  broken = script.review_row(text.replace("|", `\n`), none) else panic("Brine speaks")
+  spaced = script.review_row(text.replace("|", "  "), none) else panic("Brine speaks")
   expect broken.marks == spaced.marks and broken.clues == spaced.clues
   expect broken.line.wording() == spaced.line.wording() and broken.verdict == spaced.verdict
 }
@@ -243,7 +248,7 @@ test "an approval changes nothing but the ≈ of that speaker saying those words
     is_hidden = is_covered and plain.problem(at) != :forbidden
     place = at + declared.size
     expect script.problem(place) == if is_hidden { none } else { plain.problem(at) }
-    expect (script.review(text, place)?.is_approved == true) == is_covered
+    expect (script.review_row(text, place)?.is_approved == true) == is_covered
     expect verdict_text(script, text, place) == verdict_text(plain, text, at)
   }
 
@@ -257,8 +262,8 @@ test "an approval changes nothing but the ≈ of that speaker saying those words
 
 test "an approval for a name that isn't in the cast doesn't cover another newcomer" {
   script = Script.new(["@approve Ann: Hello."])
-  expect script.review("Bob: Hello.", none)?.is_approved == false
-  expect script.review("Ann: Hello.", none)?.is_approved == true
+  expect script.review_row("Bob: Hello.", none)?.is_approved == false
+  expect script.review_row("Ann: Hello.", none)?.is_approved == true
 }
 
 test "a character is in the cast for as long as they have a row, with words or without" (
@@ -317,16 +322,16 @@ test "a line in disguise is ranked as if the other had said it" {
   var script = sample()
   script.splice(0, 0, ["Brine (as Ansel): {said}", "Brine: {said.upper_ascii()}"])
   expect verdict_text(script, script.rows[0].text, 0) == verdict_text(plain, "Ansel: {said}", none)
-  expect script.problem(0) == plain.review("Ansel: {said}", none)?.problem()
+  expect script.problem(0) == plain.review_row("Ansel: {said}", none)?.problem()
 }
 
 test "the same words from the voice that's put on aren't a copy, and don't share an approval" {
   texts = List.filled_by(10, n => if n < 5 { "A: Arr {n}" } else { "B: Um {n}" })
   script = Script.new(texts + [Text("@approve B: Um 5"), Text("@approve A: Um 6")])
-  review = script.review("A (as B): Um 5", none) else panic("A speaks")
+  review = script.review_row("A (as B): Um 5", none) else panic("A speaks")
   expect review.verdict is :ranked(_) and not review.is_approved
-  expect script.review("A (as B): Um 6", none)?.is_approved == true
-  expect script.review("A (as B): Arr 1", none)?.verdict == :too_few_lines(4)
+  expect script.review_row("A (as B): Um 6", none)?.is_approved == true
+  expect script.review_row("A (as B): Arr 1", none)?.verdict == :too_few_lines(4)
 }
 
 test "a character who only speaks in disguise can be posed as, and their declarations have effect" {
@@ -336,6 +341,66 @@ test "a character who only speaks in disguise can be posed as, and their declara
 
 test "a draft isn't in disguise as someone whose only line it replaces" {
   script = Script.new(["A: Hi", "B: Ho"])
-  expect script.review("A (as B): Ho", 1)?.voice == 0
-    and script.review("A (as B): Ho", 0)?.voice == 1
+  expect script.review_row("A (as B): Ho", 1)?.voice == 0
+    and script.review_row("A (as B): Ho", 0)?.voice == 1
+}
+
+// Each of these rows comes with who it names, and with its words if it has a label or can run on.
+const stock: [(Str, Str, Str?)] = [
+  ("Brine: Aye, lass!", "Brine", "Aye, lass!"),
+  ("  Pip: Um, my #revisit", "Pip", "Um, my"),
+  ("Ann:", "Ann", ""),
+  ("Brine (as Ann): Peace,", "Brine (as Ann)", "Peace,"),
+  ("  child, amen.", "", "child, amen."),
+  ("\tThe fare is final. #revisit", "", "The fare is final."),
+  (" salt and", "", "salt and"),
+  ("   thunder", "", "thunder"),
+  ("", "", none),
+  ("  ", "", none),
+  ("  [He spits.]", "", none),
+  ("The cost is one crown.", "", none),
+  (" @forbid Pip: my child", "", none),
+  ("@approve Brine: Aye, lass! The fare is final.", "", none),
+]
+
+// Writes each speech out in its first row, and leaves the rest of its rows blank.
+fn unbroken(texts: [Text]) -> List<Text> {
+  var whole = List<Text>(), open: Size? = none
+  for at, text in texts {
+    (_, label, said) = stock.first_where(row => row.0 == text) else panic("{text} isn't in stock")
+    if said is none {
+      open = none
+      whole.push(text)
+    } else if not label.is_empty() {
+      open = at
+      whole.push("{label}: {said else ""}")
+    } else {
+      if open is some(first) { whole[first].add(" {said else ""}") }
+      whole.push("")
+    }
+  }
+
+  whole
+}
+
+test "after any edits, a speech is judged and learned as it would be in one row" (
+  edits: List<(u8, u8, List<u8>)>,
+) {
+  plain = sample().texts() + [Text("")]
+  var script = Script.new(plain), texts = List<Text>()
+  for (place, count, picks) in edits.first_items(10) {
+    at = Int(place) % (texts.size + 1)
+    removed = min(Int(count) % 3, texts.size - at)
+    added = picks.first_items(4).map(pick => Text(stock[pick % stock.size].0))
+    script.splice(plain.size + at, removed, added)
+    texts = texts[..at] + added + texts[at + removed..]
+  }
+
+  model = Script.new(plain + unbroken(texts))
+  expect script.texts() == plain + texts and line_counts(script) == line_counts(model)
+  for at in 0..script.rows.size {
+    expect script.review_at(at)?.line.said == model.review_at(at)?.line.said
+    expect script.review_at(at)?.verdict == model.review_at(at)?.verdict
+    expect script.problem(at) == model.problem(at)
+  }
 }

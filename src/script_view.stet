@@ -58,12 +58,12 @@ fn write(edit app: App, height: Size) {
 
 // Returns true when the draft is finished.
 fn draft_row(script: Script, edit draft: Draft, max_rows: Size) -> Bool {
-  replacing = draft.replacing()
+  (at, end) = (draft.at, draft.end())
   var is_entered = false
   ui.row(() => {
-    review = script.review(draft.editor.text(), replacing)
+    review = script.review(draft.editor.text(), [], draft.at, draft.end())
     sign = row_view.sign_for(review?.problem(), review)
-    is_flagged = replacing is some(at) and rows.has_tag(script.rows[at].text)
+    is_flagged = not draft.is_new and rows.has_tag(script.rows[at].text)
     row_view.margin(script, draft.at + 1, is_selected: true, sign, is_flagged)
     is_entered = ui.command_input(
       "draft",
@@ -73,7 +73,7 @@ fn draft_row(script: Script, edit draft: Draft, max_rows: Size) -> Bool {
       complete: typed => complete_name(script, typed),
       highlight: (before, after) => {
         text = before + after
-        paint.ranges(text, script.review(text, replacing), shows_sways: true)
+        paint.ranges(text, script.review(text, [], at, end), depth: 0, shows_sways: true)
       },
     )
   })

@@ -11,10 +11,10 @@ import ./verdict { Guess, Ranking }
 const shown_guesses = 5
 const shown_sways = 6
 
-// `text` stands in place of the row at `replacing`, or else is a new row.
-pub fn show(script: Script, text: Str, replacing: Size?, width: Size) {
+// `text` is the current row, and `line` is the review of the line that it's a part of.
+pub fn show(script: Script, text: Str, line: Review?, width: Size) {
   ui.panel("Who said that?", width: :fixed(width), height: :fill, padding: (1, 0), () => {
-    review = script.review(text, replacing) else return explain_unspoken(script, text)
+    review = line else return explain_unspoken(script, text)
     if review.voice != review.line.speaker {
       ui.text("{review.speech.name}, speaking as {script.cast.names[review.voice]}")
     }
@@ -101,7 +101,7 @@ fn rank(script: Script, review: Review, ranking: Ranking) {
     }
   }
 
-  sways = review.sways()
+  sways = review.sways(review.clues)
   if sways.is_empty() { return }
   ui.label("")
   ui.label("What sways it", style: paint.muted)

@@ -4,6 +4,14 @@ import ./rows { Speech }
 // The bytes of a row from `start` to `end` are those of the whole line from `offset` on.
 pub data Piece { start: Size, end: Size, offset: Size }
 
+// Says whether the row has any of the line's bytes from `start` to `end`.
+pub fn Piece.overlaps(self, start: Size, end: Size) -> Bool {
+  start < @offset + (@end - @start) and @offset < end
+}
+
+// Returns the place in the row that's nearest to this place in the line.
+pub fn Piece.in_row(self, at: Size) -> Size { (@start + at - @offset).clamp(@start, @end) }
+
 // There's a piece for each of the speech's rows.
 pub data Joined { said: Text, pieces: List<Piece> }
 

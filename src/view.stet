@@ -79,10 +79,9 @@ fn shortcuts(edit app: App) {
 
 fn show_sidebar(app: App, width: Size) {
   if app.draft is some(draft) {
-    sidebar.show(app.script(), draft.editor.text(), draft.replacing(), width)
-  } else if app.current_row() is some(row) {
-    sidebar.show(app.script(), row.text, app.selected, width)
+    text = draft.editor.text()
+    sidebar.show(app.script(), text, app.script().review(text, [], draft.at, draft.end()), width)
   } else {
-    sidebar.show(app.script(), "", none, width)
+    sidebar.show(app.script(), app.current_row()?.text else "", app.current_review(), width)
   }
 }

@@ -862,3 +862,57 @@ test "the help explains approvals, disguises and a list's keys, and a list point
     .text()
     .contains(each("approve a line", "✓", "disguise", "w = #", "close"))
 }
+
+fn with_row_61_broken() -> Screen {
+  Screen(saltmarsh.utf8_lossy().replace("gently here, for", "gently here,\n  for"))
+}
+
+test "a speech that runs on is one line to check, with its sign on its first row" {
+  var screen = with_row_61_broken()
+  expect screen.signs_of(62) == "" and screen.signs_of(61) == "≈"
+  expect screen.ranked_first() == "Ansel >99%"
+  expect screen.to_check() == [61, 66, 67, 68] and screen.lines_of("Brine") == 17
+  expect not screen.press("2").text().contains("for there is")
+  _ = screen.press("1")
+  (from, key, to) = each((61, "n", 66), (62, "n", 66), (66, "p", 61), (62, "p", 61))
+  _ = screen.go_to(from)
+  _ = screen.press(key)
+  expect screen.app.selected + 1 == to
+}
+
+test "a label may have all of its words in the rows below" {
+  var screen = sample_with(["Pip:", "\tThe fare is final."])
+  expect screen.signs_of(72) == "≈" and screen.ranked_first() == "Vesper 99%"
+  expect screen.lines_of("Pip") == 13
+}
+
+test "a speech doesn't run on past a row that ends it" {
+  ending = each("", "  ", "  [He spits.]", "The fare is final.")
+  var screen = sample_with(["Brine: Aye, lass!", ending, "  I advise against it."])
+  expect screen.signs_of(72) == "" and screen.ranked_first() == "Brine 98%"
+  expect screen.go_to(each(73, 74)).text().contains("Nobody speaks here")
+}
+
+test "an indented row with a label is its own line" {
+  var screen = sample_with(["Brine: Aye, lass!", "  Pip: Um, hello?"])
+  expect screen.lines_of("Brine") == 18 and screen.lines_of("Pip") == 13
+}
+
+test "breaking every line before its last word changes nothing that's learned" {
+  var whole = sample(), texts = List<Text>()
+  for at, text in whole.texts() {
+    if 9 <= at + 1 <= 54
+        and text.cut_last(' ') is (rest, some(word))
+        and rows.meaning(text) is :speech(_) {
+      texts.append([rest, "  {word}"])
+    } else {
+      texts.push(text)
+    }
+  }
+
+  var broken = Screen.of_rows(texts)
+  expect texts.size == 71 + 43 and broken.to_check() == [104, 108, 109, 110]
+  for keys in ["4", "j", "j", "j", "j"] {
+    expect broken.press(keys).text() == whole.press(keys).text()
+  }
+}
