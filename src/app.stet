@@ -3,6 +3,8 @@ part proofs/app
 
 import extra/tui { Editor }
 import ./approvals { Approval }
+import ./blocks
+import ./corpus { Speaker }
 import ./document { Document, Subject }
 import ./listing { Filter, Listing, place_without }
 import ./merge { Merged }
@@ -58,7 +60,12 @@ pub fn App.current_row(self) -> read Row? {
 
 pub fn App.current_review(self) -> Review? {
   if @current_row() is none { return none }
-  @script().review_at(@selected)
+  blocks.around(@script(), @selected).review
+}
+
+fn App.current_speaker(self) -> Speaker? {
+  if @current_row() is none { return none }
+  @script().speaker_at(@selected)
 }
 
 // Selects this row, or the nearest that there is.
@@ -124,7 +131,7 @@ pub fn App.toggle_order(edit self) {
 }
 
 pub fn App.toggle_speaker(edit self) {
-  speaker = @current_row()?.line?.speaker else {
+  speaker = @current_speaker() else {
     @notice = "Nobody speaks in this row."
     return
   }
@@ -139,7 +146,7 @@ pub fn App.toggle_chapter(edit self) {
 
 // Begins at whoever speaks in the selected row.
 pub fn App.open_cast(edit self) {
-  current = @current_row()?.line?.speaker
+  current = @current_speaker()
   @open_script()
   @page = :cast(@script().speakers().find_where(((speaker, _)) => speaker == current) else 0)
 }
@@ -249,8 +256,8 @@ fn App.withdraw(edit self, approval: Approval) {
 
 // Asks for a rule about whoever speaks in the selected row.
 pub fn App.ask_to_declare(edit self, kind: RuleKind) {
-  if @current_row()?.line is some(line) {
-    @open_dialog(:declare(kind, @script().cast.names[line.speaker]))
+  if @current_speaker() is some(speaker) {
+    @open_dialog(:declare(kind, @script().cast.names[speaker]))
   } else {
     @notice = "First select one of the character's lines."
   }

@@ -2,6 +2,7 @@
 import unicode
 import extra/term_ui as ui
 import ./app { App }
+import ./blocks { Block }
 import ./listing { Listing }
 import ./row_view
 import ./rows
@@ -55,9 +56,9 @@ fn title_parts(script: Script, name: Str, listing: Listing) -> List<Text> {
 fn browse(edit app: App, listing: Listing) {
   listed = listing.rows.value
   current = listed.find(app.selected) else panic("the selected row is always listed")
+  var block = Block {}
   var place = ui.list("listed", listed.size, current, takes_focus: false, place => {
-    at = listed[place]
-    row_view.show(app.script(), at, number: at + 1, is_selected: at == app.selected)
+    row_view.show(app.script(), listed[place], app.selected, edit block)
   })
 
   if ui.is_pressed(:char('j')) and place + 1 < listed.size { place += 1 }

@@ -37,7 +37,7 @@ pub fn Listing.toggle_chapter(edit self, script: Script, selected: Size) {
 
 fn Listing.arrange(edit self, script: Script) {
   var shown = copy @all.value
-  if @speaker is some(speaker) { shown.retain(at => script.rows[at].line?.speaker == speaker) }
+  if @speaker is some(speaker) { shown.retain(at => script.speaker_at(at) == speaker) }
   if @chapter is some((start, end)) { shown.retain(at => start <= at < end) }
   if not @is_worst_first { shown.sort() }
   @rows = Frozen.of(shown)

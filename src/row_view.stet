@@ -1,18 +1,28 @@
 // One row of the script, as every list draws it.
 import extra/term_ui as ui
 import extra/tui { Run, Style }
+import ./blocks { Block }
 import ./paint
 import ./rows
 import ./script { Problem, Review, Script }
 
-pub fn show(script: Script, at: Size, number: Int, is_selected: Bool) {
+// `block` is left as this row's, so that a long speech isn't reviewed again for each of its rows.
+pub fn show(script: Script, at: Size, selected: Size, edit block: Block) {
+  if not block.has(at) { block = blocks.around(script, at) }
+  show_in(script, at, block, place: at, selected)
+}
+
+// Draws the script's row `at`. `place`, `selected` and `block` count the rows as they're shown,
+// which may be with a new one.
+pub fn show_in(script: Script, at: Size, block: Block, place: Size, selected: Size) {
   text = script.rows[at].text
-  review = script.review_at(at)
-  problem = if review is some(line) { line.problem() } else { script.problem(at) }
+  review = block.review
+  sign = if review is none { sign_for(script.problem(at), none) } else { sign_in(block, place) }
   ui.row(() => {
-    margin(script, number, is_selected, sign_for(problem, review), is_flagged: rows.has_tag(text))
-    shows_sways = is_selected or review?.doubt() is not none
-    ui.styled_text(paint.runs(rows.without_tag(text), review, depth: 0, shows_sways), width: :fill)
+    margin(script, place + 1, is_selected: place == selected, sign, is_flagged: rows.has_tag(text))
+    shows_sways = block.has(selected) or review?.doubt() is not none
+    runs = paint.runs(rows.without_tag(text), review, depth: place - block.start, shows_sways)
+    ui.styled_text(runs, width: :fill)
   })
 }
 
@@ -25,6 +35,15 @@ pub fn margin(script: Script, number: Int, is_selected: Bool, sign: Run, is_flag
 
   flag = Run { text: if is_flagged { "⚑" } else { " " }, style: Style { bold: true } }
   ui.styled_text([label, flag, sign], wraps: false, width: :fixed(digits + 5))
+}
+
+// A speech's sign is on its first row.
+pub fn sign_in(block: Block, place: Size) -> Run {
+  if place == block.start {
+    sign_for(block.review?.problem(), block.review)
+  } else {
+    sign_for(none, none)
+  }
 }
 
 pub fn sign_for(problem: Problem?, review: Review?) -> Run {

@@ -178,6 +178,8 @@ pub fn Script.first_row_of(self, at: Size) -> Size? {
   if @rows[at].is_spoken() { at - @rows[at].depth } else { none }
 }
 
+pub fn Script.speaker_at(self, at: Size) -> Speaker? { @rows[try @first_row_of(at)].line?.speaker }
+
 // Returns where the rows start and end that may be read differently if these are replaced. They
 // take in any speech just above, and the rows below that could run on.
 pub fn Script.reach_of(self, at: Size, count: Size) -> (Size, Size) {

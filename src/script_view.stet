@@ -1,6 +1,7 @@
 // The script's rows, one of which may be a draft, and the keys that edit them.
 import extra/term_ui as ui
 import ./app { App, Draft }
+import ./blocks { Block }
 import ./paint
 import ./row_view
 import ./rows
@@ -15,8 +16,9 @@ pub fn show(edit app: App) {
 
 fn browse(edit app: App) {
   if app.script().rows.is_empty() { ui.text(" The script is empty. Press o to write a line.") }
+  var block = Block {}
   app.selected = ui.list("rows", app.script().rows.size, app.selected, takes_focus: false, at => {
-    row_view.show(app.script(), at, number: at + 1, is_selected: at == app.selected)
+    row_view.show(app.script(), at, app.selected, edit block)
   })
 
   if ui.is_pressed(:char('j')) { app.select(app.selected + 1) }
@@ -47,7 +49,8 @@ fn write(edit app: App, height: Size) {
         is_finished = draft_row(script, edit draft, height)
       } else {
         at = if place > draft.at { place - extra } else { place }
-        row_view.show(script, at, number: place + 1, is_selected: false)
+        block = Block { start: place, end: place + 1, review: script.review_at(at) }
+        row_view.show_in(script, at, block, place, selected: draft.at)
       }
     })
   }

@@ -916,3 +916,88 @@ test "breaking every line before its last word changes nothing that's learned" {
     expect broken.press(keys).text() == whole.press(keys).text()
   }
 }
+
+// Returns the words that are underlined for pointing to this character.
+fn Screen.words_toward(edit self, name: Str) -> List<Text> {
+  speaker = @app.script().cast.speaker(name)
+  drawn_in(@press(""), Style { ..paint.voice(speaker), underline: true })
+}
+
+test "each row of a speech shows the whole line's ranking, and has its words colored" {
+  var whole = sample(), broken = with_row_61_broken()
+  _ = broken.go_to(62)  // This scrolls both rows into view.
+  expect sidebar_of(broken.go_to(each(61, 62))) == sidebar_of(whole.go_to(61))
+  expect broken.words_toward("Ansel") == whole.words_toward("Ansel")
+  expect broken.words_toward("Ansel").has("us") and broken.words_toward("Ansel").has("peace")
+}
+
+test "selecting any row of a speech that has no sign colors all of its rows" {
+  var screen = sample_with(["Brine: Aye, lass!", "  The fare is final."])
+  _ = screen.press(end)
+  frame = screen.go_to(each(72, 73))
+  expect drawn_in(frame, paint.voice(screen.app.script().cast.speaker("Brine"))).has("Aye")
+  expect screen.words_toward("Vesper").has("fare")
+  _ = screen.go_to(71)
+  expect not screen.words_toward("Vesper").has("fare")
+}
+
+test "a forbidden phrase is marked on both sides of a break, in the script and on a list" {
+  var screen =
+    Screen("@forbid A: my child, amen\nA: So, my #revisit\n\tchild, say\n  amen. #revisit")
+  frame = screen.press(each("", end, "/y\r"))
+  expect drawn_in(frame, paint.forbidden).first_items(2) == ["my", "child"]
+  expect frame.text().contains("✗ A: So")
+    and frame.text().count("✗") == frame.text().count("✗ Forbidden") + 1
+  expect drawn_in(screen.press("3"), paint.forbidden) == ["my", "amen"]
+}
+
+test "a approves the whole speech from any of its rows, and takes that back" {
+  var screen = with_row_61_broken()
+  before = screen.texts()
+  _ = screen.go_to(62)
+  expect screen.press(each("a", "/this place\ra")).text().contains("Approved, in row 73")
+  _ = screen.press("1")
+  expect screen.texts() == before + [Text(stray_approval)]
+  expect screen.signs_of(61) == "✓" and screen.signs_of(73) == "" and screen.signs_of(62) == ""
+  _ = screen.press("a")
+  expect screen.texts() == before and screen.signs_of(61) == "≈"
+}
+
+test "r flags one row of a speech, and c, f and 4 go by its speaker" {
+  var screen = with_row_61_broken()
+  _ = screen.go_to(62)
+  _ = screen.press("r")
+  expect screen.signs_of(61) == "≈" and screen.signs_of(62) == "⚑"
+  expect screen.press("c").text().contains("A catchphrase for Brine")
+  _ = screen.press(escape)
+  expect screen.press("f").text().contains("Words that Brine must never say")
+
+  var other = Screen("A: a\nA: b\nB: c\n  d")
+  expect other.press("{end}4").text().contains("╭ B ─")
+}
+
+test "= narrows a list to the rows of a speaker's speeches, from any of them" {
+  var screen = Screen("A: x\n  x\nB: x\n  x\n\n  x\nA: y\n  x")
+  _ = screen.press("/x\rj=")
+  expect screen.listed() == [1, 2, 8] and screen.app.selected == 1
+}
+
+test "each row that's added to a speech, or deleted from it, changes the ranking on all of them" {
+  var screen = sample_with(["Brine: Aye, lass!"])
+  expect screen.signs_of(72) == "" and screen.ranked_first() == "Brine 98%"
+  steps = [
+    ("o  The fare is final.\r", "", "Vesper 67%"),
+    ("o  I advise against it.\r", "≈", "Vesper >99%"),
+    ("d", "", "Vesper 67%"),
+  ]
+
+  for (keys, sign, first) in steps {
+    _ = screen.press(keys)
+    expect screen.signs_of(72) == sign
+    for number in 72..=screen.texts().size {
+      shown = sidebar_of(screen.go_to(number))
+      expect screen.ranked_first() == first
+      expect shown.any(row => row.contains("Brine") and row.contains(" 31%")) == sign.is_empty()
+    }
+  }
+}
