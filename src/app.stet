@@ -3,7 +3,7 @@ part proofs/app
 
 import extra/tui { Editor }
 import ./approvals { Approval }
-import ./blocks
+import ./blocks { Block }
 import ./corpus { Speaker }
 import ./document { Document, Subject }
 import ./listing { Filter, Listing, place_without }
@@ -15,13 +15,18 @@ import ./words
 // A row that's being typed. It joins the script, and the evidence, only when it's finished.
 pub data Draft { at: Size, is_new: Bool, editor: Editor }
 
-pub fn Draft.replacing(self) -> Size? {
+fn Draft.replacing(self) -> Size? {
   if @is_new { none } else { @at }
 }
 
 // Returns the first of the script's rows that's below the draft.
 pub fn Draft.end(self) -> Size {
   if @is_new { @at } else { @at + 1 }
+}
+
+// `place` counts the rows as they would be if the draft were kept.
+pub fn Draft.block_around(self, script: Script, place: Size) -> Block {
+  blocks.with_draft(script, @editor.text(), @at, @end(), place)
 }
 
 // What the user has asked for that only main can do.

@@ -46,7 +46,7 @@ pub fn sign_in(block: Block, place: Size) -> Run {
   }
 }
 
-pub fn sign_for(problem: Problem?, review: Review?) -> Run {
+fn sign_for(problem: Problem?, review: Review?) -> Run {
   match problem {
     none if review?.is_approved == true => Run { text: "✓", style: paint.muted }
     none => Run { text: " " }

@@ -42,14 +42,15 @@ fn write(edit app: App, height: Size) {
   if edit app.draft is some(draft) {
     script = app.document.script.value
     extra = if draft.is_new { 1 } else { 0 }
+    var block = Block {}
 
     // The selection stays on the draft, whatever the list is asked to do.
     _ = ui.list("rows", script.rows.size + extra, draft.at, takes_focus: false, place => {
+      if not block.has(place) { block = draft.block_around(script, place) }
       if place == draft.at {
-        is_finished = draft_row(script, edit draft, height)
+        is_finished = draft_row(script, edit draft, block, height)
       } else {
         at = if place > draft.at { place - extra } else { place }
-        block = Block { start: place, end: place + 1, review: script.review_at(at) }
         row_view.show_in(script, at, block, place, selected: draft.at)
       }
     })
@@ -60,14 +61,12 @@ fn write(edit app: App, height: Size) {
 }
 
 // Returns true when the draft is finished.
-fn draft_row(script: Script, edit draft: Draft, max_rows: Size) -> Bool {
+fn draft_row(script: Script, edit draft: Draft, block: Block, max_rows: Size) -> Bool {
   (at, end) = (draft.at, draft.end())
   var is_entered = false
   ui.row(() => {
-    review = script.review(draft.editor.text(), [], draft.at, draft.end())
-    sign = row_view.sign_for(review?.problem(), review)
     is_flagged = not draft.is_new and rows.has_tag(script.rows[at].text)
-    row_view.margin(script, draft.at + 1, is_selected: true, sign, is_flagged)
+    row_view.margin(script, at + 1, is_selected: true, row_view.sign_in(block, at), is_flagged)
     is_entered = ui.command_input(
       "draft",
       edit draft.editor,
@@ -75,8 +74,10 @@ fn draft_row(script: Script, edit draft: Draft, max_rows: Size) -> Bool {
       max_rows: max_rows,
       complete: typed => complete_name(script, typed),
       highlight: (before, after) => {
+        // A key may have changed the draft since `block` was worked out.
         text = before + after
-        paint.ranges(text, script.review(text, [], at, end), depth: 0, shows_sways: true)
+        latest = blocks.with_draft(script, text, at, end, place: at)
+        paint.ranges(text, latest.review, depth: at - latest.start, shows_sways: true)
       },
     )
   })

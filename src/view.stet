@@ -79,8 +79,8 @@ fn shortcuts(edit app: App) {
 
 fn show_sidebar(app: App, width: Size) {
   if app.draft is some(draft) {
-    text = draft.editor.text()
-    sidebar.show(app.script(), text, app.script().review(text, [], draft.at, draft.end()), width)
+    block = draft.block_around(app.script(), draft.at)
+    sidebar.show(app.script(), draft.editor.text(), block.review, width)
   } else {
     sidebar.show(app.script(), app.current_row()?.text else "", app.current_review(), width)
   }

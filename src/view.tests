@@ -1001,3 +1001,51 @@ test "each row that's added to a speech, or deleted from it, changes the ranking
     }
   }
 }
+
+test "a row that's being typed is ranked, colored and marked with its whole speech" {
+  var screen = sample_with(["Brine: Aye, lass!"])
+  _ = screen.press(end)
+  expect screen.press("oThe fare is final.").text().contains("Nobody speaks here")
+  expect not screen.press("\x01  ").text().contains("≈ Brine: Aye")
+  expect screen.ranked_first() == "Vesper 67%" and screen.words_toward("Vesper").has("fare")
+  text = screen.press("\ro  I advise against it.").text()
+  expect text.contains(" 72  ≈ Brine: Aye") and text.contains("▸74      I advise")
+  expect screen.ranked_first() == "Vesper >99%"
+  expect screen.words_toward("Vesper").has("fare") and screen.words_toward("Vesper").has("advise")
+}
+
+test "a speech has the same ranking while any of its rows is rewritten as before" {
+  var screen = with_row_61_broken()
+  before = sidebar_of(screen.go_to(each(61, 62)))
+  expect sidebar_of(screen.press("\r")) == before
+}
+
+test "a draft completes a forbidden phrase with the rows around it, until it ends the speech" {
+  var screen = Screen("@forbid A: my dear child\nA: Oh my\n  child.")
+  var frame = screen.press("o  dear")
+  expect drawn_in(frame, paint.forbidden) == ["my", "dear", "child"]
+  expect frame.text().contains("✗ A: Oh")
+  frame = screen.press(":")
+  expect drawn_in(frame, paint.forbidden).is_empty() and not frame.text().contains("✗")
+}
+
+test "no line that a draft adds to, splits or joins is evidence for it" {
+  others = List.filled_by(9, n => if n < 4 { "Gull: Squawk {n}!" } else { "Pip: Um {n}?" })
+  (speech, keys) = each(
+    ("Gull: a\nGULL: A!", "o  b"),
+    ("Gull: a\n  b", "\r c"),
+    ("Gull: a\n  b", "j\r c"),
+    ("Gull: a\n  b", "jO  c"),
+    ("Gull: a\n  b", "oGull: c"),
+    ("Gull: a\n  b", "j\r\x15Gull: c"),
+    ("Gull: a\nGull: b", "j\r\x15  c"),
+    ("Gull: a\n\n  b", "j\r  c"),
+  )
+  var screen = Screen("{speech}\n{others.join("\n")}")
+  expect screen.press(keys).text().contains("Gull has 4 other lines")
+}
+
+test "a new line below a speech has that speech as evidence" {
+  var screen = Screen("Gull: a\n  b")
+  expect screen.press("joGull: c").text().contains("Gull has 1 other line")
+}

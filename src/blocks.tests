@@ -1,0 +1,27 @@
+const stock = [
+  "A: x", "  B: my #revisit", "A:", "  child", "\tx y", "", "  [x]", "x", " @approve A: x",
+]
+
+test "with a draft, each row is in the speech that it will be in once that's kept" (
+  picks: List<u8>,
+  typed: u8,
+  start: u8,
+  is_new: Bool,
+) {
+  texts = picks.first_items(10).map(pick => Text(stock[pick % stock.size]))
+  script = Script.new(texts + [Text("@forbid B: my child")])
+  from = Int(start) % script.rows.size
+  to = if is_new { from } else { from + 1 }
+  text = stock[typed % stock.size]
+  kept = Script.new(script.texts()[..from] + [Text(text)] + script.texts()[to..])
+  for place in 0..kept.rows.size {
+    (shown, expected) = (with_draft(script, text, from, to, place), around(kept, place))
+    expect shown.has(place) and (shown.review is none) == (expected.review is none)
+    if shown.review is some(found) and expected.review is some(wanted) {
+      expect (shown.start, shown.end) == (expected.start, expected.end)
+      expect found.speech == wanted.speech and found.line.said == wanted.line.said
+      expect found.pieces == wanted.pieces
+      expect found.marks.map(mark => mark.start) == wanted.marks.map(mark => mark.start)
+    }
+  }
+}
