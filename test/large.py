@@ -1,7 +1,7 @@
 #!/usr/bin/env python3
 """Takes a script of 100,000 lines and 100 characters through each command of the built program,
 $PROGRAM, on a pseudo-terminal, and prints how long each took. Then does so with 5,000 of those
-lines approved, and 5,000 more in disguise."""
+lines approved, and 5,000 more in disguise, and then with 100,000 rows of which half run on."""
 import fcntl
 import itertools
 import os
@@ -113,6 +113,30 @@ try:
     press("narrow to the chapter", "#\f", f" of {STRAYS // 2}")
     press("list every line", "/pet\r\f", "Rows with")
     press("narrow to the speaker", "=\f", r" of \d+")
+    quit_cleanly()
+finally:
+    program.kill()
+
+# Half of the lines are kept, each in two rows, and the last speech runs on for 200 more.
+del rows[CAST:]
+for line in lines[: LINES // 2]:
+    words = line.split()
+    rows += [" ".join(words[:4]), "  " + " ".join(words[4:])]
+rows += [f"Npc1: {speech(1)}"] + [f"  {speech(1)}" for _ in range(200)]
+
+program = start()
+try:
+    press("open with rows that run on", "", "Sounds like")
+    press("type 40 keys", "o  w1 w2 w3 w4 w5 w6 w7 w8 w9 w10 amen.", "Forbidden: amen")
+    press("finish the row", "\r", "unsaved")
+    found = press("check every line", "2", r"To check \((\d+)\)")
+    assert int(found[1]) == STRAYS // 2 + 1, found[1]
+    press("list every row", "/w\r\f", "Rows with")
+    press("narrow to the speaker", "j=\f", r" of \d+")
+    press("undo, and go to the long speech", "1u\x1b[F\f", "Sounds like Npc1")
+    press("type 40 keys there", "o  w1 w2 w3 w4 w5 w6 w7 w8 w9 w10 amen.", "Forbidden: amen")
+    press("finish the row", "\r", "unsaved")
+    press("save", "s", "Saved")
     quit_cleanly()
 finally:
     program.kill()
