@@ -9,13 +9,14 @@ A dialogue editor for the terminal. It learns each character's favorite words, s
 Press `n`, and you're at the line where the pirate starts to talk like the priest. Press Enter and rewrite it to watch the ranking change. A file that doesn't exist yet is made at the first save.
 
 ## The script
-It's a UTF-8 text file, with a row for each line.
+It's a UTF-8 text file, with a row for each line, or several for a long one.
 
     @catchphrase Brine: salt and thunder
     @forbid Brine: amen, bless; my child
     # Chapter 1
-    [Rows that begin with #, [, ( or // are notes, and so are those with no colon.]
+    [Rows that begin with #, [, ( or // are notes. So are those with no colon that don't run on.]
     Brine [angry]: Arr, weigh anchor!
+      This indented row runs on, so it's Brine's too.
     Ansel (softly): Peace be upon you. #revisit
     Brine (as Ansel): Let us pray.
     @approve Ansel: Peace be upon you.
@@ -25,6 +26,11 @@ In speech, a game's line break, typed as `\n`, counts as a space. A speaker's li
 Several writers can have it open at once. A save merges your changes with whatever the others have saved. If two of you rewrote the same row, both versions are kept and put on the list to revisit, along with any other new rows around them. So is a row that one of you moved and the other changed. If you both took out a row and one of you wrote nothing in that passage, the rows that the other wrote there are flagged. A row that was both moved and rewritten looks like a deletion and a new row, so the moved version isn't flagged.
 
 A save also takes in the others' deletions and rewrites, and says how many of your rows it took out. Until the script next changes, `b` brings them back, as an edit of your own. If the save on the way out leaves fewer rows than you had, the editor stays open.
+
+## Running on to the next row
+To break a long speech over several rows, indent the rest. A row runs on if it begins with a space or a tab, has some text but no label, and comes straight below a line or another row that runs on. Any other row ends the speech: a blank row, one that isn't indented, or one that begins with #, [, (, // or @ after its indent. An indented row with a label is its own line, and one with no speech to go on from is a note.
+
+The speech is one line, as if its rows were joined by spaces, and the cast's page counts it once. Each of its rows shows the whole line's ranking and has its words colored, even while it's being typed. Its sign is on its first row, which is where `n` and `p` stop, and the only one on the list to check. `a`, `c`, `f` and `=` work from any of its rows. Enter, `o`, `O`, `d`, `r` and `/` work on single rows.
 
 ## Approving a line
 If a line marked `≈` is meant to sound as it does, press `a` on it, in the script or on a list. That adds the row `@approve Name: what they say` at the end of the script. You can also type such a row, anywhere. It covers that speaker saying those words: the line and its copies, whatever their direction or flag. If the speaker or the words change, in any editor, the line is checked again, and an approval that covers no line is marked `?`.
@@ -63,7 +69,8 @@ In the margin, `✗` is a forbidden word, `≈` a line that sounds like someone 
 - A character needs 5 other lines with words to get a verdict, or to be ranked for anyone else's line.
 - Catchphrases, forbidden words, approvals and `#revisit` flags are kept in the script, so a game that reads it has to skip them.
 - "Brine & Ansel:" is a new character, so neither one's forbidden words are marked there.
-- A row with no label belongs to nobody, so a speech's second row isn't checked.
+- A row with a colon in it needs its speaker's name, even if it's indented. Otherwise what's before the colon is taken for a name, so `  we sail at 3:00` is a line for a new character, "we sail at 3".
+- Rows run on from whichever line is above them now. So if you delete a speech's first row, or a save puts another writer's new line inside it, the rest may go to another speaker, with no flag.
 - Turkish "IŞIK" isn't a use of "ışık", since treating ı as i would confuse different words.
 - A file whose rows end in CR alone is read as one row.
 - A clash flags its whole passage, since the file doesn't say which new row replaced which old one. If one writer rewrites 40 lines in a row and another changes one of them, 41 are flagged.
@@ -109,4 +116,4 @@ The proofs are about calls that return, so they don't rule out a panic.
 - Undo, that no paste leaves a line break in a row, and the save after a signal.
 - That saves take turns and never leave part of a file, with three writers who save at once on a failing disk. Another program, such as a text editor, doesn't take turns, so what it saves at the same instant can be lost.
 
-With 100,000 lines, 100 characters and 5,000 approvals, it opens in about a second and keeps up with typing. Checking every line, as `2` does, takes 5 to 8 seconds there.
+With 100,000 lines, 100 characters and 5,000 approvals, it opens in about a second and keeps up with typing. Checking every line, as `2` does, takes 5 to 8 seconds there. It's no slower with 100,000 rows of which half run on. A speech costs what it would in one row, so typing in one of 200 rows takes about 70 ms a key.

@@ -16,13 +16,16 @@ const key_guide: [(Str, Str)] = [
   ("1 2 3 4", "show the script, a list, or the cast's habits"),
   ("w = #", "on a list: worst first, just this speaker, just this chapter"),
   ("/ s q", "find, save, quit"),
-  ("", ""),
   ("✗", "has a forbidden word"),
   ("≈", "sounds like someone else, or has their catchphrase"),
   ("✓", "is approved by an @approve row, until its speaker or words change"),
   ("?", "is a declaration that has no effect"),
   ("⚑", "is on the list to revisit"),
   ("(as Pip)", "after a name is a disguise: judged as Pip, and learned for nobody"),
+  (
+    "indent",
+    "a row with no colon, and it runs on from the speech above. The rows are judged as one line, whose sign is on the first",
+  ),
 ]
 
 pub fn show(edit app: App) {
@@ -70,7 +73,7 @@ fn help(edit app: App) {
     }
 
     ui.text(
-      "\nA word takes the color of whoever it points to, and is underlined if that's someone other than its speaker."
+      "A word takes the color of whoever it points to, and is underlined if that's someone other than its speaker."
     )
     is_closed = ui.is_pressed(:escape, help: "close")
       or ui.is_pressed(:char('?'))

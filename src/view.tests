@@ -1049,3 +1049,11 @@ test "a new line below a speech has that speech as evidence" {
   var screen = Screen("Gull: a\n  b")
   expect screen.press("joGull: c").text().contains("Gull has 1 other line")
 }
+
+test "the help explains rows that run on, and all of it fits an ordinary terminal" {
+  var screen = Screen("A: Hi", (80, 24))
+  text = screen.press("?").text()
+  expect ["↑ ↓ j k", "runs on", "sign is on the first", "its speaker.", "close"].all(
+    part => text.contains(part)
+  )
+}
