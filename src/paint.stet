@@ -80,8 +80,18 @@ pub fn ranges(text: Str, review: Review?, depth: Size, shows_sways: Bool) -> Lis
     }
   }
 
-  marks = found.marks.filter(mark => piece.overlaps(mark.start, mark.end))
-  for mark in marks.sorted_by(mark => mark.rule.kind is :forbidden) {
+  marks = found.marks.sorted_by(mark => mark.rule.kind is :forbidden)
+  for at, mark in marks {
+    invariant every done in marks[..at] {
+      every byte in piece.start..piece.end {
+        if done.rule.kind is :forbidden
+            and done.start <= piece.offset + byte - piece.start < done.end {
+          is_painted(ranges, byte, forbidden)
+        }
+      }
+    }
+
+    if not piece.overlaps(mark.start, mark.end) { continue }
     style = match mark.rule.kind {
       :forbidden => forbidden
       :catchphrase => Style {

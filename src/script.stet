@@ -1,5 +1,5 @@
 // A script's rows, and what has been learned from them.
-part proofs/script
+part proofs/script, proofs/speeches
 
 import ./approvals { Approval }
 import ./cast { Cast }
@@ -48,6 +48,8 @@ pub type Script {
   claim every row in @rows { row.is_learned == is_evidence(row, @cast, @row_counts) }
   // Each row's line is what its text says, with the number that its speaker has now.
   claim every row in @rows { has_its_line(row, @cast) }
+  // Each speech has the rows that run on from its label, and none past one that ends it.
+  claim are_joined(@rows)
   // The rules are just those that the rows declare now.
   claim are_rules_of(@rules, @rows, @cast)
   claim every speaker: Speaker { (@row_counts.get(speaker) else 0) == rows_of(@rows, speaker) }
@@ -71,6 +73,39 @@ spec fn has_its_line(row: Row, cast: Cast) -> Bool {
   } else {
     row.line is none and row.pose is none
   }
+}
+
+spec fn are_joined(all: [Row]) -> Bool {
+  every at in 0..all.size {
+    has_its_depth(all, at) and has_its_rows(all[at], all.map(row => row.text), at)
+  }
+}
+
+spec fn has_its_depth(all: [Row], at: Int) -> Bool {
+  0 <= at < all.size
+    and all[at].depth
+      == if at > 0 and is_in_a_speech(all[at - 1]) and rows.can_run_on(all[at].text) {
+        all[at - 1].depth + 1
+      } else {
+        0
+      }
+}
+
+spec fn is_in_a_speech(row: Row) -> Bool { row.line is not none or row.depth > 0 }
+
+spec fn has_its_rows(row: Row, texts: [Text], at: Int) -> Bool {
+  if row.line is none {
+    row.below.size == 0
+  } else {
+    not rows.can_run_on(row.text) and speeches.are_running_on(row.below, texts, at + 1)
+  }
+}
+
+// Says whether a speech begins in the row `first`, and no row up to `at` ends it.
+spec fn reaches(all: [Row], first: Int, at: Int) -> Bool {
+  0 <= first <= at < all.size
+    and all[first].line is not none
+    and every between in first + 1..at + 1 { rows.can_run_on(all[between].text) }
 }
 
 spec fn are_rules_of(found: [Rule], all: [Row], cast: Cast) -> Bool {
@@ -175,6 +210,10 @@ pub fn Script.texts_between(self, start: Size, end: Size) -> List<Text> {
 
 // Returns the first row of the speech that this row is in, or none if nobody speaks in it.
 pub fn Script.first_row_of(self, at: Size) -> Size? {
+  require at < @rows.size
+  claim every first: Size { (result == first) == reaches(@rows, first, at) }
+
+  proof depth_leads_to_the_first_row(@rows, at)
   if @rows[at].is_spoken() { at - @rows[at].depth } else { none }
 }
 
@@ -183,6 +222,16 @@ pub fn Script.speaker_at(self, at: Size) -> Speaker? { @rows[try @first_row_of(a
 // Returns where the rows start and end that may be read differently if these are replaced. They
 // take in any speech just above, and the rows below that could run on.
 pub fn Script.reach_of(self, at: Size, count: Size) -> (Size, Size) {
+  require at + count <= @rows.size
+  claim result.0 <= at and at + count <= result.1 <= @rows.size
+  claim if result.0 < at {
+    @rows[result.0].line is not none
+  } else {
+    at == 0 or not is_in_a_speech(@rows[at - 1])
+  }
+
+  claim result.1 == @rows.size or not rows.can_run_on(@rows[result.1].text)
+
   start = if at > 0 { @first_row_of(at - 1) else at } else { 0 }
   after = @rows[at + count..]
   (start, at + count + (after.find_where(row => not rows.can_run_on(row.text)) else after.size))
@@ -196,6 +245,8 @@ pub fn Script.splice(edit self, at: Size, count: Size, texts: [Text]) {
   (start, end) = @reach_of(at, count)
   added = read_rows(edit @cast, @texts_between(start, at) + texts + @texts_between(at + count, end))
   removed = @rows[start..end]
+  spec spliced = @rows[..start] + added + @rows[end..]
+  proof joined_when_replaced(@rows, start, end, added)
   for index, row in removed {
     invariant every line: Line {
       @corpus.copies_of(line) == times_learned(@rows, line) - times_learned(removed[..index], line)
@@ -208,9 +259,17 @@ pub fn Script.splice(edit self, at: Size, count: Size, texts: [Text]) {
   @rows.truncate(start)
   @rows.append(added)
   @rows.append(after)
+  prove @rows == spliced
+  prove are_joined(@rows)
+  prove @rows.map(row => row.text)
+    == (old @rows).map(row => row.text)[..at]
+      + texts
+      + (old @rows).map(row => row.text)[at + count..]
   @rules = read_rules(edit @cast, @rows)
   @row_counts = count_rows(@rows)
+  spec unlearned = @rows
   relearn(edit @corpus, edit @rows, @cast, @row_counts)
+  proof joined_whatever_is_learned(unlearned, @rows)
   @approvals = Set.of(@rows.filter_map(row => row.approval?.value))
   @posed = Set.of(@rows.filter_map(row => row.pose?.wording))
 }
@@ -269,8 +328,17 @@ fn count_rows(all: [Row]) -> RowCounts {
 }
 
 fn read_rows(edit cast: Cast, texts: [Text]) -> List<Row> {
+  claim result.map(row => row.text) == texts and are_joined(result) and cast.extends(old cast)
+  claim every row in result { is_read(row, cast) }
+
   var found = List<Row>()
   for at, text in texts {
+    invariant found.size == at and cast.extends(old cast)
+    invariant every row in found { is_read(row, cast) }
+    invariant every done in 0..at { found[done].text == texts[done] }
+    invariant every done in 0..at { has_its_depth(found, done) }
+    invariant every done in 0..at { has_its_rows(found[done], texts, done) }
+
     if found.last() is some(above) and above.is_spoken() and rows.can_run_on(text) {
       found.push(Row { text, depth: above.depth + 1 })
     } else {
@@ -278,12 +346,19 @@ fn read_rows(edit cast: Cast, texts: [Text]) -> List<Row> {
     }
   }
 
+  prove found.map(row => row.text) == texts
   found
 }
 
+spec fn is_read(row: Row, cast: Cast) -> Bool {
+  has_its_line(row, cast)
+    and approvals.is_read_from(row.approval?.value, row.text)
+    and not row.is_learned
+}
+
 fn read_row(edit cast: Cast, text: Str, after: [Text]) -> Row {
-  claim result.text == text and has_its_line(result, cast) and cast.extends(old cast)
-  claim approvals.is_read_from(result.approval?.value, text) and not result.is_learned
+  claim result.text == text and is_read(result, cast) and cast.extends(old cast)
+  claim result.depth == 0 and has_its_rows(result, after, -1)
 
   :speech(speech) = rows.meaning(text)
     else return Row { text, approval: approvals.in_row(text).map(found => Frozen.of(found)) }
@@ -372,9 +447,27 @@ spec fn Script.keeps_speaker(self, line: Line, start: Size, end: Size) -> Bool {
 
 // Returns the wordings of `line`, and of each line that has one of the rows from `start` to `end`.
 fn Script.own_versions(self, line: Line, start: Size, end: Size) -> List<Wording> {
+  require start <= end <= @rows.size
+  claim every wording: Wording {
+    result.has(wording)
+      == (wording == line.wording() or any first in 0..end {
+        @rows[first].line is some(earlier)
+          and earlier.wording() == wording
+          and start < end
+          and reaches(@rows, first, max(first, start))
+      })
+  }
+
   var versions: List<Wording> = [line.wording()]
   first = if start < end { @first_row_of(start) else start } else { start }
   for at in first..end {
+    invariant every wording: Wording {
+      versions.has(wording)
+        == (wording == line.wording() or any done in first..at {
+          @rows[done].line is some(earlier) and earlier.wording() == wording
+        })
+    }
+
     if @rows[at].line is some(earlier) { versions.push(earlier.wording()) }
   }
 
@@ -599,6 +692,9 @@ pub fn Script.problem(self, at: Size) -> Problem? {
       }
   }
 
+  // Only a speech's first row is a row to check.
+  claim if rows.can_run_on(@rows[at].text) { result is none }
+
   // It agrees with the review that's shown beside the row.
   claim if @review_at(at) is some(review) { identical(result, review.problem()) }
   claim (result == :bad_declaration) == (rows.meaning(@rows[at].text) is :bad_declaration)
@@ -612,8 +708,9 @@ pub fn Script.problem(self, at: Size) -> Problem? {
   if @review_at(at) is some(review) {
     prove @rows[at].line == review.line
     prove review.voice == (@voice_put_on(text) else review.line.speaker)
-    prove @own_versions(review.line, at, at + 1) == [review.line.wording(), review.line.wording()]
-    proof leaving_out_twice(@corpus.variants.keys(), review.line.wording())
+    spec left_out = @own_versions(review.line, at, at + 1)
+    prove every wording: Wording { left_out.has(wording) == (wording == review.line.wording()) }
+    proof leaving_out_only(@corpus.variants.keys(), left_out, review.line.wording())
     prove every speaker: Speaker {
       review.evidence.get(:any_line, speaker)
         == corpus.other_line_count(@corpus.variants.keys(), [review.line.wording()], speaker)

@@ -15,16 +15,57 @@ pub fn Piece.in_row(self, at: Size) -> Size { (@start + at - @offset).clamp(@sta
 // There's a piece for each of the speech's rows.
 pub data Joined { said: Text, pieces: List<Piece> }
 
+// Says whether `below` is the rows of `texts` from `start` up to the first one that ends a speech.
+pub spec fn are_running_on(below: [Text], texts: [Text], start: Int) -> Bool {
+  end = start + below.size
+  0 <= start
+    and end <= texts.size
+    and (every at in start..end {
+      texts[at] == below[at - start] and rows.can_run_on(texts[at])
+    })
+    and (end == texts.size or not rows.can_run_on(texts[end]))
+}
+
+// Says whether the line has this piece of the row, at the piece's offset.
+spec fn has_piece(said: Str, piece: Piece, text: Str) -> Bool {
+  piece.start <= piece.end <= text.size
+    and appears_at(said.bytes, text.bytes[piece.start..piece.end], piece.offset)
+}
+
 // Returns those of the rows after a label's that run on from it.
 pub fn running_on(after: [Text]) -> [Text] {
+  claim are_running_on(result, after, 0)
+
   after[..after.find_where(text => not rows.can_run_on(text)) else after.size]
 }
 
 // `speech` is the meaning of the row `first`, and `below` are the rows that run on from it.
 pub fn join(first: Str, speech: Speech, below: [Text]) -> Joined {
+  claim result.pieces.size == below.size + 1
+  claim result.pieces[0] == Piece { start: speech.start, end: speech.end, offset: 0 }
+  claim has_piece(result.said, result.pieces[0], first)
+
+  // No row's words are left out.
+  claim every at, text in below {
+    piece = result.pieces[at + 1]
+    (piece.start, piece.end) == rows.text_span(text) and has_piece(result.said, piece, text)
+  }
+
+  // A speech of one row says just what's in that row.
+  claim if below.size == 0 { first.slice(speech.start, speech.end) == result.said }
+
   var said = Text(first[speech.start..speech.end])
   var pieces: List<Piece> = [Piece { start: speech.start, end: speech.end, offset: 0 }]
-  for text in below {
+  for index, text in below {
+    invariant pieces.size == index + 1
+    invariant pieces[0] == Piece { start: speech.start, end: speech.end, offset: 0 }
+    invariant has_piece(said, pieces[0], first)
+    invariant if index == 0 { first.slice(speech.start, speech.end) == said }
+    invariant every at in 0..index {
+      piece = pieces[at + 1]
+      (piece.start, piece.end) == rows.text_span(below[at]) and has_piece(said, piece, below[at])
+    }
+
     (start, end) = rows.text_span(text)
     if not said.is_empty() { said.push(' ') }
     pieces.push(Piece { start, end, offset: said.size })

@@ -22,11 +22,14 @@ proof fn learned_unless_in_disguise(script: Script) {
   }
 }
 
-proof fn leaving_out_twice(wordings: [Wording], wording: Wording) {
+proof fn leaving_out_only(wordings: [Wording], left_out: [Wording], wording: Wording) {
+  require every other: Wording { left_out.has(other) == (other == wording) }
   claim every speaker: Speaker {
-    corpus.other_line_count(wordings, [wording, wording], speaker)
+    corpus.other_line_count(wordings, left_out, speaker)
       == corpus.other_line_count(wordings, [wording], speaker)
   }
 
-  if wordings.size > 0 { leaving_out_twice(wordings[..wordings.size - 1], wording) }
+  if wordings.size > 0 {
+    leaving_out_only(wordings[..wordings.size - 1], left_out, wording)
+  }
 }
