@@ -265,6 +265,15 @@ pub fn Script.splice(edit self, at: Size, count: Size, texts: [Text]) {
     == (old @rows).map(row => row.text)[..at]
       + texts
       + (old @rows).map(row => row.text)[at + count..]
+
+  // This makes the proof of what `relearn` requires much quicker.
+  prove every line: Line {
+    times_learned(@rows, line)
+      == times_learned(old @rows, line) - times_learned((old @rows)[start..end], line)
+  } by {
+    prove times_learned(spliced[start..spliced.size - ((old @rows).size - end)], line) == 0
+  }
+
   @rules = read_rules(edit @cast, @rows)
   @row_counts = count_rows(@rows)
   spec unlearned = @rows

@@ -56,16 +56,7 @@ pub fn join(first: Str, speech: Speech, below: [Text]) -> Joined {
 
   var said = Text(first[speech.start..speech.end])
   var pieces: List<Piece> = [Piece { start: speech.start, end: speech.end, offset: 0 }]
-  for index, text in below {
-    invariant pieces.size == index + 1
-    invariant pieces[0] == Piece { start: speech.start, end: speech.end, offset: 0 }
-    invariant has_piece(said, pieces[0], first)
-    invariant if index == 0 { first.slice(speech.start, speech.end) == said }
-    invariant every at in 0..index {
-      piece = pieces[at + 1]
-      (piece.start, piece.end) == rows.text_span(below[at]) and has_piece(said, piece, below[at])
-    }
-
+  for text in below {
     (start, end) = rows.text_span(text)
     if not said.is_empty() { said.push(' ') }
     pieces.push(Piece { start, end, offset: said.size })

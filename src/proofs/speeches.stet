@@ -9,8 +9,6 @@ proof fn depth_leads_to_the_first_row(all: [Row], at: Int) {
     if reaches(all, first, at) { is_in_a_speech(all[at]) and first == at - all[at].depth }
   }
 
-  prove has_its_depth(all, at)
-
   if at > 0 { depth_leads_to_the_first_row(all, at - 1) }
 }
 
@@ -23,13 +21,9 @@ proof fn joined_above(all: [Row], end: Int) {
     depth_leads_to_the_first_row(all, end)
     prove every at in 0..end {
       if all[at].line is not none { at + all[at].below.size < end }
-    } by {
-      prove has_its_rows(all[at], all.map(row => row.text), at)
-      prove not reaches(all, at, end)
     }
   }
 
-  prove every at in 0..end { has_its_depth(all[..end], at) } by { prove has_its_depth(all, at) }
   prove every at in 0..end { has_its_rows(all[at], all[..end].map(row => row.text), at) } by {
     prove has_its_rows(all[at], all.map(row => row.text), at)
   }
@@ -39,10 +33,6 @@ proof fn joined_below(all: [Row], start: Int) {
   require are_joined(all), 0 <= start <= all.size
   require start == all.size or not rows.can_run_on(all[start].text)
   claim are_joined(all[start..])
-
-  prove every at in 0..all.size - start { has_its_depth(all[start..], at) } by {
-    prove has_its_depth(all, start + at)
-  }
 
   prove every at in 0..all.size - start {
     has_its_rows(all[start + at], all[start..].map(row => row.text), at)
@@ -64,9 +54,7 @@ proof fn joined_together(above: [Row], below: [Row]) {
   if below.size > 0 { prove has_its_rows(below[0], below.map(row => row.text), 0) }
   if above.size > 0 { depth_leads_to_the_first_row(above, above.size - 1) }
   prove every at in 0..above.size { has_its_depth(all, at) } by { prove has_its_depth(above, at) }
-  prove every at in above.size..all.size { has_its_depth(all, at) } by {
-    prove has_its_depth(below, at - above.size)
-  }
+  prove every at in above.size..all.size { has_its_depth(all, at) }
 
   prove every at in 0..above.size { has_its_rows(all[at], all.map(row => row.text), at) } by {
     prove has_its_rows(above[at], above.map(row => row.text), at)
@@ -93,13 +81,13 @@ proof fn joined_when_replaced(all: [Row], start: Int, end: Int, added: [Row]) {
       and added[0].line is not none)
   claim are_joined(all[..start] + added + all[end..])
 
-  if start < all.size {
-    prove has_its_depth(all, start) and has_its_rows(all[start], all.map(row => row.text), start)
-  }
-
   joined_above(all, start)
   joined_below(all, end)
+
+  // No speech crosses either edge of what was added.
   joined_together(all[..start], added)
+
+  // The prover finds this one by itself, but it's the other half of the reason.
   joined_together(all[..start] + added, all[end..])
 }
 
@@ -109,7 +97,4 @@ proof fn joined_whatever_is_learned(before: [Row], after: [Row]) {
   claim are_joined(after) and after.map(row => row.text) == before.map(row => row.text)
 
   prove after.map(row => row.text) == before.map(row => row.text)
-  prove every at in 0..after.size { has_its_depth(after, at) } by {
-    prove has_its_depth(before, at)
-  }
 }
