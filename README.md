@@ -82,13 +82,15 @@ In the margin, `✗` is a forbidden word, `≈` a line that sounds like someone 
 ## What's proved
 The proofs are about calls that return, so they don't rule out a panic.
 
-**A line is never evidence for its own speaker.** After any edits, the counts that a line is judged by are exactly those of the other lines that the rows' texts say, without those in disguise, its copies, the version that's being rewritten, or that one's copies. A character's lines stay theirs as the cast grows, and no two characters are confused.
+**A speech never runs on past a row that ends it.** After any edits, a speech has just the rows below its label up to the first that can't run on, and no other row belongs to it. Its line has the text of each of them, and a speech of one row says just what's in that row. Only its first row can be a row to check. Everything below that's proved of a line holds for the whole speech.
+
+**A line is never evidence for its own speaker.** After any edits, the counts that a line is judged by are exactly those of the other lines that the rows' texts say, without those in disguise, its copies, any line that has one of the rows that are being rewritten, or that one's copies. A character's lines stay theirs as the cast grows, and no two characters are confused.
 
 **A line in disguise is evidence for nobody.** After any edits, a line is learned, and counts toward the 5, just if some row says it undisguised. That holds as characters gain their first line or lose their last. A line in disguise is judged as the voice that's put on, and no other line is judged as anyone but its speaker. That last proof leaves out a draft that changes who speaks in its row.
 
 **A character with fewer than 5 other lines gets no verdict,** and is never ranked or suspected for anyone else's line. Only lines with words count, and copies count as one. A line in disguise gets none if either character has too few. Any other line with words gets a ranking, if somebody else has enough lines. It has each character with enough lines once, with the largest share first, and a suspect is always first in it and isn't who the line should sound like.
 
-**Every use of a forbidden word or phrase gets a mark,** whatever the verdict, the disguise or the approvals, and nothing else gets that mark. What's forbidden is just what the `@forbid` rows say now. Such a row is on the list to check, and the colors that are worked out for it put nothing over the mark. If any row needs checking, `n` and `p` stop at one that does.
+**Every use of a forbidden word or phrase gets a mark,** whatever the verdict, the disguise or the approvals, and nothing else gets that mark. What's forbidden is just what the `@forbid` rows say now. The speech's first row is on the list to check, and the colors that are worked out for each of its rows put nothing over the mark, even if a break splits the phrase. If any row needs checking, `n` and `p` stop at one that does.
 
 **An approval hides nothing but a `≈`, and only on that speaker saying those words.** A line is approved just if an `@approve` row has its speaker's name and its words now. It's then never marked `≈`, and its `✗` stays. An approval with words is marked `?` just if it covers no line. Approving changes none of the rows that were there, and taking an approval back removes all of its rows and no others.
 
@@ -105,7 +107,8 @@ The proofs are about calls that return, so they don't rule out a panic.
 **Untouched rows stay as they were.** Rewriting, adding, flagging or deleting a row changes no other. A merge keeps, with no new flag, each row that all three versions have once. A row keeps its line ending, unless it has copies that end differently, or it would no longer read back.
 
 ## What's only tested
-- How a row is read: who speaks in it, who its direction names, what it declares or approves, which labels are the same name, what its words, habits and line ending are, and that no case, spacing or punctuation hides a copy. The proofs take those as given.
+- How a row is read: who speaks in it, whether it can run on, who its direction names, what it declares or approves, which labels are the same name, what its words, habits and line ending are, and that no case, spacing or punctuation hides a copy. The proofs take those as given.
+- That a speech's rows are joined in order, with one space between them and nothing else added, so that it's judged as it would be in one row. Which rows a draft is judged with, and which it counts as rewriting.
 - The ranking's arithmetic, against a plain model, and the lead that a suspect needs.
 - That keys do what they should, that the screen asks about the right row, and that it draws the colors that were worked out. That `n` and `p` skip nothing.
 - That `a` approves the selected line, and only one that's marked `≈`. The row that it adds is read back each time, and refused if it would cover anything else.
