@@ -13,8 +13,11 @@ test "with a draft, each row is in the speech that it will be in once that's kep
   from = Int(start) % script.rows.size
   to = if is_new { from } else { from + 1 }
   text = stock[typed % stock.size]
-  kept = Script.new(script.texts()[..from] + [Text(text)] + script.texts()[to..])
-  for place in 0..kept.rows.size {
+  finished = script.texts()[..from] + [Text(text)] + script.texts()[to..]
+
+  // A declaration stays in force while it's being rewritten.
+  kept = Script.new(finished + script.texts()[from..to].filter(row => row.starts_with("@forbid")))
+  for place in 0..finished.size {
     (shown, expected) = (with_draft(script, text, from, to, place), around(kept, place))
     expect shown.has(place) and (shown.review is none) == (expected.review is none)
     if shown.review is some(found) and expected.review is some(wanted) {
