@@ -247,6 +247,9 @@ pub fn Script.splice(edit self, at: Size, count: Size, texts: [Text]) {
   removed = @rows[start..end]
   spec spliced = @rows[..start] + added + @rows[end..]
   proof joined_when_replaced(@rows, start, end, added)
+
+  // The proof passes without this, but only after a long search.
+  proof learned_when_replaced(@rows, start, end, added)
   for index, row in removed {
     invariant every line: Line {
       @corpus.copies_of(line) == times_learned(@rows, line) - times_learned(removed[..index], line)
@@ -265,14 +268,6 @@ pub fn Script.splice(edit self, at: Size, count: Size, texts: [Text]) {
     == (old @rows).map(row => row.text)[..at]
       + texts
       + (old @rows).map(row => row.text)[at + count..]
-
-  // This makes the proof of what `relearn` requires much quicker.
-  prove every line: Line {
-    times_learned(@rows, line)
-      == times_learned(old @rows, line) - times_learned((old @rows)[start..end], line)
-  } by {
-    prove times_learned(spliced[start..spliced.size - ((old @rows).size - end)], line) == 0
-  }
 
   @rules = read_rules(edit @cast, @rows)
   @row_counts = count_rows(@rows)

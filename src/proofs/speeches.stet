@@ -98,3 +98,11 @@ proof fn joined_whatever_is_learned(before: [Row], after: [Row]) {
 
   prove after.map(row => row.text) == before.map(row => row.text)
 }
+
+proof fn learned_when_replaced(all: [Row], start: Int, end: Int, added: [Row]) {
+  require 0 <= start <= end <= all.size, every row in added { not row.is_learned }
+  claim every line: Line {
+    times_learned(all[..start] + added + all[end..], line)
+      == times_learned(all, line) - times_learned(all[start..end], line)
+  }
+}
