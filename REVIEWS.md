@@ -55,7 +55,7 @@ Another writer deletes rows 4 and 5, adds `Brine:` and an indented `Arr, weigh a
 
 **Right answer:** rows 4 and 5 both come back, with ✗. The save took Brine's speech out of my editor, and rule 8 in NOTES.md says that `b` brings back whatever it took.
 
-**What it did:** it said "1 row was taken out", and `b` put only `  Amen to that!` back, below Pip's speech. So Pip says it, with no sign or flag. NOTES.md's way of counting copies allows this, but any new speech by the same character, anywhere, is enough. 75 of my 300 random tries ended with the wrong speeches.
+**What it did:** it said "1 row was taken out", and `b` put only `  Amen to that!` back, below Pip's speech. So Pip says it, with no sign or flag. NOTES.md's way of counting copies allows this, but any new speech by the same character, anywhere, is enough. When the other writer deleted a random speech and added one for Brine, 75 of 300 tries ended with the wrong speeches.
 
 ### For the owner to decide
 These follow from a limit or a rule that's written down, or from none, but could hurt a writer. "The sample" is samples/saltmarsh.txt.
