@@ -82,21 +82,23 @@ In the margin, `✗` is a forbidden word, `≈` a line that sounds like someone 
 ## What's proved
 The proofs are about calls that return, so they don't rule out a panic.
 
-**A speech never runs on past a row that ends it.** After any edits, a speech has just the rows below its label up to the first that can't run on, and no other row belongs to it. Its line has the text of each of them, and a speech of one row says just what's in that row. Only its first row can be a row to check. Everything below that's proved of a line holds for the whole speech.
+**A speech never runs on past a row that ends it.** After any edits, a speech has just the rows below its label up to the first that can't run on, and no other row belongs to it. Its line has the text of each of them, and a speech of one row says just what's in that row. Only its first row can be a row to check. Below, "a line" means a whole speech, and "a row" means just one row of the file.
 
-**A line is never evidence for its own speaker.** After any edits, the counts that a line is judged by are exactly those of the other lines that the rows' texts say, without those in disguise, its copies, any line that has one of the rows that are being rewritten, or that one's copies. A character's lines stay theirs as the cast grows, and no two characters are confused.
+**A line is never evidence for its own speaker.** After any edits, a line is judged by exactly the other lines that are in the script now, leaving out its copies and lines in disguise. While you rewrite it, its old version and that version's copies are left out too. A character's lines stay theirs as the cast grows, and no two characters are confused.
 
-**A line in disguise is evidence for nobody.** After any edits, a line is learned, and counts toward the 5, just if some row says it undisguised. That holds as characters gain their first line or lose their last. A line in disguise is judged as the voice that's put on, and no other line is judged as anyone but its speaker. That last proof leaves out a draft that changes who speaks in its row.
+**A line in disguise is evidence for nobody.** After any edits, a line is learned, and counts toward the 5, just if some row says it undisguised. That holds as characters gain their first line or lose their last. A line in disguise is judged as the voice that's put on, and no other line is judged as anyone but its speaker. That last proof leaves out a row that you're still typing, if it changes who speaks.
 
 **A character with fewer than 5 other lines gets no verdict,** and is never ranked or suspected for anyone else's line. Only lines with words count, and copies count as one. A line in disguise gets none if either character has too few. Any other line with words gets a ranking, if somebody else has enough lines. It has each character with enough lines once, with the largest share first, and a suspect is always first in it and isn't who the line should sound like.
 
-**Every use of a forbidden word or phrase gets a mark,** whatever the verdict, the disguise or the approvals, and nothing else gets that mark. What's forbidden is just what the `@forbid` rows say now. The speech's first row is on the list to check, and the colors that are worked out for each of its rows put nothing over the mark, even if a break splits the phrase. If any row needs checking, `n` and `p` stop at one that does.
+**Every use of a forbidden word or phrase in its speaker's line gets a mark,** whatever the verdict, the disguise or the approvals, and nothing else gets that mark. What's forbidden is just what the `@forbid` rows say now. The speech's first row is on the list to check, and no other color covers the mark, even if a break splits the phrase. If any row needs checking, `n` and `p` stop at one that does.
 
 **An approval hides nothing but a `≈`, and only on that speaker saying those words.** A line is approved just if an `@approve` row has its speaker's name and its words now. It's then never marked `≈`, and its `✗` stays. An approval with words is marked `?` just if it covers no line. Approving changes none of the rows that were there, and taking an approval back removes all of its rows and no others.
 
-**Saving loses nothing that was written.** A save writes the merge of your rows with those that it finds in the file, and nothing else writes a file. Saving and quitting only quits if the save succeeded.
+The three rules below are proved of rows, and not of speeches. They don't say where a new row ends up, or who says it there. So a save or `b` can put a line in the wrong place, or give an indented row to another speaker or to nobody, with no flag. REVIEWS.md has cases.
+
+**Saving loses no new text that was written.** A save writes the merge of your rows with those that it finds in the file, and nothing else writes a file. Saving and quitting only quits if the save succeeded.
 - If the file has been emptied, it gets your whole script back.
-- If only one of you changed anything, the result is exactly that version. Otherwise it has every row of new text that either of you wrote, perhaps flagged, and no row that neither has.
+- If only one of you changed anything, the result is exactly that version. Otherwise it has every row of new text that either of you wrote, perhaps flagged, and no row that neither has. The proof leaves out a new copy of a row that was already there, such as another `Brine:` on its own.
 - If you both replaced a row with different new text, both versions are flagged. The proof leaves out a row that either of you still has a copy of, and a rewrite that has moved past other rows.
 - If one of you replaced a row with new text, and the other no longer has the row, that text is flagged. This proof leaves out the same cases, and any save in which you both added the same row.
 - A merge never brings back a row that one of you rewrote or deleted without a flag, provided that the script had no other copy of it and neither of you added one.
@@ -108,12 +110,12 @@ The proofs are about calls that return, so they don't rule out a panic.
 
 ## What's only tested
 - How a row is read: who speaks in it, whether it can run on, who its direction names, what it declares or approves, which labels are the same name, what its words, habits and line ending are, and that no case, spacing or punctuation hides a copy. The proofs take those as given.
-- That a speech's rows are joined in order, with one space between them and nothing else added, so that it's judged as it would be in one row. Which rows a draft is judged with, and which it counts as rewriting.
+- That a speech's rows are joined in order, with one space between them and nothing else added, so that it's judged as it would be in one row. That each of its rows gets the colors of its own part of the line. Which rows are judged along with one that you're typing, and which count as its old version.
 - The ranking's arithmetic, against a plain model, and the lead that a suspect needs.
 - That keys do what they should, that the screen asks about the right row, and that it draws the colors that were worked out. That `n` and `p` skip nothing.
 - That `a` approves the selected line, and only one that's marked `≈`. The row that it adds is read back each time, and refused if it would cover anything else.
 - A list's order, what it's narrowed to, and that it follows its rows when approvals are taken out.
-- That a merge carries out one writer's deletions, keeps a new scene in one piece, makes a shared fix once, flags a row that both writers moved, flags nothing if no row was changed by both, and handles rows that repeat, such as blank ones. These depend on how the versions are lined up, which isn't proved.
+- That a merge carries out one writer's deletions, keeps a new scene in one piece, makes a shared fix once, flags a row that both writers moved, flags nothing if no row was changed by both, and handles rows that repeat, such as blank ones. These depend on how the versions are lined up, which isn't proved, and can go wrong for a name on its own row, or a long passage that's broken into rows.
 - That `b` puts each row at its old place, and picks the right copy of one that repeats. Among hundreds of mixed changes to rows that all repeat, the place is a guess.
 - That you're told of rows that were taken out, and of a clash, on the screen or as the editor closes.
 - Undo, that no paste leaves a line break in a row, and the save after a signal.
