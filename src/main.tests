@@ -412,3 +412,64 @@ test "writers who approve different lines at the same moment all keep their appr
       == ["@approve A: Ahoy 0", "@approve A: Ahoy 1", "@approve A: Ahoy 2"]
   })
 }
+
+// Two writers open the script, type their keys, and save in either order. The file then has to hold
+// the `expected` rows, and whoever saved last is told of just the flags among them.
+fn expect_merged(script: Str, keys: (Text, Text), expected: Str, then: fn(HostProcess)) {
+  (first_keys, last_keys) = each(keys, (keys.1, keys.0))
+  with_script(script, () => {
+    (first, last) = (open(), open())
+    press(first, "{first_keys}s", "Saved.")
+    press(last, "{last_keys}s", "nother writer")
+    expect read_file("script.txt") == expected
+    match expected.count("#revisit") {
+      0 => expect not screen(last).contains("flagged")
+      count => expect screen(last).contains("{count.with_noun("is", "are")} flagged to revisit")
+    }
+
+    then(last)
+  })
+}
+
+// Returns the keys that select the row with this number.
+fn to_row(number: Int) -> Text { "\x1b[H" + "j".repeat(number - 1) }
+
+const names_apart = """
+  @forbid Brine: amen
+  Pip:
+    Um, hello?
+  Brine:
+    Arr, weigh anchor!
+  Vesper:
+    The fare is final.
+
+  """
+
+test "a speech that's added keeps its name, though the other writer deleted that speaker's old one" {
+  keys: (Text, Text) = ("{to_row(3)}oBrine:\ro  Amen to that!\r", "{to_row(4)}dd")
+  expected = names_apart.replace("Arr, weigh anchor!", "Amen to that!")
+  expect_merged(names_apart, keys, expected, editor => press(editor, "2", "4  ✗"))
+}
+
+test "a new line goes below a row that the other writer ran on" {
+  script = "@forbid Brine: amen\nBrine: Arr.\nPip: Um.\n"
+  expected = script.replace("Pip", "  And amen.\nAnsel: Peace.\nPip")
+  keys: (Text, Text) = ("o  And amen.\r", "oAnsel: Peace.\r")
+  expect_merged(script, keys, expected, editor => press(editor, "2", "2  ✗"))
+}
+
+test "an approval goes below a row that the other writer ran on" {
+  script = saltmarsh.utf8_lossy()
+  expected = "{script}  Amen to that, ye dogs!\n{stray_approval}"
+  keys: (Text, Text) = ("na", "\x1b[Fo  Amen to that, ye dogs!\r")
+  expect_merged(script, keys, expected, editor => press(editor, "2", "71  ✗"))
+}
+
+test "a row that runs on from a line that the other writer deleted or moved is flagged" {
+  script = saltmarsh.utf8_lossy()
+  line = "Brine: Aye, never better! Grab the gold, ye dogs!"
+  (their_keys, at_end) = each(("d", ""), ("d\x1b[Fo{line}\r", "{line}\n"))
+  keys: (Text, Text) = ("/never\r\ro  And pass the rum, please!\r", "/never\r\r{their_keys}")
+  expected = script.replace(line, "  And pass the rum, please! #revisit") + at_end
+  expect_merged(script, keys, expected, editor => press(editor, "3", "To revisit (1)"))
+}
