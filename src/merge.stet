@@ -3,6 +3,7 @@
 part proofs/merge
 
 import ./rows
+import ./speeches
 import ./weave { Strand }
 
 // `clash_count` is how many rows were put on the list to revisit, because the two writers may have
@@ -118,6 +119,14 @@ pub fn merge(base: [Text], ours: [Text], theirs: [Text]) -> Merged {
   // repeats.
   claim every text: Text {
     if is_landmark(text, base, ours, theirs) { result.texts.has(text) }
+  }
+
+  // A row that isn't flagged has the speaker that it has for one of the writers.
+  claim every at, saved in result.texts {
+    speaker = speeches.last_speaker(result.texts[..at + 1])
+    rows.has_tag(saved)
+      or speeches.has_said_by(ours, saved, speaker)
+      or speeches.has_said_by(theirs, saved, speaker)
   }
 
   // Two rewrites of one row are both flagged, and counted so that the user is told.

@@ -1,3 +1,5 @@
+import ./writers { Edit, Shape }
+
 fn split(texts: Str) -> List<Text> { texts.words().map(text => Text(text)) }
 
 fn merged(base: Str, ours: Str, theirs: Str) -> Text {
@@ -226,7 +228,7 @@ test "a fix that both writers make appears once, though one also deleted the row
   expect merge(base, ours, theirs) == Merged { texts: other, clash_count: 0 }
 }
 
-const speeches = [
+const stock_lines = [
   "Pip: Is the boat supposed to leak",
   "Brine: Hard to port ye dogs",
   "Ansel: May you all sleep in peace",
@@ -234,7 +236,7 @@ const speeches = [
 ]
 
 test "a fix that both writers make appears once, whatever else either does nearby" {
-  base = speeches.map(speech => Text(speech))
+  base = stock_lines.map(speech => Text(speech))
   fixed_at = each(0..base.size)
   var fixed = copy base
   fixed[fixed_at].add("!")
@@ -350,4 +352,77 @@ test "a new row isn't flagged where both writers made the same rewrite or the sa
 
 test "a row that both writers moved into a passage doesn't hide a rewrite there" {
   expect merged("a b c d m", "m A b c d", "m b c d") == "m A #revisit b c d"
+}
+
+test "whatever the writers do, a row that isn't flagged has a speaker that one of them gave it" (
+  shapes: List<Shape>,
+  our_edits: List<Edit>,
+  their_edits: List<Edit>,
+) {
+  base = writers.script_of(shapes.first_items(5))
+  ours = writers.with_edits(base, our_edits, "ours")
+  theirs = writers.with_edits(base, their_edits, "theirs")
+  result = merge(base, ours, theirs)
+  as_written = writers.who_says(ours) + writers.who_says(theirs)
+  for said in writers.who_says(result.texts) { expect rows.has_tag(said.0) or as_written.has(said) }
+
+  expect result.clash_count == result.texts.count(text => rows.has_tag(text))
+}
+
+// What a writer does to a speech, and what they add below it.
+data Work { action: Action, added: Added }
+type Action = keep | delete | run_on
+type Added = nothing | speech(Shape) | blank | approval
+
+fn Work.rows_run_on(self, mark: Str) -> List<Text> {
+  if @action is :run_on { ["  {mark} runs on"] } else { [] }
+}
+
+fn Work.rows_added(self, mark: Str) -> List<Text> {
+  match @added {
+    :nothing => []
+    :speech(shape) => shape.rows(mark)
+    :blank => [""]
+    :approval => ["@approve Pip: {mark}"]
+  }
+}
+
+fn worked_on(old_speeches: [List<Text>], work: [Work], writer: Str) -> List<Text> {
+  var texts = List<Text>()
+  for at, speech in old_speeches {
+    if work[at].action is not :delete { texts.extend(speech) }
+    texts.append(work[at].rows_run_on("{writer} {at}") + work[at].rows_added("{writer} {at}"))
+  }
+
+  texts
+}
+
+test "speeches that are added, left alone or run on all stay whole, with their names" (
+  all: List<(Shape, Work, Work)>,
+) {
+  // A writer who deletes a speech that the other changes has a clash, which is tested elsewhere.
+  plan = all.first_items(8).filter(((_, our, their)) => {
+    (our.action, their.action) is not ((:delete, :delete | :run_on) | (:run_on, :delete))
+  })
+
+  old_speeches = List.filled_by(plan.size, at => plan[at].0.rows("old {at}"))
+  ours = worked_on(old_speeches, plan.map(step => step.1), "ours")
+  theirs = worked_on(old_speeches, plan.map(step => step.2), "theirs")
+  var expected = List<List<Text>>()
+  for at, (_, our, their) in plan {
+    (our_mark, their_mark) = ("ours {at}", "theirs {at}")
+    if our.action is not :delete and their.action is not :delete {
+      expected.push(old_speeches[at] + our.rows_run_on(our_mark) + their.rows_run_on(their_mark))
+    }
+
+    expected.append(writers.speeches_in(our.rows_added(our_mark) + their.rows_added(their_mark)))
+  }
+
+  result = merge(old_speeches.flatten(), ours, theirs)
+  expect writers.speeches_in(result.texts).sorted() == expected.sorted()
+
+  // Speeches that are added in place of others look like rewordings.
+  if not plan.any(step => step.1.action is :delete or step.2.action is :delete) {
+    expect result.clash_count == 0
+  }
 }

@@ -32,6 +32,24 @@ spec fn has_piece(said: Str, piece: Piece, text: Str) -> Bool {
     and appears_at(said.bytes, text.bytes[piece.start..piece.end], piece.offset)
 }
 
+// Returns the key of the name of whoever says the last of these rows.
+pub spec fn last_speaker(texts: [Text]) -> Text? {
+  last = texts.last() else return none
+  speaker_after(last_speaker(texts[..texts.size - 1]), last)
+}
+
+// Says whether one of the rows is this `text`, and has this `speaker`.
+pub spec fn has_said_by(texts: [Text], text: Text, speaker: Text?) -> Bool {
+  any at in 0..texts.size { texts[at] == text and last_speaker(texts[..at + 1]) == speaker }
+}
+
+// Returns who says the row, given who says the one `above` it.
+pub fn speaker_after(above: Text?, row: Str) -> Text? {
+  content = rows.without_tag(row)
+  if rows.can_run_on(content) { return above }
+  if rows.meaning(content) is :speech(speech) { rows.name_key(speech.name) } else { none }
+}
+
 // Returns those of the rows after a label's that run on from it.
 pub fn running_on(after: [Text]) -> [Text] {
   claim are_running_on(result, after, 0)
