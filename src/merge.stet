@@ -4,10 +4,11 @@ part proofs/merge
 
 import ./rows
 import ./speeches
+import ./strays
 import ./weave { Strand }
 
 // `clash_count` is how many rows were put on the list to revisit, because the two writers may have
-// changed the same row in different ways.
+// changed the same row in different ways, or because a row has lost its speaker.
 pub data Merged { texts: List<Text>, clash_count: Int }
 
 pub spec fn is_kept_as(text: Text, saved: Text) -> Bool {
@@ -18,9 +19,20 @@ pub spec fn has_flagged(texts: [Text], text: Text) -> Bool {
   any saved in texts { is_kept_as(text, saved) and rows.has_tag(saved) }
 }
 
+// Says whether the row is flagged, and has another speaker than it has for one of the writers.
+pub spec fn has_flagged_stray(texts: [Text], text: Text, ours: [Text], theirs: [Text]) -> Bool {
+  any at, saved in texts {
+    speaker = speeches.last_speaker(texts[..at + 1])
+    is_kept_as(text, saved)
+      and rows.has_tag(saved)
+      and not (speeches.has_said_by(ours, text, speaker)
+        and speeches.has_said_by(theirs, text, speaker))
+  }
+}
+
 // Says whether `texts` are the strands that nobody deleted, each once and in order.
 pub spec fn keeps_the_rest(texts: [Text], strands: [Strand]) -> Bool {
-  kept = strands.filter(strand => not is_deleted(strand))
+  kept = strands.filter(strand => not strand.is_deleted())
   texts.size == kept.size and every at in 0..kept.size { is_kept_as(kept[at].text, texts[at]) }
 }
 
@@ -115,10 +127,12 @@ pub fn merge(base: [Text], ours: [Text], theirs: [Text]) -> Merged {
     if is_taken_out(saved, base, ours, theirs) { rows.has_tag(saved) }
   }
 
-  // A row that neither touched is there as it was, with no flag. That's only tested of one that
-  // repeats.
+  // A row that neither touched is there as it was, with no flag, unless it has lost its speaker.
+  // That's only tested of one that repeats.
   claim every text: Text {
-    if is_landmark(text, base, ours, theirs) { result.texts.has(text) }
+    if is_landmark(text, base, ours, theirs) {
+      result.texts.has(text) or has_flagged_stray(result.texts, text, ours, theirs)
+    }
   }
 
   // A row that isn't flagged has the speaker that it has for one of the writers.
@@ -158,14 +172,14 @@ pub fn merge(base: [Text], ours: [Text], theirs: [Text]) -> Merged {
   census = Census.new(base, ours, theirs)
   prove every text: Text {
     if has_surplus(text, base, ours, theirs) {
-      any strand in strands { strand.text == text and not is_deleted(strand) }
+      any strand in strands { strand.text == text and not strand.is_deleted() }
     }
   } by {
     surplus_survives(strands, text)
   }
 
   prove every at, strand in strands {
-    is_deleted(strand) or ours.has(strand.text) or theirs.has(strand.text)
+    strand.is_deleted() or ours.has(strand.text) or theirs.has(strand.text)
   } by {
     strand_is_a_row(strands, :ours, at)
   }
@@ -212,7 +226,8 @@ pub fn merge(base: [Text], ours: [Text], theirs: [Text]) -> Merged {
 
   rewrites = flags(strands, census)
   moves = disputed_moves(strands, census)
-  settle(strands, List.filled_by(strands.size, at => rewrites[at] or moves[at]))
+  strayed = strays.find(strands)
+  settle(strands, List.filled_by(strands.size, at => rewrites[at] or moves[at] or strayed[at]))
 }
 
 // How many copies of each row the three versions have.
@@ -269,7 +284,7 @@ fn flags(strands: [Strand], census: Census) -> List<Bool> {
   claim result.size == strands.size
   claim every at, is_flagged in result {
     if is_flagged {
-      has_one_author(strands[at]) and not census.is_landmark(strands[at].text)
+      strands[at].has_one_author() and not census.is_landmark(strands[at].text)
     }
   }
 
@@ -307,7 +322,7 @@ fn flags(strands: [Strand], census: Census) -> List<Bool> {
 }
 
 fn ends_passage(strand: Strand, census: Census) -> Bool {
-  strand.in_base and not is_deleted(strand) and census.is_landmark(strand.text)
+  strand.in_base and not strand.is_deleted() and census.is_landmark(strand.text)
 }
 
 // The files don't say which new row took the place of which old one, so all of them are flagged.
@@ -317,7 +332,7 @@ fn passage_flags(passage: [Strand], census: Census) -> List<Bool> {
     strand => not strand.in_ours and not strand.in_theirs and census.is_taken_out(strand.text)
   )
   clashes = has_clash(passage, census) or has_lost_disputed_row
-  passage.map(strand => clashes and has_one_author(strand) and not census.is_landmark(strand.text))
+  passage.map(strand => clashes and strand.has_one_author() and not census.is_landmark(strand.text))
 }
 
 // Says whether both writers took out the same row, and either each wrote a row that the other
@@ -330,13 +345,13 @@ fn has_clash(passage: [Strand], census: Census) -> Bool {
   }
 
   claim if (any strand in passage { is_only_in(strand, :base) and census.has_lost(strand.text) })
-      and (any strand in passage { has_one_author(strand) })
+      and (any strand in passage { strand.has_one_author() })
       and has_nothing_in_common(census) {
     result
   }
 
-  has_ours = passage.any(strand => has_one_author(strand) and strand.in_ours)
-  has_theirs = passage.any(strand => has_one_author(strand) and strand.in_theirs)
+  has_ours = passage.any(strand => strand.has_one_author() and strand.in_ours)
+  has_theirs = passage.any(strand => strand.has_one_author() and strand.in_theirs)
   if not has_ours and not has_theirs { return false }
 
   ours_lacks = Set.of(
@@ -348,7 +363,7 @@ fn has_clash(passage: [Strand], census: Census) -> Bool {
   if has_ours and has_theirs { return not left_by_both.is_empty() }
 
   has_shared_writing = passage.any(strand => {
-    not strand.in_base and not has_one_author(strand) and census.is_added_by_both(strand.text)
+    not strand.in_base and not strand.has_one_author() and census.is_added_by_both(strand.text)
   })
 
   not has_shared_writing and left_by_both.any(strand => census.has_lost(strand.text))
@@ -359,7 +374,7 @@ fn has_clash(passage: [Strand], census: Census) -> Bool {
 fn disputed_moves(strands: [Strand], census: Census) -> List<Bool> {
   claim result.size == strands.size
   claim every at, strand in strands {
-    if census.is_taken_out(strand.text) { result[at] == not is_deleted(strand) }
+    if census.is_taken_out(strand.text) { result[at] == not strand.is_deleted() }
   }
 
   claim every at, strand in strands {
@@ -370,41 +385,35 @@ fn disputed_moves(strands: [Strand], census: Census) -> List<Bool> {
   }
 
   by_them = Set.of(
-    strands.filter(strand => has_one_author(strand) and strand.in_theirs).map(strand => strand.text)
+    strands
+      .filter(strand => strand.has_one_author() and strand.in_theirs)
+      .map(strand => strand.text)
   )
   strands.map(strand => if census.is_taken_out(strand.text) {
-    not is_deleted(strand)
+    not strand.is_deleted()
   } else {
-    has_one_author(strand)
+    strand.has_one_author()
       and strand.in_ours
       and census.is_landmark(strand.text)
       and by_them.has(strand.text)
   })
 }
 
-fn has_one_author(strand: Strand) -> Bool {
-  not strand.in_base and strand.in_ours != strand.in_theirs
-}
-
-fn is_deleted(strand: Strand) -> Bool {
-  strand.in_base and not (strand.in_ours and strand.in_theirs)
-}
-
 fn settle(strands: [Strand], flags: [Bool]) -> Merged {
   require flags.size == strands.size
-  proved require every at, strand in strands { not (flags[at] and is_deleted(strand)) }
+  proved require every at, strand in strands { not (flags[at] and strand.is_deleted()) }
   claim keeps_the_rest(result.texts, strands)
   claim every at, strand in strands {
     if flags[at] {
       has_flagged(result.texts, strand.text) and result.clash_count > 0
     } else {
-      is_deleted(strand) or result.texts.has(strand.text)
+      strand.is_deleted() or result.texts.has(strand.text)
     }
   }
 
   claim every saved in result.texts {
     any at, strand in strands {
-      not is_deleted(strand)
+      not strand.is_deleted()
         and is_kept_as(strand.text, saved)
         and if flags[at] { rows.has_tag(saved) } else { saved == strand.text }
     }
@@ -418,7 +427,7 @@ fn settle(strands: [Strand], flags: [Bool]) -> Merged {
     if flags[at] {
       texts.push(rows.with_tag(strand.text))
       clash_count += 1
-    } else if not is_deleted(strand) {
+    } else if not strand.is_deleted() {
       texts.push(strand.text)
     }
   }

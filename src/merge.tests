@@ -426,3 +426,23 @@ test "speeches that are added, left alone or run on all stay whole, with their n
     expect result.clash_count == 0
   }
 }
+
+// Each row ends at a bar, and a star stands for a flag.
+fn merged_rows(base: Str, ours: Str, theirs: Str) -> Text {
+  result = merge(rows_of(base), rows_of(ours), rows_of(theirs))
+  result.texts.join("|").replace(" #revisit", "*")
+}
+
+fn rows_of(text: Str) -> List<Text> { text.split('|').map(row => Text(row)) }
+
+test "a new row is flagged if the other writer changed who says its speech, but not how" {
+  (ours, theirs) = each(("B:| a| b", "P:| a"), ("P:| a", "B:| a| b"))
+  expect merged_rows("B:| a", ours, theirs) == "P:| a| b*"
+  expect merged_rows("B:| a", "B:| a| b", "b (softly):| a") == "b (softly):| a| b"
+}
+
+test "a row that neither touched is flagged just if it's left with a speaker that neither gave it" {
+  base = "P: a|B: b|B: c| d"
+  expect merged_rows(base, "P: a|B: c| d", "P: a|B: b| d") == "P: a| d*"
+  expect merged_rows(base, "P: a| d", "P: A|B: b|B: c| d") == "P: A| d"
+}

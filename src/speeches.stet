@@ -40,7 +40,9 @@ pub spec fn last_speaker(texts: [Text]) -> Text? {
 
 // Says whether one of the rows is this `text`, and has this `speaker`.
 pub spec fn has_said_by(texts: [Text], text: Text, speaker: Text?) -> Bool {
-  any at in 0..texts.size { texts[at] == text and last_speaker(texts[..at + 1]) == speaker }
+  any at in 0..texts.size {
+    texts[at] == text and last_speaker(texts[..at + 1]) == speaker
+  }
 }
 
 // Returns who says the row, given who says the one `above` it.

@@ -5,6 +5,10 @@ import ./alignment
 // One row, and the versions that have it.
 pub data Strand { text: Text, in_base: Bool, in_ours: Bool, in_theirs: Bool }
 
+pub fn Strand.has_one_author(self) -> Bool { not @in_base and @in_ours != @in_theirs }
+
+pub fn Strand.is_deleted(self) -> Bool { @in_base and not (@in_ours and @in_theirs) }
+
 pub type Version = base | ours | theirs
 
 pub spec fn Strand.is_in(self, version: Version) -> Bool {

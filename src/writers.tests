@@ -89,9 +89,7 @@ pub fn who_says(texts: [Text]) -> List<(Text, Text?)> {
 
 // Returns the rows of each speech, without their flags.
 pub fn speeches_in(texts: [Text]) -> List<List<Text>> {
-  Script
-    .new(texts.map(text => Text(rows.without_tag(text))))
-    .rows
+  Script.new(texts.map(text => Text(rows.without_tag(text)))).rows
     .filter(row => row.line is not none)
     .map(row => [row.text] + row.below)
 }

@@ -9,7 +9,7 @@ proof fn surplus_survives(strands: [Strand], text: Text) {
     weave.rows_in(strands, :ours),
     weave.rows_in(strands, :theirs),
   ) {
-    any strand in strands { strand.text == text and not is_deleted(strand) }
+    any strand in strands { strand.text == text and not strand.is_deleted() }
   }
 
   if strands.size > 0 { surplus_survives(strands[..strands.size - 1], text) }
@@ -169,7 +169,7 @@ spec fn is_lone_rewrite(strands: [Strand], census: Census, row: Int, at: Int) ->
     and 0 <= at < strands.size
     and is_only_in(strands[row], :base)
     and census.has_lost(strands[row].text)
-    and has_one_author(strands[at])
+    and strands[at].has_one_author()
     and not census.is_landmark(strands[at].text)
     and has_nothing_in_common(census)
     and every end in 0..strands.size {
