@@ -446,3 +446,12 @@ test "a row that neither touched is flagged just if it's left with a speaker tha
   expect merged_rows(base, "P: a|B: c| d", "P: a|B: b| d") == "P: a| d*"
   expect merged_rows(base, "P: a| d", "P: A|B: b|B: c| d") == "P: A| d"
 }
+
+test "a row that runs on stays with a line that the other writer rewrote and added another below" {
+  (ours, theirs) = each(("B: a| b", "B: A|P: c"), ("B: A|P: c", "B: a| b"))
+  expect merged_rows("B: a", ours, theirs) == "B: A| b|P: c"
+}
+
+test "two rewrites of a whole speech each stay in one piece" {
+  expect merged_rows("B: a| b", "B: c| d", "B: e| f") == "B: c*| d*|B: e*| f*"
+}

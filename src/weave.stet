@@ -1,6 +1,7 @@
 // Lines up three versions of a script: the one that two writers began with, and what each has made
 // of it. A row that was rewritten counts as one row deleted and another written.
 import ./alignment
+import ./rows
 
 // One row, and the versions that have it.
 pub data Strand { text: Text, in_base: Bool, in_ours: Bool, in_theirs: Bool }
@@ -69,13 +70,64 @@ pub fn weave(base: [Text], ours: [Text], theirs: [Text]) -> List<Strand> {
     )
 
     (our, their) = (our_slots[at], their_slots[at])
-    strands.append(written_at(ours, our, theirs, their))
+    (our_cut, their_cut) = (our.cut(their), their.cut(our))
+    strands.append(written_at(ours, Slot { ..our, end: our_cut }, theirs, Slot {
+      ..their,
+      end: their_cut,
+    }))
+
     if base.get(at) is some(text) {
       strands.push(Strand { text, in_base: true, in_ours: our.is_kept, in_theirs: their.is_kept })
     }
+
+    strands.append(unshared(ours[our_cut..our.end], theirs[their_cut..their.end], true))
   }
 
-  strands
+  with_speeches_whole(strands)
+}
+
+// Returns where the rows end that go above the base's own row. If the other writer kept that, it
+// goes straight below its rewrite, so that what they ran on from it can follow.
+fn Slot.cut(self, other: Slot) -> Size {
+  if other.is_kept and @rewrite is some(at) { at + 1 } else { @end }
+}
+
+// Holds back what one writer added, from a row that would end a speech, until the other's rows have
+// stopped running on.
+fn with_speeches_whole(strands: [Strand]) -> List<Strand> {
+  claim every version: Version { rows_in(result, version) == rows_in(strands, version) }
+  claim every strand in result { strands.has(strand) }
+
+  var ordered = List<Strand>(), held = List<Strand>()
+  for strand in strands {
+    if held.first() is some(first) {
+      if strand.has_one_author() and strand.in_ours == first.in_ours {
+        held.push(strand)
+        continue
+      }
+
+      if not goes_above(strand, first) { ordered.append(replace(edit held, [])) }
+    }
+
+    if strand.has_one_author() and not rows.can_run_on(strand.text) {
+      held.push(strand)
+    } else {
+      ordered.push(strand)
+    }
+  }
+
+  ordered + held
+}
+
+// Says whether a strand can pass one that a single writer `added`, and should.
+fn goes_above(strand: Strand, added: Strand) -> Bool {
+  (in_same, in_other) = if added.in_ours {
+    (strand.in_ours, strand.in_theirs)
+  } else {
+    (strand.in_theirs, strand.in_ours)
+  }
+
+  not in_same and (not in_other or rows.can_run_on(strand.text))
 }
 
 fn written_at(ours: [Text], our: Slot, theirs: [Text], their: Slot) -> List<Strand> {
