@@ -1,33 +1,178 @@
 // Guesses which rows of one version of a script became which rows of another. None of this is
 // proved, so weave checks the answers before it uses them.
 import diff
+import ./rows
+import ./speeches { Span }
 
-// Returns where each row that's unchanged is in the two versions, in order.
-//
-// The diff may match an old blank row with one inside a new scene, and so cut the scene in two. So
-// we take its word for the rows that don't repeat, and work outward from those.
-pub fn unchanged(before: [Text], after: [Text]) -> List<(Size, Size)> {
-  (before_repeats, after_repeats) = (repeated(before), repeated(after))
-  anchors = same_rows(before, after).filter(
-    ((from, _)) => not before_repeats.has(before[from]) and not after_repeats.has(before[from])
-  )
+// The row at `from` became the one at `to`, either by being left as it was or by being rewritten.
+pub data Link { from: Size, to: Size, is_kept: Bool }
 
-  var pairs = List<(Size, Size)>(), start: (Size, Size) = (0, 0)
-  for end in anchors + [(before.size, after.size)] {
-    for (from, to) in from_both_ends(before[start.0..end.0], after[start.1..end.1]) {
-      pairs.push((start.0 + from, start.1 + to))
+// Positions in the two versions.
+type Pair = (Size, Size)
+
+// Some rows that are compared together, by their `key`. Their speech begins in the row `first`.
+data Part { span: Span, first: Size, key: Text }
+
+// Returns the links in order. A name on its own row looks like any other of that character's, so
+// it's never matched for itself, but goes by the rest of its speech.
+pub fn links(before: [Text], after: [Text]) -> List<Link> {
+  (old_parts, new_parts) = parts(before, after)
+  var pairs = List<Pair>(), done: Pair = (0, 0)
+  for (from, to) in same_parts(before, old_parts, after, new_parts) {
+    (was, now) = (old_parts[from], new_parts[to])
+    if done.0 <= was.first < was.span.start and done.1 <= now.first < now.span.start {
+      add_at(edit pairs, done, by_speech(before[done.0..was.first], after[done.1..now.first]))
+      pairs.push((was.first, now.first))
+      done = (was.first + 1, now.first + 1)
     }
 
-    if end.0 < before.size { pairs.push(end) }
-    start = (end.0 + 1, end.1 + 1)
+    start = (was.span.start, now.span.start)
+    add_at(edit pairs, done, by_speech(before[done.0..start.0], after[done.1..start.1]))
+    add_at(edit pairs, start, by_row(was.span.of(before), now.span.of(after)))
+    done = (was.span.end, now.span.end)
+  }
+
+  add_at(edit pairs, done, by_speech(before[done.0..], after[done.1..]))
+  pairs.map(((from, to)) => Link { from, to, is_kept: before[from] == after[to] })
+}
+
+// A writer who kept nothing of a speech but its name may have written another in its place. If the
+// `other` writer kept none of it, the name counts as rewritten, so that the new words still have
+// it.
+pub fn with_own_names(links: [Link], other: [Link], base: [Text], changed: [Text]) -> List<Link> {
+  (is_kept, is_kept_by_other) = (kept_rows(links, base.size), kept_rows(other, base.size))
+  bare_names = Set.of(speeches.spans(base).filter_map(span => {
+    is_bare = span.end > span.start + 1
+      and not span.of(is_kept)[1..].has(true)
+      and not span.of(is_kept_by_other).has(true)
+    if is_bare and rows.is_only_a_label(base[span.start]) { span.start } else { none }
+  }))
+
+  links.map(link => {
+    is_own = bare_names.has(link.from)
+      and changed.get(link.to + 1) is some(below)
+      and rows.can_run_on(below)
+    Link { ..link, is_kept: link.is_kept and not is_own }
+  })
+}
+
+fn kept_rows(links: [Link], count: Size) -> List<Bool> {
+  var is_kept = List.filled(count, false)
+  for link in links { is_kept[link.from] = link.is_kept }
+  is_kept
+}
+
+// A speech that both versions have is one part. Any other is taken a row at a time.
+fn parts(before: [Text], after: [Text]) -> (List<Part>, List<Part>) {
+  (was, now) = (whole_speeches(before), whole_speeches(after))
+  (split_up(was, before, Set.of(keys_of(now))), split_up(now, after, Set.of(keys_of(was))))
+}
+
+fn whole_speeches(texts: [Text]) -> List<Part> {
+  speeches.spans(texts)
+    .map(span => Part { span, first: span.start, key: span.of(texts).join("\n") })
+}
+
+fn split_up(whole: [Part], texts: [Text], in_other: Set<Text>) -> List<Part> {
+  var parts = List<Part>()
+  for speech in whole {
+    (first, end) = (speech.span.start, speech.span.end)
+    if end == first + 1 or in_other.has(speech.key) {
+      parts.push(speech)
+      continue
+    }
+
+    for at in first..end {
+      if not rows.is_only_a_label(texts[at]) {
+        parts.push(Part { span: Span { start: at, end: at + 1 }, first, key: texts[at] })
+      }
+    }
+  }
+
+  parts
+}
+
+// The diff may match an old blank row with one inside a new scene, and so cut the scene in two. Or
+// it may match the last rows of two speeches that only end alike. So we take its word for openings
+// that don't repeat, and work outward from those.
+fn same_parts(before: [Text], old_parts: [Part], after: [Text], new_parts: [Part]) -> List<Pair> {
+  (old_places, old_openings) = openings(old_parts, before)
+  (new_places, new_openings) = openings(new_parts, after)
+  (old_repeats, new_repeats) = (repeated(old_openings), repeated(new_openings))
+  anchors = same_rows(old_openings, new_openings).filter_map(((from, to)) => {
+    repeats = old_repeats.has(old_openings[from]) or new_repeats.has(old_openings[from])
+    if repeats { none } else { (old_places[from], new_places[to]) }
+  })
+
+  with_gaps_filled(keys_of(old_parts), keys_of(new_parts), anchors, from_both_ends)
+}
+
+// Returns where each speech's first part is, and its key along with any name above it.
+fn openings(parts: [Part], texts: [Text]) -> (List<Size>, List<Text>) {
+  all: List<Size> = List.filled_by(parts.size, at => at)
+  places = all.filter(at => at == 0 or parts[at - 1].first != parts[at].first)
+  (places, places.map(at => texts[parts[at].first..parts[at].span.start].join("") + parts[at].key))
+}
+
+fn keys_of(parts: [Part]) -> List<Text> { parts.map(part => part.key) }
+
+// Lines up a run of rows with the one that replaced it, by pairing the speeches that are most
+// alike. Rows that go on from a speech above the run can only be paired with each other.
+fn by_speech(removed: [Text], added: [Text]) -> List<Pair> {
+  if removed.is_empty() or added.is_empty() { return [] }
+  start: Pair = (speeches.running_on(removed).size, speeches.running_on(added).size)
+  var pairs = by_row(removed[..start.0], added[..start.1])
+  (before, after) = (removed[start.0..], added[start.1..])
+  (was, now) = (whole_speeches(before), whole_speeches(after))
+  for (from, to) in most_alike(keys_of(was), keys_of(now), anchors: []) {
+    (old_span, new_span) = (was[from].span, now[to].span)
+    offset = (start.0 + old_span.start, start.1 + new_span.start)
+    add_at(edit pairs, offset, by_row(old_span.of(before), new_span.of(after)))
   }
 
   pairs
 }
 
-// Says which of the `added` rows each of the `removed` ones became, by their positions.
-pub fn rewritten(removed: [Text], added: [Text]) -> Map<Size, Size> {
-  Map.of_pairs(diff.pair_lines(removed, added, text => text.bytes))
+// Lines up two versions of one speech, or of a part of it.
+fn by_row(before: [Text], after: [Text]) -> List<Pair> {
+  if before == after { return List.filled_by(before.size, at => (at, at)) }
+  if before.is_empty() or after.is_empty() { return [] }
+  if rows.can_run_on(before[0]) {
+    return most_alike(before, after, from_both_ends(before, after))
+  }
+
+  var pairs: List<Pair> = [(0, 0)]
+  add_at(edit pairs, (1, 1), by_row(before[1..], after[1..]))
+  pairs
+}
+
+// Returns the anchors, and between them pairs each text with the one that it's most like.
+fn most_alike(before: [Text], after: [Text], anchors: [Pair]) -> List<Pair> {
+  with_gaps_filled(before, after, anchors, (removed, added) => {
+    diff.pair_lines(removed, added, text => text.bytes)
+  })
+}
+
+fn with_gaps_filled(
+  before: [Text],
+  after: [Text],
+  anchors: [Pair],
+  fill: fn([Text], [Text]) -> List<Pair>,
+) -> List<Pair> {
+  var pairs = List<Pair>(), start: Pair = (0, 0)
+  for end in anchors {
+    add_at(edit pairs, start, fill(before[start.0..end.0], after[start.1..end.1]))
+    pairs.push(end)
+    start = (end.0 + 1, end.1 + 1)
+  }
+
+  add_at(edit pairs, start, fill(before[start.0..], after[start.1..]))
+  pairs
+}
+
+// The `added` pairs count from `start`.
+fn add_at(edit pairs: List<Pair>, start: Pair, added: [Pair]) {
+  for (from, to) in added { pairs.push((start.0 + from, start.1 + to)) }
 }
 
 fn repeated(texts: [Text]) -> Set<Text> {
@@ -40,7 +185,7 @@ fn repeated(texts: [Text]) -> Set<Text> {
 }
 
 // Matches the rows that the two begin and end with, and only leaves the middle to the diff.
-fn from_both_ends(before: [Text], after: [Text]) -> List<(Size, Size)> {
+fn from_both_ends(before: [Text], after: [Text]) -> List<Pair> {
   limit = min(before.size, after.size)
   var head: Size = 0, tail: Size = 0
   while head < limit and before[head] == after[head] { head += 1 }
@@ -49,17 +194,14 @@ fn from_both_ends(before: [Text], after: [Text]) -> List<(Size, Size)> {
   }
 
   (from_end, to_end) = (before.size - tail, after.size - tail)
-  var pairs = List<(Size, Size)>()
+  var pairs = List<Pair>()
   for at in 0..head { pairs.push((at, at)) }
-  for (from, to) in same_rows(before[head..from_end], after[head..to_end]) {
-    pairs.push((head + from, head + to))
-  }
-
+  add_at(edit pairs, (head, head), same_rows(before[head..from_end], after[head..to_end]))
   for at in 0..tail { pairs.push((from_end + at, to_end + at)) }
   pairs
 }
 
-fn same_rows(before: [Text], after: [Text]) -> List<(Size, Size)> {
+fn same_rows(before: [Text], after: [Text]) -> List<Pair> {
   if before.is_empty() or after.is_empty() { return [] }
   diff.items(before, after).filter_map(change => {
     if change is :same(from, to) { (from, to) } else { none }

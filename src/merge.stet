@@ -357,9 +357,15 @@ fn has_clash(passage: [Strand], census: Census) -> Bool {
   ours_lacks = Set.of(
     passage.filter(strand => strand.in_base and not strand.in_ours).map(strand => strand.text)
   )
-  left_by_both = passage.filter(
-    strand => strand.in_base and not strand.in_theirs and ours_lacks.has(strand.text)
-  )
+
+  // Two copies of a name on its own row belong to different speeches.
+  left_by_both = passage.filter(strand => {
+    strand.in_base
+      and not strand.in_theirs
+      and ours_lacks.has(strand.text)
+      and not (strand.in_ours and rows.is_only_a_label(strand.text))
+  })
+
   if has_ours and has_theirs { return not left_by_both.is_empty() }
 
   has_shared_writing = passage.any(strand => {

@@ -408,17 +408,21 @@ test "speeches that are added, left alone or run on all stay whole, with their n
   old_speeches = List.filled_by(plan.size, at => plan[at].0.rows("old {at}"))
   ours = worked_on(old_speeches, plan.map(step => step.1), "ours")
   theirs = worked_on(old_speeches, plan.map(step => step.2), "theirs")
+  result = merge(old_speeches.flatten(), ours, theirs)
+  saved = result.texts.map(text => Text(rows.without_tag(text)))
   var expected = List<List<Text>>()
   for at, (_, our, their) in plan {
     (our_mark, their_mark) = ("ours {at}", "theirs {at}")
     if our.action is not :delete and their.action is not :delete {
-      expected.push(old_speeches[at] + our.rows_run_on(our_mark) + their.rows_run_on(their_mark))
+      // If both ran on, either's row may come first.
+      ran_on = our.rows_run_on(our_mark) + their.rows_run_on(their_mark)
+      expected.push(old_speeches[at] + saved.filter(text => ran_on.has(text)))
+      expect ran_on.all(text => saved.has(text))
     }
 
     expected.append(writers.speeches_in(our.rows_added(our_mark) + their.rows_added(their_mark)))
   }
 
-  result = merge(old_speeches.flatten(), ours, theirs)
   expect writers.speeches_in(result.texts).sorted() == expected.sorted()
 
   // Speeches that are added in place of others look like rewordings.
@@ -454,4 +458,32 @@ test "a row that runs on stays with a line that the other writer rewrote and add
 
 test "two rewrites of a whole speech each stay in one piece" {
   expect merged_rows("B: a| b", "B: c| d", "B: e| f") == "B: c*| d*|B: e*| f*"
+}
+
+test "a new speech keeps its name where both writers deleted that speaker's old one" {
+  (ours, theirs) = each(("P: a|B:| new", "P: a"), ("P: a", "P: a|B:| new"))
+  expect merged_rows("P: a|B:| old", ours, theirs) == "P: a|B:*| new*"
+}
+
+test "deleting different speeches of one character isn't a clash" {
+  expect merged_rows("B:| a|B:| b", "B:| b", "B:| a|P: c") == "P: c"
+}
+
+test "a row that both writers add is only made one if it has the same speaker" {
+  expect merged_rows("B: a", "B: a| Aye.", "B: a|P: b| Aye.") == "B: a| Aye.|P: b| Aye."
+  expect merged_rows("B: a", "B: a|P:| b", "B: a|P:| b| c") == "B: a|P:| b| c"
+}
+
+test "two new speeches don't share a name row, though one of them took the place of a line" {
+  expect merged_rows("P: a", "B:| b|P: a", "B:| c") == "B:| b|B:| c"
+}
+
+test "a line doesn't look moved because a new speech above it ends as a deleted one below did" {
+  (old_speech, new_speech) = each(("B: b| Aye.", "A: c| Aye."), ("B:| Aye.", "A:| Aye."))
+  expect merged_rows("P: a|{old_speech}", "{new_speech}|P: a", old_speech) == new_speech
+}
+
+test "changes to different rows of one speech are all kept" {
+  expect merged_rows("B:| a| b| c", "B (low):| a| b| C", "B:| A| c") == "B (low):| A| C"
+  expect merged_rows("B:| a", "B (low):| a", "B:| A") == "B (low):| A"
 }

@@ -53,6 +53,11 @@ pub fn can_run_on(row: Str) -> Bool {
   not opening.is_empty() and not has_note_opener(opening) and meaning(row) is :note
 }
 
+// Says whether the row begins a speech, and leaves all that's said to the rows below.
+pub fn is_only_a_label(row: Str) -> Bool {
+  meaning(row) is :speech(speech) and speech.start == speech.end
+}
+
 // Returns the byte offsets of the row's text, without its indent or its tag.
 pub fn text_span(row: Str) -> (Size, Size) {
   content = without_tag(row)

@@ -1,6 +1,11 @@
 // A speech is a row with a label, and the rows below it that run on. Together they say one line.
 import ./rows { Speech }
 
+// Some of a script's rows, from `start` up to `end`.
+pub data Span { start: Size, end: Size }
+
+pub fn Span.of<T>(self, all: [T]) -> [T] { all[@start..@end] }
+
 // The bytes of a row from `start` to `end` are those of the whole line from `offset` on.
 pub data Piece { start: Size, end: Size, offset: Size }
 
@@ -50,6 +55,33 @@ pub fn speaker_after(above: Text?, row: Str) -> Text? {
   content = rows.without_tag(row)
   if rows.can_run_on(content) { return above }
   if rows.meaning(content) is :speech(speech) { rows.name_key(speech.name) } else { none }
+}
+
+// Returns who says each row.
+pub fn speakers(texts: [Text]) -> List<Text?> {
+  claim result.size == texts.size
+  claim every at, speaker in result { speaker == last_speaker(texts[..at + 1]) }
+
+  var speakers = List<Text?>(), above: Text? = none
+  for text in texts {
+    above = speaker_after(above, text)
+    speakers.push(above)
+  }
+
+  speakers
+}
+
+// Cuts the rows above each one that can't run on. So a span is a whole speech, or any other row
+// with the indented notes below it.
+pub fn spans(texts: [Text]) -> List<Span> {
+  var spans = List<Span>(), start: Size = 0
+  while start < texts.size {
+    end = start + 1 + running_on(texts[start + 1..]).size
+    spans.push(Span { start, end })
+    start = end
+  }
+
+  spans
 }
 
 // Returns those of the rows after a label's that run on from it.

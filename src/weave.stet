@@ -1,7 +1,8 @@
 // Lines up three versions of a script: the one that two writers began with, and what each has made
 // of it. A row that was rewritten counts as one row deleted and another written.
-import ./alignment
+import ./alignment { Link }
 import ./rows
+import ./speeches
 
 // One row, and the versions that have it.
 pub data Strand { text: Text, in_base: Bool, in_ours: Bool, in_theirs: Bool }
@@ -58,8 +59,9 @@ spec fn are_slots_of(slots: [Slot], base: [Text], changed: [Text]) -> Bool {
 pub fn weave(base: [Text], ours: [Text], theirs: [Text]) -> List<Strand> {
   claim is_weave_of(result, base, ours, theirs)
 
-  our_slots = slots(base, ours)
-  their_slots = slots(base, theirs)
+  (our_links, their_links) = (alignment.links(base, ours), alignment.links(base, theirs))
+  our_slots = slots(base, ours, alignment.with_own_names(our_links, their_links, base, ours))
+  their_slots = slots(base, theirs, alignment.with_own_names(their_links, our_links, base, theirs))
   var strands = List<Strand>()
   for at in 0..base.size + 1 {
     invariant is_weave_of(
@@ -149,13 +151,14 @@ fn by_both(text: Text) -> Strand {
   Strand { text, in_base: false, in_ours: true, in_theirs: true }
 }
 
-// If one writer's rows are all among the other's, they appear once, as they should when a save that
-// seemed to fail is tried again. Otherwise these are two pieces of writing, and each stays whole.
+// One piece of writing appears once, as it should when a save that seemed to fail is tried again.
+// Two pieces each stay whole.
 fn written(ours: [Text], theirs: [Text], are_ours_first: Bool) -> List<Strand> {
   claim is_weave_of(result, [], ours, theirs)
 
+  if ours.is_empty() or theirs.is_empty() { return unshared(ours, theirs, are_ours_first) }
   shared = common_rows(ours, theirs)
-  if shared.size < min(ours.size, theirs.size) { return unshared(ours, theirs, are_ours_first) }
+  if not is_one_piece(ours, theirs, shared) { return unshared(ours, theirs, are_ours_first) }
 
   var strands = List<Strand>(), our_start = 0, their_start = 0
   for (our_end, their_end) in shared {
@@ -172,6 +175,15 @@ fn written(ours: [Text], theirs: [Text], are_ours_first: Bool) -> List<Strand> {
   strands + unshared(ours[our_start..], theirs[their_start..], are_ours_first)
 }
 
+// Says whether one writer's rows are all among the other's, with the same speakers. That can't be
+// told of a name on its own row, if what it says isn't among them.
+fn is_one_piece(ours: [Text], theirs: [Text], shared: [(Size, Size)]) -> Bool {
+  if shared.size < min(ours.size, theirs.size) { return false }
+  if ours != theirs and rows.is_only_a_label(ours[shared[shared.size - 1].0]) { return false }
+  (our_speakers, their_speakers) = (speeches.speakers(ours), speeches.speakers(theirs))
+  shared.all(((our, their)) => our_speakers[our] == their_speakers[their])
+}
+
 fn unshared(ours: [Text], theirs: [Text], are_ours_first: Bool) -> List<Strand> {
   claim is_weave_of(result, [], ours, theirs)
 
@@ -180,50 +192,45 @@ fn unshared(ours: [Text], theirs: [Text], are_ours_first: Bool) -> List<Strand> 
   if are_ours_first { our + their } else { their + our }
 }
 
-// Returns a slot for each row of the base, and one for what was written at its end. Where a run of
-// rows was replaced, the new rows are paired with the old ones that they're most like.
-fn slots(base: [Text], changed: [Text]) -> List<Slot> {
+// Returns a slot for each row of the base, and one for what was written at its end.
+fn slots(base: [Text], changed: [Text], guesses: [Link]) -> List<Slot> {
   claim result.size == base.size + 1 and are_slots_of(result, base, changed)
   claim result[base.size].end == changed.size
 
-  var slots = List<Slot>(), start = 0
-  anchors = common_rows(base, changed) + [(base.size, changed.size)]
-  for index, (before, after) in anchors {
-    invariant if index == 0 {
-      slots.size == 0 and start == 0
+  links = fitting(guesses, base, changed)
+  var slots = List<Slot>(), start: Size = 0, passed: Size = 0
+  for at in 0..base.size {
+    invariant slots.size == at and are_slots_of(slots, base, changed)
+    invariant start == start_of(slots, at) and start <= changed.size
+    invariant every link in links[passed..] { start <= link.to }
+
+    link = if links.get(passed)?.from == at { links[passed] } else { none }
+    if link is not none { passed += 1 }
+    if link is some(kept) and kept.is_kept {
+      slots.push(Slot { start, end: kept.to, is_kept: true })
+      start = kept.to + 1
+      continue
+    }
+
+    // The last rewrite before a kept row takes all the new rows up to there, so that a scene stays
+    // in one piece. Any other slot takes those that run on from the row above.
+    next = links.get(passed) else Link { from: base.size, to: changed.size, is_kept: true }
+    own_end = if link is some(rewritten) { rewritten.to + 1 } else { start }
+    end = if link is not none and next.is_kept {
+      next.to
     } else {
-      slots.size == anchors[index - 1].0 + 1
-        and start == anchors[index - 1].1 + 1
-        and slots[slots.size - 1].end == start - 1
-        and slots[slots.size - 1].is_kept == (index < anchors.size)
+      own_end + speeches.running_on(changed[own_end..next.to]).size
     }
 
-    (first_row, first_new) = (slots.size, start)
-    rewrites = alignment.rewritten(base[first_row..before], changed[first_new..after])
-    while slots.size < before {
-      invariant slots.size <= before and start <= after
-      invariant are_slots_of(slots, base, changed) and start == start_of(slots, slots.size)
-
-      if rewrites.get(slots.size - first_row) is some(offset)
-          and start <= first_new + offset < after {
-        rewrite = first_new + offset
-        end = if slots.size == before - 1 { after } else { rewrite + 1 }
-        slots.push(Slot { start, end, is_kept: false, rewrite })
-        start = end
-      } else {
-        slots.push(Slot { start, end: start, is_kept: false })
-      }
-    }
-
-    slots.push(Slot { start, end: after, is_kept: before < base.size })
-    start = after + 1
+    slots.push(Slot { start, end, is_kept: false, rewrite: link?.to })
+    start = end
   }
 
+  slots.push(Slot { start, end: changed.size, is_kept: false })
   slots
 }
 
-// Returns where each row that's unchanged is in the two versions. The alignment isn't proved, so we
-// only take the pairs that fit. A bug there could make a row look rewritten, but not lose it.
+// Returns where each row that's unchanged is in the two versions.
 pub fn common_rows(before: [Text], after: [Text]) -> List<(Size, Size)> {
   claim every (from, to) in result {
     from < before.size and to < after.size and before[from] == after[to]
@@ -233,11 +240,29 @@ pub fn common_rows(before: [Text], after: [Text]) -> List<(Size, Size)> {
     result[at - 1].0 < result[at].0 and result[at - 1].1 < result[at].1
   }
 
-  var pairs = List<(Size, Size)>()
-  for (from, to) in alignment.unchanged(before, after) {
-    if pairs.last() is some(last) and (from <= last.0 or to <= last.1) { continue }
-    if before[from] == after[to] { pairs.push((from, to)) }
+  kept = alignment.links(before, after).filter(link => link.is_kept)
+  fitting(kept, before, after).map(link => (link.from, link.to))
+}
+
+// The alignment isn't proved, so we only take the links that fit. A bug there could make a row look
+// rewritten, but not lose it.
+fn fitting(guesses: [Link], before: [Text], after: [Text]) -> List<Link> {
+  claim every link in result {
+    guesses.has(link)
+      and link.from < before.size
+      and link.to < after.size
+      and if link.is_kept { before[link.from] == after[link.to] }
   }
 
-  pairs
+  claim every at, link in result {
+    every earlier in result[..at] { earlier.from < link.from and earlier.to < link.to }
+  }
+
+  var links = List<Link>()
+  for link in guesses {
+    if links.last() is some(last) and (link.from <= last.from or link.to <= last.to) { continue }
+    if (before[link.from] == after[link.to]) or not link.is_kept { links.push(link) }
+  }
+
+  links
 }
