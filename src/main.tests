@@ -473,3 +473,12 @@ test "a row that runs on from a line that the other writer deleted or moved is f
   expected = script.replace(line, "  And pass the rum, please! #revisit") + at_end
   expect_merged(script, keys, expected, editor => press(editor, "3", "To revisit (1)"))
 }
+
+test "I'm told if the place of my new line is a guess" {
+  with_script("A: night 1\nA: night 2\n", () => {
+    editor = open()
+    write_file("script.txt", "A: day 1\nA: day 2\n")
+    press(editor, "oB: Um.\rs", "1 is flagged to revisit")
+    expect read_file("script.txt") == "A: day 1\nB: Um. #revisit\nA: day 2\n"
+  })
+}

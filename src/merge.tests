@@ -487,3 +487,34 @@ test "changes to different rows of one speech are all kept" {
   expect merged_rows("B:| a| b| c", "B (low):| a| b| C", "B:| A| c") == "B (low):| A| C"
   expect merged_rows("B:| a", "B (low):| a", "B:| A") == "B (low):| A"
 }
+
+fn night_watch(count: Size) -> List<Text> {
+  List.filled_by(count, at => "Brine: This is line {at + 1} of the long night watch.")
+}
+
+fn broken(texts: [Text]) -> List<Text> {
+  texts.flat_map(text => rows_of(text.replace(" watch", "|  watch")))
+}
+
+fn with_row(texts: [Text], at: Size, text: Text) -> List<Text> {
+  texts[..at] + [text] + texts[at..]
+}
+
+test "a new line keeps its place in a long passage that's broken into rows" {
+  (count, above) = each((40, 30), (1000, 750))
+  base = night_watch(count)
+  deleted_count = each(0, count / 2)
+  (added, changed) = (with_row(base, above, "Pip: Um, okay?"), broken(base[deleted_count..]))
+  expected = with_row(changed, 2 * (above - deleted_count), "Pip: Um, okay?")
+  (ours, theirs) = each((added, changed), (changed, added))
+  expect merge(base, ours, theirs) == Merged { texts: expected, clash_count: 0 }
+}
+
+test "a new line alone is flagged if the other writer reworded the lines around it" {
+  base = night_watch(40)
+  added = with_row(base, 30, "Pip: Um, okay?")
+  changed = base.map(text => text.replace("night", "day"))
+  (ours, theirs) = each((added, changed), (changed, added))
+  expect merge(base, ours, theirs)
+    == Merged { texts: with_row(changed, 30, "Pip: Um, okay? #revisit"), clash_count: 1 }
+}
