@@ -64,13 +64,23 @@ fn kept_rows(links: [Link], count: Size) -> List<Bool> {
 
 // A speech that both versions have is one part. Any other is taken a row at a time.
 fn parts(before: [Text], after: [Text]) -> (List<Part>, List<Part>) {
-  (was, now) = (whole_speeches(before), whole_speeches(after))
+  (old_counts, new_counts) = (speeches.tally(before), speeches.tally(after))
+  settled = Set.of(old_counts.filter_map((key, count) => {
+    if new_counts.get(key) == count { Text(key) } else { none }
+  }))
+
+  (was, now) = (whole_speeches(before, settled), whole_speeches(after, settled))
   (split_up(was, before, Set.of(keys_of(now))), split_up(now, after, Set.of(keys_of(was))))
 }
 
-fn whole_speeches(texts: [Text]) -> List<Part> {
-  speeches.spans(texts)
-    .map(span => Part { span, first: span.start, key: span.of(texts).join("\n") })
+// The `settled` speeches, which neither version has more copies of, are known however they're broken
+// into rows. Among the others, that may be all that shows which copy was added or deleted.
+fn whole_speeches(texts: [Text], settled: Set<Text>) -> List<Part> {
+  speeches.spans(texts).map(span => {
+    unbroken = speeches.unbroken(span.of(texts))
+    key = if settled.has(unbroken) { "\n{unbroken}" } else { span.of(texts).join("\n") }
+    Part { span, first: span.start, key }
+  })
 }
 
 fn split_up(whole: [Part], texts: [Text], in_other: Set<Text>) -> List<Part> {
@@ -123,22 +133,23 @@ fn by_speech(removed: [Text], added: [Text]) -> List<Pair> {
   start: Pair = (speeches.running_on(removed).size, speeches.running_on(added).size)
   var pairs = by_row(removed[..start.0], added[..start.1])
   (before, after) = (removed[start.0..], added[start.1..])
-  (was, now) = (whole_speeches(before), whole_speeches(after))
-  for (from, to) in most_alike(keys_of(was), keys_of(now), anchors: []) {
-    (old_span, new_span) = (was[from].span, now[to].span)
-    offset = (start.0 + old_span.start, start.1 + new_span.start)
-    add_at(edit pairs, offset, by_row(old_span.of(before), new_span.of(after)))
+  (was, now) = (speeches.spans(before), speeches.spans(after))
+  for (from, to) in most_alike(joined(was, before), joined(now, after)) {
+    offset = (start.0 + was[from].start, start.1 + now[to].start)
+    add_at(edit pairs, offset, by_row(was[from].of(before), now[to].of(after)))
   }
 
   pairs
 }
+
+fn joined(spans: [Span], texts: [Text]) -> List<Text> { spans.map(span => span.of(texts).join(" ")) }
 
 // Lines up two versions of one speech, or of a part of it.
 fn by_row(before: [Text], after: [Text]) -> List<Pair> {
   if before == after { return List.filled_by(before.size, at => (at, at)) }
   if before.is_empty() or after.is_empty() { return [] }
   if rows.can_run_on(before[0]) {
-    return most_alike(before, after, from_both_ends(before, after))
+    return with_gaps_filled(before, after, from_both_ends(before, after), most_alike)
   }
 
   var pairs: List<Pair> = [(0, 0)]
@@ -146,13 +157,11 @@ fn by_row(before: [Text], after: [Text]) -> List<Pair> {
   pairs
 }
 
-// Returns the anchors, and between them pairs each text with the one that it's most like.
-fn most_alike(before: [Text], after: [Text], anchors: [Pair]) -> List<Pair> {
-  with_gaps_filled(before, after, anchors, (removed, added) => {
-    diff.pair_lines(removed, added, text => text.bytes)
-  })
+fn most_alike(removed: [Text], added: [Text]) -> List<Pair> {
+  diff.pair_lines(removed, added, text => text.bytes)
 }
 
+// Returns the anchors, and the pairs that `fill` finds between them.
 fn with_gaps_filled(
   before: [Text],
   after: [Text],
