@@ -73,8 +73,8 @@ fn parts(before: [Text], after: [Text]) -> (List<Part>, List<Part>) {
   (split_up(was, before, Set.of(keys_of(now))), split_up(now, after, Set.of(keys_of(was))))
 }
 
-// The `settled` speeches, which neither version has more copies of, are known however they're broken
-// into rows. Among the others, that may be all that shows which copy was added or deleted.
+// The `settled` speeches, which neither version has more copies of, are known however they're
+// broken into rows. Among the others, that may be all that shows which copy was added or deleted.
 fn whole_speeches(texts: [Text], settled: Set<Text>) -> List<Part> {
   speeches.spans(texts).map(span => {
     unbroken = speeches.unbroken(span.of(texts))
@@ -142,7 +142,9 @@ fn by_speech(removed: [Text], added: [Text]) -> List<Pair> {
   pairs
 }
 
-fn joined(spans: [Span], texts: [Text]) -> List<Text> { spans.map(span => span.of(texts).join(" ")) }
+fn joined(spans: [Span], texts: [Text]) -> List<Text> {
+  spans.map(span => span.of(texts).join(" "))
+}
 
 // Lines up two versions of one speech, or of a part of it.
 fn by_row(before: [Text], after: [Text]) -> List<Pair> {

@@ -2,13 +2,14 @@
 // save is never refused: it keeps every row that either of them wrote.
 part proofs/merge
 
+import ./guesses
 import ./rows
 import ./speeches
 import ./strays
 import ./weave { Strand }
 
 // `clash_count` is how many rows were put on the list to revisit, because the two writers may have
-// changed the same row in different ways, or because a row has lost its speaker.
+// changed the same row in different ways, or because its speaker or its place is in doubt.
 pub data Merged { texts: List<Text>, clash_count: Int }
 
 pub spec fn is_kept_as(text: Text, saved: Text) -> Bool {
@@ -227,7 +228,12 @@ pub fn merge(base: [Text], ours: [Text], theirs: [Text]) -> Merged {
   rewrites = flags(strands, census)
   moves = disputed_moves(strands, census)
   strayed = strays.find(strands)
-  settle(strands, List.filled_by(strands.size, at => rewrites[at] or moves[at] or strayed[at]))
+  guessed = guesses.find(strands)
+  settle(strands, List.filled_by(strands.size, at => {
+    is_guess =
+      guessed.has(at) and strands[at].has_one_author() and not census.is_landmark(strands[at].text)
+    rewrites[at] or moves[at] or strayed[at] or is_guess
+  }))
 }
 
 // How many copies of each row the three versions have.

@@ -574,3 +574,14 @@ test "a new line is flagged just if the lines on both sides were reworded, or el
 fn spaced(passage: [List<Text>], gap: [Text]) -> List<Text> {
   passage.flat_map(speech => speech + gap)
 }
+
+test "a new line's place isn't a guess beside a deletion, a heading, or a fix that both made" {
+  expect merged_rows("A: a|A: b|#", "A: a|P: new|A: b|#", "#") == "P: new|#"
+  expect merged_rows("A: a|A: b", "A: a|P: new|A: b", "A: a c") == "A: a c|P: new"
+  expect merged_rows("A: a|#|A: b", "A: a|#|P: new|A: b", "A: c|#|A: d") == "A: c|#|P: new|A: d"
+  expect merged_rows("A: a|A: b", "A: c|P: new|A: d", "A: c|A: d") == "A: c|P: new|A: d"
+}
+
+test "between rewordings, a new note is flagged, but not a blank row or one that runs on" {
+  expect merged_rows("A: a|A: b", "A: a| e||[f]|A: b", "A: c|A: d") == "A: c| e||[f]*|A: d"
+}

@@ -13,7 +13,7 @@ pub fn Strand.is_deleted(self) -> Bool { @in_base and not (@in_ours and @in_thei
 
 pub type Version = base | ours | theirs
 
-pub spec fn Strand.is_in(self, version: Version) -> Bool {
+pub fn Strand.is_in(self, version: Version) -> Bool {
   match version {
     :base => @in_base
     :ours => @in_ours
