@@ -1057,3 +1057,26 @@ test "the help explains rows that run on, and all of it fits an ordinary termina
     part => text.contains(part)
   )
 }
+
+fn split_rows(text: Str) -> List<Text> { text.split('|').map(row => Text(row)) }
+
+test "b brings a speech back with its name, though the other writer added another for that speaker" {
+  (above, below) = ("@forbid Brine: amen|Pip:|  Um, hello?", "Vesper:|  The fare is final.")
+  mine = split_rows("{above}|Brine:|  Amen to that!|{below}")
+  added = split_rows("Brine:|  Arr, weigh anchor!")
+  var screen = Screen.of_rows(mine)
+  screen.save_over(split_rows("{above}|{below}") + added)
+  expect screen.app.notice.contains("2 rows were taken out")
+  expect not screen.press("b").text().contains("flagged")
+  expect screen.texts() == mine + added and screen.signs_of(4) == "✗"
+}
+
+test "b doesn't cut the other writer's indented row off from its speaker" {
+  above = "@forbid Brine: amen|Brine: Tread gently,"
+  var screen = Screen.of_rows(split_rows("{above}|  me lads.|Pip: Um.|Ansel: Peace."))
+  screen.save_over(split_rows("{above}|  and amen.|Pip: Er.|Ansel: Peace."))
+  expect not screen.press("b").text().contains("flagged")
+  expect screen.texts()
+    == split_rows("{above}|  me lads.|  and amen.|Pip: Um.|Pip: Er.|Ansel: Peace.")
+  expect screen.signs_of(2) == "✗"
+}
