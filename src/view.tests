@@ -3,6 +3,7 @@ import extra/tui { Frame }
 import ./merge
 import ./paint
 import ./rows
+import ./writers { Edit, Shape }
 
 const saltmarsh: [u8] = embed "../samples/saltmarsh.txt"
 const down = "\x1b[B"
@@ -1079,4 +1080,59 @@ test "b doesn't cut the other writer's indented row off from its speaker" {
   expect screen.texts()
     == split_rows("{above}|  me lads.|  and amen.|Pip: Um.|Pip: Er.|Ansel: Peace.")
   expect screen.signs_of(2) == "✗"
+}
+
+test "whatever the other writer did, b gives no row a new speaker, and needs no flag" (
+  shapes: List<Shape>,
+  our_edits: List<Edit>,
+  their_edits: List<Edit>,
+) {
+  base = writers.script_of(shapes.first_items(5))
+  mine = writers.with_edits(base, our_edits, "ours")
+  var screen = Screen.of_rows(base)
+  screen.app.document.change(0, base.size, mine)
+  screen.save_over(writers.with_edits(base, their_edits, "theirs"))
+  saved = screen.texts()
+  screen.app.bring_back()
+  expect has_in_order(screen.texts(), saved) and not screen.app.notice.contains("flagged")
+
+  // A row of mine that was saved may get back the speaker that I had for it.
+  (as_mine, as_saved) = (said_unflagged(mine), said_unflagged(saved))
+  restored = said_unflagged(screen.texts())
+  expect restored.all(said => as_mine.has(said) or as_saved.has(said))
+  for said in as_saved {
+    if not unflagged(mine).has(said.0) {
+      expect restored.count(other => other == said) == as_saved.count(other => other == said)
+    }
+  }
+
+  for said in as_mine {
+    if not unflagged(saved).has(said.0) {
+      expect restored.count(other => other == said) == as_mine.count(other => other == said)
+    }
+  }
+}
+
+fn said_unflagged(texts: [Text]) -> List<(Text, Text?)> { writers.who_says(unflagged(texts)) }
+
+test "b brings back each speech that was deleted, whole, whatever was added or moved elsewhere" (
+  plan: List<(Shape, Bool)>,
+  added_shapes: List<Shape>,
+  moved_shapes: List<Shape>,
+) {
+  ends = List.filled_by(12, at => "# End {at}")
+  old_speeches = List.filled_by(min(plan.size, 6), at => plan[at].0.rows("old {at}"))
+  kept = List.filled_by(old_speeches.size, at => if plan[at].1 {
+    copy old_speeches[at]
+  } else {
+    List<Text>()
+  })
+
+  added = added_shapes.first_items(3).flat_map(shape => shape.rows("new"))
+  moved = moved_shapes.first_items(1).flat_map(shape => shape.rows("moved"))
+  var screen = Screen.of_rows(moved + old_speeches.flatten() + ends)
+  screen.save_over(kept.flatten() + ends + added + moved)
+  expect screen.app.document.taken_out_count() == old_speeches.flatten().size - kept.flatten().size
+  screen.app.bring_back()
+  expect screen.texts() == old_speeches.flatten() + ends + added + moved
 }
