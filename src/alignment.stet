@@ -16,23 +16,28 @@ data Part { span: Span, first: Size, key: Text }
 // Returns the links in order. A name on its own row looks like any other of that character's, so
 // it's never matched for itself, but goes by the rest of its speech.
 pub fn links(before: [Text], after: [Text]) -> List<Link> {
-  (old_parts, new_parts) = parts(before, after)
+  settled = settled_speeches(before, after)
+  (old_parts, new_parts) = parts(before, after, settled)
   var pairs = List<Pair>(), done: Pair = (0, 0)
   for (from, to) in same_parts(before, old_parts, after, new_parts) {
     (was, now) = (old_parts[from], new_parts[to])
     if done.0 <= was.first < was.span.start and done.1 <= now.first < now.span.start {
-      add_at(edit pairs, done, by_speech(before[done.0..was.first], after[done.1..now.first]))
+      add_at(
+        edit pairs,
+        done,
+        by_speech(before[done.0..was.first], after[done.1..now.first], settled),
+      )
       pairs.push((was.first, now.first))
       done = (was.first + 1, now.first + 1)
     }
 
     start = (was.span.start, now.span.start)
-    add_at(edit pairs, done, by_speech(before[done.0..start.0], after[done.1..start.1]))
+    add_at(edit pairs, done, by_speech(before[done.0..start.0], after[done.1..start.1], settled))
     add_at(edit pairs, start, by_row(was.span.of(before), now.span.of(after)))
     done = (was.span.end, now.span.end)
   }
 
-  add_at(edit pairs, done, by_speech(before[done.0..], after[done.1..]))
+  add_at(edit pairs, done, by_speech(before[done.0..], after[done.1..], settled))
   pairs.map(((from, to)) => Link { from, to, is_kept: before[from] == after[to] })
 }
 
@@ -62,19 +67,22 @@ fn kept_rows(links: [Link], count: Size) -> List<Bool> {
   is_kept
 }
 
-// A speech that both versions have is one part. Any other is taken a row at a time.
-fn parts(before: [Text], after: [Text]) -> (List<Part>, List<Part>) {
-  (old_counts, new_counts) = (speeches.tally(before), speeches.tally(after))
-  settled = Set.of(old_counts.filter_map((key, count) => {
+// Returns the unbroken text of each speech that neither version has more copies of.
+fn settled_speeches(before: [Text], after: [Text]) -> Set<Text> {
+  new_counts = speeches.tally(after)
+  Set.of(speeches.tally(before).filter_map((key, count) => {
     if new_counts.get(key) == count { Text(key) } else { none }
   }))
+}
 
+// A speech that both versions have is one part. Any other is taken a row at a time.
+fn parts(before: [Text], after: [Text], settled: Set<Text>) -> (List<Part>, List<Part>) {
   (was, now) = (whole_speeches(before, settled), whole_speeches(after, settled))
   (split_up(was, before, Set.of(keys_of(now))), split_up(now, after, Set.of(keys_of(was))))
 }
 
-// The `settled` speeches, which neither version has more copies of, are known however they're
-// broken into rows. Among the others, that may be all that shows which copy was added or deleted.
+// The `settled` speeches are known however they're broken into rows. Among the others, that may be
+// all that shows which copy was added or deleted.
 fn whole_speeches(texts: [Text], settled: Set<Text>) -> List<Part> {
   speeches.spans(texts).map(span => {
     unbroken = speeches.unbroken(span.of(texts))
@@ -128,15 +136,22 @@ fn keys_of(parts: [Part]) -> List<Text> { parts.map(part => part.key) }
 
 // Lines up a run of rows with the one that replaced it, by pairing the speeches that are most
 // alike. Rows that go on from a speech above the run can only be paired with each other.
-fn by_speech(removed: [Text], added: [Text]) -> List<Pair> {
+fn by_speech(removed: [Text], added: [Text], settled: Set<Text>) -> List<Pair> {
   if removed.is_empty() or added.is_empty() { return [] }
   start: Pair = (speeches.running_on(removed).size, speeches.running_on(added).size)
   var pairs = by_row(removed[..start.0], added[..start.1])
   (before, after) = (removed[start.0..], added[start.1..])
   (was, now) = (speeches.spans(before), speeches.spans(after))
   for (from, to) in most_alike(joined(was, before), joined(now, after)) {
-    offset = (start.0 + was[from].start, start.1 + now[to].start)
-    add_at(edit pairs, offset, by_row(was[from].of(before), now[to].of(after)))
+    (old_rows, new_rows) = (was[from].of(before), now[to].of(after))
+    var found = by_row(old_rows, new_rows)
+
+    // A speech that was moved shares no row with one whose place it happens to trade with.
+    if [old_rows, new_rows].any(texts => texts.size > 1 and settled.has(speeches.unbroken(texts))) {
+      found.retain(((old_at, new_at)) => old_rows[old_at] != new_rows[new_at])
+    }
+
+    add_at(edit pairs, (start.0 + was[from].start, start.1 + now[to].start), found)
   }
 
   pairs

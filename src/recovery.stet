@@ -3,6 +3,7 @@ part proofs/recovery
 
 import ./merge { tally }
 import ./rows
+import ./speeches
 import ./weave
 
 // A row of the script as it would be with everything brought back.
@@ -21,18 +22,34 @@ pub spec fn copies_taken_out(entries: [Entry], unflagged: Text) -> Int {
   entries.count(entry => entry.is_taken_out and rows.without_tag(entry.text) == unflagged)
 }
 
-// Says whether the entries are the `saved` rows in order, and just those of `mine` that they lack.
+// Says whether the row is one of several that run on together.
+pub spec fn has_company(texts: [Text], at: Int) -> Bool {
+  0 <= at < texts.size
+    and (rows.can_run_on(texts[at]) or (at + 1 < texts.size and rows.can_run_on(texts[at + 1])))
+}
+
+// Says whether the entries are the `saved` rows in order, and those of `mine` that they lack. The
+// only others are rows of a longer speech, which comes back whole.
 pub spec fn restores(entries: [Entry], mine: [Text], saved: [Text]) -> Bool {
   staying(entries) == saved
     and (every entry in entries { not entry.is_taken_out or mine.has(entry.text) })
     and every unflagged: Text {
-      copies_taken_out(entries, unflagged)
-        == max(copies(mine, unflagged) - copies(saved, unflagged), 0)
+      lacking = max(copies(mine, unflagged) - copies(saved, unflagged), 0)
+      lacking <= copies_taken_out(entries, unflagged) <= copies(mine, unflagged)
+        and (copies_taken_out(entries, unflagged) == lacking or any at, text in mine {
+          rows.without_tag(text) == unflagged and has_company(mine, at)
+        })
     }
 }
 
 // What there is to show that one of my rows is among the saved ones. The surest come first.
-type Trace = in_place | moved_with_neighbor | same_text | nothing
+type Trace =
+  | in_place
+  | moved_with_speech
+  | moved_with_neighbor
+  | same_text
+  | nothing
+  | gone_with_speech  // Any saved copy is a part of another speech.
 
 // My row number `at`, which would go back above saved row number `place`.
 data Traced { text: Text, at: Size, place: Size, trace: Trace }
@@ -44,7 +61,7 @@ spec fn traced_copies(all: [Traced], unflagged: Text) -> Int {
 pub fn entries(mine: [Text], saved: [Text]) -> List<Entry> {
   claim restores(result, mine, saved)
 
-  gone = missing(traced(mine, saved), saved).sorted_by(row => row.at)
+  gone = missing(with_speeches(traced(mine, saved), mine, saved), saved).sorted_by(row => row.at)
   var entries = List<Entry>(), done: Size = 0
   for index, row in gone {
     invariant done <= saved.size and staying(entries) == saved[..done]
@@ -68,12 +85,19 @@ fn as_staying(texts: [Text]) -> List<Entry> {
   texts.map(text => Entry { text, is_taken_out: false })
 }
 
-// Each saved row accounts for one of mine. The traces only decide which, among rows that repeat.
+spec fn gone_copies(all: [Traced], unflagged: Text) -> Int {
+  all.count(row => row.trace is :gone_with_speech and rows.without_tag(row.text) == unflagged)
+}
+
+// Each saved row accounts for one of mine, unless that's gone with its speech. The other traces
+// only decide which, among rows that repeat.
 fn missing(mine: [Traced], saved: [Text]) -> List<Traced> {
   claim every row in result { mine.has(row) }
   claim every unflagged: Text {
-    traced_copies(result, unflagged)
-      == max(traced_copies(mine, unflagged) - copies(saved, unflagged), 0)
+    traced_copies(result, unflagged) == max(
+      traced_copies(mine, unflagged) - copies(saved, unflagged),
+      gone_copies(mine, unflagged),
+    )
   }
 
   surest_first = mine.sorted_by(row => Int(row.trace))
@@ -81,16 +105,47 @@ fn missing(mine: [Traced], saved: [Text]) -> List<Traced> {
   var missing = List<Traced>()
   for index, row in surest_first {
     invariant every unflagged: Text {
-      surplus = traced_copies(surest_first[..index], unflagged) - copies(saved, unflagged)
-      traced_copies(missing, unflagged) == max(surplus, 0)
+      gone = gone_copies(surest_first[..index], unflagged)
+      surplus = traced_copies(surest_first[..index], unflagged) - gone - copies(saved, unflagged)
+      traced_copies(missing, unflagged) == gone + max(surplus, 0)
         and (unclaimed.get(unflagged) else 0) == max(-surplus, 0)
     }
 
     edit count = unclaimed.get_or_insert(rows.without_tag(row.text), 0)
-    if count > 0 { count -= 1 } else { missing.push(row) }
+    if count > 0 and row.trace is not :gone_with_speech { count -= 1 } else { missing.push(row) }
   }
 
   missing
+}
+
+// A speech of several rows whose first has left its place was moved if all of them turn up
+// elsewhere with the same speaker. Otherwise it's gone.
+fn with_speeches(take all: List<Traced>, mine: [Text], saved: [Text]) -> List<Traced> {
+  in_place = Set.of(all.filter(row => row.trace is :in_place).map(row => row.place - 1))
+  var arrived = Map<(Text, Text?), Int>()
+  for at, speaker in speeches.speakers(saved) {
+    if not in_place.has(at) { arrived.increment((rows.without_tag(saved[at]), speaker)) }
+  }
+
+  for span in speeches.spans(mine) {
+    if span.end == span.start + 1 or all[span.start].trace is :in_place { continue }
+    speaker = speeches.speaker_after(none, mine[span.start])
+    departed = span.of(all).filter(row => row.trace is not :in_place)
+    needed = tally(departed.map(row => Text(rows.without_tag(row.text))))
+
+    // A name on its own row doesn't move without its words.
+    has_moved = needed.all((text, count) => (arrived.get((text, speaker)) else 0) >= count)
+      and not (departed.size == 1 and rows.is_only_a_label(mine[span.start]))
+    if has_moved {
+      for text, count in needed { arrived.get_or_insert((text, speaker), 0) -= count }
+    }
+
+    for row in departed {
+      all[row.at].trace = if has_moved { :moved_with_speech } else { :gone_with_speech }
+    }
+  }
+
+  all
 }
 
 fn traced(mine: [Text], saved: [Text]) -> List<Traced> {

@@ -43,3 +43,25 @@ test "thousands of deletions are put back in their places, even if every row rep
   saved = mine.filter(_ => rng.below(10) < 7)
   expect entries(mine, saved).map(entry => entry.text) == mine
 }
+
+// As above, but each row ends at a bar.
+fn restored_rows(mine: Str, saved: Str) -> Text {
+  shown = entries(rows_of(mine), rows_of(saved)).map(entry => {
+    if entry.is_taken_out { "[{entry.text}]" } else { entry.text }
+  })
+
+  shown.join("|")
+}
+
+fn rows_of(text: Str) -> List<Text> { text.split('|').map(row => Text(row)) }
+
+test "a speech comes back whole, though its rows are said elsewhere" {
+  expect restored_rows("B:| a|1|2|3", "1|2|3|B:| b|P:| a") == "[B:]|[ a]|1|2|3|B:| b|P:| a"
+  expect restored_rows("B: a| b|1|2", "1|2|B: a") == "[B: a]|[ b]|1|2|B: a"
+  expect restored_rows("P: a|B:| b|1|2", "P: a| b|1|2|B:| c") == "P: a|[B:]| b|1|2|B:| c"
+}
+
+test "a speech that was moved isn't taken out, even if it grew or took a deleted one's place" {
+  expect restored_rows("B:| a|1|2|3", "1|2|3|B:| a| b") == "1|2|3|B:| a| b"
+  expect restored_rows("B:| a|1|2|3|B:| b", "1|2|3|B:| a") == "1|2|3|[B:]|[ b]|B:| a"
+}
