@@ -1,6 +1,7 @@
 // Works out which of a writer's rows a save took out of their editor, and where they'd go back.
 part proofs/recovery
 
+import ./homes
 import ./merge { tally }
 import ./rows
 import ./speeches
@@ -23,7 +24,7 @@ pub spec fn copies_taken_out(entries: [Entry], unflagged: Text) -> Int {
 }
 
 // Says whether the row is one of several that run on together.
-pub spec fn has_company(texts: [Text], at: Int) -> Bool {
+pub fn has_company(texts: [Text], at: Int) -> Bool {
   0 <= at < texts.size
     and (rows.can_run_on(texts[at]) or (at + 1 < texts.size and rows.can_run_on(texts[at + 1])))
 }
@@ -51,8 +52,8 @@ type Trace =
   | nothing
   | gone_with_speech  // Any saved copy is a part of another speech.
 
-// My row number `at`, which would go back above saved row number `place`.
-data Traced { text: Text, at: Size, place: Size, trace: Trace }
+// My row number `at`. If it's in place, it's saved row number `saved_at`.
+data Traced { text: Text, at: Size, trace: Trace, saved_at: Size? }
 
 spec fn traced_copies(all: [Traced], unflagged: Text) -> Int {
   all.count(row => rows.without_tag(row.text) == unflagged)
@@ -61,7 +62,10 @@ spec fn traced_copies(all: [Traced], unflagged: Text) -> Int {
 pub fn entries(mine: [Text], saved: [Text]) -> List<Entry> {
   claim restores(result, mine, saved)
 
-  gone = missing(with_speeches(traced(mine, saved), mine, saved), saved).sorted_by(row => row.at)
+  all = with_speeches(traced(mine, saved), mine, saved)
+  unsorted = missing(all, saved)
+  found = homes.find(mine, saved, all.map(row => row.saved_at), unsorted.map(row => row.at))
+  gone = unsorted.sorted_by(row => (found[row.at].place, not found[row.at].runs_on, row.at))
   var entries = List<Entry>(), done: Size = 0
   for index, row in gone {
     invariant done <= saved.size and staying(entries) == saved[..done]
@@ -70,9 +74,10 @@ pub fn entries(mine: [Text], saved: [Text]) -> List<Entry> {
       copies_taken_out(entries, unflagged) == traced_copies(gone[..index], unflagged)
     }
 
-    entries.append(as_staying(saved[done..row.place]))
+    place = found[row.at].place
+    entries.append(as_staying(saved[done..place]))
     entries.push(Entry { text: row.text, is_taken_out: true })
-    done = row.place
+    done = place
   }
 
   entries + as_staying(saved[done..])
@@ -121,7 +126,7 @@ fn missing(mine: [Traced], saved: [Text]) -> List<Traced> {
 // A speech of several rows whose first has left its place was moved if all of them turn up
 // elsewhere with the same speaker. Otherwise it's gone.
 fn with_speeches(take all: List<Traced>, mine: [Text], saved: [Text]) -> List<Traced> {
-  in_place = Set.of(all.filter(row => row.trace is :in_place).map(row => row.place - 1))
+  in_place = Set.of(all.filter_map(row => row.saved_at))
   var arrived = Map<(Text, Text?), Int>()
   for at, speaker in speeches.speakers(saved) {
     if not in_place.has(at) { arrived.increment((rows.without_tag(saved[at]), speaker)) }
@@ -161,17 +166,17 @@ fn traced(mine: [Text], saved: [Text]) -> List<Traced> {
   moved = Set.of(departed.flat_map(at => with_neighbors(before, at)))
     .intersection(Set.of(arrived.flat_map(at => with_neighbors(after, at))))
 
-  var traced = List<Traced>(), place: Size = 0
+  var traced = List<Traced>()
   for at, text in mine {
     invariant every unflagged: Text {
       traced_copies(traced, unflagged) == copies(mine[..at], unflagged)
     }
 
-    // The diff may pair a deleted scene's blank row with one in a scene that was moved there.
+    // The diff may pair a deleted scene's blank row with one in a scene that was moved there. A
+    // row of a longer speech goes by that speech, and not by its neighbors.
     has_moved = is_among(before, at, moved)
     trace: Trace = if in_place.get(at) is some(to)
-        and (has_moved or not is_among(after, to, moved)) {
-      place = to + 1
+        and (has_moved or not is_among(after, to, moved) or has_company(mine, at)) {
       :in_place
     } else if has_moved {
       :moved_with_neighbor
@@ -181,7 +186,8 @@ fn traced(mine: [Text], saved: [Text]) -> List<Traced> {
       :nothing
     }
 
-    traced.push(Traced { text, at, place, trace })
+    saved_at = if trace is :in_place { in_place.get(at) } else { none }
+    traced.push(Traced { text, at, trace, saved_at })
   }
 
   traced

@@ -65,3 +65,20 @@ test "a speech that was moved isn't taken out, even if it grew or took a deleted
   expect restored_rows("B:| a|1|2|3", "1|2|3|B:| a| b") == "1|2|3|B:| a| b"
   expect restored_rows("B:| a|1|2|3|B:| b", "1|2|3|B:| a") == "1|2|3|[B:]|[ b]|B:| a"
 }
+
+test "a name stays in place, though the rows around it look like some that were moved" {
+  expect restored_rows("B:| m| z|B:| a| z|B: x|B:| c|1|2|3", "B:| a| z|B:| c|1|2|3|P:| z|B:| m| z")
+    == "B:| a| z|[B: x]|B:| c|1|2|3|P:| z|B:| m| z"
+}
+
+test "a first row that comes back regains its own rows, but none that the other writer wrote" {
+  expect restored_rows("P: a|B: b| c", "P: a| c") == "P: a|[B: b]| c"
+  expect restored_rows("P: a|B: b| c", "P: a| x| c") == "P: a| x|[B: b]| c"
+  expect restored_rows("P: a|B: b| c| d", "P: a| c| x") == "P: a| c| x|[B: b]|[ d]"
+}
+
+test "a row that runs on goes back to its own speaker, where the one above it now has another" {
+  expect restored_rows("B: a| b| c", "P: a| b") == "[B: a]|[ c]|P: a| b"
+  expect restored_rows("B: a| b| c", "B: a|P: x| b") == "B: a|[ c]|P: x| b"
+  expect restored_rows("B: a| b| c", "B: A| b") == "[B: a]|B: A| b|[ c]"
+}

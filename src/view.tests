@@ -1069,7 +1069,7 @@ test "b brings a speech back with its name, though the other writer added anothe
   screen.save_over(split_rows("{above}|{below}") + added)
   expect screen.app.notice.contains("2 rows were taken out")
   expect not screen.press("b").text().contains("flagged")
-  expect screen.texts() == mine + added and screen.signs_of(4) == "✗"
+  expect screen.texts() == mine + added and screen.press("").text().contains("4  ✗")
 }
 
 test "b doesn't cut the other writer's indented row off from its speaker" {
