@@ -303,11 +303,18 @@ pub fn App.redo(edit self) {
 }
 
 pub fn App.bring_back(edit self) {
-  count = @document.taken_out_count()
+  (count, stray_count) = (@document.taken_out_count(), @document.stray_count())
   if @document.bring_back() is some(at) {
     @page = :script
     @select(at)
     @notice = "Brought back {count.with_noun("row")}. Press u to undo."
+    if stray_count > 0 {
+      flagged = stray_count.with_noun(
+        "row has another speaker, so it's",
+        "rows have another speaker, so they're",
+      )
+      @notice.add("\n{flagged} flagged to revisit.")
+    }
   } else {
     @notice = "There's nothing to bring back."
   }

@@ -35,7 +35,9 @@ pub fn Document.note_save(edit self, texts: [Text]) -> Bool {
   claim @texts() == texts and @saved.value == texts
   claim result == ((old self).texts() != texts)
   claim if result {
-    @restorable is some(entries) and recovery.restores(entries.value, (old self).texts(), texts)
+    @restorable is some(entries)
+      and recovery.restores(entries.value, (old self).texts(), texts)
+      and recovery.keeps_speakers(entries.value, (old self).texts())
   } else {
     @restorable == old @restorable
   }
@@ -83,24 +85,30 @@ pub fn Document.taken_out_count(self) -> Int {
   entries.value.count(entry => entry.is_taken_out)
 }
 
+// Returns how many rows `bring_back` would flag.
+pub fn Document.stray_count(self) -> Int {
+  entries = @restorable else return 0
+  entries.value.count(entry => entry.is_stray)
+}
+
 // Puts back the rows that a save took out, as one change. Returns where the first of them is, or
 // none if there weren't any.
 pub fn Document.bring_back(edit self) -> Size? {
   claim @saved == old @saved
   claim @texts()
     == if old @restorable is some(entries) {
-      entries.value.map(entry => entry.text)
+      entries.value.map(entry => entry.restored())
     } else {
       (old self).texts()
     }
 
   restorable = try copy @restorable
   entries = restorable.value
-  first = try entries.find_where(entry => entry.is_taken_out)
-  last = try entries.find_last_where(entry => entry.is_taken_out)
+  first = try entries.find_where(entry => entry.is_changed())
+  last = try entries.find_last_where(entry => entry.is_changed())
   span = entries[first..=last]
   proof recovery.only_the_span_differs(entries, first, last + 1)
-  @change(first, span.count(entry => not entry.is_taken_out), span.map(entry => entry.text))
+  @change(first, span.count(entry => not entry.is_taken_out), span.map(entry => entry.restored()))
   first
 }
 

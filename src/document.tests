@@ -1,3 +1,5 @@
+import ./app { App }
+
 test "undo goes back through every version, and redo forward" (edits: List<(u8, u8, u8)>) {
   var document = Document.new(["A: one", "B: two"])
   var versions: List<List<Text>> = [document.script.value.texts()]
@@ -28,4 +30,21 @@ test "a new change leaves nothing to redo" {
   expect document.undo() == 0
   document.change(0, 0, ["A: two"])
   expect document.redo() is none
+}
+
+test "bringing rows back flags the strays, as a part of the same change" {
+  saved: List<Text> = ["A: one", "  two"]
+  var document = Document.new(saved)
+  entries: List<Entry> = [
+    Entry { text: "A: one", is_taken_out: false },
+    Entry { text: "B: mine", is_taken_out: true },
+    Entry { text: "  two", is_taken_out: false, is_stray: true },
+  ]
+  document.restorable = Frozen.of(entries)
+  var editor = App { title: "", document }
+  editor.bring_back()
+  expect editor.script().texts() == ["A: one", "B: mine", "  two #revisit"]
+  expect editor.notice.contains("1 row has another speaker, so it's flagged to revisit")
+  editor.undo()
+  expect editor.script().texts() == saved
 }

@@ -8,7 +8,14 @@ import ./speeches
 import ./weave
 
 // A row of the script as it would be with everything brought back.
-pub data Entry { text: Text, is_taken_out: Bool }
+// It's a stray if it would then have the wrong speaker.
+pub data Entry { text: Text, is_taken_out: Bool, is_stray: Bool = false }
+
+pub fn Entry.is_changed(self) -> Bool { @is_taken_out or @is_stray }
+
+pub fn Entry.restored(self) -> Text {
+  if @is_stray { rows.with_tag(@text) } else { @text }
+}
 
 pub spec fn staying(entries: [Entry]) -> [Text] {
   entries.filter(entry => not entry.is_taken_out).map(entry => entry.text)
@@ -43,6 +50,23 @@ pub spec fn restores(entries: [Entry], mine: [Text], saved: [Text]) -> Bool {
     }
 }
 
+// Says whether each entry but the strays has a speaker that I had for that row, or is a saved row
+// with the speaker that it was saved with.
+pub spec fn keeps_speakers(entries: [Entry], mine: [Text]) -> Bool {
+  every at, entry in entries {
+    speaker = speeches.last_speaker(entries[..at + 1].map(above => above.text))
+    entry.is_stray
+      or had_said_by(mine, rows.without_tag(entry.text), speaker)
+      or (not entry.is_taken_out and speaker == speeches.last_speaker(staying(entries[..at + 1])))
+  }
+}
+
+spec fn had_said_by(mine: [Text], unflagged: Text, speaker: Text?) -> Bool {
+  any at, text in mine {
+    rows.without_tag(text) == unflagged and speeches.last_speaker(mine[..at + 1]) == speaker
+  }
+}
+
 // What there is to show that one of my rows is among the saved ones. The surest come first.
 type Trace =
   | in_place
@@ -60,6 +84,36 @@ spec fn traced_copies(all: [Traced], unflagged: Text) -> Int {
 }
 
 pub fn entries(mine: [Text], saved: [Text]) -> List<Entry> {
+  claim restores(result, mine, saved) and keeps_speakers(result, mine)
+
+  with_strays(placed(mine, saved), mine)
+}
+
+// The places aren't proved to be right, so this checks who would say each row.
+fn with_strays(entries: [Entry], mine: [Text]) -> List<Entry> {
+  claim keeps_speakers(result, mine)
+  claim result.size == entries.size and every at, entry in entries {
+    result[at] == Entry { ..entry, is_stray: result[at].is_stray }
+  }
+
+  var as_mine = Set<(Text, Text?)>()
+  for at, speaker in speeches.speakers(mine) {
+    _ = as_mine.add((rows.without_tag(mine[at]), speaker))
+  }
+
+  var checked = List<Entry>(), restored: Text? = none, saved: Text? = none
+  for entry in entries {
+    restored = speeches.speaker_after(restored, entry.text)
+    if not entry.is_taken_out { saved = speeches.speaker_after(saved, entry.text) }
+    is_stray = (entry.is_taken_out or restored != saved)
+      and not as_mine.has((rows.without_tag(entry.text), restored))
+    checked.push(Entry { ..entry, is_stray })
+  }
+
+  checked
+}
+
+fn placed(mine: [Text], saved: [Text]) -> List<Entry> {
   claim restores(result, mine, saved)
 
   all = with_speeches(traced(mine, saved), mine, saved)

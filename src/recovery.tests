@@ -82,3 +82,13 @@ test "a row that runs on goes back to its own speaker, where the one above it no
   expect restored_rows("B: a| b| c", "B: a|P: x| b") == "B: a|[ c]|P: x| b"
   expect restored_rows("B: a| b| c", "B: A| b") == "[B: a]|B: A| b|[ c]"
 }
+
+test "rows that were put in the wrong place would be strays, whoever wrote them" {
+  misplaced = [("P: a", false), (" c", true), ("B: b", true), (" theirs", false), (" d", false)]
+  checked = with_strays(
+    misplaced.map(((text, is_taken_out)) => Entry { text, is_taken_out }),
+    mine: rows_of("P: a|B: b| c| d"),
+  )
+  expect checked.map(entry => entry.restored())
+    == rows_of("P: a| c #revisit|B: b| theirs #revisit| d")
+}

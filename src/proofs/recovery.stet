@@ -3,18 +3,18 @@ part of recovery
 
 pub proof fn only_the_span_differs(entries: [Entry], start: Int, end: Int) {
   require 0 <= start <= end <= entries.size
-  require every at, entry in entries { start <= at < end or not entry.is_taken_out }
+  require every at, entry in entries { start <= at < end or not entry.is_changed() }
 
   spec count = entries[start..end].count(entry => not entry.is_taken_out)
   claim start + count <= staying(entries).size
-  claim entries.map(entry => entry.text)
+  claim entries.map(entry => entry.restored())
     == staying(entries)[..start]
-      + entries[start..end].map(entry => entry.text)
+      + entries[start..end].map(entry => entry.restored())
       + staying(entries)[start + count..]
 
   prove entries == entries[..start] + entries[start..end] + entries[end..]
 
   // Every entry on either side of the span is already in the script.
-  prove staying(entries[..start]) == entries[..start].map(entry => entry.text)
-  prove staying(entries[end..]) == entries[end..].map(entry => entry.text)
+  prove staying(entries[..start]) == entries[..start].map(entry => entry.restored())
+  prove staying(entries[end..]) == entries[end..].map(entry => entry.restored())
 }
