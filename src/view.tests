@@ -1136,3 +1136,30 @@ test "b brings back each speech that was deleted, whole, whatever was added or m
   screen.app.bring_back()
   expect screen.texts() == old_speeches.flatten() + ends + added + moved
 }
+
+test "a line isn't excused by copies with punctuation or a space inside a word" {
+  lines = ["Goodbye", "Good bye", "Good-bye"].map(word => {
+    "Brine: {word}, little one, and sleep in peace."
+  })
+
+  var screen = sample_with([lines[0], lines[1], lines[2]]), alone = sample_with([lines[2]])
+  expect [72, 73, 74].all(number => screen.signs_of(number) == "≈")
+  shown = sidebar_of(screen.press(end))
+  expect screen.ranked_first() == "Ansel 93%" and shown == sidebar_of(alone.press(end))
+  expect shown.any(row => row.contains("Brine") and row.contains(" 1%"))
+  expect screen.app.script().speakers().has((screen.app.script().cast.speaker("Brine"), 18))
+
+  _ = screen.go_to(each(72, 73, 74))
+  _ = screen.press("a")
+  expect [72, 73, 74].all(number => screen.signs_of(number) == "✓")
+}
+
+test "a line isn't excused by a copy whose apostrophe is typed another way" {
+  var screen = sample_with(["Brine: Let´s pray, my child.", "Brine: Let's pray, my child."])
+  expect screen.signs_of(73) == "≈" and screen.ranked_first() == "Ansel 90%"
+}
+
+test "O.K. and OK count once toward the 5" {
+  var screen = sample_with(["Gull: Cracker!", "Gull: O.K.", "Gull: OK"])
+  expect screen.press(end).text().contains("No verdict. Gull has 4 other lines")
+}
