@@ -185,7 +185,7 @@ test "however its copies are written, a line is judged as if there were none" (
   expect verdict_text(script, rewritten, 0) == verdict_text(plain, rewritten, none)
 }
 
-test "lines count as one just if they have the same speaker and words, in the same order" (
+test "lines count as one just if they have the same speaker and letters, in the same order" (
   picks: List<(u8, u8)>,
   deleted_count: u8,
 ) {
@@ -195,9 +195,10 @@ test "lines count as one just if they have the same speaker and words, in the sa
   first_kept = Int(deleted_count) % (chosen.size + 1)
   script.splice(0, first_kept, [])
 
-  by_a = Set.of(chosen[first_kept..].map(pair => pair.0).filter(line => line.0 == "A"))
+  kept = chosen[first_kept..].map(pair => pair.0).filter(line => line.0 == "A")
+  by_a = Set.of(kept.map(line => line.1.replace(" ", "")))
   expect script.review_row("A: Now, here!", none)?.verdict
-    == :too_few_lines(by_a.count(line => line.1 != "now here"))
+    == :too_few_lines(by_a.count(letters => letters != "nowhere"))
   expect script.review_row("A: Hello.", none)?.verdict == :too_few_lines(by_a.size)
 }
 

@@ -53,3 +53,67 @@ test "every letter but ı is the same in either case" {
     expect key_of("{unicode.lower_char(char)}") == key_of("{char}")
   }
 }
+
+// Each has its spellings, which differ only in case or in how they're encoded.
+const alphabet = [
+  "a A ａ",
+  "e E",
+  "é É e\u{301}",
+  "ß ss SS",
+  "σ ς Σ",
+  "l L ŀ",
+  "1 １",
+  "海",
+  "ㅋ",
+  "ㅠ",
+]
+
+const marks = [
+  "",
+  "",
+  " ",
+  "-",
+  "'",
+  "’",
+  "´",
+  "‘",
+  ".",
+  ", ",
+  "·",
+  "*",
+  "\u{200b}",
+  "。",
+  `\n`,
+  "$",
+]
+
+// Each pick gives a letter of the alphabet, its spelling, and the mark that follows it.
+fn spelled(picks: [(u8, u8, u8)]) -> Text {
+  pieces = picks.map(((letter, spelling, mark)) => {
+    spellings = alphabet[letter % alphabet.size].words().list()
+    "{spellings[spelling % spellings.size]}{marks[mark % marks.size]}"
+  })
+
+  pieces.join("")
+}
+
+test "texts are copies just if they have the same letters and digits in the same order" (
+  picks: List<(u8, u8, u8)>,
+  other_picks: List<(u8, u8, u8)>,
+) {
+  plain = picks.map(pick => (pick.0, u8(0), u8(0)))
+  expect bare(spelled(picks)) == bare(spelled(plain))
+
+  has_same_letters =
+    picks.map(pick => pick.0 % alphabet.size) == other_picks.map(pick => pick.0 % alphabet.size)
+  expect (bare(spelled(picks)) == bare(spelled(other_picks))) == has_same_letters
+}
+
+test "no character but a letter, a digit or an accent tells two copies apart" {
+  for char in List.filled_by(0x3100, code => code).filter_map(code => Char.of(u32(code))) {
+    counts = unicode.is_letter(char)
+      or unicode.is_digit(char)
+      or unicode.category(char) is :nonspacing_mark | :spacing_mark | :enclosing_mark
+    if not counts { expect bare("good{char}bye") == bare("goodbye") }
+  }
+}
