@@ -24,18 +24,26 @@ pub fn split_name(name: Str) -> List<Word> { scan(name, joins_apostrophes: true)
 // Also splits at apostrophes, so that a search for "god" finds it in "god's".
 pub fn split_finely(text: Str) -> List<Word> { scan_speech(text, joins_apostrophes: false) }
 
-// Returns just the words, in a form that no case, spacing or punctuation changes.
+// Returns just the letters and digits, in a form that no case, spacing or punctuation changes.
 pub fn bare(text: Str) -> Text {
   claim result.is_empty() == (split(text).size == 0)
 
-  var bare = ""
-  bare.reserve(text.size + 1)
-  for word in split(text) {
-    for part in word.key.split('\'') { bare.add(part) }
-    bare.push(' ')
+  found = split(text)
+  if found.is_empty() { return "" }
+  var letters = ""
+  letters.reserve(text.size + 1)
+  for word in found {
+    for char in word.key.chars {
+      if char_kind(char) is not (:apostrophe | :separator) { letters.push_char(char) }
+    }
   }
 
-  bare
+  // Korean letters may combine once nothing parts them.
+  if not letters.is_ascii() { letters = unicode.nfkc(letters) }
+
+  // The prover can't see that a word has a letter, so this shows that the result isn't empty.
+  letters.push(' ')
+  letters
 }
 
 // Few lines have a backslash, and the rest needn't be copied.
