@@ -40,7 +40,9 @@ def wait_for(keyboard, text):
         output += os.read(keyboard, 65536)
 
 
-def interrupt(keys, ending):
+def interrupt(keys, ending, added=(NEW_LINE,)):
+    """Expects the `added` rows below the first. Unless it's the program's controlling terminal, one
+    that's closed sends no signal."""
     with open("script.txt", "w") as file:
         file.write("\n".join(rows) + "\n")
     keyboard, terminal = pty.openpty()
@@ -49,7 +51,7 @@ def interrupt(keys, ending):
         [os.environ["PROGRAM"], "script.txt"],
         stdin=terminal,
         stdout=terminal,
-        preexec_fn=take_terminal,
+        preexec_fn=os.setsid if ending == "close quietly" else take_terminal,
     )
     os.close(terminal)
     try:
@@ -60,7 +62,7 @@ def interrupt(keys, ending):
         time.sleep(0.5)
 
         began = time.monotonic()
-        if ending == "close":
+        if ending.startswith("close"):
             os.close(keyboard)
         else:
             program.send_signal(signal.Signals[ending])
@@ -72,9 +74,22 @@ def interrupt(keys, ending):
     with open("script.txt") as file:
         saved = file.read().splitlines()
     assert NEW_LINE in saved, "the new line was lost"
-    assert saved == rows[:1] + [NEW_LINE] + rows[1:], "other rows were changed"
+
+    # The keys may have stopped at any point while they were flagging the new line.
+    saved[1] = saved[1].removesuffix(" #revisit")
+    assert saved == rows[:1] + list(added) + rows[1:], saved[:5]
 
 
 for ending in ["close", "SIGTERM", "SIGHUP"]:
     interrupt("222", ending)
     interrupt("nnn", ending)
+
+# Any keys that take a while, with minutes of them waiting.
+interrupt("2" * 1000, "close quietly")
+interrupt("p" * 1000, "SIGINT")
+interrupt("r" * 1000, "SIGTERM")
+interrupt("/w\r" * 1000, "close")
+interrupt("rs" * 1000, "close quietly")
+
+# What was typed before a check is kept. A key that's behind one was meant for another row.
+interrupt("oNpc2: Typed in haste.\rnd", "SIGTERM", added=[NEW_LINE, "Npc2: Typed in haste."])
