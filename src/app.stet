@@ -32,6 +32,9 @@ pub fn Draft.block_around(self, script: Script, place: Size) -> Block {
 // What the user has asked for that only main can do.
 pub type Request = save | save_and_quit | quit
 
+// After a signal or a lost terminal, how long the keys that are waiting may still be handled.
+pub type Stopping = by(MonotonicTime) | now
+
 pub type Dialog = confirm_quit | find | declare(kind: RuleKind, name: Text) | help
 
 pub type Page = script | list(Listing) | cast(selected: Size)
@@ -45,6 +48,7 @@ pub data App {
   dialog: Dialog? = none,
   answer: Text = "",  // what has been typed in the dialog
   request: Request? = none,
+  stopping: Stopping? = none,
   notice: Text = "",
   clash_count: Int = 0,  // how many rows the last save flagged
 }

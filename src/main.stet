@@ -4,6 +4,7 @@
 import cli
 import io
 import screen_io { ScreenIo }
+import tasks
 import terminal
 import extra/term_ui as ui
 import ./app { App }
@@ -18,8 +19,13 @@ Options is cli.Cli { file as "FILE" }
 // The file is only written by a save that merges.
 claim never uses files except [files.read, storage.save]
 
-// How long the program has to finish after a signal such as SIGTERM.
-const time_to_stop = 5s
+// How long the program has to finish after a signal such as SIGTERM. It stops far sooner by itself,
+// and mustn't be killed before it has saved.
+const time_to_stop = 10m
+
+// How much of that it spends on keys that were waiting.
+const time_for_keys = 2s
+const between_looks_at_terminal = 250ms
 
 fn save(path: Path, edit app: App) {
   claim before storage.save(_, base, ours) {
@@ -45,7 +51,9 @@ fn serve_request(path: Path, edit app: App) {
   request = app.request.take() else return
   if request is :save | :save_and_quit {
     row_count = app.script().rows.size
-    save(path, edit app) catch e {
+
+    // A save that a signal cut short might have been written without our knowing.
+    as_cleanup(() => save(path, edit app)) catch e {
       app.notice = "Not saved: {e}"
       return
     }
@@ -56,19 +64,37 @@ fn serve_request(path: Path, edit app: App) {
   if request is :save_and_quit | :quit { ui.quit() }
 }
 
+// `ui.run` handles every key that it has read before it heeds a signal, however long they take.
+fn stop_when_due(edit app: App) {
+  if app.stopping is none and not tasks.yield_now() {
+    app.stopping = :by(Clock.monotonic() + time_for_keys)
+  }
+
+  if app.stopping is some(:by(time)) and Clock.monotonic() >= time { app.stopping = :now }
+  if app.stopping == :now { ui.quit() }
+}
+
+// A terminal that's closed doesn't always send a signal.
+fn wait_for_lost_terminal() {
+  while Terminal.is_terminal(:output) and tasks.sleep(between_looks_at_terminal) is :woke {}
+}
+
 // Takes over the terminal, runs the view until it ends, and then puts the terminal back.
 fn run_on_screen(path: Path, edit app: App) -> ui.Ending {
   options = ui.Options { theme: view.theme }
   (ending, received) = terminal.full_screen(time_to_stop, screen => with ScreenIo = screen.io() {
-    ui.run(edit app, options, (edit draft, edit provider) => with ui.View = edit provider {
-      view.show(edit draft)
-      serve_request(path, edit draft)
-    })
+    tasks.cancel_when(() => {
+      ui.run(edit app, options, (edit draft, edit provider) => with ui.View = edit provider {
+        view.show(edit draft)
+        serve_request(path, edit draft)
+        stop_when_due(edit draft)
+      })
+    }, wait_for_lost_terminal)
   })
 
   // If a signal stopped the program, it exits by that signal once main has returned.
   if received is some(signal) { Signals.exit_with_signal(signal) }
-  ending
+  if app.stopping == :now { :interrupted } else { ending }
 }
 
 fn main() -> u8 {

@@ -2,6 +2,7 @@
 import extra/term_ui as ui
 import ./app { App, Draft }
 import ./blocks { Block }
+import ./checks
 import ./paint
 import ./row_view
 import ./rows
@@ -26,8 +27,8 @@ fn browse(edit app: App) {
   if ui.is_pressed(:enter, help: "edit") { app.rewrite() }
   if ui.is_pressed(:char('o'), help: "new") { app.write_new(below: true) }
   if ui.is_pressed(:char('O')) { app.write_new(below: false) }
-  if ui.is_pressed(:char('n'), help: "next to check") { app.go_to_problem(1) }
-  if ui.is_pressed(:char('p')) { app.go_to_problem(-1) }
+  if ui.is_pressed(:char('n'), help: "next to check") { go_to_problem(edit app, 1) }
+  if ui.is_pressed(:char('p')) { go_to_problem(edit app, -1) }
   if ui.is_pressed(:char('a'), help: "approve") { app.toggle_approval() }
   if ui.is_pressed(:char('r'), help: "revisit") { app.toggle_revisit() }
   if ui.is_pressed(:char('c')) { app.ask_to_declare(:catchphrase) }
@@ -35,6 +36,10 @@ fn browse(edit app: App) {
   if ui.is_pressed(:char('d')) { app.delete() }
   if ui.is_pressed(:char('u')) { app.undo() }
   if ui.is_pressed(:char('U')) { app.redo() }
+}
+
+fn go_to_problem(edit app: App, step: Int) {
+  checks.run(edit app, (edit checked) => checked.go_to_problem(step))
 }
 
 fn write(edit app: App, height: Size) {

@@ -3,6 +3,7 @@ import extra/term_ui as ui
 import extra/tui { Style }
 import ./app { App }
 import ./cast_view
+import ./checks
 import ./dialogs
 import ./list_view
 import ./paint
@@ -67,7 +68,10 @@ fn footer(app: App) {
 
 fn shortcuts(edit app: App) {
   if ui.is_pressed(:char('1')) { app.open_script() }
-  if ui.is_pressed(:char('2')) { app.open_list(:to_check) }
+  if ui.is_pressed(:char('2')) {
+    checks.run(edit app, (edit checked) => checked.open_list(:to_check))
+  }
+
   if ui.is_pressed(:char('3')) { app.open_list(:to_revisit) }
   if ui.is_pressed(:char('4')) { app.open_cast() }
   if ui.is_pressed(:char('/')) { app.open_dialog(:find) }

@@ -73,10 +73,10 @@ def interrupt(keys, ending, added=(NEW_LINE,)):
 
     with open("script.txt") as file:
         saved = file.read().splitlines()
-    assert NEW_LINE in saved, "the new line was lost"
 
     # The keys may have stopped at any point while they were flagging the new line.
     saved[1] = saved[1].removesuffix(" #revisit")
+    assert NEW_LINE in saved, "the new line was lost"
     assert saved == rows[:1] + list(added) + rows[1:], saved[:5]
 
 
