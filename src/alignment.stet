@@ -10,35 +10,43 @@ pub data Link { from: Size, to: Size, is_kept: Bool }
 // Positions in the two versions.
 type Pair = (Size, Size)
 
+// Stands for a text, and is quicker to compare.
+type Number = Size
+
 // Some rows that are compared together, by their `key`. Their speech begins in the row `first`.
-data Part { span: Span, first: Size, key: Text }
+data Part { span: Span, first: Size, key: Number }
 
 // Returns the links in order. A name on its own row looks like any other of that character's, so
 // it's never matched for itself, but goes by the rest of its speech.
 pub fn links(before: [Text], after: [Text]) -> List<Link> {
-  settled = settled_speeches(before, after)
-  (old_parts, new_parts) = parts(before, after, settled)
+  var numbers = Map<Text, Number>()
+  (old_settled, new_settled) = settled(before, after, edit numbers)
+  old_whole = whole_speeches(before, old_settled, edit numbers)
+  new_whole = whole_speeches(after, new_settled, edit numbers)
+  old_parts = split_up(old_whole, before, other: new_whole, edit numbers)
+  new_parts = split_up(new_whole, after, other: old_whole, edit numbers)
+
   var pairs = List<Pair>(), done: Pair = (0, 0)
   for (from, to) in same_parts(before, old_parts, after, new_parts) {
     (was, now) = (old_parts[from], new_parts[to])
     if done.0 <= was.first < was.span.start and done.1 <= now.first < now.span.start {
-      add_at(
-        edit pairs,
-        done,
-        by_speech(before[done.0..was.first], after[done.1..now.first], settled),
-      )
+      add_at(edit pairs, done, by_speech(before[done.0..was.first], after[done.1..now.first]))
       pairs.push((was.first, now.first))
       done = (was.first + 1, now.first + 1)
     }
 
     start = (was.span.start, now.span.start)
-    add_at(edit pairs, done, by_speech(before[done.0..start.0], after[done.1..start.1], settled))
+    add_at(edit pairs, done, by_speech(before[done.0..start.0], after[done.1..start.1]))
     add_at(edit pairs, start, by_row(was.span.of(before), now.span.of(after)))
     done = (was.span.end, now.span.end)
   }
 
-  add_at(edit pairs, done, by_speech(before[done.0..], after[done.1..], settled))
-  pairs.map(((from, to)) => Link { from, to, is_kept: before[from] == after[to] })
+  add_at(edit pairs, done, by_speech(before[done.0..], after[done.1..]))
+
+  // A speech that was moved shares no row with one whose place it happens to take.
+  pairs.map(((from, to)) => {
+    Link { from, to, is_kept: before[from] == after[to] and old_settled[from] == new_settled[to] }
+  })
 }
 
 // A writer who kept nothing of a speech but its name may have written another in its place. If the
@@ -67,31 +75,61 @@ fn kept_rows(links: [Link], count: Size) -> List<Bool> {
   is_kept
 }
 
-// Returns the unbroken text of each speech that neither version has more copies of.
-fn settled_speeches(before: [Text], after: [Text]) -> Set<Text> {
-  new_counts = speeches.tally(after)
-  Set.of(speeches.tally(before).filter_map((key, count) => {
-    if new_counts.get(key) == count { Text(key) } else { none }
-  }))
+fn number_of(text: Str, edit numbers: Map<Text, Number>) -> Number {
+  numbers.get_or_insert(text, numbers.size)
 }
 
-// A speech that both versions have is one part. Any other is taken a row at a time.
-fn parts(before: [Text], after: [Text], settled: Set<Text>) -> (List<Part>, List<Part>) {
-  (was, now) = (whole_speeches(before, settled), whole_speeches(after, settled))
-  (split_up(was, before, Set.of(keys_of(now))), split_up(now, after, Set.of(keys_of(was))))
+// Returns, for each row of each version, the number of its speech's unbroken text. That's none if
+// one version has more copies of the speech, since its rows may then be all that shows which copy
+// was added or deleted.
+fn settled(
+  before: [Text],
+  after: [Text],
+  edit numbers: Map<Text, Number>,
+) -> (List<Number?>, List<Number?>) {
+  (was, now) = (unbroken_speeches(before, edit numbers), unbroken_speeches(after, edit numbers))
+  var surplus = List.filled(numbers.size, 0)
+  for speech in was { surplus[speech.key] += 1 }
+  for speech in now { surplus[speech.key] -= 1 }
+  (keys_by_row(was, surplus), keys_by_row(now, surplus))
 }
 
-// The `settled` speeches are known however they're broken into rows. Among the others, that may be
-// all that shows which copy was added or deleted.
-fn whole_speeches(texts: [Text], settled: Set<Text>) -> List<Part> {
+fn unbroken_speeches(texts: [Text], edit numbers: Map<Text, Number>) -> List<Part> {
   speeches.spans(texts).map(span => {
-    unbroken = speeches.unbroken(span.of(texts))
-    key = if settled.has(unbroken) { "\n{unbroken}" } else { span.of(texts).join("\n") }
+    // The line break keeps this apart from the text of any row.
+    key = number_of(speeches.unbroken(span.of(texts)) + "\n", edit numbers)
     Part { span, first: span.start, key }
   })
 }
 
-fn split_up(whole: [Part], texts: [Text], in_other: Set<Text>) -> List<Part> {
+fn keys_by_row(whole: [Part], surplus: [Int]) -> List<Number?> {
+  var keys = List<Number?>()
+  for speech in whole {
+    keys.grow_to(speech.span.end, if surplus[speech.key] == 0 { speech.key } else { none })
+  }
+
+  keys
+}
+
+fn whole_speeches(
+  texts: [Text],
+  settled: [Number?],
+  edit numbers: Map<Text, Number>,
+) -> List<Part> {
+  speeches.spans(texts).map(span => {
+    key = settled[span.start] else number_of(span.of(texts).join("\n"), edit numbers)
+    Part { span, first: span.start, key }
+  })
+}
+
+// A speech that the `other` version has too is one part. Any other is taken a row at a time.
+fn split_up(
+  whole: [Part],
+  texts: [Text],
+  other: [Part],
+  edit numbers: Map<Text, Number>,
+) -> List<Part> {
+  in_other = Set.of(keys_of(other))
   var parts = List<Part>()
   for speech in whole {
     (first, end) = (speech.span.start, speech.span.end)
@@ -102,7 +140,8 @@ fn split_up(whole: [Part], texts: [Text], in_other: Set<Text>) -> List<Part> {
 
     for at in first..end {
       if not rows.is_only_a_label(texts[at]) {
-        parts.push(Part { span: Span { start: at, end: at + 1 }, first, key: texts[at] })
+        key = number_of(texts[at], edit numbers)
+        parts.push(Part { span: Span { start: at, end: at + 1 }, first, key })
       }
     }
   }
@@ -126,32 +165,25 @@ fn same_parts(before: [Text], old_parts: [Part], after: [Text], new_parts: [Part
 }
 
 // Returns where each speech's first part is, and its key along with any name above it.
-fn openings(parts: [Part], texts: [Text]) -> (List<Size>, List<Text>) {
+fn openings(parts: [Part], texts: [Text]) -> (List<Size>, List<(Text, Number)>) {
   all: List<Size> = List.filled_by(parts.size, at => at)
   places = all.filter(at => at == 0 or parts[at - 1].first != parts[at].first)
-  (places, places.map(at => texts[parts[at].first..parts[at].span.start].join("") + parts[at].key))
+  (places, places.map(at => (texts[parts[at].first..parts[at].span.start].join(""), parts[at].key)))
 }
 
-fn keys_of(parts: [Part]) -> List<Text> { parts.map(part => part.key) }
+fn keys_of(parts: [Part]) -> List<Number> { parts.map(part => part.key) }
 
 // Lines up a run of rows with the one that replaced it, by pairing the speeches that are most
 // alike. Rows that go on from a speech above the run can only be paired with each other.
-fn by_speech(removed: [Text], added: [Text], settled: Set<Text>) -> List<Pair> {
+fn by_speech(removed: [Text], added: [Text]) -> List<Pair> {
   if removed.is_empty() or added.is_empty() { return [] }
   start: Pair = (speeches.running_on(removed).size, speeches.running_on(added).size)
   var pairs = by_row(removed[..start.0], added[..start.1])
   (before, after) = (removed[start.0..], added[start.1..])
   (was, now) = (speeches.spans(before), speeches.spans(after))
   for (from, to) in most_alike(joined(was, before), joined(now, after)) {
-    (old_rows, new_rows) = (was[from].of(before), now[to].of(after))
-    var found = by_row(old_rows, new_rows)
-
-    // A speech that was moved shares no row with one whose place it happens to trade with.
-    if [old_rows, new_rows].any(texts => texts.size > 1 and settled.has(speeches.unbroken(texts))) {
-      found.retain(((old_at, new_at)) => old_rows[old_at] != new_rows[new_at])
-    }
-
-    add_at(edit pairs, (start.0 + was[from].start, start.1 + now[to].start), found)
+    offset = (start.0 + was[from].start, start.1 + now[to].start)
+    add_at(edit pairs, offset, by_row(was[from].of(before), now[to].of(after)))
   }
 
   pairs
@@ -179,11 +211,11 @@ fn most_alike(removed: [Text], added: [Text]) -> List<Pair> {
 }
 
 // Returns the anchors, and the pairs that `fill` finds between them.
-fn with_gaps_filled(
-  before: [Text],
-  after: [Text],
+fn with_gaps_filled<T>(
+  before: [T],
+  after: [T],
   anchors: [Pair],
-  fill: fn([Text], [Text]) -> List<Pair>,
+  fill: fn([T], [T]) -> List<Pair>,
 ) -> List<Pair> {
   var pairs = List<Pair>(), start: Pair = (0, 0)
   for end in anchors {
@@ -201,17 +233,17 @@ fn add_at(edit pairs: List<Pair>, start: Pair, added: [Pair]) {
   for (from, to) in added { pairs.push((start.0 + from, start.1 + to)) }
 }
 
-fn repeated(texts: [Text]) -> Set<Text> {
-  var seen = Set<Text>(), repeated = Set<Text>()
-  for text in texts {
-    if not seen.add(text) { _ = repeated.add(text) }
+fn repeated<T: Key + Copy>(items: [T]) -> Set<T> {
+  var seen = Set<T>(), repeated = Set<T>()
+  for item in items {
+    if not seen.add(item) { _ = repeated.add(item) }
   }
 
   repeated
 }
 
 // Matches the rows that the two begin and end with, and only leaves the middle to the diff.
-fn from_both_ends(before: [Text], after: [Text]) -> List<Pair> {
+fn from_both_ends<T: Key>(before: [T], after: [T]) -> List<Pair> {
   limit = min(before.size, after.size)
   var head: Size = 0, tail: Size = 0
   while head < limit and before[head] == after[head] { head += 1 }
@@ -227,7 +259,7 @@ fn from_both_ends(before: [Text], after: [Text]) -> List<Pair> {
   pairs
 }
 
-fn same_rows(before: [Text], after: [Text]) -> List<Pair> {
+fn same_rows<T: Key>(before: [T], after: [T]) -> List<Pair> {
   if before.is_empty() or after.is_empty() { return [] }
   diff.items(before, after).filter_map(change => {
     if change is :same(from, to) { (from, to) } else { none }

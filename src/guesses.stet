@@ -20,13 +20,16 @@ fn Reading.new(strands: [Strand], version: Version) -> Reading {
     is_line: rows.meaning(texts[span.start]) is :speech(_),
   })
 
-  Reading { version, items, counts: speeches.tally(texts) }
+  var counts = Map<Text, Int>()
+  for item in items { counts.increment(item.unbroken) }
+  Reading { version, items, counts }
 }
 
 fn Reading.copies(self, item: Item) -> Int { @counts.get(item.unbroken) else 0 }
 
 // Returns where the strands of those lines are. A new note counts too, but a blank row doesn't.
 pub fn find(strands: [Strand]) -> Set<Size> {
+  if strands.count(strand => strand.is_deleted()) < 2 { return Set() }
   (base, ours, theirs) =
     (Reading(strands, :base), Reading(strands, :ours), Reading(strands, :theirs))
   Set.of(

@@ -1,5 +1,4 @@
 // A speech is a row with a label, and the rows below it that run on. Together they say one line.
-import unicode
 import ./rows { Speech }
 
 // Some of a script's rows, from `start` up to `end`.
@@ -88,20 +87,14 @@ pub fn spans(texts: [Text]) -> List<Span> {
 // Returns the rows' text in a form that no break, space or flag changes.
 pub fn unbroken(texts: [Text]) -> Text {
   var joined = ""
+  joined.reserve(texts.sum(text => text.size + 1))
   for text in texts {
-    for part in unicode.split_where(rows.without_tag(text), char => char.is_space()) {
-      joined.add(part)
+    for char in rows.without_tag(text).chars {
+      if not char.is_space() { joined.push_char(char) }
     }
   }
 
   joined
-}
-
-// Counts the copies of each span's text, as `unbroken` gives it.
-pub fn tally(texts: [Text]) -> Map<Text, Int> {
-  var counts = Map<Text, Int>()
-  for span in spans(texts) { counts.increment(unbroken(span.of(texts))) }
-  counts
 }
 
 // Returns those of the rows after a label's that run on from it.
