@@ -227,13 +227,35 @@ pub fn merge(base: [Text], ours: [Text], theirs: [Text]) -> Merged {
 
   rewrites = flags(strands, census)
   moves = disputed_moves(strands, census)
+  guessed = guessed_places(strands, census)
   strayed = strays.find(strands)
-  guessed = guesses.find(strands)
-  settle(strands, List.filled_by(strands.size, at => {
-    is_guess =
-      guessed.has(at) and strands[at].has_one_author() and not census.is_landmark(strands[at].text)
-    rewrites[at] or moves[at] or strayed[at] or is_guess
-  }))
+  all = List.filled_by(strands.size, at => rewrites[at] or moves[at] or guessed[at] or strayed[at])
+  merged = settle(strands, all)
+  proof unflagged_rows_are_said(strands, strayed, all, merged.texts)
+  prove every text: Text {
+    if is_landmark(text, base, ours, theirs) {
+      merged.texts.has(text) or has_flagged_stray(merged.texts, text, ours, theirs)
+    }
+  } by {
+    landmark_is_kept(strands, census, moves, strayed, all, merged.texts, text)
+  }
+
+  merged
+}
+
+// Says of each strand whether it's new, and its place is a guess. A row that was only moved isn't.
+fn guessed_places(strands: [Strand], census: Census) -> List<Bool> {
+  claim result.size == strands.size
+  claim every at, strand in strands {
+    if result[at] {
+      strand.has_one_author() and not census.is_landmark(strand.text)
+    }
+  }
+
+  found = guesses.find(strands)
+  List.filled_by(strands.size, at => {
+    found.has(at) and strands[at].has_one_author() and not census.is_landmark(strands[at].text)
+  })
 }
 
 // How many copies of each row the three versions have.
@@ -411,6 +433,22 @@ fn disputed_moves(strands: [Strand], census: Census) -> List<Bool> {
   })
 }
 
+// Says whether the row at `place` is the strand at `at`, with the speaker that the merge gives it.
+spec fn is_settled(
+  texts: [Text],
+  place: Int,
+  strands: [Strand],
+  at: Int,
+  is_flagged: Bool,
+) -> Bool {
+  0 <= place < texts.size
+    and 0 <= at < strands.size
+    and not strands[at].is_deleted()
+    and is_kept_as(strands[at].text, texts[place])
+    and (if is_flagged { rows.has_tag(texts[place]) } else { texts[place] == strands[at].text })
+    and speeches.last_speaker(texts[..place + 1]) == strays.merged_speaker(strands, at)
+}
+
 fn settle(strands: [Strand], flags: [Bool]) -> Merged {
   require flags.size == strands.size
   proved require every at, strand in strands { not (flags[at] and strand.is_deleted()) }
@@ -431,10 +469,31 @@ fn settle(strands: [Strand], flags: [Bool]) -> Merged {
     }
   }
 
+  // Flags make no difference to who says a row.
+  claim every at in 0..strands.size {
+    if flags[at] {
+      any place in 0..result.texts.size { is_settled(result.texts, place, strands, at, true) }
+    }
+  }
+
+  claim every place in 0..result.texts.size {
+    any at in 0..strands.size { is_settled(result.texts, place, strands, at, flags[at]) }
+  }
+
   var texts = List<Text>(), clash_count = 0
   for at, strand in strands {
     // The rows so far are the undeleted strands so far.
     invariant keeps_the_rest(texts, strands[..at])
+    invariant speeches.last_speaker(texts) == speeches.last_speaker(weave.surviving(strands[..at]))
+    invariant every done in 0..at {
+      if flags[done] {
+        any place in 0..texts.size { is_settled(texts, place, strands, done, true) }
+      }
+    }
+
+    invariant every place in 0..texts.size {
+      any done in 0..at { is_settled(texts, place, strands, done, flags[done]) }
+    }
 
     if flags[at] {
       texts.push(rows.with_tag(strand.text))
@@ -442,6 +501,8 @@ fn settle(strands: [Strand], flags: [Bool]) -> Merged {
     } else if not strand.is_deleted() {
       texts.push(strand.text)
     }
+
+    prove strand.is_deleted() or is_settled(texts, texts.size - 1, strands, at, flags[at])
   }
 
   Merged { texts, clash_count }

@@ -79,6 +79,12 @@ type Trace =
 // My row number `at`. If it's in place, it's saved row number `saved_at`.
 data Traced { text: Text, at: Size, trace: Trace, saved_at: Size? }
 
+spec fn are_traces_of(all: [Traced], mine: [Text]) -> Bool {
+  all.size == mine.size and every at, row in all {
+    row.text == mine[at] and if row.trace is :gone_with_speech { has_company(mine, at) }
+  }
+}
+
 spec fn traced_copies(all: [Traced], unflagged: Text) -> Int {
   all.count(row => rows.without_tag(row.text) == unflagged)
 }
@@ -92,21 +98,39 @@ pub fn entries(mine: [Text], saved: [Text]) -> List<Entry> {
 // The places aren't proved to be right, so this checks who would say each row.
 fn with_strays(entries: [Entry], mine: [Text]) -> List<Entry> {
   claim keeps_speakers(result, mine)
-  claim result.size == entries.size and every at, entry in entries {
-    result[at] == Entry { ..entry, is_stray: result[at].is_stray }
+  claim staying(result) == staying(entries)
+  claim every unflagged: Text {
+    copies_taken_out(result, unflagged) == copies_taken_out(entries, unflagged)
+  }
+
+  claim every entry in result {
+    entries.has(Entry { ..entry, is_stray: false })
+      or entries.has(Entry { ..entry, is_stray: true })
   }
 
   var as_mine = Set<(Text, Text?)>()
   for at, speaker in speeches.speakers(mine) {
+    invariant every said in as_mine { had_said_by(mine, said.0, said.1) }
+
     _ = as_mine.add((rows.without_tag(mine[at]), speaker))
   }
 
   var checked = List<Entry>(), restored: Text? = none, saved: Text? = none
-  for entry in entries {
+  for at, entry in entries {
+    invariant keeps_speakers(checked, mine)
+    invariant staying(checked) == staying(entries[..at])
+    invariant restored == speeches.last_speaker(checked.map(above => above.text))
+    invariant saved == speeches.last_speaker(staying(checked))
+    invariant every unflagged: Text {
+      copies_taken_out(checked, unflagged) == copies_taken_out(entries[..at], unflagged)
+    }
+
     restored = speeches.speaker_after(restored, entry.text)
     if not entry.is_taken_out { saved = speeches.speaker_after(saved, entry.text) }
     is_stray = (entry.is_taken_out or restored != saved)
       and not as_mine.has((rows.without_tag(entry.text), restored))
+    proof one_more_entry(checked, Entry { ..entry, is_stray })
+    proof one_more_entry(entries[..at], entry)
     checked.push(Entry { ..entry, is_stray })
   }
 
@@ -117,6 +141,7 @@ fn placed(mine: [Text], saved: [Text]) -> List<Entry> {
   claim restores(result, mine, saved)
 
   all = with_speeches(traced(mine, saved), mine, saved)
+  proof traces_are_the_rows(all, mine)
   unsorted = missing(all, saved)
   found = homes.find(mine, saved, all.map(row => row.saved_at), unsorted.map(row => row.at))
   gone = unsorted.sorted_by(row => (found[row.at].place, not found[row.at].runs_on, row.at))
@@ -180,6 +205,9 @@ fn missing(mine: [Traced], saved: [Text]) -> List<Traced> {
 // A speech of several rows whose first has left its place was moved if all of them turn up
 // elsewhere with the same speaker. Otherwise it's gone.
 fn with_speeches(take all: List<Traced>, mine: [Text], saved: [Text]) -> List<Traced> {
+  proved require are_traces_of(all, mine)
+  claim are_traces_of(result, mine)
+
   in_place = Set.of(all.filter_map(row => row.saved_at))
   var arrived = Map<(Text, Text?), Int>()
   for at, speaker in speeches.speakers(saved) {
@@ -187,6 +215,8 @@ fn with_speeches(take all: List<Traced>, mine: [Text], saved: [Text]) -> List<Tr
   }
 
   for span in speeches.spans(mine) {
+    invariant are_traces_of(all, mine)
+
     if span.end == span.start + 1 or all[span.start].trace is :in_place { continue }
     speaker = speeches.speaker_after(none, mine[span.start])
     departed = span.of(all).filter(row => row.trace is not :in_place)
@@ -199,8 +229,11 @@ fn with_speeches(take all: List<Traced>, mine: [Text], saved: [Text]) -> List<Tr
       for text, count in needed { arrived.get_or_insert((text, speaker), 0) -= count }
     }
 
-    for row in departed {
-      all[row.at].trace = if has_moved { :moved_with_speech } else { :gone_with_speech }
+    for at in span.start..span.end {
+      invariant are_traces_of(all, mine)
+
+      if all[at].trace is :in_place { continue }
+      all[at].trace = if has_moved { :moved_with_speech } else { :gone_with_speech }
     }
   }
 
@@ -208,8 +241,7 @@ fn with_speeches(take all: List<Traced>, mine: [Text], saved: [Text]) -> List<Tr
 }
 
 fn traced(mine: [Text], saved: [Text]) -> List<Traced> {
-  claim every row in result { mine.has(row.text) }
-  claim every unflagged: Text { traced_copies(result, unflagged) == copies(mine, unflagged) }
+  claim are_traces_of(result, mine)
 
   (before, after) = comparable(mine, saved)
   pairs = after_deletions(before, after) else weave.common_rows(before, after)
@@ -222,8 +254,9 @@ fn traced(mine: [Text], saved: [Text]) -> List<Traced> {
 
   var traced = List<Traced>()
   for at, text in mine {
-    invariant every unflagged: Text {
-      traced_copies(traced, unflagged) == copies(mine[..at], unflagged)
+    invariant traced.size == at
+    invariant every done, row in traced {
+      row.text == mine[done] and row.trace is not :gone_with_speech
     }
 
     // The diff may pair a deleted scene's blank row with one in a scene that was moved there. A

@@ -188,7 +188,7 @@ pub fn without_tag(row: Str) -> Str {
 }
 
 pub fn with_tag(row: Str) -> Text {
-  claim has_tag(result)
+  claim has_tag(result) and without_tag(result) == without_tag(row)
   claim result == row or result.bytes == row.bytes + " #revisit".bytes
 
   if has_tag(row) { row } else { "{row} {revisit_tag}" }

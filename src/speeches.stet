@@ -74,6 +74,11 @@ pub fn speakers(texts: [Text]) -> List<Text?> {
 // Cuts the rows above each one that can't run on. So a span is a whole speech, or any other row
 // with the indented notes below it.
 pub fn spans(texts: [Text]) -> List<Span> {
+  claim every span in result {
+    span.start < span.end <= texts.size
+      and every at in span.start + 1..span.end { rows.can_run_on(texts[at]) }
+  }
+
   var spans = List<Span>(), start: Size = 0
   while start < texts.size {
     end = start + 1 + running_on(texts[start + 1..]).size

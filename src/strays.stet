@@ -1,17 +1,48 @@
 // Finds the rows that a merge would give to another speaker than they were written for.
 import ./speeches
-import ./weave { Strand }
+import ./weave { Strand, Version }
+
+// Returns who says the strand at `at` in a version that has it.
+pub spec fn speaker_in(strands: [Strand], at: Int, version: Version) -> Text? {
+  speeches.last_speaker(weave.rows_in(strands.first_items(at + 1), version))
+}
+
+pub spec fn merged_speaker(strands: [Strand], at: Int) -> Text? {
+  speeches.last_speaker(weave.surviving(strands.first_items(at + 1)))
+}
+
+// Says whether it's right to take the strand for a stray, or not to.
+pub spec fn is_judged(strands: [Strand], at: Int, is_stray: Bool) -> Bool {
+  strand = strands.get(at) else return false
+  is_ours = strand.in_ours and merged_speaker(strands, at) == speaker_in(strands, at, :ours)
+  is_theirs = strand.in_theirs and merged_speaker(strands, at) == speaker_in(strands, at, :theirs)
+  if strand.is_deleted() {
+    not is_stray
+  } else if is_stray {
+    (strand.in_ours and not is_ours) or (strand.in_theirs and not is_theirs)
+  } else {
+    is_ours or is_theirs or not (strand.in_ours or strand.in_theirs)
+  }
+}
 
 // Says of each strand whether it's such a row. One that was there before may have the speaker that
 // either writer left it with, since one of them may have changed its label.
 pub fn find(strands: [Strand]) -> List<Bool> {
   claim result.size == strands.size
+  claim every at, is_stray in result { is_judged(strands, at, is_stray) }
 
   var ours: Text? = none, theirs: Text? = none, merged: Text? = none
   var found = List<Bool>()
-  for strand in strands {
+  for at, strand in strands {
+    invariant ours == speeches.last_speaker(weave.rows_in(strands[..at], :ours))
+    invariant theirs == speeches.last_speaker(weave.rows_in(strands[..at], :theirs))
+    invariant merged == speeches.last_speaker(weave.surviving(strands[..at]))
+    invariant found.size == at
+      and every done, is_stray in found { is_judged(strands, done, is_stray) }
+
     if strand.in_ours { ours = speeches.speaker_after(ours, strand.text) }
     if strand.in_theirs { theirs = speeches.speaker_after(theirs, strand.text) }
+    prove ours == speaker_in(strands, at, :ours) and theirs == speaker_in(strands, at, :theirs)
     if strand.is_deleted() {
       found.push(false)
       continue

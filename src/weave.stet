@@ -21,6 +21,10 @@ pub fn Strand.is_in(self, version: Version) -> Bool {
   }
 }
 
+pub spec fn surviving(strands: [Strand]) -> [Text] {
+  strands.filter(strand => not strand.is_deleted()).map(strand => strand.text)
+}
+
 pub spec fn rows_in(strands: [Strand], version: Version) -> [Text] {
   strands.filter(strand => strand.is_in(version)).map(strand => strand.text)
 }
@@ -71,27 +75,38 @@ pub fn weave(base: [Text], ours: [Text], theirs: [Text]) -> List<Strand> {
       theirs[..start_of(their_slots, at)],
     )
 
-    (our, their) = (our_slots[at], their_slots[at])
-    (our_cut, their_cut) = (our.cut(their), their.cut(our))
-    strands.append(written_at(ours, Slot { ..our, end: our_cut }, theirs, Slot {
-      ..their,
-      end: their_cut,
-    }))
-
-    if base.get(at) is some(text) {
-      strands.push(Strand { text, in_base: true, in_ours: our.is_kept, in_theirs: their.is_kept })
-    }
-
-    strands.append(unshared(ours[our_cut..our.end], theirs[their_cut..their.end], true))
+    strands.append(around(base.get(at), ours, our_slots[at], theirs, their_slots[at]))
   }
 
   with_speeches_whole(strands)
 }
 
+// Returns the strand of the base's `row`, among those that were written at it.
+fn around(row: Text?, ours: [Text], our: Slot, theirs: [Text], their: Slot) -> List<Strand> {
+  proved require our.start <= our.end <= ours.size and their.start <= their.end <= theirs.size
+  proved require if our.is_kept { our.end < ours.size and row == ours[our.end] }
+  proved require if their.is_kept { their.end < theirs.size and row == theirs[their.end] }
+  claim is_weave_of(
+    result,
+    if row is some(text) { [text] } else { [] },
+    ours[our.start..our.next_start()],
+    theirs[their.start..their.next_start()],
+  )
+
+  (our_cut, their_cut) = (our.cut(their), their.cut(our))
+  var strands =
+    written_at(ours, Slot { ..our, end: our_cut }, theirs, Slot { ..their, end: their_cut })
+  if row is some(text) {
+    strands.push(Strand { text, in_base: true, in_ours: our.is_kept, in_theirs: their.is_kept })
+  }
+
+  strands + unshared(ours[our_cut..our.end], theirs[their_cut..their.end], are_ours_first: true)
+}
+
 // Returns where the rows end that go above the base's own row. If the other writer kept that, it
 // goes straight below its rewrite, so that what they ran on from it can follow.
 fn Slot.cut(self, other: Slot) -> Size {
-  if other.is_kept and @rewrite is some(at) { at + 1 } else { @end }
+  if other.is_kept and not @is_kept and @rewrite is some(at) { at + 1 } else { @end }
 }
 
 // Holds back what one writer added, from a row that would end a speech, until the other's rows have
@@ -101,7 +116,13 @@ fn with_speeches_whole(strands: [Strand]) -> List<Strand> {
   claim every strand in result { strands.has(strand) }
 
   var ordered = List<Strand>(), held = List<Strand>()
-  for strand in strands {
+  for at, strand in strands {
+    invariant every version: Version {
+      rows_in(ordered, version) + rows_in(held, version) == rows_in(strands[..at], version)
+    }
+
+    invariant every other in held { other.has_one_author() and other.in_ours == held[0].in_ours }
+
     if held.first() is some(first) {
       if strand.has_one_author() and strand.in_ours == first.in_ours {
         held.push(strand)

@@ -38,6 +38,35 @@ proof fn strand_is_a_row(strands: [Strand], version: weave.Version, at: Int) {
   claim if strands[at].is_in(version) { weave.rows_in(strands, version).has(strands[at].text) }
 }
 
+// Says whether the version has this strand's row with its speaker, and with no other if it has the
+// row only once.
+spec fn is_said_in(strands: [Strand], at: Int, version: weave.Version) -> Bool {
+  texts = weave.rows_in(strands, version)
+  speaker = strays.speaker_in(strands, at, version)
+  0 <= at < strands.size
+    and speeches.has_said_by(texts, strands[at].text, speaker)
+    and every other: Text? {
+      if texts.count_of(strands[at].text) == 1
+          and speeches.has_said_by(texts, strands[at].text, other) {
+        other == speaker
+      }
+    }
+}
+
+proof fn strand_is_said(strands: [Strand], at: Int, version: weave.Version) {
+  require 0 <= at < strands.size
+  claim if strands[at].is_in(version) { is_said_in(strands, at, version) }
+
+  if strands[at].is_in(version) {
+    spec texts = weave.rows_in(strands, version)
+    spec above = weave.rows_in(strands[..at], version)
+    prove weave.rows_in(strands[..at + 1], version) == above + [strands[at].text]
+    prove texts == above + [strands[at].text] + weave.rows_in(strands[at + 1..], version)
+    prove texts[above.size] == strands[at].text
+      and texts[..above.size + 1] == above + [strands[at].text]
+  }
+}
+
 // A row that a version has only once is above a place just when its strand is.
 proof fn is_above(strands: [Strand], version: weave.Version, at: Int, place: Int) {
   require 0 <= at < strands.size, 0 <= place <= strands.size, strands[at].is_in(version)
@@ -175,4 +204,89 @@ spec fn is_lone_rewrite(strands: [Strand], census: Census, row: Int, at: Int) ->
     and every end in 0..strands.size {
       if ends_passage(strands[end], census) { (end < at) == (end < row) }
     }
+}
+
+proof fn unflagged_rows_are_said(strands: [Strand], strayed: [Bool], flags: [Bool], texts: [Text]) {
+  require strayed.size == strands.size and flags.size == strands.size
+  require every strand in strands { strand.in_base or strand.in_ours or strand.in_theirs }
+  require every at, is_stray in strayed {
+    strays.is_judged(strands, at, is_stray) and if is_stray { flags[at] }
+  }
+
+  require every place in 0..texts.size {
+    any at in 0..strands.size { is_settled(texts, place, strands, at, flags[at]) }
+  }
+
+  claim every place, saved in texts {
+    speaker = speeches.last_speaker(texts[..place + 1])
+    rows.has_tag(saved)
+      or speeches.has_said_by(weave.rows_in(strands, :ours), saved, speaker)
+      or speeches.has_said_by(weave.rows_in(strands, :theirs), saved, speaker)
+  }
+
+  prove every at, strand in strands {
+    speaker = strays.merged_speaker(strands, at)
+    strand.is_deleted()
+      or flags[at]
+      or speeches.has_said_by(weave.rows_in(strands, :ours), strand.text, speaker)
+      or speeches.has_said_by(weave.rows_in(strands, :theirs), strand.text, speaker)
+  } by {
+    prove strays.is_judged(strands, at, strayed[at])
+    strand_is_said(strands, at, :ours)
+    strand_is_said(strands, at, :theirs)
+  }
+}
+
+// A landmark has a strand that's only flagged if it's a stray: the one that both writers left in
+// place, or else the copy that was saved first.
+proof fn landmark_is_kept(
+  strands: [Strand],
+  census: Census,
+  moves: [Bool],
+  strayed: [Bool],
+  flags: [Bool],
+  texts: [Text],
+  text: Text,
+) {
+  spec base = weave.rows_in(strands, :base)
+  spec ours = weave.rows_in(strands, :ours)
+  spec theirs = weave.rows_in(strands, :theirs)
+
+  require moves.size == strands.size and strayed.size == strands.size and flags.size == strands.size
+  require is_census_of(census, base, ours, theirs) and is_landmark(text, base, ours, theirs)
+  require every at, is_stray in strayed { strays.is_judged(strands, at, is_stray) }
+  require every at, strand in strands {
+    if strand.text == text {
+      flags[at] == (moves[at] or strayed[at])
+        and if moves[at] {
+          is_only_in(strand, :ours)
+            and any other in strands { other.text == text and is_only_in(other, :theirs) }
+        }
+    }
+  }
+
+  require every at, strand in strands {
+    if flags[at] {
+      any place in 0..texts.size { is_settled(texts, place, strands, at, true) }
+    } else {
+      strand.is_deleted() or texts.has(strand.text)
+    }
+  }
+
+  claim texts.has(text) or has_flagged_stray(texts, text, ours, theirs)
+
+  surplus_survives(strands, text)
+  prove any at, strand in strands {
+    strand.text == text and not strand.is_deleted() and not moves[at]
+  }
+
+  prove every at, strand in strands {
+    if strand.text == text and strayed[at] { has_flagged_stray(texts, text, ours, theirs) }
+  } by {
+    prove strays.is_judged(strands, at, true)
+    strand_is_said(strands, at, :ours)
+    strand_is_said(strands, at, :theirs)
+    prove not (speeches.has_said_by(ours, text, strays.merged_speaker(strands, at))
+      and speeches.has_said_by(theirs, text, strays.merged_speaker(strands, at)))
+  }
 }

@@ -18,3 +18,21 @@ pub proof fn only_the_span_differs(entries: [Entry], start: Int, end: Int) {
   prove staying(entries[..start]) == entries[..start].map(entry => entry.restored())
   prove staying(entries[end..]) == entries[end..].map(entry => entry.restored())
 }
+
+proof fn traces_are_the_rows(all: [Traced], mine: [Text]) {
+  require are_traces_of(all, mine)
+  claim every unflagged: Text {
+    traced_copies(all, unflagged) == copies(mine, unflagged)
+      and gone_copies(all, unflagged) <= copies(mine, unflagged)
+      and (gone_copies(all, unflagged) == 0 or any at, text in mine {
+        rows.without_tag(text) == unflagged and has_company(mine, at)
+      })
+  }
+
+  prove all.map(row => row.text) == mine
+}
+
+proof fn one_more_entry(entries: [Entry], entry: Entry) {
+  claim staying(entries + [entry])
+    == if entry.is_taken_out { staying(entries) } else { staying(entries) + [entry.text] }
+}
