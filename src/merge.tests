@@ -526,7 +526,7 @@ fn long_passage(shapes: [Shape], kinds: Size) -> List<List<Text>> {
   })
 }
 
-test "a new line keeps its place, however the other writer lays out the speeches" (
+test "a new line or row keeps its place, however the other writer lays out the speeches" (
   plan: List<(Shape, writers.Layout)>,
   new_shape: Shape,
   place: u8,
@@ -534,7 +534,8 @@ test "a new line keeps its place, however the other writer lays out the speeches
   kinds = each(45, 3)
   before = long_passage(plan.map(step => step.0), kinds)
   after = long_passage(plan.map(step => Shape { ..step.0, layout: step.1 }), kinds)
-  (at, line) = (Int(place) % (before.size + 1), new_shape.rows("new"))
+  at = Int(place) % (before.size + 1)
+  line = each(new_shape.rows("new"), [Text("  runs on")])
   added = before[..at].flatten() + line + before[at..].flatten()
 
   // If they add lines too, the two passages aren't the same length.

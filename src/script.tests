@@ -405,3 +405,10 @@ test "after any edits, a speech is judged and learned as it would be in one row"
     expect script.problem(at) == model.problem(at)
   }
 }
+
+test "a number before a name, and symbols, remarks or markup in a phrase, are as README.md says" {
+  expect Script.new(["Brine: Arr.", "12. Brine: Aye."]).speakers().size == 2
+  expect Script.new(["@forbid Brine: a$$", "Brine: A ship."]).problem(1) == :forbidden
+  expect Script.new(["@forbid Brine: amen  // no priest", "Brine: Amen."]).problem(1) is none
+  expect Script.new(["@forbid Brine: my child", "Brine: My <i>child</i>."]).problem(1) is none
+}
