@@ -21,11 +21,15 @@ It's a UTF-8 text file, with a row for each line, or several for a long one.
     Brine (as Ansel): Let us pray.
     @approve Ansel: Peace be upon you.
 
-In speech, a game's line break, typed as `\n`, counts as a space. A speaker's lines are copies if they have the same words in the same order, whatever their case, spacing and punctuation. A line is judged without any of its copies, and they count as one toward the 5 other lines that a verdict needs.
+In speech, a game's line break, typed as `\n`, counts as a space. A speaker's lines are copies if they have the same letters and digits in the same order. Accents count, but case, spacing and punctuation don't, so "nowhere" is a copy of "now here". A line is judged without any of its copies, and they count as one toward the 5 other lines that a verdict needs.
 
 Several writers can have it open at once. A save merges your changes with whatever the others have saved. If two of you rewrote the same row, both versions are kept and put on the list to revisit, along with any other new rows around them. So is a row that one of you moved and the other changed. If you both took out a row and one of you wrote nothing in that passage, the rows that the other wrote there are flagged. A row that was both moved and rewritten looks like a deletion and a new row, so the moved version isn't flagged.
 
-A save also takes in the others' deletions and rewrites, and says how many of your rows it took out. Until the script next changes, `b` brings them back, as an edit of your own. If the save on the way out leaves fewer rows than you had, the editor stays open.
+A speech that one of you added, or that neither touched, stays whole, with its name. A new line goes below the whole of the speech above it, including rows that another writer ran on, and keeps its place if they only broke speeches into rows or joined them up. If a row still ends up with another speaker than it was written for, or with none, it's flagged, and you're told.
+
+A save also takes in the others' deletions and rewrites, and says how many of your rows it took out. Until the script next changes, `b` brings them back, as an edit of your own. A speech comes back whole, each row with the speaker that it had, and the others' rows keep theirs. A row that didn't would be flagged. If the save on the way out leaves fewer rows than you had, the editor stays open.
+
+After a signal or a lost terminal, your work is saved without asking, even in the middle of a long check.
 
 ## Running on to the next row
 To break a long speech over several rows, indent the rest. A row runs on if it begins with a space or a tab, has some text but no label, and comes straight below a line or another row that runs on. Any other row ends the speech: a blank row, one that isn't indented, or one that begins with #, [, (, // or @ after its indent. An indented row with a label is its own line, and one with no speech to go on from is a note.
@@ -70,13 +74,19 @@ In the margin, `✗` is a forbidden word, `≈` a line that sounds like someone 
 - Catchphrases, forbidden words, approvals and `#revisit` flags are kept in the script, so a game that reads it has to skip them.
 - "Brine & Ansel:" is a new character, so neither one's forbidden words are marked there.
 - A row with a colon in it needs its speaker's name, even if it's indented. Otherwise what's before the colon is taken for a name, so `  we sail at 3:00` is a line for a new character, "we sail at 3".
-- Rows run on from whichever line is above them now. So if you delete a speech's first row, or a save puts another writer's new line inside it, the rest may go to another speaker, with no flag.
+- Rows run on from whichever line is above them now. So if you delete a speech's first row, or write a line inside it, the rest may go to another speaker, with no flag.
+- `12. Brine:` is a new character.
+- Only the words of a declared phrase count, so `a$$` forbids "a".
+- A remark after a forbidden word becomes part of it, so `@forbid Brine: amen // no priest` doesn't forbid "amen" alone.
+- Markup inside a phrase hides it, so "my child" isn't found in `my <i>child</i>`.
 - Turkish "IŞIK" isn't a use of "ışık", since treating ı as i would confuse different words.
 - A file whose rows end in CR alone is read as one row.
 - A clash flags its whole passage, since the file doesn't say which new row replaced which old one. If one writer rewrites 40 lines in a row and another changes one of them, 41 are flagged.
 - If two writers rewrite a row and one also moves it, only the version that stayed is flagged. If both move it, neither is.
+- If another writer reworded the lines on both sides of your new line, its place is a guess, so it's flagged and you're told. A row that you ran on there is only flagged if it gets another speaker, and if they also added or deleted hundreds of lines, it can end up in the wrong one of that character's speeches.
 - A new row stays behind, with no flag, when another writer moves its scene.
 - Flagging a row is a change to it. If one writer flags a row while another rewrites it, both wordings are kept and flagged.
+- After a signal or a lost terminal, keys that were typed behind a check are dropped. So are any others that the editor hasn't read yet, or can't get through in 2 seconds.
 - There's no rescue file, since the program only touches the script. If the terminal is lost and the save then fails, the work is lost.
 
 ## What's proved
@@ -92,9 +102,11 @@ The proofs are about calls that return, so they don't rule out a panic.
 
 **Every use of a forbidden word or phrase in its speaker's line gets a mark,** whatever the verdict, the disguise or the approvals, and nothing else gets that mark. What's forbidden is just what the `@forbid` rows say now. The speech's first row is on the list to check, and no other color covers the mark, even if a break splits the phrase. If any row needs checking, `n` and `p` stop at one that does.
 
-**An approval hides nothing but a `≈`, and only on that speaker saying those words.** A line is approved just if an `@approve` row has its speaker's name and its words now. It's then never marked `≈`, and its `✗` stays. An approval with words is marked `?` just if it covers no line. Approving changes none of the rows that were there, and taking an approval back removes all of its rows and no others.
+**An approval hides nothing but a `≈`, and only on that speaker saying those words.** A line is approved just if an `@approve` row has its speaker's name and a copy of its words now. It's then never marked `≈`, and its `✗` stays. An approval with words is marked `?` just if it covers no line. Approving changes none of the rows that were there, and taking an approval back removes all of its rows and no others.
 
-The three rules below are proved of rows, and not of speeches. They don't say where a new row ends up, or who says it there. So a save or `b` can put a line in the wrong place, or give an indented row to another speaker or to nobody, with no flag. REVIEWS.md has cases.
+**Neither a save nor `b` gives a row to another speaker without a flag.** After a merge, each row without a flag has a speaker that a row with that text has for one of the two writers. After `b`, each has a speaker that such a row had in your editor, or is a saved row with the speaker that it was saved with. Both are checked on every call, and a row that fails is flagged. So this doesn't say that flags are rare, and it doesn't tell apart identical rows that two characters say.
+
+The three rules below are proved of rows, and not of speeches. They don't say where a new row ends up.
 
 **Saving loses no new text that was written.** A save writes the merge of your rows with those that it finds in the file, and nothing else writes a file. Saving and quitting only quits if the save succeeded.
 - If the file has been emptied, it gets your whole script back.
@@ -104,21 +116,22 @@ The three rules below are proved of rows, and not of speeches. They don't say wh
 - A merge never brings back a row that one of you rewrote or deleted without a flag, provided that the script had no other copy of it and neither of you added one.
 - The file reads back as those rows, provided that no row has a line break in it.
 
-**What a save takes out can be brought back.** If a save leaves you fewer copies of a row, flagged or not, the step behind `b` adds just that many, each as you had it. It keeps every saved row as it is, and in order. Saving and quitting doesn't quit if the save left fewer rows.
+**What a save takes out can be brought back.** If a save leaves you fewer copies of a row, flagged or not, the step behind `b` adds at least that many, each as you had it. It only adds more of a row that's one of several that run on together, and never more than you had. It keeps every saved row, in order. It changes no row but to flag it. Saving and quitting doesn't quit if the save left fewer rows.
 
-**Untouched rows stay as they were.** Rewriting, adding, flagging or deleting a row changes no other. A merge keeps, with no new flag, each row that all three versions have once. A row keeps its line ending, unless it has copies that end differently, or it would no longer read back.
+**Untouched rows stay as they were.** Rewriting, adding, flagging or deleting a row changes no other. A merge keeps, with no new flag, each row that all three versions have once, unless it's left with another speaker than it has for one of you. A row keeps its line ending, unless it has copies that end differently, or it would no longer read back.
 
 ## What's only tested
-- How a row is read: who speaks in it, whether it can run on, who its direction names, what it declares or approves, which labels are the same name, what its words, habits and line ending are, and that no case, spacing or punctuation hides a copy. The proofs take those as given.
+- How a row is read: who speaks in it, whether it can run on, who its direction names, what it declares or approves, which labels are the same name, what its words, habits and line ending are, and that copies are just the lines with the same letters and digits. The proofs take those as given. That a save and `b` take each row's speaker to be the one that the editor shows.
 - That a speech's rows are joined in order, with one space between them and nothing else added, so that it's judged as it would be in one row. That each of its rows gets the colors of its own part of the line. Which rows are judged along with one that you're typing, and which count as its old version.
 - The ranking's arithmetic, against a plain model, and the lead that a suspect needs.
 - That keys do what they should, that the screen asks about the right row, and that it draws the colors that were worked out. That `n` and `p` skip nothing.
 - That `a` approves the selected line, and only one that's marked `≈`. The row that it adds is read back each time, and refused if it would cover anything else.
 - A list's order, what it's narrowed to, and that it follows its rows when approvals are taken out.
-- That a merge carries out one writer's deletions, keeps a new scene in one piece, makes a shared fix once, flags a row that both writers moved, flags nothing if no row was changed by both, and handles rows that repeat, such as blank ones. These depend on how the versions are lined up, which isn't proved, and can go wrong for a name on its own row, or a long passage that's broken into rows.
-- That `b` puts each row at its old place, and picks the right copy of one that repeats. Among hundreds of mixed changes to rows that all repeat, the place is a guess.
+- That a merge carries out one writer's deletions, keeps a new scene in one piece, makes a shared fix once, flags a row that both writers moved, flags nothing if no row was changed by both, and handles rows that repeat, such as blank ones. These depend on how the versions are lined up, which isn't proved.
+- That a merge keeps each speech whole, keeps a new line in its place, and flags one whose place is a guess.
+- That `b` brings a speech back whole, puts each row at its old place or where it needs no flag, and picks the right copy of one that repeats. Among hundreds of mixed changes to rows that all repeat, the place is a guess.
 - That you're told of rows that were taken out, and of a clash, on the screen or as the editor closes.
-- Undo, that no paste leaves a line break in a row, and the save after a signal.
+- Undo, that no paste leaves a line break in a row, and the save after a signal or a lost terminal, even with a long check running or a thousand keys waiting.
 - That saves take turns and never leave part of a file, with three writers who save at once on a failing disk. Another program, such as a text editor, doesn't take turns, so what it saves at the same instant can be lost.
 
 With 100,000 lines, 100 characters and 5,000 approvals, it opens in about a second and keeps up with typing. Checking every line, as `2` does, takes 5 to 8 seconds there. It's no slower with 100,000 rows of which half run on. A speech costs what it would in one row, so typing in one of 200 rows takes about 70 ms a key.
