@@ -117,7 +117,6 @@ fn with_strays(entries: [Entry], mine: [Text]) -> List<Entry> {
 
   var checked = List<Entry>(), restored: Text? = none, saved: Text? = none
   for at, entry in entries {
-    invariant keeps_speakers(checked, mine)
     invariant staying(checked) == staying(entries[..at])
     invariant restored == speeches.last_speaker(checked.map(above => above.text))
     invariant saved == speeches.last_speaker(staying(checked))
@@ -215,8 +214,6 @@ fn with_speeches(take all: List<Traced>, mine: [Text], saved: [Text]) -> List<Tr
   }
 
   for span in speeches.spans(mine) {
-    invariant are_traces_of(all, mine)
-
     if span.end == span.start + 1 or all[span.start].trace is :in_place { continue }
     speaker = speeches.speaker_after(none, mine[span.start])
     departed = span.of(all).filter(row => row.trace is not :in_place)
@@ -230,8 +227,6 @@ fn with_speeches(take all: List<Traced>, mine: [Text], saved: [Text]) -> List<Tr
     }
 
     for at in span.start..span.end {
-      invariant are_traces_of(all, mine)
-
       if all[at].trace is :in_place { continue }
       all[at].trace = if has_moved { :moved_with_speech } else { :gone_with_speech }
     }
@@ -255,9 +250,6 @@ fn traced(mine: [Text], saved: [Text]) -> List<Traced> {
   var traced = List<Traced>()
   for at, text in mine {
     invariant traced.size == at
-    invariant every done, row in traced {
-      row.text == mine[done] and row.trace is not :gone_with_speech
-    }
 
     // The diff may pair a deleted scene's blank row with one in a scene that was moved there. A
     // row of a longer speech goes by that speech, and not by its neighbors.

@@ -183,7 +183,6 @@ fn written(ours: [Text], theirs: [Text], are_ours_first: Bool) -> List<Strand> {
 
   var strands = List<Strand>(), our_start = 0, their_start = 0
   for (our_end, their_end) in shared {
-    invariant 0 <= our_start <= ours.size and 0 <= their_start <= theirs.size
     invariant is_weave_of(strands, [], ours[..our_start], theirs[..their_start])
 
     strands.append(

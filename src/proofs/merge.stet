@@ -61,7 +61,6 @@ proof fn strand_is_said(strands: [Strand], at: Int, version: weave.Version) {
     spec texts = weave.rows_in(strands, version)
     spec above = weave.rows_in(strands[..at], version)
     prove weave.rows_in(strands[..at + 1], version) == above + [strands[at].text]
-    prove texts == above + [strands[at].text] + weave.rows_in(strands[at + 1..], version)
     prove texts[above.size] == strands[at].text
       and texts[..above.size + 1] == above + [strands[at].text]
   }
@@ -231,7 +230,6 @@ proof fn unflagged_rows_are_said(strands: [Strand], strayed: [Bool], flags: [Boo
       or speeches.has_said_by(weave.rows_in(strands, :ours), strand.text, speaker)
       or speeches.has_said_by(weave.rows_in(strands, :theirs), strand.text, speaker)
   } by {
-    prove strays.is_judged(strands, at, strayed[at])
     strand_is_said(strands, at, :ours)
     strand_is_said(strands, at, :theirs)
   }
@@ -276,14 +274,10 @@ proof fn landmark_is_kept(
   claim texts.has(text) or has_flagged_stray(texts, text, ours, theirs)
 
   surplus_survives(strands, text)
-  prove any at, strand in strands {
-    strand.text == text and not strand.is_deleted() and not moves[at]
-  }
 
   prove every at, strand in strands {
     if strand.text == text and strayed[at] { has_flagged_stray(texts, text, ours, theirs) }
   } by {
-    prove strays.is_judged(strands, at, true)
     strand_is_said(strands, at, :ours)
     strand_is_said(strands, at, :theirs)
     prove not (speeches.has_said_by(ours, text, strays.merged_speaker(strands, at))

@@ -28,8 +28,6 @@ proof fn traces_are_the_rows(all: [Traced], mine: [Text]) {
         rows.without_tag(text) == unflagged and has_company(mine, at)
       })
   }
-
-  prove all.map(row => row.text) == mine
 }
 
 proof fn one_more_entry(entries: [Entry], entry: Entry) {
