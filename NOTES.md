@@ -1,52 +1,50 @@
 # Notes
 
-## Open questions about the spec
-- **Should keys that were typed blind, behind a check, still count after a signal?** We say no. The check is given up, so they might act on the wrong row, and the script is saved as it stood. Other keys that the editor has already read get 2 seconds.
-- **May a save flag a row that neither writer touched?** We say yes, but only if it's left with a speaker that neither of them gave it, as when each deleted a label above it. Rule 13 can't be kept otherwise, so we read rule 5 as allowing that flag.
-
 ## Rules that must always hold
-1. My line is never evidence for its own speaker, however a copy of it is capitalized, spaced or punctuated. Nor is the version of it that I'm rewriting, or a copy of that.
+1. My line is never evidence for its own speaker, however a copy of it is capitalized, spaced or punctuated. Nor is the version of it that I'm rewriting, or a copy of that. A line in disguise is evidence for nobody.
 2. A character with too few lines gets no verdict, and no line is said to sound like them.
 3. Every use of a word that's forbidden to its speaker is marked, whatever the statistics say.
-4. Saving never loses what I wrote, or what another writer saved in the meantime.
-5. Rows that I didn't touch stay as they were, but for a flag that another of these rules calls for.
-6. If another writer and I rewrote the same row differently, both versions are flagged, and I'm told. But a version that was also moved to another passage counts as a new row, so only the one that stayed is flagged, and neither is if both moved. If we both took out a row and one of us wrote nothing in that passage, the rows that the other wrote there are flagged, and I'm told.
-7. A merge doesn't bring back, without a flag, a row that either of us rewrote or deleted.
-8. Whatever a save takes out of my editor, `b` brings back, without losing anything that another writer saved.
-9. An approval hides nothing but a ≈, and only on that speaker saying those words.
-10. A line in disguise is evidence for nobody.
-11. A speech never runs on past a row that ends it.
-12. A row that doesn't run on adds nothing to any line, so a script in which none does is read a row at a time.
-13. Neither a save nor `b` gives what someone wrote to another speaker, or to nobody, without a flag.
-14. Being busy never makes the editor lose my work.
+4. An approval hides nothing but a ≈, and only on that speaker saying those words.
+5. A speech never runs on past a row that ends it.
+6. The editor never loses my work, however busy it is, and a save never loses what another writer saved in the meantime. Whatever a save takes out of my editor, `b` brings back, and that too loses nothing of theirs.
+7. Rows that I didn't touch stay as they were, but for a flag that another of these rules calls for.
+8. A merge never hides a clash. It doesn't bring back, without a flag, a row that either of us rewrote or deleted. If we rewrote the same row differently, both versions are flagged, and I'm told. But a version that was also moved to another passage counts as a new row, so only the one that stayed is flagged, and neither is if both moved. If we both took out a row and one of us wrote nothing in that passage, the rows that the other wrote there are flagged, and I'm told.
+9. Neither a save nor `b` gives what someone wrote to another speaker, or to nobody, without a flag. So a row that neither of us touched is flagged if it's left with a speaker that neither gave it, as when each deleted a label above it.
 
 ## Other rules
+### Reading a row
 - Labels name the same character if they have the same words, whatever their case or punctuation. Anything from an opening parenthesis on isn't part of the name, nor from a square bracket that follows it. Either may be full-width, and a colon inside them doesn't end the label. A name is shown as it was first spelled, until the script is read again.
 - Invisible characters at the start of a row are ignored, and a declaration's @ and colon may be full-width.
-- A speech's rows are joined by one space each, without their indents or flags. So a flag makes no difference to whether a row runs on, and a phrase is found across a break. The label is read from the first row alone.
-- Only a space or a tab is an indent, so a row that begins with a full-width or no-break space ends a speech. Only `(` and `[` begin a note, so an indented row that begins with a full-width `（` or `［` runs on, unless it has a label.
+- A speech's rows are joined without their indents or flags. So a flag makes no difference to whether a row runs on, and a phrase is found across a break. The label is read from the first row alone.
+- A row that begins with a full-width or no-break space isn't indented. Only `(` and `[` begin a note, so an indented row that begins with a full-width `（` or `［` runs on, unless it has a label.
 - An indented row whose colon has no name before it, such as `  :) Ha`, has no label, so it runs on.
-- While a row is typed, the speech that it joins, begins or cuts short is shown as it would be if the row were kept. Every line that has one of a speech's rows now counts as the version of it that's being rewritten.
-- Selecting any row of a speech colors all of its rows. On the list to revisit, or of rows that were found, a row that runs on has its colors and its ranking, but no sign.
-- Forbidden words may be separated by any script's comma or semicolon, or pasted with one on each line. The middle dot of "col·legi" doesn't separate them, though Greek is sometimes typed with it for a semicolon.
-- A declared phrase matches whole words, whatever their case and the punctuation between them. Accents count. An apostrophe ends a word for this, so "god" is found in "god's", and also "can" in "can't". "bless" isn't found in "blessed".
 - A typed `\n` is a space in a declared phrase too, but not in a name or to `/`. A game's other escapes, such as `\t`, aren't understood.
+- Spaces and invisible characters may come before a chapter's #. A blank row that's flagged doesn't begin a chapter.
+
+### Judging a line
 - In Chinese, Japanese, Thai, Lao, Khmer and Burmese, each letter counts as a word.
-- When other lines are judged, each different spelling of a line is learned once, however often it's repeated. The cast's page counts them all as one line.
-- Only letters, digits and accents tell copies apart, so "dont" is a copy of "don't", "We'll go" of "Well, go", and "3.5" of "35". The n of a typed `\n` isn't a letter.
 - A word counts once in a line, however often it's repeated there.
+- When other lines are judged, each different spelling of a line is learned once, however often it's repeated. The cast's page counts them all as one line.
 - A line sounds more like someone else if they're likelier than its speaker by a factor of 2 for each rival in the ranking, so 6 times in a cast of four.
 - A catchphrase makes its owner 8 times likelier. Using someone else's is pointed out even for characters with too few lines, since that's a declared rule and not a verdict.
+- While a row is typed, the speech that it joins, begins or cuts short is shown as it would be if the row were kept. Every line that has one of a speech's rows now counts as the version of it that's being rewritten.
+
+### Declarations and disguises
+- Forbidden words may be separated by any script's comma or semicolon, or pasted with one on each line. The middle dot of "col·legi" doesn't separate them, though Greek is sometimes typed with it for a semicolon.
+- A declared phrase matches whole words, whatever their case and the punctuation between them. Accents count. An apostrophe ends a word for this, so "god" is found in "god's", and also "can" in "can't". "bless" isn't found in "blessed".
 - An approval needs a word in it. A direction or a flag on its own row makes no difference to it.
 - `a` writes the name as it's shown, with no direction. If what's said itself ends in "#revisit", it adds a full stop, so that this isn't read as a flag. It refuses a line whose name has an unclosed bracket that would make the row read as other words.
 - An approved line keeps its colors, and its note of a borrowed catchphrase. Undoing or redoing `a` selects the line, and not its approval.
 - A disguise needs a space after "as", and a closing bracket of the same kind. Its name is compared as labels are. `Brine (as Ansel) (softly):` isn't one, since "as Ansel" isn't the whole direction.
 - A character who only ever speaks in disguise still speaks in the script. So others can pose as them, their declarations aren't marked `?`, and the cast's page lists them with 0 lines.
-- In a line in disguise, a word is underlined if it points away from the voice that's put on. A catchphrase that isn't that voice's gets ≈ even if there's no verdict.
+
+### The screen
 - Colors repeat after 12 characters.
+- Selecting any row of a speech colors all of its rows. On the list to revisit, or of rows that were found, a row that runs on has its colors and its ranking, but no sign.
 - A paste with line breaks becomes several rows, and ends the edit.
 - The lists to check and to revisit are worked out when they're opened, and so is which rows are worst. So an approved row keeps its place. An approval that `a` takes out leaves an open list at once.
-- Spaces and invisible characters may come before a chapter's #. A blank row that's flagged doesn't begin a chapter.
+
+### Saving
 - Other writers' changes are read only at a save. If there were any, the undo history is dropped.
 - If two writers both took out a row and each wrote something different there, every row that only one of them wrote in that passage is flagged, since any of them may be the rewrite. A passage ends at a row that both left in place and that doesn't repeat.
 - A row that both writers added to a passage counts as writing there, so if only one of them added more, nothing is flagged. A row that both only moved isn't one that both took out.
@@ -54,13 +52,17 @@
 - Rows that two writers add at one place are kept as two whole runs, even if some rows are in both. If all of one writer's are among the other's, with the same speakers, they appear once. Rows that run on from the speech above go before either run.
 - A speech that's deleted, with another for the same character written in its place, looks like a rewrite under the same name row. If the other writer deleted that speech, the new one keeps the name row, and both are flagged.
 - A row that I ran on is flagged if the other writer gave its speech to someone else, but not if they changed its direction, or if it ends up in another speech of the same character's.
-- A new line's place is a guess if it's between two lines that the other writer reworded or deleted, in a passage where they wrote at least two. Such a passage ends at any other line, or at a note that doesn't repeat. A change of spacing, breaks or flags isn't a rewording. Every row of the new line is flagged, as a new note or declaration would be, but not a blank row or one that runs on from an old line.
-- In a merge, a rewritten row outlasts the other writer's deletion of it, with a flag. A file that has vanished, or has only blank rows left, gets the whole script back, though not its old line endings.
+- A new line's place is unsure if it's between two lines that the other writer reworded or deleted, in a passage where they wrote at least two. Such a passage ends at any other line, or at a note that doesn't repeat. A change of spacing, breaks or flags isn't a rewording. Every row of the new line is flagged, as a new note or declaration would be, but not a blank row or one that runs on from an old line.
+- A file that has vanished, or has only blank rows left, gets the whole script back, though not its old line endings.
+- A save waits up to 3 seconds for another writer's to finish. After that it says "Not saved", and can be tried again.
+- A save keeps a byte order mark, and each untouched row's own ending: LF, CR LF, or none while it's still the last row. A new or rewritten row ends as the file's first row does. If one of several identical rows in a run is added or deleted, they may trade endings.
+
+### Bringing rows back
 - A row counts as taken out if the script has fewer copies of it after the save, flagged or not. So a blank row that was deleted in one place and added in another counts as moved. But if the first row of a longer speech has left its place, all of its rows that did are taken out, unless they all turn up elsewhere with the same speaker.
 - `b` puts a row below the nearest one above it that stayed in place, so it goes above its rewrite, and stays behind a scene that was moved. But a speech's first row goes below any rows that the other writer ran on there, and its other rows only go where they have the same speaker. It's saved with a new row's line ending.
 - `b` works from any page, and outlasts a further save unless that changes the script.
-- The save after `q` `y` only stays open if there are fewer rows than before. So it quits, and says nothing of them, if the other writer rewrote my rows or added as many as they deleted. The save after a signal doesn't mention them either.
+
+### Quitting
+- `q` and Ctrl-C ask about unsaved changes. The save after `q` `y` quits, and says nothing of rows that it took out, if the other writer rewrote my rows or added as many as they deleted. The save after a signal doesn't mention them either.
 - If the last save flagged any rows, that's said again as the editor closes.
-- A save waits up to 3 seconds for another writer's to finish. After that it says "Not saved", and can be tried again.
-- A save keeps a byte order mark, and each untouched row's own ending: LF, CR LF, or none while it's still the last row. A new or rewritten row ends as the file's first row does. If one of several identical rows in a run is added or deleted, they may trade endings.
-- `q` and Ctrl-C ask about unsaved changes. After a signal or a lost terminal they're saved without asking, with the row that was being typed. If that fails, the script is printed. A signal kills the editor only if it hasn't finished after 10 minutes.
+- The save after a signal or a lost terminal includes the row that was being typed. If it fails, the script is printed. A signal kills the editor only if it hasn't finished after 10 minutes.
