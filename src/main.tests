@@ -4,10 +4,9 @@ import extra/tui
 import server/scenarios {
   HostProcess, becomes_true, read_file, run_command, set_disk_fault, start_command, write_file,
 }
+import ./samples { saltmarsh, stray_approval }
 
 with scenarios
-
-const saltmarsh: [u8] = embed "../samples/saltmarsh.txt"
 
 fn screen(editor: HostProcess) -> Text {
   var pane = tui.Pane.new(80, 24, 0)
@@ -265,7 +264,7 @@ test "however the editor saves and ends, what it leaves on the screen says if th
 test "b brings back the rows that a file which was cut short took out of the editor" {
   with_script(saltmarsh, () => {
     editor = open()
-    first_rows = saltmarsh.utf8_lossy().lines()[..10].join("\n") + each("\n", "")
+    first_rows = saltmarsh.lines()[..10].join("\n") + each("\n", "")
     write_file("script.txt", first_rows)
     press(editor, "s", "61 rows were taken out")
     expect screen(editor).contains("Press b") and not screen(editor).contains("nobody's child")
@@ -273,7 +272,7 @@ test "b brings back the rows that a file which was cut short took out of the edi
 
     press(editor, "b", "(unsaved)")
     press(editor, "s", "Saved.")
-    expect read_file("script.txt") == saltmarsh.utf8_lossy()
+    expect read_file("script.txt") == saltmarsh
     press(editor, "b", "nothing to bring back")
   })
 }
@@ -352,19 +351,16 @@ test "another writer's rewrite of a row that I deleted is flagged, but their del
   })
 }
 
-const stray_approval =
-  "@approve Brine: Let us tread gently here, for there is peace in this place, my child.\n"
-
 test "an approval is saved as the last row, and taking it out leaves the file as it was" {
   with_script(saltmarsh, () => {
     first = open()
     press(first, "nas", "Saved.")
-    expect read_file("script.txt") == saltmarsh.utf8_lossy() + stray_approval
+    expect read_file("script.txt") == "{saltmarsh}{stray_approval}\n"
 
     second = open()
     press(second, "/tread\r\r", "61  ✓")
     press(second, "as", "Saved.")
-    expect read_file("script.txt") == saltmarsh.utf8_lossy()
+    expect read_file("script.txt") == saltmarsh
   })
 }
 
@@ -373,9 +369,9 @@ test "two writers' approvals are both kept, with no flag" {
     (first, second) = (open(), open())
     press(first, "nas", "Saved.")
     press(second, "pas", "another writer's changes")
-    added = (read_file("script.txt") else "").trim_prefix(saltmarsh.utf8_lossy())
+    added = (read_file("script.txt") else "").trim_prefix(saltmarsh)
     expect added.lines().sorted()
-      == ["@approve Ansel: Salt and thunder! Run, ye dogs!", stray_approval.trim()]
+      == ["@approve Ansel: Salt and thunder! Run, ye dogs!", stray_approval]
     press(second, "2", "To check (2)")
     expect screen(second).contains("65  ✗") and screen(second).contains("66  ✗")
   })
@@ -387,8 +383,7 @@ test "a line that one writer approves while another rewrites it is checked again
     press(first, "nas", "Saved.")
     rewritten = "Brine: Let us walk gently here, for there is peace in this place, my child."
     press(second, "n\r\x15{rewritten}\rs", "another writer's changes")
-    expect read_file("script.txt")
-      == saltmarsh.utf8_lossy().replace("tread", "walk") + stray_approval
+    expect read_file("script.txt") == saltmarsh.replace("tread", "walk") + "{stray_approval}\n"
     press(second, "2", "To check (5)")
     expect screen(second).contains("61  ≈") and screen(second).contains("72  ?")
   })
@@ -459,14 +454,14 @@ test "a new line goes below a row that the other writer ran on" {
 }
 
 test "an approval goes below a row that the other writer ran on" {
-  script = saltmarsh.utf8_lossy()
-  expected = "{script}  Amen to that, ye dogs!\n{stray_approval}"
+  script = saltmarsh
+  expected = "{script}  Amen to that, ye dogs!\n{stray_approval}\n"
   keys: (Text, Text) = ("na", "\x1b[Fo  Amen to that, ye dogs!\r")
   expect_merged(script, keys, expected, editor => press(editor, "2", "71  ✗"))
 }
 
 test "a row that runs on from a line that the other writer deleted or moved is flagged" {
-  script = saltmarsh.utf8_lossy()
+  script = saltmarsh
   line = "Brine: Aye, never better! Grab the gold, ye dogs!"
   (their_keys, at_end) = each(("d", ""), ("d\x1b[Fo{line}\r", "{line}\n"))
   keys: (Text, Text) = ("/never\r\ro  And pass the rum, please!\r", "/never\r\r{their_keys}")

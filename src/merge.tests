@@ -1,43 +1,42 @@
+import ./samples { rows_of, shorthand_for }
 import ./writers { Edit, Shape }
 
-fn split(texts: Str) -> List<Text> { texts.words().map(text => Text(text)) }
-
 fn merged(base: Str, ours: Str, theirs: Str) -> Text {
-  merge(split(base), split(ours), split(theirs)).texts.join(" ")
+  shorthand_for(merge(rows_of(base), rows_of(ours), rows_of(theirs)).texts)
 }
 
 test "changes to different rows are all kept, even next to each other" {
-  expect merged("a b c", "A b c", "a B c") == "A B c"
-  expect merged("a b c", "a c", "a b C") == "a C"
-  expect merged("a b", "a B", "a x b") == "a x B" and merged("a b", "a x b", "a B") == "a x B"
-  expect merged("a", "a x y", "a z") == "a x y z"
-  expect merged("", "x", "y") == "x y"
+  expect merged("a|b|c", "A|b|c", "a|B|c") == "A|B|c"
+  expect merged("a|b|c", "a|c", "a|b|C") == "a|C"
+  expect merged("a|b", "a|B", "a|x|b") == "a|x|B" and merged("a|b", "a|x|b", "a|B") == "a|x|B"
+  expect merged("a", "a|x|y", "a|z") == "a|x|y|z"
+  expect merged("", "x", "y") == "x|y"
 }
 
 test "the same change by both is made once" {
-  expect merged("a b c", "A b", "A b c d") == "A b d"
-  expect merged("a b", "A b x", "A y b x z") == "A y b x z"
+  expect merged("a|b|c", "A|b", "A|b|c|d") == "A|b|d"
+  expect merged("a|b", "A|b|x", "A|y|b|x|z") == "A|y|b|x|z"
 }
 
 test "a rewrite outlasts a deletion, and is flagged" {
-  expect merged("a b", "a", "a B") == "a B #revisit" and merged("a b", "a B", "a") == "a B #revisit"
+  expect merged("a|b", "a", "a|B") == "a|B*" and merged("a|b", "a|B", "a") == "a|B*"
 }
 
 test "two rewrites of one row are both kept, to be revisited" {
-  expect merge(split("a b c d"), split("A b x d"), split("a b y d"))
+  expect merge(rows_of("a|b|c|d"), rows_of("A|b|x|d"), rows_of("a|b|y|d"))
     == Merged { texts: ["A", "b", "x #revisit", "y #revisit", "d"], clash_count: 2 }
 }
 
 test "each new row beside a clash is flagged, since it may be the rewrite" {
   // We may have deleted a, rewritten b as A, and added x.
-  expect merge(split("a b c"), split("A x c"), split("a y c"))
+  expect merge(rows_of("a|b|c"), rows_of("A|x|c"), rows_of("a|y|c"))
     == Merged { texts: ["A #revisit", "x #revisit", "y #revisit", "c"], clash_count: 3 }
-  expect merged("a b c", "A x c", "A y c") == "A x #revisit y #revisit c"
+  expect merged("a|b|c", "A|x|c", "A|y|c") == "A|x*|y*|c"
 }
 
 test "a row that was only moved isn't flagged, even beside a clash" {
-  expect merged("m a b c d", "a b c m x", "m a b c y") == "a b c m x #revisit y #revisit"
-  expect merged("m a b c d", "a b c x m", "m a b c y") == "a b c x #revisit m y #revisit"
+  expect merged("m|a|b|c|d", "a|b|c|m|x", "m|a|b|c|y") == "a|b|c|m|x*|y*"
+  expect merged("m|a|b|c|d", "a|b|c|x|m", "m|a|b|c|y") == "a|b|c|x*|m|y*"
 }
 
 type Fate = keep | delete | rewrite | add_before
@@ -105,7 +104,7 @@ fn expect_rewrites_flagged(base: [Text], fates: [(Fate, Fate)]) {
 }
 
 test "two rewrites are flagged whatever happens beside them, even among repeated rows" {
-  base = split(each("a b c d", "- b - d", "a - c -", "- - - -"))
+  base = rows_of(each("a|b|c|d", "-|b|-|d", "a|-|c|-", "-|-|-|-"))
   pairs = Fate.all.flat_map(ours => Fate.all.map(theirs => (ours, theirs)))
   for first in pairs {
     for second in pairs {
@@ -198,8 +197,8 @@ test "each writer's new scene is saved in one piece, wherever the other adds the
   their_place = each(our_place, Int(places.1) % (base.size + 1))
 
   // With changes far from the scenes, the diff can't just skip what the two ends have in common.
-  (top, bottom) = (split("top first"), split("last bottom"))
-  (our_top, our_bottom) = each((top, bottom), (split("TOP first"), split("last BOTTOM")))
+  (top, bottom) = (rows_of("top|first"), rows_of("last|bottom"))
+  (our_top, our_bottom) = each((top, bottom), (rows_of("TOP|first"), rows_of("last|BOTTOM")))
   result = merge(
     top + base + bottom,
     our_top + base[..our_place] + ours + base[our_place..] + our_bottom,
@@ -211,13 +210,13 @@ test "each writer's new scene is saved in one piece, wherever the other adds the
 }
 
 test "a scene isn't cut at a blank row of its own that looks like the one below it" {
-  expect merged("a - b", "a - x b", "a s - t - b") == "a s - t - x b"
+  expect merged("a|-|b", "a|-|x|b", "a|s|-|t|-|b") == "a|s|-|t|-|x|b"
 }
 
 test "a scene stays whole though it has more rows than a diff is exact for" {
-  long = "s {"g ".repeat(501)}t"
-  expect merged("a - g - - g b", "a - g - {long} - g b", "a - g - x - g b")
-    == "a - g - {long} x - g b"
+  long = "s|{"g|".repeat(501)}t"
+  expect merged("a|-|g|-|-|g|b", "a|-|g|-|{long}|-|g|b", "a|-|g|-|x|-|g|b")
+    == "a|-|g|-|{long}|x|-|g|b"
 }
 
 test "a fix that both writers make appears once, though one also deleted the row above" {
@@ -261,14 +260,14 @@ test "a fix that both writers make appears once, whatever else either does nearb
 }
 
 test "a row that one writer moved and the other rewrote or deleted is flagged" {
-  (moved, rewritten) = ("b c d a", "A b c d")
+  (moved, rewritten) = ("b|c|d|a", "A|b|c|d")
   (ours, theirs) = each((moved, rewritten), (rewritten, moved))
-  expect merged("a b c d", ours, theirs) == "A #revisit b c d a #revisit"
-  expect merged("a b c d", moved, "b c d") == "b c d a #revisit"
+  expect merged("a|b|c|d", ours, theirs) == "A*|b|c|d|a*"
+  expect merged("a|b|c|d", moved, "b|c|d") == "b|c|d|a*"
 }
 
 test "a row that the two writers moved to different places has our copy flagged" {
-  expect merged("a b c d", "b c a d", "b c d a") == "b c a #revisit d a"
+  expect merged("a|b|c|d", "b|c|a|d", "b|c|d|a") == "b|c|a*|d|a"
 }
 
 // Moves some rows that are together to another place.
@@ -300,7 +299,7 @@ test "a move flags nothing if the other writer only changed rows that it doesn't
   picks: (u8, u8, u8),
   fates: [Fate; 3],
 ) {
-  (top, bottom) = (split("a b c d e f"), split("x y z"))
+  (top, bottom) = (rows_of("a|b|c|d|e|f"), rows_of("x|y|z"))
   (moved, changed) = (with_move(top, picks), edited(bottom, fates, "new"))
   expect merge(top + ["-"] + bottom, moved + ["-"] + bottom, top + ["-"] + changed)
     == Merged { texts: moved + ["-"] + changed, clash_count: 0 }
@@ -346,12 +345,12 @@ test "a rewrite is flagged wherever the other writer put theirs, in any script w
 }
 
 test "a new row isn't flagged where both writers made the same rewrite or the same move" {
-  expect merged("a b c", "A x b c", "A b c") == "A x b c"
-  expect merged("a b c d", "x b c d a", "b c d a") == "x b c d a"
+  expect merged("a|b|c", "A|x|b|c", "A|b|c") == "A|x|b|c"
+  expect merged("a|b|c|d", "x|b|c|d|a", "b|c|d|a") == "x|b|c|d|a"
 }
 
 test "a row that both writers moved into a passage doesn't hide a rewrite there" {
-  expect merged("a b c d m", "m A b c d", "m b c d") == "m A #revisit b c d"
+  expect merged("a|b|c|d|m", "m|A|b|c|d", "m|b|c|d") == "m|A*|b|c|d"
 }
 
 test "whatever the writers do, a row that isn't flagged has a speaker that one of them gave it" (
@@ -431,61 +430,53 @@ test "speeches that are added, left alone or run on all stay whole, with their n
   }
 }
 
-// Each row ends at a bar, and a star stands for a flag.
-fn merged_rows(base: Str, ours: Str, theirs: Str) -> Text {
-  result = merge(rows_of(base), rows_of(ours), rows_of(theirs))
-  result.texts.join("|").replace(" #revisit", "*")
-}
-
-fn rows_of(text: Str) -> List<Text> { text.split('|').map(row => Text(row)) }
-
 test "a new row is flagged if the other writer changed who says its speech, but not how" {
   (ours, theirs) = each(("B:| a| b", "P:| a"), ("P:| a", "B:| a| b"))
-  expect merged_rows("B:| a", ours, theirs) == "P:| a| b*"
-  expect merged_rows("B:| a", "B:| a| b", "b (softly):| a") == "b (softly):| a| b"
+  expect merged("B:| a", ours, theirs) == "P:| a| b*"
+  expect merged("B:| a", "B:| a| b", "b (softly):| a") == "b (softly):| a| b"
 }
 
 test "a row that neither touched is flagged just if it's left with a speaker that neither gave it" {
   base = "P: a|B: b|B: c| d"
-  expect merged_rows(base, "P: a|B: c| d", "P: a|B: b| d") == "P: a| d*"
-  expect merged_rows(base, "P: a| d", "P: A|B: b|B: c| d") == "P: A| d"
+  expect merged(base, "P: a|B: c| d", "P: a|B: b| d") == "P: a| d*"
+  expect merged(base, "P: a| d", "P: A|B: b|B: c| d") == "P: A| d"
 }
 
 test "a row that runs on stays with a line that the other writer rewrote and added another below" {
   (ours, theirs) = each(("B: a| b", "B: A|P: c"), ("B: A|P: c", "B: a| b"))
-  expect merged_rows("B: a", ours, theirs) == "B: A| b|P: c"
+  expect merged("B: a", ours, theirs) == "B: A| b|P: c"
 }
 
 test "two rewrites of a whole speech each stay in one piece" {
-  expect merged_rows("B: a| b", "B: c| d", "B: e| f") == "B: c*| d*|B: e*| f*"
+  expect merged("B: a| b", "B: c| d", "B: e| f") == "B: c*| d*|B: e*| f*"
 }
 
 test "a new speech keeps its name where both writers deleted that speaker's old one" {
   (ours, theirs) = each(("P: a|B:| new", "P: a"), ("P: a", "P: a|B:| new"))
-  expect merged_rows("P: a|B:| old", ours, theirs) == "P: a|B:*| new*"
+  expect merged("P: a|B:| old", ours, theirs) == "P: a|B:*| new*"
 }
 
 test "deleting different speeches of one character isn't a clash" {
-  expect merged_rows("B:| a|B:| b", "B:| b", "B:| a|P: c") == "P: c"
+  expect merged("B:| a|B:| b", "B:| b", "B:| a|P: c") == "P: c"
 }
 
 test "a row that both writers add is only made one if it has the same speaker" {
-  expect merged_rows("B: a", "B: a| Aye.", "B: a|P: b| Aye.") == "B: a| Aye.|P: b| Aye."
-  expect merged_rows("B: a", "B: a|P:| b", "B: a|P:| b| c") == "B: a|P:| b| c"
+  expect merged("B: a", "B: a| Aye.", "B: a|P: b| Aye.") == "B: a| Aye.|P: b| Aye."
+  expect merged("B: a", "B: a|P:| b", "B: a|P:| b| c") == "B: a|P:| b| c"
 }
 
 test "two new speeches don't share a name row, though one of them took the place of a line" {
-  expect merged_rows("P: a", "B:| b|P: a", "B:| c") == "B:| b|B:| c"
+  expect merged("P: a", "B:| b|P: a", "B:| c") == "B:| b|B:| c"
 }
 
 test "a line doesn't look moved because a new speech above it ends as a deleted one below did" {
   (old_speech, new_speech) = each(("B: b| Aye.", "A: c| Aye."), ("B:| Aye.", "A:| Aye."))
-  expect merged_rows("P: a|{old_speech}", "{new_speech}|P: a", old_speech) == new_speech
+  expect merged("P: a|{old_speech}", "{new_speech}|P: a", old_speech) == new_speech
 }
 
 test "changes to different rows of one speech are all kept" {
-  expect merged_rows("B:| a| b| c", "B (low):| a| b| C", "B:| A| c") == "B (low):| A| C"
-  expect merged_rows("B:| a", "B (low):| a", "B:| A") == "B (low):| A"
+  expect merged("B:| a| b| c", "B (low):| a| b| C", "B:| A| c") == "B (low):| A| C"
+  expect merged("B:| a", "B (low):| a", "B:| A") == "B (low):| A"
 }
 
 fn night_watch(count: Size) -> List<Text> {
@@ -577,12 +568,12 @@ fn spaced(passage: [List<Text>], gap: [Text]) -> List<Text> {
 }
 
 test "a new line's place isn't a guess beside a deletion, a heading, or a fix that both made" {
-  expect merged_rows("A: a|A: b|#", "A: a|P: new|A: b|#", "#") == "P: new|#"
-  expect merged_rows("A: a|A: b", "A: a|P: new|A: b", "A: a c") == "A: a c|P: new"
-  expect merged_rows("A: a|#|A: b", "A: a|#|P: new|A: b", "A: c|#|A: d") == "A: c|#|P: new|A: d"
-  expect merged_rows("A: a|A: b", "A: c|P: new|A: d", "A: c|A: d") == "A: c|P: new|A: d"
+  expect merged("A: a|A: b|#", "A: a|P: new|A: b|#", "#") == "P: new|#"
+  expect merged("A: a|A: b", "A: a|P: new|A: b", "A: a c") == "A: a c|P: new"
+  expect merged("A: a|#|A: b", "A: a|#|P: new|A: b", "A: c|#|A: d") == "A: c|#|P: new|A: d"
+  expect merged("A: a|A: b", "A: c|P: new|A: d", "A: c|A: d") == "A: c|P: new|A: d"
 }
 
 test "between rewordings, a new note is flagged, but not a blank row or one that runs on" {
-  expect merged_rows("A: a|A: b", "A: a| e||[f]|A: b", "A: c|A: d") == "A: c| e||[f]*|A: d"
+  expect merged("A: a|A: b", "A: a| e||[f]|A: b", "A: c|A: d") == "A: c| e||[f]*|A: d"
 }

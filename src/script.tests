@@ -1,10 +1,7 @@
 import random
+import ./samples { saltmarsh }
 
-const saltmarsh: [u8] = embed "../samples/saltmarsh.txt"
-
-fn sample() -> Script {
-  Script.new(saltmarsh.utf8_lossy().lines().map(row => Text(row)))
-}
+fn sample() -> Script { Script.new(saltmarsh.lines().map(row => Text(row))) }
 
 fn problems(script: Script) -> List<Text> {
   List.filled_by(script.rows.size, at => at).filter_map(at => {

@@ -3,9 +3,9 @@ import extra/tui { Frame }
 import ./merge
 import ./paint
 import ./rows
+import ./samples { rows_of, saltmarsh, stray_approval, stray_words }
 import ./writers { Edit, Shape }
 
-const saltmarsh: [u8] = embed "../samples/saltmarsh.txt"
 const down = "\x1b[B"
 const end = "\x1b[F"
 const escape = "\x1b"
@@ -17,7 +17,7 @@ fn Screen.new(script: Str, size: (Int, Int) = (100, 24)) -> Screen {
   Screen { app, session: ui.Session.new(size, theme) }
 }
 
-fn sample() -> Screen { Screen(saltmarsh.utf8_lossy()) }
+fn sample() -> Screen { Screen(saltmarsh) }
 
 fn Screen.press(edit self, keys: Str) -> Frame {
   @session.send_keys(keys, uses_alt: false)
@@ -66,7 +66,7 @@ test "a character with too few lines has no ranking on the screen" {
 }
 
 test "a screen of any size can be drawn" (columns: u8, rows: u8) {
-  var screen = Screen(saltmarsh.utf8_lossy(), (Int(columns), Int(rows)))
+  var screen = Screen(saltmarsh, (Int(columns), Int(rows)))
   _ = screen.press(each("nn", "\r", "2", "4", "?"))
 }
 
@@ -225,7 +225,7 @@ test "just the forbidden words are red, at any width, in the script, a list or a
   // The first line is selected, and blank rows keep the sample's own forbidden words out of sight.
   declared =
     ["Brine", "Gull", "Newcomer"].map(name => "@forbid {name}: amen, my child, 神様, café\n")
-  lines = saltmarsh.utf8_lossy().replace("@forbid", "#")
+  lines = saltmarsh.replace("@forbid", "#")
   var screen = Screen(
     "Pip: Um.\n{row} #revisit\n{"\n".repeat(40)}{lines}{declared.join("")}",
     (40 + Int(width) % 80, 40),
@@ -462,7 +462,7 @@ test "b works from any page, until the script next changes" {
   }
 }
 
-fn sample_with(added: [Str]) -> Screen { Screen(saltmarsh.utf8_lossy() + added.join("\n")) }
+fn sample_with(added: [Str]) -> Screen { Screen(saltmarsh + added.join("\n")) }
 
 fn sidebar_of(frame: Frame) -> List<Text> {
   frame.text().lines().map(row => Text(row.cut_text("││").1 else ""))
@@ -506,9 +506,6 @@ test "a forbidden word is marked straight after a game's line break, which is sh
   expect drawn_in(frame, paint.forbidden) == ["Amen"]
   expect frame.text().contains(`Brine: Hold.\nAmen to that.`)
 }
-
-const stray_words = "Let us tread gently here, for there is peace in this place, my child."
-const stray_approval = "@approve Brine: {stray_words}"
 
 // Rows are numbered from 1 in these tests, as they are on the screen.
 fn Screen.go_to(edit self, number: Int) -> Frame {
@@ -801,7 +798,7 @@ test "= says so if nobody speaks in the row" {
 }
 
 test "a title that's too long for the border goes on below it" {
-  var screen = Screen(saltmarsh.utf8_lossy(), (80, 24))
+  var screen = Screen(saltmarsh, (80, 24))
   text = screen.press("2=#").text()
   expect text.contains("To check (2 of 4), script order, Brine ")
   expect text.contains("# Chapter 3: The Abbey")
@@ -857,7 +854,7 @@ test "a narrowed list follows its chapter when an approval above it is taken out
 }
 
 test "the help explains approvals, disguises and a list's keys, and a list points to it" {
-  var screen = Screen(saltmarsh.utf8_lossy(), (80, 24))
+  var screen = Screen(saltmarsh, (80, 24))
   expect screen.press(each("", "2", "/a\r")).text().contains("? help")
   expect screen.press("?")
     .text()
@@ -865,7 +862,7 @@ test "the help explains approvals, disguises and a list's keys, and a list point
 }
 
 fn with_row_61_broken() -> Screen {
-  Screen(saltmarsh.utf8_lossy().replace("gently here, for", "gently here,\n  for"))
+  Screen(saltmarsh.replace("gently here, for", "gently here,\n  for"))
 }
 
 test "a speech that runs on is one line to check, with its sign on its first row" {
@@ -1059,14 +1056,12 @@ test "the help explains rows that run on, and all of it fits an ordinary termina
   )
 }
 
-fn split_rows(text: Str) -> List<Text> { text.split('|').map(row => Text(row)) }
-
 test "b brings a speech back with its name, though the other writer added another for that speaker" {
   (above, below) = ("@forbid Brine: amen|Pip:|  Um, hello?", "Vesper:|  The fare is final.")
-  mine = split_rows("{above}|Brine:|  Amen to that!|{below}")
-  added = split_rows("Brine:|  Arr, weigh anchor!")
+  mine = rows_of("{above}|Brine:|  Amen to that!|{below}")
+  added = rows_of("Brine:|  Arr, weigh anchor!")
   var screen = Screen.of_rows(mine)
-  screen.save_over(split_rows("{above}|{below}") + added)
+  screen.save_over(rows_of("{above}|{below}") + added)
   expect screen.app.notice.contains("2 rows were taken out")
   expect not screen.press("b").text().contains("flagged")
   expect screen.texts() == mine + added and screen.press("").text().contains("4  ✗")
@@ -1074,11 +1069,10 @@ test "b brings a speech back with its name, though the other writer added anothe
 
 test "b doesn't cut the other writer's indented row off from its speaker" {
   above = "@forbid Brine: amen|Brine: Tread gently,"
-  var screen = Screen.of_rows(split_rows("{above}|  me lads.|Pip: Um.|Ansel: Peace."))
-  screen.save_over(split_rows("{above}|  and amen.|Pip: Er.|Ansel: Peace."))
+  var screen = Screen.of_rows(rows_of("{above}|  me lads.|Pip: Um.|Ansel: Peace."))
+  screen.save_over(rows_of("{above}|  and amen.|Pip: Er.|Ansel: Peace."))
   expect not screen.press("b").text().contains("flagged")
-  expect screen.texts()
-    == split_rows("{above}|  me lads.|  and amen.|Pip: Um.|Pip: Er.|Ansel: Peace.")
+  expect screen.texts() == rows_of("{above}|  me lads.|  and amen.|Pip: Um.|Pip: Er.|Ansel: Peace.")
   expect screen.signs_of(2) == "✗"
 }
 
