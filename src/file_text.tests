@@ -1,3 +1,5 @@
+import ./writers { Fate }
+
 test "rows keep their own endings, and new ones end as the first row does" {
   expect write(["a", "new", "b", "", "", "c"], like: "a\r\nb\n\r\n\nc\n")
     == "a\r\nnew\r\nb\n\r\n\nc\n"
@@ -31,16 +33,16 @@ test "any rows are read back, whatever file they replace" (picks: List<u8>, earl
   expect read(write(texts, like: contents_of(earlier))) == texts
 }
 
-type Fate = blank | keep | delete | rewrite
-
-test "edits change only their own bytes" (plan: List<(Fate, Bool)>) {
+// A row that has no fate is blank, and is left alone.
+test "edits change only their own bytes" (plan: List<(Fate?, Bool)>) {
   (start, usual) = each(("", "\n"), (byte_order_mark, "\r\n"))
   var before = "{start}first{usual}", after = "{start}first{usual}"
   for at, (fate, has_cr) in plan {
-    row = "{if fate is :blank { "" } else { "row {at}" }}{if has_cr { "\r" } else { "" }}\n"
+    row = "{if fate is none { "" } else { "row {at}" }}{if has_cr { "\r" } else { "" }}\n"
     before.add(row)
-    match fate {
-      :blank | :keep => after.add(row)
+    match fate else :keep {
+      :keep => after.add(row)
+      :add_before => after.add("new {at}{usual}{row}")
       :rewrite => after.add("new {at}{usual}")
       :delete => {}
     }

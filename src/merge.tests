@@ -1,5 +1,5 @@
 import ./samples { rows_of, shorthand_for }
-import ./writers { Edit, Shape }
+import ./writers { Edit, Fate, Shape, unflagged, with_fates, with_move }
 
 fn merged(base: Str, ours: Str, theirs: Str) -> Text {
   shorthand_for(merge(rows_of(base), rows_of(ours), rows_of(theirs)).texts)
@@ -39,26 +39,14 @@ test "a row that was only moved isn't flagged, even beside a clash" {
   expect merged("m|a|b|c|d", "a|b|c|x|m", "m|a|b|c|y") == "a|b|c|x*|m|y*"
 }
 
-type Fate = keep | delete | rewrite | add_before
-
-fn edited(base: [Text], fates: [Fate], writer: Str) -> List<Text> {
-  var texts = List<Text>()
-  for at, text in base {
-    if fates[at] is :rewrite | :add_before { texts.push("{writer} {at}") }
-    if fates[at] is :keep | :add_before { texts.push(text) }
-  }
-
-  texts
-}
-
 test "it has each row that was written or that both kept, once and in order" (
   fates: List<(Fate, Fate)>,
 ) {
   base = List.filled_by(fates.size, at => "row {at}")
-  ours = edited(base, fates.map(pair => pair.0), "ours")
-  theirs = edited(base, fates.map(pair => pair.1), "theirs")
+  ours = with_fates(base, fates.map(pair => pair.0), "ours")
+  theirs = with_fates(base, fates.map(pair => pair.1), "theirs")
   result = merge(base, ours, theirs).texts
-  plain = result.map(text => Text(rows.without_tag(text)))
+  plain = unflagged(result)
 
   expect plain.all(text => ours.has(text) or theirs.has(text))
   for (side, other) in [(ours, theirs), (theirs, ours)] {
@@ -92,8 +80,8 @@ test "two rewrites are flagged though one writer deleted the row above" {
 }
 
 fn expect_rewrites_flagged(base: [Text], fates: [(Fate, Fate)]) {
-  ours = edited(base, fates.map(pair => pair.0), "ours")
-  theirs = edited(base, fates.map(pair => pair.1), "theirs")
+  ours = with_fates(base, fates.map(pair => pair.0), "ours")
+  theirs = with_fates(base, fates.map(pair => pair.1), "theirs")
   result = merge(base, ours, theirs)
   expect result.clash_count == result.texts.count(text => text.ends_with(" #revisit"))
   for at, pair in fates {
@@ -132,12 +120,12 @@ test "repeated rows stay as they were, and a copy that we add is kept" (
     "row {at}"
   })
 
-  ours = edited(
+  ours = with_fates(
     base,
     List.filled_by(plan.size, at => if is_repeated[at] { :keep } else { plan[at].1 }),
     "ours",
   )
-  theirs = edited(
+  theirs = with_fates(
     base,
     List.filled_by(plan.size, at => if is_repeated[at] { :keep } else { plan[at].2 }),
     "theirs",
@@ -270,23 +258,14 @@ test "a row that the two writers moved to different places has our copy flagged"
   expect merged("a|b|c|d", "b|c|a|d", "b|c|d|a") == "b|c|a*|d|a"
 }
 
-// Moves some rows that are together to another place.
-fn with_move(texts: [Text], picks: (u8, u8, u8)) -> List<Text> {
-  start = Int(picks.0) % (texts.size + 1)
-  end = min(start + Int(picks.1) % 4, texts.size)
-  rest = texts[..start] + texts[end..]
-  place = Int(picks.2) % (rest.size + 1)
-  rest[..place] + texts[start..end] + rest[place..]
-}
-
 test "whatever is moved, no row is doubled or brought back without a flag" (
   fates: List<(Fate, Fate)>,
   our_move: (u8, u8, u8),
   their_move: (u8, u8, u8),
 ) {
   base = List.filled_by(fates.size, at => "row {at}")
-  ours = with_move(edited(base, fates.map(pair => pair.0), "ours"), our_move)
-  theirs = with_move(edited(base, fates.map(pair => pair.1), "theirs"), their_move)
+  ours = with_move(with_fates(base, fates.map(pair => pair.0), "ours"), our_move)
+  theirs = with_move(with_fates(base, fates.map(pair => pair.1), "theirs"), their_move)
   result = merge(base, ours, theirs)
   expect result.clash_count == result.texts.count(text => rows.has_tag(text))
   for text in base {
@@ -300,7 +279,7 @@ test "a move flags nothing if the other writer only changed rows that it doesn't
   fates: [Fate; 3],
 ) {
   (top, bottom) = (rows_of("a|b|c|d|e|f"), rows_of("x|y|z"))
-  (moved, changed) = (with_move(top, picks), edited(bottom, fates, "new"))
+  (moved, changed) = (with_move(top, picks), with_fates(bottom, fates, "new"))
   expect merge(top + ["-"] + bottom, moved + ["-"] + bottom, top + ["-"] + changed)
     == Merged { texts: moved + ["-"] + changed, clash_count: 0 }
 }
@@ -309,8 +288,8 @@ test "the new rows of a passage are flagged just if both writers took out one of
   fates: List<(Fate, Fate)>,
 ) {
   base = List.filled_by(fates.size, at => "row {at}")
-  ours = edited(base, fates.map(pair => pair.0), "ours")
-  theirs = edited(base, fates.map(pair => pair.1), "theirs")
+  ours = with_fates(base, fates.map(pair => pair.0), "ours")
+  theirs = with_fates(base, fates.map(pair => pair.1), "theirs")
   var expected = List<Text>(), written = List<Text>(), is_disputed = false
   for at, (our, their) in fates {
     if our is :rewrite | :add_before { written.push("ours {at}") }
@@ -335,7 +314,7 @@ test "a rewrite is flagged wherever the other writer put theirs, in any script w
   texts = List.filled_by(plan.size, at => if plan[at].0 { "" } else { "row {at}" })
   at = Int(picks.0) % (texts.size + 1)
   (above, below) = (texts[..at], texts[at..])
-  rest = edited(texts, plan.map(row => row.1), "other")
+  rest = with_fates(texts, plan.map(row => row.1), "other")
   place = Int(picks.1) % (rest.size + 1)
   rewritten = above + [Text("rewritten")] + below
   moved = rest[..place] + [Text("moved")] + rest[place..]
@@ -408,7 +387,7 @@ test "speeches that are added, left alone or run on all stay whole, with their n
   ours = worked_on(old_speeches, plan.map(step => step.1), "ours")
   theirs = worked_on(old_speeches, plan.map(step => step.2), "theirs")
   result = merge(old_speeches.flatten(), ours, theirs)
-  saved = result.texts.map(text => Text(rows.without_tag(text)))
+  saved = unflagged(result.texts)
   var expected = List<List<Text>>()
   for at, (_, our, their) in plan {
     (our_mark, their_mark) = ("ours {at}", "theirs {at}")

@@ -4,7 +4,7 @@ import ./merge
 import ./paint
 import ./rows
 import ./samples { rows_of, saltmarsh, stray_approval, stray_words }
-import ./writers { Edit, Shape }
+import ./writers { Edit, Fate, Shape, unflagged }
 
 const down = "\x1b[B"
 const end = "\x1b[F"
@@ -361,8 +361,6 @@ fn stock_rows(picks: [u8]) -> List<Text> {
   picks.first_items(30).map(pick => Text(stock[pick % stock.size]))
 }
 
-fn unflagged(texts: [Text]) -> List<Text> { texts.map(text => Text(rows.without_tag(text))) }
-
 // Returns what's left of `texts` once each of `others` has canceled one copy.
 fn minus(texts: [Text], others: [Text]) -> List<Text> {
   var left = copy texts
@@ -418,19 +416,18 @@ test "whichever rows were deleted, b makes the script just what it was" (plan: L
   expect screen.texts() == mine
 }
 
-type Fate = keep | delete | rewrite | toggle_flag | add_above
-
 test "b puts each row back as it was, in its place among those that were flagged or added" (
-  plan: List<(Bool, Fate)>,
+  plan: List<(Bool, Bool, Fate)>,
 ) {
   var mine = List<Text>(), theirs = List<Text>(), expected = List<Text>()
-  for at, (is_flagged, fate) in plan {
+  for at, (is_flagged, is_toggled, fate) in plan {
     (plain, flagged) = ("A: mine {at}", "A: mine {at} #revisit")
     (text, toggled) = if is_flagged { (flagged, plain) } else { (plain, flagged) }
+    is_kept = fate is :keep | :add_before
     mine.push(text)
-    expected.push(if fate is :toggle_flag { toggled } else { text })
-    if fate is :rewrite | :add_above { theirs.push("A: theirs {at}") }
-    if fate is :keep | :toggle_flag | :add_above { theirs.push(expected[at]) }
+    expected.push(if is_kept and is_toggled { toggled } else { text })
+    if fate is :rewrite | :add_before { theirs.push("A: theirs {at}") }
+    if is_kept { theirs.push(expected[at]) }
   }
 
   var screen = Screen.of_rows(mine)

@@ -30,6 +30,20 @@ pub fn script_of(shapes: [Shape]) -> List<Text> {
   List.filled_by(shapes.size, at => shapes[at].rows("old {at}")).flatten()
 }
 
+// What a writer does to one row.
+pub type Fate = keep | delete | rewrite | add_before
+
+// Each new row is the `writer`'s name and the number of the old one.
+pub fn with_fates(base: [Text], fates: [Fate], writer: Str) -> List<Text> {
+  var texts = List<Text>()
+  for at, text in base {
+    if fates[at] is :rewrite | :add_before { texts.push("{writer} {at}") }
+    if fates[at] is :keep | :add_before { texts.push(text) }
+  }
+
+  texts
+}
+
 // These take no notice of where a speech begins or ends.
 pub type Edit =
   | delete(at: u8, count: u8)
@@ -46,10 +60,7 @@ pub fn with_edits(base: [Text], edits: [Edit], writer: Str) -> List<Text> {
     mark = "{writer} {number}"
     texts = match step {
       :delete(at, count) => cut(texts, at, count).0
-      :move(at, count, to) => {
-        (rest, moved) = cut(texts, at, count)
-        inserted(rest, to, moved)
-      }
+      :move(at, count, to) => with_move(texts, (at, count, to))
       :rewrite(at) => changed(texts, at, text => "{text} {mark}")
       :rename(at, name) =>
         changed(texts, at, text => "{name.label}{text.cut(':').1 else "{text} {mark}"}")
@@ -60,6 +71,13 @@ pub fn with_edits(base: [Text], edits: [Edit], writer: Str) -> List<Text> {
   }
 
   texts
+}
+
+// Moves up to 4 rows that are together to another place, or to the same one.
+pub fn with_move(texts: [Text], picks: (u8, u8, u8)) -> List<Text> {
+  (at, count, to) = picks
+  (rest, moved) = cut(texts, at, count)
+  inserted(rest, to, moved)
 }
 
 fn cut(texts: [Text], at: u8, count: u8) -> (List<Text>, List<Text>) {
@@ -79,6 +97,8 @@ fn changed(texts: [Text], at: u8, change: fn(Text) -> Text) -> List<Text> {
   })
 }
 
+pub fn unflagged(texts: [Text]) -> List<Text> { texts.map(text => Text(rows.without_tag(text))) }
+
 // Returns each row, with the name of whoever the editor shows saying it.
 pub fn who_says(texts: [Text]) -> List<(Text, Text?)> {
   script = Script.new(texts)
@@ -89,7 +109,7 @@ pub fn who_says(texts: [Text]) -> List<(Text, Text?)> {
 
 // Returns the rows of each speech, without their flags.
 pub fn speeches_in(texts: [Text]) -> List<List<Text>> {
-  Script.new(texts.map(text => Text(rows.without_tag(text)))).rows
+  Script.new(unflagged(texts)).rows
     .filter(row => row.line is not none)
     .map(row => [row.text] + row.below)
 }
