@@ -1,33 +1,8 @@
-// A Session runs the view with no terminal.
-import extra/tui { Frame }
-import ./merge
 import ./paint
 import ./rows
 import ./samples { rows_of, saltmarsh, stray_approval, stray_words }
+import ./screens { Screen, down, drawn_in, end, escape, sample, sample_with, sidebar_of }
 import ./writers { Edit, Fate, Shape, unflagged }
-
-const down = "\x1b[B"
-const end = "\x1b[F"
-const escape = "\x1b"
-
-type Screen { app: App, session: ui.Session }
-
-fn Screen.new(script: Str, size: (Int, Int) = (100, 24)) -> Screen {
-  app = App.new("script.txt", script.lines().map(row => Text(row)))
-  Screen { app, session: ui.Session.new(size, theme) }
-}
-
-fn sample() -> Screen { Screen(saltmarsh) }
-
-fn Screen.press(edit self, keys: Str) -> Frame {
-  @session.send_keys(keys, uses_alt: false)
-  @session.render((edit provider) => with ui.View = edit provider { show(edit @app) })
-}
-
-// Returns the pieces of text that are drawn in this style.
-fn drawn_in(frame: Frame, style: Style) -> List<Text> {
-  frame.runs().flat_map(runs => runs.filter(run => run.style == style).map(run => run.text))
-}
 
 test "the first line is selected and ranked" {
   var screen = sample()
@@ -70,8 +45,6 @@ test "a screen of any size can be drawn" (columns: u8, rows: u8) {
   _ = screen.press(each("nn", "\r", "2", "4", "?"))
 }
 
-fn Screen.texts(self) -> List<Text> { @app.script().texts() }
-
 test "the ranking and the marks follow each key of a draft" {
   var screen = sample()
   expect screen.press("obr\tArr, me rum!").text().contains("Sounds like Brine")
@@ -82,8 +55,8 @@ test "the ranking and the marks follow each key of a draft" {
 
 test "a line has the same ranking while it's rewritten as before" {
   var screen = sample()
-  before = screen.press("n").text().lines().map(row => Text(row.cut_text("││").1 else ""))
-  after = screen.press("\r").text().lines().map(row => Text(row.cut_text("││").1 else ""))
+  before = sidebar_of(screen.press("n"))
+  after = sidebar_of(screen.press("\r"))
   expect before.any(row => row.contains("%")) and after == before
 }
 
@@ -281,8 +254,7 @@ test "n and p stop at each row that's on the list to check, in order" {
 
 test "a row that's opened and kept without typing stays as it was" (text: Text) {
   row = text.replace("\n", "") + each("", " #revisit ", "\r\t\x07\u{2028}\u{feff} ")
-  var screen = Screen("")
-  screen.app = App.new("script.txt", [row])
+  var screen = Screen.of_rows([row])
   _ = screen.press("\r")
   expect screen.app.draft is not none
   _ = screen.press("\r")
@@ -342,17 +314,6 @@ test "after any edit, Tab completes the names that it would if the script were r
   completed = edited.app.draft?.editor.text()
   expect completed == fresh.app.draft?.editor.text()
   expect (completed != typed) == edited.texts().any(text => text.contains(typed))
-}
-
-fn Screen.of_rows(texts: [Text]) -> Screen {
-  var screen = Screen("")
-  screen.app = App.new("script.txt", texts)
-  screen
-}
-
-// Saves to a file in which another writer has left these rows.
-fn Screen.save_over(edit self, theirs: [Text]) {
-  @app.note_save(merge.merge(@app.document.saved.value, @texts(), theirs))
 }
 
 // There are few of these, so that they repeat.
@@ -459,12 +420,6 @@ test "b works from any page, until the script next changes" {
   }
 }
 
-fn sample_with(added: [Str]) -> Screen { Screen(saltmarsh + added.join("\n")) }
-
-fn sidebar_of(frame: Frame) -> List<Text> {
-  frame.text().lines().map(row => Text(row.cut_text("││").1 else ""))
-}
-
 test "a stray line isn't excused by copies that are capitalized or punctuated differently" {
   stray = "Pip: The quarterly ledger requires a precise audit."
   var alone = sample_with([stray])
@@ -502,41 +457,6 @@ test "a forbidden word is marked straight after a game's line break, which is sh
   frame = screen.press("")
   expect drawn_in(frame, paint.forbidden) == ["Amen"]
   expect frame.text().contains(`Brine: Hold.\nAmen to that.`)
-}
-
-// Rows are numbered from 1 in these tests, as they are on the screen.
-fn Screen.go_to(edit self, number: Int) -> Frame {
-  @app.select(number - 1)
-  @press("")
-}
-
-// Returns the flag and the sign that are drawn beside the row, once it's selected.
-fn Screen.signs_of(edit self, number: Int) -> Text {
-  shown = @go_to(number).text()
-  margin = shown.cut_text("▸{number} ").1 else panic("the row isn't selected in {shown}")
-  margin.char_list()[..2].map(char => "{char}").join("").trim()
-}
-
-fn Screen.listed(self) -> List<Int> {
-  :list(listing) = @app.page else panic("no list is open")
-  listing.rows.value.map(at => at + 1)
-}
-
-fn Screen.to_check(edit self) -> List<Int> {
-  _ = @press("2")
-  listed = @listed()
-  _ = @press("1")
-  listed
-}
-
-fn Screen.set_row(edit self, number: Int, text: Str) { @app.document.change(number - 1, 1, [text]) }
-
-// Returns the row of the ranking that's drawn first, such as "Ansel 98%".
-fn Screen.ranked_first(edit self) -> Text? {
-  shown = sidebar_of(@press(""))
-  row = try shown.first_where(row => row.contains("%"))
-  parts = row.replace("▸", "").replace("│", "").words().map(part => Text(part))
-  "{parts[0]} {parts[parts.size - 1]}"
 }
 
 test "an approved line shows ✓ and its ranking, and isn't a line to check" {
@@ -656,14 +576,6 @@ test "whatever a line says, a approves just that line" (text: Text) {
 test "a adds no row that would approve other words" {
   var screen = Screen("@catchphrase B: ahoy\nB: Hi.\n［A (x］): Ahoy ］ there: you.")
   expect screen.press("na").text().contains("Not approved") and screen.texts().size == 3
-}
-
-// Returns what the cast's page gives as the character's number of lines.
-fn Screen.lines_of(edit self, name: Str) -> Int? {
-  shown = @press("4").text()
-  _ = @press("1")
-  rest = try shown.cut_text("\n│ {name} ").1
-  (try rest.words().first()).to_int()
 }
 
 test "a line in disguise is judged against the voice that's put on, and counts for neither" {
@@ -910,12 +822,6 @@ test "breaking every line before its last word changes nothing that's learned" {
   for keys in ["4", "j", "j", "j", "j"] {
     expect broken.press(keys).text() == whole.press(keys).text()
   }
-}
-
-// Returns the words that are underlined for pointing to this character.
-fn Screen.words_toward(edit self, name: Str) -> List<Text> {
-  speaker = @app.script().cast.speaker(name)
-  drawn_in(@press(""), Style { ..paint.voice(speaker), underline: true })
 }
 
 test "each row of a speech shows the whole line's ranking, and has its words colored" {
