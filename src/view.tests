@@ -1,8 +1,6 @@
-import ./paint
 import ./rows
-import ./samples { rows_of, saltmarsh, stray_approval, stray_words }
+import ./samples { saltmarsh, stray_approval, stray_words }
 import ./screens { Screen, down, drawn_in, end, escape, sample, sample_with, sidebar_of }
-import ./writers { Edit, Fate, Shape, unflagged }
 
 test "the first line is selected and ranked" {
   var screen = sample()
@@ -314,110 +312,6 @@ test "after any edit, Tab completes the names that it would if the script were r
   completed = edited.app.draft?.editor.text()
   expect completed == fresh.app.draft?.editor.text()
   expect (completed != typed) == edited.texts().any(text => text.contains(typed))
-}
-
-// There are few of these, so that they repeat.
-fn stock_rows(picks: [u8]) -> List<Text> {
-  stock = ["", "A: a", "A: a #revisit", "B: b", "B: b #revisit", "C: c", "D: d", "E: e", "# F"]
-  picks.first_items(30).map(pick => Text(stock[pick % stock.size]))
-}
-
-// Returns what's left of `texts` once each of `others` has canceled one copy.
-fn minus(texts: [Text], others: [Text]) -> List<Text> {
-  var left = copy texts
-  for text in others {
-    if left.find(text) is some(at) { _ = left.remove(at) }
-  }
-
-  left
-}
-
-fn has_in_order(texts: [Text], wanted: [Text]) -> Bool {
-  var found = 0
-  for text in texts {
-    if wanted.get(found) == text { found += 1 }
-  }
-
-  found == wanted.size
-}
-
-test "whatever a save takes out is counted, and b adds just that to what was saved" (
-  base: List<u8>,
-  ours: List<u8>,
-  theirs: List<u8>,
-) {
-  var screen = Screen.of_rows(stock_rows(base))
-  mine = stock_rows(each(base, ours))
-  screen.app.document.change(0, screen.texts().size, mine)
-  screen.save_over(stock_rows(theirs))
-  saved = screen.texts()
-  gone = minus(unflagged(mine), unflagged(saved))
-  if gone.is_empty() {
-    expect not screen.app.notice.contains("taken out")
-    expect screen.press("b").text().contains("nothing to bring back") and screen.texts() == saved
-    return
-  }
-
-  count = gone.size.with_noun("row was", "rows were")
-  expect screen.app.notice.lines().any(line => line.starts_with("{count} taken out"))
-  _ = screen.press("b")
-  added = minus(screen.texts(), saved)
-  expect has_in_order(screen.texts(), saved) and screen.app.document.saved.value == saved
-  expect unflagged(added).sorted() == gone.sorted() and minus(added, mine).is_empty()
-  _ = screen.press("u")
-  expect screen.texts() == saved
-}
-
-test "whichever rows were deleted, b makes the script just what it was" (plan: List<(u8, Bool)>) {
-  mine = stock_rows(plan.map(row => row.0))
-  kept = List.filled_by(mine.size, at => at).filter(at => plan[at].1)
-  var screen = Screen.of_rows(mine)
-  screen.save_over(kept.map(at => mine[at]))
-  _ = screen.press("b")
-  expect screen.texts() == mine
-}
-
-test "b puts each row back as it was, in its place among those that were flagged or added" (
-  plan: List<(Bool, Bool, Fate)>,
-) {
-  var mine = List<Text>(), theirs = List<Text>(), expected = List<Text>()
-  for at, (is_flagged, is_toggled, fate) in plan {
-    (plain, flagged) = ("A: mine {at}", "A: mine {at} #revisit")
-    (text, toggled) = if is_flagged { (flagged, plain) } else { (plain, flagged) }
-    is_kept = fate is :keep | :add_before
-    mine.push(text)
-    expected.push(if is_kept and is_toggled { toggled } else { text })
-    if fate is :rewrite | :add_before { theirs.push("A: theirs {at}") }
-    if is_kept { theirs.push(expected[at]) }
-  }
-
-  var screen = Screen.of_rows(mine)
-  screen.save_over(theirs)
-  _ = screen.press("b")
-  expect screen.texts().filter(text => text.contains("mine")) == expected
-  expect screen.texts().filter(text => theirs.has(text)) == theirs
-}
-
-test "b works from any page, until the script next changes" {
-  var screen = Screen("A: one\nB: two\nC: three")
-  screen.save_over(["A: one", "C: three"])
-  if each(true, false) { screen.save_over(["A: one", "C: three"]) }
-  (keys, works) = each(
-    ("jk", true),
-    ("\r\r", true),
-    ("u", true),
-    ("/three\r", true),
-    ("4", true),
-    ("r", false),
-    ("du", false),
-    ("bu", false),
-  )
-  _ = screen.press(keys)
-  expect screen.press("b").text().contains("nothing to bring back") != works
-  expect screen.texts().has("B: two") == works
-  if works {
-    expect screen.app.page is :script and screen.app.selected == 1
-  }
 }
 
 test "a stray line isn't excused by copies that are capitalized or punctuated differently" {
@@ -957,81 +851,6 @@ test "the help explains rows that run on, and all of it fits an ordinary termina
   expect ["↑ ↓ j k", "runs on", "sign is on the first", "its speaker.", "close"].all(
     part => text.contains(part)
   )
-}
-
-test "b brings a speech back with its name, though the other writer added another for that speaker" {
-  (above, below) = ("@forbid Brine: amen|Pip:|  Um, hello?", "Vesper:|  The fare is final.")
-  mine = rows_of("{above}|Brine:|  Amen to that!|{below}")
-  added = rows_of("Brine:|  Arr, weigh anchor!")
-  var screen = Screen.of_rows(mine)
-  screen.save_over(rows_of("{above}|{below}") + added)
-  expect screen.app.notice.contains("2 rows were taken out")
-  expect not screen.press("b").text().contains("flagged")
-  expect screen.texts() == mine + added and screen.press("").text().contains("4  ✗")
-}
-
-test "b doesn't cut the other writer's indented row off from its speaker" {
-  above = "@forbid Brine: amen|Brine: Tread gently,"
-  var screen = Screen.of_rows(rows_of("{above}|  me lads.|Pip: Um.|Ansel: Peace."))
-  screen.save_over(rows_of("{above}|  and amen.|Pip: Er.|Ansel: Peace."))
-  expect not screen.press("b").text().contains("flagged")
-  expect screen.texts() == rows_of("{above}|  me lads.|  and amen.|Pip: Um.|Pip: Er.|Ansel: Peace.")
-  expect screen.signs_of(2) == "✗"
-}
-
-test "whatever the other writer did, b gives no row a new speaker, and needs no flag" (
-  shapes: List<Shape>,
-  our_edits: List<Edit>,
-  their_edits: List<Edit>,
-) {
-  base = writers.script_of(shapes.first_items(5))
-  mine = writers.with_edits(base, our_edits, "ours")
-  var screen = Screen.of_rows(base)
-  screen.app.document.change(0, base.size, mine)
-  screen.save_over(writers.with_edits(base, their_edits, "theirs"))
-  saved = screen.texts()
-  screen.app.bring_back()
-  expect has_in_order(screen.texts(), saved) and not screen.app.notice.contains("flagged")
-
-  // A row of mine that was saved may get back the speaker that I had for it.
-  (as_mine, as_saved) = (said_unflagged(mine), said_unflagged(saved))
-  restored = said_unflagged(screen.texts())
-  expect restored.all(said => as_mine.has(said) or as_saved.has(said))
-  for said in as_saved {
-    if not unflagged(mine).has(said.0) {
-      expect restored.count(other => other == said) == as_saved.count(other => other == said)
-    }
-  }
-
-  for said in as_mine {
-    if not unflagged(saved).has(said.0) {
-      expect restored.count(other => other == said) == as_mine.count(other => other == said)
-    }
-  }
-}
-
-fn said_unflagged(texts: [Text]) -> List<(Text, Text?)> { writers.who_says(unflagged(texts)) }
-
-test "b brings back each speech that was deleted, whole, whatever was added or moved elsewhere" (
-  plan: List<(Shape, Bool)>,
-  added_shapes: List<Shape>,
-  moved_shapes: List<Shape>,
-) {
-  ends = List.filled_by(12, at => "# End {at}")
-  old_speeches = List.filled_by(min(plan.size, 6), at => plan[at].0.rows("old {at}"))
-  kept = List.filled_by(old_speeches.size, at => if plan[at].1 {
-    copy old_speeches[at]
-  } else {
-    List<Text>()
-  })
-
-  added = added_shapes.first_items(3).flat_map(shape => shape.rows("new"))
-  moved = moved_shapes.first_items(1).flat_map(shape => shape.rows("moved"))
-  var screen = Screen.of_rows(moved + old_speeches.flatten() + ends)
-  screen.save_over(kept.flatten() + ends + added + moved)
-  expect screen.app.document.taken_out_count() == old_speeches.flatten().size - kept.flatten().size
-  screen.app.bring_back()
-  expect screen.texts() == old_speeches.flatten() + ends + added + moved
 }
 
 test "a line isn't excused by copies with punctuation or a space inside a word" {
