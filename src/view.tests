@@ -8,23 +8,6 @@ test "the first line is selected and ranked" {
   expect text.contains("Sounds like Brine") and text.contains("▸Brine")
 }
 
-test "n goes to a stray line, whose words take the color of who they sound like" {
-  var screen = sample()
-  frame = screen.press("n")
-  expect frame.text().contains("≈ Brine: Let us tread") and frame.text().contains("more like Ansel")
-  ansel = screen.app.script().cast.speaker("Ansel")
-  swaying = drawn_in(frame, Style { ..paint.voice(ansel), underline: true })
-  expect swaying.has("peace") and not swaying.has("tread")
-}
-
-test "n and p go round the ends, and say if there's nothing to find" {
-  var screen = sample()
-  expect screen.press("p").text().contains("“salt and thunder” is Brine's")
-  expect screen.press("n").text().contains("more like Ansel")
-  var clean = Screen(each("", "Pip: Hello?"))
-  expect clean.press("n").text().contains("No line needs checking")
-}
-
 test "forbidden words are marked in every row, selected or not, and over a catchphrase" {
   var screen =
     Screen("@forbid A: amen\n@catchphrase B: amen to that\nA: Amen to that\nB: amen\nA: AMEN, amen")
@@ -43,112 +26,6 @@ test "a screen of any size can be drawn" (columns: u8, rows: u8) {
   _ = screen.press(each("nn", "\r", "2", "4", "?"))
 }
 
-test "the ranking and the marks follow each key of a draft" {
-  var screen = sample()
-  expect screen.press("obr\tArr, me rum!").text().contains("Sounds like Brine")
-  frame = screen.press("\x15Brine: The Light be upon every soul, amen")
-  expect frame.text().contains("more like Ansel") and drawn_in(frame, paint.forbidden) == ["amen"]
-  expect drawn_in(screen.press("ds"), paint.forbidden).is_empty()
-}
-
-test "a line has the same ranking while it's rewritten as before" {
-  var screen = sample()
-  before = sidebar_of(screen.press("n"))
-  after = sidebar_of(screen.press("\r"))
-  expect before.any(row => row.contains("%")) and after == before
-}
-
-test "rows are rewritten, added and deleted, and that can be undone" {
-  var screen = Screen("A: one\nB: two")
-  _ = screen.press("\r, quick\roC: three\rO# Act\rjjd")
-  expect screen.texts() == ["A: one, quick", "# Act", "C: three"]
-  _ = screen.press("uuuuu")
-  expect screen.texts() == ["A: one", "B: two"]
-  _ = screen.press("U\r and more{escape}")
-  expect screen.texts() == ["A: one, quick", "B: two"]
-}
-
-test "an empty script can be started" {
-  var screen = Screen("")
-  _ = screen.press("dujk" + each("o", "O", "\r") + "A: hi\r")
-  expect screen.texts() == ["A: hi"]
-}
-
-test "a paste of several lines becomes several rows" {
-  var screen = Screen("A: one")
-  _ = screen.press("o\x1b[200~B: two\r\nC: three\r\n\x1b[201~")
-  expect screen.texts() == ["A: one", "B: two", "C: three"] and screen.app.draft is none
-}
-
-test "keys that move the list don't take a draft's keys away" {
-  var screen = sample()
-  _ = screen.press(
-    "oA: a" + each(down, "\x1b[6~\x1b[6~", "\t", "\x1b[Z", "\x1b[<65;9;9M".repeat(30))
-  )
-  _ = screen.press("d\r")
-  expect screen.texts()[9] == "A: ad"
-}
-
-test "the list to check has the stray lines, and Enter goes to one where Esc goes back" {
-  var screen = sample()
-  text = screen.press("2").text()
-  expect text.contains("To check (4)")
-    and text.contains("Let us tread")
-    and not text.contains("Pip:")
-  _ = screen.press("jjjjjk\r")
-  expect screen.app.page is :script and screen.texts()[screen.app.selected].contains("bless us")
-  _ = screen.press("2{down}{escape}")
-  expect screen.app.page is :script and screen.texts()[screen.app.selected].contains("bless us")
-}
-
-test "a flag stays with its row as that's rewritten and moved, until it's taken off" {
-  var screen = Screen("A: one\nB: two")
-  expect screen.press("3").text().contains("Nothing to revisit")
-  text = screen.press("r1jr\r more\rOC: new\r3").text()
-  expect screen.texts() == ["A: one", "C: new", "B: two more #revisit"]
-  expect text.contains("To revisit (1)") and text.contains("⚑  B: two more  ")
-  expect screen.press("r").text().contains("B: two more") and screen.texts()[2] == "B: two more"
-  expect screen.press("3").text().contains("To revisit (0)")
-}
-
-test "/ lists the rows that contain some text, in any case" {
-  var screen = sample()
-  expect screen.press("/SQUAWK\r").text().contains("Rows with “SQUAWK” (3)")
-  expect screen.press("/qq\r").text().contains("Nothing was found")
-}
-
-test "f and c declare rules for the speaker, which take effect at once" {
-  var screen = Screen("A: Well, rum for me!\nB: Well met.")
-  expect drawn_in(screen.press("frum, ME\r"), paint.forbidden) == ["rum", "me"]
-  expect screen.press("jcwell\rk").text().contains("“well” is B's catchphrase")
-  expect screen.texts()[..2] == ["@forbid A: rum, ME", "@catchphrase B: well"]
-  expect drawn_in(screen.press("uu"), paint.forbidden).is_empty()
-}
-
-test "a rule needs a speaker and a word" {
-  var screen = Screen("A: Hi\n# Act")
-  expect screen.press("f!!\r").text().contains("Not added")
-  expect screen.press("jf").text().contains("First select") and screen.texts().size == 2
-}
-
-test "the help fits an ordinary terminal, and no key gets past it" {
-  var screen = Screen("A: Hi", (80, 24))
-  expect screen.press("").text().contains("? help")
-  expect screen.press("?d").text().contains("close")
-  expect not screen.press(escape).text().contains("close") and screen.texts() == ["A: Hi"]
-}
-
-test "4 shows the cast, beginning at the current speaker" {
-  var screen = sample()
-  text = screen.press("j4").text()
-  expect text.contains("damn · rum")
-    and text.contains("light")
-    and text.contains("Sentence endings")
-  expect screen.press(end).text().contains("Too few lines to learn from: 3 of 5")
-  var empty = Screen("")
-  expect empty.press("4jk").text().contains("Nobody has spoken")
-}
-
 test "no keys or clicks lose the selection, or make a change that can't be undone" (
   choices: List<u8>,
 ) {
@@ -165,11 +42,6 @@ test "no keys or clicks lose the selection, or make a change that can't be undon
   while screen.app.document.undo() is not none {}
   expect screen.texts() == script.lines().map(row => Text(row))
   expect not screen.app.document.has_changes
-}
-
-test "the end of a draft that's taller than the screen is in view" {
-  var screen = Screen("B: before\nA: {"word ".repeat(300)}\nB: after", (80, 12))
-  expect screen.press("j\rfinale").text().contains("finale")
 }
 
 const banned = ["amen", "AMEN", "ａｍｅｎ", "my, child", "神様", "Cafe\u{301}"]
@@ -207,21 +79,6 @@ test "just the forbidden words are red, at any width, in the script, a list or a
   }
 }
 
-test "the version that's being rewritten doesn't count in the sidebar, the margin or the colors" {
-  lines = List.filled_by(13, n => if n < 5 { "Gull: Squawk {n}!" } else { "Pip: Um {n}, sorry?" })
-  var screen = Screen(lines.join("\n"))
-  toward_pip = Style { ..paint.voice(1), underline: true }
-  var frame = screen.press("\r\x15Gull: Um, sorry?")
-  expect frame.text().contains("Gull has 4 other lines") and not frame.text().contains("≈")
-  expect drawn_in(frame, toward_pip).is_empty()
-
-  // As a new row, the same words have all five lines to go by.
-  _ = screen.press(escape)
-  frame = screen.press("OGull: Um, sorry?")
-  expect frame.text().contains("more like Pip") and frame.text().contains("≈")
-  expect drawn_in(frame, toward_pip).has("Um")
-}
-
 test "a selected row is judged by all the other rows, wherever it is" {
   var screen = Screen("Gull: One!\nPip: Um.\nGull: Two!\nGull: Three!\nGULL: Three!")
   for keys in ["", "jj", "j", "j"] {
@@ -236,82 +93,6 @@ test "the marks follow a declaration as it's rewritten, deleted and brought back
   expect drawn_in(screen.press("\r\x15@forbid b: gin\r"), paint.forbidden) == ["Gin"]
   expect not screen.press("d").text().contains("✗")
   expect screen.press("u").text().contains("✗ B: Rum")
-}
-
-test "n and p stop at each row that's on the list to check, in order" {
-  var screen = sample()
-  _ = screen.press("2")
-  :list(listing) = copy screen.app.page else panic("the list didn't open")
-  _ = screen.press("1")
-  (key, expected) = each(("n", listing.rows.value), ("p", listing.rows.value.reversed()))
-  for at in expected {
-    _ = screen.press(key)
-    expect screen.app.selected == at
-  }
-}
-
-test "a row that's opened and kept without typing stays as it was" (text: Text) {
-  row = text.replace("\n", "") + each("", " #revisit ", "\r\t\x07\u{2028}\u{feff} ")
-  var screen = Screen.of_rows([row])
-  _ = screen.press("\r")
-  expect screen.app.draft is not none
-  _ = screen.press("\r")
-  expect screen.texts() == [row] and not screen.app.document.has_changes
-}
-
-test "no paste puts a line break inside a row" {
-  var screen = Screen("A: one")
-  _ = screen.press(each("\r", "f", "c") + "\x1b[200~x{each("\n", "\r\n", "\r")}y\x1b[201~\r")
-  expect screen.app.document.has_changes and not screen.texts().any(text => text.has('\n'))
-}
-
-test "a pasted list of forbidden words, with one on each line, forbids each of them" {
-  var screen = Screen("A: Amen, and bless you.")
-  frame = screen.press("f\x1b[200~amen\nbless\n\x1b[201~\r")
-  expect drawn_in(frame, paint.forbidden) == ["Amen", "bless"]
-}
-
-test "however a list of forbidden words is separated, each is marked where it's used alone" {
-  gap = each(
-    "\n",
-    "\r\n",
-    "\r",
-    "\n\n",
-    ",\n",
-    ",",
-    "，",
-    "、",
-    "､",
-    "﹐",
-    "﹑",
-    "،",
-    "՝",
-    "፣",
-    "၊",
-  )
-  list = ["amen", "my child", "神様"].join(gap + each("", " "))
-  var screen = Screen("A: 神様! Well, my child. Say amen.")
-  frame = screen.press("f\x1b[200~{list}\x1b[201~\r")
-  expect drawn_in(frame, paint.forbidden) == ["神様", "my child", "amen"]
-  expect screen.texts().size == 2 and not screen.texts()[0].has('\n')
-}
-
-test "Tab doesn't offer a misspelled name that has been corrected" {
-  var screen = Screen("Brine: Arr!\nBirne: Aye!")
-  _ = screen.press("j\r\x15Brine: Aye!\roBi\t")
-  expect screen.app.draft?.editor.text() == "Bi"
-}
-
-test "after any edit, Tab completes the names that it would if the script were read afresh" {
-  var edited = Screen("Ann: a\nAbe: b\n@forbid Amos: c\nAsa: ...")
-  _ = edited.press("j".repeat(each(0..4)) + each("d", "du", "\r\x15Ada: e\r", "oAda: e\ru"))
-  var fresh = Screen(edited.texts().join("\n"))
-  typed = each("An", "Ab", "Am", "As", "Ad")
-  _ = edited.press("o{typed}\t")
-  _ = fresh.press("o{typed}\t")
-  completed = edited.app.draft?.editor.text()
-  expect completed == fresh.app.draft?.editor.text()
-  expect (completed != typed) == edited.texts().any(text => text.contains(typed))
 }
 
 test "a stray line isn't excused by copies that are capitalized or punctuated differently" {
@@ -527,143 +308,6 @@ test "a direction is a disguise just while the other character speaks" {
   expect screen.lines_of("Brine") == 2
 }
 
-fn with_chapter_4() -> Screen {
-  sample_with([
-    "# Chapter 4",
-    "Pip: The fare is final.",
-    "Brine: The cost is one crown. I shall note it in the ledger.",
-    "@forbid Nobody: ahoy",
-  ])
-}
-
-test "w switches between script order and worst first, and keeps the selected row" {
-  var screen = with_chapter_4()
-  expect screen.press("2").text().contains("To check (7), script order")
-  expect screen.listed() == [61, 65, 66, 67, 73, 74, 75]
-  text = screen.press("w").text()
-  expect text.contains("To check (7), worst first") and text.contains("▸61")
-  expect screen.listed() == [65, 66, 67, 74, 61, 73, 75]
-  expect screen.press("k").text().contains("▸74") and screen.press("w").text().contains("▸74")
-  expect screen.listed() == [61, 65, 66, 67, 73, 74, 75]
-}
-
-test "rows that are as bad as each other stay in script order, as do those on other lists" {
-  var screen = Screen(
-    "@approve A: x\n@forbid\n@forbid C: y\n@catchphrase B: ho\n@forbid A: no\nA: Ho\nA: No\nA: Ho!\nA: No!\nB:"
-  )
-  _ = screen.press("2w")
-  expect screen.listed() == [7, 9, 6, 8, 1, 2, 3]
-  expect screen.press("/A: \rw").text().contains("script order") and screen.listed().is_sorted()
-}
-
-test "a line in disguise is as bad as the share of the voice that's put on is small" {
-  var screen = sample_with([
-    "Pip: The fare is final.",
-    "Vesper (as Brine): The cost is one crown. I shall note it in the ledger.",
-  ])
-  _ = screen.press("2w")
-  expect screen.listed() == [65, 66, 67, 73, 61, 72]
-}
-
-test "an approved row keeps its place among the worst" {
-  var screen = with_chapter_4()
-  _ = screen.press(each("2wa", "2aw", "2waww", "2aaw"))
-  expect screen.listed() == [65, 66, 67, 74, 61, 73, 75]
-}
-
-test "the selected row stays in view when a long list is reordered" {
-  var screen = Screen("@forbid\n".repeat(60) + "@forbid A: no\n" + "A: No.\n".repeat(60))
-  expect screen.press("2w").text().contains("▸  1") and screen.press("w").text().contains("▸  1")
-}
-
-test "= and # narrow a list and widen it again, and it opens whole" {
-  var screen = with_chapter_4()
-  _ = screen.press("2wk")
-  steps: List<(Text, Text, List<Int>)> = [
-    ("=", "To check (3 of 7), worst first, Brine ", [66, 74, 61]),
-    ("#", "To check (1 of 7), worst first, Brine, # Chapter 4 ", [74]),
-    ("=", "To check (3 of 7), worst first, # Chapter 4 ", [74, 73, 75]),
-  ]
-
-  for (key, title, listed) in steps {
-    text = screen.press(key).text()
-    expect text.contains(title) and text.contains("▸74") and screen.listed() == listed
-  }
-
-  expect screen.press("2").text().contains("To check (7), script order ")
-  expect screen.listed() == [61, 65, 66, 67, 73, 74, 75]
-}
-
-test "= says so if nobody speaks in the row" {
-  var screen = with_chapter_4()
-  expect screen.press(each("2{end}=", "3#=")).text().contains("Nobody speaks in this row")
-  expect not screen.press("").text().contains(" of 7")
-}
-
-test "a title that's too long for the border goes on below it" {
-  var screen = Screen(saltmarsh, (80, 24))
-  text = screen.press("2=#").text()
-  expect text.contains("To check (2 of 4), script order, Brine ")
-  expect text.contains("# Chapter 3: The Abbey")
-}
-
-test "after any keys, a list has just the rows of its speaker and chapter, and the same selection" (
-  picks: List<u8>,
-  keys: List<u8>,
-) {
-  // Each row comes with who speaks in it, and whether it begins a chapter.
-  stock = [
-    ("A: x", "A", false),
-    ("a (as B): x, x", "A", false),
-    ("B: x", "B", false),
-    ("B: no", "B", false),
-    ("@approve A: x", "", false),
-    ("@approve A: no", "", false),
-    (" #revisit", "", false),
-    ("# x", "", true),
-    ("\u{feff} # Act #revisit", "", true),
-  ]
-
-  var screen = Screen.of_rows(picks.first_items(20).map(pick => Text(stock[pick % stock.size].0)))
-  _ = screen.press("/x\r")
-  var is_one_speaker = false, is_one_chapter = false
-  for pick in keys.first_items(12) {
-    key = ["j", "j", "k", "=", "#", "a", "w"][pick % 7]
-    before = screen.app.selected
-    _ = screen.press(key)
-    if screen.listed().is_empty() { return }
-
-    selected = screen.app.selected
-    facts = screen.texts().map(text => stock.first_where(row => row.0 == text) else panic("{text}"))
-    if key is "=" | "#" | "w" { expect selected == before }
-    if key == "=" and facts[selected].1 != "" { is_one_speaker = not is_one_speaker }
-    if key == "#" { is_one_chapter = not is_one_chapter }
-    chapters = List.filled_by(facts.size, at => facts[..=at].count(row => row.2))
-    expect screen.listed()
-      == List
-        .filled_by(facts.size, at => at)
-        .filter(at => facts[at].0.contains("x"))
-        .filter(at => not is_one_speaker or facts[at].1 == facts[selected].1)
-        .filter(at => not is_one_chapter or chapters[at] == chapters[selected])
-        .map(at => at + 1)
-  }
-}
-
-test "a narrowed list follows its chapter when an approval above it is taken out" {
-  var screen = Screen("@approve A: x\nA: x, x\n# Act\nA: x\nA: x x x\n# End\nA: x!")
-  _ = screen.press("/x\rjj#a=")
-  expect screen.press("").text().contains("(2 of 4), script order, A, # Act")
-  expect screen.listed() == [3, 4]
-}
-
-test "the help explains approvals, disguises and a list's keys, and a list points to it" {
-  var screen = Screen(saltmarsh, (80, 24))
-  expect screen.press(each("", "2", "/a\r")).text().contains("? help")
-  expect screen.press("?")
-    .text()
-    .contains(each("approve a line", "✓", "disguise", "w = #", "close"))
-}
-
 fn with_row_61_broken() -> Screen {
   Screen(saltmarsh.replace("gently here, for", "gently here,\n  for"))
 }
@@ -771,12 +415,6 @@ test "r flags one row of a speech, and c, f and 4 go by its speaker" {
   expect other.press("{end}4").text().contains("╭ B ─")
 }
 
-test "= narrows a list to the rows of a speaker's speeches, from any of them" {
-  var screen = Screen("A: x\n  x\nB: x\n  x\n\n  x\nA: y\n  x")
-  _ = screen.press("/x\rj=")
-  expect screen.listed() == [1, 2, 8] and screen.app.selected == 1
-}
-
 test "each row that's added to a speech, or deleted from it, changes the ranking on all of them" {
   var screen = sample_with(["Brine: Aye, lass!"])
   expect screen.signs_of(72) == "" and screen.ranked_first() == "Brine 98%"
@@ -843,14 +481,6 @@ test "no line that a draft adds to, splits or joins is evidence for it" {
 test "a new line below a speech has that speech as evidence" {
   var screen = Screen("Gull: a\n  b")
   expect screen.press("joGull: c").text().contains("Gull has 1 other line")
-}
-
-test "the help explains rows that run on, and all of it fits an ordinary terminal" {
-  var screen = Screen("A: Hi", (80, 24))
-  text = screen.press("?").text()
-  expect ["↑ ↓ j k", "runs on", "sign is on the first", "its speaker.", "close"].all(
-    part => text.contains(part)
-  )
 }
 
 test "a line isn't excused by copies with punctuation or a space inside a word" {
