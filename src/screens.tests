@@ -27,6 +27,10 @@ pub fn sample() -> Screen { Screen(saltmarsh) }
 
 pub fn sample_with(added: [Str]) -> Screen { Screen(saltmarsh + added.join("\n")) }
 
+pub fn with_row_61_broken() -> Screen {
+  Screen(saltmarsh.replace("gently here, for", "gently here,\n  for"))
+}
+
 // Acting on the editor
 
 pub fn Screen.press(edit self, keys: Str) -> Frame {

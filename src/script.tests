@@ -1,9 +1,11 @@
 import random
 import ./samples { saltmarsh }
 
-fn sample() -> Script { Script.new(saltmarsh.lines().map(row => Text(row))) }
+// The tests of copies, approvals, disguises and speeches use these helpers too.
 
-fn problems(script: Script) -> List<Text> {
+pub fn sample_script() -> Script { Script.new(saltmarsh.lines().map(row => Text(row))) }
+
+pub fn problems(script: Script) -> List<Text> {
   List.filled_by(script.rows.size, at => at).filter_map(at => {
     problem = match try script.problem(at) {
       :borrowed(owner) => "borrowed from {script.cast.names[owner]}"
@@ -16,13 +18,14 @@ fn problems(script: Script) -> List<Text> {
 }
 
 // Reviews a speech of one row, in place of the row at `replacing`, or else as a new row.
-fn Script.review_row(self, text: Str, replacing: Size?) -> Review? {
-  if replacing is some(at) { @review(text, [], at, at + 1) } else { @review(text, [], 0, 0) }
+pub fn review_row(script: Script, text: Str, replacing: Size?) -> Review? {
+  (start, end) = if replacing is some(at) { (at, at + 1) } else { (0, 0) }
+  script.review(text, [], start, end)
 }
 
 // Gives the verdict by name, since two scripts may number their casts differently.
-fn verdict_text(script: Script, text: Str, replacing: Size?) -> Text {
-  review = script.review_row(text, replacing) else return "no speaker"
+pub fn verdict_text(script: Script, text: Str, replacing: Size?) -> Text {
+  review = review_row(script, text, replacing) else return "no speaker"
   :ranked(ranking) = review.verdict else return "{review.verdict}"
   shares = ranking.guesses.map(guess => {
     "{script.cast.names[guess.speaker]} {guess.share.to_fixed(6)}"
@@ -31,8 +34,30 @@ fn verdict_text(script: Script, text: Str, replacing: Size?) -> Text {
   shares.sorted().join(", ")
 }
 
+pub fn line_counts(script: Script) -> List<Text> {
+  script.speakers().map(((speaker, count)) => "{script.cast.names[speaker]} {count}").sorted()
+}
+
+// Writes the words in the cases, and with the spaces and marks between them, that `seed` picks.
+pub fn variant(said: Str, seed: u8) -> Text {
+  gaps = [" ", "   ", ", ", "! ", "... ", "?", "—", " “", "' ", "\t", "。", "-"]
+  var rng = random.new(seed), text = ""
+  for word in said.words() {
+    spellings: [Text] = [
+      word,
+      word.upper_ascii(),
+      "*{word}*",
+      word.replace("'", "’"),
+      word.replace("'", ""),
+    ]
+    text.add(spellings[rng.below(spellings.size)] + gaps[rng.below(gaps.size)])
+  }
+
+  text
+}
+
 test "the sample's stray lines are found, and no others" {
-  expect problems(sample()) == [
+  expect problems(sample_script()) == [
     "Brine: Let us tr: like Ansel",
     "Vesper: Um, sorr: forbidden",
     "Brine: May the L: forbidden",
@@ -41,7 +66,7 @@ test "the sample's stray lines are found, and no others" {
 }
 
 test "each line gets the verdict that it would if it had never been written" {
-  whole = sample()
+  whole = sample_script()
   for at, row in whole.rows {
     var without = whole.texts()
     _ = without.remove(at)
@@ -51,8 +76,8 @@ test "each line gets the verdict that it would if it had never been written" {
 
 test "neither a copy of a line nor the version that's being rewritten vouches for it" {
   stray = "Brine: Let us pray for mercy."
-  plain = sample()
-  var script = sample()
+  plain = sample_script()
+  var script = sample_script()
   script.splice(0, 0, [stray, "BRINE (again): Let us pray for mercy. #revisit"])
   expect verdict_text(script, stray, 0) == verdict_text(plain, stray, none)
 
@@ -63,13 +88,13 @@ test "neither a copy of a line nor the version that's being rewritten vouches fo
 test "a character's own line doesn't count toward having enough" {
   texts = List.filled_by(11, n => if n < 5 { "Gull: Squawk {n}!" } else { "Pip: Um {n}?" })
   script = Script.new(texts + [texts[1]])
-  expect script.review_row(texts[0], 0)?.verdict == :too_few_lines(4)
-  expect script.review_row("Gull: Um?", none)?.verdict is some(:ranked(_))
-  expect script.review_row("Stranger: Um?", none)?.verdict == :too_few_lines(0)
+  expect review_row(script, texts[0], 0)?.verdict == :too_few_lines(4)
+  expect review_row(script, "Gull: Um?", none)?.verdict is some(:ranked(_))
+  expect review_row(script, "Stranger: Um?", none)?.verdict == :too_few_lines(0)
 }
 
 test "a forbidden word is a problem for a favorite word, and for a character with no verdict" {
-  var script = sample()
+  var script = sample_script()
   script.splice(script.rows.size, 0, ["@forbid gull: squawk", "@forbid Brine: arr"])
   found = problems(script)
   expect found.count(row => row.starts_with("Gull: Squawk") and row.ends_with("forbidden")) == 3
@@ -82,7 +107,7 @@ test "a declaration that can't take effect is a problem" {
 }
 
 test "after any edits, it judges as it would if it were read afresh" (edits: List<(u8, u8, u8)>) {
-  pool = sample().texts()
+  pool = sample_script().texts()
   var script = Script.new(pool), texts = copy pool
   for (place, count, source) in edits.first_items(10) {
     at = Int(place) % (texts.size + 1)
@@ -100,7 +125,7 @@ test "after any edits, it judges as it would if it were read afresh" (edits: Lis
 }
 
 test "a portrait has the character's own habits" {
-  script = sample()
+  script = sample_script()
   brine = script.portrait(script.cast.speaker("Brine")) else panic("Brine has enough lines")
   expect brine.words[..3].has("ye") and not brine.words.has("the") and brine.last_words.has("matey")
   expect brine.stops.max_by(((_, count)) => count)?.0 == :exclamation
@@ -109,18 +134,18 @@ test "a portrait has the character's own habits" {
 }
 
 test "no line sounds like a hero who has never said a word" {
-  var script = sample()
+  var script = sample_script()
   script.splice(0, 0, ["...", "!", "?", "...!", "...?", "!!"].map(said => "Hero: {said}"))
   mixed = "Brine: Is the Light, like, precise, ye dogs? Um, my child, the cost. Aye! Crowns, rum."
   expect not verdict_text(script, mixed, none).contains("Hero")
-  expect script.review_row("Hero: Hello.", none)?.verdict == :too_few_lines(0)
+  expect review_row(script, "Hero: Hello.", none)?.verdict == :too_few_lines(0)
 }
 
 test "lines that have no words change nobody's verdict" (added: List<(u8, u8)>) {
   names = ["Hero", "Gull", "Brine"]
   marks = ["", "...", "!", "?", "—", "♪", "😀", "…!"]
-  plain = sample()
-  var script = sample()
+  plain = sample_script()
+  var script = sample_script()
   script.splice(0, 0, added.first_items(40)
     .map(((name, mark)) => { "{names[name % names.size]}: {marks[mark % marks.size]}" }))
 
@@ -149,31 +174,13 @@ test "a direction that has a colon in it isn't part of what's said" {
   expect script.problem(1) is none and script.rows[1].line?.said == "Arr!"
 }
 
-// Writes the words in the cases, and with the spaces and marks between them, that `seed` picks.
-fn variant(said: Str, seed: u8) -> Text {
-  gaps = [" ", "   ", ", ", "! ", "... ", "?", "—", " “", "' ", "\t", "。", "-"]
-  var rng = random.new(seed), text = ""
-  for word in said.words() {
-    spellings: [Text] = [
-      word,
-      word.upper_ascii(),
-      "*{word}*",
-      word.replace("'", "’"),
-      word.replace("'", ""),
-    ]
-    text.add(spellings[rng.below(spellings.size)] + gaps[rng.below(gaps.size)])
-  }
-
-  text
-}
-
 test "however its copies are written, a line is judged as if there were none" (
   seeds: List<u8>,
   own_seed: u8,
 ) {
   said = "the ledger doesn't require a precise audit"
-  plain = sample()
-  var script = sample()
+  plain = sample_script()
+  var script = sample_script()
   stray = "Pip: {variant(said, own_seed)}"
   script.splice(0, 0, [stray] + seeds.first_items(8).map(seed => "PIP: {variant(said, seed)}"))
   expect verdict_text(script, stray, each(some(Size(0)), none)) == verdict_text(plain, stray, none)
@@ -194,22 +201,22 @@ test "lines count as one just if they have the same speaker and letters, in the 
 
   kept = chosen[first_kept..].map(pair => pair.0).filter(line => line.0 == "A")
   by_a = Set.of(kept.map(line => line.1.replace(" ", "")))
-  expect script.review_row("A: Now, here!", none)?.verdict
+  expect review_row(script, "A: Now, here!", none)?.verdict
     == :too_few_lines(by_a.count(letters => letters != "nowhere"))
-  expect script.review_row("A: Hello.", none)?.verdict == :too_few_lines(by_a.size)
+  expect review_row(script, "A: Hello.", none)?.verdict == :too_few_lines(by_a.size)
 }
 
 test "a game's line break does just what two spaces would, anywhere in a speech" (picks: List<u8>) {
   pieces = ["amen", "my", "child", "n", "神", "Mr", "3", ".", "!", "'", "\\", " ", "|", "|", "|"]
   text = "Brine: *{picks.first_items(20).map(pick => pieces[pick % pieces.size]).join("")}*"
-  var script = sample()
+  var script = sample_script()
   script.splice(0, 0, [
     "@forbid Brine: my child, 神",
     `@forbid Brine: 3\nn`,
     "@catchphrase Pip: n n",
   ])
-  broken = script.review_row(text.replace("|", `\n`), none) else panic("Brine speaks")
-  spaced = script.review_row(text.replace("|", "  "), none) else panic("Brine speaks")
+  broken = review_row(script, text.replace("|", `\n`), none) else panic("Brine speaks")
+  spaced = review_row(script, text.replace("|", "  "), none) else panic("Brine speaks")
   expect broken.marks == spaced.marks and broken.clues == spaced.clues
   expect broken.line.wording() == spaced.line.wording() and broken.verdict == spaced.verdict
 }
@@ -220,50 +227,6 @@ test "a game's line break is a space in a declared phrase too, but not in a name
   expect Script.new([`@forbid A: \n`, "A: n"]).problem(0) == :bad_declaration
 }
 
-test "an approval changes nothing but the ≈ of that speaker saying those words" (
-  picks: List<(u8, u8, u8, u8)>,
-) {
-  names = ["Brine", "Ansel", "Vesper", "Nobody"]
-  sayings = ["peace my child", "my child peace", "peace my", "salt and thunder", "sorry amen"]
-  var lines = List<(Text, Text)>(), approved = List<(Text, Text)>(), declared = List<Text>()
-  var texts = List<Text>()
-  for (kind, name, saying, seed) in picks.first_items(12) {
-    line: (Text, Text) = (names[name % names.size], sayings[saying % sayings.size])
-    if kind % 2 == 0 {
-      lines.push(line)
-      texts.push("{line.0} [low]: {variant(line.1, seed)}")
-    } else {
-      approved.push(line)
-      declared.push("@approve {line.0.upper_ascii()}: {variant(line.1, seed)}")
-    }
-  }
-
-  plain = Script.new(texts + sample().texts())
-  var script = copy plain
-  script.splice(0, 0, declared)
-  for at, text in plain.texts() {
-    is_covered = lines.get(at) is some(line) and approved.has(line)
-    is_hidden = is_covered and plain.problem(at) != :forbidden
-    place = at + declared.size
-    expect script.problem(place) == if is_hidden { none } else { plain.problem(at) }
-    expect (script.review_row(text, place)?.is_approved == true) == is_covered
-    expect verdict_text(script, text, place) == verdict_text(plain, text, at)
-  }
-
-  for at, line in approved {
-    expect script.problem(at) == if lines.has(line) { none } else { some(Problem.idle_approval) }
-  }
-
-  script.splice(0, declared.size, [])
-  expect problems(script) == problems(plain)
-}
-
-test "an approval for a name that isn't in the cast doesn't cover another newcomer" {
-  script = Script.new(["@approve Ann: Hello."])
-  expect script.review_row("Bob: Hello.", none)?.is_approved == false
-  expect script.review_row("Ann: Hello.", none)?.is_approved == true
-}
-
 test "a character is in the cast for as long as they have a row, with words or without" (
   said: Text,
 ) {
@@ -272,75 +235,6 @@ test "a character is in the cast for as long as they have a row, with words or w
     script.splice(0, 1, [])
     expect script.has_lines(0) == is_in_cast and script.speakers().is_empty() != is_in_cast
   }
-}
-
-fn line_counts(script: Script) -> List<Text> {
-  script.speakers().map(((speaker, count)) => "{script.cast.names[speaker]} {count}").sorted()
-}
-
-test "after any edits, it has learned what it would with the lines in disguise left out" (
-  edits: List<(u8, u8, u8, u8)>,
-) {
-  names = ["Brine", "Ansel", "Gull", "Ann", "Bob"]
-  sayings = ["Peace, my child.", "Arr, ye dogs!", "Squawk! Amen!", "..."]
-  plain = sample().texts()
-  var script = sample(), lines = List<(Text, Text, Text)>()
-  for (place, name, pose, saying) in edits.first_items(12) {
-    at = Int(place) % (lines.size + 1)
-    if place % 3 == 0 and at < lines.size {
-      _ = lines.remove(at)
-      script.splice(plain.size + at, 1, [])
-    } else {
-      line: (Text, Text, Text) = (
-        names[name % names.size],
-        names.get(Int(pose) % 7) else "if praying",
-        sayings[saying % sayings.size],
-      )
-      lines.insert(at, line)
-      script.splice(plain.size + at, 0, ["{line.0} (as {line.1}): {line.2}"])
-    }
-  }
-
-  speaking = names[..3].map(name => Text(name)) + lines.map(line => line.0)
-  undisguised = lines.filter(line => line.1 == line.0 or not speaking.has(line.1))
-  model = Script.new(plain + undisguised.map(line => "{line.0}: {line.2}"))
-  for name in names {
-    probe = "{name}: Peace, ye dogs! Squawk."
-    expect verdict_text(script, probe, none) == verdict_text(model, probe, none)
-    expect script.has_lines(script.cast.speaker(name)) == speaking.has(name)
-  }
-
-  expect line_counts(script).filter(row => not row.ends_with(" 0"))
-    == line_counts(model).filter(row => not row.ends_with(" 0"))
-}
-
-test "a line in disguise is ranked as if the other had said it" {
-  plain = sample()
-  said = each("Let us pray for mercy.", "Salt and thunder! Run!", "Um, is it, like, a crown?")
-  var script = sample()
-  script.splice(0, 0, ["Brine (as Ansel): {said}", "Brine: {said.upper_ascii()}"])
-  expect verdict_text(script, script.rows[0].text, 0) == verdict_text(plain, "Ansel: {said}", none)
-  expect script.problem(0) == plain.review_row("Ansel: {said}", none)?.problem()
-}
-
-test "the same words from the voice that's put on aren't a copy, and don't share an approval" {
-  texts = List.filled_by(10, n => if n < 5 { "A: Arr {n}" } else { "B: Um {n}" })
-  script = Script.new(texts + [Text("@approve B: Um 5"), Text("@approve A: Um 6")])
-  review = script.review_row("A (as B): Um 5", none) else panic("A speaks")
-  expect review.verdict is :ranked(_) and not review.is_approved
-  expect script.review_row("A (as B): Um 6", none)?.is_approved == true
-  expect script.review_row("A (as B): Arr 1", none)?.verdict == :too_few_lines(4)
-}
-
-test "a character who only speaks in disguise can be posed as, and their declarations have effect" {
-  script = Script.new(["@forbid A: x", "@approve A: Hi", "A (as B): Hi", "B (as A): Ho"])
-  expect problems(script).is_empty() and line_counts(script) == ["A 0", "B 0"]
-}
-
-test "a draft isn't in disguise as someone whose only line it replaces" {
-  script = Script.new(["A: Hi", "B: Ho"])
-  expect script.review_row("A (as B): Ho", 1)?.voice == 0
-    and script.review_row("A (as B): Ho", 0)?.voice == 1
 }
 
 // Each of these rows comes with who it names, and with its words if it has a label or can run on.
@@ -384,7 +278,7 @@ fn unbroken(texts: [Text]) -> List<Text> {
 test "after any edits, a speech is judged and learned as it would be in one row" (
   edits: List<(u8, u8, List<u8>)>,
 ) {
-  plain = sample().texts() + [Text("")]
+  plain = sample_script().texts() + [Text("")]
   var script = Script.new(plain), texts = List<Text>()
   for (place, count, picks) in edits.first_items(10) {
     at = Int(place) % (texts.size + 1)

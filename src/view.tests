@@ -1,6 +1,8 @@
 import ./rows
-import ./samples { saltmarsh, stray_approval, stray_words }
-import ./screens { Screen, down, drawn_in, end, escape, sample, sample_with, sidebar_of }
+import ./samples { saltmarsh }
+import ./screens {
+  Screen, down, drawn_in, end, escape, sample, sample_with, sidebar_of, with_row_61_broken,
+}
 
 test "the first line is selected and ranked" {
   var screen = sample()
@@ -134,184 +136,6 @@ test "a forbidden word is marked straight after a game's line break, which is sh
   expect frame.text().contains(`Brine: Hold.\nAmen to that.`)
 }
 
-test "an approved line shows ✓ and its ranking, and isn't a line to check" {
-  var screen = sample_with([stray_approval])
-  expect screen.signs_of(61) == "✓" and screen.ranked_first() == "Ansel >99%"
-  expect screen.press("").text().contains("This line is approved")
-  expect screen.signs_of(72) == "" and screen.to_check() == [65, 66, 67]
-  (from, key, to) = each((60, "n", 65), (62, "p", 67))
-  _ = screen.go_to(from)
-  _ = screen.press(key)
-  expect screen.app.selected + 1 == to
-}
-
-test "an approval covers a copy of the line, but no other words or speaker" {
-  var screen = sample_with([stray_approval])
-  screen.set_row(
-    61,
-    "BRINE (softly): let us tread gently here; for there is peace in this place, my child! #revisit",
-  )
-  expect screen.signs_of(61) == "⚑✓"
-  screen.set_row(61, each("Brine: {stray_words.replace("tread", "walk")}", "Pip: {stray_words}"))
-  expect screen.signs_of(61) == "≈" and screen.signs_of(72) == "?"
-  expect screen.press("").text().contains("This approves nothing")
-  expect screen.to_check() == [61, 65, 66, 67, 72]
-}
-
-test "a draft is checked again as soon as its words aren't those that were approved" {
-  var screen = sample_with([stray_approval])
-  _ = screen.go_to(61)
-  expect screen.press("\r!").text().contains("▸61  ✓")
-  expect screen.press(" Go").text().contains("▸61  ≈")
-}
-
-test "a forbidden word is marked in an approved line" {
-  var screen = sample_with([stray_approval])
-  _ = screen.go_to(61)
-  expect drawn_in(screen.press("fpeace\r"), paint.forbidden).has("peace")
-  expect screen.signs_of(62) == "✗" and screen.to_check().has(62)
-}
-
-test "a adds an approval at the end, and takes it out again" {
-  var screen = sample()
-  before = screen.texts()
-  _ = screen.press(each("na", "2a", "/tread\ra"))
-  expect screen.texts() == before + [Text(stray_approval)] and screen.app.selected == 60
-  expect screen.press("").text().contains("▸61  ✓")
-  expect screen.press("a").text().contains("▸61  ≈") and screen.texts() == before
-}
-
-test "a says why it changes nothing on a row that isn't marked ≈" {
-  (number, reason) = each((66, "forbidden word"), (9, "isn't marked ≈"), (7, "nobody speaks"))
-  var screen = sample()
-  _ = screen.go_to(number)
-  expect screen.press("a").text().contains(reason) and screen.texts() == sample().texts()
-  var empty = Screen("")
-  expect empty.press("a").text().contains("nobody speaks")
-}
-
-test "a borrowed catchphrase can be approved, and undo and redo stay at the line" {
-  var screen = sample()
-  _ = screen.go_to(67)
-  for (key, sign) in [("a", "✓"), ("u", "≈"), ("U", "✓")] {
-    text = screen.press(key).text()
-    expect text.contains("▸67  {sign}") and text.contains("“salt and thunder” is Brine's")
-  }
-}
-
-test "a takes out the approval of a line that has a forbidden word" {
-  var screen = sample_with(["@forbid Brine: peace", stray_approval])
-  expect screen.signs_of(61) == "✗"
-  expect screen.press("a").text().contains("▸61  ✗") and screen.texts().size == 72
-}
-
-test "an open list keeps an approved row until it's opened again" {
-  var screen = sample()
-  expect screen.press("2a").text().contains("▸61  ✓") and screen.listed() == [61, 65, 66, 67]
-  _ = screen.press("2")
-  expect screen.listed() == [65, 66, 67]
-}
-
-test "a takes out every row that approves the line as one edit, and a list follows its rows" (
-  picks: List<u8>,
-  start: u8,
-) {
-  approving = ["@approve A: Hi there.", "@APPROVE a (low): hi, there! #revisit"]
-  stock = approving[..] + ["@approve B: Hi there.", "@approve A: Hi.", "B: Hi there.", "# Act", ""]
-  var before = picks.first_items(12).map(pick => Text(stock[pick % stock.size])) + [Text(stock[0])]
-  line = Int(start) % (before.size + 1)
-  before.insert(line, "A: Hi there.")
-  after = before.filter(text => not approving.has(text))
-
-  var screen = Screen.of_rows(before)
-  _ = screen.go_to(before.size)
-  _ = screen.press("/there\r")
-  _ = screen.go_to(line + 1)
-  _ = screen.press("a")
-  expect screen.texts() == after and after[screen.app.selected] == "A: Hi there."
-  expect screen.listed().map(number => after[number - 1])
-    == after.filter(text => text.contains("there"))
-  _ = screen.press("1")
-  expect screen.app.selected == after.size - 1
-  _ = screen.press("u")
-  expect screen.texts() == before and screen.app.selected == line
-  _ = screen.press("U")
-  expect screen.texts() == after and after[screen.app.selected] == "A: Hi there."
-}
-
-test "whatever a line says, a approves just that line" (text: Text) {
-  label = each("A", "**a** (low: very)", "［A］", "A [sad :(]", "\u{feff} ???")
-  said = "Ahoy " + text.replace("\n", "") + each("", " #revisit #revisit", " #revisit\u{3000}")
-  var screen = Screen.of_rows(["@catchphrase B: ahoy", "B: Hi.", "{label}: {said}", "A: Ahoy B"])
-  _ = screen.press("na")
-  expect screen.texts().size == 5 and not rows.has_tag(screen.texts()[4])
-  expect screen.app.script().problem(2) is none and screen.app.script().problem(4) is none
-}
-
-test "a adds no row that would approve other words" {
-  var screen = Screen("@catchphrase B: ahoy\nB: Hi.\n［A (x］): Ahoy ］ there: you.")
-  expect screen.press("na").text().contains("Not approved") and screen.texts().size == 3
-}
-
-test "a line in disguise is judged against the voice that's put on, and counts for neither" {
-  var screen = sample()
-  screen.set_row(61, "Brine (as Ansel): {stray_words}")
-  expect screen.signs_of(61) == "" and screen.ranked_first() == "Ansel >99%"
-  frame = screen.press("")
-  expect frame.text().contains("Brine, speaking as Ansel") and frame.text().contains("▸Ansel")
-  expect drawn_in(frame, paint.voice(screen.app.script().cast.speaker("Ansel"))).has("peace")
-  expect screen.lines_of("Brine") == 16 and screen.lines_of("Ansel") == 13
-}
-
-test "any other direction, or the speaker's own name, is no disguise" {
-  var screen = sample()
-  screen.set_row(61, "Brine (as {each("if praying", "Brine", "Ansel, softly")}): {stray_words}")
-  expect screen.signs_of(61) == "≈" and not screen.press("").text().contains("speaking as")
-  expect screen.lines_of("Brine") == 17
-}
-
-test "forbidden words go by who really speaks" {
-  var screen = sample_with(["Brine (as Ansel): Let us pray for the rum, my child."])
-  screen.set_row(66, screen.texts()[65].replace("Brine", "Brine (as Ansel)"))
-  expect screen.signs_of(66) == "✗" and screen.signs_of(72) == ""
-  expect drawn_in(screen.press(""), paint.forbidden) == ["sorry", "bless", "amen"]
-
-  var alone = sample_with(["Brine (as Ansel): Let us pray for the rum, my child."])
-  expect alone.signs_of(72) == "" and alone.ranked_first() == "Ansel 98%"
-}
-
-test "a disguise that slips is marked, and is approved for who really speaks" {
-  var screen = sample_with(["Brine [AS ansel]: Arr, weigh anchor, ye dogs!"])
-  expect screen.signs_of(72) == "≈" and screen.press("").text().contains("Sounds more like Brine")
-  _ = screen.press("a")
-  expect screen.texts()[72] == "@approve Brine: Arr, weigh anchor, ye dogs!"
-  expect screen.signs_of(72) == "✓" and screen.signs_of(73) == ""
-}
-
-test "a line in disguise has no verdict unless both have enough lines" {
-  (row, sign) = each(
-    ("Brine (as Gull): Squawk!", ""),
-    ("Gull (as Brine): Salt and thunder!", ""),
-    ("Brine (as Gull): Salt and thunder!", "≈"),
-  )
-  var screen = sample_with([row])
-  expect screen.signs_of(72) == sign and screen.ranked_first() is none
-  expect screen.press("").text().contains("No verdict. Gull has 3 other lines")
-}
-
-test "a direction is a disguise just while the other character speaks" {
-  var screen = Screen("Brine (as Ansel): Peace be with you.\nBrine: Arr.")
-  expect screen.lines_of("Brine") == 2 and screen.lines_of("Ansel") is none
-  _ = screen.press("oAnsel: Amen.\r")
-  expect screen.lines_of("Brine") == 1 and screen.lines_of("Ansel") == 1
-  _ = screen.press("u")
-  expect screen.lines_of("Brine") == 2
-}
-
-fn with_row_61_broken() -> Screen {
-  Screen(saltmarsh.replace("gently here, for", "gently here,\n  for"))
-}
-
 test "a speech that runs on is one line to check, with its sign on its first row" {
   var screen = with_row_61_broken()
   expect screen.signs_of(62) == "" and screen.signs_of(61) == "≈"
@@ -388,18 +212,6 @@ test "a forbidden phrase is marked on both sides of a break, in the script and o
   expect frame.text().contains("✗ A: So")
     and frame.text().count("✗") == frame.text().count("✗ Forbidden") + 1
   expect drawn_in(screen.press("3"), paint.forbidden) == ["my", "amen"]
-}
-
-test "a approves the whole speech from any of its rows, and takes that back" {
-  var screen = with_row_61_broken()
-  before = screen.texts()
-  _ = screen.go_to(62)
-  expect screen.press(each("a", "/this place\ra")).text().contains("Approved, in row 73")
-  _ = screen.press("1")
-  expect screen.texts() == before + [Text(stray_approval)]
-  expect screen.signs_of(61) == "✓" and screen.signs_of(73) == "" and screen.signs_of(62) == ""
-  _ = screen.press("a")
-  expect screen.texts() == before and screen.signs_of(61) == "≈"
 }
 
 test "r flags one row of a speech, and c, f and 4 go by its speaker" {
