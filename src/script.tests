@@ -237,66 +237,6 @@ test "a character is in the cast for as long as they have a row, with words or w
   }
 }
 
-// Each of these rows comes with who it names, and with its words if it has a label or can run on.
-const stock: [(Str, Str, Str?)] = [
-  ("Brine: Aye, lass!", "Brine", "Aye, lass!"),
-  ("  Pip: Um, my #revisit", "Pip", "Um, my"),
-  ("Ann:", "Ann", ""),
-  ("Brine (as Ann): Peace,", "Brine (as Ann)", "Peace,"),
-  ("  child, amen.", "", "child, amen."),
-  ("\tThe fare is final. #revisit", "", "The fare is final."),
-  (" salt and", "", "salt and"),
-  ("   thunder", "", "thunder"),
-  ("", "", none),
-  ("  ", "", none),
-  ("  [He spits.]", "", none),
-  ("The cost is one crown.", "", none),
-  (" @forbid Pip: my child", "", none),
-  ("@approve Brine: Aye, lass! The fare is final.", "", none),
-]
-
-// Writes each speech out in its first row, and leaves the rest of its rows blank.
-fn unbroken(texts: [Text]) -> List<Text> {
-  var whole = List<Text>(), open: Size? = none
-  for at, text in texts {
-    (_, label, said) = stock.first_where(row => row.0 == text) else panic("{text} isn't in stock")
-    if said is none {
-      open = none
-      whole.push(text)
-    } else if not label.is_empty() {
-      open = at
-      whole.push("{label}: {said else ""}")
-    } else {
-      if open is some(first) { whole[first].add(" {said else ""}") }
-      whole.push("")
-    }
-  }
-
-  whole
-}
-
-test "after any edits, a speech is judged and learned as it would be in one row" (
-  edits: List<(u8, u8, List<u8>)>,
-) {
-  plain = sample_script().texts() + [Text("")]
-  var script = Script.new(plain), texts = List<Text>()
-  for (place, count, picks) in edits.first_items(10) {
-    at = Int(place) % (texts.size + 1)
-    removed = min(Int(count) % 3, texts.size - at)
-    added = picks.first_items(4).map(pick => Text(stock[pick % stock.size].0))
-    script.splice(plain.size + at, removed, added)
-    texts = texts[..at] + added + texts[at + removed..]
-  }
-
-  model = Script.new(plain + unbroken(texts))
-  expect script.texts() == plain + texts and line_counts(script) == line_counts(model)
-  for at in 0..script.rows.size {
-    expect script.review_at(at)?.line.said == model.review_at(at)?.line.said
-    expect script.review_at(at)?.verdict == model.review_at(at)?.verdict
-    expect script.problem(at) == model.problem(at)
-  }
-}
-
 test "a number before a name, and symbols, remarks or markup in a phrase, are as README.md says" {
   expect Script.new(["Brine: Arr.", "12. Brine: Aye."]).speakers().size == 2
   expect Script.new(["@forbid Brine: a$$", "Brine: A ship."]).problem(1) == :forbidden

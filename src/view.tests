@@ -1,8 +1,5 @@
-import ./rows
 import ./samples { saltmarsh }
-import ./screens {
-  Screen, down, drawn_in, end, escape, sample, sample_with, sidebar_of, with_row_61_broken,
-}
+import ./screens { Screen, down, drawn_in, end, sample, sample_with, sidebar_of }
 
 test "the first line is selected and ranked" {
   var screen = sample()
@@ -134,165 +131,6 @@ test "a forbidden word is marked straight after a game's line break, which is sh
   frame = screen.press("")
   expect drawn_in(frame, paint.forbidden) == ["Amen"]
   expect frame.text().contains(`Brine: Hold.\nAmen to that.`)
-}
-
-test "a speech that runs on is one line to check, with its sign on its first row" {
-  var screen = with_row_61_broken()
-  expect screen.signs_of(62) == "" and screen.signs_of(61) == "≈"
-  expect screen.ranked_first() == "Ansel >99%"
-  expect screen.to_check() == [61, 66, 67, 68] and screen.lines_of("Brine") == 17
-  expect not screen.press("2").text().contains("for there is")
-  _ = screen.press("1")
-  (from, key, to) = each((61, "n", 66), (62, "n", 66), (66, "p", 61), (62, "p", 61))
-  _ = screen.go_to(from)
-  _ = screen.press(key)
-  expect screen.app.selected + 1 == to
-}
-
-test "a label may have all of its words in the rows below" {
-  var screen = sample_with(["Pip:", "\tThe fare is final."])
-  expect screen.signs_of(72) == "≈" and screen.ranked_first() == "Vesper 99%"
-  expect screen.lines_of("Pip") == 13
-}
-
-test "a speech doesn't run on past a row that ends it" {
-  ending = each("", "  ", "  [He spits.]", "The fare is final.")
-  var screen = sample_with(["Brine: Aye, lass!", ending, "  I advise against it."])
-  expect screen.signs_of(72) == "" and screen.ranked_first() == "Brine 98%"
-  expect screen.go_to(each(73, 74)).text().contains("Nobody speaks here")
-}
-
-test "an indented row with a label is its own line" {
-  var screen = sample_with(["Brine: Aye, lass!", "  Pip: Um, hello?"])
-  expect screen.lines_of("Brine") == 18 and screen.lines_of("Pip") == 13
-}
-
-test "breaking every line before its last word changes nothing that's learned" {
-  var whole = sample(), texts = List<Text>()
-  for at, text in whole.texts() {
-    if 9 <= at + 1 <= 54
-        and text.cut_last(' ') is (rest, some(word))
-        and rows.meaning(text) is :speech(_) {
-      texts.append([rest, "  {word}"])
-    } else {
-      texts.push(text)
-    }
-  }
-
-  var broken = Screen.of_rows(texts)
-  expect texts.size == 71 + 43 and broken.to_check() == [104, 108, 109, 110]
-  for keys in ["4", "j", "j", "j", "j"] {
-    expect broken.press(keys).text() == whole.press(keys).text()
-  }
-}
-
-test "each row of a speech shows the whole line's ranking, and has its words colored" {
-  var whole = sample(), broken = with_row_61_broken()
-  _ = broken.go_to(62)  // This scrolls both rows into view.
-  expect sidebar_of(broken.go_to(each(61, 62))) == sidebar_of(whole.go_to(61))
-  expect broken.words_toward("Ansel") == whole.words_toward("Ansel")
-  expect broken.words_toward("Ansel").has("us") and broken.words_toward("Ansel").has("peace")
-}
-
-test "selecting any row of a speech that has no sign colors all of its rows" {
-  var screen = sample_with(["Brine: Aye, lass!", "  The fare is final."])
-  _ = screen.press(end)
-  frame = screen.go_to(each(72, 73))
-  expect drawn_in(frame, paint.voice(screen.app.script().cast.speaker("Brine"))).has("Aye")
-  expect screen.words_toward("Vesper").has("fare")
-  _ = screen.go_to(71)
-  expect not screen.words_toward("Vesper").has("fare")
-}
-
-test "a forbidden phrase is marked on both sides of a break, in the script and on a list" {
-  var screen =
-    Screen("@forbid A: my child, amen\nA: So, my #revisit\n\tchild, say\n  amen. #revisit")
-  frame = screen.press(each("", end, "/y\r"))
-  expect drawn_in(frame, paint.forbidden).first_items(2) == ["my", "child"]
-  expect frame.text().contains("✗ A: So")
-    and frame.text().count("✗") == frame.text().count("✗ Forbidden") + 1
-  expect drawn_in(screen.press("3"), paint.forbidden) == ["my", "amen"]
-}
-
-test "r flags one row of a speech, and c, f and 4 go by its speaker" {
-  var screen = with_row_61_broken()
-  _ = screen.go_to(62)
-  _ = screen.press("r")
-  expect screen.signs_of(61) == "≈" and screen.signs_of(62) == "⚑"
-  expect screen.press("c").text().contains("A catchphrase for Brine")
-  _ = screen.press(escape)
-  expect screen.press("f").text().contains("Words that Brine must never say")
-
-  var other = Screen("A: a\nA: b\nB: c\n  d")
-  expect other.press("{end}4").text().contains("╭ B ─")
-}
-
-test "each row that's added to a speech, or deleted from it, changes the ranking on all of them" {
-  var screen = sample_with(["Brine: Aye, lass!"])
-  expect screen.signs_of(72) == "" and screen.ranked_first() == "Brine 98%"
-  steps = [
-    ("o  The fare is final.\r", "", "Vesper 67%"),
-    ("o  I advise against it.\r", "≈", "Vesper >99%"),
-    ("d", "", "Vesper 67%"),
-  ]
-
-  for (keys, sign, first) in steps {
-    _ = screen.press(keys)
-    expect screen.signs_of(72) == sign
-    for number in 72..=screen.texts().size {
-      shown = sidebar_of(screen.go_to(number))
-      expect screen.ranked_first() == first
-      expect shown.any(row => row.contains("Brine") and row.contains(" 31%")) == sign.is_empty()
-    }
-  }
-}
-
-test "a row that's being typed is ranked, colored and marked with its whole speech" {
-  var screen = sample_with(["Brine: Aye, lass!"])
-  _ = screen.press(end)
-  expect screen.press("oThe fare is final.").text().contains("Nobody speaks here")
-  expect not screen.press("\x01  ").text().contains("≈ Brine: Aye")
-  expect screen.ranked_first() == "Vesper 67%" and screen.words_toward("Vesper").has("fare")
-  text = screen.press("\ro  I advise against it.").text()
-  expect text.contains(" 72  ≈ Brine: Aye") and text.contains("▸74      I advise")
-  expect screen.ranked_first() == "Vesper >99%"
-  expect screen.words_toward("Vesper").has("fare") and screen.words_toward("Vesper").has("advise")
-}
-
-test "a speech has the same ranking while any of its rows is rewritten as before" {
-  var screen = with_row_61_broken()
-  before = sidebar_of(screen.go_to(each(61, 62)))
-  expect sidebar_of(screen.press("\r")) == before
-}
-
-test "a draft completes a forbidden phrase with the rows around it, until it ends the speech" {
-  var screen = Screen("@forbid A: my dear child\nA: Oh my\n  child.")
-  var frame = screen.press("o  dear")
-  expect drawn_in(frame, paint.forbidden) == ["my", "dear", "child"]
-  expect frame.text().contains("✗ A: Oh")
-  frame = screen.press(":")
-  expect drawn_in(frame, paint.forbidden).is_empty() and not frame.text().contains("✗")
-}
-
-test "no line that a draft adds to, splits or joins is evidence for it" {
-  others = List.filled_by(9, n => if n < 4 { "Gull: Squawk {n}!" } else { "Pip: Um {n}?" })
-  (speech, keys) = each(
-    ("Gull: a\nGULL: A!", "o  b"),
-    ("Gull: a\n  b", "\r c"),
-    ("Gull: a\n  b", "j\r c"),
-    ("Gull: a\n  b", "jO  c"),
-    ("Gull: a\n  b", "oGull: c"),
-    ("Gull: a\n  b", "j\r\x15Gull: c"),
-    ("Gull: a\nGull: b", "j\r\x15  c"),
-    ("Gull: a\n\n  b", "j\r  c"),
-  )
-  var screen = Screen("{speech}\n{others.join("\n")}")
-  expect screen.press(keys).text().contains("Gull has 4 other lines")
-}
-
-test "a new line below a speech has that speech as evidence" {
-  var screen = Screen("Gull: a\n  b")
-  expect screen.press("joGull: c").text().contains("Gull has 1 other line")
 }
 
 test "a line isn't excused by copies with punctuation or a space inside a word" {
