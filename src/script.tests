@@ -1,5 +1,7 @@
 import random
+import ./paint
 import ./samples { saltmarsh }
+import ./screens { Screen, drawn_in }
 
 // The tests of copies, approvals, disguises and speeches use these helpers too.
 
@@ -56,6 +58,8 @@ pub fn variant(said: Str, seed: u8) -> Text {
   text
 }
 
+// Judging a line
+
 test "the sample's stray lines are found, and no others" {
   expect problems(sample_script()) == [
     "Brine: Let us tr: like Ansel",
@@ -74,36 +78,12 @@ test "each line gets the verdict that it would if it had never been written" {
   }
 }
 
-test "neither a copy of a line nor the version that's being rewritten vouches for it" {
-  stray = "Brine: Let us pray for mercy."
-  plain = sample_script()
-  var script = sample_script()
-  script.splice(0, 0, [stray, "BRINE (again): Let us pray for mercy. #revisit"])
-  expect verdict_text(script, stray, 0) == verdict_text(plain, stray, none)
-
-  rewritten = each("Brine: Let us pray for mercy, lass.", "Ansel: Let us pray for mercy.")
-  expect verdict_text(script, rewritten, 0) == verdict_text(plain, rewritten, none)
-}
-
 test "a character's own line doesn't count toward having enough" {
   texts = List.filled_by(11, n => if n < 5 { "Gull: Squawk {n}!" } else { "Pip: Um {n}?" })
   script = Script.new(texts + [texts[1]])
   expect review_row(script, texts[0], 0)?.verdict == :too_few_lines(4)
   expect review_row(script, "Gull: Um?", none)?.verdict is some(:ranked(_))
   expect review_row(script, "Stranger: Um?", none)?.verdict == :too_few_lines(0)
-}
-
-test "a forbidden word is a problem for a favorite word, and for a character with no verdict" {
-  var script = sample_script()
-  script.splice(script.rows.size, 0, ["@forbid gull: squawk", "@forbid Brine: arr"])
-  found = problems(script)
-  expect found.count(row => row.starts_with("Gull: Squawk") and row.ends_with("forbidden")) == 3
-  expect found.count(row => row.starts_with("Brine: Arr") and row.ends_with("forbidden")) == 4
-}
-
-test "a declaration that can't take effect is a problem" {
-  expect problems(Script.new(["@forbid Brin: amen", "@forbid Brine", "Brine: Amen."]))
-    == ["@forbid Brin: am: silent_character", "@forbid Brine: bad_declaration"]
 }
 
 test "after any edits, it judges as it would if it were read afresh" (edits: List<(u8, u8, u8)>) {
@@ -124,14 +104,7 @@ test "after any edits, it judges as it would if it were read afresh" (edits: Lis
   }
 }
 
-test "a portrait has the character's own habits" {
-  script = sample_script()
-  brine = script.portrait(script.cast.speaker("Brine")) else panic("Brine has enough lines")
-  expect brine.words[..3].has("ye") and not brine.words.has("the") and brine.last_words.has("matey")
-  expect brine.stops.max_by(((_, count)) => count)?.0 == :exclamation
-  expect brine.lengths.sum(((_, count)) => count) == brine.sentence_count
-  expect script.portrait(script.cast.speaker("Gull")) is none
-}
+// Lines that have no words
 
 test "no line sounds like a hero who has never said a word" {
   var script = sample_script()
@@ -160,50 +133,28 @@ test "a character who has no words is still in the cast, and can be given rules"
   expect problems(script).is_empty() and script.speakers() == [(0, 0)]
 }
 
-test "a declaration works at the top of a chapter that was joined on with its byte order mark" {
-  script = Script.new(["Pip: Hello?", "\u{feff}@forbid Brine: amen", "Brine: Amen."])
-  expect problems(script) == ["Brine: Amen.: forbidden"]
+test "a character is in the cast for as long as they have a row, with words or without" (
+  said: Text,
+) {
+  var script = Script.new(["A: {said}", "A: {said}"])
+  for is_in_cast in [true, false] {
+    script.splice(0, 1, [])
+    expect script.has_lines(0) == is_in_cast and script.speakers().is_empty() != is_in_cast
+  }
 }
 
-test "an Arabic comma separates forbidden words" {
-  expect Script.new(["@forbid A: آمين، بارك", "A: آمين"]).problem(1) == :forbidden
+// What's a name, and what's said
+
+test "square brackets after a name hold a direction, and don't make a new character" {
+  var screen =
+    Screen("@forbid Brine: amen\nBrine [angry]: Amen!\nBrine [aside: amen]: Arr!\n[Brine: amen]")
+  expect drawn_in(screen.press(""), paint.forbidden) == ["Amen"]
+  expect screen.app.script().names_in_use() == ["Brine"]
 }
 
 test "a direction that has a colon in it isn't part of what's said" {
   script = Script.new(["@forbid Brine: bless", "Brine (aside: he won't bless them): Arr!"])
   expect script.problem(1) is none and script.rows[1].line?.said == "Arr!"
-}
-
-test "however its copies are written, a line is judged as if there were none" (
-  seeds: List<u8>,
-  own_seed: u8,
-) {
-  said = "the ledger doesn't require a precise audit"
-  plain = sample_script()
-  var script = sample_script()
-  stray = "Pip: {variant(said, own_seed)}"
-  script.splice(0, 0, [stray] + seeds.first_items(8).map(seed => "PIP: {variant(said, seed)}"))
-  expect verdict_text(script, stray, each(some(Size(0)), none)) == verdict_text(plain, stray, none)
-
-  rewritten = each("Pip: The ledger is precise.", "Brine: {said}")
-  expect verdict_text(script, rewritten, 0) == verdict_text(plain, rewritten, none)
-}
-
-test "lines count as one just if they have the same speaker and letters, in the same order" (
-  picks: List<(u8, u8)>,
-  deleted_count: u8,
-) {
-  lines = [("A", "now here"), ("A", "here now"), ("A", "nowhere"), ("A", "now"), ("B", "now here")]
-  chosen = picks.first_items(20).map(((pick, seed)) => (lines[pick % lines.size], seed))
-  var script = Script.new(chosen.map((((name, said), seed)) => "{name}: {variant(said, seed)}"))
-  first_kept = Int(deleted_count) % (chosen.size + 1)
-  script.splice(0, first_kept, [])
-
-  kept = chosen[first_kept..].map(pair => pair.0).filter(line => line.0 == "A")
-  by_a = Set.of(kept.map(line => line.1.replace(" ", "")))
-  expect review_row(script, "A: Now, here!", none)?.verdict
-    == :too_few_lines(by_a.count(letters => letters != "nowhere"))
-  expect review_row(script, "A: Hello.", none)?.verdict == :too_few_lines(by_a.size)
 }
 
 test "a game's line break does just what two spaces would, anywhere in a speech" (picks: List<u8>) {
@@ -225,16 +176,6 @@ test "a game's line break is a space in a declared phrase too, but not in a name
   script = Script.new([`@forbid A: my\nchild`, "A: My child.", `A\nB: Hi.`, "A B: Hi."])
   expect script.problem(1) == :forbidden and script.speakers().size == 3
   expect Script.new([`@forbid A: \n`, "A: n"]).problem(0) == :bad_declaration
-}
-
-test "a character is in the cast for as long as they have a row, with words or without" (
-  said: Text,
-) {
-  var script = Script.new(["A: {said}", "A: {said}"])
-  for is_in_cast in [true, false] {
-    script.splice(0, 1, [])
-    expect script.has_lines(0) == is_in_cast and script.speakers().is_empty() != is_in_cast
-  }
 }
 
 test "a number before a name, and symbols, remarks or markup in a phrase, are as README.md says" {
