@@ -30,6 +30,29 @@ fn with_script(contents: [u8], scene: fn()) {
   scenarios.run(main, autostart: false, files: [("script.txt", contents)], scene)
 }
 
+// Returns the keys that select the row with this number.
+fn to_row(number: Int) -> Text { "\x1b[H" + "j".repeat(number - 1) }
+
+// Two writers open the script, type their keys, and save in either order. The file then has to hold
+// the `expected` rows, and whoever saved last is told of just the flags among them.
+fn expect_merged(script: Str, keys: (Text, Text), expected: Str, then: fn(HostProcess)) {
+  (first_keys, last_keys) = each(keys, (keys.1, keys.0))
+  with_script(script, () => {
+    (first, last) = (open(), open())
+    press(first, "{first_keys}s", "Saved.")
+    press(last, "{last_keys}s", "nother writer")
+    expect read_file("script.txt") == expected
+    match expected.count("#revisit") {
+      0 => expect not screen(last).contains("flagged")
+      count => expect screen(last).contains("{count.with_noun("is", "are")} flagged to revisit")
+    }
+
+    then(last)
+  })
+}
+
+// Opening and quitting
+
 test "it shows the script, and q quits" {
   with_script("Pip: Hello?\n", () => {
     editor = open()
@@ -50,6 +73,49 @@ test "it says so if there's no terminal" {
   with_script("", () => {
     result = run_command("script.txt")
     expect result.exit_code == 1 and result.stderr.contains("can't use the terminal")
+  })
+}
+
+test "q and Ctrl-C ask about unsaved changes" {
+  (answer, expected) = each(("y", "A: one two\n"), ("n", "A: one\n"))
+  with_script("A: one\n", () => {
+    editor = open()
+    press(editor, each("\r two\rq", "\r two\x03"), "Save your changes?")
+    editor.type_text(answer)
+    expect editor.wait_for_exit(1s) == 0 and read_file("script.txt") == expected
+  })
+}
+
+test "a signal saves the work, with the row that was being typed" {
+  with_script("A: one\n", () => {
+    editor = open()
+    press(editor, "oB: two\roC: thr", "C: thr")
+    editor.signal(each(:term, :hup))
+    expect editor.wait_for_exit(10s) is not none
+    expect read_file("script.txt") == "A: one\nB: two\nC: thr\n"
+  })
+}
+
+test "work that can't be saved after a signal is printed" {
+  with_script("A: one\n", () => {
+    editor = open()
+    press(editor, "oB: two\r", "(unsaved)")
+    set_disk_fault(:full)
+    editor.signal(:term)
+    expect editor.wait_for_exit(10s) is not none
+    expect editor.stdout().replace("\r", "").contains("A: one\nB: two\n")
+  })
+}
+
+// Saving
+
+test "a new file is made at the first save" {
+  scenarios.run(main, autostart: false, () => {
+    editor = open()
+    press(editor, "oA: hi\r", "(unsaved)")
+    expect read_file("script.txt") is none
+    press(editor, "s", "Saved.")
+    expect read_file("script.txt") == "A: hi\n"
   })
 }
 
@@ -78,33 +144,21 @@ test "a save leaves the endings of untouched rows, even if they're mixed or anot
   })
 }
 
-test "a new file is made at the first save" {
-  scenarios.run(main, autostart: false, () => {
-    editor = open()
-    press(editor, "oA: hi\r", "(unsaved)")
-    expect read_file("script.txt") is none
-    press(editor, "s", "Saved.")
-    expect read_file("script.txt") == "A: hi\n"
-  })
-}
+test "square brackets, semicolons and a game's line breaks are saved as they were typed" {
+  script = [
+    "@forbid Brine: amen; bless",
+    "Brine [angry]: Amen!",
+    `Brine: Hold.\nAmen to that.`,
+    "Brine: Bless me.",
+    "Brine [aside: amen]: Arr!",
+    "[Brine: amen]",
+  ].join("\n")
 
-test "q and Ctrl-C ask about unsaved changes" {
-  (answer, expected) = each(("y", "A: one two\n"), ("n", "A: one\n"))
-  with_script("A: one\n", () => {
+  with_script("{script}\n", () => {
     editor = open()
-    press(editor, each("\r two\rq", "\r two\x03"), "Save your changes?")
-    editor.type_text(answer)
-    expect editor.wait_for_exit(1s) == 0 and read_file("script.txt") == expected
-  })
-}
-
-test "a signal saves the work, with the row that was being typed" {
-  with_script("A: one\n", () => {
-    editor = open()
-    press(editor, "oB: two\roC: thr", "C: thr")
-    editor.signal(each(:term, :hup))
-    expect editor.wait_for_exit(10s) is not none
-    expect read_file("script.txt") == "A: one\nB: two\nC: thr\n"
+    press(editor, "2", "To check (3)")
+    press(editor, "1j\r\rO# Act\rs", "Saved.")
+    expect read_file("script.txt") == script.replace("Brine: Hold", "# Act\nBrine: Hold") + "\n"
   })
 }
 
@@ -119,17 +173,6 @@ test "a save that fails doesn't quit, and can be tried again" {
   })
 }
 
-test "work that can't be saved after a signal is printed" {
-  with_script("A: one\n", () => {
-    editor = open()
-    press(editor, "oB: two\r", "(unsaved)")
-    set_disk_fault(:full)
-    editor.signal(:term)
-    expect editor.wait_for_exit(10s) is not none
-    expect editor.stdout().replace("\r", "").contains("A: one\nB: two\n")
-  })
-}
-
 test "a file that was emptied meanwhile gets the whole script back" {
   with_script("A: one\n", () => {
     editor = open()
@@ -138,6 +181,27 @@ test "a file that was emptied meanwhile gets the whole script back" {
     expect read_file("script.txt") == "A: one\n"
   })
 }
+
+test "a file that a text editor emptied, but for a mark or a line break, gets the script back" {
+  with_script("A: one\nB: two\n", () => {
+    editor = open()
+    write_file("script.txt", each("\u{feff}", "\n"))
+    press(editor, "s", "Saved")
+    expect (read_file("script.txt") else "").lines() == ["A: one", "B: two"]
+  })
+}
+
+test "a file that another writer saved in another encoding isn't overwritten" {
+  with_script("A: one\n", () => {
+    editor = open()
+    write_file("script.txt", [0xff, 0xfe])
+    press(editor, "oB: two\rs", "Not saved")
+    expect screen(editor).contains("(unsaved)")
+    expect scenarios.read_file_bytes("script.txt") == [0xff, 0xfe]
+  })
+}
+
+// Writers who share a script
 
 test "a save brings in another writer's rows and rules" {
   with_script("A: amen\nB: two\n", () => {
@@ -150,17 +214,6 @@ test "a save brings in another writer's rows and rules" {
   })
 }
 
-test "a clash is reported though the other writer also deleted the row above" {
-  with_script("A: a\nB: b\nC: c\n", () => {
-    editor = open()
-    write_file("script.txt", "B: b2\nC: c\n")
-    press(editor, "j\r1\rs", "2 are flagged to revisit")
-    expect screen(editor).contains("1 row was taken out")
-    expect read_file("script.txt") == "B: b1 #revisit\nB: b2 #revisit\nC: c\n"
-    press(editor, "3", "To revisit (2)")
-  })
-}
-
 test "two writers who take turns saving never undo each other's work" {
   with_script("A: 1\nB: 2\nC: 3\n", () => {
     (first, second) = (open(), open())
@@ -170,16 +223,6 @@ test "two writers who take turns saving never undo each other's work" {
     press(second, "oD: 4\r", "(unsaved)")
     press(second, "s", "another writer's changes")
     expect read_file("script.txt") == "A: 1ab\nB: 2\nD: 4\n"
-  })
-}
-
-test "a file that another writer saved in another encoding isn't overwritten" {
-  with_script("A: one\n", () => {
-    editor = open()
-    write_file("script.txt", [0xff, 0xfe])
-    press(editor, "oB: two\rs", "Not saved")
-    expect screen(editor).contains("(unsaved)")
-    expect scenarios.read_file_bytes("script.txt") == [0xff, 0xfe]
   })
 }
 
@@ -205,6 +248,41 @@ test "three writers who save at the same moment all keep their work" {
   })
 }
 
+// Clashes
+
+test "a clash is reported though the other writer also deleted the row above" {
+  with_script("A: a\nB: b\nC: c\n", () => {
+    editor = open()
+    write_file("script.txt", "B: b2\nC: c\n")
+    press(editor, "j\r1\rs", "2 are flagged to revisit")
+    expect screen(editor).contains("1 row was taken out")
+    expect read_file("script.txt") == "B: b1 #revisit\nB: b2 #revisit\nC: c\n"
+    press(editor, "3", "To revisit (2)")
+  })
+}
+
+test "my rewrite is flagged if another writer moved the row and rewrote it" {
+  with_script("Brine: Weigh anchor.\nAnsel: Peace.\nPip: Um.\n", () => {
+    editor = open()
+    write_file("script.txt", "Ansel: Peace.\nPip: Um.\nBrine: Haul it up.\n")
+    press(editor, "\r\x7f, ye dogs!\rs", "1 is flagged to revisit")
+    expect read_file("script.txt")
+      == "Brine: Weigh anchor, ye dogs! #revisit\nAnsel: Peace.\nPip: Um.\nBrine: Haul it up.\n"
+  })
+}
+
+test "another writer's rewrite of a row that I deleted is flagged, but their deletion isn't" {
+  rest = "Ansel: Peace.\nPip: Um.\n"
+  (theirs, expected) = each(("Brine: Haul it up.\n", "Brine: Haul it up. #revisit\n"), ("", ""))
+  with_script("Brine: Weigh anchor.\n{rest}", () => {
+    editor = open()
+    write_file("script.txt", theirs + rest)
+    press(editor, "ds", "Saved.")
+    expect screen(editor).contains("1 is flagged to revisit") == not theirs.is_empty()
+    expect read_file("script.txt") == expected + rest
+  })
+}
+
 test "three writers who rewrite one row at the same moment all have their version flagged" {
   with_script("A: 1\nB: 2\n", () => {
     editors = [open(), open(), open()]
@@ -220,15 +298,6 @@ test "three writers who rewrite one row at the same moment all have their versio
 
     expect (read_file("script.txt") else "").lines().sorted()
       == ["A: 1 by 0 #revisit", "A: 1 by 1 #revisit", "A: 1 by 2 #revisit", "B: 2"]
-  })
-}
-
-test "a file that a text editor emptied, but for a mark or a line break, gets the script back" {
-  with_script("A: one\nB: two\n", () => {
-    editor = open()
-    write_file("script.txt", each("\u{feff}", "\n"))
-    press(editor, "s", "Saved")
-    expect (read_file("script.txt") else "").lines() == ["A: one", "B: two"]
   })
 }
 
@@ -260,6 +329,59 @@ test "however the editor saves and ends, what it leaves on the screen says if th
     expect screen(editor).contains("flagged to revisit") == has_clash
   })
 }
+
+// Each row's speaker and place
+
+const names_apart = """
+  @forbid Brine: amen
+  Pip:
+    Um, hello?
+  Brine:
+    Arr, weigh anchor!
+  Vesper:
+    The fare is final.
+
+  """
+
+test "a speech that's added keeps its name, though the other writer deleted that speaker's old one" {
+  keys: (Text, Text) = ("{to_row(3)}oBrine:\ro  Amen to that!\r", "{to_row(4)}dd")
+  expected = names_apart.replace("Arr, weigh anchor!", "Amen to that!")
+  expect_merged(names_apart, keys, expected, editor => press(editor, "2", "4  ✗"))
+}
+
+test "a new line goes below a row that the other writer ran on" {
+  script = "@forbid Brine: amen\nBrine: Arr.\nPip: Um.\n"
+  expected = script.replace("Pip", "  And amen.\nAnsel: Peace.\nPip")
+  keys: (Text, Text) = ("o  And amen.\r", "oAnsel: Peace.\r")
+  expect_merged(script, keys, expected, editor => press(editor, "2", "2  ✗"))
+}
+
+test "an approval goes below a row that the other writer ran on" {
+  script = saltmarsh
+  expected = "{script}  Amen to that, ye dogs!\n{stray_approval}\n"
+  keys: (Text, Text) = ("na", "\x1b[Fo  Amen to that, ye dogs!\r")
+  expect_merged(script, keys, expected, editor => press(editor, "2", "71  ✗"))
+}
+
+test "a row that runs on from a line that the other writer deleted or moved is flagged" {
+  script = saltmarsh
+  line = "Brine: Aye, never better! Grab the gold, ye dogs!"
+  (their_keys, at_end) = each(("d", ""), ("d\x1b[Fo{line}\r", "{line}\n"))
+  keys: (Text, Text) = ("/never\r\ro  And pass the rum, please!\r", "/never\r\r{their_keys}")
+  expected = script.replace(line, "  And pass the rum, please! #revisit") + at_end
+  expect_merged(script, keys, expected, editor => press(editor, "3", "To revisit (1)"))
+}
+
+test "I'm told if the place of my new line is a guess" {
+  with_script("A: night 1\nA: night 2\n", () => {
+    editor = open()
+    write_file("script.txt", "A: day 1\nA: day 2\n")
+    press(editor, "oB: Um.\rs", "1 is flagged to revisit")
+    expect read_file("script.txt") == "A: day 1\nB: Um. #revisit\nA: day 2\n"
+  })
+}
+
+// Rows that a save takes out
 
 test "b brings back the rows that a file which was cut short took out of the editor" {
   with_script(saltmarsh, () => {
@@ -311,45 +433,7 @@ test "a row that another writer rewrote is taken out, but not one that they move
   })
 }
 
-test "square brackets, semicolons and a game's line breaks are saved as they were typed" {
-  script = [
-    "@forbid Brine: amen; bless",
-    "Brine [angry]: Amen!",
-    `Brine: Hold.\nAmen to that.`,
-    "Brine: Bless me.",
-    "Brine [aside: amen]: Arr!",
-    "[Brine: amen]",
-  ].join("\n")
-
-  with_script("{script}\n", () => {
-    editor = open()
-    press(editor, "2", "To check (3)")
-    press(editor, "1j\r\rO# Act\rs", "Saved.")
-    expect read_file("script.txt") == script.replace("Brine: Hold", "# Act\nBrine: Hold") + "\n"
-  })
-}
-
-test "my rewrite is flagged if another writer moved the row and rewrote it" {
-  with_script("Brine: Weigh anchor.\nAnsel: Peace.\nPip: Um.\n", () => {
-    editor = open()
-    write_file("script.txt", "Ansel: Peace.\nPip: Um.\nBrine: Haul it up.\n")
-    press(editor, "\r\x7f, ye dogs!\rs", "1 is flagged to revisit")
-    expect read_file("script.txt")
-      == "Brine: Weigh anchor, ye dogs! #revisit\nAnsel: Peace.\nPip: Um.\nBrine: Haul it up.\n"
-  })
-}
-
-test "another writer's rewrite of a row that I deleted is flagged, but their deletion isn't" {
-  rest = "Ansel: Peace.\nPip: Um.\n"
-  (theirs, expected) = each(("Brine: Haul it up.\n", "Brine: Haul it up. #revisit\n"), ("", ""))
-  with_script("Brine: Weigh anchor.\n{rest}", () => {
-    editor = open()
-    write_file("script.txt", theirs + rest)
-    press(editor, "ds", "Saved.")
-    expect screen(editor).contains("1 is flagged to revisit") == not theirs.is_empty()
-    expect read_file("script.txt") == expected + rest
-  })
-}
+// Approvals
 
 test "an approval is saved as the last row, and taking it out leaves the file as it was" {
   with_script(saltmarsh, () => {
@@ -405,75 +489,5 @@ test "writers who approve different lines at the same moment all keep their appr
 
     expect (read_file("script.txt") else "").lines()[5..].sorted()
       == ["@approve A: Ahoy 0", "@approve A: Ahoy 1", "@approve A: Ahoy 2"]
-  })
-}
-
-// Two writers open the script, type their keys, and save in either order. The file then has to hold
-// the `expected` rows, and whoever saved last is told of just the flags among them.
-fn expect_merged(script: Str, keys: (Text, Text), expected: Str, then: fn(HostProcess)) {
-  (first_keys, last_keys) = each(keys, (keys.1, keys.0))
-  with_script(script, () => {
-    (first, last) = (open(), open())
-    press(first, "{first_keys}s", "Saved.")
-    press(last, "{last_keys}s", "nother writer")
-    expect read_file("script.txt") == expected
-    match expected.count("#revisit") {
-      0 => expect not screen(last).contains("flagged")
-      count => expect screen(last).contains("{count.with_noun("is", "are")} flagged to revisit")
-    }
-
-    then(last)
-  })
-}
-
-// Returns the keys that select the row with this number.
-fn to_row(number: Int) -> Text { "\x1b[H" + "j".repeat(number - 1) }
-
-const names_apart = """
-  @forbid Brine: amen
-  Pip:
-    Um, hello?
-  Brine:
-    Arr, weigh anchor!
-  Vesper:
-    The fare is final.
-
-  """
-
-test "a speech that's added keeps its name, though the other writer deleted that speaker's old one" {
-  keys: (Text, Text) = ("{to_row(3)}oBrine:\ro  Amen to that!\r", "{to_row(4)}dd")
-  expected = names_apart.replace("Arr, weigh anchor!", "Amen to that!")
-  expect_merged(names_apart, keys, expected, editor => press(editor, "2", "4  ✗"))
-}
-
-test "a new line goes below a row that the other writer ran on" {
-  script = "@forbid Brine: amen\nBrine: Arr.\nPip: Um.\n"
-  expected = script.replace("Pip", "  And amen.\nAnsel: Peace.\nPip")
-  keys: (Text, Text) = ("o  And amen.\r", "oAnsel: Peace.\r")
-  expect_merged(script, keys, expected, editor => press(editor, "2", "2  ✗"))
-}
-
-test "an approval goes below a row that the other writer ran on" {
-  script = saltmarsh
-  expected = "{script}  Amen to that, ye dogs!\n{stray_approval}\n"
-  keys: (Text, Text) = ("na", "\x1b[Fo  Amen to that, ye dogs!\r")
-  expect_merged(script, keys, expected, editor => press(editor, "2", "71  ✗"))
-}
-
-test "a row that runs on from a line that the other writer deleted or moved is flagged" {
-  script = saltmarsh
-  line = "Brine: Aye, never better! Grab the gold, ye dogs!"
-  (their_keys, at_end) = each(("d", ""), ("d\x1b[Fo{line}\r", "{line}\n"))
-  keys: (Text, Text) = ("/never\r\ro  And pass the rum, please!\r", "/never\r\r{their_keys}")
-  expected = script.replace(line, "  And pass the rum, please! #revisit") + at_end
-  expect_merged(script, keys, expected, editor => press(editor, "3", "To revisit (1)"))
-}
-
-test "I'm told if the place of my new line is a guess" {
-  with_script("A: night 1\nA: night 2\n", () => {
-    editor = open()
-    write_file("script.txt", "A: day 1\nA: day 2\n")
-    press(editor, "oB: Um.\rs", "1 is flagged to revisit")
-    expect read_file("script.txt") == "A: day 1\nB: Um. #revisit\nA: day 2\n"
   })
 }
