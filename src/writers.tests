@@ -1,5 +1,7 @@
 // Scripts and changes to them, for the tests of what happens when writers share a script.
+import ./merge
 import ./rows
+import ./samples { rows_of, shorthand_for }
 import ./script { Script }
 
 pub table Name | label: Str {
@@ -98,6 +100,11 @@ fn changed(texts: [Text], at: u8, change: fn(Text) -> Text) -> List<Text> {
 }
 
 pub fn unflagged(texts: [Text]) -> List<Text> { texts.map(text => Text(rows.without_tag(text))) }
+
+// Merges three versions that are in shorthand.
+pub fn merged(base: Str, ours: Str, theirs: Str) -> Text {
+  shorthand_for(merge.merge(rows_of(base), rows_of(ours), rows_of(theirs)).texts)
+}
 
 // Returns each row, with the name of whoever the editor shows saying it.
 pub fn who_says(texts: [Text]) -> List<(Text, Text?)> {
