@@ -1,6 +1,6 @@
 // The help, and the questions that c and f ask.
 import ./paint
-import ./samples { saltmarsh }
+import ./samples { rows_of, saltmarsh }
 import ./screens { Screen, drawn_in, escape }
 
 // The help
@@ -36,6 +36,15 @@ test "f and c declare rules for the speaker, which take effect at once" {
   expect screen.press("jcwell\rk").text().contains("“well” is B's catchphrase")
   expect screen.texts()[..2] == ["@forbid A: rum, ME", "@catchphrase B: well"]
   expect drawn_in(screen.press("uu"), paint.forbidden).is_empty()
+}
+
+test "a new rule goes below the rows at the top that begin with @, and the line stays selected" {
+  (first, expected) = each(
+    ("@forbid A: x", "@forbid A: x|@forbid A: y|A: x y"),
+    (" @forbid A: x", "@forbid A: y| @forbid A: x|A: x y"),
+  )
+  var screen = Screen("{first}\nA: x y")
+  expect screen.press("fy\r").text().contains("▸3") and screen.texts() == rows_of(expected)
 }
 
 test "a rule needs a speaker and a word" {

@@ -1,6 +1,7 @@
 // The lists to check and to revisit, and the rows that / finds.
+import extra/tui { Style }
 import ./samples { saltmarsh }
-import ./screens { Screen, down, end, escape, sample, sample_with }
+import ./screens { Screen, down, end, escape, sample, sample_with, style_of }
 
 fn with_chapter_4() -> Screen {
   sample_with([
@@ -162,6 +163,15 @@ test "after any keys, a list has just the rows of its speaker and chapter, and t
         .filter(at => not is_one_chapter or chapters[at] == chapters[selected])
         .map(at => at + 1)
   }
+}
+
+test "an indented heading is dim and not bold, but still begins a chapter" {
+  var screen = Screen("# One\nA: x\n  # Two\nA: x x")
+  frame = screen.press("")
+  expect style_of(frame, "# One") == Style { bold: true }
+  expect style_of(frame, "  # Two") == Style { dim: true }
+  expect screen.press("/x\rj#").text().contains("(1 of 2), script order, # Two")
+  expect screen.listed() == [4]
 }
 
 test "a narrowed list follows its chapter when an approval above it is taken out" {

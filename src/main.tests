@@ -4,7 +4,7 @@ import extra/tui
 import server/scenarios {
   HostProcess, becomes_true, read_file, run_command, set_disk_fault, start_command, write_file,
 }
-import ./samples { saltmarsh, stray_approval }
+import ./samples { rows_of, saltmarsh, stray_approval }
 
 with scenarios
 
@@ -226,6 +226,18 @@ test "two writers who take turns saving never undo each other's work" {
   })
 }
 
+test "a save that brings in changes shows the script, follows the selected row, and drops the undo" {
+  with_script(saltmarsh, () => {
+    (mine, other) = (open(), open())
+    press(mine, "nr", "▸61 ⚑≈")
+    press(other, "{to_row(1)}O[One]\ro[Two]\rs", "Saved.")
+    press(mine, "3", "To revisit (1)")
+    press(mine, "s", "another writer's changes")
+    expect screen(mine).contains("╭ Script ─") and screen(mine).contains("▸63 ⚑≈ Brine: Let us")
+    press(mine, "u", "There's nothing to undo.")
+  })
+}
+
 test "three writers who save at the same moment all keep their work" {
   with_script("A: 1\nB: 2\nC: 3\n", () => {
     editors = [open(), open(), open()]
@@ -280,6 +292,16 @@ test "another writer's rewrite of a row that I deleted is flagged, but their del
     press(editor, "ds", "Saved.")
     expect screen(editor).contains("1 is flagged to revisit") == not theirs.is_empty()
     expect read_file("script.txt") == expected + rest
+  })
+}
+
+test "two rewrites of the rows below one name are interleaved, and flagged" {
+  with_script("Pip: Um.\nBrine:\n  Arr,\n  matey.\n", () => {
+    (first, last) = (open(), open())
+    press(first, "jj\r\x15  Haul it up,\rj\r\x15  me lads!\rs", "Saved.")
+    press(last, "jj\r\x15  Weigh anchor,\rj\r\x15  ye dogs!\rs", "4 are flagged")
+    expected = rows_of("Pip: Um.|Brine:|  Weigh anchor,*|  Haul it up,*|  ye dogs!*|  me lads!*")
+    expect read_file("script.txt") == expected.join("\n") + "\n"
   })
 }
 
@@ -480,7 +502,7 @@ test "writers who approve different lines at the same moment all keep their appr
       press(editor, "n".repeat(at + 1) + "aq", "Save your changes?")
     }
 
-    // As above, nothing here gives a save a reason to fail.
+    // With no faults and no long delays, nothing gives a save a reason to fail.
     sim.set_max_delay(10ms)
     simulate(only: [], () => {
       for editor in editors { editor.type_text("y") }

@@ -61,6 +61,12 @@ pub fn drawn_in(frame: Frame, style: Style) -> List<Text> {
   frame.runs().flat_map(runs => runs.filter(run => run.style == style).map(run => run.text))
 }
 
+// Returns the style of the first piece of text that begins this way.
+pub fn style_of(frame: Frame, start: Str) -> Style {
+  found = frame.runs().flatten().filter(run => run.text.starts_with(start))
+  found.first()?.style else panic("{start} isn't drawn in {frame.text()}")
+}
+
 // Returns the words that are underlined for pointing to this character.
 pub fn Screen.words_toward(edit self, name: Str) -> List<Text> {
   speaker = @app.script().cast.speaker(name)
@@ -78,13 +84,20 @@ pub fn sidebar_of(frame: Frame) -> List<Text> {
   frame.text().lines().map(row => Text(row.cut_text("││").1 else ""))
 }
 
-// Returns the row of the ranking that's drawn first, such as "Ansel 98%".
-pub fn Screen.ranked_first(edit self) -> Text? {
-  shown = sidebar_of(@press(""))
-  row = try shown.first_where(row => row.contains("%"))
-  parts = row.replace("▸", "").replace("│", "").words().map(part => Text(part))
-  "{parts[0]} {parts[parts.size - 1]}"
+// Returns the panel's words as one line, however they're wrapped.
+pub fn Screen.panel_text(edit self) -> Text {
+  sidebar_of(@press("")).join(" ").replace("│", "").words().list().join(" ")
 }
+
+// Returns the rows of the ranking, such as "Ansel 98%".
+pub fn Screen.ranking(edit self) -> List<Text> {
+  sidebar_of(@press("")).filter(row => row.contains("%")).map(row => {
+    parts = row.replace("▸", "").replace("│", "").words().map(part => Text(part))
+    "{parts[0]} {parts[parts.size - 1]}"
+  })
+}
+
+pub fn Screen.ranked_first(edit self) -> Text? { copy @ranking().first() }
 
 pub fn Screen.listed(self) -> List<Int> {
   :list(listing) = @app.page else panic("no list is open")
