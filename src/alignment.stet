@@ -1,14 +1,10 @@
-// Guesses which rows of one version of a script became which rows of another. None of this is
-// proved, so weave checks the answers before it uses them.
-import diff
+// Works out which rows of one version of a script became which rows of another.
+import ./pairing { Pair, add_at, by_diff, from_both_ends, most_alike, with_gaps_filled }
 import ./rows
 import ./speeches { Span }
 
 // The row at `from` became the one at `to`, either by being left as it was or by being rewritten.
 pub data Link { from: Size, to: Size, is_kept: Bool }
-
-// Positions in the two versions.
-type Pair = (Size, Size)
 
 // Stands for a text, and is quicker to compare.
 type Number = Size
@@ -47,6 +43,43 @@ pub fn links(before: [Text], after: [Text]) -> List<Link> {
   pairs.map(((from, to)) => {
     Link { from, to, is_kept: before[from] == after[to] and old_settled[from] == new_settled[to] }
   })
+}
+
+// Returns where each row that's unchanged is in the two versions.
+pub fn common_rows(before: [Text], after: [Text]) -> List<(Size, Size)> {
+  claim every (from, to) in result {
+    from < before.size and to < after.size and before[from] == after[to]
+  }
+
+  claim every at in 1..result.size {
+    result[at - 1].0 < result[at].0 and result[at - 1].1 < result[at].1
+  }
+
+  kept = links(before, after).filter(link => link.is_kept)
+  fitting(kept, before, after).map(link => (link.from, link.to))
+}
+
+// `links` isn't proved, so we only take those that fit. A bug there could make a row look
+// rewritten, but not lose it.
+pub fn fitting(proposed: [Link], before: [Text], after: [Text]) -> List<Link> {
+  claim every link in result {
+    proposed.has(link)
+      and link.from < before.size
+      and link.to < after.size
+      and if link.is_kept { before[link.from] == after[link.to] }
+  }
+
+  claim every at, link in result {
+    every earlier in result[..at] { earlier.from < link.from and earlier.to < link.to }
+  }
+
+  var taken = List<Link>()
+  for link in proposed {
+    if taken.last() is some(last) and (link.from <= last.from or link.to <= last.to) { continue }
+    if (before[link.from] == after[link.to]) or not link.is_kept { taken.push(link) }
+  }
+
+  taken
 }
 
 // A writer who kept nothing of a speech but its name may have written another in its place. If the
@@ -156,7 +189,7 @@ fn same_parts(before: [Text], old_parts: [Part], after: [Text], new_parts: [Part
   (old_places, old_openings) = openings(old_parts, before)
   (new_places, new_openings) = openings(new_parts, after)
   (old_repeats, new_repeats) = (repeated(old_openings), repeated(new_openings))
-  anchors = same_rows(old_openings, new_openings).filter_map(((from, to)) => {
+  anchors = by_diff(old_openings, new_openings).filter_map(((from, to)) => {
     repeats = old_repeats.has(old_openings[from]) or new_repeats.has(old_openings[from])
     if repeats { none } else { (old_places[from], new_places[to]) }
   })
@@ -206,33 +239,6 @@ fn by_row(before: [Text], after: [Text]) -> List<Pair> {
   pairs
 }
 
-fn most_alike(removed: [Text], added: [Text]) -> List<Pair> {
-  diff.pair_lines(removed, added, text => text.bytes)
-}
-
-// Returns the anchors, and the pairs that `fill` finds between them.
-fn with_gaps_filled<T>(
-  before: [T],
-  after: [T],
-  anchors: [Pair],
-  fill: fn([T], [T]) -> List<Pair>,
-) -> List<Pair> {
-  var pairs = List<Pair>(), start: Pair = (0, 0)
-  for end in anchors {
-    add_at(edit pairs, start, fill(before[start.0..end.0], after[start.1..end.1]))
-    pairs.push(end)
-    start = (end.0 + 1, end.1 + 1)
-  }
-
-  add_at(edit pairs, start, fill(before[start.0..], after[start.1..]))
-  pairs
-}
-
-// The `added` pairs count from `start`.
-fn add_at(edit pairs: List<Pair>, start: Pair, added: [Pair]) {
-  for (from, to) in added { pairs.push((start.0 + from, start.1 + to)) }
-}
-
 fn repeated<T: Key + Copy>(items: [T]) -> Set<T> {
   var seen = Set<T>(), repeated = Set<T>()
   for item in items {
@@ -240,28 +246,4 @@ fn repeated<T: Key + Copy>(items: [T]) -> Set<T> {
   }
 
   repeated
-}
-
-// Matches the rows that the two begin and end with, and only leaves the middle to the diff.
-fn from_both_ends<T: Key>(before: [T], after: [T]) -> List<Pair> {
-  limit = min(before.size, after.size)
-  var head: Size = 0, tail: Size = 0
-  while head < limit and before[head] == after[head] { head += 1 }
-  while head + tail < limit and before[before.size - 1 - tail] == after[after.size - 1 - tail] {
-    tail += 1
-  }
-
-  (from_end, to_end) = (before.size - tail, after.size - tail)
-  var pairs = List<Pair>()
-  for at in 0..head { pairs.push((at, at)) }
-  add_at(edit pairs, (head, head), same_rows(before[head..from_end], after[head..to_end]))
-  for at in 0..tail { pairs.push((from_end + at, to_end + at)) }
-  pairs
-}
-
-fn same_rows<T: Key>(before: [T], after: [T]) -> List<Pair> {
-  if before.is_empty() or after.is_empty() { return [] }
-  diff.items(before, after).filter_map(change => {
-    if change is :same(from, to) { (from, to) } else { none }
-  })
 }

@@ -1,7 +1,7 @@
 // How a script's rows are written in its file.
 part proofs/file_text
 
-import ./weave
+import ./alignment
 
 const byte_order_mark = "\u{feff}"
 
@@ -118,7 +118,7 @@ fn earlier_endings(texts: [Text], earlier: [Ended], usual: Ending) -> List<Endin
   if unusual.is_empty() { return endings }
 
   // Copies of one row may end in different ways.
-  for (from, to) in weave.common_rows(earlier.map(row => row.text), texts) {
+  for (from, to) in alignment.common_rows(earlier.map(row => row.text), texts) {
     endings[to] = earlier[from].ending
   }
 

@@ -1,11 +1,11 @@
 // Works out which of a writer's rows a save took out of their editor, and where they'd go back.
 part proofs/recovery
 
+import ./alignment
 import ./homes
 import ./merge { tally }
 import ./rows
 import ./speeches
-import ./weave
 
 // A row of the script as it would be with everything brought back.
 // It's a stray if it would then have the wrong speaker.
@@ -239,7 +239,7 @@ fn traced(mine: [Text], saved: [Text]) -> List<Traced> {
   claim are_traces_of(result, mine)
 
   (before, after) = comparable(mine, saved)
-  pairs = after_deletions(before, after) else weave.common_rows(before, after)
+  pairs = after_deletions(before, after) else alignment.common_rows(before, after)
   in_place = Map.of_pairs(pairs)
   departed = unpaired(before.size, pairs.map(pair => pair.0))
   arrived = unpaired(after.size, pairs.map(pair => pair.1))

@@ -178,7 +178,7 @@ fn written(ours: [Text], theirs: [Text], are_ours_first: Bool) -> List<Strand> {
   claim is_weave_of(result, [], ours, theirs)
 
   if ours.is_empty() or theirs.is_empty() { return unshared(ours, theirs, are_ours_first) }
-  shared = common_rows(ours, theirs)
+  shared = alignment.common_rows(ours, theirs)
   if not is_one_piece(ours, theirs, shared) { return unshared(ours, theirs, are_ours_first) }
 
   var strands = List<Strand>(), our_start = 0, their_start = 0
@@ -213,11 +213,11 @@ fn unshared(ours: [Text], theirs: [Text], are_ours_first: Bool) -> List<Strand> 
 }
 
 // Returns a slot for each row of the base, and one for what was written at its end.
-fn slots(base: [Text], changed: [Text], guesses: [Link]) -> List<Slot> {
+fn slots(base: [Text], changed: [Text], proposed: [Link]) -> List<Slot> {
   claim result.size == base.size + 1 and are_slots_of(result, base, changed)
   claim result[base.size].end == changed.size
 
-  links = fitting(guesses, base, changed)
+  links = alignment.fitting(proposed, base, changed)
   var slots = List<Slot>(), start: Size = 0, passed: Size = 0
   for at in 0..base.size {
     invariant slots.size == at and are_slots_of(slots, base, changed)
@@ -248,41 +248,4 @@ fn slots(base: [Text], changed: [Text], guesses: [Link]) -> List<Slot> {
 
   slots.push(Slot { start, end: changed.size, is_kept: false })
   slots
-}
-
-// Returns where each row that's unchanged is in the two versions.
-pub fn common_rows(before: [Text], after: [Text]) -> List<(Size, Size)> {
-  claim every (from, to) in result {
-    from < before.size and to < after.size and before[from] == after[to]
-  }
-
-  claim every at in 1..result.size {
-    result[at - 1].0 < result[at].0 and result[at - 1].1 < result[at].1
-  }
-
-  kept = alignment.links(before, after).filter(link => link.is_kept)
-  fitting(kept, before, after).map(link => (link.from, link.to))
-}
-
-// The alignment isn't proved, so we only take the links that fit. A bug there could make a row look
-// rewritten, but not lose it.
-fn fitting(guesses: [Link], before: [Text], after: [Text]) -> List<Link> {
-  claim every link in result {
-    guesses.has(link)
-      and link.from < before.size
-      and link.to < after.size
-      and if link.is_kept { before[link.from] == after[link.to] }
-  }
-
-  claim every at, link in result {
-    every earlier in result[..at] { earlier.from < link.from and earlier.to < link.to }
-  }
-
-  var links = List<Link>()
-  for link in guesses {
-    if links.last() is some(last) and (link.from <= last.from or link.to <= last.to) { continue }
-    if (before[link.from] == after[link.to]) or not link.is_kept { links.push(link) }
-  }
-
-  links
 }
