@@ -1,47 +1,28 @@
-// Works out which rows of one version of a script became which rows of another.
+// Works out which rows of one version of a script became which rows of another. The plan is:
+//
+// 1. Cut both versions into units, which are whole speeches wherever they can be (units.stet).
+// 2. Match the units that are the same.
+// 3. Pair the rows of those units, and pair the rows between them by how alike they are.
+// 4. Say of each pair whether the row was kept or rewritten.
 import ./pairing { Pair, add_at, by_diff, from_both_ends, most_alike, with_gaps_filled }
 import ./rows
 import ./speeches { Span }
+import ./units { Identity, Unit }
 
 // The row at `from` became the one at `to`, either by being left as it was or by being rewritten.
 pub data Link { from: Size, to: Size, is_kept: Bool }
 
-// Stands for a text, and is quicker to compare.
-type Number = Size
-
-// Some rows that are compared together, by their `key`. Their speech begins in the row `first`.
-data Part { span: Span, first: Size, key: Number }
-
-// Returns the links in order. A name on its own row looks like any other of that character's, so
-// it's never matched for itself, but goes by the rest of its speech.
+// Returns the links in order. They aren't proved to be right, so pass them through `fitting`.
 pub fn links(before: [Text], after: [Text]) -> List<Link> {
-  var numbers = Map<Text, Number>()
-  (old_settled, new_settled) = settled(before, after, edit numbers)
-  old_whole = whole_speeches(before, old_settled, edit numbers)
-  new_whole = whole_speeches(after, new_settled, edit numbers)
-  old_parts = split_up(old_whole, before, other: new_whole, edit numbers)
-  new_parts = split_up(new_whole, after, other: old_whole, edit numbers)
-
-  var pairs = List<Pair>(), done: Pair = (0, 0)
-  for (from, to) in same_parts(before, old_parts, after, new_parts) {
-    (was, now) = (old_parts[from], new_parts[to])
-    if done.0 <= was.first < was.span.start and done.1 <= now.first < now.span.start {
-      add_at(edit pairs, done, by_speech(before[done.0..was.first], after[done.1..now.first]))
-      pairs.push((was.first, now.first))
-      done = (was.first + 1, now.first + 1)
-    }
-
-    start = (was.span.start, now.span.start)
-    add_at(edit pairs, done, by_speech(before[done.0..start.0], after[done.1..start.1]))
-    add_at(edit pairs, start, by_row(was.span.of(before), now.span.of(after)))
-    done = (was.span.end, now.span.end)
-  }
-
-  add_at(edit pairs, done, by_speech(before[done.0..], after[done.1..]))
+  (old_units, new_units) = units.cut(before, after)
+  matches = matching_units(before, old_units, after, new_units)
+  pairs = paired_rows(before, old_units, after, new_units, matches)
 
   // A speech that was moved shares no row with one whose place it happens to take.
+  old_intact = units.intact_by_row(old_units, before.size)
+  new_intact = units.intact_by_row(new_units, after.size)
   pairs.map(((from, to)) => {
-    Link { from, to, is_kept: before[from] == after[to] and old_settled[from] == new_settled[to] }
+    Link { from, to, is_kept: before[from] == after[to] and old_intact[from] == new_intact[to] }
   })
 }
 
@@ -108,103 +89,77 @@ fn kept_rows(links: [Link], count: Size) -> List<Bool> {
   is_kept
 }
 
-fn number_of(text: Str, edit numbers: Map<Text, Number>) -> Number {
-  numbers.get_or_insert(text, numbers.size)
-}
-
-// Returns, for each row of each version, the number of its speech's unbroken text. That's none if
-// one version has more copies of the speech, since its rows may then be all that shows which copy
-// was added or deleted.
-fn settled(
-  before: [Text],
-  after: [Text],
-  edit numbers: Map<Text, Number>,
-) -> (List<Number?>, List<Number?>) {
-  (was, now) = (unbroken_speeches(before, edit numbers), unbroken_speeches(after, edit numbers))
-  var surplus = List.filled(numbers.size, 0)
-  for speech in was { surplus[speech.key] += 1 }
-  for speech in now { surplus[speech.key] -= 1 }
-  (keys_by_row(was, surplus), keys_by_row(now, surplus))
-}
-
-fn unbroken_speeches(texts: [Text], edit numbers: Map<Text, Number>) -> List<Part> {
-  speeches.spans(texts).map(span => {
-    // The line break keeps this apart from the text of any row.
-    key = number_of(speeches.unbroken(span.of(texts)) + "\n", edit numbers)
-    Part { span, first: span.start, key }
-  })
-}
-
-fn keys_by_row(whole: [Part], surplus: [Int]) -> List<Number?> {
-  var keys = List<Number?>()
-  for speech in whole {
-    keys.grow_to(speech.span.end, if surplus[speech.key] == 0 { speech.key } else { none })
-  }
-
-  keys
-}
-
-fn whole_speeches(
-  texts: [Text],
-  settled: [Number?],
-  edit numbers: Map<Text, Number>,
-) -> List<Part> {
-  speeches.spans(texts).map(span => {
-    key = settled[span.start] else number_of(span.of(texts).join("\n"), edit numbers)
-    Part { span, first: span.start, key }
-  })
-}
-
-// A speech that the `other` version has too is one part. Any other is taken a row at a time.
-fn split_up(
-  whole: [Part],
-  texts: [Text],
-  other: [Part],
-  edit numbers: Map<Text, Number>,
-) -> List<Part> {
-  in_other = Set.of(keys_of(other))
-  var parts = List<Part>()
-  for speech in whole {
-    (first, end) = (speech.span.start, speech.span.end)
-    if end == first + 1 or in_other.has(speech.key) {
-      parts.push(speech)
-      continue
-    }
-
-    for at in first..end {
-      if not rows.is_only_a_label(texts[at]) {
-        key = number_of(texts[at], edit numbers)
-        parts.push(Part { span: Span { start: at, end: at + 1 }, first, key })
-      }
-    }
-  }
-
-  parts
-}
-
 // The diff may match an old blank row with one inside a new scene, and so cut the scene in two. Or
 // it may match the last rows of two speeches that only end alike. So we take its word for openings
 // that don't repeat, and work outward from those.
-fn same_parts(before: [Text], old_parts: [Part], after: [Text], new_parts: [Part]) -> List<Pair> {
-  (old_places, old_openings) = openings(old_parts, before)
-  (new_places, new_openings) = openings(new_parts, after)
+fn matching_units(
+  before: [Text],
+  old_units: [Unit],
+  after: [Text],
+  new_units: [Unit],
+) -> List<Pair> {
+  (old_places, old_openings) = openings(old_units, before)
+  (new_places, new_openings) = openings(new_units, after)
   (old_repeats, new_repeats) = (repeated(old_openings), repeated(new_openings))
   anchors = by_diff(old_openings, new_openings).filter_map(((from, to)) => {
     repeats = old_repeats.has(old_openings[from]) or new_repeats.has(old_openings[from])
     if repeats { none } else { (old_places[from], new_places[to]) }
   })
 
-  with_gaps_filled(keys_of(old_parts), keys_of(new_parts), anchors, from_both_ends)
+  (was, now) = (old_units.map(unit => unit.identity), new_units.map(unit => unit.identity))
+  with_gaps_filled(was, now, anchors, from_both_ends)
 }
 
-// Returns where each speech's first part is, and its key along with any name above it.
-fn openings(parts: [Part], texts: [Text]) -> (List<Size>, List<(Text, Number)>) {
-  all: List<Size> = List.filled_by(parts.size, at => at)
-  places = all.filter(at => at == 0 or parts[at - 1].first != parts[at].first)
-  (places, places.map(at => (texts[parts[at].first..parts[at].span.start].join(""), parts[at].key)))
+// A speech's opening is its first unit, along with any name on a row above that. Returns where
+// those units are, and each one's name and identity.
+fn openings(all: [Unit], texts: [Text]) -> (List<Size>, List<(Text, Identity)>) {
+  everywhere: List<Size> = List.filled_by(all.size, at => at)
+  places = everywhere.filter(at => at == 0 or all[at - 1].speech_start != all[at].speech_start)
+  found = places.map(at => {
+    (texts[all[at].speech_start..all[at].span.start].join(""), all[at].identity)
+  })
+
+  (places, found)
 }
 
-fn keys_of(parts: [Part]) -> List<Number> { parts.map(part => part.key) }
+fn repeated<T: Key + Copy>(items: [T]) -> Set<T> {
+  var seen = Set<T>(), repeated = Set<T>()
+  for item in items {
+    if not seen.add(item) { _ = repeated.add(item) }
+  }
+
+  repeated
+}
+
+// Turns the `matches` between units into pairs of rows, and fills the gaps between them.
+fn paired_rows(
+  before: [Text],
+  old_units: [Unit],
+  after: [Text],
+  new_units: [Unit],
+  matches: [Pair],
+) -> List<Pair> {
+  var pairs = List<Pair>(), done: Pair = (0, 0)
+  for (from, to) in matches {
+    (was, now) = (old_units[from], new_units[to])
+
+    // If two speeches match from some later row on, their first rows go together too.
+    first = (was.speech_start, now.speech_start)
+    if done.0 <= first.0 < was.span.start and done.1 <= first.1 < now.span.start {
+      add_at(edit pairs, done, by_speech(before[done.0..first.0], after[done.1..first.1]))
+      pairs.push(first)
+      done = (first.0 + 1, first.1 + 1)
+    }
+
+    start = (was.span.start, now.span.start)
+    add_at(edit pairs, done, by_speech(before[done.0..start.0], after[done.1..start.1]))
+    add_at(edit pairs, start, by_row(was.span.of(before), now.span.of(after)))
+    done = (was.span.end, now.span.end)
+  }
+
+  add_at(edit pairs, done, by_speech(before[done.0..], after[done.1..]))
+  pairs
+}
 
 // Lines up a run of rows with the one that replaced it, by pairing the speeches that are most
 // alike. Rows that go on from a speech above the run can only be paired with each other.
@@ -237,13 +192,4 @@ fn by_row(before: [Text], after: [Text]) -> List<Pair> {
   var pairs: List<Pair> = [(0, 0)]
   add_at(edit pairs, (1, 1), by_row(before[1..], after[1..]))
   pairs
-}
-
-fn repeated<T: Key + Copy>(items: [T]) -> Set<T> {
-  var seen = Set<T>(), repeated = Set<T>()
-  for item in items {
-    if not seen.add(item) { _ = repeated.add(item) }
-  }
-
-  repeated
 }
