@@ -63,32 +63,6 @@ pub fn fitting(proposed: [Link], before: [Text], after: [Text]) -> List<Link> {
   taken
 }
 
-// A writer who kept nothing of a speech but its name may have written another in its place. If the
-// `other` writer kept none of it, the name counts as rewritten, so that the new words still have
-// it.
-pub fn with_own_names(links: [Link], other: [Link], base: [Text], changed: [Text]) -> List<Link> {
-  (is_kept, is_kept_by_other) = (kept_rows(links, base.size), kept_rows(other, base.size))
-  bare_names = Set.of(speeches.spans(base).filter_map(span => {
-    is_bare = span.end > span.start + 1
-      and not span.of(is_kept)[1..].has(true)
-      and not span.of(is_kept_by_other).has(true)
-    if is_bare and rows.is_only_a_label(base[span.start]) { span.start } else { none }
-  }))
-
-  links.map(link => {
-    is_own = bare_names.has(link.from)
-      and changed.get(link.to + 1) is some(below)
-      and rows.can_run_on(below)
-    Link { ..link, is_kept: link.is_kept and not is_own }
-  })
-}
-
-fn kept_rows(links: [Link], count: Size) -> List<Bool> {
-  var is_kept = List.filled(count, false)
-  for link in links { is_kept[link.from] = link.is_kept }
-  is_kept
-}
-
 // The diff may match an old blank row with one inside a new scene, and so cut the scene in two. Or
 // it may match the last rows of two speeches that only end alike. So we take its word for openings
 // that don't repeat, and work outward from those.
