@@ -2,6 +2,7 @@
 // lines on both sides of them.
 import ./rows
 import ./speeches { Span }
+import ./tallies { tally }
 import ./weave { Strand, Version }
 
 // A speech, or another row, as one version has it. `places` are those of its rows' strands.
@@ -20,9 +21,7 @@ fn Reading.new(strands: [Strand], version: Version) -> Reading {
     is_line: rows.meaning(texts[span.start]) is :speech(_),
   })
 
-  var counts = Map<Text, Int>()
-  for item in items { counts.increment(item.unbroken) }
-  Reading { version, items, counts }
+  Reading { version, items, counts: tally(items.map(item => item.unbroken)) }
 }
 
 fn Reading.copies(self, item: Item) -> Int { @counts.get(item.unbroken) else 0 }

@@ -2,6 +2,7 @@
 // save is never refused: it keeps every row that either of them wrote.
 part proofs/merge
 
+import ./census { Census, has_nothing_in_common, is_census_of }
 import ./guesses
 import ./rows
 import ./speeches
@@ -247,63 +248,11 @@ pub fn merge(base: [Text], ours: [Text], theirs: [Text]) -> Merged {
 fn guessed_places(strands: [Strand], census: Census) -> List<Bool> {
   claim result.size == strands.size
   claim every at, strand in strands {
-    if result[at] {
-      strand.has_one_author() and not census.is_landmark(strand.text)
-    }
+    if result[at] { census.is_new_writing(strand) }
   }
 
   found = guesses.find(strands)
-  List.filled_by(strands.size, at => {
-    found.has(at) and strands[at].has_one_author() and not census.is_landmark(strands[at].text)
-  })
-}
-
-// How many copies of each row the three versions have.
-type Census { base: Map<Text, Int>, ours: Map<Text, Int>, theirs: Map<Text, Int> }
-
-spec fn is_census_of(census: Census, base: [Text], ours: [Text], theirs: [Text]) -> Bool {
-  every text: Text {
-    census.copies(text) == (base.count_of(text), ours.count_of(text), theirs.count_of(text))
-  }
-}
-
-fn Census.new(base: [Text], ours: [Text], theirs: [Text]) -> Census {
-  claim is_census_of(result, base, ours, theirs)
-
-  Census { base: tally(base), ours: tally(ours), theirs: tally(theirs) }
-}
-
-fn Census.copies(self, text: Text) -> (Int, Int, Int) {
-  (@base.get(text) else 0, @ours.get(text) else 0, @theirs.get(text) else 0)
-}
-
-// A row that repeats, such as a blank one, may be lined up with the wrong copy, so it can't show
-// that two changes are in different places.
-fn Census.is_landmark(self, text: Text) -> Bool { @copies(text) == (1, 1, 1) }
-
-fn Census.is_taken_out(self, text: Text) -> Bool { @copies(text) is (1, 1, 0) | (1, 0, 1) }
-
-// Says whether a writer has fewer copies of the row than before, and so didn't just move it.
-fn Census.has_lost(self, text: Text) -> Bool {
-  (base, ours, theirs) = @copies(text)
-  min(ours, theirs) < base
-}
-
-fn Census.is_added_by_both(self, text: Text) -> Bool {
-  (base, ours, theirs) = @copies(text)
-  min(ours, theirs) > base
-}
-
-spec fn has_nothing_in_common(census: Census) -> Bool {
-  every text: Text { not census.is_added_by_both(text) }
-}
-
-pub fn tally(texts: [Text]) -> Map<Text, Int> {
-  claim every text: Text { (result.get(text) else 0) == texts.count_of(text) }
-
-  var counts = Map<Text, Int>()
-  for text in texts { counts.get_or_insert(text, 0) += 1 }
-  counts
+  List.filled_by(strands.size, at => { found.has(at) and census.is_new_writing(strands[at]) })
 }
 
 // Says of each strand whether it may be a rewrite that clashes. They're taken in passages, which
@@ -311,9 +260,7 @@ pub fn tally(texts: [Text]) -> Map<Text, Int> {
 fn flags(strands: [Strand], census: Census) -> List<Bool> {
   claim result.size == strands.size
   claim every at, is_flagged in result {
-    if is_flagged {
-      strands[at].has_one_author() and not census.is_landmark(strands[at].text)
-    }
+    if is_flagged { census.is_new_writing(strands[at]) }
   }
 
   claim every row: Int, our: Int, their: Int {
@@ -360,7 +307,7 @@ fn passage_flags(passage: [Strand], census: Census) -> List<Bool> {
     strand => not strand.in_ours and not strand.in_theirs and census.is_taken_out(strand.text)
   )
   clashes = has_clash(passage, census) or has_lost_disputed_row
-  passage.map(strand => clashes and strand.has_one_author() and not census.is_landmark(strand.text))
+  passage.map(strand => clashes and census.is_new_writing(strand))
 }
 
 // Says whether both writers took out the same row, and either each wrote a row that the other

@@ -3,9 +3,9 @@ part proofs/recovery
 
 import ./alignment
 import ./homes
-import ./merge { tally }
 import ./rows
 import ./speeches
+import ./tallies { tally }
 
 // A row of the script as it would be with everything brought back.
 // It's a stray if it would then have the wrong speaker.

@@ -197,8 +197,7 @@ spec fn is_lone_rewrite(strands: [Strand], census: Census, row: Int, at: Int) ->
     and 0 <= at < strands.size
     and is_only_in(strands[row], :base)
     and census.has_lost(strands[row].text)
-    and strands[at].has_one_author()
-    and not census.is_landmark(strands[at].text)
+    and census.is_new_writing(strands[at])
     and has_nothing_in_common(census)
     and every end in 0..strands.size {
       if ends_passage(strands[end], census) { (end < at) == (end < row) }
