@@ -394,7 +394,7 @@ test "a row that runs on from a line that the other writer deleted or moved is f
   expect_merged(script, keys, expected, editor => press(editor, "3", "To revisit (1)"))
 }
 
-test "I'm told if the place of my new line is a guess" {
+test "I'm told if the place of my new line is unsure" {
   with_script("A: night 1\nA: night 2\n", () => {
     editor = open()
     write_file("script.txt", "A: day 1\nA: day 2\n")

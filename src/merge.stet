@@ -2,12 +2,14 @@
 // save is never refused: it keeps every row that either of them wrote.
 part proofs/merge
 
-import ./census { Census, has_nothing_in_common, is_census_of }
-import ./guesses
+import ./census { Census, is_census_of }
+import ./clashes { ends_passage, is_clash, is_lone_rewrite }
+import ./disputed_moves
 import ./rows
 import ./speeches
-import ./strays
-import ./weave { Strand }
+import ./unsure_places
+import ./weave { Strand, is_only_in }
+import ./wrong_speakers
 
 // `clash_count` is how many rows were put on the list to revisit, because the two writers may have
 // changed the same row in different ways, or because its speaker or its place is in doubt.
@@ -22,7 +24,12 @@ pub spec fn has_flagged(texts: [Text], text: Text) -> Bool {
 }
 
 // Says whether the row is flagged, and has another speaker than it has for one of the writers.
-pub spec fn has_flagged_stray(texts: [Text], text: Text, ours: [Text], theirs: [Text]) -> Bool {
+pub spec fn is_flagged_for_speaker(
+  texts: [Text],
+  text: Text,
+  ours: [Text],
+  theirs: [Text],
+) -> Bool {
   any at, saved in texts {
     speaker = speeches.last_speaker(texts[..at + 1])
     is_kept_as(text, saved)
@@ -133,7 +140,7 @@ pub fn merge(base: [Text], ours: [Text], theirs: [Text]) -> Merged {
   // That's only tested of one that repeats.
   claim every text: Text {
     if is_landmark(text, base, ours, theirs) {
-      result.texts.has(text) or has_flagged_stray(result.texts, text, ours, theirs)
+      result.texts.has(text) or is_flagged_for_speaker(result.texts, text, ours, theirs)
     }
   }
 
@@ -226,158 +233,22 @@ pub fn merge(base: [Text], ours: [Text], theirs: [Text]) -> Merged {
     rewrite_is_found(strands, census, :theirs, row, at)
   }
 
-  rewrites = flags(strands, census)
-  moves = disputed_moves(strands, census)
-  guessed = guessed_places(strands, census)
-  strayed = strays.find(strands)
-  all = List.filled_by(strands.size, at => rewrites[at] or moves[at] or guessed[at] or strayed[at])
+  rewrites = clashes.find(strands, census)
+  moves = disputed_moves.find(strands, census)
+  unsure = unsure_places.find(strands, census)
+  wrong = wrong_speakers.in_merge(strands)
+  all = List.filled_by(strands.size, at => rewrites[at] or moves[at] or unsure[at] or wrong[at])
   merged = settle(strands, all)
-  proof unflagged_rows_are_said(strands, strayed, all, merged.texts)
+  proof unflagged_rows_are_said(strands, wrong, all, merged.texts)
   prove every text: Text {
     if is_landmark(text, base, ours, theirs) {
-      merged.texts.has(text) or has_flagged_stray(merged.texts, text, ours, theirs)
+      merged.texts.has(text) or is_flagged_for_speaker(merged.texts, text, ours, theirs)
     }
   } by {
-    landmark_is_kept(strands, census, moves, strayed, all, merged.texts, text)
+    landmark_is_kept(strands, census, moves, wrong, all, merged.texts, text)
   }
 
   merged
-}
-
-// Says of each strand whether it's new, and its place is a guess. A row that was only moved isn't.
-fn guessed_places(strands: [Strand], census: Census) -> List<Bool> {
-  claim result.size == strands.size
-  claim every at, strand in strands {
-    if result[at] { census.is_new_writing(strand) }
-  }
-
-  found = guesses.find(strands)
-  List.filled_by(strands.size, at => { found.has(at) and census.is_new_writing(strands[at]) })
-}
-
-// Says of each strand whether it may be a rewrite that clashes. They're taken in passages, which
-// end at each landmark that both writers left in its place.
-fn flags(strands: [Strand], census: Census) -> List<Bool> {
-  claim result.size == strands.size
-  claim every at, is_flagged in result {
-    if is_flagged { census.is_new_writing(strands[at]) }
-  }
-
-  claim every row: Int, our: Int, their: Int {
-    if is_clash(strands, census, row, our, their) { result[our] and result[their] }
-  }
-
-  claim every row: Int, at: Int {
-    if is_lone_rewrite(strands, census, row, at) { result[at] }
-  }
-
-  var flags = List<Bool>()
-  for end, strand in strands {
-    invariant flags.size == 0 or ends_passage(strands[flags.size - 1], census)
-
-    invariant every row: Int, our: Int, their: Int {
-      if is_clash(strands, census, row, our, their) and row < flags.size {
-        our < flags.size and their < flags.size and flags[our] and flags[their]
-      }
-    }
-
-    invariant every row: Int, at: Int {
-      if is_lone_rewrite(strands, census, row, at) and row < flags.size {
-        at < flags.size and flags[at]
-      }
-    }
-
-    if ends_passage(strand, census) {
-      flags.append(passage_flags(strands[flags.size..end], census))
-      flags.push(false)
-    }
-  }
-
-  flags + passage_flags(strands[flags.size..], census)
-}
-
-fn ends_passage(strand: Strand, census: Census) -> Bool {
-  strand.in_base and not strand.is_deleted() and census.is_landmark(strand.text)
-}
-
-// The files don't say which new row took the place of which old one, so all of them are flagged.
-fn passage_flags(passage: [Strand], census: Census) -> List<Bool> {
-  // Such a row has left this passage in both versions, yet one still has it, so they moved it.
-  has_lost_disputed_row = passage.any(
-    strand => not strand.in_ours and not strand.in_theirs and census.is_taken_out(strand.text)
-  )
-  clashes = has_clash(passage, census) or has_lost_disputed_row
-  passage.map(strand => clashes and census.is_new_writing(strand))
-}
-
-// Says whether both writers took out the same row, and either each wrote a row that the other
-// didn't, or one wrote nothing. That one may have put their rewrite in another passage.
-fn has_clash(passage: [Strand], census: Census) -> Bool {
-  claim if (any strand in passage { is_only_in(strand, :base) })
-      and (any strand in passage { is_only_in(strand, :ours) })
-      and (any strand in passage { is_only_in(strand, :theirs) }) {
-    result
-  }
-
-  claim if (any strand in passage { is_only_in(strand, :base) and census.has_lost(strand.text) })
-      and (any strand in passage { strand.has_one_author() })
-      and has_nothing_in_common(census) {
-    result
-  }
-
-  has_ours = passage.any(strand => strand.has_one_author() and strand.in_ours)
-  has_theirs = passage.any(strand => strand.has_one_author() and strand.in_theirs)
-  if not has_ours and not has_theirs { return false }
-
-  ours_lacks = Set.of(
-    passage.filter(strand => strand.in_base and not strand.in_ours).map(strand => strand.text)
-  )
-
-  // Two copies of a name on its own row belong to different speeches.
-  left_by_both = passage.filter(strand => {
-    strand.in_base
-      and not strand.in_theirs
-      and ours_lacks.has(strand.text)
-      and not (strand.in_ours and rows.is_only_a_label(strand.text))
-  })
-
-  if has_ours and has_theirs { return not left_by_both.is_empty() }
-
-  has_shared_writing = passage.any(strand => {
-    not strand.in_base and not strand.has_one_author() and census.is_added_by_both(strand.text)
-  })
-
-  not has_shared_writing and left_by_both.any(strand => census.has_lost(strand.text))
-}
-
-// Says of each strand whether it's a row that one writer moved, and that the other rewrote, deleted
-// or moved somewhere else. If both moved it, the copy that was saved first isn't flagged.
-fn disputed_moves(strands: [Strand], census: Census) -> List<Bool> {
-  claim result.size == strands.size
-  claim every at, strand in strands {
-    if census.is_taken_out(strand.text) { result[at] == not strand.is_deleted() }
-  }
-
-  claim every at, strand in strands {
-    if result[at] and not census.is_taken_out(strand.text) {
-      is_only_in(strand, :ours)
-        and any other in strands { other.text == strand.text and is_only_in(other, :theirs) }
-    }
-  }
-
-  by_them = Set.of(
-    strands
-      .filter(strand => strand.has_one_author() and strand.in_theirs)
-      .map(strand => strand.text)
-  )
-  strands.map(strand => if census.is_taken_out(strand.text) {
-    not strand.is_deleted()
-  } else {
-    strand.has_one_author()
-      and strand.in_ours
-      and census.is_landmark(strand.text)
-      and by_them.has(strand.text)
-  })
 }
 
 // Says whether the row at `place` is the strand at `at`, with the speaker that the merge gives it.
@@ -393,7 +264,7 @@ spec fn is_settled(
     and not strands[at].is_deleted()
     and is_kept_as(strands[at].text, texts[place])
     and (if is_flagged { rows.has_tag(texts[place]) } else { texts[place] == strands[at].text })
-    and speeches.last_speaker(texts[..place + 1]) == strays.merged_speaker(strands, at)
+    and speeches.last_speaker(texts[..place + 1]) == wrong_speakers.merged_speaker(strands, at)
 }
 
 fn settle(strands: [Strand], flags: [Bool]) -> Merged {

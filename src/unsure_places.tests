@@ -96,7 +96,7 @@ test "a new line is flagged just if the lines on both sides were reworded, or el
   }
 }
 
-test "a new line's place isn't a guess beside a deletion, a heading, or a fix that both made" {
+test "a new line's place isn't unsure beside a deletion, a heading, or a fix that both made" {
   expect merged("A: a|A: b|#", "A: a|P: new|A: b|#", "#") == "P: new|#"
   expect merged("A: a|A: b", "A: a|P: new|A: b", "A: a c") == "A: a c|P: new"
   expect merged("A: a|#|A: b", "A: a|#|P: new|A: b", "A: c|#|A: d") == "A: c|#|P: new|A: d"

@@ -26,6 +26,12 @@ pub fn Strand.is_in(self, version: Version) -> Bool {
   }
 }
 
+pub spec fn is_only_in(strand: Strand, version: Version) -> Bool {
+  strand.is_in(:base) == (version is :base)
+    and strand.is_in(:ours) == (version is :ours)
+    and strand.is_in(:theirs) == (version is :theirs)
+}
+
 pub spec fn surviving(strands: [Strand]) -> [Text] {
   strands.filter(strand => not strand.is_deleted()).map(strand => strand.text)
 }

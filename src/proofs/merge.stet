@@ -42,7 +42,7 @@ proof fn strand_is_a_row(strands: [Strand], version: weave.Version, at: Int) {
 // row only once.
 spec fn is_said_in(strands: [Strand], at: Int, version: weave.Version) -> Bool {
   texts = weave.rows_in(strands, version)
-  speaker = strays.speaker_in(strands, at, version)
+  speaker = wrong_speakers.speaker_in(strands, at, version)
   0 <= at < strands.size
     and speeches.has_said_by(texts, strands[at].text, speaker)
     and every other: Text? {
@@ -124,31 +124,6 @@ proof fn rewrites_clash(
   }
 }
 
-// Says whether the strands at `our` and `their` are each one writer's, and share a passage with the
-// one at `row`, which both took out.
-spec fn is_clash(strands: [Strand], census: Census, row: Int, our: Int, their: Int) -> Bool {
-  are_rivals(strands, census, row, our, their) and every at in 0..strands.size {
-    if ends_passage(strands[at], census) { (at < our) == (at < row) and (at < their) == (at < row) }
-  }
-}
-
-spec fn are_rivals(strands: [Strand], census: Census, row: Int, our: Int, their: Int) -> Bool {
-  0 <= row < strands.size
-    and 0 <= our < strands.size
-    and 0 <= their < strands.size
-    and is_only_in(strands[row], :base)
-    and is_only_in(strands[our], :ours)
-    and is_only_in(strands[their], :theirs)
-    and not census.is_landmark(strands[our].text)
-    and not census.is_landmark(strands[their].text)
-}
-
-spec fn is_only_in(strand: Strand, version: weave.Version) -> Bool {
-  strand.is_in(:base) == (version is :base)
-    and strand.is_in(:ours) == (version is :ours)
-    and strand.is_in(:theirs) == (version is :theirs)
-}
-
 proof fn rewrite_is_found(
   strands: [Strand],
   census: Census,
@@ -190,25 +165,11 @@ proof fn rewrite_is_found(
   }
 }
 
-// Says whether the strand at `at` is one writer's, and shares a passage with the one at `row`,
-// which both took out, in a merge where they added nothing in common.
-spec fn is_lone_rewrite(strands: [Strand], census: Census, row: Int, at: Int) -> Bool {
-  0 <= row < strands.size
-    and 0 <= at < strands.size
-    and is_only_in(strands[row], :base)
-    and census.has_lost(strands[row].text)
-    and census.is_new_writing(strands[at])
-    and has_nothing_in_common(census)
-    and every end in 0..strands.size {
-      if ends_passage(strands[end], census) { (end < at) == (end < row) }
-    }
-}
-
-proof fn unflagged_rows_are_said(strands: [Strand], strayed: [Bool], flags: [Bool], texts: [Text]) {
-  require strayed.size == strands.size and flags.size == strands.size
+proof fn unflagged_rows_are_said(strands: [Strand], wrong: [Bool], flags: [Bool], texts: [Text]) {
+  require wrong.size == strands.size and flags.size == strands.size
   require every strand in strands { strand.in_base or strand.in_ours or strand.in_theirs }
-  require every at, is_stray in strayed {
-    strays.is_judged(strands, at, is_stray) and if is_stray { flags[at] }
+  require every at, is_wrong in wrong {
+    wrong_speakers.is_judged(strands, at, is_wrong) and if is_wrong { flags[at] }
   }
 
   require every place in 0..texts.size {
@@ -223,7 +184,7 @@ proof fn unflagged_rows_are_said(strands: [Strand], strayed: [Bool], flags: [Boo
   }
 
   prove every at, strand in strands {
-    speaker = strays.merged_speaker(strands, at)
+    speaker = wrong_speakers.merged_speaker(strands, at)
     strand.is_deleted()
       or flags[at]
       or speeches.has_said_by(weave.rows_in(strands, :ours), strand.text, speaker)
@@ -234,13 +195,13 @@ proof fn unflagged_rows_are_said(strands: [Strand], strayed: [Bool], flags: [Boo
   }
 }
 
-// A landmark has a strand that's only flagged if it's a stray: the one that both writers left in
-// place, or else the copy that was saved first.
+// A landmark has a strand that's only flagged if it has the wrong speaker: the one that both
+// writers left in place, or else the copy that was saved first.
 proof fn landmark_is_kept(
   strands: [Strand],
   census: Census,
   moves: [Bool],
-  strayed: [Bool],
+  wrong: [Bool],
   flags: [Bool],
   texts: [Text],
   text: Text,
@@ -249,12 +210,12 @@ proof fn landmark_is_kept(
   spec ours = weave.rows_in(strands, :ours)
   spec theirs = weave.rows_in(strands, :theirs)
 
-  require moves.size == strands.size and strayed.size == strands.size and flags.size == strands.size
+  require moves.size == strands.size and wrong.size == strands.size and flags.size == strands.size
   require is_census_of(census, base, ours, theirs) and is_landmark(text, base, ours, theirs)
-  require every at, is_stray in strayed { strays.is_judged(strands, at, is_stray) }
+  require every at, is_wrong in wrong { wrong_speakers.is_judged(strands, at, is_wrong) }
   require every at, strand in strands {
     if strand.text == text {
-      flags[at] == (moves[at] or strayed[at])
+      flags[at] == (moves[at] or wrong[at])
         and if moves[at] {
           is_only_in(strand, :ours)
             and any other in strands { other.text == text and is_only_in(other, :theirs) }
@@ -270,16 +231,16 @@ proof fn landmark_is_kept(
     }
   }
 
-  claim texts.has(text) or has_flagged_stray(texts, text, ours, theirs)
+  claim texts.has(text) or is_flagged_for_speaker(texts, text, ours, theirs)
 
   surplus_survives(strands, text)
 
   prove every at, strand in strands {
-    if strand.text == text and strayed[at] { has_flagged_stray(texts, text, ours, theirs) }
+    if strand.text == text and wrong[at] { is_flagged_for_speaker(texts, text, ours, theirs) }
   } by {
     strand_is_said(strands, at, :ours)
     strand_is_said(strands, at, :theirs)
-    prove not (speeches.has_said_by(ours, text, strays.merged_speaker(strands, at))
-      and speeches.has_said_by(theirs, text, strays.merged_speaker(strands, at)))
+    prove not (speeches.has_said_by(ours, text, wrong_speakers.merged_speaker(strands, at))
+      and speeches.has_said_by(theirs, text, wrong_speakers.merged_speaker(strands, at)))
   }
 }

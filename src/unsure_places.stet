@@ -1,5 +1,6 @@
-// Finds the new lines whose place in a merge is a guess, because the other writer reworded the
+// Finds the new lines whose place in a merge is unsure, because the other writer reworded the
 // lines on both sides of them.
+import ./census { Census }
 import ./rows
 import ./speeches { Span }
 import ./tallies { tally }
@@ -26,8 +27,19 @@ fn Reading.new(strands: [Strand], version: Version) -> Reading {
 
 fn Reading.copies(self, item: Item) -> Int { @counts.get(item.unbroken) else 0 }
 
-// Returns where the strands of those lines are. A new note counts too, but a blank row doesn't.
-pub fn find(strands: [Strand]) -> Set<Size> {
+// Says of each strand whether it's a row of such a line. A new note counts too, but not a blank
+// row, or one that was only moved.
+pub fn find(strands: [Strand], census: Census) -> List<Bool> {
+  claim result.size == strands.size
+  claim every at, strand in strands {
+    if result[at] { census.is_new_writing(strand) }
+  }
+
+  found = added_among_rewordings(strands)
+  List.filled_by(strands.size, at => found.has(at) and census.is_new_writing(strands[at]))
+}
+
+fn added_among_rewordings(strands: [Strand]) -> Set<Size> {
   if strands.count(strand => strand.is_deleted()) < 2 { return Set() }
   (base, ours, theirs) =
     (Reading(strands, :base), Reading(strands, :ours), Reading(strands, :theirs))

@@ -11,14 +11,14 @@ pub spec fn merged_speaker(strands: [Strand], at: Int) -> Text? {
   speeches.last_speaker(weave.surviving(strands.first_items(at + 1)))
 }
 
-// Says whether it's right to take the strand for a stray, or not to.
-pub spec fn is_judged(strands: [Strand], at: Int, is_stray: Bool) -> Bool {
+// Says whether it's right to say that the strand has the wrong speaker, or that it hasn't.
+pub spec fn is_judged(strands: [Strand], at: Int, is_wrong: Bool) -> Bool {
   strand = strands.get(at) else return false
   is_ours = strand.in_ours and merged_speaker(strands, at) == speaker_in(strands, at, :ours)
   is_theirs = strand.in_theirs and merged_speaker(strands, at) == speaker_in(strands, at, :theirs)
   if strand.is_deleted() {
-    not is_stray
-  } else if is_stray {
+    not is_wrong
+  } else if is_wrong {
     (strand.in_ours and not is_ours) or (strand.in_theirs and not is_theirs)
   } else {
     is_ours or is_theirs or not (strand.in_ours or strand.in_theirs)
@@ -27,9 +27,9 @@ pub spec fn is_judged(strands: [Strand], at: Int, is_stray: Bool) -> Bool {
 
 // Says of each strand whether it's such a row. One that was there before may have the speaker that
 // either writer left it with, since one of them may have changed its label.
-pub fn find(strands: [Strand]) -> List<Bool> {
+pub fn in_merge(strands: [Strand]) -> List<Bool> {
   claim result.size == strands.size
-  claim every at, is_stray in result { is_judged(strands, at, is_stray) }
+  claim every at, is_wrong in result { is_judged(strands, at, is_wrong) }
 
   var ours: Text? = none, theirs: Text? = none, merged: Text? = none
   var found = List<Bool>()
@@ -38,7 +38,7 @@ pub fn find(strands: [Strand]) -> List<Bool> {
     invariant theirs == speeches.last_speaker(weave.rows_in(strands[..at], :theirs))
     invariant merged == speeches.last_speaker(weave.surviving(strands[..at]))
     invariant found.size == at
-      and every done, is_stray in found { is_judged(strands, done, is_stray) }
+      and every done, is_wrong in found { is_judged(strands, done, is_wrong) }
 
     if strand.in_ours { ours = speeches.speaker_after(ours, strand.text) }
     if strand.in_theirs { theirs = speeches.speaker_after(theirs, strand.text) }
