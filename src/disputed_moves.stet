@@ -3,6 +3,12 @@
 import ./census { Census }
 import ./weave { Strand, is_only_in }
 
+// Says whether only we have the row in this strand's place, and only they have it in another.
+pub spec fn is_later_copy(strands: [Strand], strand: Strand) -> Bool {
+  is_only_in(strand, :ours)
+    and any other in strands { other.text == strand.text and is_only_in(other, :theirs) }
+}
+
 // Says of each strand whether it's such a row. If both moved it, the copy that was saved first
 // isn't.
 pub fn find(strands: [Strand], census: Census) -> List<Bool> {
@@ -12,10 +18,7 @@ pub fn find(strands: [Strand], census: Census) -> List<Bool> {
   }
 
   claim every at, strand in strands {
-    if result[at] and not census.is_taken_out(strand.text) {
-      is_only_in(strand, :ours)
-        and any other in strands { other.text == strand.text and is_only_in(other, :theirs) }
-    }
+    if result[at] and not census.is_taken_out(strand.text) { is_later_copy(strands, strand) }
   }
 
   by_them = Set.of(

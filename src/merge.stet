@@ -1,13 +1,13 @@
 // Combines two writers' changes to a script. Unlike git's merge, it always has an answer, so that a
-// save is never refused: it keeps every row that either of them wrote.
+// save is never refused: it keeps every row that either of them wrote. It weaves the three versions
+// together, flags the rows that are in doubt, and leaves out those that were deleted.
 part proofs/merge
 
 import ./census { Census, is_census_of }
 import ./clashes { ends_passage, is_clash, is_lone_rewrite }
-import ./disputed_moves
+import ./flags
 import ./rows
 import ./speeches
-import ./unsure_places
 import ./weave { Strand, is_only_in }
 import ./wrong_speakers
 
@@ -179,75 +179,13 @@ pub fn merge(base: [Text], ours: [Text], theirs: [Text]) -> Merged {
 
   strands = weave.weave(base, ours, theirs)
   census = Census.new(base, ours, theirs)
-  prove every text: Text {
-    if has_surplus(text, base, ours, theirs) {
-      any strand in strands { strand.text == text and not strand.is_deleted() }
-    }
-  } by {
-    surplus_survives(strands, text)
-  }
+  flagged = flags.find(strands, census)
+  merged = settle(strands, flagged)
 
-  prove every at, strand in strands {
-    strand.is_deleted() or ours.has(strand.text) or theirs.has(strand.text)
-  } by {
-    strand_is_a_row(strands, :ours, at)
-  }
-
-  prove every row: Int, our: Int, their: Int {
-    if are_two_rewrites(base, ours, theirs, row, our, their) {
-      is_clash(
-        strands,
-        census,
-        strand_of(strands, :base, row),
-        strand_of(strands, :ours, our),
-        strand_of(strands, :theirs, their),
-      )
-    }
-  } by {
-    rewrites_clash(strands, census, base, ours, theirs, row, our, their)
-  }
-
-  prove every row: Int, at: Int {
-    if wrote_apart(base, ours, theirs) and is_rewrite(base, ours, theirs, row, at) {
-      is_lone_rewrite(
-        strands,
-        census,
-        strand_of(strands, :base, row),
-        strand_of(strands, :ours, at),
-      )
-    }
-  } by {
-    rewrite_is_found(strands, census, :ours, row, at)
-  }
-
-  prove every row: Int, at: Int {
-    if wrote_apart(base, ours, theirs) and is_rewrite(base, theirs, ours, row, at) {
-      is_lone_rewrite(
-        strands,
-        census,
-        strand_of(strands, :base, row),
-        strand_of(strands, :theirs, at),
-      )
-    }
-  } by {
-    rewrite_is_found(strands, census, :theirs, row, at)
-  }
-
-  rewrites = clashes.find(strands, census)
-  moves = disputed_moves.find(strands, census)
-  unsure = unsure_places.find(strands, census)
-  wrong = wrong_speakers.in_merge(strands)
-  all = List.filled_by(strands.size, at => rewrites[at] or moves[at] or unsure[at] or wrong[at])
-  merged = settle(strands, all)
-  proof unflagged_rows_are_said(strands, wrong, all, merged.texts)
-  prove every text: Text {
-    if is_landmark(text, base, ours, theirs) {
-      merged.texts.has(text) or is_flagged_for_speaker(merged.texts, text, ours, theirs)
-    }
-  } by {
-    landmark_is_kept(strands, census, moves, wrong, all, merged.texts, text)
-  }
-
+  proof new_rows_survive(strands)
+  proof rewrites_are_found(strands, census)
+  proof unflagged_rows_are_said(strands, flagged, merged.texts)
+  proof landmarks_are_kept(strands, census, flagged, merged.texts)
   merged
 }
 
@@ -267,12 +205,13 @@ spec fn is_settled(
     and speeches.last_speaker(texts[..place + 1]) == wrong_speakers.merged_speaker(strands, at)
 }
 
-fn settle(strands: [Strand], flags: [Bool]) -> Merged {
-  require flags.size == strands.size
-  proved require every at, strand in strands { not (flags[at] and strand.is_deleted()) }
+// Returns the rows that nobody deleted, with a flag on those that are `flagged`.
+fn settle(strands: [Strand], flagged: [Bool]) -> Merged {
+  require flagged.size == strands.size
+  proved require every at, strand in strands { not (flagged[at] and strand.is_deleted()) }
   claim keeps_the_rest(result.texts, strands)
   claim every at, strand in strands {
-    if flags[at] {
+    if flagged[at] {
       has_flagged(result.texts, strand.text) and result.clash_count > 0
     } else {
       strand.is_deleted() or result.texts.has(strand.text)
@@ -283,19 +222,19 @@ fn settle(strands: [Strand], flags: [Bool]) -> Merged {
     any at, strand in strands {
       not strand.is_deleted()
         and is_kept_as(strand.text, saved)
-        and if flags[at] { rows.has_tag(saved) } else { saved == strand.text }
+        and if flagged[at] { rows.has_tag(saved) } else { saved == strand.text }
     }
   }
 
   // Flags make no difference to who says a row.
   claim every at in 0..strands.size {
-    if flags[at] {
+    if flagged[at] {
       any place in 0..result.texts.size { is_settled(result.texts, place, strands, at, true) }
     }
   }
 
   claim every place in 0..result.texts.size {
-    any at in 0..strands.size { is_settled(result.texts, place, strands, at, flags[at]) }
+    any at in 0..strands.size { is_settled(result.texts, place, strands, at, flagged[at]) }
   }
 
   var texts = List<Text>(), clash_count = 0
@@ -304,23 +243,23 @@ fn settle(strands: [Strand], flags: [Bool]) -> Merged {
     invariant keeps_the_rest(texts, strands[..at])
     invariant speeches.last_speaker(texts) == speeches.last_speaker(weave.surviving(strands[..at]))
     invariant every done in 0..at {
-      if flags[done] {
+      if flagged[done] {
         any place in 0..texts.size { is_settled(texts, place, strands, done, true) }
       }
     }
 
     invariant every place in 0..texts.size {
-      any done in 0..at { is_settled(texts, place, strands, done, flags[done]) }
+      any done in 0..at { is_settled(texts, place, strands, done, flagged[done]) }
     }
 
-    if flags[at] {
+    if flagged[at] {
       texts.push(rows.with_tag(strand.text))
       clash_count += 1
     } else if not strand.is_deleted() {
       texts.push(strand.text)
     }
 
-    prove strand.is_deleted() or is_settled(texts, texts.size - 1, strands, at, flags[at])
+    prove strand.is_deleted() or is_settled(texts, texts.size - 1, strands, at, flagged[at])
   }
 
   Merged { texts, clash_count }
