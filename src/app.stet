@@ -307,13 +307,13 @@ pub fn App.redo(edit self) {
 }
 
 pub fn App.bring_back(edit self) {
-  (count, stray_count) = (@document.taken_out_count(), @document.stray_count())
+  (count, wrong_speaker_count) = (@document.taken_out_count(), @document.wrong_speaker_count())
   if @document.bring_back() is some(at) {
     @page = :script
     @select(at)
     @notice = "Brought back {count.with_noun("row")}. Press u to undo."
-    if stray_count > 0 {
-      flagged = stray_count.with_noun(
+    if wrong_speaker_count > 0 {
+      flagged = wrong_speaker_count.with_noun(
         "row has another speaker, so it's",
         "rows have another speaker, so they're",
       )

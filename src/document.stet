@@ -1,5 +1,6 @@
 // A script that's being edited, with its undo history.
-import ./recovery { Entry }
+import ./entries { Entry, keeps_speakers, only_the_span_differs, restores, staying }
+import ./recovery
 import ./script { Script }
 
 // Puts `texts` in place of `count` rows, beginning with the one at `at`.
@@ -19,7 +20,7 @@ pub type Document {
   to_redo: List<Frozen<Change>> = [],
 }
   claim @has_changes == (@script.value.texts() != @saved.value)
-  claim if @restorable is some(entries) { recovery.staying(entries.value) == @script.value.texts() }
+  claim if @restorable is some(entries) { staying(entries.value) == @script.value.texts() }
 
 pub spec fn Document.texts(self) -> [Text] { @script.value.texts() }
 
@@ -36,14 +37,14 @@ pub fn Document.note_save(edit self, texts: [Text]) -> Bool {
   claim result == ((old self).texts() != texts)
   claim if result {
     @restorable is some(entries)
-      and recovery.restores(entries.value, (old self).texts(), texts)
-      and recovery.keeps_speakers(entries.value, (old self).texts())
+      and restores(entries.value, (old self).texts(), texts)
+      and keeps_speakers(entries.value, (old self).texts())
   } else {
     @restorable == old @restorable
   }
 
   if not @script.value.has_texts(texts) {
-    restorable = Frozen.of(recovery.entries(@script.value.texts(), texts))
+    restorable = Frozen.of(recovery.find(@script.value.texts(), texts))
     self = Document { ..Document.new(texts), restorable }
     return true
   }
@@ -86,9 +87,9 @@ pub fn Document.taken_out_count(self) -> Int {
 }
 
 // Returns how many rows `bring_back` would flag.
-pub fn Document.stray_count(self) -> Int {
+pub fn Document.wrong_speaker_count(self) -> Int {
   entries = @restorable else return 0
-  entries.value.count(entry => entry.is_stray)
+  entries.value.count(entry => entry.has_wrong_speaker)
 }
 
 // Puts back the rows that a save took out, as one change. Returns where the first of them is, or
@@ -107,7 +108,7 @@ pub fn Document.bring_back(edit self) -> Size? {
   first = try entries.find_where(entry => entry.is_changed())
   last = try entries.find_last_where(entry => entry.is_changed())
   span = entries[first..=last]
-  proof recovery.only_the_span_differs(entries, first, last + 1)
+  proof only_the_span_differs(entries, first, last + 1)
   @change(first, span.count(entry => not entry.is_taken_out), span.map(entry => entry.restored()))
   first
 }

@@ -32,13 +32,13 @@ test "a new change leaves nothing to redo" {
   expect document.redo() is none
 }
 
-test "bringing rows back flags the strays, as a part of the same change" {
+test "bringing rows back flags any with the wrong speaker, as a part of the same change" {
   saved: List<Text> = ["A: one", "  two"]
   var document = Document.new(saved)
   entries: List<Entry> = [
     Entry { text: "A: one", is_taken_out: false },
     Entry { text: "B: mine", is_taken_out: true },
-    Entry { text: "  two", is_taken_out: false, is_stray: true },
+    Entry { text: "  two", is_taken_out: false, has_wrong_speaker: true },
   ]
   document.restorable = Frozen.of(entries)
   var editor = App { title: "", document }

@@ -2,70 +2,12 @@
 part proofs/recovery
 
 import ./alignment
+import ./entries { Entry, copies, copies_taken_out, keeps_speakers, restores, staying }
 import ./homes
 import ./rows
 import ./speeches
 import ./tallies { tally }
-
-// A row of the script as it would be with everything brought back.
-// It's a stray if it would then have the wrong speaker.
-pub data Entry { text: Text, is_taken_out: Bool, is_stray: Bool = false }
-
-pub fn Entry.is_changed(self) -> Bool { @is_taken_out or @is_stray }
-
-pub fn Entry.restored(self) -> Text {
-  if @is_stray { rows.with_tag(@text) } else { @text }
-}
-
-pub spec fn staying(entries: [Entry]) -> [Text] {
-  entries.filter(entry => not entry.is_taken_out).map(entry => entry.text)
-}
-
-// Counts the copies of a row, with a flag or without.
-pub spec fn copies(texts: [Text], unflagged: Text) -> Int {
-  texts.count(text => rows.without_tag(text) == unflagged)
-}
-
-pub spec fn copies_taken_out(entries: [Entry], unflagged: Text) -> Int {
-  entries.count(entry => entry.is_taken_out and rows.without_tag(entry.text) == unflagged)
-}
-
-// Says whether the row is one of several that run on together.
-pub fn has_company(texts: [Text], at: Int) -> Bool {
-  0 <= at < texts.size
-    and (rows.can_run_on(texts[at]) or (at + 1 < texts.size and rows.can_run_on(texts[at + 1])))
-}
-
-// Says whether the entries are the `saved` rows in order, and those of `mine` that they lack. The
-// only others are rows of a longer speech, which comes back whole.
-pub spec fn restores(entries: [Entry], mine: [Text], saved: [Text]) -> Bool {
-  staying(entries) == saved
-    and (every entry in entries { not entry.is_taken_out or mine.has(entry.text) })
-    and every unflagged: Text {
-      lacking = max(copies(mine, unflagged) - copies(saved, unflagged), 0)
-      lacking <= copies_taken_out(entries, unflagged) <= copies(mine, unflagged)
-        and (copies_taken_out(entries, unflagged) == lacking or any at, text in mine {
-          rows.without_tag(text) == unflagged and has_company(mine, at)
-        })
-    }
-}
-
-// Says whether each entry but the strays has a speaker that I had for that row, or is a saved row
-// with the speaker that it was saved with.
-pub spec fn keeps_speakers(entries: [Entry], mine: [Text]) -> Bool {
-  every at, entry in entries {
-    speaker = speeches.last_speaker(entries[..at + 1].map(above => above.text))
-    entry.is_stray
-      or had_said_by(mine, rows.without_tag(entry.text), speaker)
-      or (not entry.is_taken_out and speaker == speeches.last_speaker(staying(entries[..at + 1])))
-  }
-}
-
-spec fn had_said_by(mine: [Text], unflagged: Text, speaker: Text?) -> Bool {
-  any at, text in mine {
-    rows.without_tag(text) == unflagged and speeches.last_speaker(mine[..at + 1]) == speaker
-  }
-}
+import ./wrong_speakers
 
 // What there is to show that one of my rows is among the saved ones. The surest come first.
 type Trace =
@@ -81,7 +23,7 @@ data Traced { text: Text, at: Size, trace: Trace, saved_at: Size? }
 
 spec fn are_traces_of(all: [Traced], mine: [Text]) -> Bool {
   all.size == mine.size and every at, row in all {
-    row.text == mine[at] and if row.trace is :gone_with_speech { has_company(mine, at) }
+    row.text == mine[at] and if row.trace is :gone_with_speech { speeches.has_company(mine, at) }
   }
 }
 
@@ -89,51 +31,10 @@ spec fn traced_copies(all: [Traced], unflagged: Text) -> Int {
   all.count(row => rows.without_tag(row.text) == unflagged)
 }
 
-pub fn entries(mine: [Text], saved: [Text]) -> List<Entry> {
+pub fn find(mine: [Text], saved: [Text]) -> List<Entry> {
   claim restores(result, mine, saved) and keeps_speakers(result, mine)
 
-  with_strays(placed(mine, saved), mine)
-}
-
-// The places aren't proved to be right, so this checks who would say each row.
-fn with_strays(entries: [Entry], mine: [Text]) -> List<Entry> {
-  claim keeps_speakers(result, mine)
-  claim staying(result) == staying(entries)
-  claim every unflagged: Text {
-    copies_taken_out(result, unflagged) == copies_taken_out(entries, unflagged)
-  }
-
-  claim every entry in result {
-    entries.has(Entry { ..entry, is_stray: false })
-      or entries.has(Entry { ..entry, is_stray: true })
-  }
-
-  var as_mine = Set<(Text, Text?)>()
-  for at, speaker in speeches.speakers(mine) {
-    invariant every said in as_mine { had_said_by(mine, said.0, said.1) }
-
-    _ = as_mine.add((rows.without_tag(mine[at]), speaker))
-  }
-
-  var checked = List<Entry>(), restored: Text? = none, saved: Text? = none
-  for at, entry in entries {
-    invariant staying(checked) == staying(entries[..at])
-    invariant restored == speeches.last_speaker(checked.map(above => above.text))
-    invariant saved == speeches.last_speaker(staying(checked))
-    invariant every unflagged: Text {
-      copies_taken_out(checked, unflagged) == copies_taken_out(entries[..at], unflagged)
-    }
-
-    restored = speeches.speaker_after(restored, entry.text)
-    if not entry.is_taken_out { saved = speeches.speaker_after(saved, entry.text) }
-    is_stray = (entry.is_taken_out or restored != saved)
-      and not as_mine.has((rows.without_tag(entry.text), restored))
-    proof one_more_entry(checked, Entry { ..entry, is_stray })
-    proof one_more_entry(entries[..at], entry)
-    checked.push(Entry { ..entry, is_stray })
-  }
-
-  checked
+  wrong_speakers.in_recovery(placed(mine, saved), mine)
 }
 
 fn placed(mine: [Text], saved: [Text]) -> List<Entry> {
@@ -255,7 +156,7 @@ fn traced(mine: [Text], saved: [Text]) -> List<Traced> {
     // row of a longer speech goes by that speech, and not by its neighbors.
     has_moved = is_among(before, at, moved)
     trace: Trace = if in_place.get(at) is some(to)
-        and (has_moved or not is_among(after, to, moved) or has_company(mine, at)) {
+        and (has_moved or not is_among(after, to, moved) or speeches.has_company(mine, at)) {
       :in_place
     } else if has_moved {
       :moved_with_neighbor

@@ -5,7 +5,7 @@ import ./writers { Edit, Fate, Shape, unflagged }
 
 // Shows the rows that were taken out in brackets. All three scripts are in shorthand.
 fn restored(mine: Str, saved: Str) -> Text {
-  shown = entries(rows_of(mine), rows_of(saved)).map(entry => {
+  shown = find(rows_of(mine), rows_of(saved)).map(entry => {
     if entry.is_taken_out { "[{entry.text}]" } else { entry.text }
   })
 
@@ -132,7 +132,7 @@ test "thousands of scattered deletions are put back in their places, among repea
   period = each(2, 3, 50)
   mine = List.filled_by(6000, at => if at % period == 0 { "row {at}" } else { "same {at % 7}" })
   saved = List.filled_by(mine.size, at => at).filter(at => at % 11 > 3).map(at => mine[at])
-  expect entries(mine, saved).map(entry => entry.text) == mine
+  expect find(mine, saved).map(entry => entry.text) == mine
 }
 
 test "thousands of deletions are put back in their places, even if every row repeats" {
@@ -140,7 +140,7 @@ test "thousands of deletions are put back in their places, even if every row rep
   var rng = random.new(1)
   mine = List.filled_by(6000, _ => "row {rng.below(kinds)}")
   saved = mine.filter(_ => rng.below(10) < 7)
-  expect entries(mine, saved).map(entry => entry.text) == mine
+  expect find(mine, saved).map(entry => entry.text) == mine
 }
 
 // Speeches come back whole, and each row keeps its speaker
@@ -234,16 +234,6 @@ test "whatever the other writer did, b gives no row a new speaker, and needs no 
       expect restored.count(other => other == said) == as_mine.count(other => other == said)
     }
   }
-}
-
-test "rows that were put in the wrong place would be strays, whoever wrote them" {
-  misplaced = [("P: a", false), (" c", true), ("B: b", true), (" theirs", false), (" d", false)]
-  checked = with_strays(
-    misplaced.map(((text, is_taken_out)) => Entry { text, is_taken_out }),
-    mine: rows_of("P: a|B: b| c| d"),
-  )
-  expect checked.map(entry => entry.restored())
-    == rows_of("P: a| c #revisit|B: b| theirs #revisit| d")
 }
 
 // When the key works

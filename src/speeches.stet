@@ -89,6 +89,12 @@ pub fn spans(texts: [Text]) -> List<Span> {
   spans
 }
 
+// Says whether the row is one of several that run on together.
+pub fn has_company(texts: [Text], at: Int) -> Bool {
+  0 <= at < texts.size
+    and (rows.can_run_on(texts[at]) or (at + 1 < texts.size and rows.can_run_on(texts[at + 1])))
+}
+
 // Returns the rows' text in a form that no break, space or flag changes.
 pub fn unbroken(texts: [Text]) -> Text {
   var joined = ""

@@ -1,4 +1,7 @@
-// Finds the rows that a merge would give to another speaker than they were written for.
+// Finds the rows that a merge, or bringing rows back, would give to another speaker than they were
+// written for.
+import ./entries { Entry, copies_taken_out, had_said_by, keeps_speakers, one_more_entry, staying }
+import ./rows
 import ./speeches
 import ./weave { Strand, Version }
 
@@ -59,4 +62,46 @@ pub fn in_merge(strands: [Strand]) -> List<Bool> {
   }
 
   found
+}
+
+// Marks such rows among the entries. Their places aren't proved to be right, so this checks who
+// would say each one.
+pub fn in_recovery(entries: [Entry], mine: [Text]) -> List<Entry> {
+  claim keeps_speakers(result, mine)
+  claim staying(result) == staying(entries)
+  claim every unflagged: Text {
+    copies_taken_out(result, unflagged) == copies_taken_out(entries, unflagged)
+  }
+
+  claim every entry in result {
+    entries.has(Entry { ..entry, has_wrong_speaker: false })
+      or entries.has(Entry { ..entry, has_wrong_speaker: true })
+  }
+
+  var as_mine = Set<(Text, Text?)>()
+  for at, speaker in speeches.speakers(mine) {
+    invariant every said in as_mine { had_said_by(mine, said.0, said.1) }
+
+    _ = as_mine.add((rows.without_tag(mine[at]), speaker))
+  }
+
+  var checked = List<Entry>(), restored: Text? = none, saved: Text? = none
+  for at, entry in entries {
+    invariant staying(checked) == staying(entries[..at])
+    invariant restored == speeches.last_speaker(checked.map(above => above.text))
+    invariant saved == speeches.last_speaker(staying(checked))
+    invariant every unflagged: Text {
+      copies_taken_out(checked, unflagged) == copies_taken_out(entries[..at], unflagged)
+    }
+
+    restored = speeches.speaker_after(restored, entry.text)
+    if not entry.is_taken_out { saved = speeches.speaker_after(saved, entry.text) }
+    has_wrong_speaker = (entry.is_taken_out or restored != saved)
+      and not as_mine.has((rows.without_tag(entry.text), restored))
+    proof one_more_entry(checked, Entry { ..entry, has_wrong_speaker })
+    proof one_more_entry(entries[..at], entry)
+    checked.push(Entry { ..entry, has_wrong_speaker })
+  }
+
+  checked
 }

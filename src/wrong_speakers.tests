@@ -1,6 +1,6 @@
 // The flag on a row that a save or b leaves with the wrong speaker.
 import ./merge { merge }
-import ./rows
+import ./samples { rows_of }
 import ./writers { Edit, Shape, merged }
 
 test "whatever the writers do, a row that isn't flagged has a speaker that one of them gave it" (
@@ -28,4 +28,14 @@ test "a row that neither touched is flagged just if it's left with a speaker tha
   base = "P: a|B: b|B: c| d"
   expect merged(base, "P: a|B: c| d", "P: a|B: b| d") == "P: a| d*"
   expect merged(base, "P: a| d", "P: A|B: b|B: c| d") == "P: A| d"
+}
+
+test "rows that were put in the wrong place are found to have the wrong speaker, whoever wrote them" {
+  misplaced = [("P: a", false), (" c", true), ("B: b", true), (" theirs", false), (" d", false)]
+  checked = in_recovery(
+    misplaced.map(((text, is_taken_out)) => Entry { text, is_taken_out }),
+    mine: rows_of("P: a|B: b| c| d"),
+  )
+  expect checked.map(entry => entry.restored())
+    == rows_of("P: a| c #revisit|B: b| theirs #revisit| d")
 }

@@ -1,23 +1,5 @@
-// Shows that rows can be brought back by one change, from the first of them to the last.
+// Shows that counting the traces of a row is counting the row.
 part of recovery
-
-pub proof fn only_the_span_differs(entries: [Entry], start: Int, end: Int) {
-  require 0 <= start <= end <= entries.size
-  require every at, entry in entries { start <= at < end or not entry.is_changed() }
-
-  spec count = entries[start..end].count(entry => not entry.is_taken_out)
-  claim start + count <= staying(entries).size
-  claim entries.map(entry => entry.restored())
-    == staying(entries)[..start]
-      + entries[start..end].map(entry => entry.restored())
-      + staying(entries)[start + count..]
-
-  prove entries == entries[..start] + entries[start..end] + entries[end..]
-
-  // Every entry on either side of the span is already in the script.
-  prove staying(entries[..start]) == entries[..start].map(entry => entry.restored())
-  prove staying(entries[end..]) == entries[end..].map(entry => entry.restored())
-}
 
 proof fn traces_are_the_rows(all: [Traced], mine: [Text]) {
   require are_traces_of(all, mine)
@@ -25,12 +7,7 @@ proof fn traces_are_the_rows(all: [Traced], mine: [Text]) {
     traced_copies(all, unflagged) == copies(mine, unflagged)
       and gone_copies(all, unflagged) <= copies(mine, unflagged)
       and (gone_copies(all, unflagged) == 0 or any at, text in mine {
-        rows.without_tag(text) == unflagged and has_company(mine, at)
+        rows.without_tag(text) == unflagged and speeches.has_company(mine, at)
       })
   }
-}
-
-proof fn one_more_entry(entries: [Entry], entry: Entry) {
-  claim staying(entries + [entry])
-    == if entry.is_taken_out { staying(entries) } else { staying(entries) + [entry.text] }
 }
