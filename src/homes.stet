@@ -2,41 +2,64 @@
 // and no row of the other writer's gets another.
 import ./rows
 import ./speeches
+import ./traces { Traced, traced_copies }
 
-// Above the saved row number `place`. Rows that run on from the saved row above that place have to
-// come before any others that go there.
-pub data Home { place: Size, runs_on: Bool }
+// A row that goes back above the saved row number `place`.
+pub data Home { text: Text, place: Size }
 
-// Returns a home for each of my rows, which only matters for those that are `missing`. `saved_at`
-// says where each one is, if it stayed in place.
-pub fn find(mine: [Text], saved: [Text], saved_at: [Size?], missing: [Size]) -> List<Home> {
-  is_missing = Set.of(missing)
+pub spec fn homed_copies(all: [Home], unflagged: Text) -> Int {
+  all.count(home => rows.without_tag(home.text) == unflagged)
+}
+
+// Where a row would go if it were lost. Rows that run on from the saved row above that place have
+// to come before any others that go there.
+data Spot { place: Size, runs_on: Bool }
+
+// Returns a home for each of the `lost` rows, from the top of the script down. `traced` has all of
+// my rows.
+pub fn find(lost: [Traced], traced: [Traced], mine: [Text], saved: [Text]) -> List<Home> {
+  claim every home in result {
+    any row in lost { row.text == home.text }
+  }
+
+  claim every unflagged: Text {
+    homed_copies(result, unflagged) == traced_copies(lost, unflagged)
+  }
+
+  spots = spot_of_each_row(lost, traced, mine, saved)
+  lost
+    .sorted_by(row => (spots[row.at].place, not spots[row.at].runs_on, row.at))
+    .map(row => Home { text: row.text, place: spots[row.at].place })
+}
+
+fn spot_of_each_row(lost: [Traced], traced: [Traced], mine: [Text], saved: [Text]) -> List<Spot> {
+  is_lost = Set.of(lost.map(row => row.at))
   spans = speeches.spans(mine)
   orphans = Set.of(
     spans
-      .filter(span => is_missing.has(span.start))
-      .flat_map(span => span.of(saved_at).filter_map(found => found))
+      .filter(span => is_lost.has(span.start))
+      .flat_map(span => span.of(traced).filter_map(row => row.saved_at))
   )
 
   free = free_places(saved, orphans)
   saved_speakers = speeches.speakers(saved)
-  var homes = List<Home>(), below_last: Size = 0
+  var spots = List<Spot>(), below_last: Size = 0
   for span in spans {
     speaker = speeches.speaker_after(none, mine[span.start])
-    var home = Home { place: free[below_last], runs_on: false }
-    for found in span.of(saved_at) {
-      if found is some(at) {
+    var spot = Spot { place: free[below_last], runs_on: false }
+    for row in span.of(traced) {
+      if row.saved_at is some(at) {
         below_last = at + 1
-        if at == home.place or saved_speakers[at] == speaker {
-          home = Home { place: at + 1, runs_on: true }
+        if at == spot.place or saved_speakers[at] == speaker {
+          spot = Spot { place: at + 1, runs_on: true }
         }
       }
 
-      homes.push(home)
+      spots.push(spot)
     }
   }
 
-  homes
+  spots
 }
 
 // Returns, for each place, the first one from there on where a row can end the speech above it.

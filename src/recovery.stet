@@ -2,62 +2,33 @@
 part proofs/recovery
 
 import ./entries { Entry, copies, copies_taken_out, keeps_speakers, restores, staying }
-import ./homes
+import ./homes { Home, homed_copies }
 import ./rows
 import ./speeches
 import ./tallies { tally }
-import ./traces { Traced, are_traces_of }
+import ./traces { Traced, are_traces_of, traced_copies }
 import ./wrong_speakers
 
-spec fn traced_copies(all: [Traced], unflagged: Text) -> Int {
-  all.count(row => rows.without_tag(row.text) == unflagged)
-}
-
+// The steps are to look for each of my rows among the saved ones, to decide which were taken out,
+// to find a place for each of those, to put them there, and to check who would then say each row.
 pub fn find(mine: [Text], saved: [Text]) -> List<Entry> {
   claim restores(result, mine, saved) and keeps_speakers(result, mine)
 
-  wrong_speakers.in_recovery(placed(mine, saved), mine)
-}
-
-fn placed(mine: [Text], saved: [Text]) -> List<Entry> {
-  claim restores(result, mine, saved)
-
-  all = traces.find(mine, saved)
-  proof traces_are_the_rows(all, mine)
-  unsorted = missing(all, saved)
-  found = homes.find(mine, saved, all.map(row => row.saved_at), unsorted.map(row => row.at))
-  gone = unsorted.sorted_by(row => (found[row.at].place, not found[row.at].runs_on, row.at))
-  var entries = List<Entry>(), done: Size = 0
-  for index, row in gone {
-    invariant done <= saved.size and staying(entries) == saved[..done]
-    invariant every entry in entries { not entry.is_taken_out or mine.has(entry.text) }
-    invariant every unflagged: Text {
-      copies_taken_out(entries, unflagged) == traced_copies(gone[..index], unflagged)
-    }
-
-    place = found[row.at].place
-    entries.append(as_staying(saved[done..place]))
-    entries.push(Entry { text: row.text, is_taken_out: true })
-    done = place
-  }
-
-  entries + as_staying(saved[done..])
-}
-
-fn as_staying(texts: [Text]) -> List<Entry> {
-  claim staying(result) == texts and every entry in result { not entry.is_taken_out }
-  claim every unflagged: Text { copies_taken_out(result, unflagged) == 0 }
-
-  texts.map(text => Entry { text, is_taken_out: false })
+  traced = traces.find(mine, saved)
+  proof traces_are_the_rows(traced, mine)
+  lost = unaccounted_for(traced, saved)
+  placed = homes.find(lost, traced, mine, saved)
+  restored = put_back(placed, saved)
+  wrong_speakers.in_recovery(restored, mine)
 }
 
 spec fn gone_copies(all: [Traced], unflagged: Text) -> Int {
   all.count(row => row.trace is :gone_with_speech and rows.without_tag(row.text) == unflagged)
 }
 
-// Each saved row accounts for one of mine, unless that's gone with its speech. The other traces
-// only decide which, among rows that repeat.
-fn missing(mine: [Traced], saved: [Text]) -> List<Traced> {
+// Returns the rows that were taken out. Each saved row accounts for one of mine, unless that's gone
+// with its speech. The other traces only decide which, among rows that repeat.
+fn unaccounted_for(mine: [Traced], saved: [Text]) -> List<Traced> {
   claim every row in result { mine.has(row) }
   claim every unflagged: Text {
     traced_copies(result, unflagged) == max(
@@ -68,18 +39,55 @@ fn missing(mine: [Traced], saved: [Text]) -> List<Traced> {
 
   surest_first = mine.sorted_by(row => Int(row.trace))
   var unclaimed = tally(saved.map(text => Text(rows.without_tag(text))))
-  var missing = List<Traced>()
+  var lost = List<Traced>()
   for index, row in surest_first {
     invariant every unflagged: Text {
       gone = gone_copies(surest_first[..index], unflagged)
       surplus = traced_copies(surest_first[..index], unflagged) - gone - copies(saved, unflagged)
-      traced_copies(missing, unflagged) == gone + max(surplus, 0)
+      traced_copies(lost, unflagged) == gone + max(surplus, 0)
         and (unclaimed.get(unflagged) else 0) == max(-surplus, 0)
     }
 
     edit count = unclaimed.get_or_insert(rows.without_tag(row.text), 0)
-    if count > 0 and row.trace is not :gone_with_speech { count -= 1 } else { missing.push(row) }
+    if count > 0 and row.trace is not :gone_with_speech { count -= 1 } else { lost.push(row) }
   }
 
-  missing
+  lost
+}
+
+// Returns the saved rows, with each of the `placed` ones among them.
+fn put_back(placed: [Home], saved: [Text]) -> List<Entry> {
+  claim staying(result) == saved
+  claim every entry in result {
+    not entry.is_taken_out or any home in placed { home.text == entry.text }
+  }
+
+  claim every unflagged: Text {
+    copies_taken_out(result, unflagged) == homed_copies(placed, unflagged)
+  }
+
+  var restored = List<Entry>(), done: Size = 0
+  for index, home in placed {
+    invariant done <= saved.size and staying(restored) == saved[..done]
+    invariant every entry in restored {
+      not entry.is_taken_out or any other in placed { other.text == entry.text }
+    }
+
+    invariant every unflagged: Text {
+      copies_taken_out(restored, unflagged) == homed_copies(placed[..index], unflagged)
+    }
+
+    restored.append(as_staying(saved[done..home.place]))
+    restored.push(Entry { text: home.text, is_taken_out: true })
+    done = home.place
+  }
+
+  restored + as_staying(saved[done..])
+}
+
+fn as_staying(texts: [Text]) -> List<Entry> {
+  claim staying(result) == texts and every entry in result { not entry.is_taken_out }
+  claim every unflagged: Text { copies_taken_out(result, unflagged) == 0 }
+
+  texts.map(text => Entry { text, is_taken_out: false })
 }

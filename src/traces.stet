@@ -23,6 +23,10 @@ pub spec fn are_traces_of(all: [Traced], mine: [Text]) -> Bool {
   }
 }
 
+pub spec fn traced_copies(all: [Traced], unflagged: Text) -> Int {
+  all.count(row => rows.without_tag(row.text) == unflagged)
+}
+
 // A row that has left its place goes by its speech if that has left too, and otherwise by itself.
 pub fn find(mine: [Text], saved: [Text]) -> List<Traced> {
   claim are_traces_of(result, mine)
