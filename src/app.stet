@@ -50,7 +50,7 @@ pub data App {
   request: Request? = none,
   stopping: Stopping? = none,
   notice: Text = "",
-  clash_count: Int = 0,  // how many rows the last save flagged
+  flagged_count: Int = 0,  // how many rows the last save flagged
 }
 
 pub fn App.new(title: Str, texts: [Text]) -> App {
@@ -157,7 +157,7 @@ pub fn App.toggle_chapter(edit self) {
 pub fn App.open_cast(edit self) {
   current = @current_speaker()
   @open_script()
-  @page = :cast(@script().speakers().find_where(((speaker, _)) => speaker == current) else 0)
+  @page = :cast(@script().speaking_cast().find_where(((speaker, _)) => speaker == current) else 0)
 }
 
 pub fn App.open_dialog(edit self, dialog: Dialog) { (@dialog, @answer) = (dialog, "") }
@@ -222,7 +222,7 @@ pub fn App.toggle_approval(edit self) {
   }
 
   if review.is_approved {
-    return @withdraw(approvals.of_line(review.speech.name, review.line.said))
+    return @withdraw(approvals.of_line(review.first_row.name, review.line.said))
   }
 
   match review.problem() {
@@ -341,9 +341,9 @@ pub fn App.ask_to_quit(edit self) {
 
 pub fn App.note_save(edit self, merged: Merged) {
   claim @document.texts() == merged.texts and @document.saved.value == merged.texts
-  claim @clash_count == merged.clash_count
+  claim @flagged_count == merged.flagged_count
 
-  @clash_count = merged.clash_count
+  @flagged_count = merged.flagged_count
   current = copy @current_row()?.text
   if not @document.note_save(merged.texts) {
     @notice = "Saved."
@@ -354,7 +354,7 @@ pub fn App.note_save(edit self, merged: Merged) {
   @page = :script
   places = List.filled_by(merged.texts.size, at => at).filter(at => merged.texts[at] == current)
   @select(places.min_by(at => (at - @selected).abs()) else @selected)
-  @notice = @clash_notice() else "Saved, along with another writer's changes."
+  @notice = @flagged_notice() else "Saved, along with another writer's changes."
   count = @document.taken_out_count()
   if count > 0 {
     (taken, them) =
@@ -364,8 +364,8 @@ pub fn App.note_save(edit self, merged: Merged) {
 }
 
 // This is none unless the last save flagged some rows.
-pub fn App.clash_notice(self) -> Text? {
-  if @clash_count == 0 { return none }
-  flagged = @clash_count.with_noun("is", "are")
+pub fn App.flagged_notice(self) -> Text? {
+  if @flagged_count == 0 { return none }
+  flagged = @flagged_count.with_noun("is", "are")
   "Saved. Another writer changed the same rows, so {flagged} flagged to revisit."
 }

@@ -22,7 +22,7 @@ test "with a draft, each row is in the speech that it will be in once that's kep
     expect shown.has(place) and (shown.review is none) == (expected.review is none)
     if shown.review is some(found) and expected.review is some(wanted) {
       expect (shown.start, shown.end) == (expected.start, expected.end)
-      expect found.speech == wanted.speech and found.line.said == wanted.line.said
+      expect found.first_row == wanted.first_row and found.line.said == wanted.line.said
       expect found.pieces == wanted.pieces
       expect found.marks.map(mark => mark.start) == wanted.marks.map(mark => mark.start)
     }

@@ -12,7 +12,7 @@ const shown_words = 12
 
 // `selected` is a position in the list on the screen.
 pub fn show(edit app: App, selected: Size) {
-  speakers = app.script().speakers()
+  speakers = app.script().speaking_cast()
   var place = selected
   ui.panel("Cast", width: :percent(30), height: :fill, () => {
     place = ui.list("cast", speakers.size, selected, takes_focus: false, at => {

@@ -10,7 +10,7 @@ fn expect_rewrites_flagged(base: [Text], fates: [(Fate, Fate)]) {
   ours = with_fates(base, fates.map(pair => pair.0), "ours")
   theirs = with_fates(base, fates.map(pair => pair.1), "theirs")
   result = merge(base, ours, theirs)
-  expect result.clash_count == result.texts.count(text => text.ends_with(" #revisit"))
+  expect result.flagged_count == result.texts.count(text => text.ends_with(" #revisit"))
   for at, pair in fates {
     if pair is (:rewrite, :rewrite) {
       expect result.texts.has("ours {at} #revisit") and result.texts.has("theirs {at} #revisit")
@@ -20,7 +20,7 @@ fn expect_rewrites_flagged(base: [Text], fates: [(Fate, Fate)]) {
 
 test "two rewrites of one row are both kept, to be revisited" {
   expect merge(rows_of("a|b|c|d"), rows_of("A|b|x|d"), rows_of("a|b|y|d"))
-    == Merged { texts: ["A", "b", "x #revisit", "y #revisit", "d"], clash_count: 2 }
+    == Merged { texts: ["A", "b", "x #revisit", "y #revisit", "d"], flagged_count: 2 }
 }
 
 test "two rewrites are flagged though one writer deleted the row above" {
@@ -28,9 +28,9 @@ test "two rewrites are flagged though one writer deleted the row above" {
   mine: List<Text> = ["A: a", "B: b1", "C: c"]
   other: List<Text> = ["B: b2", "C: c"]
   expect merge(base, mine, other)
-    == Merged { texts: ["B: b1 #revisit", "B: b2 #revisit", "C: c"], clash_count: 2 }
+    == Merged { texts: ["B: b1 #revisit", "B: b2 #revisit", "C: c"], flagged_count: 2 }
   expect merge(base, other, mine)
-    == Merged { texts: ["B: b2 #revisit", "B: b1 #revisit", "C: c"], clash_count: 2 }
+    == Merged { texts: ["B: b2 #revisit", "B: b1 #revisit", "C: c"], flagged_count: 2 }
 }
 
 test "two rewrites are flagged whatever happens beside them, even among repeated rows" {
@@ -70,7 +70,7 @@ test "a rewrite is flagged wherever the other writer put theirs, in any script w
   moved = rest[..place] + [Text("moved")] + rest[place..]
   (ours, theirs) = each((rewritten, moved), (moved, rewritten))
   result = merge(above + [Text("line")] + below, ours, theirs)
-  expect result.texts.has("rewritten #revisit") and result.clash_count > 0
+  expect result.texts.has("rewritten #revisit") and result.flagged_count > 0
 }
 
 test "a row that both writers moved into a passage doesn't hide a rewrite there" {
@@ -82,7 +82,7 @@ test "a row that both writers moved into a passage doesn't hide a rewrite there"
 test "each new row beside a clash is flagged, since it may be the rewrite" {
   // We may have deleted a, rewritten b as A, and added x.
   expect merge(rows_of("a|b|c"), rows_of("A|x|c"), rows_of("a|y|c"))
-    == Merged { texts: ["A #revisit", "x #revisit", "y #revisit", "c"], clash_count: 3 }
+    == Merged { texts: ["A #revisit", "x #revisit", "y #revisit", "c"], flagged_count: 3 }
   expect merged("a|b|c", "A|x|c", "A|y|c") == "A|x*|y*|c"
 }
 
@@ -106,7 +106,7 @@ test "the new rows of a passage are flagged just if both writers took out one of
   result = merge(base, ours, theirs)
   flagged = result.texts.filter(text => rows.has_tag(text))
   expect flagged.sorted() == expected.map(text => "{text} #revisit").sorted()
-  expect result.clash_count == expected.size
+  expect result.flagged_count == expected.size
 }
 
 test "a row that was only moved isn't flagged, even beside a clash" {

@@ -55,7 +55,7 @@ test "a line isn't excused by copies with punctuation or a space inside a word" 
   shown = sidebar_of(screen.press(end))
   expect screen.ranked_first() == "Ansel 93%" and shown == sidebar_of(alone.press(end))
   expect shown.any(row => row.contains("Brine") and row.contains(" 1%"))
-  expect screen.app.script().speakers().has((screen.app.script().cast.speaker("Brine"), 18))
+  expect screen.app.script().speaking_cast().has((screen.app.script().cast.speaker("Brine"), 18))
 
   _ = screen.go_to(each(72, 73, 74))
   _ = screen.press("a")

@@ -125,46 +125,46 @@ fn Counts.add_wording(edit self, wording: Wording, step: Int) {
   @by_habit.get_or_insert(:any_line, Map()).get_or_insert(wording.speaker, 0) += step
 }
 
-// `copies` says how many times each exact line is in the script. Its habits are counted once,
-// however many that is. `variants` groups those lines by wording, and a group counts as one line.
+// `repeats` says how many times each exact line is in the script. Its habits are counted once,
+// however many that is. `copies` groups those lines by wording, and a group counts as one line.
 pub type Corpus {
-  pub readonly copies: Map<Line, Int> = Map(),
-  pub readonly variants: Map<Wording, List<Line>> = Map(),
+  pub readonly repeats: Map<Line, Int> = Map(),
+  pub readonly copies: Map<Wording, List<Line>> = Map(),
   counts: Counts = Counts {},
 }
-  claim every _, count in @copies { count > 0 }
-  claim every _, lines in @variants { lines.size > 0 }
+  claim every _, count in @repeats { count > 0 }
+  claim every _, lines in @copies { lines.size > 0 }
   claim every wording: Wording, line: Line {
-    variants_of(@variants, wording).count_of(line)
-      == if @copies.has(line) and line.wording() == wording { 1 } else { 0 }
+    copies_with(@copies, wording).count_of(line)
+      == if @repeats.has(line) and line.wording() == wording { 1 } else { 0 }
   }
 
   claim every wording: Wording, habit: Habit, speaker: Speaker {
-    variants_of(@variants, wording).sum(line => shows(line, habit, speaker))
-      == shown_as(@copies.keys(), wording, habit, speaker)
+    copies_with(@copies, wording).sum(line => shows(line, habit, speaker))
+      == shown_as(@repeats.keys(), wording, habit, speaker)
   }
 
   claim every habit: Habit, speaker: Speaker {
     @counts.get(habit, speaker)
       == if habit is :any_line {
-        @variants.keys().count(wording => counts_for(wording, speaker))
+        @copies.keys().count(wording => counts_for(wording, speaker))
       } else {
-        @copies.keys().sum(line => shows(line, habit, speaker))
+        @repeats.keys().sum(line => shows(line, habit, speaker))
       }
   }
 
-spec fn variants_of(variants: Map<Wording, List<Line>>, wording: Wording) -> [Line] {
-  if variants.get(wording) is some(lines) { lines } else { [] }
+spec fn copies_with(copies: Map<Wording, List<Line>>, wording: Wording) -> [Line] {
+  if copies.get(wording) is some(lines) { lines } else { [] }
 }
 
-pub spec fn Corpus.copies_of(self, line: Line) -> Int { @copies.get(line) else 0 }
+pub spec fn Corpus.repeats_of(self, line: Line) -> Int { @repeats.get(line) else 0 }
 
 // What the count of a habit would be if no line with a `left_out` wording had been written.
 pub spec fn Corpus.count_without(self, left_out: [Wording], habit: Habit, speaker: Speaker) -> Int {
   if habit is :any_line {
-    other_line_count(@variants.keys(), left_out, speaker)
+    other_line_count(@copies.keys(), left_out, speaker)
   } else {
-    shown_by_others(@copies.keys(), left_out, habit, speaker)
+    shown_by_others(@repeats.keys(), left_out, habit, speaker)
   }
 }
 
@@ -172,37 +172,37 @@ pub fn Corpus.new() -> Corpus { Corpus {} }
 
 pub fn Corpus.learn(edit self, line: Line) {
   claim every other: Line {
-    @copies_of(other) == (old self).copies_of(other) + if other == line { 1 } else { 0 }
+    @repeats_of(other) == (old self).repeats_of(other) + if other == line { 1 } else { 0 }
   }
 
-  if not @copies.has(line) {
+  if not @repeats.has(line) {
     wording = line.wording()
-    if not @variants.has(wording) { @counts.add_wording(wording, 1) }
-    @variants.get_or_insert(wording, []).push(line)
+    if not @copies.has(wording) { @counts.add_wording(wording, 1) }
+    @copies.get_or_insert(wording, []).push(line)
     @counts.add(line, 1)
   }
 
-  @copies.get_or_insert(line, 0) += 1
+  @repeats.get_or_insert(line, 0) += 1
 }
 
 pub fn Corpus.forget(edit self, line: Line) {
   claim every other: Line {
-    @copies_of(other) == (old self).copies_of(other) - if other == line { 1 } else { 0 }
+    @repeats_of(other) == (old self).repeats_of(other) - if other == line { 1 } else { 0 }
   }
 
-  copies = @copies.get(line) else panic("only a line that was learned is forgotten")
-  if copies > 1 {
-    @copies[line] = copies - 1
+  count = @repeats.get(line) else panic("only a line that was learned is forgotten")
+  if count > 1 {
+    @repeats[line] = count - 1
     return
   }
 
-  _ = @copies.swap_remove(line)
+  _ = @repeats.swap_remove(line)
   @counts.add(line, -1)
   wording = line.wording()
-  edit variants = @variants.get(wording) else panic("each line is among the variants")
-  _ = variants.swap_remove(variants.find(line) else panic("each line is among the variants"))
-  if variants.is_empty() {
-    _ = @variants.swap_remove(wording)
+  edit copies = @copies.get(wording) else panic("each line is among its copies")
+  _ = copies.swap_remove(copies.find(line) else panic("each line is among its copies"))
+  if copies.is_empty() {
+    _ = @copies.swap_remove(wording)
     @counts.add_wording(wording, -1)
   }
 }
@@ -240,46 +240,46 @@ pub fn Corpus.evidence(self, asked: [Habit], left_out: [Wording]) -> Counts {
     prove every habit: Habit, speaker: Speaker {
       @count_without(left_out[..index + 1], habit, speaker)
         == @count_without(left_out[..index], habit, speaker)
-          - if @variants.has(wording) and not left_out[..index].has(wording) {
-            shown_by_group(wording, variants_of(@variants, wording), habit, speaker)
+          - if @copies.has(wording) and not left_out[..index].has(wording) {
+            shown_by_group(wording, copies_with(@copies, wording), habit, speaker)
           } else {
             0
           }
     } by {
-      leave_out_one_more(@copies.keys(), left_out, index, habit, speaker)
-      count_one_fewer(@variants.keys(), left_out, index, speaker)
+      leave_out_one_more(@repeats.keys(), left_out, index, habit, speaker)
+      count_one_fewer(@copies.keys(), left_out, index, speaker)
     }
 
-    if @variants.get(wording) is some(variants) and not left_out[..index].has(wording) {
-      counts.leave_out(wording, variants)
+    if @copies.get(wording) is some(copies) and not left_out[..index].has(wording) {
+      counts.leave_out(wording, copies)
     }
   }
 
   counts
 }
 
-spec fn shown_by_group(wording: Wording, variants: [Line], habit: Habit, speaker: Speaker) -> Int {
+spec fn shown_by_group(wording: Wording, copies: [Line], habit: Habit, speaker: Speaker) -> Int {
   if habit is :any_line {
     if counts_for(wording, speaker) { 1 } else { 0 }
   } else {
-    variants.sum(line => shows(line, habit, speaker))
+    copies.sum(line => shows(line, habit, speaker))
   }
 }
 
-fn Counts.leave_out(edit self, wording: Wording, variants: [Line]) {
+fn Counts.leave_out(edit self, wording: Wording, copies: [Line]) {
   claim every habit: Habit, speaker: Speaker {
     @get(habit, speaker)
-      == (old self).get(habit, speaker) - shown_by_group(wording, variants, habit, speaker)
+      == (old self).get(habit, speaker) - shown_by_group(wording, copies, habit, speaker)
   }
 
-  for at, line in variants {
+  for at, line in copies {
     invariant every habit: Habit, speaker: Speaker {
       @get(habit, speaker)
         == (old self).get(habit, speaker)
           - if habit is :any_line {
             0
           } else {
-            variants[..at].sum(done => shows(done, habit, speaker))
+            copies[..at].sum(done => shows(done, habit, speaker))
           }
     }
 

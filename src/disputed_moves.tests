@@ -24,7 +24,7 @@ test "whatever is moved, no row is doubled or brought back without a flag" (
   ours = with_move(with_fates(base, fates.map(pair => pair.0), "ours"), our_move)
   theirs = with_move(with_fates(base, fates.map(pair => pair.1), "theirs"), their_move)
   result = merge(base, ours, theirs)
-  expect result.clash_count == result.texts.count(text => rows.has_tag(text))
+  expect result.flagged_count == result.texts.count(text => rows.has_tag(text))
   for text in base {
     expected = if ours.has(text) and theirs.has(text) { 1 } else { 0 }
     expect result.texts.count(saved => saved == text) == expected
@@ -38,5 +38,5 @@ test "a move flags nothing if the other writer only changed rows that it doesn't
   (top, bottom) = (rows_of("a|b|c|d|e|f"), rows_of("x|y|z"))
   (moved, changed) = (with_move(top, picks), with_fates(bottom, fates, "new"))
   expect merge(top + ["-"] + bottom, moved + ["-"] + bottom, top + ["-"] + changed)
-    == Merged { texts: moved + ["-"] + changed, clash_count: 0 }
+    == Merged { texts: moved + ["-"] + changed, flagged_count: 0 }
 }

@@ -18,11 +18,11 @@ pub spec fn staying(entries: [Entry]) -> [Text] {
 }
 
 // Counts the copies of a row, with a flag or without.
-pub spec fn copies(texts: [Text], unflagged: Text) -> Int {
+pub spec fn times_in(texts: [Text], unflagged: Text) -> Int {
   texts.count(text => rows.without_tag(text) == unflagged)
 }
 
-pub spec fn copies_taken_out(entries: [Entry], unflagged: Text) -> Int {
+pub spec fn times_taken_out(entries: [Entry], unflagged: Text) -> Int {
   entries.count(entry => entry.is_taken_out and rows.without_tag(entry.text) == unflagged)
 }
 
@@ -32,9 +32,9 @@ pub spec fn restores(entries: [Entry], mine: [Text], saved: [Text]) -> Bool {
   staying(entries) == saved
     and (every entry in entries { not entry.is_taken_out or mine.has(entry.text) })
     and every unflagged: Text {
-      lacking = max(copies(mine, unflagged) - copies(saved, unflagged), 0)
-      lacking <= copies_taken_out(entries, unflagged) <= copies(mine, unflagged)
-        and (copies_taken_out(entries, unflagged) == lacking or any at, text in mine {
+      lacking = max(times_in(mine, unflagged) - times_in(saved, unflagged), 0)
+      lacking <= times_taken_out(entries, unflagged) <= times_in(mine, unflagged)
+        and (times_taken_out(entries, unflagged) == lacking or any at, text in mine {
           rows.without_tag(text) == unflagged and speeches.has_company(mine, at)
         })
     }

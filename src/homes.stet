@@ -2,12 +2,12 @@
 // and no row of the other writer's gets another.
 import ./rows
 import ./speeches
-import ./traces { Traced, traced_copies }
+import ./traces { Traced, times_traced }
 
 // A row that goes back above the saved row number `place`.
 pub data Home { text: Text, place: Size }
 
-pub spec fn homed_copies(all: [Home], unflagged: Text) -> Int {
+pub spec fn times_placed(all: [Home], unflagged: Text) -> Int {
   all.count(home => rows.without_tag(home.text) == unflagged)
 }
 
@@ -23,7 +23,7 @@ pub fn find(lost: [Traced], traced: [Traced], mine: [Text], saved: [Text]) -> Li
   }
 
   claim every unflagged: Text {
-    homed_copies(result, unflagged) == traced_copies(lost, unflagged)
+    times_placed(result, unflagged) == times_traced(lost, unflagged)
   }
 
   spots = spot_of_each_row(lost, traced, mine, saved)
@@ -42,7 +42,7 @@ fn spot_of_each_row(lost: [Traced], traced: [Traced], mine: [Text], saved: [Text
   )
 
   free = free_places(saved, orphans)
-  saved_speakers = speeches.speakers(saved)
+  saved_speakers = speeches.speakers_by_row(saved)
   var spots = List<Spot>(), below_last: Size = 0
   for span in spans {
     speaker = speeches.speaker_after(none, mine[span.start])

@@ -119,6 +119,6 @@ fn main() -> u8 {
   }
 
   // The screen may have closed before the user could read this there.
-  if app.clash_notice() is some(notice) { io.print_error(notice) }
+  if app.flagged_notice() is some(notice) { io.print_error(notice) }
   if ending is :quit { 0 } else { 1 }
 }

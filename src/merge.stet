@@ -11,9 +11,8 @@ import ./speeches
 import ./weave { Strand, is_only_in }
 import ./wrong_speakers
 
-// `clash_count` is how many rows were put on the list to revisit, because the two writers may have
-// changed the same row in different ways, or because its speaker or its place is in doubt.
-pub data Merged { texts: List<Text>, clash_count: Int }
+// `flagged_count` is how many rows the merge put on the list to revisit.
+pub data Merged { texts: List<Text>, flagged_count: Int }
 
 pub spec fn is_kept_as(text: Text, saved: Text) -> Bool {
   saved == text or saved.bytes == text.bytes + " #revisit".bytes
@@ -107,8 +106,8 @@ pub spec fn wrote_apart(base: [Text], ours: [Text], theirs: [Text]) -> Bool {
 
 pub fn merge(base: [Text], ours: [Text], theirs: [Text]) -> Merged {
   // If only one writer changed anything, the result is exactly their version.
-  claim if theirs == base { result.texts == ours and result.clash_count == 0 }
-  claim if ours == base { result.texts == theirs and result.clash_count == 0 }
+  claim if theirs == base { result.texts == ours and result.flagged_count == 0 }
+  claim if ours == base { result.texts == theirs and result.flagged_count == 0 }
 
   // Otherwise a row is only left out if it's lined up with one that a writer deleted.
   claim if theirs == ours {
@@ -157,25 +156,25 @@ pub fn merge(base: [Text], ours: [Text], theirs: [Text]) -> Merged {
     if are_two_rewrites(base, ours, theirs, row, our, their) {
       has_flagged(result.texts, ours[our])
         and has_flagged(result.texts, theirs[their])
-        and result.clash_count > 0
+        and result.flagged_count > 0
     }
   }
 
   // So is one rewrite, wherever the other writer put theirs, or if they wrote none.
   claim every row: Int, at: Int {
     if wrote_apart(base, ours, theirs) and is_rewrite(base, ours, theirs, row, at) {
-      has_flagged(result.texts, ours[at]) and result.clash_count > 0
+      has_flagged(result.texts, ours[at]) and result.flagged_count > 0
     }
   }
 
   claim every row: Int, at: Int {
     if wrote_apart(base, ours, theirs) and is_rewrite(base, theirs, ours, row, at) {
-      has_flagged(result.texts, theirs[at]) and result.clash_count > 0
+      has_flagged(result.texts, theirs[at]) and result.flagged_count > 0
     }
   }
 
-  if theirs == base or theirs == ours { return Merged { texts: ours, clash_count: 0 } }
-  if ours == base { return Merged { texts: theirs, clash_count: 0 } }
+  if theirs == base or theirs == ours { return Merged { texts: ours, flagged_count: 0 } }
+  if ours == base { return Merged { texts: theirs, flagged_count: 0 } }
 
   strands = weave.weave(base, ours, theirs)
   census = Census.new(base, ours, theirs)
@@ -212,7 +211,7 @@ fn settle(strands: [Strand], flagged: [Bool]) -> Merged {
   claim keeps_the_rest(result.texts, strands)
   claim every at, strand in strands {
     if flagged[at] {
-      has_flagged(result.texts, strand.text) and result.clash_count > 0
+      has_flagged(result.texts, strand.text) and result.flagged_count > 0
     } else {
       strand.is_deleted() or result.texts.has(strand.text)
     }
@@ -237,7 +236,7 @@ fn settle(strands: [Strand], flagged: [Bool]) -> Merged {
     any at in 0..strands.size { is_settled(result.texts, place, strands, at, flagged[at]) }
   }
 
-  var texts = List<Text>(), clash_count = 0
+  var texts = List<Text>(), flagged_count = 0
   for at, strand in strands {
     // The rows so far are the undeleted strands so far.
     invariant keeps_the_rest(texts, strands[..at])
@@ -254,7 +253,7 @@ fn settle(strands: [Strand], flagged: [Bool]) -> Merged {
 
     if flagged[at] {
       texts.push(rows.with_tag(strand.text))
-      clash_count += 1
+      flagged_count += 1
     } else if not strand.is_deleted() {
       texts.push(strand.text)
     }
@@ -262,5 +261,5 @@ fn settle(strands: [Strand], flagged: [Bool]) -> Merged {
     prove strand.is_deleted() or is_settled(texts, texts.size - 1, strands, at, flagged[at])
   }
 
-  Merged { texts, clash_count }
+  Merged { texts, flagged_count }
 }

@@ -162,7 +162,7 @@ test "a fix that both writers make appears once, though one also deleted the row
   mine: List<Text> = ["Pip: Hello?", "Brine: Weigh anchor!", "Gull: Squawk!"]
   other: List<Text> = ["Brine: Weigh anchor!", "Gull: Squawk!"]
   (ours, theirs) = each((mine, other), (other, mine))
-  expect merge(base, ours, theirs) == Merged { texts: other, clash_count: 0 }
+  expect merge(base, ours, theirs) == Merged { texts: other, flagged_count: 0 }
 }
 
 test "a fix that both writers make appears once, whatever else either does nearby" {

@@ -1,12 +1,12 @@
 // Works out which of a writer's rows a save took out of their editor, and where they'd go back.
 part proofs/recovery
 
-import ./entries { Entry, copies, copies_taken_out, keeps_speakers, restores, staying }
-import ./homes { Home, homed_copies }
+import ./entries { Entry, times_in, times_taken_out, keeps_speakers, restores, staying }
+import ./homes { Home, times_placed }
 import ./rows
 import ./speeches
 import ./tallies { tally }
-import ./traces { Traced, are_traces_of, traced_copies }
+import ./traces { Traced, are_traces_of, times_traced }
 import ./wrong_speakers
 
 // The steps are to look for each of my rows among the saved ones, to decide which were taken out,
@@ -22,7 +22,7 @@ pub fn find(mine: [Text], saved: [Text]) -> List<Entry> {
   wrong_speakers.in_recovery(restored, mine)
 }
 
-spec fn gone_copies(all: [Traced], unflagged: Text) -> Int {
+spec fn times_gone(all: [Traced], unflagged: Text) -> Int {
   all.count(row => row.trace is :gone_with_speech and rows.without_tag(row.text) == unflagged)
 }
 
@@ -31,9 +31,9 @@ spec fn gone_copies(all: [Traced], unflagged: Text) -> Int {
 fn unaccounted_for(mine: [Traced], saved: [Text]) -> List<Traced> {
   claim every row in result { mine.has(row) }
   claim every unflagged: Text {
-    traced_copies(result, unflagged) == max(
-      traced_copies(mine, unflagged) - copies(saved, unflagged),
-      gone_copies(mine, unflagged),
+    times_traced(result, unflagged) == max(
+      times_traced(mine, unflagged) - times_in(saved, unflagged),
+      times_gone(mine, unflagged),
     )
   }
 
@@ -42,9 +42,9 @@ fn unaccounted_for(mine: [Traced], saved: [Text]) -> List<Traced> {
   var lost = List<Traced>()
   for index, row in surest_first {
     invariant every unflagged: Text {
-      gone = gone_copies(surest_first[..index], unflagged)
-      surplus = traced_copies(surest_first[..index], unflagged) - gone - copies(saved, unflagged)
-      traced_copies(lost, unflagged) == gone + max(surplus, 0)
+      gone = times_gone(surest_first[..index], unflagged)
+      surplus = times_traced(surest_first[..index], unflagged) - gone - times_in(saved, unflagged)
+      times_traced(lost, unflagged) == gone + max(surplus, 0)
         and (unclaimed.get(unflagged) else 0) == max(-surplus, 0)
     }
 
@@ -63,7 +63,7 @@ fn put_back(placed: [Home], saved: [Text]) -> List<Entry> {
   }
 
   claim every unflagged: Text {
-    copies_taken_out(result, unflagged) == homed_copies(placed, unflagged)
+    times_taken_out(result, unflagged) == times_placed(placed, unflagged)
   }
 
   var restored = List<Entry>(), done: Size = 0
@@ -74,7 +74,7 @@ fn put_back(placed: [Home], saved: [Text]) -> List<Entry> {
     }
 
     invariant every unflagged: Text {
-      copies_taken_out(restored, unflagged) == homed_copies(placed[..index], unflagged)
+      times_taken_out(restored, unflagged) == times_placed(placed[..index], unflagged)
     }
 
     restored.append(as_staying(saved[done..home.place]))
@@ -87,7 +87,7 @@ fn put_back(placed: [Home], saved: [Text]) -> List<Entry> {
 
 fn as_staying(texts: [Text]) -> List<Entry> {
   claim staying(result) == texts and every entry in result { not entry.is_taken_out }
-  claim every unflagged: Text { copies_taken_out(result, unflagged) == 0 }
+  claim every unflagged: Text { times_taken_out(result, unflagged) == 0 }
 
   texts.map(text => Entry { text, is_taken_out: false })
 }

@@ -12,13 +12,13 @@ pub table RuleKind | keyword: Str {
   forbidden        | "@forbid"
 }
 
-// What's said lies between the byte offsets `start` and `end` of the row. `poses_as` is the rest
-// of a direction that begins with "as", which may or may not be a character's name.
-pub data Speech { name: Text, poses_as: Text?, start: Size, end: Size }
+// The row that begins a speech. What's said in it lies between the byte offsets `start` and `end`.
+// `poses_as` is the rest of a direction that begins with "as", which may not be a character's name.
+pub data FirstRow { name: Text, poses_as: Text?, start: Size, end: Size }
 pub data Declaration { kind: RuleKind, name: Text, phrases: List<Text> }
 
 pub type Meaning =
-  | speech(Speech)
+  | speech(FirstRow)
   | declaration(Declaration)
   | approval(name: Text, said: Text)
   | bad_declaration  // It begins with @, but can't be read.
@@ -35,7 +35,7 @@ pub fn meaning(row: Str) -> Meaning {
   (name, direction, rest) = cut_label(opening) else return :note
   (_, said) = unicode.split_prefix_where(rest, char => char.is_space())
   start = content.size - said.size
-  :speech(Speech {
+  :speech(FirstRow {
     name,
     poses_as: pose_in(direction),
     start,
@@ -55,7 +55,7 @@ pub fn can_run_on(row: Str) -> Bool {
 
 // Says whether the row begins a speech, and leaves all that's said to the rows below.
 pub fn is_only_a_label(row: Str) -> Bool {
-  meaning(row) is :speech(speech) and speech.start == speech.end
+  meaning(row) is :speech(first_row) and first_row.start == first_row.end
 }
 
 // Returns the byte offsets of the row's text, without its indent or its tag.

@@ -1,6 +1,6 @@
 fn spoken(row: Str) -> Text? {
-  :speech(speech) = meaning(row) else return none
-  "{speech.name}|{row[speech.start..speech.end]}"
+  :speech(first_row) = meaning(row) else return none
+  "{first_row.name}|{row[first_row.start..first_row.end]}"
 }
 
 test "a line has a name, a colon and what's said" {
@@ -47,7 +47,7 @@ test "the tag can be put on and taken off, and changes nothing else" (name: Text
 // Leaves out the offsets, which move with whatever comes before the speech.
 fn gist(row: Str) -> Text {
   match meaning(row) {
-    :speech(speech) => "{name_key(speech.name)} says {row[speech.start..speech.end]}"
+    :speech(first_row) => "{name_key(first_row.name)} says {row[first_row.start..first_row.end]}"
     other => "{other}"
   }
 }
@@ -121,8 +121,8 @@ test "an approval has a name and some words, whatever its case, direction or fla
 }
 
 fn pose_of(label: Str) -> Text? {
-  :speech(speech) = meaning("{label}: Peace (as Pip).") else panic("somebody speaks")
-  speech.poses_as
+  :speech(first_row) = meaning("{label}: Peace (as Pip).") else panic("somebody speaks")
+  first_row.poses_as
 }
 
 test "a direction poses as someone if all of it is “as” and a name" {

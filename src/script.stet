@@ -6,7 +6,7 @@ import ./cast { Cast }
 import ./corpus { Corpus, Counts, Line, Speaker, Wording }
 import ./habits { Clue }
 import ./portrait { Portrait }
-import ./rows { Speech }
+import ./rows { FirstRow }
 import ./rules { Mark, Rule }
 import ./speeches { Joined, Piece }
 import ./verdict { Sway, Verdict }
@@ -30,8 +30,8 @@ fn Row.is_spoken(self) -> Bool { @line is not none or @depth > 0 }
 // A line that's said "as" this name. Whether that's a disguise depends on who speaks in other rows.
 pub data Pose { name: Text, wording: Wording }
 
-// How many rows each character speaks in, in disguise or not.
-type RowCounts = Map<Speaker, Int>
+// How many speeches each character has, in disguise or not.
+type SpeechCounts = Map<Speaker, Int>
 
 pub type Script {
   pub readonly rows: List<Row> = [],
@@ -39,20 +39,22 @@ pub type Script {
   pub readonly rules: List<Rule> = [],
   corpus: Corpus = Corpus.new(),
   approvals: Set<Approval> = Set(),
-  row_counts: RowCounts = Map(),
+  speech_counts: SpeechCounts = Map(),
   posed: Set<Wording> = Set(),  // the wordings of the rows that have a pose
 }
   // What has been learned is what the rows say now, with nothing left of an earlier version.
-  claim every line: Line { @corpus.copies_of(line) == times_learned(@rows, line) }
+  claim every line: Line { @corpus.repeats_of(line) == times_learned(@rows, line) }
   // Every line is learned unless it's in disguise.
-  claim every row in @rows { row.is_learned == is_evidence(row, @cast, @row_counts) }
+  claim every row in @rows { row.is_learned == is_evidence(row, @cast, @speech_counts) }
   // Each row's line is what its text says, with the number that its speaker has now.
   claim every row in @rows { has_its_line(row, @cast) }
   // Each speech has the rows that run on from its label, and none past one that ends it.
   claim are_joined(@rows)
   // The rules are just those that the rows declare now.
   claim are_rules_of(@rules, @rows, @cast)
-  claim every speaker: Speaker { (@row_counts.get(speaker) else 0) == rows_of(@rows, speaker) }
+  claim every speaker: Speaker {
+    (@speech_counts.get(speaker) else 0) == speeches_of(@rows, speaker)
+  }
   claim every wording: Wording {
     @posed.has(wording) == any row in @rows { row.pose?.wording == wording }
   }
@@ -64,11 +66,11 @@ pub type Script {
   }
 
 spec fn has_its_line(row: Row, cast: Cast) -> Bool {
-  if rows.meaning(row.text) is :speech(speech) {
+  if rows.meaning(row.text) is :speech(first_row) {
     row.line is some(line)
-      and cast.number_of(speech.name) == line.speaker
-      and line.said == speeches.join(row.text, speech, row.below).said
-      and row.pose?.name == speech.poses_as
+      and cast.number_of(first_row.name) == line.speaker
+      and line.said == speeches.join(row.text, first_row, row.below).said
+      and row.pose?.name == first_row.poses_as
       and (row.pose is none or row.pose?.wording == line.wording())
   } else {
     row.line is none and row.pose is none
@@ -134,28 +136,28 @@ spec fn times_learned(all: [Row], line: Line) -> Int {
   all.count(row => row.is_learned and row.line == line)
 }
 
-spec fn is_evidence(row: Row, cast: Cast, row_counts: RowCounts) -> Bool {
-  row.line is not none and disguise_of(row, cast, row_counts) is none
+spec fn is_evidence(row: Row, cast: Cast, speech_counts: SpeechCounts) -> Bool {
+  row.line is not none and disguise_of(row, cast, speech_counts) is none
 }
 
-spec fn disguise_of(row: Row, cast: Cast, row_counts: RowCounts) -> Speaker? {
+spec fn disguise_of(row: Row, cast: Cast, speech_counts: SpeechCounts) -> Speaker? {
   if row.pose is some(pose)
       and cast.number_of(pose.name) is some(other)
       and row.line?.speaker != other
-      and (row_counts.get(other) else 0) > 0 {
+      and (speech_counts.get(other) else 0) > 0 {
     other
   } else {
     none
   }
 }
 
-spec fn rows_of(all: [Row], speaker: Speaker) -> Int {
+spec fn speeches_of(all: [Row], speaker: Speaker) -> Int {
   all.count(row => row.line?.speaker == speaker)
 }
 
 // What can be said about a line. The offsets of `marks` and `clues` are in `line.said`.
 pub data Review {
-  speech: Speech,
+  first_row: FirstRow,
   line: Line,
   pieces: List<Piece>,
   voice: Speaker,  // who it should sound like, which is its speaker unless it's in disguise
@@ -252,7 +254,7 @@ pub fn Script.splice(edit self, at: Size, count: Size, texts: [Text]) {
   proof learned_when_replaced(@rows, start, end, added)
   for index, row in removed {
     invariant every line: Line {
-      @corpus.copies_of(line) == times_learned(@rows, line) - times_learned(removed[..index], line)
+      @corpus.repeats_of(line) == times_learned(@rows, line) - times_learned(removed[..index], line)
     }
 
     if row.is_learned and row.line is some(line) { @corpus.forget(line) }
@@ -270,9 +272,9 @@ pub fn Script.splice(edit self, at: Size, count: Size, texts: [Text]) {
       + (old @rows).map(row => row.text)[at + count..]
 
   @rules = read_rules(edit @cast, @rows)
-  @row_counts = count_rows(@rows)
+  @speech_counts = count_speeches(@rows)
   spec unlearned = @rows
-  relearn(edit @corpus, edit @rows, @cast, @row_counts)
+  relearn(edit @corpus, edit @rows, @cast, @speech_counts)
   proof joined_whatever_is_learned(unlearned, @rows)
   @approvals = Set.of(@rows.filter_map(row => row.approval?.value))
   @posed = Set.of(@rows.filter_map(row => row.pose?.wording))
@@ -280,16 +282,16 @@ pub fn Script.splice(edit self, at: Size, count: Size, texts: [Text]) {
 
 // Learns the lines that aren't in disguise, and forgets those that are. An edit can change that for
 // any row, since it may add a character's first line or take out their last.
-fn relearn(edit learned: Corpus, edit all: List<Row>, cast: Cast, row_counts: RowCounts) {
-  proved require every line: Line { learned.copies_of(line) == times_learned(all, line) }
-  claim every line: Line { learned.copies_of(line) == times_learned(all, line) }
-  claim every speaker: Speaker { rows_of(all, speaker) == rows_of(old all, speaker) }
+fn relearn(edit learned: Corpus, edit all: List<Row>, cast: Cast, speech_counts: SpeechCounts) {
+  proved require every line: Line { learned.repeats_of(line) == times_learned(all, line) }
+  claim every line: Line { learned.repeats_of(line) == times_learned(all, line) }
+  claim every speaker: Speaker { speeches_of(all, speaker) == speeches_of(old all, speaker) }
   claim all.size == (old all).size and every at, row in old all {
-    all[at] == Row { ..row, is_learned: is_evidence(row, cast, row_counts) }
+    all[at] == Row { ..row, is_learned: is_evidence(row, cast, speech_counts) }
   }
 
   for at in 0..all.size {
-    should_learn = can_learn(all[at], cast, row_counts)
+    should_learn = can_learn(all[at], cast, speech_counts)
     if should_learn != all[at].is_learned and all[at].line is some(line) {
       if should_learn { learned.learn(line) } else { learned.forget(line) }
     }
@@ -298,12 +300,12 @@ fn relearn(edit learned: Corpus, edit all: List<Row>, cast: Cast, row_counts: Ro
   }
 }
 
-fn can_learn(row: Row, cast: Cast, row_counts: RowCounts) -> Bool {
-  claim result == is_evidence(row, cast, row_counts)
+fn can_learn(row: Row, cast: Cast, speech_counts: SpeechCounts) -> Bool {
+  claim result == is_evidence(row, cast, speech_counts)
 
   line = row.line else return false
   pose = row.pose else return true
-  disguise(line.speaker, pose.name, cast, row_counts, replaced: []) is none
+  disguise(line.speaker, pose.name, cast, speech_counts, replaced: []) is none
 }
 
 // Returns who the speaker is disguised as, if `name` is another character who speaks. The
@@ -312,16 +314,16 @@ fn disguise(
   speaker: Speaker,
   name: Str,
   cast: Cast,
-  row_counts: RowCounts,
+  speech_counts: SpeechCounts,
   replaced: [Row],
 ) -> Speaker? {
   other = try cast.find(name)
-  speaks = (row_counts.get(other) else 0) > replaced.count(row => row.line?.speaker == other)
+  speaks = (speech_counts.get(other) else 0) > replaced.count(row => row.line?.speaker == other)
   if speaks and other != speaker { other } else { none }
 }
 
-fn count_rows(all: [Row]) -> RowCounts {
-  claim every speaker: Speaker { (result.get(speaker) else 0) == rows_of(all, speaker) }
+fn count_speeches(all: [Row]) -> SpeechCounts {
+  claim every speaker: Speaker { (result.get(speaker) else 0) == speeches_of(all, speaker) }
 
   var counts = Map<Speaker, Int>()
   for row in all {
@@ -364,12 +366,16 @@ fn read_row(edit cast: Cast, text: Str, after: [Text]) -> Row {
   claim result.text == text and is_read(result, cast) and cast.extends(old cast)
   claim result.depth == 0 and has_its_rows(result, after, -1)
 
-  :speech(speech) = rows.meaning(text)
+  :speech(first_row) = rows.meaning(text)
     else return Row { text, approval: approvals.in_row(text).map(found => Frozen.of(found)) }
 
   below = speeches.running_on(after)
-  line = Line { speaker: cast.add(speech.name), said: speeches.join(text, speech, below).said }
-  pose = speech.poses_as.map(name => Frozen.of(Pose { name, wording: line.wording() }))
+  line = Line {
+    speaker: cast.add(first_row.name),
+    said: speeches.join(text, first_row, below).said,
+  }
+
+  pose = first_row.poses_as.map(name => Frozen.of(Pose { name, wording: line.wording() }))
   Row { text, line, below, pose }
 }
 
@@ -429,15 +435,16 @@ pub spec fn Script.has_wording(self, wording: Wording) -> Bool {
 
 spec fn Script.speaks(self, name: Str) -> Bool {
   any row in @rows {
-    rows.meaning(row.text) is :speech(speech) and rows.name_key(speech.name) == rows.name_key(name)
+    rows.meaning(row.text) is :speech(first_row)
+      and rows.name_key(first_row.name) == rows.name_key(name)
   }
 }
 
 // This is none unless the row is in disguise.
 pub spec fn Script.voice_put_on(self, text: Str) -> Speaker? {
-  if rows.meaning(text) is :speech(speech)
-      and speech.poses_as is some(name)
-      and rows.name_key(name) != rows.name_key(speech.name)
+  if rows.meaning(text) is :speech(first_row)
+      and first_row.poses_as is some(name)
+      and rows.name_key(name) != rows.name_key(first_row.name)
       and @speaks(name) {
     @cast.number_of(name)
   } else {
@@ -484,10 +491,10 @@ pub fn Script.review(self, text: Str, below: [Text], start: Size, end: Size) -> 
   require start <= end <= @rows.size
   claim (result is not none) == (rows.meaning(text) is :speech(_))
   claim if result is some(review) {
-    rows.meaning(text) == :speech(review.speech)
+    rows.meaning(text) == :speech(review.first_row)
       and review.line == Line {
-        speaker: @cast.speaker(review.speech.name),
-        said: speeches.join(text, review.speech, below).said,
+        speaker: @cast.speaker(review.first_row.name),
+        said: speeches.join(text, review.first_row, below).said,
       }
   }
 
@@ -500,11 +507,11 @@ pub fn Script.review(self, text: Str, below: [Text], start: Size, end: Size) -> 
   // A row has this speaker just if it has this name, so every copy has the wording that's left out.
   claim if result is some(review) {
     every row in @rows {
-      if rows.meaning(row.text) is :speech(speech) {
+      if rows.meaning(row.text) is :speech(first_row) {
         row.line is some(line)
-          and line.said == speeches.join(row.text, speech, row.below).said
+          and line.said == speeches.join(row.text, first_row, row.below).said
           and (line.speaker == review.line.speaker)
-            == (rows.name_key(speech.name) == rows.name_key(review.speech.name))
+            == (rows.name_key(first_row.name) == rows.name_key(review.first_row.name))
       }
     }
   }
@@ -531,7 +538,7 @@ pub fn Script.review(self, text: Str, below: [Text], start: Size, end: Size) -> 
   claim if result is some(review) {
     every speaker: Speaker {
       review.evidence.get(:any_line, speaker) == corpus.other_line_count(
-        @corpus.variants.keys(),
+        @corpus.copies.keys(),
         @own_versions(review.line, start, end),
         speaker,
       )
@@ -550,7 +557,7 @@ pub fn Script.review(self, text: Str, below: [Text], start: Size, end: Size) -> 
   // The same, in terms of the rows alone: it's marked if a row forbids it, and only then.
   claim if result is some(review) {
     every phrase: Text, at: Int {
-      if @forbids(review.speech.name, phrase)
+      if @forbids(review.first_row.name, phrase)
           and rules.use_at(phrase, review.line.said, at) is some((from, to)) {
         any mark in review.marks {
           mark.rule.kind is :forbidden and mark.start == from and mark.end == to
@@ -562,7 +569,7 @@ pub fn Script.review(self, text: Str, below: [Text], start: Size, end: Size) -> 
   claim if result is some(review) {
     every mark in review.marks {
       if mark.rule.kind is :forbidden {
-        @forbids(review.speech.name, mark.rule.phrase) and any at: Int {
+        @forbids(review.first_row.name, mark.rule.phrase) and any at: Int {
           rules.use_at(mark.rule.phrase, review.line.said, at) == (mark.start, mark.end)
         }
       }
@@ -570,7 +577,7 @@ pub fn Script.review(self, text: Str, below: [Text], start: Size, end: Size) -> 
   }
 
   claim if result is some(review) {
-    review.is_approved == @approves(review.speech.name, review.line.said)
+    review.is_approved == @approves(review.first_row.name, review.line.said)
   }
 
   // Only a line in disguise is judged as someone else. A draft that changes the speaker is left out
@@ -587,21 +594,21 @@ pub fn Script.review(self, text: Str, below: [Text], start: Size, end: Size) -> 
         or not verdict.has_enough_lines(review.evidence, review.voice))
   }
 
-  :speech(speech) = rows.meaning(text) else return none
-  Joined { said, pieces } = take speeches.join(text, speech, below)
-  line = Line { speaker: @cast.speaker(speech.name), said }
+  :speech(first_row) = rows.meaning(text) else return none
+  Joined { said, pieces } = take speeches.join(text, first_row, below)
+  line = Line { speaker: @cast.speaker(first_row.name), said }
   var voice = line.speaker
-  if speech.poses_as is some(name) {
+  if first_row.poses_as is some(name) {
     proof speaks_if_counted(self, name)
-    voice = disguise(line.speaker, name, @cast, @row_counts, @rows[start..end]) else line.speaker
+    voice = disguise(line.speaker, name, @cast, @speech_counts, @rows[start..end]) else line.speaker
   }
 
   clues = habits.clues(line.said)
   marks = rules.marks(@rules, line.speaker, words.split_finely(line.said))
   evidence = @corpus.evidence(verdict.habits_to_ask(clues), @own_versions(line, start, end))
   judged = verdict.judge(evidence, verdict.subject(evidence, line.speaker, voice), clues, marks)
-  is_approved = @approvals.has(approvals.of_line(speech.name, line.said))
-  Review { speech, line, pieces, voice, marks, clues, evidence, verdict: judged, is_approved }
+  is_approved = @approvals.has(approvals.of_line(first_row.name, line.said))
+  Review { first_row, line, pieces, voice, marks, clues, evidence, verdict: judged, is_approved }
 }
 
 // This is none unless a speech begins in the row.
@@ -612,7 +619,7 @@ pub fn Script.review_at(self, at: Size) -> Review? {
 // The lines that a review's evidence is drawn from are just those that the rows say, and not in
 // disguise.
 pub proof fn learned_lines_are_the_rows(script: Script, line: Line) {
-  claim script.corpus.copies.keys().has(line)
+  claim script.corpus.repeats.keys().has(line)
     == any row in script.rows { row.line == line and script.voice_put_on(row.text) is none }
 
   learned_unless_in_disguise(script)
@@ -620,13 +627,13 @@ pub proof fn learned_lines_are_the_rows(script: Script, line: Line) {
 
 // So are the wordings that count toward the 5.
 pub proof fn learned_wordings_are_the_rows(script: Script, wording: Wording) {
-  claim script.corpus.variants.keys().has(wording) == any row in script.rows {
+  claim script.corpus.copies.keys().has(wording) == any row in script.rows {
     row.line is some(line) and line.wording() == wording and script.voice_put_on(row.text) is none
   }
 
   learned_unless_in_disguise(script)
-  if script.corpus.variants.get(wording) is some(lines) {
-    prove script.corpus.copies.has(lines[0]) and lines[0].wording() == wording
+  if script.corpus.copies.get(wording) is some(lines) {
+    prove script.corpus.repeats.has(lines[0]) and lines[0].wording() == wording
     learned_lines_are_the_rows(script, lines[0])
   }
 }
@@ -676,9 +683,9 @@ pub fn Review.doubt(self) -> Problem? {
 }
 
 pub spec fn Script.has_forbidden_use(self, row: Row) -> Bool {
-  rows.meaning(row.text) is :speech(speech) and any phrase: Text, at: Int {
-    @forbids(speech.name, phrase)
-      and rules.use_at(phrase, speeches.join(row.text, speech, row.below).said, at) is not none
+  rows.meaning(row.text) is :speech(first_row) and any phrase: Text, at: Int {
+    @forbids(first_row.name, phrase)
+      and rules.use_at(phrase, speeches.join(row.text, first_row, row.below).said, at) is not none
   }
 }
 
@@ -692,7 +699,7 @@ pub fn Script.problem(self, at: Size) -> Problem? {
     @rows[at].line is some(line)
       and other != (@voice_put_on(@rows[at].text) else line.speaker)
       and every speaker in [other, line.speaker, @voice_put_on(@rows[at].text) else line.speaker] {
-        corpus.other_line_count(@corpus.variants.keys(), [line.wording()], speaker) >= 5
+        corpus.other_line_count(@corpus.copies.keys(), [line.wording()], speaker) >= 5
       }
   }
 
@@ -714,10 +721,10 @@ pub fn Script.problem(self, at: Size) -> Problem? {
     prove review.voice == (@voice_put_on(text) else review.line.speaker)
     spec left_out = @own_versions(review.line, at, at + 1)
     prove every wording: Wording { left_out.has(wording) == (wording == review.line.wording()) }
-    proof leaving_out_only(@corpus.variants.keys(), left_out, review.line.wording())
+    proof leaving_out_only(@corpus.copies.keys(), left_out, review.line.wording())
     prove every speaker: Speaker {
       review.evidence.get(:any_line, speaker)
-        == corpus.other_line_count(@corpus.variants.keys(), [review.line.wording()], speaker)
+        == corpus.other_line_count(@corpus.copies.keys(), [review.line.wording()], speaker)
     }
 
     return review.problem()
@@ -747,7 +754,7 @@ pub fn Script.has_said(self, name: Str, said: Str) -> Bool {
   wording = Line { speaker: @cast.speaker(name), said }.wording()
   proof learned_wordings_are_the_rows(self, wording)
   proof learned_unless_in_disguise(self)
-  @corpus.variants.has(wording) or @posed.has(wording)
+  @corpus.copies.has(wording) or @posed.has(wording)
 }
 
 // Returns the first row of the chapter that this row is in, and the first one after it.
@@ -757,11 +764,11 @@ pub fn Script.chapter_around(self, at: Size) -> (Size, Size) {
   (start, at + 1 + (below.find_where(row => rows.heading(row.text) is not none) else below.size))
 }
 
-pub fn Script.has_lines(self, speaker: Speaker) -> Bool { (@row_counts.get(speaker) else 0) > 0 }
+pub fn Script.has_lines(self, speaker: Speaker) -> Bool { (@speech_counts.get(speaker) else 0) > 0 }
 
 // Returns everyone who has a line, the most talkative first, with how many lines with words they
 // have. Copies count as one, and lines in disguise don't count.
-pub fn Script.speakers(self) -> List<(Speaker, Int)> {
+pub fn Script.speaking_cast(self) -> List<(Speaker, Int)> {
   counts = @corpus.evidence([:any_line], [])
   all: List<(Speaker, Int)> =
     List.filled_by(@cast.names.size, at => (at, counts.get(:any_line, at)))
@@ -770,7 +777,8 @@ pub fn Script.speakers(self) -> List<(Speaker, Int)> {
 
 // The cast also remembers names that have since been deleted or corrected.
 pub fn Script.names_in_use(self) -> List<Text> {
-  in_use = Set.of(@speakers().map(((speaker, _)) => speaker) + @rules.map(rule => rule.speaker))
+  in_use =
+    Set.of(@speaking_cast().map(((speaker, _)) => speaker) + @rules.map(rule => rule.speaker))
   in_use.keys().map(speaker => @cast.names[speaker])
 }
 

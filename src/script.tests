@@ -37,7 +37,7 @@ pub fn verdict_text(script: Script, text: Str, replacing: Size?) -> Text {
 }
 
 pub fn line_counts(script: Script) -> List<Text> {
-  script.speakers().map(((speaker, count)) => "{script.cast.names[speaker]} {count}").sorted()
+  script.speaking_cast().map(((speaker, count)) => "{script.cast.names[speaker]} {count}").sorted()
 }
 
 // Writes the words in the cases, and with the spaces and marks between them, that `seed` picks.
@@ -130,7 +130,7 @@ test "lines that have no words change nobody's verdict" (added: List<(u8, u8)>) 
 
 test "a character who has no words is still in the cast, and can be given rules" {
   script = Script.new(["@forbid Hero: hello", "Hero: ..."])
-  expect problems(script).is_empty() and script.speakers() == [(0, 0)]
+  expect problems(script).is_empty() and script.speaking_cast() == [(0, 0)]
 }
 
 test "a character is in the cast for as long as they have a row, with words or without" (
@@ -139,7 +139,7 @@ test "a character is in the cast for as long as they have a row, with words or w
   var script = Script.new(["A: {said}", "A: {said}"])
   for is_in_cast in [true, false] {
     script.splice(0, 1, [])
-    expect script.has_lines(0) == is_in_cast and script.speakers().is_empty() != is_in_cast
+    expect script.has_lines(0) == is_in_cast and script.speaking_cast().is_empty() != is_in_cast
   }
 }
 
@@ -174,12 +174,12 @@ test "a game's line break does just what two spaces would, anywhere in a speech"
 
 test "a game's line break is a space in a declared phrase too, but not in a name" {
   script = Script.new([`@forbid A: my\nchild`, "A: My child.", `A\nB: Hi.`, "A B: Hi."])
-  expect script.problem(1) == :forbidden and script.speakers().size == 3
+  expect script.problem(1) == :forbidden and script.speaking_cast().size == 3
   expect Script.new([`@forbid A: \n`, "A: n"]).problem(0) == :bad_declaration
 }
 
 test "a number before a name, and symbols, remarks or markup in a phrase, are as README.md says" {
-  expect Script.new(["Brine: Arr.", "12. Brine: Aye."]).speakers().size == 2
+  expect Script.new(["Brine: Arr.", "12. Brine: Aye."]).speaking_cast().size == 2
   expect Script.new(["@forbid Brine: a$$", "Brine: A ship."]).problem(1) == :forbidden
   expect Script.new(["@forbid Brine: amen  // no priest", "Brine: Amen."]).problem(1) is none
   expect Script.new(["@forbid Brine: my child", "Brine: My <i>child</i>."]).problem(1) is none

@@ -16,7 +16,7 @@ pub fn show(script: Script, text: Str, line: Review?, width: Size) {
   ui.panel("Who said that?", width: :fixed(width), height: :fill, padding: (1, 0), () => {
     review = line else return explain_unspoken(script, text)
     if review.voice != review.line.speaker {
-      ui.text("{review.speech.name}, speaking as {script.cast.names[review.voice]}")
+      ui.text("{review.first_row.name}, speaking as {script.cast.names[review.voice]}")
     }
 
     if review.is_approved { ui.text("✓ This line is approved.") }
@@ -33,7 +33,7 @@ pub fn show(script: Script, text: Str, line: Review?, width: Size) {
 fn explain_too_few(script: Script, review: Review, count: Int) {
   subject = review.subject()
   name = if subject == review.line.speaker {
-    review.speech.name
+    review.first_row.name
   } else {
     script.cast.names[subject]
   }

@@ -1,5 +1,5 @@
 // A speech is a row with a label, and the rows below it that run on. Together they say one line.
-import ./rows { Speech }
+import ./rows { FirstRow }
 
 // Some of a script's rows, from `start` up to `end`.
 pub data Span { start: Size, end: Size }
@@ -54,11 +54,11 @@ pub spec fn has_said_by(texts: [Text], text: Text, speaker: Text?) -> Bool {
 pub fn speaker_after(above: Text?, row: Str) -> Text? {
   content = rows.without_tag(row)
   if rows.can_run_on(content) { return above }
-  if rows.meaning(content) is :speech(speech) { rows.name_key(speech.name) } else { none }
+  if rows.meaning(content) is :speech(first_row) { rows.name_key(first_row.name) } else { none }
 }
 
 // Returns who says each row.
-pub fn speakers(texts: [Text]) -> List<Text?> {
+pub fn speakers_by_row(texts: [Text]) -> List<Text?> {
   claim result.size == texts.size
   claim every at, speaker in result { speaker == last_speaker(texts[..at + 1]) }
 
@@ -115,10 +115,10 @@ pub fn running_on(after: [Text]) -> [Text] {
   after[..after.find_where(text => not rows.can_run_on(text)) else after.size]
 }
 
-// `speech` is the meaning of the row `first`, and `below` are the rows that run on from it.
-pub fn join(first: Str, speech: Speech, below: [Text]) -> Joined {
+// `first_row` is the meaning of the row `first`, and `below` are the rows that run on from it.
+pub fn join(first: Str, first_row: FirstRow, below: [Text]) -> Joined {
   claim result.pieces.size == below.size + 1
-  claim result.pieces[0] == Piece { start: speech.start, end: speech.end, offset: 0 }
+  claim result.pieces[0] == Piece { start: first_row.start, end: first_row.end, offset: 0 }
   claim has_piece(result.said, result.pieces[0], first)
 
   // No row's words are left out.
@@ -128,10 +128,10 @@ pub fn join(first: Str, speech: Speech, below: [Text]) -> Joined {
   }
 
   // A speech of one row says just what's in that row.
-  claim if below.size == 0 { first.slice(speech.start, speech.end) == result.said }
+  claim if below.size == 0 { first.slice(first_row.start, first_row.end) == result.said }
 
-  var said = Text(first[speech.start..speech.end])
-  var pieces: List<Piece> = [Piece { start: speech.start, end: speech.end, offset: 0 }]
+  var said = Text(first[first_row.start..first_row.end])
+  var pieces: List<Piece> = [Piece { start: first_row.start, end: first_row.end, offset: 0 }]
   for text in below {
     (start, end) = rows.text_span(text)
     if not said.is_empty() { said.push(' ') }

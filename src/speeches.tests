@@ -5,8 +5,8 @@ import ./screens {
 import ./script { Script, line_counts, sample_script }
 
 fn read(texts: [Text]) -> Joined {
-  :speech(speech) = rows.meaning(texts[0]) else panic("somebody speaks")
-  join(texts[0], speech, running_on(texts[1..]))
+  :speech(first_row) = rows.meaning(texts[0]) else panic("somebody speaks")
+  join(texts[0], first_row, running_on(texts[1..]))
 }
 
 // Joining the rows

@@ -19,7 +19,7 @@ pub fn save(path: Path, base: [Text], ours: [Text]) -> Merged {
       and merged == result
   }
 
-  var merged = Merged { texts: [], clash_count: 0 }
+  var merged = Merged { texts: [], flagged_count: 0 }
   io.update(path, wait: 3s, found => {
     claim if succeeds {
       last updated(given, _, _) returned (text, _)

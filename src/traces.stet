@@ -23,7 +23,7 @@ pub spec fn are_traces_of(all: [Traced], mine: [Text]) -> Bool {
   }
 }
 
-pub spec fn traced_copies(all: [Traced], unflagged: Text) -> Int {
+pub spec fn times_traced(all: [Traced], unflagged: Text) -> Int {
   all.count(row => rows.without_tag(row.text) == unflagged)
 }
 
@@ -53,7 +53,7 @@ fn speech_traces(mine: [Text], saved: [Text], saved_at: [Size?]) -> List<Trace?>
 
   in_place = Set.of(saved_at.filter_map(place => place))
   var arrived = Map<(Text, Text?), Int>()
-  for at, speaker in speeches.speakers(saved) {
+  for at, speaker in speeches.speakers_by_row(saved) {
     if not in_place.has(at) { arrived.increment((rows.without_tag(saved[at]), speaker)) }
   }
 

@@ -25,7 +25,7 @@ fn Reading.new(strands: [Strand], version: Version) -> Reading {
   Reading { version, items, counts: tally(items.map(item => item.unbroken)) }
 }
 
-fn Reading.copies(self, item: Item) -> Int { @counts.get(item.unbroken) else 0 }
+fn Reading.count_of(self, item: Item) -> Int { @counts.get(item.unbroken) else 0 }
 
 // Says of each strand whether it's a row of such a line. A new note counts too, but not a blank
 // row, or one that was only moved.
@@ -65,7 +65,7 @@ fn added_by(own: Reading, strands: [Strand], base: Reading, other: Reading) -> L
 fn reworded_spans(strands: [Strand], base: Reading, own: Reading, other: Reading) -> List<Span> {
   gained = other.items.filter_map(item => {
     has_own_row = item.places.any(at => strands[at].has_one_author())
-    is_gained = item.is_line and has_own_row and other.copies(item) > base.copies(item)
+    is_gained = item.is_line and has_own_row and other.count_of(item) > base.count_of(item)
     if is_gained { item.places[0] } else { none }
   })
 
@@ -74,7 +74,7 @@ fn reworded_spans(strands: [Strand], base: Reading, own: Reading, other: Reading
     first = item.places[0]
     has_lost_row =
       item.places.any(at => strands[at].is_in(own.version) and strands[at].is_deleted())
-    if item.is_line and has_lost_row and other.copies(item) < base.copies(item) {
+    if item.is_line and has_lost_row and other.count_of(item) < base.count_of(item) {
       lost.push(first)
     } else if item.is_line or is_fixed_note(item, strands[first], base) {
       spans.extend(span_of(lost, gained, start, end: first))
@@ -87,7 +87,7 @@ fn reworded_spans(strands: [Strand], base: Reading, own: Reading, other: Reading
 
 // A note that repeats, like a blank row, may be lined up with the wrong copy.
 fn is_fixed_note(item: Item, first: Strand, base: Reading) -> Bool {
-  not item.unbroken.is_empty() and base.copies(item) == 1 and not first.is_deleted()
+  not item.unbroken.is_empty() and base.count_of(item) == 1 and not first.is_deleted()
 }
 
 // The passage runs from `start` to `end`, and has all of the `lost` lines.

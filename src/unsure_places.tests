@@ -36,7 +36,7 @@ test "a new line keeps its place in a long passage that's broken into rows" {
   (added, changed) = (with_row(base, above, "Pip: Um, okay?"), broken(base[deleted_count..]))
   expected = with_row(changed, 2 * (above - deleted_count), "Pip: Um, okay?")
   (ours, theirs) = each((added, changed), (changed, added))
-  expect merge(base, ours, theirs) == Merged { texts: expected, clash_count: 0 }
+  expect merge(base, ours, theirs) == Merged { texts: expected, flagged_count: 0 }
 }
 
 test "a new line or row keeps its place, however the other writer lays out the speeches" (
@@ -56,7 +56,7 @@ test "a new line or row keeps its place, however the other writer lays out the s
   changed = top + after.flatten()
   expected = top + after[..at].flatten() + line + after[at..].flatten()
   (ours, theirs) = each((added, changed), (changed, added))
-  expect merge(before.flatten(), ours, theirs) == Merged { texts: expected, clash_count: 0 }
+  expect merge(before.flatten(), ours, theirs) == Merged { texts: expected, flagged_count: 0 }
 }
 
 // Among lines that were reworded
@@ -67,7 +67,7 @@ test "a new line alone is flagged if the other writer reworded the lines around 
   changed = base.map(text => text.replace("night", "day"))
   (ours, theirs) = each((added, changed), (changed, added))
   expect merge(base, ours, theirs)
-    == Merged { texts: with_row(changed, 30, "Pip: Um, okay? #revisit"), clash_count: 1 }
+    == Merged { texts: with_row(changed, 30, "Pip: Um, okay? #revisit"), flagged_count: 1 }
 }
 
 test "a new line is flagged just if the lines on both sides were reworded, or else is in its place" (
@@ -89,10 +89,10 @@ test "a new line is flagged just if the lines on both sides were reworded, or el
   result = merge(spaced(before, gap), ours, theirs)
   if 0 < at < before.size and is_reworded[at - 1] and is_reworded[at] {
     expect result.texts.filter(text => rows.has_tag(text)) == line.map(text => rows.with_tag(text))
-    expect result.clash_count == line.size and writers.speeches_in(result.texts).has(line)
+    expect result.flagged_count == line.size and writers.speeches_in(result.texts).has(line)
   } else {
     texts = spaced(after[..at], gap) + line + spaced(after[at..], gap)
-    expect result == Merged { texts, clash_count: 0 }
+    expect result == Merged { texts, flagged_count: 0 }
   }
 }
 

@@ -31,7 +31,7 @@ pub data Sway { clue: Clue, toward: Speaker, odds: F64 }
 pub data Ranking { guesses: List<Guess>, suspect: Speaker? }
 
 pub type Verdict =
-  | too_few_lines(Int)  // The speaker has only this many others.
+  | too_few_lines(Int)  // The speaker, or the voice that's put on, has only this many others.
   | no_rival            // Nobody else has enough lines.
   | no_words
   | ranked(Ranking)

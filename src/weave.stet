@@ -139,7 +139,8 @@ fn with_shared_rows_once(ours: [Text], theirs: [Text], are_ours_first: Bool) -> 
 fn is_one_piece(ours: [Text], theirs: [Text], shared: [(Size, Size)]) -> Bool {
   if shared.size < min(ours.size, theirs.size) { return false }
   if ours != theirs and rows.is_only_a_label(ours[shared[shared.size - 1].0]) { return false }
-  (our_speakers, their_speakers) = (speeches.speakers(ours), speeches.speakers(theirs))
+  (our_speakers, their_speakers) =
+    (speeches.speakers_by_row(ours), speeches.speakers_by_row(theirs))
   shared.all(((our, their)) => our_speakers[our] == their_speakers[their])
 }
 

@@ -60,7 +60,7 @@ test "speeches that are added, left alone or run on all stay whole, with their n
 
   // Speeches that are added in place of others look like rewordings.
   if not plan.any(step => step.1.action is :delete or step.2.action is :delete) {
-    expect result.clash_count == 0
+    expect result.flagged_count == 0
   }
 }
 

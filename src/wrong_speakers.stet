@@ -1,6 +1,6 @@
 // Finds the rows that a merge, or bringing rows back, would give to another speaker than they were
 // written for.
-import ./entries { Entry, copies_taken_out, had_said_by, keeps_speakers, one_more_entry, staying }
+import ./entries { Entry, times_taken_out, had_said_by, keeps_speakers, one_more_entry, staying }
 import ./rows
 import ./speeches
 import ./weave { Strand, Version }
@@ -70,7 +70,7 @@ pub fn in_recovery(entries: [Entry], mine: [Text]) -> List<Entry> {
   claim keeps_speakers(result, mine)
   claim staying(result) == staying(entries)
   claim every unflagged: Text {
-    copies_taken_out(result, unflagged) == copies_taken_out(entries, unflagged)
+    times_taken_out(result, unflagged) == times_taken_out(entries, unflagged)
   }
 
   claim every entry in result {
@@ -79,7 +79,7 @@ pub fn in_recovery(entries: [Entry], mine: [Text]) -> List<Entry> {
   }
 
   var as_mine = Set<(Text, Text?)>()
-  for at, speaker in speeches.speakers(mine) {
+  for at, speaker in speeches.speakers_by_row(mine) {
     invariant every said in as_mine { had_said_by(mine, said.0, said.1) }
 
     _ = as_mine.add((rows.without_tag(mine[at]), speaker))
@@ -91,7 +91,7 @@ pub fn in_recovery(entries: [Entry], mine: [Text]) -> List<Entry> {
     invariant restored == speeches.last_speaker(checked.map(above => above.text))
     invariant saved == speeches.last_speaker(staying(checked))
     invariant every unflagged: Text {
-      copies_taken_out(checked, unflagged) == copies_taken_out(entries[..at], unflagged)
+      times_taken_out(checked, unflagged) == times_taken_out(entries[..at], unflagged)
     }
 
     restored = speeches.speaker_after(restored, entry.text)

@@ -15,7 +15,7 @@ test "whatever the writers do, a row that isn't flagged has a speaker that one o
   as_written = writers.who_says(ours) + writers.who_says(theirs)
   for said in writers.who_says(result.texts) { expect rows.has_tag(said.0) or as_written.has(said) }
 
-  expect result.clash_count == result.texts.count(text => rows.has_tag(text))
+  expect result.flagged_count == result.texts.count(text => rows.has_tag(text))
 }
 
 test "a new row is flagged if the other writer changed who says its speech, but not how" {

@@ -4,12 +4,12 @@ part of script
 
 proof fn speaks_if_counted(script: Script, name: Str) {
   claim script.speaks(name)
-    == (script.cast.number_of(name) is some(other) and rows_of(script.rows, other) > 0)
+    == (script.cast.number_of(name) is some(other) and speeches_of(script.rows, other) > 0)
 }
 
 proof fn disguise_is_in_the_text(script: Script, row: Row) {
   require script.rows.has(row)
-  claim disguise_of(row, script.cast, script.row_counts) == script.voice_put_on(row.text)
+  claim disguise_of(row, script.cast, script.speech_counts) == script.voice_put_on(row.text)
 
   if row.pose is some(pose) { speaks_if_counted(script, pose.name) }
 }
