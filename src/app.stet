@@ -8,8 +8,9 @@ import ./corpus { Speaker }
 import ./document { Document, Subject }
 import ./listing { Filter, Listing, place_without }
 import ./merge { Merged }
+import ./reading { Row }
 import ./rows { RuleKind }
-import ./script { Review, Row, Script }
+import ./script { Review, Script }
 import ./words
 
 // A row that's being typed. It joins the script, and the evidence, only when it's finished.

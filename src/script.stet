@@ -1,37 +1,21 @@
 // A script's rows, and what has been learned from them.
-part proofs/script, proofs/speeches
+part proofs/script
 
 import ./approvals { Approval }
 import ./cast { Cast }
 import ./corpus { Corpus, Counts, Line, Speaker, Wording }
+import ./declarations { are_rules_of, read_rules }
+import ./disguises {
+  SpeechCounts, can_learn, count_speeches, disguise_of, disguised_as, is_evidence, speeches_of,
+}
 import ./habits { Clue }
 import ./portrait { Portrait }
+import ./reading { Row, are_joined, has_its_line, is_in_a_speech, reaches, read_rows }
 import ./rows { FirstRow }
 import ./rules { Mark, Rule }
 import ./speeches { Joined, Piece }
 import ./verdict { Sway, Verdict }
 import ./words
-
-// `text` is exactly what the file holds. `line` is none unless a speech begins in it, and is then
-// all that the speech says.
-// Few rows have an `approval` or a `pose`, so those are kept behind pointers.
-pub data Row {
-  text: Text,
-  line: Line? = none,
-  below: List<Text> = [],  // the rows that run on from its label
-  depth: Size = 0,         // if it runs on, how many of its speech's rows are above it
-  approval: Frozen<Approval>? = none,
-  pose: Frozen<Pose>? = none,
-  is_learned: Bool = false,
-}
-
-fn Row.is_spoken(self) -> Bool { @line is not none or @depth > 0 }
-
-// A line that's said "as" this name. Whether that's a disguise depends on who speaks in other rows.
-pub data Pose { name: Text, wording: Wording }
-
-// How many speeches each character has, in disguise or not.
-type SpeechCounts = Map<Speaker, Int>
 
 pub type Script {
   pub readonly rows: List<Row> = [],
@@ -65,94 +49,8 @@ pub type Script {
     @approvals.has(approval) == any row in @rows { row.approval?.value == approval }
   }
 
-spec fn has_its_line(row: Row, cast: Cast) -> Bool {
-  if rows.meaning(row.text) is :speech(first_row) {
-    row.line is some(line)
-      and cast.number_of(first_row.name) == line.speaker
-      and line.said == speeches.join(row.text, first_row, row.below).said
-      and row.pose?.name == first_row.poses_as
-      and (row.pose is none or row.pose?.wording == line.wording())
-  } else {
-    row.line is none and row.pose is none
-  }
-}
-
-spec fn are_joined(all: [Row]) -> Bool {
-  every at in 0..all.size {
-    has_its_depth(all, at) and has_its_rows(all[at], all.map(row => row.text), at)
-  }
-}
-
-spec fn has_its_depth(all: [Row], at: Int) -> Bool {
-  0 <= at < all.size
-    and all[at].depth
-      == if at > 0 and is_in_a_speech(all[at - 1]) and rows.can_run_on(all[at].text) {
-        all[at - 1].depth + 1
-      } else {
-        0
-      }
-}
-
-spec fn is_in_a_speech(row: Row) -> Bool { row.line is not none or row.depth > 0 }
-
-spec fn has_its_rows(row: Row, texts: [Text], at: Int) -> Bool {
-  if row.line is none {
-    row.below.size == 0
-  } else {
-    not rows.can_run_on(row.text) and speeches.are_running_on(row.below, texts, at + 1)
-  }
-}
-
-// Says whether a speech begins in the row `first`, and no row up to `at` ends it.
-spec fn reaches(all: [Row], first: Int, at: Int) -> Bool {
-  0 <= first <= at < all.size
-    and all[first].line is not none
-    and every between in first + 1..at + 1 { rows.can_run_on(all[between].text) }
-}
-
-spec fn are_rules_of(found: [Rule], all: [Row], cast: Cast) -> Bool {
-  (every row in all { has_rules_for(found, row, cast) }) and every rule in found {
-    any row in all { declares(row, rule, cast) }
-  }
-}
-
-spec fn has_rules_for(found: [Rule], row: Row, cast: Cast) -> Bool {
-  if rows.meaning(row.text) is :declaration(declared) {
-    every phrase in declared.phrases {
-      any rule in found { rule.phrase == phrase and declares(row, rule, cast) }
-    }
-  }
-}
-
-spec fn declares(row: Row, rule: Rule, cast: Cast) -> Bool {
-  rows.meaning(row.text) is :declaration(declared)
-    and declared.kind == rule.kind
-    and cast.number_of(declared.name) == rule.speaker
-    and declared.phrases.has(rule.phrase)
-    and rule.keys == words.split_finely(rule.phrase).map(word => word.key)
-}
-
 spec fn times_learned(all: [Row], line: Line) -> Int {
   all.count(row => row.is_learned and row.line == line)
-}
-
-spec fn is_evidence(row: Row, cast: Cast, speech_counts: SpeechCounts) -> Bool {
-  row.line is not none and disguise_of(row, cast, speech_counts) is none
-}
-
-spec fn disguise_of(row: Row, cast: Cast, speech_counts: SpeechCounts) -> Speaker? {
-  if row.pose is some(pose)
-      and cast.number_of(pose.name) is some(other)
-      and row.line?.speaker != other
-      and (speech_counts.get(other) else 0) > 0 {
-    other
-  } else {
-    none
-  }
-}
-
-spec fn speeches_of(all: [Row], speaker: Speaker) -> Int {
-  all.count(row => row.line?.speaker == speaker)
 }
 
 // What can be said about a line. The offsets of `marks` and `clues` are in `line.said`.
@@ -215,7 +113,7 @@ pub fn Script.first_row_of(self, at: Size) -> Size? {
   require at < @rows.size
   claim every first: Size { (result == first) == reaches(@rows, first, at) }
 
-  proof depth_leads_to_the_first_row(@rows, at)
+  proof reading.depth_leads_to_the_first_row(@rows, at)
   if @rows[at].is_spoken() { at - @rows[at].depth } else { none }
 }
 
@@ -248,7 +146,7 @@ pub fn Script.splice(edit self, at: Size, count: Size, texts: [Text]) {
   added = read_rows(edit @cast, @texts_between(start, at) + texts + @texts_between(at + count, end))
   removed = @rows[start..end]
   spec spliced = @rows[..start] + added + @rows[end..]
-  proof joined_when_replaced(@rows, start, end, added)
+  proof reading.joined_when_replaced(@rows, start, end, added)
 
   // The proof passes without this, but only after a long search.
   proof learned_when_replaced(@rows, start, end, added)
@@ -275,7 +173,7 @@ pub fn Script.splice(edit self, at: Size, count: Size, texts: [Text]) {
   @speech_counts = count_speeches(@rows)
   spec unlearned = @rows
   relearn(edit @corpus, edit @rows, @cast, @speech_counts)
-  proof joined_whatever_is_learned(unlearned, @rows)
+  proof reading.joined_whatever_is_learned(unlearned, @rows)
   @approvals = Set.of(@rows.filter_map(row => row.approval?.value))
   @posed = Set.of(@rows.filter_map(row => row.pose?.wording))
 }
@@ -298,117 +196,6 @@ fn relearn(edit learned: Corpus, edit all: List<Row>, cast: Cast, speech_counts:
 
     all[at].is_learned = should_learn
   }
-}
-
-fn can_learn(row: Row, cast: Cast, speech_counts: SpeechCounts) -> Bool {
-  claim result == is_evidence(row, cast, speech_counts)
-
-  line = row.line else return false
-  pose = row.pose else return true
-  disguise(line.speaker, pose.name, cast, speech_counts, replaced: []) is none
-}
-
-// Returns who the speaker is disguised as, if `name` is another character who speaks. The
-// `replaced` rows don't count.
-fn disguise(
-  speaker: Speaker,
-  name: Str,
-  cast: Cast,
-  speech_counts: SpeechCounts,
-  replaced: [Row],
-) -> Speaker? {
-  other = try cast.find(name)
-  speaks = (speech_counts.get(other) else 0) > replaced.count(row => row.line?.speaker == other)
-  if speaks and other != speaker { other } else { none }
-}
-
-fn count_speeches(all: [Row]) -> SpeechCounts {
-  claim every speaker: Speaker { (result.get(speaker) else 0) == speeches_of(all, speaker) }
-
-  var counts = Map<Speaker, Int>()
-  for row in all {
-    if row.line is some(line) { counts.increment(line.speaker) }
-  }
-
-  counts
-}
-
-fn read_rows(edit cast: Cast, texts: [Text]) -> List<Row> {
-  claim result.map(row => row.text) == texts and are_joined(result) and cast.extends(old cast)
-  claim every row in result { is_read(row, cast) }
-
-  var found = List<Row>()
-  for at, text in texts {
-    invariant found.size == at and cast.extends(old cast)
-    invariant every row in found { is_read(row, cast) }
-    invariant every done in 0..at { found[done].text == texts[done] }
-    invariant every done in 0..at { has_its_depth(found, done) }
-    invariant every done in 0..at { has_its_rows(found[done], texts, done) }
-
-    if found.last() is some(above) and above.is_spoken() and rows.can_run_on(text) {
-      found.push(Row { text, depth: above.depth + 1 })
-    } else {
-      found.push(read_row(edit cast, text, texts[at + 1..]))
-    }
-  }
-
-  prove found.map(row => row.text) == texts
-  found
-}
-
-spec fn is_read(row: Row, cast: Cast) -> Bool {
-  has_its_line(row, cast)
-    and approvals.is_read_from(row.approval?.value, row.text)
-    and not row.is_learned
-}
-
-fn read_row(edit cast: Cast, text: Str, after: [Text]) -> Row {
-  claim result.text == text and is_read(result, cast) and cast.extends(old cast)
-  claim result.depth == 0 and has_its_rows(result, after, -1)
-
-  :speech(first_row) = rows.meaning(text)
-    else return Row { text, approval: approvals.in_row(text).map(found => Frozen.of(found)) }
-
-  below = speeches.running_on(after)
-  line = Line {
-    speaker: cast.add(first_row.name),
-    said: speeches.join(text, first_row, below).said,
-  }
-
-  pose = first_row.poses_as.map(name => Frozen.of(Pose { name, wording: line.wording() }))
-  Row { text, line, below, pose }
-}
-
-fn read_rules(edit cast: Cast, all: [Row]) -> List<Rule> {
-  proved require every row in all { has_its_line(row, cast) }
-  proved require every row in all { approvals.is_read_from(row.approval?.value, row.text) }
-  claim are_rules_of(result, all, cast)
-  claim cast.extends(old cast)
-
-  var rules = List<Rule>()
-  for at, row in all {
-    invariant cast.extends(old cast) and are_rules_of(rules, all[..at], cast)
-
-    if row.line is none
-        and row.approval is none
-        and rows.meaning(row.text) is :declaration(declared) {
-      speaker = cast.add(declared.name)
-      for index, phrase in declared.phrases {
-        invariant every done in all[..at] { has_rules_for(rules, done, cast) }
-        invariant every done in declared.phrases[..index] {
-          any rule in rules { rule.phrase == done and declares(row, rule, cast) }
-        }
-
-        invariant every rule in rules {
-          any source in all[..at + 1] { declares(source, rule, cast) }
-        }
-
-        rules.push(Rule.new(declared.kind, speaker, phrase))
-      }
-    }
-  }
-
-  rules
 }
 
 pub spec fn Script.forbids(self, name: Str, phrase: Text) -> Bool {
@@ -600,7 +387,8 @@ pub fn Script.review(self, text: Str, below: [Text], start: Size, end: Size) -> 
   var voice = line.speaker
   if first_row.poses_as is some(name) {
     proof speaks_if_counted(self, name)
-    voice = disguise(line.speaker, name, @cast, @speech_counts, @rows[start..end]) else line.speaker
+    voice =
+      disguised_as(line.speaker, name, @cast, @speech_counts, @rows[start..end]) else line.speaker
   }
 
   clues = habits.clues(line.said)

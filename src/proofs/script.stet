@@ -1,5 +1,5 @@
 // Shows that the disguises that are worked out from the speakers' numbers are those that the rows'
-// texts give.
+// texts give, and how leaving out or replacing lines changes the counts.
 part of script
 
 proof fn speaks_if_counted(script: Script, name: Str) {
@@ -31,5 +31,13 @@ proof fn leaving_out_only(wordings: [Wording], left_out: [Wording], wording: Wor
 
   if wordings.size > 0 {
     leaving_out_only(wordings[..wordings.size - 1], left_out, wording)
+  }
+}
+
+proof fn learned_when_replaced(all: [Row], start: Int, end: Int, added: [Row]) {
+  require 0 <= start <= end <= all.size, every row in added { not row.is_learned }
+  claim every line: Line {
+    times_learned(all[..start] + added + all[end..], line)
+      == times_learned(all, line) - times_learned(all[start..end], line)
   }
 }

@@ -1,8 +1,8 @@
 // Shows that a row's depth leads to its speech's label, and that an edit only has to read the
 // speeches around it again.
-part of script
+part of reading
 
-proof fn depth_leads_to_the_first_row(all: [Row], at: Int) {
+pub proof fn depth_leads_to_the_first_row(all: [Row], at: Int) {
   require are_joined(all), 0 <= at < all.size
   claim if is_in_a_speech(all[at]) { reaches(all, at - all[at].depth, at) }
   claim every first in 0..at + 1 {
@@ -70,7 +70,7 @@ proof fn joined_together(above: [Row], below: [Row]) {
   }
 }
 
-proof fn joined_when_replaced(all: [Row], start: Int, end: Int, added: [Row]) {
+pub proof fn joined_when_replaced(all: [Row], start: Int, end: Int, added: [Row]) {
   require are_joined(all), are_joined(added), 0 <= start <= end <= all.size
   require end == all.size or not rows.can_run_on(all[end].text)
   require start == 0
@@ -91,18 +91,10 @@ proof fn joined_when_replaced(all: [Row], start: Int, end: Int, added: [Row]) {
   joined_together(all[..start] + added, all[end..])
 }
 
-proof fn joined_whatever_is_learned(before: [Row], after: [Row]) {
+pub proof fn joined_whatever_is_learned(before: [Row], after: [Row]) {
   require are_joined(before), before.size == after.size
   require every at, row in before { after[at] == Row { ..row, is_learned: after[at].is_learned } }
   claim are_joined(after) and after.map(row => row.text) == before.map(row => row.text)
 
   prove after.map(row => row.text) == before.map(row => row.text)
-}
-
-proof fn learned_when_replaced(all: [Row], start: Int, end: Int, added: [Row]) {
-  require 0 <= start <= end <= all.size, every row in added { not row.is_learned }
-  claim every line: Line {
-    times_learned(all[..start] + added + all[end..], line)
-      == times_learned(all, line) - times_learned(all[start..end], line)
-  }
 }
