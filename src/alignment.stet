@@ -6,7 +6,8 @@
 // 4. Say of each pair whether the row was kept or rewritten.
 import ./pairing { Pair, add_at, by_diff, from_both_ends, most_alike, with_gaps_filled }
 import ./rows
-import ./speeches { Span }
+import ./spans { Span }
+import ./speeches
 import ./units { Identity, Unit }
 
 // The row at `from` became the one at `to`, either by being left as it was or by being rewritten.

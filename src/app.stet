@@ -11,23 +11,24 @@ import ./merge { Merged }
 import ./reading { Row }
 import ./rows { RuleKind }
 import ./script { Review, Script }
+import ./spans { Span }
 import ./words
 
-// A row that's being typed. It joins the script, and the evidence, only when it's finished.
-pub data Draft { at: Size, is_new: Bool, editor: Editor }
+// A row that's being typed. It joins the script, and the evidence, only when it's finished. It
+// then takes the place of the `replaced` rows, of which there's one, or none for a new row.
+pub data Draft { replaced: Span, editor: Editor }
 
-fn Draft.replacing(self) -> Size? {
-  if @is_new { none } else { @at }
-}
+pub fn Draft.at(self) -> Size { @replaced.start }
 
-// Returns the first of the script's rows that's below the draft.
-pub fn Draft.end(self) -> Size {
-  if @is_new { @at } else { @at + 1 }
+// Returns the text of the row that it replaces, if that has a flag, which the editor doesn't show.
+pub fn Draft.flagged_original(self, script: Script) -> Text? {
+  row = try @replaced.of(script.rows).first()
+  if rows.has_tag(row.text) { row.text } else { none }
 }
 
 // `place` counts the rows as they would be if the draft were kept.
 pub fn Draft.block_around(self, script: Script, place: Size) -> Block {
-  blocks.with_draft(script, @editor.text(), @at, @end(), place)
+  blocks.with_draft(script, @editor.text(), @replaced, place)
 }
 
 // What the user has asked for that only main can do.
@@ -166,16 +167,16 @@ pub fn App.open_dialog(edit self, dialog: Dialog) { (@dialog, @answer) = (dialog
 pub fn App.rewrite(edit self) {
   row = @current_row() else return @write_new(below: true)
   editor = Editor.with_text(rows.without_tag(row.text), [])
-  @draft = Draft { at: @selected, is_new: false, editor }
+  @draft = Draft { replaced: Span.one_row(@selected), editor }
 }
 
 pub fn App.write_new(edit self, below: Bool) {
   at = if below and not @script().rows.is_empty() { @selected + 1 } else { @selected }
-  @draft = Draft { at, is_new: true, editor: Editor.new([]) }
+  @draft = Draft { replaced: Span.above(at), editor: Editor.new([]) }
 }
 
 // Says whether the rows above `at`, and those below the `count` rows there, are as they were.
-spec fn changes_only(before: Document, after: Document, at: Size, count: Size) -> Bool {
+spec fn changes_only(before: Document, after: Document, at: Size, count: Int) -> Bool {
   (was, now) = (before.texts(), after.texts())
   below = was.size - at - count
   now == was
@@ -187,20 +188,19 @@ spec fn changes_only(before: Document, after: Document, at: Size, count: Size) -
 // A draft that has line breaks, as after a paste, becomes several rows.
 pub fn App.finish_draft(edit self) {
   claim if old @draft is some(draft) {
-    changes_only(old @document, @document, draft.at, count: if draft.is_new { 0 } else { 1 })
+    changes_only(old @document, @document, draft.at(), count: draft.replaced.size())
   } else {
     @document.texts() == (old @document).texts()
   }
 
   draft = @draft.take() else return
   var texts = draft.editor.text().trim_suffix("\n").split('\n').map(text => Text(text))
-  if draft.replacing() is some(at) and rows.has_tag(@script().rows[at].text) {
-    before = @script().rows[at].text
+  if draft.flagged_original(@script()) is some(before) {
     texts[0] = if texts[0] == rows.without_tag(before) { before } else { rows.with_tag(texts[0]) }
   }
 
-  @document.change(draft.at, if draft.is_new { 0 } else { 1 }, texts)
-  @select(draft.at + texts.size - 1)
+  @document.change(draft.at(), draft.replaced.size(), texts)
+  @select(draft.at() + texts.size - 1)
 }
 
 pub fn App.toggle_revisit(edit self) {

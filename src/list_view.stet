@@ -46,8 +46,8 @@ fn title_parts(script: Script, name: Str, listing: Listing) -> List<Text> {
   order = if listing.is_worst_first { "worst first" } else { "script order" }
   var parts: List<Text> = ["{name} ({count})", order]
   if listing.speaker is some(speaker) { parts.push(script.cast.names[speaker]) }
-  if listing.chapter is some((start, _)) {
-    parts.push(rows.heading(script.rows[start].text) else "the opening rows")
+  if listing.chapter is some(chapter) {
+    parts.push(rows.heading(script.rows[chapter.start].text) else "the opening rows")
   }
 
   parts

@@ -1,6 +1,7 @@
 // An open list of some of the script's rows.
 import ./corpus { Speaker }
 import ./script { Script }
+import ./spans { Span }
 
 pub type Filter = to_check | to_revisit | containing(Text)
 
@@ -12,8 +13,8 @@ pub data Listing {
   rows: Frozen<List<Size>>,  // those that are shown, in their order
   opened_at: Size,           // the row that was selected when the list opened
   is_worst_first: Bool = false,
-  speaker: Speaker? = none,       // whose lines it's narrowed to
-  chapter: (Size, Size)? = none,  // where the chapter that it's narrowed to starts and ends
+  speaker: Speaker? = none,  // whose lines it's narrowed to
+  chapter: Span? = none,     // the rows of the chapter that it's narrowed to
 }
 
 pub fn Listing.new(filter: Filter, take all: List<Size>, opened_at: Size) -> Listing {
@@ -38,7 +39,7 @@ pub fn Listing.toggle_chapter(edit self, script: Script, selected: Size) {
 fn Listing.arrange(edit self, script: Script) {
   var shown = copy @all.value
   if @speaker is some(speaker) { shown.retain(at => script.speaker_at(at) == speaker) }
-  if @chapter is some((start, end)) { shown.retain(at => start <= at < end) }
+  if @chapter is some(chapter) { shown.retain(at => chapter.has(at)) }
   if not @is_worst_first { shown.sort() }
   @rows = Frozen.of(shown)
 }
@@ -48,7 +49,10 @@ pub fn Listing.take_out(edit self, gone: [Size]) {
   @all = Frozen.of(places_without(gone, @all.value))
   @rows = Frozen.of(places_without(gone, @rows.value))
   @opened_at = place_without(gone, @opened_at)
-  @chapter = @chapter.map(((start, end)) => (place_without(gone, start), place_without(gone, end)))
+  @chapter = @chapter.map(chapter => Span {
+    start: place_without(gone, chapter.start),
+    end: place_without(gone, chapter.end),
+  })
 }
 
 // Returns where a row is once those at `gone`, which are in order, have been taken out. For one of

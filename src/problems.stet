@@ -96,7 +96,7 @@ pub fn Script.problem(self, at: Size) -> Problem? {
   if @review_at(at) is some(review) {
     prove @rows[at].line == review.line
     prove review.voice == (@voice_put_on(text) else review.line.speaker)
-    spec left_out = @own_versions(review.line, at, at + 1)
+    spec left_out = @own_versions(review.line, Span.one_row(at))
     prove every wording: Wording { left_out.has(wording) == (wording == review.line.wording()) }
     proof leaving_out_only(@corpus.copies.keys(), left_out, review.line.wording())
     prove every speaker: Speaker {

@@ -24,13 +24,13 @@ pub fn Review.sways(self, clues: [Clue]) -> List<Sway> {
 
 // This is none unless a speech begins in the row.
 pub fn Script.review_at(self, at: Size) -> Review? {
-  @review(@rows[at].text, @rows[at].below, at, at + 1)
+  @review(@rows[at].text, @rows[at].below, Span.one_row(at))
 }
 
-// Reviews `text` and the rows `below` that run on from it, as if they stood in place of the rows
-// from `start` to `end`. Returns none if nobody speaks in `text`.
-pub fn Script.review(self, text: Str, below: [Text], start: Size, end: Size) -> Review? {
-  require start <= end <= @rows.size
+// Reviews `text` and the rows `below` that run on from it, as if they stood in place of the
+// `replaced` ones. Returns none if nobody speaks in `text`.
+pub fn Script.review(self, text: Str, below: [Text], replaced: Span) -> Review? {
+  require replaced.start <= replaced.end <= @rows.size
   claim (result is not none) == (rows.meaning(text) is :speech(_))
   claim if result is some(review) {
     rows.meaning(text) == :speech(review.first_row)
@@ -71,7 +71,7 @@ pub fn Script.review(self, text: Str, below: [Text], start: Size, end: Size) -> 
     every habit in verdict.habits_to_ask(review.clues) {
       every speaker: Speaker {
         review.evidence.get(habit, speaker)
-          == @corpus.count_without(@own_versions(review.line, start, end), habit, speaker)
+          == @corpus.count_without(@own_versions(review.line, replaced), habit, speaker)
       }
     }
   }
@@ -81,7 +81,7 @@ pub fn Script.review(self, text: Str, below: [Text], start: Size, end: Size) -> 
     every speaker: Speaker {
       review.evidence.get(:any_line, speaker) == corpus.other_line_count(
         @corpus.copies.keys(),
-        @own_versions(review.line, start, end),
+        @own_versions(review.line, replaced),
         speaker,
       )
     }
@@ -125,7 +125,7 @@ pub fn Script.review(self, text: Str, below: [Text], start: Size, end: Size) -> 
   // Only a line in disguise is judged as someone else. A draft that changes the speaker is left out
   // here, since it may also change who speaks in the script.
   claim if result is some(review) {
-    if @keeps_speaker(review.line, start, end) {
+    if @keeps_speaker(review.line, replaced) {
       review.voice == (@voice_put_on(text) else review.line.speaker)
     }
   }
@@ -143,30 +143,31 @@ pub fn Script.review(self, text: Str, below: [Text], start: Size, end: Size) -> 
   if first_row.poses_as is some(name) {
     proof speaks_if_counted(self, name)
     voice =
-      disguised_as(line.speaker, name, @cast, @speech_counts, @rows[start..end]) else line.speaker
+      disguised_as(line.speaker, name, @cast, @speech_counts, replaced.of(@rows)) else line.speaker
   }
 
   clues = habits.clues(line.said)
   marks = rules.marks(@rules, line.speaker, words.split_finely(line.said))
-  evidence = @corpus.evidence(verdict.habits_to_ask(clues), @own_versions(line, start, end))
+  evidence = @corpus.evidence(verdict.habits_to_ask(clues), @own_versions(line, replaced))
   judged = verdict.judge(evidence, verdict.subject(evidence, line.speaker, voice), clues, marks)
   is_approved = @approvals.has(approvals.of_line(first_row.name, line.said))
   Review { first_row, line, pieces, voice, marks, clues, evidence, verdict: judged, is_approved }
 }
 
-// Returns the wordings of `line`, and of each line that has one of the rows from `start` to `end`.
-fn Script.own_versions(self, line: Line, start: Size, end: Size) -> List<Wording> {
-  require start <= end <= @rows.size
+// Returns the wordings of `line`, and of each line that has one of the `replaced` rows.
+fn Script.own_versions(self, line: Line, replaced: Span) -> List<Wording> {
+  require replaced.start <= replaced.end <= @rows.size
   claim every wording: Wording {
     result.has(wording)
-      == (wording == line.wording() or any first in 0..end {
+      == (wording == line.wording() or any first in 0..replaced.end {
         @rows[first].line is some(earlier)
           and earlier.wording() == wording
-          and start < end
-          and reaches(@rows, first, max(first, start))
+          and replaced.size() > 0
+          and reaches(@rows, first, max(first, replaced.start))
       })
   }
 
+  Span { start, end } = replaced
   var versions: List<Wording> = [line.wording()]
   first = if start < end { @first_row_of(start) else start } else { start }
   for at in first..end {
@@ -183,8 +184,10 @@ fn Script.own_versions(self, line: Line, start: Size, end: Size) -> List<Wording
   versions
 }
 
-spec fn Script.keeps_speaker(self, line: Line, start: Size, end: Size) -> Bool {
-  every row in @rows[start..end] { row.line is none or row.line?.speaker == line.speaker }
+spec fn Script.keeps_speaker(self, line: Line, replaced: Span) -> Bool {
+  every row in @rows[replaced.start..replaced.end] {
+    row.line is none or row.line?.speaker == line.speaker
+  }
 }
 
 pub spec fn Script.forbids(self, name: Str, phrase: Text) -> Bool {

@@ -8,7 +8,7 @@ import ./script { Problem, Review, Script }
 
 // `block` is left as this row's, so that a long speech isn't reviewed again for each of its rows.
 pub fn show(script: Script, at: Size, selected: Size, edit block: Block) {
-  if not block.has(at) { block = blocks.around(script, at) }
+  if not block.span.has(at) { block = blocks.around(script, at) }
   show_in(script, at, block, place: at, selected)
 }
 
@@ -20,8 +20,8 @@ pub fn show_in(script: Script, at: Size, block: Block, place: Size, selected: Si
   sign = if review is none { sign_for(script.problem(at), none) } else { sign_in(block, place) }
   ui.row(() => {
     margin(script, place + 1, is_selected: place == selected, sign, is_flagged: rows.has_tag(text))
-    shows_sways = block.has(selected) or review?.doubt() is not none
-    runs = paint.runs(rows.without_tag(text), review, depth: place - block.start, shows_sways)
+    shows_sways = block.span.has(selected) or review?.doubt() is not none
+    runs = paint.runs(rows.without_tag(text), review, depth: place - block.span.start, shows_sways)
     ui.styled_text(runs, width: :fill)
   })
 }
@@ -39,7 +39,7 @@ pub fn margin(script: Script, number: Int, is_selected: Bool, sign: Run, is_flag
 
 // A speech's sign is on its first row.
 pub fn sign_in(block: Block, place: Size) -> Run {
-  if place == block.start {
+  if place == block.span.start {
     sign_for(block.review?.problem(), block.review)
   } else {
     sign_for(none, none)

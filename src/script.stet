@@ -14,6 +14,7 @@ import ./portrait { Portrait }
 import ./reading { Row, are_joined, has_its_line, is_in_a_speech, reaches, read_rows }
 import ./rows { FirstRow }
 import ./rules { Mark, Rule }
+import ./spans { Span }
 import ./speeches { Joined, Piece }
 import ./verdict { Sway, Verdict }
 import ./words
@@ -85,29 +86,30 @@ pub fn Script.first_row_of(self, at: Size) -> Size? {
 
 pub fn Script.speaker_at(self, at: Size) -> Speaker? { @rows[try @first_row_of(at)].line?.speaker }
 
-// Returns the first row of the chapter that this row is in, and the first one after it.
-pub fn Script.chapter_around(self, at: Size) -> (Size, Size) {
+pub fn Script.chapter_around(self, at: Size) -> Span {
   start = @rows[..=at].find_last_where(row => rows.heading(row.text) is not none) else 0
   below = @rows[at + 1..]
-  (start, at + 1 + (below.find_where(row => rows.heading(row.text) is not none) else below.size))
+  below_count = below.find_where(row => rows.heading(row.text) is not none) else below.size
+  Span { start, end: at + 1 + below_count }
 }
 
-// Returns where the rows start and end that may be read differently if these are replaced. They
-// take in any speech just above, and the rows below that could run on.
-pub fn Script.reach_of(self, at: Size, count: Size) -> (Size, Size) {
-  require at + count <= @rows.size
-  claim result.0 <= at and at + count <= result.1 <= @rows.size
-  claim if result.0 < at {
-    @rows[result.0].line is not none
+// Returns the rows that may be read differently if these are replaced. They take in any speech just
+// above, and the rows below that could run on.
+pub fn Script.reach_of(self, replaced: Span) -> Span {
+  require replaced.start <= replaced.end <= @rows.size
+  claim result.start <= replaced.start and replaced.end <= result.end <= @rows.size
+  claim if result.start < replaced.start {
+    @rows[result.start].line is not none
   } else {
-    at == 0 or not is_in_a_speech(@rows[at - 1])
+    replaced.start == 0 or not is_in_a_speech(@rows[replaced.start - 1])
   }
 
-  claim result.1 == @rows.size or not rows.can_run_on(@rows[result.1].text)
+  claim result.end == @rows.size or not rows.can_run_on(@rows[result.end].text)
 
-  start = if at > 0 { @first_row_of(at - 1) else at } else { 0 }
-  after = @rows[at + count..]
-  (start, at + count + (after.find_where(row => not rows.can_run_on(row.text)) else after.size))
+  start = if replaced.start > 0 { @first_row_of(replaced.start - 1) else replaced.start } else { 0 }
+  below = @rows[replaced.end..]
+  below_count = below.find_where(row => not rows.can_run_on(row.text)) else below.size
+  Span { start, end: replaced.end + below_count }
 }
 
 // Replaces `count` rows, beginning with the one at `at`.
@@ -115,7 +117,7 @@ pub fn Script.splice(edit self, at: Size, count: Size, texts: [Text]) {
   require at + count <= @rows.size
   claim @texts() == (old self).texts()[..at] + texts + (old self).texts()[at + count..]
 
-  (start, end) = @reach_of(at, count)
+  Span { start, end } = @reach_of(Span { start: at, end: at + count })
   added = read_rows(edit @cast, @texts_between(start, at) + texts + @texts_between(at + count, end))
   removed = @rows[start..end]
   spec spliced = @rows[..start] + added + @rows[end..]

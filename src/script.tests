@@ -21,8 +21,7 @@ pub fn problems(script: Script) -> List<Text> {
 
 // Reviews a speech of one row, in place of the row at `replacing`, or else as a new row.
 pub fn review_row(script: Script, text: Str, replacing: Size?) -> Review? {
-  (start, end) = if replacing is some(at) { (at, at + 1) } else { (0, 0) }
-  script.review(text, [], start, end)
+  script.review(text, [], if replacing is some(at) { Span.one_row(at) } else { Span.above(0) })
 }
 
 // Gives the verdict by name, since two scripts may number their casts differently.

@@ -5,7 +5,6 @@ import ./blocks { Block }
 import ./checks
 import ./paint
 import ./row_view
-import ./rows
 import ./script { Script }
 import ./words
 
@@ -46,17 +45,17 @@ fn write(edit app: App, height: Size) {
   var is_finished = false
   if edit app.draft is some(draft) {
     script = app.document.script.value
-    extra = if draft.is_new { 1 } else { 0 }
+    extra = 1 - draft.replaced.size()
     var block = Block {}
 
     // The selection stays on the draft, whatever the list is asked to do.
-    _ = ui.list("rows", script.rows.size + extra, draft.at, takes_focus: false, place => {
-      if not block.has(place) { block = draft.block_around(script, place) }
-      if place == draft.at {
+    _ = ui.list("rows", script.rows.size + extra, draft.at(), takes_focus: false, place => {
+      if not block.span.has(place) { block = draft.block_around(script, place) }
+      if place == draft.at() {
         is_finished = draft_row(script, edit draft, block, height)
       } else {
-        at = if place > draft.at { place - extra } else { place }
-        row_view.show_in(script, at, block, place, selected: draft.at)
+        at = if place > draft.at() { place - extra } else { place }
+        row_view.show_in(script, at, block, place, selected: draft.at())
       }
     })
   }
@@ -67,10 +66,10 @@ fn write(edit app: App, height: Size) {
 
 // Returns true when the draft is finished.
 fn draft_row(script: Script, edit draft: Draft, block: Block, max_rows: Size) -> Bool {
-  (at, end) = (draft.at, draft.end())
+  (at, replaced) = (draft.at(), draft.replaced)
   var is_entered = false
   ui.row(() => {
-    is_flagged = not draft.is_new and rows.has_tag(script.rows[at].text)
+    is_flagged = draft.flagged_original(script) is not none
     row_view.margin(script, at + 1, is_selected: true, row_view.sign_in(block, at), is_flagged)
     is_entered = ui.command_input(
       "draft",
@@ -81,8 +80,8 @@ fn draft_row(script: Script, edit draft: Draft, block: Block, max_rows: Size) ->
       highlight: (before, after) => {
         // A key may have changed the draft since `block` was worked out.
         text = before + after
-        latest = blocks.with_draft(script, text, at, end, place: at)
-        paint.ranges(text, latest.review, depth: at - latest.start, shows_sways: true)
+        latest = blocks.with_draft(script, text, replaced, place: at)
+        paint.ranges(text, latest.review, depth: at - latest.span.start, shows_sways: true)
       },
     )
   })

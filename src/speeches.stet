@@ -1,10 +1,6 @@
 // A speech is a row with a label, and the rows below it that run on. Together they say one line.
 import ./rows { FirstRow }
-
-// Some of a script's rows, from `start` up to `end`.
-pub data Span { start: Size, end: Size }
-
-pub fn Span.of<T>(self, all: [T]) -> [T] { all[@start..@end] }
+import ./spans { Span }
 
 // The bytes of a row from `start` to `end` are those of the whole line from `offset` on.
 pub data Piece { start: Size, end: Size, offset: Size }

@@ -59,7 +59,7 @@ fn speech_traces(mine: [Text], saved: [Text], saved_at: [Size?]) -> List<Trace?>
 
   var found: List<Trace?> = List.filled(mine.size, none)
   for span in speeches.spans(mine) {
-    if span.end == span.start + 1 or saved_at[span.start] is not none { continue }
+    if span.size() == 1 or saved_at[span.start] is not none { continue }
     speaker = speeches.speaker_after(none, mine[span.start])
     var departed = List<Text>()
     for at in span.start..span.end {

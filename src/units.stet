@@ -10,7 +10,8 @@
 //
 // A row that's in no speech counts as one here, along with any indented notes below it.
 import ./rows
-import ./speeches { Span }
+import ./spans { Span }
+import ./speeches
 
 // Units match if they have the same identity. It holds the number of a text, and not the text, so
 // that it's quick to compare.
@@ -94,17 +95,15 @@ fn with_changed_speeches_split(
 
   var split = List<Unit>()
   for speech in whole {
-    (start, end) = (speech.span.start, speech.span.end)
     is_changed = speech.identity is :exact(number) and not in_other.has(number)
-    if end == start + 1 or not is_changed {
+    if speech.span.size() == 1 or not is_changed {
       split.push(speech)
       continue
     }
 
-    for at in start..end {
+    for at in speech.span.start..speech.span.end {
       if rows.is_only_a_label(texts[at]) { continue }
-      span = Span { start: at, end: at + 1 }
-      split.push(Unit { span, speech_start: start, identity: :exact(exact.of(texts[at])) })
+      split.push(Unit { ..speech, span: Span.one_row(at), identity: :exact(exact.of(texts[at])) })
     }
   }
 

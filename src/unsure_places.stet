@@ -2,7 +2,8 @@
 // lines on both sides of them.
 import ./census { Census }
 import ./rows
-import ./speeches { Span }
+import ./spans { Span }
+import ./speeches
 import ./tallies { tally }
 import ./weave { Strand, Version }
 

@@ -83,7 +83,7 @@ fn shortcuts(edit app: App) {
 
 fn show_sidebar(app: App, width: Size) {
   if app.draft is some(draft) {
-    block = draft.block_around(app.script(), draft.at)
+    block = draft.block_around(app.script(), draft.at())
     sidebar.show(app.script(), draft.editor.text(), block.review, width)
   } else {
     sidebar.show(app.script(), app.current_row()?.text else "", app.current_review(), width)

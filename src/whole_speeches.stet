@@ -8,7 +8,7 @@ part of weave
 fn with_own_names(links: [Link], other: [Link], base: [Text], changed: [Text]) -> List<Link> {
   (is_kept, is_kept_by_other) = (kept_rows(links, base.size), kept_rows(other, base.size))
   bare_names = Set.of(speeches.spans(base).filter_map(span => {
-    is_bare = span.end > span.start + 1
+    is_bare = span.size() > 1
       and not span.of(is_kept)[1..].has(true)
       and not span.of(is_kept_by_other).has(true)
     if is_bare and rows.is_only_a_label(base[span.start]) { span.start } else { none }
