@@ -33,107 +33,11 @@ pub fn Script.review(self, text: Str, below: [Text], replaced: Span) -> Review? 
   require replaced.start <= replaced.end <= @rows.size
   claim (result is not none) == (rows.meaning(text) is :speech(_))
   claim if result is some(review) {
-    rows.meaning(text) == :speech(review.first_row)
-      and review.line == Line {
-        speaker: @cast.speaker(review.first_row.name),
-        said: speeches.join(text, review.first_row, below).said,
-      }
-  }
-
-  claim if result is some(review) {
-    review.clues == habits.clues(review.line.said)
-      and review.marks
-        == rules.marks(@rules, review.line.speaker, words.split_finely(review.line.said))
-  }
-
-  // A row has this speaker just if it has this name, so every copy has the wording that's left out.
-  claim if result is some(review) {
-    every row in @rows {
-      if rows.meaning(row.text) is :speech(first_row) {
-        row.line is some(line)
-          and line.said == speeches.join(row.text, first_row, row.below).said
-          and (line.speaker == review.line.speaker)
-            == (rows.name_key(first_row.name) == rows.name_key(review.first_row.name))
-      }
-    }
-  }
-
-  // The verdict comes from the evidence, which counts every line but this one, its earlier version
-  // and the copies of both.
-  claim if result is some(review) {
-    identical(
-      review.verdict,
-      verdict.judge(review.evidence, review.subject(), review.clues, review.marks),
-    )
-  }
-
-  claim if result is some(review) {
-    every habit in verdict.habits_to_ask(review.clues) {
-      every speaker: Speaker {
-        review.evidence.get(habit, speaker)
-          == @corpus.count_without(@own_versions(review.line, replaced), habit, speaker)
-      }
-    }
-  }
-
-  // The number that decides who has too few lines is how many wordings they have besides.
-  claim if result is some(review) {
-    every speaker: Speaker {
-      review.evidence.get(:any_line, speaker) == corpus.other_line_count(
-        @corpus.copies.keys(),
-        @own_versions(review.line, replaced),
-        speaker,
-      )
-    }
-  }
-
-  // The forbidden words are marked, whatever the verdict is.
-  claim if result is some(review) {
-    every rule in @rules {
-      if rule.speaker == review.line.speaker {
-        rules.marks_every_use(review.marks, rule, words.split_finely(review.line.said))
-      }
-    }
-  }
-
-  // The same, in terms of the rows alone: it's marked if a row forbids it, and only then.
-  claim if result is some(review) {
-    every phrase: Text, at: Int {
-      if @forbids(review.first_row.name, phrase)
-          and rules.use_at(phrase, review.line.said, at) is some((from, to)) {
-        any mark in review.marks {
-          mark.rule.kind is :forbidden and mark.start == from and mark.end == to
-        }
-      }
-    }
-  }
-
-  claim if result is some(review) {
-    every mark in review.marks {
-      if mark.rule.kind is :forbidden {
-        @forbids(review.first_row.name, mark.rule.phrase) and any at: Int {
-          rules.use_at(mark.rule.phrase, review.line.said, at) == (mark.start, mark.end)
-        }
-      }
-    }
-  }
-
-  claim if result is some(review) {
-    review.is_approved == @approves(review.first_row.name, review.line.said)
-  }
-
-  // Only a line in disguise is judged as someone else. A draft that changes the speaker is left out
-  // here, since it may also change who speaks in the script.
-  claim if result is some(review) {
-    if @keeps_speaker(review.line, replaced) {
-      review.voice == (@voice_put_on(text) else review.line.speaker)
-    }
-  }
-
-  claim if result is some(review) {
-    (review.verdict is :too_few_lines(_))
-      == (not verdict.has_enough_lines(review.evidence, review.line.speaker)
-        or not verdict.has_enough_lines(review.evidence, review.voice))
+    review.is_of(self, text, below)
+      and review.is_judged_by_other_lines(self, replaced)
+      and review.has_its_voice(self, text, replaced)
+      and review.marks_just_what_is_forbidden(self)
+      and review.is_approved == @approves(review.first_row.name, review.line.said)
   }
 
   :speech(first_row) = rows.meaning(text) else return none
@@ -182,6 +86,77 @@ fn Script.own_versions(self, line: Line, replaced: Span) -> List<Wording> {
   }
 
   versions
+}
+
+// What a review claims
+
+// Says whether the review is of these rows.
+pub spec fn Review.is_of(self, script: Script, text: Str, below: [Text]) -> Bool {
+  rows.meaning(text) == :speech(@first_row)
+    and @line.speaker == script.cast.speaker(@first_row.name)
+    and @line.said == speeches.join(text, @first_row, below).said
+    and @clues == habits.clues(@line.said)
+    and @marks == rules.marks(script.rules, @line.speaker, words.split_finely(@line.said))
+}
+
+// Says whether the verdict comes from the evidence, and that counts every line but this one, its
+// earlier version and the copies of both. So does the number that decides who has too few lines.
+pub spec fn Review.is_judged_by_other_lines(self, script: Script, replaced: Span) -> Bool {
+  left_out = script.own_versions(@line, replaced)
+  identical(@verdict, verdict.judge(@evidence, @subject(), @clues, @marks))
+    and (every habit in verdict.habits_to_ask(@clues) {
+      every speaker: Speaker {
+        @evidence.get(habit, speaker) == script.corpus.count_without(left_out, habit, speaker)
+      }
+    })
+    and (every speaker: Speaker {
+      @evidence.get(:any_line, speaker)
+        == corpus.other_line_count(script.corpus.copies.keys(), left_out, speaker)
+    })
+    and @goes_by_name(script)
+}
+
+// Says whether a row has this speaker just if it has this name, so that every copy has the wording
+// that's left out.
+spec fn Review.goes_by_name(self, script: Script) -> Bool {
+  every row in script.rows {
+    if rows.meaning(row.text) is :speech(first_row) {
+      row.line is some(line)
+        and line.said == speeches.join(row.text, first_row, row.below).said
+        and (line.speaker == @line.speaker)
+          == (rows.name_key(first_row.name) == rows.name_key(@first_row.name))
+    }
+  }
+}
+
+// Says whether only a line in disguise is judged as someone else, and there's no verdict just if
+// the speaker or that voice has too few lines. A draft that changes the speaker is left out of the
+// first part, since it may also change who speaks in the script.
+pub spec fn Review.has_its_voice(self, script: Script, text: Str, replaced: Span) -> Bool {
+  (not script.keeps_speaker(@line, replaced)
+      or @voice == (script.voice_put_on(text) else @line.speaker))
+    and (@verdict is :too_few_lines(_))
+      == (not verdict.has_enough_lines(@evidence, @line.speaker)
+        or not verdict.has_enough_lines(@evidence, @voice))
+}
+
+// Says whether a phrase is marked wherever it's used if a row forbids it, and only then.
+pub spec fn Review.marks_just_what_is_forbidden(self, script: Script) -> Bool {
+  (every phrase: Text, at: Int {
+    if script.forbids(@first_row.name, phrase)
+        and rules.use_at(phrase, @line.said, at) is some((from, to)) {
+      any mark in @marks {
+        mark.rule.kind is :forbidden and mark.start == from and mark.end == to
+      }
+    }
+  })
+    and every mark in @marks {
+      if mark.rule.kind is :forbidden {
+        script.forbids(@first_row.name, mark.rule.phrase) and any at: Int {
+          rules.use_at(mark.rule.phrase, @line.said, at) == (mark.start, mark.end)
+        }
+      }
+    }
 }
 
 spec fn Script.keeps_speaker(self, line: Line, replaced: Span) -> Bool {
