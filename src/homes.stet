@@ -17,19 +17,18 @@ data Spot { place: Size, runs_on: Bool }
 
 // Returns a home for each of the `lost` rows, from the top of the script down. `traced` has all of
 // my rows.
-pub fn find(lost: [Traced], traced: [Traced], mine: [Text], saved: [Text]) -> List<Home> {
+pub fn find(take lost: List<Traced>, traced: [Traced], mine: [Text], saved: [Text]) -> List<Home> {
   claim every home in result {
-    any row in lost { row.text == home.text }
+    any row in old lost { row.text == home.text }
   }
 
   claim every unflagged: Text {
-    times_placed(result, unflagged) == times_traced(lost, unflagged)
+    times_placed(result, unflagged) == times_traced(old lost, unflagged)
   }
 
   spots = spot_of_each_row(lost, traced, mine, saved)
-  lost
-    .sorted_by(row => (spots[row.at].place, not spots[row.at].runs_on, row.at))
-    .map(row => Home { text: row.text, place: spots[row.at].place })
+  lost.sort_by(row => (spots[row.at].place, not spots[row.at].runs_on, row.at))
+  lost.map(row => Home { text: row.text, place: spots[row.at].place })
 }
 
 fn spot_of_each_row(lost: [Traced], traced: [Traced], mine: [Text], saved: [Text]) -> List<Spot> {
