@@ -4,7 +4,7 @@ import extra/tui
 import server/scenarios {
   HostProcess, becomes_true, read_file, run_command, set_disk_fault, start_command, write_file,
 }
-import ./samples { rows_of, saltmarsh, stray_approval }
+import ./samples { rows_of, saltmarsh, stray_approval, stray_words }
 
 with scenarios
 
@@ -59,6 +59,22 @@ test "it shows the script, and q quits" {
     press(editor, "", "Pip: Hello?")
     editor.type_text("q")
     expect editor.wait_for_exit(1s) == 0
+  })
+}
+
+test "the example in README.md runs as it's shown" {
+  stray = "Brine: {stray_words}"
+  mended = "Brine: Arr, tread soft here, ye dogs!"
+  with_script(saltmarsh, () => {
+    editor = open()
+    press(editor, "n", "Sounds more like Ansel")
+    expect screen(editor).contains("▸61  ≈")
+    press(editor, "\r\x15{mended}", "Sounds like Brine")
+    press(editor, "\rs", "Saved.")
+    press(editor, "2", "To check (3)")
+    editor.type_text("q")
+    expect editor.wait_for_exit(1s) == 0
+    expect read_file("script.txt") == saltmarsh.replace(stray, mended)
   })
 }
 

@@ -66,6 +66,12 @@ test "a paste of several lines becomes several rows" {
   expect screen.texts() == ["A: one", "B: two", "C: three"] and screen.app.draft is none
 }
 
+test "a paste of one whole row loses its line break, as README.md says" {
+  var screen = Screen("Brine: Arr.")
+  _ = screen.press("\r\x01\x1b[200~Pip: Hello there.\n\x1b[201~\r")
+  expect screen.texts() == ["Pip: Hello there.Brine: Arr."]
+}
+
 test "no paste puts a line break inside a row" {
   var screen = Screen("A: one")
   _ = screen.press(each("\r", "f", "c") + "\x1b[200~x{each("\n", "\r\n", "\r")}y\x1b[201~\r")
