@@ -1,7 +1,7 @@
 // Works out which of a writer's rows a save took out of their editor, and where they'd go back.
 part proofs/recovery
 
-import ./entries { Entry, times_in, times_taken_out, keeps_speakers, restores, staying }
+import ./entries { Entry, keeps_speakers, restores, staying, times_in, times_taken_out }
 import ./homes { Home, times_placed }
 import ./rows
 import ./speeches
@@ -9,8 +9,11 @@ import ./tallies { tally }
 import ./traces { Traced, are_traces_of, times_traced }
 import ./wrong_speakers
 
-// The steps are to look for each of my rows among the saved ones, to decide which were taken out,
-// to find a place for each of those, to put them there, and to check who would then say each row.
+// 1. Look for each of my rows among the saved ones.
+// 2. Decide from those traces which rows were taken out.
+// 3. Find a place for each of them.
+// 4. Put them there.
+// 5. Check who would then say each row.
 pub fn find(mine: [Text], saved: [Text]) -> List<Entry> {
   claim restores(result, mine, saved) and keeps_speakers(result, mine)
 

@@ -1,10 +1,7 @@
 import ./paint
-import ./samples { saltmarsh }
+import ./samples { pirate, priest, saltmarsh }
 import ./screens { Screen, down, drawn_in, end }
 import ./script { Script, problems, sample_script }
-
-const pirate = 0
-const priest = 1
 
 fn marked(phrase: Str, said: Str) -> List<Text> {
   found = marks([Rule.new(:forbidden, pirate, phrase)], pirate, words.split_finely(said))

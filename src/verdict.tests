@@ -1,11 +1,8 @@
 import ./corpus { Corpus, Line }
 import ./rows
 import ./rules { Rule }
+import ./samples { parrot, pirate, priest }
 import ./words
-
-const pirate = 0
-const priest = 1
-const parrot = 2
 
 // Each pattern is said `count` times by the speaker at its position, with a new number for its #.
 fn corpus_of(patterns: [(Str, Int)]) -> Corpus {

@@ -1,6 +1,6 @@
 // Finds the rows that a merge, or bringing rows back, would give to another speaker than they were
 // written for.
-import ./entries { Entry, times_taken_out, had_said_by, keeps_speakers, one_more_entry, staying }
+import ./entries { Entry, had_said_by, keeps_speakers, one_more_entry, staying, times_taken_out }
 import ./rows
 import ./speeches
 import ./weave { Strand, Version }
