@@ -14,8 +14,10 @@ pub proof fn only_the_span_differs(entries: [Entry], start: Int, end: Int) {
 
   prove entries == entries[..start] + entries[start..end] + entries[end..]
 
-  // Every entry on either side of the span is already in the script.
+  // Every entry above the span is already in the script.
   prove staying(entries[..start]) == entries[..start].map(entry => entry.restored())
+
+  // So is every one below it.
   prove staying(entries[end..]) == entries[end..].map(entry => entry.restored())
 }
 

@@ -91,6 +91,7 @@ proof fn rewrites_are_found(strands: [Strand], census: Census) {
       )
     }
   } by {
+    // The reason is the same as for ours.
     rewrite_is_found(strands, census, :theirs, row, at)
   }
 }
@@ -274,9 +275,6 @@ proof fn landmarks_are_kept(strands: [Strand], census: Census, flagged: [Bool], 
   } by {
     strand_is_said(strands, at, :ours)
     strand_is_said(strands, at, :theirs)
-    spec speaker = wrong_speakers.merged_speaker(strands, at)
-    prove not (speeches.has_said_by(ours, strand.text, speaker)
-      and speeches.has_said_by(theirs, strand.text, speaker))
   }
 }
 

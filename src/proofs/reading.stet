@@ -23,10 +23,6 @@ proof fn joined_above(all: [Row], end: Int) {
       if all[at].line is not none { at + all[at].below.size < end }
     }
   }
-
-  prove every at in 0..end { has_its_rows(all[at], all[..end].map(row => row.text), at) } by {
-    prove has_its_rows(all[at], all.map(row => row.text), at)
-  }
 }
 
 proof fn joined_below(all: [Row], start: Int) {
@@ -36,8 +32,6 @@ proof fn joined_below(all: [Row], start: Int) {
 
   prove every at in 0..all.size - start {
     has_its_rows(all[start + at], all[start..].map(row => row.text), at)
-  } by {
-    prove has_its_rows(all[start + at], all.map(row => row.text), start + at)
   }
 }
 
@@ -54,6 +48,8 @@ proof fn joined_together(above: [Row], below: [Row]) {
   if below.size > 0 { prove has_its_rows(below[0], below.map(row => row.text), 0) }
   if above.size > 0 { depth_leads_to_the_first_row(above, above.size - 1) }
   prove every at in 0..above.size { has_its_depth(all, at) } by { prove has_its_depth(above, at) }
+
+  // The rows below keep their depths too, since the first of them begins anew.
   prove every at in above.size..all.size { has_its_depth(all, at) }
 
   prove every at in 0..above.size { has_its_rows(all[at], all.map(row => row.text), at) } by {
